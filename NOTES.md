@@ -1,0 +1,38 @@
+# Days in the Vase: the rules
+
+## Open questions
+The brief leaves these open. Each is decided so that a grower never promises too much.
+- **Is a tie a keep verdict?** Here it isn't. The vase stays in the room, since most of its voters didn't discard it, but the day only counts toward its life if a later day is kept. A day with no votes works the same way.
+- **Is the day that a vase is set up day 0 or day 1?** Here it's day 0. A vase that's set up on Monday, last kept on Thursday and discarded on Friday lived 3 days.
+- **How few vases are enough for a promise?** Here one finished vase is, and a promise that rests on fewer than five is marked as an early figure.
+
+## Rules that always hold
+Who may see and do what:
+- A **grower** sees their own batches, vases and promises, and nobody else's. They never learn how a particular judge voted.
+- A **judge** sees each standing vase's number and kind of flower, and their own votes for today. They never see its grower, its variety or its lot, or another judge's vote.
+- A **keeper** sets up batches, closes the day, withdraws vases, invites growers and judges, and sees all results. A keeper doesn't vote.
+- An **admin** is a keeper who also changes people's roles.
+- Nobody who has kept the room or had a batch in it can ever become a judge, since they know who grew what.
+
+Votes and days:
+- Only a judge votes, in their own name, and has at most one vote on each vase each day.
+- A vote is for today and for a standing vase. It can be changed or taken back until the day is closed, and never after.
+- A day that's closed is never reopened. Only a keeper can close it early.
+
+Lives and promises:
+- A vase's life ends on the first day that more than half of those who voted on it chose to discard it.
+- A vase that has ended is never revived, and its record never changes.
+- Its life runs only through its last earlier day with a keep verdict, and is 0 if it had none.
+- A grower's promise for a variety is the longest life that at least four in five of their finished vases of it reached.
+- No two vases ever have the same number.
+
+## Other rules
+- Days follow the clock in Amsterdam. A day that the keeper hasn't closed closes by itself at midnight, with the votes that it has.
+- A batch has 1 to 24 vases, and is set up on the day that it's entered. Its vases can be judged from that day on.
+- Anyone who creates an account is a grower, and sees nothing until a keeper sets up a batch for them.
+- A judge who discards a vase may name its main flaw, from a fixed list. The grower sees the flaws, without the judges' names.
+- A vote that was cast still counts if its judge is disabled or given another role later that day.
+- A keeper can withdraw a standing vase, as when it's knocked over, and has to say why. That's final. The grower sees the reason, and the vase counts toward no promise.
+- A keeper can correct a batch's grower, flower, variety and lot at any time, and its results move with it. A batch can only be deleted while none of its vases has a vote or has been withdrawn.
+- Two batches are of the same variety if they have the same flower and the same name, ignoring case and outer spaces.
+- A keeper is asked again before closing the day if the vases that would end have changed since they looked.

@@ -1,0 +1,61 @@
+// The keeper's register of every batch.
+import locale
+import extra/data_table { Query, column }
+import ../../src/batches { ListedBatch }
+import ./layout { Shell }
+
+view BatchesScreen(
+  edit search: Text = "",
+  edit filter: Text = "",
+  edit sort: Text = "",
+  edit page: Int = 1,
+  edit page_size: Int = 25,
+) at "/batches" in Shell {
+  live query = Query {
+    search: @search,
+    filter: @filter,
+    sort: @sort,
+    page: @page,
+    page_size: @page_size,
+  }
+
+  live found = await Server.batches.list(Query {
+    search: @search,
+    filter: @filter,
+    sort: @sort,
+    page: @page,
+    page_size: @page_size,
+  })
+
+  live columns = [
+    column("variety", "Variety"),
+    column("grower", "Grower"),
+    column("lot", "Lot", sortable: false),
+    column("set_up_on", "Set up"),
+  ]
+  live table = data_table.table(
+    @found.rows,
+    batch => "{batch.number}",
+    @columns,
+    @query,
+    default_sort: "-set_up_on",
+    server_total: @found.total,
+    is_loading: @found.query != @query,
+    on.query: (@search, @filter, @sort, @page, @page_size) = value.parts(),
+  )
+
+  <title>"Batches"</title>
+  <header><h1>"Batches"</h1></header>
+  <data_table.DataTable table={@table} label="Batches" empty="No batches have been set up yet.">
+    view cell(batch, field) { <BatchCell batch={batch} field={field}/> }
+  </data_table.DataTable>
+}
+
+view BatchCell(batch: ListedBatch, field: Str) {
+  match field {
+    "variety" => "{batch.flower.label} {batch.variety}"
+    "grower" => "{batch.grower}"
+    "lot" => "{batch.lot}"
+    else => "{locale.date(batch.set_up_on)}"
+  }
+}

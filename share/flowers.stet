@@ -15,3 +15,14 @@ pub table Flower | label: Str {
   mixed          | "Mixed bouquet"
   other          | "Other flower"
 }
+
+// Why a judge would discard a vase.
+pub table Flaw | label: Str {
+  wilting      | "Wilting"
+  bent_neck    | "Bent neck"
+  petal_drop   | "Petal drop"
+  faded        | "Faded color"
+  botrytis     | "Botrytis"
+  poor_leaves  | "Poor leaves"
+  not_opening  | "Not opening"
+}

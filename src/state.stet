@@ -10,6 +10,7 @@ import server/saved_state { Tx }
 import server/store
 import ../share/flowers { Flower }
 import ./roles { Role }
+import ./vase { Vase }
 
 // A form shows the message that follows each `where`.
 pub type UserName = Text
@@ -29,6 +30,7 @@ pub type State {
   // By user id. Show these to others, and not email addresses.
   names: store.Table<Text, UserName> = store.Table(),
   batches: store.Table<Int, Batch> = store.Table(),  // by number
+  vases: store.Table<Int, Vase> = store.Table(),  // by number
 }
 
 pub State is store.Tables

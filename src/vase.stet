@@ -1,0 +1,97 @@
+// One vase's record, and the life that follows from it.
+import time { Date }
+import ../share/flowers { Flaw }
+
+// A tie is undecided, and so is a day with no votes.
+pub type Verdict = keep | undecided | discard
+
+pub data Tally { keeps: Size = 0, discards: Size = 0 }
+
+pub fn Tally.verdict(self) -> Verdict {
+  spec voters = @keeps + @discards
+  claim (result is :discard) == (2 * @discards > voters)
+  claim (result is :keep) == (2 * @keeps > voters)
+
+  if @discards > @keeps { return :discard }
+  if @keeps > @discards { :keep } else { :undecided }
+}
+
+// How the panel voted on one closed day. The vase was set up on day 0.
+pub data Reading { day: Size, tally: Tally, flaws: List<Flaw> = [] }
+
+pub type Reason = Text
+  where not it.is_blank() and it.char_count() <= 200, "Say why, in up to 200 characters."
+
+pub data Withdrawal { day: Size, reason: Reason }
+
+// A day with no votes has no reading.
+pub data Vase {
+  batch: Int,
+  set_up_on: Date,
+  readings: List<Reading> = [],
+  withdrawal: Withdrawal? = none,
+} where is_in_order(readings)
+
+// Each day is later than those before it, and none follows a discard.
+fn is_in_order(readings: [Reading]) -> Bool {
+  every later in 0..readings.size {
+    every earlier in 0..later {
+      readings[earlier].day < readings[later].day
+        and readings[earlier].tally.verdict() is not :discard
+    }
+  }
+}
+
+pub fn Vase.day_on(self, date: Date) -> Size { max(0, date.day_number() - @set_up_on.day_number()) }
+
+// The day on which most of its voters would discard it, if that has come.
+pub fn Vase.discarded_on(self) -> Size? {
+  claim (result is none) == every reading in @readings { reading.tally.verdict() is not :discard }
+  claim every reading in @readings {
+    if reading.tally.verdict() is :discard { result == reading.day }
+  }
+
+  last = try @readings.last()
+  if last.tally.verdict() is :discard { last.day } else { none }
+}
+
+pub fn Vase.is_standing(self) -> Bool { @discarded_on() is none and @withdrawal is none }
+
+// The days that the vase is credited with so far.
+pub fn Vase.life(self) -> Size {
+  // It runs through the last day with a keep verdict, and no further.
+  claim every reading in @readings {
+    if reading.tally.verdict() is :keep { result >= reading.day }
+  }
+
+  claim result == 0
+    or any reading in @readings { reading.tally.verdict() is :keep and reading.day == result }
+
+  // No vase is credited with the day on which the panel threw it out.
+  claim if @discarded_on() is some(last_day) { result < last_day or result == 0 }
+
+  @readings.last_where(reading => reading.tally.verdict() is :keep)?.day else 0
+}
+
+// Only a vase that the panel has discarded has a life that counts toward a promise.
+pub fn Vase.finished_life(self) -> Size? {
+  claim result == if @discarded_on() is none { none } else { some(@life()) }
+
+  _ = try @discarded_on()
+  @life()
+}
+
+// Returns the vase as it is once the day of this reading is closed.
+pub fn Vase.after(self, reading: Reading) -> Vase {
+  require every earlier in @readings { earlier.day < reading.day }
+
+  spec verdict = reading.tally.verdict()
+  claim if not @is_standing() { result == self }
+  claim if @is_standing() { result.is_standing() == (verdict is not :discard) }
+  claim if @is_standing() {
+    result.life() == if verdict is :keep { reading.day } else { @life() }
+  }
+
+  if not @is_standing() or reading.tally == Tally {} { return self }
+  Vase { ..self, readings: @readings + [reading] }
+}

@@ -13,3 +13,7 @@ pub fn State.own_name(self, user: backend.User) -> Text { @names.get(user.id) el
 pub fn State.name_of(self, _keeper: Staff, id: Str) -> Text { @names.get(id) else "" }
 
 pub fn State.all_batches(self, _keeper: Staff) -> List<(Int, Batch)> { @batches.all().to_list() }
+
+pub fn State.vase_numbers(self, _keeper: Staff, batch: Int) -> List<Int> {
+  @vases.all_with_key(it => it.batch, batch).keys()
+}

@@ -1,12 +1,15 @@
 // The keeper's register of batches.
+import calls
 import fields
 import text_search
 import time { Date }
+import unicode
 import extra/data_table { Query, ServerPage }
 import extra/text_order
-import server/backend { Staff }
+import server/backend { Staff, Tx }
 import ../share/flowers { Flower }
-import ./state { Batch, State }
+import ./roles
+import ./state { Batch, Label, Lot, State, VarietyName, VaseCount }
 
 pub data ListedBatch {
   number: Int,
@@ -15,6 +18,7 @@ pub data ListedBatch {
   grower: Text,
   lot: Text,
   set_up_on: Date,
+  vases: List<Int>,
 }
 
 pub ListedBatch is fields.Fields
@@ -22,7 +26,7 @@ pub ListedBatch is fields.Fields
 export query list(keeper: Staff, db: State, query: Query) -> ServerPage<ListedBatch> {
   words = query.search_words()
   var found = db.all_batches(keeper).map(((number, batch)) => listed(keeper, db, number, batch))
-  found.retain(batch => words.all(word => text_search.contains(batch.searched_text(), word)))
+  found.retain(batch => words.all(word => batch.matches(word)))
   sort(edit found, query.order("-set_up_on"))
   query.page_of(found)
 }
@@ -35,10 +39,15 @@ fn listed(keeper: Staff, db: State, number: Int, batch: Batch) -> ListedBatch {
     grower: db.name_of(keeper, batch.label.grower_id),
     lot: batch.label.lot,
     set_up_on: batch.set_up_on,
+    vases: db.vase_numbers(keeper, number),
   }
 }
 
-fn ListedBatch.searched_text(self) -> Text { "{@flower.label} {@variety} {@grower} {@lot}" }
+// A vase's number finds its batch too.
+fn ListedBatch.matches(self, word: Str) -> Bool {
+  text_search.contains("{@flower.label} {@variety} {@grower} {@lot}", word)
+    or (word.to_int() is some(number) and @vases.has(number))
+}
 
 // The batches arrive in the order that they were set up.
 fn sort(edit batches: List<ListedBatch>, order: data_table.Sort) {
@@ -49,4 +58,38 @@ fn sort(edit batches: List<ListedBatch>, order: data_table.Sort) {
   }
 
   if order.is_descending { batches.reverse() }
+}
+
+// A batch's label as the keeper fills it in.
+pub data Details { grower_id: Text?, flower: Flower, variety: VarietyName, lot: Lot }
+
+// Returns the new batch's number.
+export mutation set_up(
+  keeper: Staff,
+  edit db: State,
+  edit tx: Tx,
+  details: Details,
+  count: VaseCount,
+) -> Int {
+  label = details.to_label()
+  check_is_grower(tx, label.grower_id)
+  db.set_up(keeper, tx, label, count)
+}
+
+fn Details.to_label(self) -> Label {
+  Label {
+    grower_id: @grower_id else fail calls.invalid("Choose the grower."),
+    flower: @flower,
+    variety: VarietyName.of(unicode.trim(@variety)) else fail calls.invalid("Enter the variety."),
+    lot: @lot,
+  }
+}
+
+fn check_is_grower(tx: Tx, id: Str) {
+  is_grower = tx.members.get(id) is some(member)
+    and roles.with_rank(member.role) is :grower
+    and not member.disabled
+  if not is_grower {
+    fail calls.invalid("That person isn't one of the room's growers.")
+  }
 }

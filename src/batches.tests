@@ -1,12 +1,63 @@
+import tasks
 import test_tabs { css }
-import server/scenarios
+import server/scenarios { kill, start }
 import ./account { joined, signed_in }
+import ./helpers { details, set_up }
 import ./main { play }
+import ./people { invited }
 
 test "a new room has no batches, and only a keeper may look" with scenarios, test_tabs {
   play(() => {
     tab = signed_in("admin").open_tab("/batches")
     expect tab.has_text(css("main"), "No batches have been set up yet.")
     expect joined("ann").send(Server.batches.list(Query {})) fails e and e.kind is :forbidden
+  })
+}
+
+test "the register lists the newest batch first, and can be searched and sorted"
+    with scenarios, test_tabs {
+  play(() => {
+    (keeper, (_, gerda), (_, aart)) = (signed_in("admin"), invited("gerda"), invited("aart"))
+    _ = set_up(keeper, aart, "Strong Gold", 3, flower: :tulip)
+    _ = set_up(keeper, gerda, " Avalanche ", 1)
+    tab = keeper.open_tab("/batches")
+    expect tab.texts(css("tbody td:nth-child(1)")) == ["Rose Avalanche", "Tulip Strong Gold"]
+    expect tab.texts(css("tbody td:nth-child(4)")) == ["4", "1–3"]
+    tab.visit("/batches?sort=grower")
+    expect tab.texts(css("tbody td:nth-child(2)")) == ["aart", "gerda"]
+    tab.visit("/batches?search={each("2", "tulip", "AART")}")
+    expect tab.texts(css("tbody td:nth-child(2)")) == ["aart"]
+  })
+}
+
+test "a batch can only be set up for a grower who hasn't left" with scenarios {
+  play(() => {
+    (keeper, (_, judge), (_, left)) = (signed_in("admin"), invited("jan", :judge), invited("lu"))
+    keeper.send(Server.people.set_disabled(left, true))
+    for id in [judge, left, "nobody"] {
+      expect set_up(keeper, id, "Avalanche", 1) fails e
+        and e.message == "That person isn't one of the room's growers."
+    }
+  })
+}
+
+test "a batch is set up once, even if it's sent again after a crash" with scenarios {
+  play(() => {
+    (keeper, (_, gerda)) = (signed_in("admin"), invited("gerda"))
+    same_call = keeper.with_header("idempotency-key", "k1")
+    _ = set_up(same_call, gerda, "Avalanche", 2)
+    kill()
+    start([])
+    _ = set_up(same_call, gerda, "Avalanche", 2)
+    expect keeper.send(Server.batches.list(Query {})).rows.map(batch => batch.vases) == [[1, 2]]
+  })
+}
+
+test "batches that are set up at the same time get different vases" with scenarios {
+  play(() => {
+    (keeper, (_, gerda)) = (signed_in("admin"), invited("gerda"))
+    _ = tasks.map_index(3, _ => set_up(keeper, gerda, "Avalanche", 2))
+    listed = keeper.send(Server.batches.list(Query {})).rows
+    expect listed.map(batch => batch.vases) == [[5, 6], [3, 4], [1, 2]]
   })
 }

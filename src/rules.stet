@@ -9,7 +9,7 @@ pub State is saved_state.Stored {
 
   fn rules(before: State, after: State, edit tx: Tx) {
     // A new table won't compile until it's listed here.
-    State { names, batches, vases: _ } = after
+    State { names, batches, vases, last_batch: _, last_vase } = after
     is_keeper = tx.role >= Role.keeper.rank()
 
     only_own_name = names.all_changes(before.names, (id, _, _) => id == tx.user_id)
@@ -17,5 +17,28 @@ pub State is saved_state.Stored {
 
     only_keeper = batches.all_changes(before.batches, (_, _, _) => is_keeper)
     tx.guard_rule("only a keeper can add, change or delete a batch", only_keeper)
+
+    numbers_are_new = last_vase >= before.last_vase
+      and vases.all_changes(before.vases, (number, old_vase, _) => {
+        old_vase is not none or before.last_vase < number <= last_vase
+      })
+
+    tx.guard_rule("a vase's number is never used again", numbers_are_new)
+  }
+
+  // These are also tested on all the rows that a new release starts with.
+  fn invariants(before: State, after: State, edit checks: saved_state.Checks) {
+    State { batches, vases, .. } = after
+
+    has_batch = vases.all_new_values(
+      before.vases,
+      vase => vase.batch,
+      number => batches.has(number),
+    )
+      and batches.all_changes(before.batches, (number, _, batch) => {
+        batch is not none or vases.count_by(it => it.batch, number) == 0
+      })
+
+    checks.guard_rule("every vase belongs to a batch", has_batch)
   }
 }

@@ -1,6 +1,6 @@
 // What the server saves. The tables are private to this module, so everything else reads them
-// through access.stet. rules.stet says how they may change.
-part access, rules
+// through access.stet and changes them through changes.stet. rules.stet says how they may change.
+part access, changes, rules
 
 import calls
 import time { Date }
@@ -9,6 +9,7 @@ import server/members
 import server/saved_state { Tx }
 import server/store
 import ../share/flowers { Flower }
+import ./day
 import ./roles { Role }
 import ./vase { Vase }
 
@@ -21,16 +22,28 @@ pub type VarietyName = Text
 
 pub type Lot = Text where it.char_count() <= 40, "Keep the lot to 40 characters."
 
+pub type VaseCount = Int where 1 <= it <= 24, "Choose from 1 to 24 vases."
+
 // Where a batch came from. `lot` is the grower's own reference, and may be empty.
 pub data Label { grower_id: Text, flower: Flower, variety: VarietyName, lot: Lot }
 
 pub data Batch { label: Label, set_up_on: Date }
 
+pub data VaseIndexes { batch: store.Index<Int> }
+
+pub VaseIndexes is store.Indexes<Int, Vase> {
+  fn add_keys(edit self, _number: Int, vase: Vase) { @batch.add(vase.batch) }
+}
+
 pub type State {
   // By user id. Show these to others, and not email addresses.
   names: store.Table<Text, UserName> = store.Table(),
-  batches: store.Table<Int, Batch> = store.Table(),  // by number
-  vases: store.Table<Int, Vase> = store.Table(),  // by number
+  batches: store.Table<Int, Batch> = store.Table(),                            // by number
+  vases: store.Table<Int, Vase, store.InMemory, VaseIndexes> = store.Table(),  // by number
+
+  // The latest numbers that were given out. They only go up, so that none is used twice.
+  last_batch: Int = 0,
+  last_vase: Int = 0,
 }
 
 pub State is store.Tables
@@ -45,6 +58,3 @@ pub const store_options: saved_state.Options = saved_state.Options {
     top_role: Role.admin.rank(),  // So that an admin who leaves can be removed by another.
   },
 }
-
-pub fn State.set_name(edit self, id: Str, name: UserName) { @names.put(id, name) }
-pub fn State.remove_name(edit self, id: Str) { @names.remove(id) }

@@ -3,6 +3,8 @@
 
 const monday = Date { year: 2027, month: 3, day: 1 }
 
+const new_vase = Vase { batch: 1, set_up_on: monday }
+
 fn roses() -> Batch {
   Batch {
     label: Label { grower_id: "gerda", flower: :rose, variety: "Avalanche", lot: "" },
@@ -14,6 +16,8 @@ fn roses() -> Batch {
 fn is_allowed(role: Role, make_edit: fn(edit State)) -> Bool {
   var before = State {}
   before.batches.insert(1, roses())
+  before.vases.insert(1, new_vase)
+  (before.last_batch, before.last_vase) = (1, 2)
   var after = copy before, tx = saved_state.fake_tx(role.name, Moment.epoch(), role.rank())
   make_edit(edit after)
   saved_state.run_rules(before, after, edit tx)
@@ -28,5 +32,24 @@ test "only a keeper can set someone else's name" {
 
 test "only a keeper can add, change or delete a batch" (role: Role) {
   expect is_allowed(role, db => db.batches.put(2, roses())) == role.keeps_room()
-  expect is_allowed(role, db => db.batches.remove(1)) == role.keeps_room()
+  expect is_allowed(role, db => {
+    db.vases.remove(1)
+    db.batches.remove(1)
+  }) == role.keeps_room()
+}
+
+fn State.add_vase(edit self, take vase: Vase) {
+  @last_vase += 1
+  @vases.put(@last_vase, vase)
+}
+
+test "a vase's number is never used again" {
+  expect is_allowed(:keeper, db => db.add_vase(new_vase))
+  expect not is_allowed(:keeper, db => db.vases.put(each(2, 3), new_vase))
+  expect not is_allowed(:keeper, db => { db.last_vase = 1 })
+}
+
+test "every vase belongs to a batch" {
+  expect not is_allowed(:keeper, db => db.add_vase(Vase { ..new_vase, batch: 2 }))
+  expect not is_allowed(:keeper, db => db.batches.remove(1))
 }

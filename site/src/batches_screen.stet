@@ -3,6 +3,7 @@ import locale
 import extra/data_table { Query, column }
 import ../../src/batches { ListedBatch }
 import ./layout { Shell }
+import ./words
 
 view BatchesScreen(
   edit search: Text = "",
@@ -31,6 +32,7 @@ view BatchesScreen(
     column("variety", "Variety"),
     column("grower", "Grower"),
     column("lot", "Lot", sortable: false),
+    column("vases", "Vases", sortable: false),
     column("set_up_on", "Set up"),
   ]
   live table = data_table.table(
@@ -56,6 +58,7 @@ view BatchCell(batch: ListedBatch, field: Str) {
     "variety" => "{batch.flower.label} {batch.variety}"
     "grower" => "{batch.grower}"
     "lot" => "{batch.lot}"
+    "vases" => "{words.number_range(batch.vases)}"
     else => "{locale.date(batch.set_up_on)}"
   }
 }

@@ -7,9 +7,10 @@ import unicode
 import extra/data_table { Query, ServerPage }
 import extra/text_order
 import server/backend { Staff, Tx }
+import server/members { Member }
 import ../share/flowers { Flower }
 import ./roles
-import ./state { Batch, Label, Lot, State, VarietyName, VaseCount }
+import ./state { database, Batch, Label, Lot, State, VarietyName, VaseCount }
 
 pub data ListedBatch {
   number: Int,
@@ -63,6 +64,32 @@ fn sort(edit batches: List<ListedBatch>, order: data_table.Sort) {
 // A batch's label as the keeper fills it in.
 pub data Details { grower_id: Text?, flower: Flower, variety: VarietyName, lot: Lot }
 
+pub data GrowerChoice { id: Text, name: Text, email: Text }
+pub data VarietyChoice { flower: Flower, name: Text }
+
+// What the keeper picks from when filling in a label.
+pub data Choices { growers: List<GrowerChoice>, varieties: List<VarietyChoice> }
+
+export query choices(keeper: Staff) -> Choices {
+  db = database.state()
+  var growers = database.members().list().items.filter(is_grower).map(member => {
+    GrowerChoice { id: member.id, name: db.name_of(keeper, member.id), email: member.name }
+  })
+
+  var varieties = Map
+    .of(db.all_batches(keeper), ((_, batch)) => {
+      (
+        batch.label.variety_key(),
+        VarietyChoice { flower: batch.label.flower, name: batch.label.variety },
+      )
+    })
+    .values()
+
+  text_order.sort_by(edit growers, grower => grower.name)
+  text_order.sort_by(edit varieties, variety => variety.name)
+  Choices { growers, varieties }
+}
+
 // Returns the new batch's number.
 export mutation set_up(
   keeper: Staff,
@@ -85,11 +112,11 @@ fn Details.to_label(self) -> Label {
   }
 }
 
+fn is_grower(member: Member) -> Bool {
+  roles.with_rank(member.role) is :grower and not member.disabled
+}
+
 fn check_is_grower(tx: Tx, id: Str) {
-  is_grower = tx.members.get(id) is some(member)
-    and roles.with_rank(member.role) is :grower
-    and not member.disabled
-  if not is_grower {
-    fail calls.invalid("That person isn't one of the room's growers.")
-  }
+  if tx.members.get(id) is some(member) and is_grower(member) { return }
+  fail calls.invalid("That person isn't one of the room's growers.")
 }

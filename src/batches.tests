@@ -1,5 +1,5 @@
 import tasks
-import test_tabs { css }
+import test_tabs { css, wait }
 import server/scenarios { kill, start }
 import ./account { joined, signed_in }
 import ./helpers { details, set_up }
@@ -59,5 +59,35 @@ test "batches that are set up at the same time get different vases" with scenari
     _ = tasks.map_index(3, _ => set_up(keeper, gerda, "Avalanche", 2))
     listed = keeper.send(Server.batches.list(Query {})).rows
     expect listed.map(batch => batch.vases) == [[5, 6], [3, 4], [1, 2]]
+  })
+}
+
+test "a keeper fills in the form, and is told about each mistake" with scenarios, test_tabs {
+  play(() => {
+    (keeper, (_, gerda), _) = (signed_in("admin"), invited("gerda"), invited("jan", :judge))
+    _ = set_up(keeper, gerda, "Strong Gold", 2, flower: :tulip)
+    _ = set_up(keeper, gerda, "Red Naomi", 1)
+    tab = keeper.open_tab("/batches")
+    tab.click("Set up a batch")
+    tab.type("Grower", "jan (jan@example.com)")
+    tab.type("Flower", "Tulip")
+    tab.type("Variety", "o")
+    expect tab.texts(css("[role=option]")) == ["Strong Gold"]
+    tab.click(css("[role=option]"))
+    tab.type("Number of vases", "25")
+    tab.click("Set up vases")
+    expect tab.is_visible("Choose a grower from the list.")
+    expect tab.is_visible("Choose from 1 to 24 vases.")
+
+    tab.type("Grower", "gerda (gerda@example.com)")
+    tab.type("Number of vases", "4")
+    tab.type("Lot (optional)", "W09")
+    tab.set_network(each(:ok, :lost_reply(1)))
+    tab.click("Set up vases")
+    wait(20s)
+    tab.visit("/batches")
+    expect tab.count(css("tbody tr")) == 3
+    expect tab.texts(css("tbody tr:first-child td"))[..4]
+      == ["Tulip Strong Gold", "gerda", "W09", "4–7"]
   })
 }

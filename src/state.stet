@@ -4,6 +4,7 @@ part access, changes, rules
 
 import calls
 import time { Date }
+import unicode
 import server/backend { Staff }
 import server/members
 import server/saved_state { Tx }
@@ -26,6 +27,9 @@ pub type VaseCount = Int where 1 <= it <= 24, "Choose from 1 to 24 vases."
 
 // Where a batch came from. `lot` is the grower's own reference, and may be empty.
 pub data Label { grower_id: Text, flower: Flower, variety: VarietyName, lot: Lot }
+
+// Batches with the same key are of the same variety, however its name was typed.
+pub fn Label.variety_key(self) -> (Flower, Text) { (@flower, unicode.name_key(@variety)) }
 
 pub data Batch { label: Label, set_up_on: Date }
 

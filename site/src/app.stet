@@ -4,6 +4,7 @@ import site
 import ../../src/account
 import ./layout { Layout, Shell }
 import ./account_screen
+import ./batch_forms
 import ./batches_screen
 import ./people_screen
 import ./reset_screens

@@ -1,4 +1,5 @@
 // The keeper's register of every batch.
+import icons { Icon }
 import locale
 import extra/data_table { Query, column }
 import ../../src/batches { ListedBatch }
@@ -47,7 +48,10 @@ view BatchesScreen(
   )
 
   <title>"Batches"</title>
-  <header><h1>"Batches"</h1></header>
+  <header>
+    <h1>"Batches"</h1>
+    <a class="button primary" href="/batches/new"><Icon name={icons.plus}/>"Set up a batch"</a>
+  </header>
   <data_table.DataTable table={@table} label="Batches" empty="No batches have been set up yet.">
     view cell(batch, field) { <BatchCell batch={batch} field={field}/> }
   </data_table.DataTable>

@@ -1,0 +1,108 @@
+// The forms in which a keeper says where a batch came from.
+import editing { Draft }
+import router
+import text_search
+import widgets/combobox
+import ../../share/flowers { Flower }
+import ../../src/batches { Choices, Details }
+import ./layout { Field, Shell }
+
+const most_suggestions = 50
+
+view NewBatchScreen() at "/batches/new" in Shell {
+  live choices = await Server.batches.choices()
+  var draft = Draft<Details>.blank().preset((edit new) => new.flower.set(:rose))
+
+  <title>"Set up a batch"</title>
+  <hgroup>
+    <h1>"Set up a batch"</h1>
+    <p>"Each vase gets the next free number, and today is its day 0."</p>
+  </hgroup>
+  if @choices.growers.is_empty() {
+    <p class="empty">
+      <span>"There are no growers yet. " <a href="/people">"Invite one"</a> " first."</span>
+    </p>
+  } else {
+    <form
+      class="card short-form"
+      edits={edit @draft}
+      key={1}
+      on.submit={
+        _ = await Server.batches.set_up(form)
+        router.push("/batches")
+      }
+    >
+      <DetailFields draft={edit @draft} choices={@choices}/>
+      <Field label="Number of vases" name="count" type="number" value="5" required/>
+      <footer>
+        <button type="button" on.click={router.push("/batches")}>"Cancel"</button>
+        <button class="primary">"Set up vases"</button>
+      </footer>
+    </form>
+  }
+}
+
+view DetailFields(edit draft: Draft<Details>, choices: Choices) {
+  var grower_search = ""
+  live growers = choices.growers.map(grower => combobox.Option {
+    value: grower.id,
+    label: "{grower.name} ({grower.email})",
+  })
+
+  live found = @growers.filter(option => text_search.contains(option.label, @grower_search))
+
+  <div>
+    <label>
+      "Grower"
+      <combobox.SelectField
+        value={edit @draft.grower_id}
+        options={first_few(@found)}
+        saved={@growers.first_where(option => @draft.grower_id.value() == some(option.value))}
+        not_an_option="Choose a grower from the list."
+        on.search={@grower_search = value}
+        required
+      />
+    </label>
+  </div>
+  <div>
+    <label>
+      "Flower"
+      <select value={edit @draft.flower}>
+        for flower in Flower.all { <option value={flower.name}>{flower.label}</option> }
+      </select>
+    </label>
+    <small class="muted">"This is all that the judges are told."</small>
+  </div>
+  <VarietyField draft={edit @draft} choices={choices}/>
+  <Field label="Lot (optional)" value={edit @draft.lot} autocomplete="off"/>
+}
+
+// Suggests the varieties that the room knows, since a misspelled one would get a promise of its
+// own.
+view VarietyField(edit draft: Draft<Details>, choices: Choices) {
+  live typed = @draft.variety.text()
+  live suggested = choices.varieties.filter(variety => {
+    @draft.flower.value() == variety.flower and text_search.contains(variety.name, @typed)
+  })
+
+  <div>
+    <label>
+      "Variety"
+      <combobox.Combobox
+        text={@typed}
+        options={first_few(@suggested.map(variety => variety.name))}
+        no_options=""
+        form-part={edit @draft.variety}
+        on.input={editing.enter(edit @draft.variety, value)}
+        on.pick={editing.enter(edit @draft.variety, value)}
+        required
+      >
+        view row(name) { {name} }
+      </combobox.Combobox>
+    </label>
+  </div>
+}
+
+fn first_few<T: Copy + Owned>(options: [T]) -> List<T> {
+  options[..min(options.size, most_suggestions)]
+}

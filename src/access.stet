@@ -12,6 +12,8 @@ pub fn State.own_name(self, user: backend.User) -> Text { @names.get(user.id) el
 
 pub fn State.name_of(self, _keeper: Staff, id: Str) -> Text { @names.get(id) else "" }
 
+pub fn State.is_insider(self, _keeper: Staff, id: Str) -> Bool { @insiders.has(id) }
+
 pub fn State.all_batches(self, _keeper: Staff) -> List<(Int, Batch)> { @batches.all().to_list() }
 
 pub fn State.vase_numbers(self, _keeper: Staff, batch: Int) -> List<Int> {

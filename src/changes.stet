@@ -2,14 +2,35 @@
 // and rules.stet stands behind it.
 part of state
 
+// ## People
+
 pub fn State.set_name(edit self, id: Str, name: UserName) { @names.put(id, name) }
-pub fn State.remove_name(edit self, id: Str) { @names.remove(id) }
+
+pub fn State.add_insider(edit self, id: Str) { @insiders.put(id, ()) }
+
+// This has to be called whenever someone is given a role.
+pub fn State.admit_as(edit self, id: Str, role: Role) {
+  if role is :judge and @insiders.has(id) {
+    fail calls.invalid("They can't be a judge, since they know who grew some of the room's vases.")
+  }
+
+  if role.keeps_room() { @add_insider(id) }
+}
+
+pub fn State.forget(edit self, id: Str) {
+  if @batches.count_by(it => it.grower, id) > 0 {
+    fail calls.invalid("They have batches in the room, so their invitation has to stay.")
+  }
+
+  @names.remove(id)
+}
 
 // ## Batches
 
 // Returns the new batch's number.
 pub fn State.set_up(edit self, _keeper: Staff, tx: Tx, label: Label, count: VaseCount) -> Int {
   set_up_on = day.today(tx.now)
+  @add_insider(label.grower_id)
   @last_batch += 1
   @batches.insert(@last_batch, Batch { label, set_up_on })
   for _ in 0..count {

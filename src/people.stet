@@ -4,6 +4,7 @@
 //
 // Nothing here sets a password or an address, since whoever can do that can sign in as anyone, and
 // read what's private to them. People choose their own passwords, by a link that's mailed to them.
+import fields
 import server/backend { After, Staff, Tx }
 import server/members
 import server/password_reset
@@ -21,7 +22,10 @@ pub fn add_first_admin() {
     "ADMIN_PASSWORD",
     database,
     Role.admin.rank(),
-    (draft, admin) => { draft.state.set_name(admin.id, "Admin") },
+    (draft, admin) => {
+      draft.state.set_name(admin.id, "Admin")
+      draft.state.add_insider(admin.id)
+    },
   )
 }
 
@@ -33,7 +37,10 @@ pub data Person {
   is_invited: Bool,
   is_disabled: Bool,
   may_change: Bool,
+  may_judge: Bool,
 }
+
+pub Person is fields.Fields
 
 export query list(staff: Staff) -> List<Person> {
   database.members().list().items.map(member => Person {
@@ -45,6 +52,7 @@ export query list(staff: Staff) -> List<Person> {
     is_disabled: member.disabled,
     may_change: member.role < staff.role
       or (member.role == staff.role and staff.role >= Role.admin.rank() and member.id != staff.id),
+    may_judge: not database.state().is_insider(staff, member.id),
   })
 }
 
@@ -62,7 +70,7 @@ Invitation is backend.Change {
   fn save(self, staff: Staff, edit db: State, edit tx: Tx) {
     if @role.keeps_room() { state.check_admin(staff) }
     member = password_reset.invite(edit tx, @email, members.as_staff(staff), database)
-    members.set_role(edit tx, member.id, @role.rank(), members.as_staff(staff), database)
+    give_role(staff, edit db, edit tx, member.id, @role)
     db.set_name(member.id, @name)
   }
 }
@@ -70,12 +78,17 @@ Invitation is backend.Change {
 // Removes someone who hasn't accepted, which ends their link and frees their address.
 export mutation withdraw(staff: Staff, edit db: State, edit tx: Tx, id: Text) {
   members.withdraw_invitation(edit tx, id, members.as_staff(staff), database)
-  db.remove_name(id)
+  db.forget(id)
 }
 
-export mutation set_role(staff: Staff, edit _db: State, edit tx: Tx, id: Text, role: Role) {
+export mutation set_role(staff: Staff, edit db: State, edit tx: Tx, id: Text, role: Role) {
   state.check_admin(staff)
+  give_role(staff, edit db, edit tx, id, role)
+}
+
+fn give_role(staff: Staff, edit db: State, edit tx: Tx, id: Str, role: Role) {
   members.set_role(edit tx, id, role.rank(), members.as_staff(staff), database)
+  db.admit_as(id, role)
 }
 
 // For someone who has left. They're signed out and can't sign in, and their rows stay.

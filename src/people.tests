@@ -1,6 +1,7 @@
-import test_tabs { open_tab }
+import test_tabs { becomes_true, css }
 import server/scenarios { TestClient, anonymous, checkpoint }
 import ./account { mailed_code, signed_in }
+import ./helpers { set_up }
 import ./main { play }
 import ./people
 import ./reset
@@ -23,17 +24,22 @@ test "an admin invites someone as a keeper, demotes them, and disables them"
     with scenarios, test_tabs {
   play(() => {
     (office, since) = (signed_in("admin").open_tab("/people"), checkpoint())
+    office.click("Invite someone")
     office.type("Their name", "ann")
     office.type("Their email", "ann@example.com")
-    office.type("Their role", "keeper")
-    office.click("Invite")
+    office.type("Their role", "Keeper")
+    office.click("Send invitation")
     anonymous().send(Server.reset.set_password(mailed_code("ann", since), "a-password"))
 
     ann = signed_in("ann")
     expect ann.send(Server.people.list()).size == 2
-    office.click("Make ann@example.com grower")
+    expect becomes_true(5s, () => not office.is_visible("Invited"))
+    office.click("Change ann@example.com")
+    expect office.texts(css("[role=menuitem]")) == ["Make grower", "Make admin", "Disable"]
+    office.click("Make grower")
     expect ann.send(Server.people.list()) fails e and e.kind is :forbidden
-    office.click("Disable ann@example.com")
+    office.click("Change ann@example.com")
+    office.click("Disable")
     expect ann.send(Server.people.list()) fails e and e.kind is :signed_out
   })
 }
@@ -55,5 +61,44 @@ test "an admin can disable another, even the first, but not themselves" with sce
     ann.send(Server.people.set_disabled(id_of(ann, "admin"), true))
     expect first.send(Server.people.list()) fails e and e.kind is :signed_out
     expect ann.send(Server.people.set_disabled(ann_id, true)) fails e and e.kind is :forbidden
+  })
+}
+
+test "a keeper can invite a judge, but can't change anyone's role" with scenarios {
+  play(() => {
+    ((kees, _), (_, gerda)) = (invited("kees", :keeper), invited("gerda"))
+    kees.send(Server.people.invite("Jan", "jan@example.com", :judge))
+    expect kees.send(Server.people.list()).last()?.role == :judge
+    expect kees.send(Server.people.set_role(gerda, :judge)) fails e and e.kind is :forbidden
+  })
+}
+
+test "nobody who has kept the room or had a batch in it can become a judge" with scenarios {
+  play(() => {
+    admin = signed_in("admin")
+    ((_, kees), (_, gerda), (_, bo)) = (invited("kees", :keeper), invited("gerda"), invited("bo"))
+    _ = set_up(admin, gerda, "Avalanche", 1)
+    admin.send(Server.people.set_role(kees, :grower))
+    for id in [kees, gerda] {
+      expect admin.send(Server.people.set_role(id, :judge)) fails e
+        and e.message.contains("they know who grew")
+    }
+
+    admin.send(Server.people.set_role(bo, :judge))
+    roles_now = admin.send(Server.people.list()).map(person => person.role)
+    expect roles_now == [:admin, :grower, :grower, :judge]
+  })
+}
+
+test "an invited grower who has a batch can't be removed, or invited again as a judge"
+    with scenarios {
+  play(() => {
+    admin = signed_in("admin")
+    admin.send(Server.people.invite("Gerda", "gerda@example.com", :grower))
+    gerda = id_of(admin, "gerda")
+    _ = set_up(admin, gerda, "Avalanche", 1)
+    expect admin.send(Server.people.withdraw(gerda)) fails e and e.message.contains("have batches")
+    expect admin.send(Server.people.invite("Gerda", "gerda@example.com", :judge)) fails e
+      and e.message.contains("they know who grew")
   })
 }

@@ -9,11 +9,14 @@ pub State is saved_state.Stored {
 
   fn rules(before: State, after: State, edit tx: Tx) {
     // A new table won't compile until it's listed here.
-    State { names, batches, vases, last_batch: _, last_vase } = after
+    State { names, insiders, batches, vases, last_batch: _, last_vase } = after
     is_keeper = tx.role >= Role.keeper.rank()
 
     only_own_name = names.all_changes(before.names, (id, _, _) => id == tx.user_id)
     tx.guard_rule("only a keeper can set someone else's name", only_own_name or is_keeper)
+
+    stay_insiders = insiders.all_old_rows(before.insiders, _ => false)
+    tx.guard_rule("whoever knows who grew a vase is never forgotten", stay_insiders)
 
     only_keeper = batches.all_changes(before.batches, (_, _, _) => is_keeper)
     tx.guard_rule("only a keeper can add, change or delete a batch", only_keeper)
@@ -28,7 +31,11 @@ pub State is saved_state.Stored {
 
   // These are also tested on all the rows that a new release starts with.
   fn invariants(before: State, after: State, edit checks: saved_state.Checks) {
-    State { batches, vases, .. } = after
+    State { insiders, batches, vases, .. } = after
+
+    growers_are_insiders =
+      batches.all_new_values(before.batches, batch => batch.label.grower_id, id => insiders.has(id))
+    checks.guard_rule("a batch's grower is known to be an insider", growers_are_insiders)
 
     has_batch = vases.all_new_values(
       before.vases,

@@ -33,6 +33,12 @@ pub fn Label.variety_key(self) -> (Flower, Text) { (@flower, unicode.name_key(@v
 
 pub data Batch { label: Label, set_up_on: Date }
 
+pub data BatchIndexes { grower: store.Index<Text> }
+
+pub BatchIndexes is store.Indexes<Int, Batch> {
+  fn add_keys(edit self, _number: Int, batch: Batch) { @grower.add(batch.label.grower_id) }
+}
+
 pub data VaseIndexes { batch: store.Index<Int> }
 
 pub VaseIndexes is store.Indexes<Int, Vase> {
@@ -42,8 +48,10 @@ pub VaseIndexes is store.Indexes<Int, Vase> {
 pub type State {
   // By user id. Show these to others, and not email addresses.
   names: store.Table<Text, UserName> = store.Table(),
-  batches: store.Table<Int, Batch> = store.Table(),                            // by number
-  vases: store.Table<Int, Vase, store.InMemory, VaseIndexes> = store.Table(),  // by number
+  // The ids of everyone who has kept the room or had a batch in it, and so knows who grew what.
+  insiders: store.Table<Text, ()> = store.Table(),
+  batches: store.Table<Int, Batch, store.InMemory, BatchIndexes> = store.Table(),  // by number
+  vases: store.Table<Int, Vase, store.InMemory, VaseIndexes> = store.Table(),      // by number
 
   // The latest numbers that were given out. They only go up, so that none is used twice.
   last_batch: Int = 0,

@@ -15,6 +15,7 @@ fn roses() -> Batch {
 // Returns whether the rules let someone make this edit. Their id is their role's name.
 fn is_allowed(role: Role, make_edit: fn(edit State)) -> Bool {
   var before = State {}
+  before.insiders.insert("gerda", ())
   before.batches.insert(1, roses())
   before.vases.insert(1, new_vase)
   (before.last_batch, before.last_vase) = (1, 2)
@@ -52,4 +53,14 @@ test "a vase's number is never used again" {
 test "every vase belongs to a batch" {
   expect not is_allowed(:keeper, db => db.add_vase(Vase { ..new_vase, batch: 2 }))
   expect not is_allowed(:keeper, db => db.batches.remove(1))
+}
+
+test "whoever knows who grew a vase is never forgotten" {
+  expect not is_allowed(:admin, db => db.insiders.remove("gerda"))
+}
+
+test "a batch's grower is known to be an insider" {
+  var aarts = roses()
+  aarts.label.grower_id = "aart"
+  expect not is_allowed(:keeper, db => db.batches.put(each(1, 2), aarts))
 }

@@ -1,4 +1,12 @@
 // Phrases that several screens use.
+import ../../src/roles { Role }
+
+pub table role_name(role: Role) -> Str {
+  :grower => "Grower"
+  :judge  => "Judge"
+  :keeper => "Keeper"
+  :admin  => "Admin"
+}
 
 // A batch's vases have consecutive numbers.
 pub fn number_range(numbers: [Int]) -> Text {

@@ -6,7 +6,38 @@ pub fn check_admin(staff: Staff) {
   if staff.role < Role.admin.rank() { fail calls.forbidden("Only an admin can do that.") }
 }
 
-pub fn State.own_name(self, user: backend.User) -> Text { @names.get(user.id) else "" }
+pub fn State.own_name(self, user: User) -> Text { @names.get(user.id) else "" }
+
+// ## What a judge sees
+
+pub check Judge { id: Text }
+
+pub fn State.judge(self, user: User) -> Judge {
+  @check_judge(user.id, user.role)
+  Judge { id: user.id }
+}
+
+fn State.check_judge(self, id: Str, rank: Int) {
+  claim succeeds == (rank == Role.judge.rank() and not @insiders.has(id))
+
+  if roles.with_rank(rank) is not :judge or @insiders.has(id) {
+    fail calls.forbidden("Only the panel's judges can see the round and vote.")
+  }
+}
+
+pub fn State.standing_numbers(self, _judge: Judge) -> List<Int> {
+  @vases.all_with_key(it => it.is_standing, true).keys()
+}
+
+// This is the only part of a batch's label that a judge may see.
+pub fn State.flower_in(self, _judge: Judge, number: Int) -> Flower {
+  vase = @vases.get(number) else panic("the round only has vases that exist")
+  @batches.get(vase.batch)?.label.flower else panic("every vase belongs to a batch")
+}
+
+pub fn State.own_vote(self, judge: Judge, date: Date, number: Int) -> Vote? {
+  @votes.get((date, number, judge.id))
+}
 
 // ## What a keeper sees
 

@@ -2,8 +2,10 @@ import server/access_test { Customer }
 import server/scenarios { anonymous }
 import server/two_worlds
 import ./account { joined, signed_in }
+import ./helpers { march, set_up }
 import ./main { play }
-import ./people { invited }
+import ./people { id_of, invited }
+import ./judging
 
 // This fails if a grower can see or change what's another's, or use what's only for keepers. It
 // finds each export by itself.
@@ -36,6 +38,11 @@ const only_for_admins = """
   /_calls/people/set_disabled
   """
 
+const not_for_judges = """
+  /_calls/* except /_calls/judging/* /_calls/account/* /_calls/reset/* /_calls/session
+  /_calls/sign_out
+  """
+
 // This is called for each of two users, on one server. If the test can't make an export work, it
 // prints a line to add here, and a release waits for that.
 fn set_up_users(name: Str) -> Customer {
@@ -43,11 +50,19 @@ fn set_up_users(name: Str) -> Customer {
   expect signed_out.post("/_calls/sign_out", "").status() == 204
   ((clerk, _), (leaver, leaver_id)) =
     (invited("clerk-{name}", :keeper), invited("left-{name}", :keeper))
+  (judge, _) = invited("judge-{name}", :judge)
+  _ = set_up(admin, id_of(admin, name), "{name}'s rose", 2)
+  judge.send(Server.judging.vote(1, march(1), :keep))
   Customer {
     people: [user],
-    staff: [copy admin, copy clerk],  // They may see every user's data.
-    staff_only: ["/_calls/people/*", "/_calls/batches/*"],
-    refused: [(signed_out, "/_calls/account/me"), (clerk, only_for_admins)],
+    staff: [copy admin, copy clerk, copy judge],  // They may see every user's data.
+    staff_only: ["/_calls/people/*", "/_calls/batches/*", "/_calls/judging/*"],
+    refused: [
+      (signed_out, "/_calls/account/me"),
+      (clerk, only_for_admins),
+      (clerk, "/_calls/judging/*"),
+      (judge, not_for_judges),
+    ],
     leavers: [(leaver, admin.new_call(Server.people.set_disabled(leaver_id, true)))],
   }
 }

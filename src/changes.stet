@@ -29,7 +29,8 @@ pub fn State.forget(edit self, id: Str) {
 
 // Returns the new batch's number.
 pub fn State.set_up(edit self, _keeper: Staff, tx: Tx, label: Label, count: VaseCount) -> Int {
-  set_up_on = day.today(tx.now)
+  @catch_up(tx.now)
+  set_up_on = @day.date
   @add_insider(label.grower_id)
   @last_batch += 1
   @batches.insert(@last_batch, Batch { label, set_up_on })
@@ -40,3 +41,34 @@ pub fn State.set_up(edit self, _keeper: Staff, tx: Tx, label: Label, count: Vase
 
   @last_batch
 }
+
+// ## Votes and days
+
+pub fn State.cast(edit self, tx: Tx, number: Int, date: Date, vote: Vote?) {
+  @check_judge(tx.user_id, tx.role)
+  @catch_up(tx.now)
+  @check_open(date)
+  _ = @standing_vase(number)
+  match vote {
+    some(choice) => @votes.put((date, number, tx.user_id), choice)
+    none => @votes.remove((date, number, tx.user_id))
+  }
+}
+
+fn State.check_open(self, date: Date) {
+  claim succeeds == (date == @day.date and not @day.is_closed)
+
+  if @day.has_closed(date) {
+    fail calls.invalid("That day has been closed, so its votes are final.")
+  }
+
+  if date != @day.date { fail calls.invalid("That day hasn't begun yet.") }
+}
+
+fn State.standing_vase(self, number: Int) -> Vase {
+  if @vases.get(number) is some(vase) and vase.is_standing() { return vase }
+  fail calls.invalid("Vase {number} is no longer in the test.")
+}
+
+// Moves the room on to today.
+pub fn State.catch_up(edit self, now: Moment) { @day = @day.at(now) }

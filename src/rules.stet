@@ -9,7 +9,8 @@ pub State is saved_state.Stored {
 
   fn rules(before: State, after: State, edit tx: Tx) {
     // A new table won't compile until it's listed here.
-    State { names, insiders, batches, vases, last_batch: _, last_vase } = after
+    State { names, insiders, batches, vases, votes, day: room_day, last_batch: _, last_vase } =
+      after
     is_keeper = tx.role >= Role.keeper.rank()
 
     only_own_name = names.all_changes(before.names, (id, _, _) => id == tx.user_id)
@@ -27,6 +28,26 @@ pub State is saved_state.Stored {
       })
 
     tx.guard_rule("a vase's number is never used again", numbers_are_new)
+
+    is_judge = tx.role == Role.judge.rank() and not insiders.has(tx.user_id)
+    own_votes = votes.all_changes(before.votes, ((_, _, id), _, _) => is_judge and id == tx.user_id)
+    tx.guard_rule("only a judge who doesn't know the growers votes, in their own name", own_votes)
+
+    votes_in_time = votes.all_changes(before.votes, ((date, _, _), _, _) => {
+      date == room_day.date and not room_day.is_closed and day.today(tx.now) <= date
+    })
+
+    tx.guard_rule("a vote only changes on its own day, until that's closed", votes_in_time)
+
+    votes_on_standing = votes.all_changes(before.votes, ((_, number, _), _, _) => {
+      vases.get(number) is some(vase) and vase.is_standing()
+    })
+
+    tx.guard_rule("a vote is for a standing vase", votes_on_standing)
+
+    stays_closed = before.day.date < room_day.date
+      or (before.day.date == room_day.date and (room_day.is_closed or not before.day.is_closed))
+    tx.guard_rule("a closed day is never reopened", stays_closed)
   }
 
   // These are also tested on all the rows that a new release starts with.

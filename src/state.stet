@@ -5,12 +5,12 @@ part access, changes, rules
 import calls
 import time { Date }
 import unicode
-import server/backend { Staff }
+import server/backend { Staff, User }
 import server/members
 import server/saved_state { Tx }
 import server/store
-import ../share/flowers { Flower }
-import ./day
+import ../share/flowers { Flaw, Flower }
+import ./day { Day }
 import ./roles { Role }
 import ./vase { Vase }
 
@@ -39,11 +39,16 @@ pub BatchIndexes is store.Indexes<Int, Batch> {
   fn add_keys(edit self, _number: Int, batch: Batch) { @grower.add(batch.label.grower_id) }
 }
 
-pub data VaseIndexes { batch: store.Index<Int> }
+pub data VaseIndexes { batch: store.Index<Int>, is_standing: store.Index<Bool> }
 
 pub VaseIndexes is store.Indexes<Int, Vase> {
-  fn add_keys(edit self, _number: Int, vase: Vase) { @batch.add(vase.batch) }
+  fn add_keys(edit self, _number: Int, vase: Vase) {
+    @batch.add(vase.batch)
+    @is_standing.add(vase.is_standing())
+  }
 }
+
+pub type Vote = keep | discard(flaw: Flaw?)
 
 pub type State {
   // By user id. Show these to others, and not email addresses.
@@ -52,6 +57,10 @@ pub type State {
   insiders: store.Table<Text, ()> = store.Table(),
   batches: store.Table<Int, Batch, store.InMemory, BatchIndexes> = store.Table(),  // by number
   vases: store.Table<Int, Vase, store.InMemory, VaseIndexes> = store.Table(),      // by number
+
+  // By date, vase and judge, so a judge has at most one vote on a vase each day.
+  votes: store.Table<(Date, Int, Text), Vote> = store.Table(),
+  pub readonly day: Day = day.before_first_day,
 
   // The latest numbers that were given out. They only go up, so that none is used twice.
   last_batch: Int = 0,

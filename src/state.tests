@@ -3,6 +3,7 @@
 
 const monday = Date { year: 2027, month: 3, day: 1 }
 
+const tuesday = Date { year: 2027, month: 3, day: 2 }
 const new_vase = Vase { batch: 1, set_up_on: monday }
 
 fn roses() -> Batch {
@@ -12,14 +13,27 @@ fn roses() -> Batch {
   }
 }
 
-// Returns whether the rules let someone make this edit. Their id is their role's name.
-fn is_allowed(role: Role, make_edit: fn(edit State)) -> Bool {
-  var before = State {}
-  before.insiders.insert("gerda", ())
-  before.batches.insert(1, roses())
-  before.vases.insert(1, new_vase)
-  (before.last_batch, before.last_vase) = (1, 2)
-  var after = copy before, tx = saved_state.fake_tx(role.name, Moment.epoch(), role.rank())
+// It's Monday morning, and there's one vase, which Jan has voted to keep.
+fn room() -> State {
+  var db = State { day: Day { date: monday }, last_batch: 1, last_vase: 2 }
+  db.insiders.insert("gerda", ())
+  db.batches.insert(1, roses())
+  db.vases.insert(1, new_vase)
+  db.votes.insert((monday, 1, "jan"), :keep)
+  db
+}
+
+// Returns whether the rules let someone make this edit. Their id is their role's name, unless
+// another is given.
+fn is_allowed(
+  role: Role,
+  id: Str = "",
+  before: State = room(),
+  date: Date = monday,
+  make_edit: fn(edit State),
+) -> Bool {
+  user_id = if id.is_empty() { role.name } else { id }
+  var after = copy before, tx = saved_state.fake_tx(user_id, date.start_of_day() + 9h, role.rank())
   make_edit(edit after)
   saved_state.run_rules(before, after, edit tx)
   tx.broken_rule is none
@@ -63,4 +77,29 @@ test "a batch's grower is known to be an insider" {
   var aarts = roses()
   aarts.label.grower_id = "aart"
   expect not is_allowed(:keeper, db => db.batches.put(each(1, 2), aarts))
+}
+
+test "only a judge who doesn't know the growers votes, in their own name" (role: Role) {
+  expect is_allowed(role, db => db.votes.put((monday, 1, role.name), :keep)) == (role is :judge)
+  expect not is_allowed(role, db => db.votes.remove((monday, 1, "jan")))
+  expect not is_allowed(:judge, id: "gerda", db => db.votes.put((monday, 1, "gerda"), :keep))
+}
+
+test "a vote only changes on its own day, until that's closed" {
+  closed = State { ..room(), day: Day { date: monday, is_closed: true } }
+  key = (monday, 1, "jan")
+  expect is_allowed(:judge, id: "jan", db => db.votes.remove(key))
+  expect not is_allowed(:judge, id: "jan", before: closed, db => db.votes.remove(key))
+  expect not is_allowed(:judge, id: "jan", date: tuesday, db => db.votes.remove(key))
+  expect not is_allowed(:judge, db => db.votes.put((tuesday, 1, "judge"), :keep))
+}
+
+test "a vote is for a standing vase" {
+  expect not is_allowed(:judge, db => db.votes.put((monday, 2, "judge"), :keep))
+}
+
+test "a closed day is never reopened" {
+  closed = State { ..room(), day: Day { date: tuesday, is_closed: true } }
+  date = each(monday, tuesday)
+  expect not is_allowed(:admin, before: closed, date: date, db => { db.day = Day { date } })
 }

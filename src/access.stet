@@ -50,3 +50,10 @@ pub fn State.all_batches(self, _keeper: Staff) -> List<(Int, Batch)> { @batches.
 pub fn State.vase_numbers(self, _keeper: Staff, batch: Int) -> List<Int> {
   @vases.all_with_key(it => it.batch, batch).keys()
 }
+
+pub fn State.standing_vases(self, _keeper: Staff) -> List<(Int, Vase)> { @standing() }
+
+// Unlike a vase's readings, this may be for a day that's still open.
+pub fn State.tally(self, _keeper: Staff, date: Date, number: Int) -> Tally {
+  Tally.of(@votes_on(date, number))
+}

@@ -70,5 +70,19 @@ fn State.standing_vase(self, number: Int) -> Vase {
   fail calls.invalid("Vase {number} is no longer in the test.")
 }
 
-// Moves the room on to today.
-pub fn State.catch_up(edit self, now: Moment) { @day = @day.at(now) }
+pub fn State.close_day(edit self, _keeper: Staff) { @count_votes() }
+
+// Moves the room on to today, and closes the day that it was in if nobody has. The midnight job may
+// be late, so every change that depends on the date begins with this.
+pub fn State.catch_up(edit self, now: Moment) {
+  current = @day.at(now)
+  if current == @day { return }
+  @count_votes()
+  @day = current
+}
+
+fn State.count_votes(edit self) {
+  if @day.is_closed { return }
+  for (number, vase) in @standing() { @vases.put(number, @once_closed(number, vase)) }
+  @day.is_closed = true
+}

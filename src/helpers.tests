@@ -1,11 +1,14 @@
 // Helpers for the scenes that need a room with people and vases in it.
+import calls { Seen }
 import time { Date }
 import server/scenarios { TestClient, move_clock, wait }
 import ../share/flowers { Flower }
 import ./account { signed_in }
 import ./batches { Details }
+import ./closing { Closing }
 import ./people { invited }
-import ./state { VarietyName, VaseCount, Vote }
+import ./state { VarietyName, VaseCount }
+import ./vase { Vote }
 import ./judging
 
 pub fn details(grower_id: Str, variety: VarietyName, flower: Flower = :rose) -> Details {
@@ -57,4 +60,12 @@ pub fn Cast.vote(self, votes: Str) {
       @judges[position].send(Server.judging.vote(index + 1, date, vote))
     }
   }
+}
+
+pub fn Cast.close(self, day: Int, ending: List<Int>) {
+  @keeper.send(Server.closing.close_day(Seen.of(Closing { date: march(day), ending })))
+}
+
+pub fn Cast.standing(self) -> List<Int> {
+  @judges[0].send(Server.judging.round()).vases.map(vase => vase.number)
 }

@@ -2,7 +2,8 @@
 import time { Date }
 import server/backend { Now, Tx, User }
 import ../share/flowers { Flower }
-import ./state { State, Vote }
+import ./state { State }
+import ./vase { Vote }
 
 pub data RoundVase { key number: Int, flower: Flower, my_vote: Vote? }
 pub data Round { date: Date, is_closed: Bool, vases: List<RoundVase> }

@@ -4,6 +4,7 @@ import server/http
 import ./account
 import ./account_mail
 import ./batches
+import ./closing
 import ./judging
 import ./people
 import ./reset
@@ -20,10 +21,12 @@ pub fn config() -> http.Config {
 pub fn add(edit router: backend.Router) {
   account.add_routes(edit router)
   batches.add_routes(edit router)
+  closing.add_routes(edit router)
   judging.add_routes(edit router)
   people.add_routes(edit router)
   reset.add_routes(edit router)
   backend.add_sign_out(edit router, database)
+  router.background(() => closing.close_each_midnight())
   router.background(() => account_mail.send_codes(database))
   router.background(() => account_mail.send_links(database))
 }

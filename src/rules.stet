@@ -48,6 +48,32 @@ pub State is saved_state.Stored {
     stays_closed = before.day.date < room_day.date
       or (before.day.date == room_day.date and (room_day.is_closed or not before.day.is_closed))
     tx.guard_rule("a closed day is never reopened", stays_closed)
+
+    closed_on_time = room_day == before.day
+      or (room_day.date == before.day.date and is_keeper)
+      or (room_day.date == day.today(tx.now) and (is_keeper or not room_day.is_closed))
+    tx.guard_rule("only a keeper closes a day before it's over", closed_on_time)
+
+    stay_ended = vases.all_old_rows(before.vases, vase => vase.is_standing())
+    tx.guard_rule("a vase that has left the test never changes", stay_ended)
+
+    is_closing = not before.day.is_closed and room_day.has_closed(before.day.date)
+    follow_votes = vases.all_changes(before.vases, (number, old_vase, new_vase) => {
+      match (old_vase, new_vase) {
+        (none, some(vase)) => vase.readings.is_empty() and vase.set_up_on == room_day.date
+        (some(was), some(vase)) => is_closing and vase == before.once_closed(number, was)
+        (gone, none) => gone?.readings.is_empty() != false
+      }
+    })
+
+    tx.guard_rule("a vase's record is only written by closing a day, from its votes", follow_votes)
+
+    all_counted = not is_closing or before.standing().all(((number, was)) => {
+      vases.get(number) is not some(vase)
+        or vase.readings == before.once_closed(number, was).readings
+    })
+
+    tx.guard_rule("closing a day counts the votes on every standing vase", all_counted)
   }
 
   // These are also tested on all the rows that a new release starts with.

@@ -9,10 +9,10 @@ import server/backend { Staff, User }
 import server/members
 import server/saved_state { Tx }
 import server/store
-import ../share/flowers { Flaw, Flower }
+import ../share/flowers { Flower }
 import ./day { Day }
 import ./roles { Role }
-import ./vase { Vase }
+import ./vase { Reading, Tally, Vase, Vote }
 
 // A form shows the message that follows each `where`.
 pub type UserName = Text
@@ -48,8 +48,6 @@ pub VaseIndexes is store.Indexes<Int, Vase> {
   }
 }
 
-pub type Vote = keep | discard(flaw: Flaw?)
-
 pub type State {
   // By user id. Show these to others, and not email addresses.
   names: store.Table<Text, UserName> = store.Table(),
@@ -78,4 +76,17 @@ pub const store_options: saved_state.Options = saved_state.Options {
     names: :confirmed_emails,
     top_role: Role.admin.rank(),  // So that an admin who leaves can be removed by another.
   },
+}
+
+fn State.standing(self) -> List<(Int, Vase)> {
+  @vases.all_with_key(it => it.is_standing, true).to_list()
+}
+
+fn State.votes_on(self, date: Date, number: Int) -> List<Vote> {
+  @votes.all().under((date, number)).values()
+}
+
+// Returns this vase as it will be once the room's day is closed.
+fn State.once_closed(self, number: Int, vase: Vase) -> Vase {
+  vase.after(Reading.of(vase.day_on(@day.date), @votes_on(@day.date, number)))
 }

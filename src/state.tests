@@ -103,3 +103,38 @@ test "a closed day is never reopened" {
   date = each(monday, tuesday)
   expect not is_allowed(:admin, before: closed, date: date, db => { db.day = Day { date } })
 }
+
+test "only a keeper closes a day before it's over" (role: Role) {
+  expect is_allowed(role, db => db.count_votes()) == role.keeps_room()
+  expect not is_allowed(role, db => db.catch_up(tuesday.start_of_day()))
+  expect is_allowed(role, date: tuesday, db => db.catch_up(tuesday.start_of_day()))
+}
+
+fn judged(votes: [Vote]) -> Vase { new_vase.after(Reading.of(0, votes)) }
+
+test "a vase that has left the test never changes" {
+  var ended = room()
+  ended.vases.put(1, judged([:discard(none)]))
+  expect not is_allowed(:admin, before: ended, db => db.vases.put(1, each(new_vase, judged([
+    :keep,
+  ]))))
+  expect not is_allowed(:admin, before: ended, db => db.vases.remove(1))
+}
+
+test "a vase's record is only written by closing a day, from its votes" {
+  expect not is_allowed(:admin, db => db.vases.put(1, judged([:keep])))
+  expect not is_allowed(:admin, db => db.add_vase(judged([:keep])))
+  expect not is_allowed(:admin, date: tuesday, db => db.add_vase(Vase {
+    batch: 1,
+    set_up_on: tuesday,
+  }))
+
+  expect not is_allowed(:admin, db => {
+    db.count_votes()
+    db.vases.put(1, judged([:discard(none)]))
+  })
+}
+
+test "closing a day counts the votes on every standing vase" {
+  expect not is_allowed(:admin, db => { db.day.is_closed = true })
+}

@@ -2,10 +2,20 @@
 import time { Date }
 import ../share/flowers { Flaw }
 
+pub type Vote = keep | discard(flaw: Flaw?)
+
 // A tie is undecided, and so is a day with no votes.
 pub type Verdict = keep | undecided | discard
 
 pub data Tally { keeps: Size = 0, discards: Size = 0 }
+
+pub fn Tally.of(votes: [Vote]) -> Tally {
+  claim result.keeps == votes.count(vote => vote is :keep)
+  claim result.discards == votes.count(vote => vote is :discard(_))
+
+  keeps = votes.count(vote => vote is :keep)
+  Tally { keeps, discards: votes.size - keeps }
+}
 
 pub fn Tally.verdict(self) -> Verdict {
   spec voters = @keeps + @discards
@@ -18,6 +28,13 @@ pub fn Tally.verdict(self) -> Verdict {
 
 // How the panel voted on one closed day. The vase was set up on day 0.
 pub data Reading { day: Size, tally: Tally, flaws: List<Flaw> = [] }
+
+pub fn Reading.of(day: Size, votes: [Vote]) -> Reading {
+  flaws = votes.filter_map(vote => if vote is :discard(flaw) { flaw } else { none })
+
+  // In the votes' order, the flaws would hint at which judge named each.
+  Reading { day, tally: Tally.of(votes), flaws: flaws.sorted_by(flaw => Int(flaw)) }
+}
 
 pub type Reason = Text
   where not it.is_blank() and it.char_count() <= 200, "Say why, in up to 200 characters."

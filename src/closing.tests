@@ -1,0 +1,97 @@
+import tasks
+import server/scenarios { kill, move_clock, power_loss, start, wait }
+import ./helpers { march, next_day, room_with }
+import ./main { play }
+import ./judging
+
+test "closing ends the vases that most of their voters would discard, and no others"
+    with scenarios {
+  play(() => {
+    room = room_with(5)
+    room.vote("kdd kkd kd- --- --d")
+    room.close(1, [1, 5])
+    expect room.standing() == [2, 3, 4]
+  })
+}
+
+test "once a day is closed, no vote changes and no vase comes back" with scenarios {
+  play(() => {
+    room = room_with(2)
+    jan = room.judges[0]
+    room.vote("d-- k--")
+    room.close(1, [1])
+    power_loss()
+    start([])
+    expect jan.send(Server.judging.vote(each(1, 2), march(1), each(none, some(:keep)))) fails e
+      and e.message == "That day has been closed, so its votes are final."
+    expect room.close(1, []) fails e and e.message == "That day has already been closed."
+    next_day()
+    expect jan.send(Server.judging.vote(1, march(2), :keep)) fails e
+      and e.message == "Vase 1 is no longer in the test."
+    expect room.standing() == [2]
+  })
+}
+
+test "the day isn't closed if it would end a vase that the keeper didn't see" with scenarios {
+  play(() => {
+    room = room_with(2)
+    room.vote("d-- d--")
+    expect room.close(1, [1]) fails e and e.message.contains("changed which vases would end")
+    expect room.standing() == [1, 2]
+  })
+}
+
+test "yesterday's screen can't close today" with scenarios {
+  play(() => {
+    room = room_with(1)
+    next_day()
+    expect room.close(1, []) fails e and e.message == "That day has already been closed."
+    room.vote("k--")
+  })
+}
+
+test "a day closes by itself at midnight in Amsterdam" with scenarios {
+  play(() => {
+    room = room_with(2)
+    room.vote("dd- kk-")
+    move_clock(13h + 58m)
+    wait(1m)
+    expect room.standing() == [1, 2]
+    wait(2m)
+    expect room.standing() == [2]
+  })
+}
+
+test "a day that passes while the server is down is closed when it starts" with scenarios {
+  play(() => {
+    room = room_with(2)
+    room.vote("dd- kk-")
+    kill()
+    move_clock(72h)
+    start([])
+    wait(5s)
+    expect room.standing() == [2]
+  })
+}
+
+test "a vote that races the closing is either counted or refused" with scenarios {
+  play(() => {
+    room = room_with(1)
+    room.vote("d--")
+    delay = each(0ms, 1ms, 50ms)
+    (is_counted, is_closed) = tasks.all(
+      () => {
+        wait(1ms)
+        room.judges[1].post_call(Server.judging.vote(1, march(1), :keep)).status() == 200
+      },
+      () => {
+        wait(delay)
+        not (room.close(1, [1]) fails _)
+      },
+    )
+
+    expect is_counted != is_closed
+    next_day()
+    expect room.standing() == if is_counted { [1] } else { [] }
+  })
+}

@@ -4,6 +4,10 @@
 @palette { color: #2f6b45; gray: warm }
 
 :root {
+  --keep: light-dark(#2f7549, #79c594);
+  --discard: light-dark(#a8432f, #f09580);
+  --undecided: light-dark(#8a6414, #e3bd66);
+  --on-verdict: light-dark(#fff, #15130f);
   --radius: 0.7rem;
   --font-heading: "Iowan Old Style", "Palatino Linotype", Palatino, Georgia, serif;
 }

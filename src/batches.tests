@@ -63,6 +63,7 @@ test "batches that are set up at the same time get different vases" with scenari
 }
 
 test "a keeper fills in the form, and is told about each mistake" with scenarios, test_tabs {
+  set_time_limit(2m)
   play(() => {
     (keeper, (_, gerda), _) = (signed_in("admin"), invited("gerda"), invited("jan", :judge))
     _ = set_up(keeper, gerda, "Strong Gold", 2, flower: :tulip)

@@ -1,21 +1,32 @@
 // The page. Each screen is a view with an address, in one of the files that's imported here.
 import calls { CallError }
+import router
 import site
 import ../../src/account
+import ../../src/roles { Role }
 import ./layout { Layout, Shell }
 import ./account_screen
 import ./batch_forms
 import ./batches_screen
 import ./people_screen
 import ./reset_screens
+import ./round_screen
 import ./sign_in { SignInForm }
 
 const config = site.Config {}
 
+table start_of(role: Role) -> Href {
+  :judge            => "/round"
+  :keeper or :admin => "/batches"
+  :grower           => "/account"
+}
+
 view Home() at "/" in Shell {
   live me = await Server.account.me()
 
-  <h1>"Welcome, {@me.name}"</h1>
+  task go_to_start { router.replace(start_of(@me.role)) }
+
+  <p class="sr-only">"Welcome, {@me.name}"</p>
 }
 
 // This takes a screen's place if there's no such address, or if a query that the screen awaits is

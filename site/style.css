@@ -15,6 +15,7 @@
 .brand { font-family: var(--font-heading); font-size: 1.15rem; white-space: nowrap }
 .me { display: flex; align-items: center; gap: 0.5rem; color: inherit; text-decoration: none }
 .short-form { max-width: 30rem }
+[role=combobox] { width: 100% }
 
 .sign-in { width: 100%; max-width: 24rem; margin-inline: auto }
 .signed-out { visibility: hidden }

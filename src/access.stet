@@ -47,6 +47,10 @@ pub fn State.is_insider(self, _keeper: Staff, id: Str) -> Bool { @insiders.has(i
 
 pub fn State.all_batches(self, _keeper: Staff) -> List<(Int, Batch)> { @batches.all().to_list() }
 
+pub fn State.batch(self, _keeper: Staff, number: Int) -> Batch {
+  @batches.get(number) else fail calls.not_found("There's no such batch.")
+}
+
 pub fn State.vase_numbers(self, _keeper: Staff, batch: Int) -> List<Int> {
   @vases.all_with_key(it => it.batch, batch).keys()
 }
@@ -56,4 +60,16 @@ pub fn State.standing_vases(self, _keeper: Staff) -> List<(Int, Vase)> { @standi
 // Unlike a vase's readings, this may be for a day that's still open.
 pub fn State.tally(self, _keeper: Staff, date: Date, number: Int) -> Tally {
   Tally.of(@votes_on(date, number))
+}
+
+pub fn State.count_judged(self, _keeper: Staff, date: Date, judge_id: Str) -> Int {
+  @standing().count(((number, _)) => @votes.has((date, number, judge_id)))
+}
+
+pub fn State.latest_ending(self, _keeper: Staff) -> Date? {
+  @vases.all_by(it => it.ended_on).reversed().limit(1).values().first()?.end_date()
+}
+
+pub fn State.vases_ended_on(self, _keeper: Staff, date: Date) -> List<(Int, Vase)> {
+  @vases.all_with_key(it => it.ended_on, date).to_list()
 }

@@ -39,12 +39,17 @@ pub BatchIndexes is store.Indexes<Int, Batch> {
   fn add_keys(edit self, _number: Int, batch: Batch) { @grower.add(batch.label.grower_id) }
 }
 
-pub data VaseIndexes { batch: store.Index<Int>, is_standing: store.Index<Bool> }
+pub data VaseIndexes {
+  batch: store.Index<Int>,
+  is_standing: store.Index<Bool>,
+  ended_on: store.Index<Date>,
+}
 
 pub VaseIndexes is store.Indexes<Int, Vase> {
   fn add_keys(edit self, _number: Int, vase: Vase) {
     @batch.add(vase.batch)
     @is_standing.add(vase.is_standing())
+    if vase.end_date() is some(date) { @ended_on.add(date) }
   }
 }
 

@@ -72,6 +72,8 @@ pub fn Vase.discarded_on(self) -> Size? {
   if last.tally.verdict() is :discard { last.day } else { none }
 }
 
+pub fn Vase.end_date(self) -> Date? { @set_up_on.plus_days(try @discarded_on()) }
+
 pub fn Vase.is_standing(self) -> Bool { @discarded_on() is none and @withdrawal is none }
 
 // The days that the vase is credited with so far.

@@ -10,6 +10,7 @@ import ./batch_forms
 import ./batches_screen
 import ./people_screen
 import ./reset_screens
+import ./room_screen
 import ./round_screen
 import ./sign_in { SignInForm }
 
@@ -17,7 +18,7 @@ const config = site.Config {}
 
 table start_of(role: Role) -> Href {
   :judge            => "/round"
-  :keeper or :admin => "/batches"
+  :keeper or :admin => "/room"
   :grower           => "/account"
 }
 

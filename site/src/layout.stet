@@ -31,12 +31,7 @@ pub view Shell(children: view()) in Layout {
   <div class="shell">
     <header>
       <a class="brand" href="/"><Icon name={icons.flower_2}/>"Days in the Vase"</a>
-      if @me.keeps_room {
-        <nav>
-          <Link to="/batches" section="batches"><Icon name={icons.package_open}/>"Batches"</Link>
-          <Link to="/people" section="people"><Icon name={icons.users}/>"People"</Link>
-        </nav>
-      }
+      <nav><Links me={@me}/></nav>
       <div class="row end">
         <a class="me" href="/account" aria-label="Your account">
           <Avatar name={@me.name}/>
@@ -51,8 +46,19 @@ pub view Shell(children: view()) in Layout {
   </div>
 }
 
-view Link(to: Href, section: Str, children: view()) {
-  <a href={to} aria-current={if router.segments().first() == section { "page" }}>
+view Links(me: account.Me) {
+  if me.keeps_room {
+    <Link section="room" icon={icons.flower}>"Today"</Link>
+    <Link section="batches" icon={icons.package_open}>"Batches"</Link>
+    <Link section="people" icon={icons.users}>"People"</Link>
+  } else if me.role is :judge {
+    <Link section="round" icon={icons.clipboard_check}>"Today's round"</Link>
+  }
+}
+
+view Link(section: Str, icon: icons.Drawing, children: view()) {
+  <a href="/{section}" aria-current={if router.segments().first() == section { "page" }}>
+    <Icon name={icon}/>
     children()
   </a>
 }

@@ -1,6 +1,6 @@
 .round-progress {
   position: sticky;
-  top: 0;
+  top: 3.25rem;
   z-index: 1;
   display: flex;
   align-items: center;
@@ -9,6 +9,7 @@
   background: var(--background);
   white-space: nowrap;
 }
+.round-progress p { margin: 0 }
 .round-progress progress { flex: 1; min-width: 0 }
 
 .ballots {
@@ -28,7 +29,7 @@
   padding: 0.9rem 1rem 0.6rem;
   scroll-margin-top: 8rem;
 }
-.ballot h2 { font-size: 1.6rem }
+.ballot h2 { font-family: var(--font-heading); font-size: 1.6rem }
 .kept { background: color-mix(in oklab, var(--keep) 7%, var(--card)) }
 .discarded { background: color-mix(in oklab, var(--discard) 7%, var(--card)) }
 

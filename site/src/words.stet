@@ -13,3 +13,10 @@ pub fn number_range(numbers: [Int]) -> Text {
   first = numbers.first() else return ""
   if numbers.size == 1 { "{first}" } else { "{first}–{first + numbers.size - 1}" }
 }
+
+pub fn days(count: Int) -> Text { count.with_noun("day", "days") }
+
+pub fn tally(keeps: Int, discards: Int) -> Text {
+  if keeps + discards == 0 { return "No votes" }
+  if keeps == discards { "Tied, {keeps} each" } else { "{keeps} keep, {discards} discard" }
+}

@@ -1,0 +1,86 @@
+// The keeper's view of today: how the votes stand, who is still to vote, and what to clear away.
+import time { Date }
+import extra/text_order
+import server/backend { Now, Staff }
+import ../share/flowers { Flower }
+import ./closing { Closing }
+import ./roles
+import ./state { database, State }
+import ./vase { Vase, Verdict }
+
+pub data RoomVase {
+  key number: Int,
+  batch: Int,
+  flower: Flower,
+  variety: Text,
+  day: Int,
+  keeps: Int,
+  discards: Int,
+  verdict: Verdict,
+}
+
+pub data EndedVase { key number: Int, batch: Int, flower: Flower, variety: Text, life: Int }
+
+// The vases that ended on the latest day that any did.
+pub data Ended { date: Date, vases: List<EndedVase> }
+
+pub data Room { is_closed: Bool, closing: Closing, vases: List<RoomVase>, ended: Ended? }
+
+export query today(keeper: Staff, db: State, now: Now) -> Room {
+  day = db.day.at(now)
+  Room {
+    is_closed: day.is_closed,
+    closing: closing.closing_now(keeper, db, now),
+    vases: db.standing_vases(keeper)
+      .map(((number, vase)) => shown(keeper, db, day.date, number, vase)),
+    ended: db.latest_ending(keeper).map(date => ended_on(keeper, db, date)),
+  }
+}
+
+fn shown(keeper: Staff, db: State, date: Date, number: Int, vase: Vase) -> RoomVase {
+  (label, tally) = (db.batch(keeper, vase.batch).label, db.tally(keeper, date, number))
+  RoomVase {
+    number,
+    batch: vase.batch,
+    flower: label.flower,
+    variety: label.variety,
+    day: vase.day_on(date),
+    keeps: tally.keeps,
+    discards: tally.discards,
+    verdict: tally.verdict(),
+  }
+}
+
+fn ended_on(keeper: Staff, db: State, date: Date) -> Ended {
+  vases = db.vases_ended_on(keeper, date).map(((number, vase)) => {
+    label = db.batch(keeper, vase.batch).label
+    EndedVase {
+      number,
+      batch: vase.batch,
+      flower: label.flower,
+      variety: label.variety,
+      life: vase.life(),
+    }
+  })
+
+  Ended { date, vases }
+}
+
+// `judged` counts the standing vases that they've voted on today.
+pub data Panelist { key id: Text, name: Text, judged: Int }
+
+export query panel(keeper: Staff, now: Now) -> List<Panelist> {
+  db = database.state()
+  judges = database.members().list().items.filter(member => {
+    roles.with_rank(member.role) is :judge and not member.disabled and not member.invited
+  })
+
+  var panelists = judges.map(judge => Panelist {
+    id: judge.id,
+    name: db.name_of(keeper, judge.id),
+    judged: db.count_judged(keeper, db.day.at(now).date, judge.id),
+  })
+
+  text_order.sort_by(edit panelists, judge => judge.name)
+  panelists
+}

@@ -14,6 +14,7 @@
 
 .brand { font-family: var(--font-heading); font-size: 1.15rem; white-space: nowrap }
 .me { display: flex; align-items: center; gap: 0.5rem; color: inherit; text-decoration: none }
+.titled { display: flex; align-items: center; gap: 1rem; min-width: 0; overflow-wrap: anywhere }
 .short-form { max-width: 30rem }
 [role=combobox] { width: 100% }
 

@@ -55,6 +55,10 @@ pub fn State.vase_numbers(self, _keeper: Staff, batch: Int) -> List<Int> {
   @vases.all_with_key(it => it.batch, batch).keys()
 }
 
+pub fn State.vases_in(self, _keeper: Staff, batch: Int) -> List<(Int, Vase)> {
+  @vases.all_with_key(it => it.batch, batch).to_list()
+}
+
 pub fn State.standing_vases(self, _keeper: Staff) -> List<(Int, Vase)> { @standing() }
 
 // Unlike a vase's readings, this may be for a day that's still open.

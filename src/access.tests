@@ -57,8 +57,8 @@ fn set_up_users(name: Str) -> Customer {
     people: [user],
     staff: [copy admin, copy clerk, copy judge],  // They may see every user's data.
     staff_only: [
-      "/_calls/people/*", "/_calls/batches/*", "/_calls/closing/*", "/_calls/room/*",
-      "/_calls/judging/*",
+      "/_calls/people/*", "/_calls/batch/*", "/_calls/batches/*", "/_calls/closing/*",
+      "/_calls/room/*", "/_calls/judging/*",
     ],
     refused: [
       (signed_out, "/_calls/account/me"),

@@ -103,6 +103,15 @@ export mutation set_up(
   db.set_up(keeper, tx, label, count)
 }
 
+pub fn Details.of(label: Label) -> Details {
+  Details {
+    grower_id: label.grower_id,
+    flower: label.flower,
+    variety: label.variety,
+    lot: label.lot,
+  }
+}
+
 fn Details.to_label(self) -> Label {
   Label {
     grower_id: @grower_id else fail calls.invalid("Choose the grower."),

@@ -3,6 +3,7 @@ import server/backend
 import server/http
 import ./account
 import ./account_mail
+import ./batch
 import ./batches
 import ./closing
 import ./judging
@@ -21,6 +22,7 @@ pub fn config() -> http.Config {
 // A file's add_routes serves its queries and mutations.
 pub fn add(edit router: backend.Router) {
   account.add_routes(edit router)
+  batch.add_routes(edit router)
   batches.add_routes(edit router)
   closing.add_routes(edit router)
   judging.add_routes(edit router)

@@ -7,6 +7,7 @@ import ../../src/roles { Role }
 import ./layout { Layout, Shell }
 import ./account_screen
 import ./batch_forms
+import ./batch_screen
 import ./batches_screen
 import ./people_screen
 import ./reset_screens

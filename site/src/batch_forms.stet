@@ -28,8 +28,8 @@ view NewBatchScreen() at "/batches/new" in Shell {
       edits={edit @draft}
       key={1}
       on.submit={
-        _ = await Server.batches.set_up(form)
-        router.push("/batches")
+        number = await Server.batches.set_up(form)
+        router.push("/batches/{number}")
       }
     >
       <DetailFields draft={edit @draft} choices={@choices}/>

@@ -59,7 +59,9 @@ view BatchesScreen(
 
 view BatchCell(batch: ListedBatch, field: Str) {
   match field {
-    "variety" => "{batch.flower.label} {batch.variety}"
+    "variety" => <a class="row-link" href="/batches/{batch.number}">
+      "{batch.flower.label} {batch.variety}"
+    </a>
     "grower" => "{batch.grower}"
     "lot" => "{batch.lot}"
     "vases" => "{words.number_range(batch.vases)}"

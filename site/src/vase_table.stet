@@ -1,0 +1,79 @@
+// A table of vases, each with a strip that shows the verdict of every closed day.
+import locale
+import extra/data_table { column }
+import ../../src/history { DayMark, History }
+import ./words
+
+// If the vases are from several batches, each row says which.
+pub view VaseTable(vases: List<History>, shows_batch: Bool = false) {
+  live columns = [
+    column("number", "Vase", numeric: false, cell_class: "vase-number"),
+    column("set_up_on", "Set up", hidden: not shows_batch),
+    column("days", "Day by day", cell_class: "wrap", has_data: false),
+    column("status", "Outcome", cell_class: "wrap"),
+    column("life", "Life"),
+  ]
+  live table = data_table.table(vases, vase => "{vase.number}", @columns)
+
+  <data_table.Table table={@table} label="Vases">
+    view cell(vase, field) {
+      match field {
+        "number" => <strong>"Vase {vase.number}"</strong>
+        "set_up_on" => {
+          {locale.date(vase.set_up_on)}
+          <small class="muted lot">{vase.lot}</small>
+        }
+        "days" => <Strip days={vase.days}/>
+        "status" => <Outcome vase={vase}/>
+        else => <Life vase={vase}/>
+      }
+    }
+  </data_table.Table>
+  if vases.size > 25 { <data_table.Footer table={@table}/> }
+  <p class="legend muted">
+    <span><i class="mark keep"></i>"Kept"</span>
+    <span><i class="mark undecided"></i>"Tied"</span>
+    <span><i class="mark undecided unjudged"></i>"No votes"</span>
+    <span><i class="mark discard"></i>"Discarded"</span>
+  </p>
+}
+
+view Strip(days: List<DayMark>) {
+  <span class="strip">
+    if days.is_empty() { <span class="muted">"No closed day yet"</span> }
+    for mark in days {
+      label = "Day {mark.day}: {words.tally(mark.keeps, mark.discards)}"
+      <span
+        class="mark {mark.verdict.name}"
+        class.unjudged={mark.keeps + mark.discards == 0}
+        role="img"
+        aria-label={label}
+        data-tip={label}
+      >
+        "{mark.day}"
+      </span>
+    }
+  </span>
+}
+
+view Outcome(vase: History) {
+  <span class="outcome">
+    match vase.status {
+      :standing => <span class="badge success">"Standing"</span>
+      :finished => {
+        if vase.flaws.is_empty() {
+          "Discarded"
+        } else {
+          {vase.flaws.map(flaw => Text(flaw.label)).join(", ")}
+        }
+      }
+    }
+  </span>
+}
+
+view Life(vase: History) {
+  match vase.status {
+    :standing => <span class="life muted">"{vase.life} so far"</span>
+    :finished => <strong class="life">{words.days(vase.life)}</strong>
+  }
+}

@@ -1,9 +1,10 @@
 // One batch, as the keeper sees it.
 import time { Date }
-import server/backend { Staff }
+import server/backend { Staff, Tx }
 import ./batches { Details }
 import ./history { History }
 import ./state { State }
+import ./vase { Reason }
 
 pub data ShownBatch {
   number: Int,
@@ -23,4 +24,9 @@ export query get(keeper: Staff, db: State, number: Int) -> ShownBatch {
     vases: db.vases_in(keeper, number)
       .map(((vase_number, vase)) => { History.of(vase_number, vase, batch.label.lot, db.day) }),
   }
+}
+
+// Takes a vase out of the test, for a reason that has nothing to do with its flowers.
+export mutation withdraw(keeper: Staff, edit db: State, edit tx: Tx, vase: Int, reason: Reason) {
+  db.withdraw(keeper, tx, vase, reason)
 }

@@ -42,6 +42,13 @@ pub fn State.set_up(edit self, _keeper: Staff, tx: Tx, label: Label, count: Vase
   @last_batch
 }
 
+pub fn State.withdraw(edit self, _keeper: Staff, tx: Tx, number: Int, reason: Reason) {
+  @catch_up(tx.now)
+  var vase = @standing_vase(number)
+  vase.withdrawal = Withdrawal { day: vase.day_on(@day.date), reason }
+  @vases.put(number, vase)
+}
+
 // ## Votes and days
 
 pub fn State.cast(edit self, tx: Tx, number: Int, date: Date, vote: Vote?) {

@@ -61,12 +61,22 @@ pub State is saved_state.Stored {
     follow_votes = vases.all_changes(before.vases, (number, old_vase, new_vase) => {
       match (old_vase, new_vase) {
         (none, some(vase)) => vase.readings.is_empty() and vase.set_up_on == room_day.date
-        (some(was), some(vase)) => is_closing and vase == before.once_closed(number, was)
+        (some(was), some(vase)) => {
+          counted = if is_closing { before.once_closed(number, was) } else { copy was }
+          vase == Vase { ..counted, withdrawal: vase.withdrawal }
+        }
         (gone, none) => gone?.readings.is_empty() != false
       }
     })
 
     tx.guard_rule("a vase's record is only written by closing a day, from its votes", follow_votes)
+
+    fair_withdrawals = vases.all_changes(before.vases, (_, _, new_vase) => {
+      vase = new_vase else return true
+      vase.withdrawal is none or (is_keeper and vase.discarded_on() is none)
+    })
+
+    tx.guard_rule("only a keeper withdraws a vase, and never one that has ended", fair_withdrawals)
 
     all_counted = not is_closing or before.standing().all(((number, was)) => {
       vases.get(number) is not some(vase)

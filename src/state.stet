@@ -12,7 +12,7 @@ import server/store
 import ../share/flowers { Flower }
 import ./day { Day }
 import ./roles { Role }
-import ./vase { Reading, Tally, Vase, Vote }
+import ./vase { Reading, Reason, Tally, Vase, Vote, Withdrawal }
 
 // A form shows the message that follows each `where`.
 pub type UserName = Text

@@ -138,3 +138,16 @@ test "a vase's record is only written by closing a day, from its votes" {
 test "closing a day counts the votes on every standing vase" {
   expect not is_allowed(:admin, db => { db.day.is_closed = true })
 }
+
+test "only a keeper withdraws a vase, and never one that has ended" (role: Role) {
+  withdrawal = Withdrawal { day: 0, reason: "Knocked over" }
+  expect is_allowed(role, db => db.vases.put(1, Vase { ..new_vase, withdrawal }))
+    == role.keeps_room()
+
+  var doomed = room()
+  doomed.votes.put((monday, 1, "jan"), :discard(none))
+  expect not is_allowed(role, before: doomed, db => {
+    db.count_votes()
+    db.vases.put(1, Vase { ..judged([:discard(none)]), withdrawal })
+  })
+}

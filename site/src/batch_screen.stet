@@ -1,13 +1,15 @@
 // One batch, as the keeper sees it.
 import locale
+import widgets/dialog
 import ../../src/batch
 import ./bouquet { Bouquet }
-import ./layout { Shell }
+import ./layout { Field, Shell }
 import ./vase_table { VaseTable }
 
 view BatchScreen(number: Int) at "/batches/{number}" in Shell {
   live shown = await Server.batch.get(number)
   live details = @shown.details
+  var withdrawing: Int? = none
 
   <title>"{@details.variety}, batch {number}"</title>
   <header>
@@ -22,5 +24,42 @@ view BatchScreen(number: Int) at "/batches/{number}" in Shell {
       </hgroup>
     </div>
   </header>
-  <VaseTable vases={@shown.vases}/>
+  <VaseTable vases={@shown.vases}>
+    view actions(vase) {
+      if vase.status is :standing {
+        <button
+          class="ghost small"
+          aria-label="Withdraw vase {vase.number}"
+          on.click={@withdrawing = vase.number}
+        >
+          "Withdraw"
+        </button>
+      }
+    }
+  </VaseTable>
+  if @withdrawing is some(vase) {
+    <WithdrawDialog vase={vase} on.close={@withdrawing = none}/>
+  }
+}
+
+view WithdrawDialog(vase: Int, on.close) {
+  <dialog.Dialog aria-label="Withdraw this vase" on.close={on.close()}>
+    <form
+      key={vase}
+      on.submit={
+        await Server.batch.withdraw(vase, form)
+        on.close()
+      }
+    >
+      <h2>"Withdraw vase {vase}?"</h2>
+      <p class="muted">
+        "This is for an accident, such as a vase that was knocked over. It leaves the test for good, and counts toward no promise. The grower will see your reason."
+      </p>
+      <Field label="Reason" name="reason" required autocomplete="off"/>
+      <footer>
+        <button type="button" on.click={on.close()}>"Cancel"</button>
+        <button class="danger">"Withdraw it"</button>
+      </footer>
+    </form>
+  </dialog.Dialog>
 }

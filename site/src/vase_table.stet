@@ -4,14 +4,15 @@ import extra/data_table { column }
 import ../../src/history { DayMark, History }
 import ./words
 
-// If the vases are from several batches, each row says which.
-pub view VaseTable(vases: List<History>, shows_batch: Bool = false) {
+// If the vases are from several batches, each row says which. `actions` draws a row's buttons.
+pub view VaseTable(vases: List<History>, shows_batch: Bool = false, actions: view(History)) {
   live columns = [
     column("number", "Vase", numeric: false, cell_class: "vase-number"),
     column("set_up_on", "Set up", hidden: not shows_batch),
     column("days", "Day by day", cell_class: "wrap", has_data: false),
     column("status", "Outcome", cell_class: "wrap"),
     column("life", "Life"),
+    data_table.actions_column("Actions", width: 96),
   ]
   live table = data_table.table(vases, vase => "{vase.number}", @columns)
 
@@ -25,7 +26,8 @@ pub view VaseTable(vases: List<History>, shows_batch: Bool = false) {
         }
         "days" => <Strip days={vase.days}/>
         "status" => <Outcome vase={vase}/>
-        else => <Life vase={vase}/>
+        "life" => <Life vase={vase}/>
+        else => actions(vase)
       }
     }
   </data_table.Table>
@@ -60,6 +62,7 @@ view Outcome(vase: History) {
   <span class="outcome">
     match vase.status {
       :standing => <span class="badge success">"Standing"</span>
+      :withdrawn => <span class="muted">"Withdrawn: {vase.reason}"</span>
       :finished => {
         if vase.flaws.is_empty() {
           "Discarded"
@@ -74,6 +77,7 @@ view Outcome(vase: History) {
 view Life(vase: History) {
   match vase.status {
     :standing => <span class="life muted">"{vase.life} so far"</span>
+    :withdrawn => <span class="life muted">"Not counted"</span>
     :finished => <strong class="life">{words.days(vase.life)}</strong>
   }
 }

@@ -59,6 +59,10 @@ pub fn State.vases_in(self, _keeper: Staff, batch: Int) -> List<(Int, Vase)> {
   @vases.all_with_key(it => it.batch, batch).to_list()
 }
 
+pub fn State.may_delete(self, keeper: Staff, batch: Int) -> Bool {
+  @vases_in(keeper, batch).all(((number, vase)) => @is_untouched(number, vase))
+}
+
 pub fn State.standing_vases(self, _keeper: Staff) -> List<(Int, Vase)> { @standing() }
 
 // Unlike a vase's readings, this may be for a day that's still open.

@@ -1,4 +1,5 @@
 // One batch, as the keeper sees it.
+import calls { Edit, Seen }
 import time { Date }
 import server/backend { Staff, Tx }
 import ./batches { Details }
@@ -12,6 +13,7 @@ pub data ShownBatch {
   grower: Text,
   set_up_on: Date,
   vases: List<History>,
+  may_delete: Bool,
 }
 
 export query get(keeper: Staff, db: State, number: Int) -> ShownBatch {
@@ -21,9 +23,30 @@ export query get(keeper: Staff, db: State, number: Int) -> ShownBatch {
     details: Details.of(batch.label),
     grower: db.name_of(keeper, batch.label.grower_id),
     set_up_on: batch.set_up_on,
+    may_delete: db.may_delete(keeper, number),
     vases: db.vases_in(keeper, number)
       .map(((vase_number, vase)) => { History.of(vase_number, vase, batch.label.lot, db.day) }),
   }
+}
+
+export mutation correct(
+  keeper: Staff,
+  edit db: State,
+  edit tx: Tx,
+  number: Int,
+  change: Edit<Details>,
+) -> Details {
+  saved = db.batch(keeper, number).label
+  label = change.over(Details.of(saved)).to_label()
+  if label.grower_id != saved.grower_id { batches.check_is_grower(tx, label.grower_id) }
+  db.relabel(keeper, number, label)
+  Details.of(label)
+}
+
+// This is for a batch that was entered by mistake. `seen` is its label, as the keeper saw it.
+export mutation delete(keeper: Staff, edit db: State, number: Int, seen: Seen<Details>) {
+  seen.check_unchanged(Details.of(db.batch(keeper, number).label))
+  db.delete_batch(keeper, number)
 }
 
 // Takes a vase out of the test, for a reason that has nothing to do with its flowers.

@@ -1,7 +1,8 @@
 import test_tabs { css }
 import server/scenarios
-import ./helpers { march, next_day, room_with }
+import ./helpers { details, march, next_day, room_with, set_up }
 import ./main { play }
+import ./people { id_of, invited }
 import ./judging
 
 test "a batch shows each vase's closed days and its life" with scenarios, test_tabs {
@@ -72,5 +73,60 @@ test "a vase that has ended or been withdrawn can't be withdrawn" with scenarios
     expect room.keeper.send(Server.batch.withdraw(each(1, 2), "Bad result")) fails e
       and e.message.contains("no longer in the test")
     expect room.keeper.send(Server.batch.get(1)).vases.map(vase => vase.days.size) == [1, 1]
+  })
+}
+
+test "a keeper corrects a label, even if its grower has left" with scenarios, test_tabs {
+  set_time_limit(2m)
+  play(() => {
+    room = room_with(1)
+    room.keeper.send(Server.people.set_disabled(room.gerda_id, true))
+    tab = room.keeper.open_tab("/batches/1")
+    tab.click("Correct the label")
+    expect tab.value("Grower") == "gerda"
+    tab.type("Lot (optional)", "W09")
+    tab.click("Save")
+    expect tab.is_visible("Rose from gerda, set up on Mar 1, 2027 · Lot W09")
+  })
+}
+
+test "a correction can't undo another keeper's, or give the batch to a judge" with scenarios {
+  play(() => {
+    (room, (_, aart)) = (room_with(1), invited("aart"))
+    first = details(room.gerda_id, "Avalanche")
+    to_judge = Edit.of(first, details(id_of(room.keeper, "jan"), "Avalanche"))
+    expect room.keeper.send(Server.batch.correct(1, to_judge)) fails e
+      and e.message == "That person isn't one of the room's growers."
+
+    _ = room.keeper.send(Server.batch.correct(1, Edit.of(first, details(aart, "Avalanche"))))
+    stale = Edit.of(first, details(room.gerda_id, "Red Naomi"))
+    expect room.keeper.send(Server.batch.correct(1, stale)) fails _
+    expect room.keeper.send(Server.batch.delete(1, Seen.of(first))) fails _
+    expect room.keeper.send(Server.batch.get(1)).details == details(aart, "Avalanche")
+  })
+}
+
+test "a mistaken batch can be deleted, and its numbers aren't used again"
+    with scenarios, test_tabs {
+  play(() => {
+    room = room_with(2)
+    tab = room.keeper.open_tab("/batches/1")
+    tab.click("Delete")
+    tab.click("Delete it")
+    expect tab.address() == "/batches" and tab.has_text(css("main"), "No batches have been set up")
+    _ = set_up(room.keeper, room.gerda_id, "Avalanche", 1)
+    expect room.standing() == [3]
+  })
+}
+
+test "a batch can't be deleted once one of its vases has a vote" with scenarios {
+  play(() => {
+    room = room_with(2)
+    room.vote("- k")
+    if each(false, true) { next_day() }
+    shown = room.keeper.send(Server.batch.get(1))
+    expect not shown.may_delete
+    expect room.keeper.send(Server.batch.delete(1, Seen.of(shown.details))) fails e
+      and e.message.contains("can't be deleted")
   })
 }

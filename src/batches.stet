@@ -112,7 +112,7 @@ pub fn Details.of(label: Label) -> Details {
   }
 }
 
-fn Details.to_label(self) -> Label {
+pub fn Details.to_label(self) -> Label {
   Label {
     grower_id: @grower_id else fail calls.invalid("Choose the grower."),
     flower: @flower,
@@ -125,7 +125,7 @@ fn is_grower(member: Member) -> Bool {
   roles.with_rank(member.role) is :grower and not member.disabled
 }
 
-fn check_is_grower(tx: Tx, id: Str) {
+pub fn check_is_grower(tx: Tx, id: Str) {
   if tx.members.get(id) is some(member) and is_grower(member) { return }
   fail calls.invalid("That person isn't one of the room's growers.")
 }

@@ -42,6 +42,23 @@ pub fn State.set_up(edit self, _keeper: Staff, tx: Tx, label: Label, count: Vase
   @last_batch
 }
 
+pub fn State.relabel(edit self, keeper: Staff, number: Int, label: Label) {
+  batch = Batch { ..@batch(keeper, number), label }
+  @add_insider(label.grower_id)
+  @batches.put(number, batch)
+}
+
+pub fn State.delete_batch(edit self, keeper: Staff, number: Int) {
+  if not @may_delete(keeper, number) {
+    fail calls.invalid(
+      "The test of this batch has begun, so it can't be deleted. You can withdraw its vases."
+    )
+  }
+
+  for vase_number in @vase_numbers(keeper, number) { @vases.remove(vase_number) }
+  @batches.remove(number)
+}
+
 pub fn State.withdraw(edit self, _keeper: Staff, tx: Tx, number: Int, reason: Reason) {
   @catch_up(tx.now)
   var vase = @standing_vase(number)

@@ -65,11 +65,18 @@ pub State is saved_state.Stored {
           counted = if is_closing { before.once_closed(number, was) } else { copy was }
           vase == Vase { ..counted, withdrawal: vase.withdrawal }
         }
-        (gone, none) => gone?.readings.is_empty() != false
+        (_, none) => true
       }
     })
 
     tx.guard_rule("a vase's record is only written by closing a day, from its votes", follow_votes)
+
+    stay_on_record = vases.all_changes(before.vases, (number, old_vase, new_vase) => {
+      was = old_vase else return true
+      new_vase is not none or before.is_untouched(number, was)
+    })
+
+    tx.guard_rule("a vase that has had a vote is never deleted", stay_on_record)
 
     fair_withdrawals = vases.all_changes(before.vases, (_, _, new_vase) => {
       vase = new_vase else return true

@@ -95,3 +95,8 @@ fn State.votes_on(self, date: Date, number: Int) -> List<Vote> {
 fn State.once_closed(self, number: Int, vase: Vase) -> Vase {
   vase.after(Reading.of(vase.day_on(@day.date), @votes_on(@day.date, number)))
 }
+
+// Whether this vase has had no vote and is still in the test. A closed day's votes leave a reading.
+fn State.is_untouched(self, number: Int, vase: Vase) -> Bool {
+  vase.readings.is_empty() and vase.withdrawal is none and @votes_on(@day.date, number).is_empty()
+}

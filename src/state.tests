@@ -23,6 +23,8 @@ fn room() -> State {
   db
 }
 
+fn unjudged_room() -> State { State { ..room(), votes: store.Table() } }
+
 // Returns whether the rules let someone make this edit. Their id is their role's name, unless
 // another is given.
 fn is_allowed(
@@ -47,7 +49,7 @@ test "only a keeper can set someone else's name" {
 
 test "only a keeper can add, change or delete a batch" (role: Role) {
   expect is_allowed(role, db => db.batches.put(2, roses())) == role.keeps_room()
-  expect is_allowed(role, db => {
+  expect is_allowed(role, before: unjudged_room(), db => {
     db.vases.remove(1)
     db.batches.remove(1)
   }) == role.keeps_room()
@@ -150,4 +152,10 @@ test "only a keeper withdraws a vase, and never one that has ended" (role: Role)
     db.count_votes()
     db.vases.put(1, Vase { ..judged([:discard(none)]), withdrawal })
   })
+}
+
+test "a vase that has had a vote is never deleted" {
+  var judged_earlier = unjudged_room()
+  judged_earlier.vases.put(1, judged([:keep]))
+  expect not is_allowed(:admin, before: each(room(), judged_earlier), db => db.vases.remove(1))
 }

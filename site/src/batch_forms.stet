@@ -4,6 +4,7 @@ import router
 import text_search
 import widgets/combobox
 import ../../share/flowers { Flower }
+import ../../src/batch
 import ../../src/batches { Choices, Details }
 import ./layout { Field, Shell }
 
@@ -42,7 +43,36 @@ view NewBatchScreen() at "/batches/new" in Shell {
   }
 }
 
-view DetailFields(edit draft: Draft<Details>, choices: Choices) {
+view CorrectBatchScreen(number: Int) at "/batches/{number}/label" in Shell {
+  live shown = await Server.batch.get(number)
+  live choices = await Server.batches.choices()
+  live saved = combobox.Option { value: @shown.details.grower_id else "", label: @shown.grower }
+  var draft = Draft.of(@shown.details)
+
+  <title>"Correct the label"</title>
+  <hgroup>
+    <h1>"Correct the label"</h1>
+    <p>"The batch's results will move to the grower and the variety that you choose."</p>
+  </hgroup>
+  <form
+    class="card short-form"
+    edits={edit @draft}
+    key={number}
+    on.submit={
+      await Server.batch.correct(number, form)
+      router.push("/batches/{number}")
+    }
+  >
+    <DetailFields draft={edit @draft} choices={@choices} saved={@saved}/>
+    <footer>
+      <button type="button" on.click={router.push("/batches/{number}")}>"Cancel"</button>
+      <button class="primary">"Save"</button>
+    </footer>
+  </form>
+}
+
+// `saved` is the batch's present grower, who isn't among the choices if they've left.
+view DetailFields(edit draft: Draft<Details>, choices: Choices, saved: combobox.Option? = none) {
   var grower_search = ""
   live growers = choices.growers.map(grower => combobox.Option {
     value: grower.id,
@@ -57,7 +87,9 @@ view DetailFields(edit draft: Draft<Details>, choices: Choices) {
       <combobox.SelectField
         value={edit @draft.grower_id}
         options={first_few(@found)}
-        saved={@growers.first_where(option => @draft.grower_id.value() == some(option.value))}
+        saved={
+          @growers.first_where(option => @draft.grower_id.value() == some(option.value)) else saved
+        }
         not_an_option="Choose a grower from the list."
         on.search={@grower_search = value}
         required

@@ -1,5 +1,8 @@
 // One batch, as the keeper sees it.
+import calls
+import icons { Icon }
 import locale
+import router
 import widgets/dialog
 import ../../src/batch
 import ./bouquet { Bouquet }
@@ -9,7 +12,21 @@ import ./vase_table { VaseTable }
 view BatchScreen(number: Int) at "/batches/{number}" in Shell {
   live shown = await Server.batch.get(number)
   live details = @shown.details
+  live decision = calls.deciding_on(@details)
   var withdrawing: Int? = none
+
+  fn delete() {
+    detail = "Its vases' numbers won't be used again."
+    if await dialog.confirm(
+      "Delete this batch?",
+      detail: detail,
+      accept: "Delete it",
+      is_destructive: true,
+    ) {
+      await Server.batch.delete(number, @decision.seen)
+      router.replace("/batches")
+    }
+  }
 
   <title>"{@details.variety}, batch {number}"</title>
   <header>
@@ -22,6 +39,14 @@ view BatchScreen(number: Int) at "/batches/{number}" in Shell {
           if not @details.lot.is_blank() { " · Lot {@details.lot}" }
         </p>
       </hgroup>
+    </div>
+    <div class="row">
+      <a class="button" href="/batches/{number}/label">
+        <Icon name={icons.pencil}/>"Correct the label"
+      </a>
+      if @shown.may_delete {
+        <button on.click={await delete()}><Icon name={icons.trash_2}/>"Delete"</button>
+      }
     </div>
   </header>
   <VaseTable vases={@shown.vases}>

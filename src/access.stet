@@ -39,6 +39,45 @@ pub fn State.own_vote(self, judge: Judge, date: Date, number: Int) -> Vote? {
   @votes.get((date, number, judge.id))
 }
 
+// ## What a grower sees
+
+// The right to see one grower's results.
+pub check Results { grower_id: Text }
+
+pub fn results_of(user: User, grower_id: Str) -> Results {
+  spec role = roles.with_rank(user.role)
+  claim succeeds == (role is :keeper | :admin or (role is :grower and grower_id == user.id))
+  claim if succeeds { result.grower_id == grower_id }
+
+  match roles.with_rank(user.role) {
+    :judge => fail calls.forbidden("Judges don't see growers' results.")
+    :grower if grower_id != user.id => fail no_such_results()
+    else => Results { grower_id }
+  }
+}
+
+// A stranger can't tell someone else's results from ones that don't exist.
+fn no_such_results() -> calls.CallError { calls.not_found("There are no such results.") }
+
+pub fn State.grower_name(self, results: Results) -> Text {
+  @names.get(results.grower_id) else fail no_such_results()
+}
+
+pub fn State.grown_batches(self, results: Results) -> List<(Int, Batch)> {
+  claim every pair in result { pair.1.label.grower_id == results.grower_id }
+
+  @batches.all_with_key(it => it.grower, results.grower_id).to_list()
+}
+
+pub fn State.grown_vases(self, results: Results, batch: Int) -> List<(Int, Vase)> {
+  claim every pair in result {
+    @batches.row(pair.1.batch)?.label.grower_id == results.grower_id
+  }
+
+  if @batches.get(batch)?.label.grower_id != results.grower_id { return [] }
+  @vases.all_with_key(it => it.batch, batch).to_list()
+}
+
 // ## What a keeper sees
 
 pub fn State.name_of(self, _keeper: Staff, id: Str) -> Text { @names.get(id) else "" }

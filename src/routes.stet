@@ -9,6 +9,7 @@ import ./closing
 import ./judging
 import ./people
 import ./reset
+import ./results
 import ./room
 import ./state { database }
 
@@ -28,6 +29,7 @@ pub fn add(edit router: backend.Router) {
   judging.add_routes(edit router)
   people.add_routes(edit router)
   reset.add_routes(edit router)
+  results.add_routes(edit router)
   room.add_routes(edit router)
   backend.add_sign_out(edit router, database)
   router.background(() => closing.close_each_midnight())

@@ -11,6 +11,7 @@ import ./batch_screen
 import ./batches_screen
 import ./people_screen
 import ./reset_screens
+import ./results_screen
 import ./room_screen
 import ./round_screen
 import ./sign_in { SignInForm }
@@ -20,7 +21,7 @@ const config = site.Config {}
 table start_of(role: Role) -> Href {
   :judge            => "/round"
   :keeper or :admin => "/room"
-  :grower           => "/account"
+  :grower           => "/results"
 }
 
 view Home() at "/" in Shell {

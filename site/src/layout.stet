@@ -55,6 +55,8 @@ view Links(me: account.Me) {
     <Link section="people" icon={icons.users}>"People"</Link>
   } else if me.role is :judge {
     <Link section="round" icon={icons.clipboard_check}>"Today's round"</Link>
+  } else {
+    <Link section="results" icon={icons.award}>"Promises"</Link>
   }
 }
 

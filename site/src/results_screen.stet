@@ -1,0 +1,70 @@
+// A grower's varieties, each with the life that they can promise.
+import ../../src/results { Summary }
+import ./bouquet { Bouquet }
+import ./layout { Shell }
+import ./words
+
+// With fewer finished vases than this, none may fall short, so the promise is just the worst life.
+const enough_vases = 5
+
+view ResultsScreen() at "/results" in Shell {
+  live overview = await Server.results.overview(none)
+
+  <title>"Your promises"</title>
+  <hgroup>
+    <h1>"What you can promise"</h1>
+    <p>
+      "For each variety, the longest life that at least four in five of your finished vases reached."
+    </p>
+  </hgroup>
+  if @overview.varieties.is_empty() {
+    <div class="empty">
+      <Bouquet flower={:tulip}/>
+      <p>
+        "Nothing of yours has been tested yet. Bring a batch to the test room, and its results will appear here."
+      </p>
+    </div>
+  }
+  <VarietyCards varieties={@overview.varieties}/>
+}
+
+pub view VarietyCards(varieties: List<Summary>) {
+  <ul class="varieties">
+    for variety in varieties {
+      <li class="card variety">
+        <hgroup>
+          <h2>{variety.name}</h2>
+          <p>{variety.flower.label}</p>
+        </hgroup>
+        <Bouquet flower={variety.flower}/>
+        <Promise variety={variety}/>
+      </li>
+    }
+  </ul>
+}
+
+pub view Promise(variety: Summary) {
+  <div class="promise">
+    if variety.promise is some(days) {
+      <p class="days">{words.days(days)}</p>
+      <p class="basis">
+        "Reached by {variety.reached} of {variety.finished.with_noun("finished vase", "finished vases")}"
+      </p>
+    } else {
+      <p class="days unknown">"No promise yet"</p>
+      <p class="basis">"No vase has finished"</p>
+    }
+    <div class="row">
+      if 0 < variety.finished < enough_vases {
+        <span class="badge warning" data-tip="It rests on fewer than five finished vases.">
+          "Early figure"
+        </span>
+      }
+      if variety.standing > 0 {
+        <span class="badge" data-tip="These will count once they finish.">
+          "{variety.standing} still standing"
+        </span>
+      }
+    </div>
+  </div>
+}

@@ -42,7 +42,7 @@ pub fn State.own_vote(self, judge: Judge, date: Date, number: Int) -> Vote? {
 // ## What a grower sees
 
 // The right to see one grower's results.
-pub check Results { grower_id: Text }
+pub check Results { pub readonly grower_id: Text }
 
 pub fn results_of(user: User, grower_id: Str) -> Results {
   spec role = roles.with_rank(user.role)
@@ -54,6 +54,15 @@ pub fn results_of(user: User, grower_id: Str) -> Results {
     :grower if grower_id != user.id => fail no_such_results()
     else => Results { grower_id }
   }
+}
+
+pub fn State.results_with_batch(self, user: User, number: Int) -> Results {
+  claim if succeeds { @batches.row(number)?.label.grower_id == result.grower_id }
+
+  // This comes first, so that a judge gets the same refusal whether or not the batch exists.
+  _ = results_of(user, user.id)
+  batch = @batches.get(number) else fail no_such_results()
+  results_of(user, batch.label.grower_id)
 }
 
 // A stranger can't tell someone else's results from ones that don't exist.

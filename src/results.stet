@@ -1,7 +1,8 @@
 // What a grower can promise for each of their varieties. A keeper may look at any grower's.
 import extra/text_order
 import server/backend { User }
-import ../share/flowers { Flower }
+import ../share/flowers { Flaw, Flower }
+import ./history { History }
 import ./promise
 import ./state { Results, State }
 import ./vase { Vase }
@@ -27,6 +28,49 @@ export query overview(user: User, db: State, grower_id: Text?) -> Overview {
   Overview { grower: db.grower_name(results), varieties }
 }
 
+// `count` is how many finished vases lived at least this many days.
+pub data Reach { key days: Int, count: Int }
+
+// `count` is how many finished vases had this flaw named on the day that they ended.
+pub data FlawCount { key flaw: Flaw, count: Int }
+
+pub data Report {
+  grower_id: Text,
+  grower: Text,
+  summary: Summary,
+  reach: List<Reach>,
+  flaws: List<FlawCount>,
+  vases: List<History>,
+}
+
+// Everything behind the promise for the variety that this batch is of.
+export query report(user: User, db: State, batch: Int) -> Report {
+  results = db.results_with_batch(user, batch)
+  variety = varieties_of(db, results).first_where(it => it.has_batch(batch))
+    else panic("a batch has vases, and is among its grower's")
+  vases = variety.entries.map(entry => History.of(entry.number, entry.vase, entry.lot, db.day))
+  Report {
+    grower_id: results.grower_id,
+    grower: db.grower_name(results),
+    summary: variety.summary(),
+    reach: reach_of(variety.lives()),
+    flaws: commonest_flaws(vases),
+    vases,
+  }
+}
+
+// It runs from day 0 to the first day that none of them reached.
+fn reach_of(lives: [Size]) -> List<Reach> {
+  longest = lives.max() else return []
+  List.filled_by(longest + 2, days => Reach { days, count: promise.count_reaching(lives, days) })
+}
+
+fn commonest_flaws(vases: [History]) -> List<FlawCount> {
+  counts =
+    Flaw.all.map(flaw => FlawCount { flaw, count: vases.count(vase => vase.flaws.has(flaw)) })
+  counts.filter(it => it.count > 0).sorted_by(it => -it.count)
+}
+
 data Entry { number: Int, vase: Vase, lot: Text }
 
 // All of one grower's vases of one variety, oldest first.
@@ -45,6 +89,8 @@ fn varieties_of(db: State, results: Results) -> List<Variety> {
 
   varieties.values()
 }
+
+fn Variety.has_batch(self, batch: Int) -> Bool { @entries.any(entry => entry.vase.batch == batch) }
 
 fn Variety.lives(self) -> List<Size> { @entries.filter_map(entry => entry.vase.finished_life()) }
 

@@ -2,10 +2,11 @@ import calls { Edit }
 import test_tabs { css }
 import server/scenarios
 import ./account { joined }
-import ./helpers { Cast, details, next_day, room_with, set_up }
+import ./helpers { Cast, details, march, next_day, room_with, set_up }
 import ./main { play }
 import ./people { invited }
 import ./batch
+import ./judging
 
 // Has a judge keep each vase through the day that's given for it, and discard it on the next.
 // `lives` starts at vase 1, and any vase that it doesn't reach is left standing.
@@ -73,5 +74,50 @@ test "a corrected label takes its results to the right grower" with scenarios {
 test "a new grower is told how to begin" with scenarios, test_tabs {
   play(() => {
     expect joined("aart").open_tab("/").has_text(css("main"), "Bring a batch to the test room")
+  })
+}
+
+test "a variety's report shows how many vases reached each day" with scenarios, test_tabs {
+  set_time_limit(2m)
+  play(() => {
+    room = room_with(2)
+    _ = set_up(room.keeper, room.gerda_id, "Red Naomi", 1)
+    _ = set_up(room.keeper, room.gerda_id, "Avalanche", 4)
+    run_test(room, [0, 4, 1, 2, 2, 3])
+    tab = room.gerda.open_tab("/")
+    tab.click("Avalanche")
+    expect tab.texts(css(".days")) == ["2 days"]
+    expect tab.texts(css(".vase-number strong")) == [7, 6, 5, 4, 2, 1].map(n => Text("Vase {n}"))
+    expect tab.texts(css(".life")) == ["0 so far", "3 days", "2 days", "2 days", "4 days", "0 days"]
+    expect tab.texts(css(".day .count")) == ["5", "4", "4", "2", "1", "0"]
+    expect tab.texts(css(".day.promised .label")) == ["0", "1", "2"]
+
+    // Four vases in five reach day 2, so its bar just touches the line.
+    (bars, line) = (tab.bounding_boxes(css(".bar")), tab.bounding_box(css(".threshold")))
+    expect (bars[2].y - line.y).abs() < 2.0
+    expect (bars[3].height / bars[0].height - 0.4).abs() < 0.01
+  })
+}
+
+test "a flaw is counted once for each vase that ended with it" with scenarios, test_tabs {
+  play(() => {
+    room = room_with(4)
+    room.vote("www wd- dd- wkk")
+    room.judges[2].send(Server.judging.vote(3, march(1), :discard(:bent_neck)))
+    next_day()
+    tab = room.gerda.open_tab("/results/1")
+    expect tab.texts(css(".flaws .name")) == ["Wilting", "Bent neck"]
+    expect tab.texts(css(".flaws .number")) == ["2 of 3", "1 of 3"]
+    for judge in ["jan", "joke", "joris"] { expect not tab.received_text().contains(judge) }
+  })
+}
+
+test "a report is refused in the same way whether the batch is another's or doesn't exist"
+    with scenarios {
+  play(() => {
+    (room, aart) = (room_with(1), joined("aart"))
+    report = Server.results.report(each(1, 2))
+    expect aart.send(report) fails e and e.message == "There are no such results."
+    expect room.judges[0].send(report) fails e and e.message == "Judges don't see growers' results."
   })
 }

@@ -11,6 +11,7 @@ import ./batch_screen
 import ./batches_screen
 import ./people_screen
 import ./reset_screens
+import ./report_screen
 import ./results_screen
 import ./room_screen
 import ./round_screen

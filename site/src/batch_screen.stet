@@ -41,6 +41,7 @@ view BatchScreen(number: Int) at "/batches/{number}" in Shell {
       </hgroup>
     </div>
     <div class="row">
+      <a class="button ghost" href="/results/{number}"><Icon name={icons.award}/>"Promise"</a>
       <a class="button" href="/batches/{number}/label">
         <Icon name={icons.pencil}/>"Correct the label"
       </a>

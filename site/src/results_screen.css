@@ -15,6 +15,9 @@
   margin: 0;
 }
 .variety h2 { font-family: var(--font-heading); font-size: 1.35rem; overflow-wrap: anywhere }
+.variety:hover { border-color: var(--primary) }
+.variety a { color: inherit; text-decoration: none }
+.variety a::after { content: ""; position: absolute; inset: 0 }
 .variety > :global(svg) { grid-area: 1 / 2 / 3; align-self: end }
 
 .promise { display: grid; gap: 0.35rem; align-content: start }

@@ -33,7 +33,7 @@ pub view VarietyCards(varieties: List<Summary>) {
     for variety in varieties {
       <li class="card variety">
         <hgroup>
-          <h2>{variety.name}</h2>
+          <h2><a href="/results/{variety.first_batch}">{variety.name}</a></h2>
           <p>{variety.flower.label}</p>
         </hgroup>
         <Bouquet flower={variety.flower}/>

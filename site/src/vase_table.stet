@@ -14,7 +14,12 @@ pub view VaseTable(vases: List<History>, shows_batch: Bool = false, actions: vie
     column("life", "Life"),
     data_table.actions_column("Actions", width: 96),
   ]
-  live table = data_table.table(vases, vase => "{vase.number}", @columns)
+  live table = data_table.table(
+    vases,
+    vase => "{vase.number}",
+    @columns,
+    default_sort: if shows_batch { "-number" } else { "number" },
+  )
 
   <data_table.Table table={@table} label="Vases">
     view cell(vase, field) {

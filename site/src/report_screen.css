@@ -1,0 +1,45 @@
+.findings { display: grid; grid-template-columns: 21rem minmax(0, 1fr); gap: 1rem }
+.findings h2, .findings h3 { margin: 0 }
+.findings h3 { margin-top: 0.5rem }
+@media (max-width: 48rem) { .findings { grid-template-columns: minmax(0, 1fr) } }
+
+/* The padding leaves room for the counts above the bars, and the days below them. */
+.chart { flex: 1; display: grid; overflow-x: auto; padding-block: 1.4rem 1.8rem }
+.plot {
+  position: relative;
+  display: flex;
+  gap: 3px;
+  min-height: 11rem;
+  min-width: min-content;
+  border-bottom: 1px solid var(--border);
+  font-size: 0.78rem;
+  font-variant-numeric: tabular-nums;
+  print-color-adjust: exact;
+}
+
+.day { position: relative; flex: 1; min-width: 1.1rem; text-align: center; color: var(--muted-foreground) }
+.bar {
+  position: absolute;
+  inset: auto 0 0;
+  border-radius: 0.3rem 0.3rem 0 0;
+  background: color-mix(in oklab, var(--foreground) 13%, var(--card));
+}
+.promised .bar { background: color-mix(in oklab, var(--keep) 35%, var(--card)) }
+.last .bar { background: var(--keep) }
+.last { color: var(--primary-text); font-weight: 700 }
+.count { position: absolute; inset: auto 0 100% }
+.label { position: absolute; inset: calc(100% + 0.3rem) 0 auto }
+
+.threshold {
+  position: absolute;
+  inset: 20% 0 auto;
+  z-index: 1;
+  border-top: 1px dashed var(--foreground);
+  pointer-events: none;
+}
+.threshold span { position: absolute; inset: auto 0 0.15rem auto; font-weight: 600 }
+
+.flaws { display: grid; grid-template-columns: auto 1fr auto; gap: 0.45rem 0.7rem; margin: 0; padding: 0 }
+.flaws li { display: grid; grid-column: 1 / -1; grid-template-columns: subgrid; align-items: center; margin: 0 }
+.track { display: flex; height: 0.45rem; border-radius: 1rem; background: var(--muted); print-color-adjust: exact }
+.track span { border-radius: inherit; background: var(--discard) }

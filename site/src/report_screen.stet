@@ -1,0 +1,87 @@
+// Everything behind one variety's promise.
+import ../../src/results { FlawCount, Reach, Summary }
+import ./bouquet { Bouquet }
+import ./layout { Shell }
+import ./results_screen { Promise }
+import ./vase_table { VaseTable }
+import ./words
+
+view ReportScreen(batch: Int) at "/results/{batch}" in Shell {
+  live report = await Server.results.report(batch)
+  live summary = @report.summary
+
+  <title>{@summary.name}</title>
+  <header>
+    <div class="titled">
+      <Bouquet flower={@summary.flower}/>
+      <hgroup>
+        <h1>{@summary.name}</h1>
+        <p>"{@summary.flower.label} from {@report.grower}"</p>
+      </hgroup>
+    </div>
+  </header>
+  <div class="findings">
+    <div class="card stack">
+      <h2>"The promise"</h2>
+      <Promise variety={@summary}/>
+      if not @report.flaws.is_empty() {
+        <Flaws flaws={@report.flaws} finished={@summary.finished}/>
+      }
+    </div>
+    <div class="card stack">
+      <h2>"How many vases reached each day"</h2>
+      if @report.reach.is_empty() {
+        <p class="empty">"This is drawn once the first vase has finished."</p>
+      } else {
+        <ReachChart reach={@report.reach} summary={@summary}/>
+      }
+    </div>
+  </div>
+  <section>
+    <hgroup>
+      <h2>"Every vase"</h2>
+      <p>"A vase is set up on day 0. Its life runs through the last day that the panel kept it."</p>
+    </hgroup>
+    <VaseTable vases={@report.vases} shows_batch/>
+  </section>
+}
+
+// The promise is the last bar that reaches the line.
+view ReachChart(reach: List<Reach>, summary: Summary) {
+  <div class="chart">
+    <div class="plot">
+      <div class="threshold"><span>"4 in 5"</span></div>
+      for step in reach {
+        label = "{step.count} of {summary.finished} lasted at least {words.days(step.days)}"
+        <div
+          class="day"
+          class.promised={step.days <= (summary.promise else 0)}
+          class.last={summary.promise == step.days}
+          role="img"
+          aria-label={label}
+          data-tip={label}
+        >
+          <div class="bar" style.height="{percent(step.count, summary.finished)}%">
+            <span class="count">"{step.count}"</span>
+          </div>
+          <span class="label">"{step.days}"</span>
+        </div>
+      }
+    </div>
+  </div>
+}
+
+view Flaws(flaws: List<FlawCount>, finished: Int) {
+  <h3>"Why they were discarded"</h3>
+  <ul class="flaws">
+    for named in flaws {
+      <li>
+        <span class="name">{named.flaw.label}</span>
+        <span class="track"><span style.width="{percent(named.count, finished)}%"></span></span>
+        <span class="number muted">"{named.count} of {finished}"</span>
+      </li>
+    }
+  </ul>
+}
+
+fn percent(part: Int, whole: Int) -> F64 { 100.0 * F64(part) / F64(max(whole, 1)) }

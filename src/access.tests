@@ -58,7 +58,7 @@ fn set_up_users(name: Str) -> Customer {
     staff: [copy admin, copy clerk, copy judge],  // They may see every user's data.
     staff_only: [
       "/_calls/people/*", "/_calls/batch/*", "/_calls/batches/*", "/_calls/closing/*",
-      "/_calls/room/*", "/_calls/judging/*",
+      "/_calls/growers/*", "/_calls/room/*", "/_calls/judging/*",
     ],
     refused: [
       (signed_out, "/_calls/account/me"),

@@ -35,7 +35,6 @@ pub data Reach { key days: Int, count: Int }
 pub data FlawCount { key flaw: Flaw, count: Int }
 
 pub data Report {
-  grower_id: Text,
   grower: Text,
   summary: Summary,
   reach: List<Reach>,
@@ -50,7 +49,6 @@ export query report(user: User, db: State, batch: Int) -> Report {
     else panic("a batch has vases, and is among its grower's")
   vases = variety.entries.map(entry => History.of(entry.number, entry.vase, entry.lot, db.day))
   Report {
-    grower_id: results.grower_id,
     grower: db.grower_name(results),
     summary: variety.summary(),
     reach: reach_of(variety.lives()),

@@ -6,6 +6,7 @@ import ./account_mail
 import ./batch
 import ./batches
 import ./closing
+import ./growers
 import ./judging
 import ./people
 import ./reset
@@ -26,6 +27,7 @@ pub fn add(edit router: backend.Router) {
   batch.add_routes(edit router)
   batches.add_routes(edit router)
   closing.add_routes(edit router)
+  growers.add_routes(edit router)
   judging.add_routes(edit router)
   people.add_routes(edit router)
   reset.add_routes(edit router)

@@ -52,6 +52,7 @@ view Links(me: account.Me) {
   if me.keeps_room {
     <Link section="room" icon={icons.flower}>"Today"</Link>
     <Link section="batches" icon={icons.package_open}>"Batches"</Link>
+    <Link section="growers" icon={icons.sprout}>"Growers"</Link>
     <Link section="people" icon={icons.users}>"People"</Link>
   } else if me.role is :judge {
     <Link section="round" icon={icons.clipboard_check}>"Today's round"</Link>

@@ -1,0 +1,24 @@
+// The keeper's list of everyone who has had a batch tested.
+import fields
+import time { Date }
+import server/backend { Staff }
+import ./state { Batch, State }
+
+pub data Grower { id: Text, name: Text, varieties: Int, batches: Int, latest: Date }
+
+pub Grower is fields.Fields
+
+export query list(keeper: Staff, db: State) -> List<Grower> {
+  var by_grower = Map<Text, List<Batch>>()
+  for (_, batch) in db.all_batches(keeper) {
+    by_grower.get_or_insert(batch.label.grower_id, []).push(batch)
+  }
+
+  by_grower.map((id, batches) => Grower {
+    id,
+    name: db.name_of(keeper, id),
+    varieties: Set.of(batches.map(batch => batch.label.variety_key())).size,
+    batches: batches.size,
+    latest: batches.last()?.set_up_on else panic("each group has a batch"),
+  })
+}

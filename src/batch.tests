@@ -130,3 +130,17 @@ test "a batch can't be deleted once one of its vases has a vote" with scenarios 
       and e.message.contains("can't be deleted")
   })
 }
+
+test "there's a card for each standing vase, which doesn't say where it came from"
+    with scenarios, test_tabs {
+  play(() => {
+    room = room_with(3)
+    room.keeper.send(Server.batch.withdraw(2, "Knocked over"))
+    tab = room.keeper.open_tab("/batches/1")
+    tab.click("Vase cards")
+    expect tab.texts(css(".vase-cards strong")) == ["1", "3"]
+    for secret in ["gerda", "Avalanche"] {
+      expect not tab.screen().contains(secret) and not tab.title().contains(secret)
+    }
+  })
+}

@@ -9,6 +9,7 @@ import ./account_screen
 import ./batch_forms
 import ./batch_screen
 import ./batches_screen
+import ./cards_screen
 import ./growers_screen
 import ./people_screen
 import ./reset_screens

@@ -42,11 +42,18 @@ view BatchScreen(number: Int) at "/batches/{number}" in Shell {
     </div>
     <div class="row">
       <a class="button ghost" href="/results/{number}"><Icon name={icons.award}/>"Promise"</a>
-      <a class="button" href="/batches/{number}/label">
+      <a class="button ghost" href="/batches/{number}/label">
         <Icon name={icons.pencil}/>"Correct the label"
       </a>
       if @shown.may_delete {
-        <button on.click={await delete()}><Icon name={icons.trash_2}/>"Delete"</button>
+        <button class="ghost" on.click={await delete()}>
+          <Icon name={icons.trash_2}/>"Delete"
+        </button>
+      }
+      if @shown.vases.any(vase => vase.status is :standing) {
+        <a class="button primary" href="/batches/{number}/cards">
+          <Icon name={icons.printer}/>"Vase cards"
+        </a>
       }
     </div>
   </header>

@@ -34,12 +34,29 @@ pub fn State.set_up(edit self, _keeper: Staff, tx: Tx, label: Label, count: Vase
   @add_insider(label.grower_id)
   @last_batch += 1
   @batches.insert(@last_batch, Batch { label, set_up_on })
-  for _ in 0..count {
-    @last_vase += 1
-    @vases.insert(@last_vase, Vase { batch: @last_batch, set_up_on })
+  add_copies(edit @vases, @last_vase + 1, count, Vase { batch: @last_batch, set_up_on })
+  @last_vase += count
+  @last_batch
+}
+
+fn add_copies(edit vases: Vases, first: Int, count: VaseCount, vase: Vase) {
+  claim every number: Int {
+    identical(vases.row(number), (old vases).row(number))
+      or (first <= number < first + count
+        and (old vases).row(number) is none
+        and vases.row(number) == vase)
   }
 
-  @last_batch
+  for next in first..first + count {
+    invariant every number: Int {
+      identical(vases.row(number), (old vases).row(number))
+        or (first <= number < next
+          and (old vases).row(number) is none
+          and vases.row(number) == vase)
+    }
+
+    vases.insert(next, copy vase)
+  }
 }
 
 pub fn State.relabel(edit self, keeper: Staff, number: Int, label: Label) {
@@ -49,13 +66,15 @@ pub fn State.relabel(edit self, keeper: Staff, number: Int, label: Label) {
 }
 
 pub fn State.delete_batch(edit self, keeper: Staff, number: Int) {
-  if not @may_delete(keeper, number) {
+  vases = @vases_in(keeper, number)
+  if not vases.all(((vase_number, vase)) => @is_untouched(vase_number, vase)) {
     fail calls.invalid(
       "The test of this batch has begun, so it can't be deleted. You can withdraw its vases."
     )
   }
 
-  for vase_number in @vase_numbers(keeper, number) { @vases.remove(vase_number) }
+  for (vase_number, _) in vases { @vases.remove(vase_number) }
+  if @vases.count_by(it => it.batch, number) > 0 { panic("all of its vases were just removed") }
   @batches.remove(number)
 }
 
@@ -94,7 +113,11 @@ fn State.standing_vase(self, number: Int) -> Vase {
   fail calls.invalid("Vase {number} is no longer in the test.")
 }
 
-pub fn State.close_day(edit self, _keeper: Staff) { @count_votes() }
+// If the room is still in an earlier day, that's the one with votes to count, and today has none.
+pub fn State.close_today(edit self, _keeper: Staff, now: Moment) {
+  @count_votes()
+  @day = Day { date: @day.at(now).date, is_closed: true }
+}
 
 // Moves the room on to today, and closes the day that it was in if nobody has. The midnight job may
 // be late, so every change that depends on the date begins with this.
@@ -107,6 +130,41 @@ pub fn State.catch_up(edit self, now: Moment) {
 
 fn State.count_votes(edit self) {
   if @day.is_closed { return }
-  for (number, vase) in @standing() { @vases.put(number, @once_closed(number, vase)) }
+  @vases = @vases_once_closed()
   @day.is_closed = true
+}
+
+fn State.vases_once_closed(self) -> Vases {
+  claim every number: Int {
+    if @vases.row(number) is some(vase) {
+      result.row(number) is some(counted)
+        and counted == Vase { ..vase, readings: counted.readings }
+        and (vase.is_standing() or counted == vase)
+        and if @once_closed(number, vase) returns closed { counted == closed }
+    } else {
+      result.row(number) is none
+    }
+  }
+
+  var vases = copy @vases
+  standing = @standing()
+  for done, (number, vase) in standing {
+    invariant every other: Int {
+      if @vases.row(other) is some(was) {
+        vases.row(other) is some(now)
+          and now == Vase { ..was, readings: now.readings }
+          and if standing[..done].has((other, was)) {
+            if @once_closed(other, was) returns closed { now == closed }
+          } else {
+            now == was
+          }
+      } else {
+        vases.row(other) is none
+      }
+    }
+
+    vases.put(number, @once_closed(number, vase))
+  }
+
+  vases
 }

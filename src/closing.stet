@@ -19,13 +19,15 @@ pub fn closing_now(keeper: Staff, db: State, now: Moment) -> Closing {
 }
 
 export mutation close_day(keeper: Staff, edit db: State, edit tx: Tx, seen: Seen<Closing>) {
-  db.catch_up(tx.now)
-  if db.day.has_closed(seen.value.date) { fail calls.invalid("That day has already been closed.") }
+  if db.day.at(tx.now).has_closed(seen.value.date) {
+    fail calls.invalid("That day has already been closed.")
+  }
+
   seen.check_unchanged(
     closing_now(keeper, db, tx.now),
     message: "New votes have changed which vases would end. Have another look first.",
   )
-  db.close_day(keeper)
+  db.close_today(keeper, tx.now)
 }
 
 // This runs until the server stops. If the server was down at midnight, it runs when that starts.

@@ -1,5 +1,6 @@
 // The rules that every change has to follow, whichever mutation, job or sign-up made it. If one is
-// broken, nothing is saved. state.tests breaks each of them on purpose.
+// broken, nothing is saved. Those with a `proved require` are also proved for every change, and
+// state.tests breaks each of them on purpose.
 part of state
 
 pub State is saved_state.Stored {
@@ -9,107 +10,186 @@ pub State is saved_state.Stored {
 
   fn rules(before: State, after: State, edit tx: Tx) {
     // A new table won't compile until it's listed here.
-    State { names, insiders, batches, vases, votes, day: room_day, last_batch: _, last_vase } =
-      after
+    State { names, insiders, batches, vases, votes: _, day: _, last_batch: _, last_vase: _ } = after
     is_keeper = tx.role >= Role.keeper.rank()
 
-    only_own_name = names.all_changes(before.names, (id, _, _) => id == tx.user_id)
-    tx.guard_rule("only a keeper can set someone else's name", only_own_name or is_keeper)
+    tx.guard_rule(
+      "only a keeper can set someone else's name",
+      is_keeper or names.all_changes(before.names, (id, _, _) => id == tx.user_id),
+    )
 
-    stay_insiders = insiders.all_old_rows(before.insiders, _ => false)
-    tx.guard_rule("whoever knows who grew a vase is never forgotten", stay_insiders)
+    kept_insiders = tx.keeps_rule(
+      "whoever knows who grew a vase is never forgotten",
+      insiders.all_old_rows(before.insiders, _ => false),
+    )
+    proved require kept_insiders
 
-    only_keeper = batches.all_changes(before.batches, (_, _, _) => is_keeper)
-    tx.guard_rule("only a keeper can add, change or delete a batch", only_keeper)
+    kept_batches = tx.keeps_rule(
+      "only a keeper can add, change or delete a batch",
+      batches.all_changes(before.batches, (_, _, _) => is_keeper),
+    )
+    proved require kept_batches
 
-    numbers_are_new = last_vase >= before.last_vase
-      and vases.all_changes(before.vases, (number, old_vase, _) => {
-        old_vase is not none or before.last_vase < number <= last_vase
-      })
+    kept_own_votes = tx.keeps_rule(
+      "only a judge who doesn't know the growers votes, in their own name",
+      votes_are_own(before, after, tx.user_id, tx.role),
+    )
+    proved require kept_own_votes
 
-    tx.guard_rule("a vase's number is never used again", numbers_are_new)
+    kept_in_time = tx.keeps_rule(
+      "a vote only changes on its own day, until that's closed",
+      votes_are_in_time(before, after, tx.now),
+    )
+    proved require kept_in_time
 
-    is_judge = tx.role == Role.judge.rank() and not insiders.has(tx.user_id)
-    own_votes = votes.all_changes(before.votes, ((_, _, id), _, _) => is_judge and id == tx.user_id)
-    tx.guard_rule("only a judge who doesn't know the growers votes, in their own name", own_votes)
+    kept_standing =
+      tx.keeps_rule("a vote is for a standing vase", votes_are_for_standing_vases(before, after))
+    proved require kept_standing
 
-    votes_in_time = votes.all_changes(before.votes, ((date, _, _), _, _) => {
-      date == room_day.date and not room_day.is_closed and day.today(tx.now) <= date
-    })
+    kept_closed =
+      tx.keeps_rule("a closed day is never reopened", stays_closed(before.day, after.day))
+    proved require kept_closed
 
-    tx.guard_rule("a vote only changes on its own day, until that's closed", votes_in_time)
+    kept_open = tx.keeps_rule(
+      "only a keeper closes a day before it's over",
+      closes_on_time(before.day, after.day, tx.now, is_keeper),
+    )
+    proved require kept_open
 
-    votes_on_standing = votes.all_changes(before.votes, ((_, number, _), _, _) => {
-      vases.get(number) is some(vase) and vase.is_standing()
-    })
+    kept_ended = tx.keeps_rule(
+      "a vase that has left the test never changes",
+      vases.all_old_rows(before.vases, vase => vase.is_standing()),
+    )
+    proved require kept_ended
 
-    tx.guard_rule("a vote is for a standing vase", votes_on_standing)
+    kept_records = tx.keeps_rule(
+      "a vase's record is only written by closing a day, from its votes",
+      records_follow_votes(before, after),
+    )
+    proved require kept_records
 
-    stays_closed = before.day.date < room_day.date
-      or (before.day.date == room_day.date and (room_day.is_closed or not before.day.is_closed))
-    tx.guard_rule("a closed day is never reopened", stays_closed)
+    kept_counted = tx.keeps_rule(
+      "closing a day counts the votes on every standing vase",
+      all_votes_are_counted(before, after),
+    )
+    proved require kept_counted
 
-    closed_on_time = room_day == before.day
-      or (room_day.date == before.day.date and is_keeper)
-      or (room_day.date == day.today(tx.now) and (is_keeper or not room_day.is_closed))
-    tx.guard_rule("only a keeper closes a day before it's over", closed_on_time)
+    kept_judged =
+      tx.keeps_rule("a vase that has had a vote is never deleted", judged_vases_stay(before, after))
+    proved require kept_judged
 
-    stay_ended = vases.all_old_rows(before.vases, vase => vase.is_standing())
-    tx.guard_rule("a vase that has left the test never changes", stay_ended)
+    kept_withdrawals = tx.keeps_rule(
+      "only a keeper withdraws a vase, and never one that has ended",
+      withdrawals_are_fair(before, after, is_keeper),
+    )
+    proved require kept_withdrawals
 
-    is_closing = not before.day.is_closed and room_day.has_closed(before.day.date)
-    follow_votes = vases.all_changes(before.vases, (number, old_vase, new_vase) => {
-      match (old_vase, new_vase) {
-        (none, some(vase)) => vase.readings.is_empty() and vase.set_up_on == room_day.date
-        (some(was), some(vase)) => {
-          counted = if is_closing { before.once_closed(number, was) } else { copy was }
-          vase == Vase { ..counted, withdrawal: vase.withdrawal }
-        }
-        (_, none) => true
-      }
-    })
-
-    tx.guard_rule("a vase's record is only written by closing a day, from its votes", follow_votes)
-
-    stay_on_record = vases.all_changes(before.vases, (number, old_vase, new_vase) => {
-      was = old_vase else return true
-      new_vase is not none or before.is_untouched(number, was)
-    })
-
-    tx.guard_rule("a vase that has had a vote is never deleted", stay_on_record)
-
-    fair_withdrawals = vases.all_changes(before.vases, (_, _, new_vase) => {
-      vase = new_vase else return true
-      vase.withdrawal is none or (is_keeper and vase.discarded_on() is none)
-    })
-
-    tx.guard_rule("only a keeper withdraws a vase, and never one that has ended", fair_withdrawals)
-
-    all_counted = not is_closing or before.standing().all(((number, was)) => {
-      vases.get(number) is not some(vase)
-        or vase.readings == before.once_closed(number, was).readings
-    })
-
-    tx.guard_rule("closing a day counts the votes on every standing vase", all_counted)
+    kept_numbers =
+      tx.keeps_rule("a vase's number is never used again", numbers_are_new(before, after))
+    proved require kept_numbers
   }
 
   // These are also tested on all the rows that a new release starts with.
   fn invariants(before: State, after: State, edit checks: saved_state.Checks) {
-    State { insiders, batches, vases, .. } = after
-
-    growers_are_insiders =
-      batches.all_new_values(before.batches, batch => batch.label.grower_id, id => insiders.has(id))
-    checks.guard_rule("a batch's grower is known to be an insider", growers_are_insiders)
-
-    has_batch = vases.all_new_values(
-      before.vases,
-      vase => vase.batch,
-      number => batches.has(number),
+    kept_growers = checks.keeps_rule(
+      "a batch's grower is known to be an insider",
+      growers_are_insiders(before, after),
     )
-      and batches.all_changes(before.batches, (number, _, batch) => {
-        batch is not none or vases.count_by(it => it.batch, number) == 0
-      })
-
-    checks.guard_rule("every vase belongs to a batch", has_batch)
+    proved require kept_growers
+    kept_vases =
+      checks.keeps_rule("every vase belongs to a batch", vases_have_batches(before, after))
+    proved require kept_vases
   }
+}
+
+// ## Votes
+
+fn votes_are_own(before: State, after: State, user_id: Str, rank: Int) -> Bool {
+  is_judge = rank == Role.judge.rank() and not after.insiders.has(user_id)
+  after.votes.all_changes(before.votes, ((_, _, id), _, _) => is_judge and id == user_id)
+}
+
+fn votes_are_in_time(before: State, after: State, now: Moment) -> Bool {
+  after.votes.all_changes(before.votes, ((date, _, _), _, _) => {
+    date == after.day.date and not after.day.is_closed and day.today(now) <= date
+  })
+}
+
+fn votes_are_for_standing_vases(before: State, after: State) -> Bool {
+  after.votes.all_changes(before.votes, ((_, number, _), _, _) => {
+    after.vases.get(number) is some(vase) and vase.is_standing()
+  })
+}
+
+// ## Days
+
+fn stays_closed(before: Day, after: Day) -> Bool {
+  before.date < after.date
+    or (before.date == after.date and (after.is_closed or not before.is_closed))
+}
+
+fn closes_on_time(before: Day, after: Day, now: Moment, is_keeper: Bool) -> Bool {
+  after == before
+    or (after.date == before.date and is_keeper)
+    or (after.date == day.today(now) and (is_keeper or not after.is_closed))
+}
+
+fn is_closing(before: State, after: State) -> Bool {
+  not before.day.is_closed and after.day.has_closed(before.day.date)
+}
+
+// ## Vases
+
+fn records_follow_votes(before: State, after: State) -> Bool {
+  after.vases.all_changes(before.vases, (number, old_vase, new_vase) => {
+    vase = new_vase else return true
+    was = old_vase else return vase.readings.is_empty() and vase.set_up_on == after.day.date
+    counted = if is_closing(before, after) { before.once_closed(number, was) } else { copy was }
+    vase == Vase { ..counted, withdrawal: vase.withdrawal }
+  })
+}
+
+fn all_votes_are_counted(before: State, after: State) -> Bool {
+  not is_closing(before, after) or before.standing().all(((number, was)) => {
+    after.vases.get(number) is not some(vase)
+      or vase.readings == before.once_closed(number, was).readings
+  })
+}
+
+fn judged_vases_stay(before: State, after: State) -> Bool {
+  after.vases.all_changes(before.vases, (number, old_vase, new_vase) => {
+    was = old_vase else return true
+    new_vase is not none or before.is_untouched(number, was)
+  })
+}
+
+fn withdrawals_are_fair(before: State, after: State, is_keeper: Bool) -> Bool {
+  after.vases.all_changes(before.vases, (_, _, new_vase) => {
+    vase = new_vase else return true
+    vase.withdrawal is none or (is_keeper and vase.discarded_on() is none)
+  })
+}
+
+fn numbers_are_new(before: State, after: State) -> Bool {
+  after.last_vase >= before.last_vase
+    and after.vases.all_changes(before.vases, (number, old_vase, _) => {
+      old_vase is not none or before.last_vase < number <= after.last_vase
+    })
+}
+
+// ## How the tables agree
+
+fn growers_are_insiders(before: State, after: State) -> Bool {
+  after.batches.all_new_values(
+    before.batches,
+    batch => batch.label.grower_id,
+    id => after.insiders.has(id),
+  )
+}
+
+fn vases_have_batches(before: State, after: State) -> Bool {
+  after.vases.all_new_values(before.vases, vase => vase.batch, number => after.batches.has(number))
+    and after.batches.all_changes(before.batches, (number, _, batch) => {
+      batch is not none or after.vases.count_by(it => it.batch, number) == 0
+    })
 }

@@ -53,13 +53,15 @@ pub VaseIndexes is store.Indexes<Int, Vase> {
   }
 }
 
+type Vases = store.Table<Int, Vase, store.InMemory, VaseIndexes>
+
 pub type State {
   // By user id. Show these to others, and not email addresses.
   names: store.Table<Text, UserName> = store.Table(),
   // The ids of everyone who has kept the room or had a batch in it, and so knows who grew what.
   insiders: store.Table<Text, ()> = store.Table(),
   batches: store.Table<Int, Batch, store.InMemory, BatchIndexes> = store.Table(),  // by number
-  vases: store.Table<Int, Vase, store.InMemory, VaseIndexes> = store.Table(),      // by number
+  vases: Vases = store.Table(),                                                    // by number
 
   // By date, vase and judge, so a judge has at most one vote on a vase each day.
   votes: store.Table<(Date, Int, Text), Vote> = store.Table(),
@@ -98,5 +100,7 @@ fn State.once_closed(self, number: Int, vase: Vase) -> Vase {
 
 // Whether this vase has had no vote and is still in the test. A closed day's votes leave a reading.
 fn State.is_untouched(self, number: Int, vase: Vase) -> Bool {
-  vase.readings.is_empty() and vase.withdrawal is none and @votes_on(@day.date, number).is_empty()
+  vase.readings.is_empty()
+    and vase.withdrawal is none
+    and @votes.count_under((@day.date, number)) == 0
 }

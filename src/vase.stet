@@ -100,17 +100,18 @@ pub fn Vase.finished_life(self) -> Size? {
   @life()
 }
 
-// Returns the vase as it is once the day of this reading is closed.
+// Returns the vase as it is once the day of this reading is closed. A reading comes too late if the
+// vase has left the test, or already has one for that day or a later one.
 pub fn Vase.after(self, reading: Reading) -> Vase {
-  require every earlier in @readings { earlier.day < reading.day }
-
   spec verdict = reading.tally.verdict()
-  claim if not @is_standing() { result == self }
-  claim if @is_standing() { result.is_standing() == (verdict is not :discard) }
-  claim if @is_standing() {
+  spec counts = @is_standing() and every earlier in @readings { earlier.day < reading.day }
+  claim if not counts { result == self }
+  claim if counts { result.is_standing() == (verdict is not :discard) }
+  claim if counts {
     result.life() == if verdict is :keep { reading.day } else { @life() }
   }
 
-  if not @is_standing() or reading.tally == Tally {} { return self }
+  is_late = not @is_standing() or @readings.any(earlier => earlier.day >= reading.day)
+  if is_late or reading.tally == Tally {} { return self }
   Vase { ..self, readings: @readings + [reading] }
 }

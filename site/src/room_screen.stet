@@ -67,7 +67,8 @@ fn count_undecided(today: Room) -> Int { today.vases.count(vase => vase.verdict 
 
 view CloseButton(today: Room, panel: List<Panelist>) {
   fn close_day() {
-    // Votes keep arriving while the question is open, so this holds on to what it describes.
+    // This is taken before asking, so it's just what the question describes.
+    // allow(unchecked-edit): votes keep arriving as the keeper watches, and the question lists their effect.
     seen = calls.Seen.of(today.closing)
     if await dialog.confirm(
       "Close the day?",

@@ -1,11 +1,15 @@
+import calls { Seen }
 import server/access_test { Customer }
+import server/request_search
 import server/scenarios { anonymous }
 import server/two_worlds
 import ./account { joined, signed_in }
-import ./helpers { march, set_up }
+import ./helpers { details, march, next_day, room_with, set_up }
+import ./judging
 import ./main { play }
 import ./people { id_of, invited }
-import ./judging
+import ./batch
+import ./batches
 
 // This fails if a grower can see or change what's another's, or use what's only for keepers. It
 // finds each export by itself.
@@ -32,6 +36,59 @@ test "only a keeper can tell what a member's email address is" with scenarios {
   })
 }
 
+test "a judge can't tell who grew a vase, or what its variety is" with scenarios {
+  set_time_limit(5m)
+  two_worlds.run(play, worlds => {
+    (room, (_, aart), (bo, _)) = (room_with(1), invited("aart"), invited("bo"))
+    _ = worlds.secretly_either(
+      owner: room.keeper,
+      outsiders: [room.judges[0], bo, anonymous()],
+      () => room.keeper.post_call(Server.batches.set_up(details(room.gerda_id, "Red Naomi"), 2)),
+      () => room.keeper.post_call(Server.batches.set_up(details(aart, "Avalanche"), 2)),
+    )
+    room.vote("kkk kkd ddk")
+    room.close(1, [3])
+  })
+}
+
+test "a grower can't tell how another's vase did" with scenarios {
+  set_time_limit(5m)
+  two_worlds.run(play, worlds => {
+    (room, (aart, aart_id)) = (room_with(1), invited("aart"))
+    _ = set_up(room.keeper, aart_id, "Avalanche", 1)
+    room.vote("k k")
+    next_day()
+    room.vote("- d")
+    _ = worlds.secretly_either(
+      owner: room.keeper,
+      outsiders: [aart, anonymous()],
+      () => room.judges[0].post_call(Server.judging.vote(1, march(2), :keep)),
+      () => room.judges[0].post_call(Server.judging.vote(1, march(2), :discard(:wilting))),
+    )
+    next_day()
+  })
+}
+
+test "neither a grower nor another judge can tell which judge cast a vote" with scenarios {
+  set_time_limit(5m)
+  two_worlds.run(play, worlds => {
+    room = room_with(1)
+    keep = Server.judging.vote(1, march(1), :keep)
+    _ = worlds.secretly_either(
+      owner: room.keeper,
+      outsiders: [room.gerda, room.judges[2]],
+      () => room.judges[0].post_call(keep),
+      () => room.judges[1].post_call(keep),
+    )
+    room.close(1, [])
+  })
+}
+
+test "no request breaks a rule or crashes" (seed: request_search.Seed) with scenarios {
+  set_time_limit(10m)
+  request_search.run(play, seed, set_up_users)
+}
+
 // List what a lower role may use after `except`, so that a route that's added later is refused too.
 const only_for_admins = """
   /_calls/people/* except /_calls/people/list /_calls/people/invite /_calls/people/withdraw
@@ -53,6 +110,9 @@ fn set_up_users(name: Str) -> Customer {
   (judge, _) = invited("judge-{name}", :judge)
   _ = set_up(admin, id_of(admin, name), "{name}'s rose", 2)
   judge.send(Server.judging.vote(1, march(1), :keep))
+  mistake = set_up(admin, id_of(admin, name), "{name}'s tulip", 1, flower: :tulip)
+  admin.send(Server.batch.delete(mistake, Seen.of(admin.send(Server.batch.get(mistake)).details)))
+  admin.send(Server.people.set_role(invited("new-{name}").1, :judge))
   Customer {
     people: [user],
     staff: [copy admin, copy clerk, copy judge],  // They may see every user's data.

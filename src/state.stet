@@ -1,6 +1,6 @@
 // What the server saves. The tables are private to this module, so everything else reads them
 // through access.stet and changes them through changes.stet. rules.stet says how they may change.
-part access, changes, rules
+part access, blindness, changes, rules
 
 import calls
 import time { Date }
@@ -11,6 +11,7 @@ import server/saved_state { Tx }
 import server/store
 import ../share/flowers { Flower }
 import ./day { Day }
+import ./judging
 import ./roles { Role }
 import ./vase { Reading, Reason, Tally, Vase, Vote, Withdrawal }
 

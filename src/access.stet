@@ -122,10 +122,7 @@ pub fn State.count_judged(self, _keeper: Staff, date: Date, judge_id: Str) -> In
   @standing().count(((number, _)) => @votes.has((date, number, judge_id)))
 }
 
-pub fn State.latest_ending(self, _keeper: Staff) -> Date? {
-  @vases.all_by(it => it.ended_on).reversed().limit(1).values().first()?.end_date()
-}
-
-pub fn State.vases_ended_on(self, _keeper: Staff, date: Date) -> List<(Int, Vase)> {
-  @vases.all_with_key(it => it.ended_on, date).to_list()
+// The earliest to end come first.
+pub fn State.vases_ended_since(self, _keeper: Staff, date: Date) -> List<(Int, Vase)> {
+  @vases.all_by(it => it.ended_on).from(date).to_list()
 }

@@ -4,6 +4,7 @@ import extra/text_order
 import server/backend { Now, Staff }
 import ../share/flowers { Flower }
 import ./closing { Closing }
+import ./day
 import ./roles
 import ./state { database, State }
 import ./vase { Vase, Verdict }
@@ -19,21 +20,21 @@ pub data RoomVase {
   verdict: Verdict,
 }
 
-pub data EndedVase { key number: Int, batch: Int, flower: Flower, variety: Text, life: Int }
+pub data EndedVase { key number: Int, batch: Int, flower: Flower, ended_on: Date, life: Int }
 
-// The vases that ended on the latest day that any did.
-pub data Ended { date: Date, vases: List<EndedVase> }
+pub data Room { is_closed: Bool, closing: Closing, vases: List<RoomVase>, ended: List<EndedVase> }
 
-pub data Room { is_closed: Bool, closing: Closing, vases: List<RoomVase>, ended: Ended? }
+// An ended vase stays on the keeper's list for long enough to be cleared away after a weekend.
+const time_to_clear = 72h
 
 export query today(keeper: Staff, db: State, now: Now) -> Room {
-  day = db.day.at(now)
+  room_day = db.day.at(now)
   Room {
-    is_closed: day.is_closed,
+    is_closed: room_day.is_closed,
     closing: closing.closing_now(keeper, db, now),
     vases: db.standing_vases(keeper)
-      .map(((number, vase)) => shown(keeper, db, day.date, number, vase)),
-    ended: db.latest_ending(keeper).map(date => ended_on(keeper, db, date)),
+      .map(((number, vase)) => shown(keeper, db, room_day.date, number, vase)),
+    ended: recently_ended(keeper, db, now),
   }
 }
 
@@ -51,19 +52,17 @@ fn shown(keeper: Staff, db: State, date: Date, number: Int, vase: Vase) -> RoomV
   }
 }
 
-fn ended_on(keeper: Staff, db: State, date: Date) -> Ended {
-  vases = db.vases_ended_on(keeper, date).map(((number, vase)) => {
-    label = db.batch(keeper, vase.batch).label
-    EndedVase {
+fn recently_ended(keeper: Staff, db: State, now: Moment) -> List<EndedVase> {
+  ended = db.vases_ended_since(keeper, day.today(now - time_to_clear))
+    .map(((number, vase)) => EndedVase {
       number,
       batch: vase.batch,
-      flower: label.flower,
-      variety: label.variety,
+      flower: db.batch(keeper, vase.batch).label.flower,
+      ended_on: vase.end_date() else panic("the index only has vases that have ended"),
       life: vase.life(),
-    }
-  })
+    })
 
-  Ended { date, vases }
+  ended.sorted_by(vase => -vase.ended_on.day_number())
 }
 
 // `judged` counts the standing vases that they've voted on today.

@@ -44,17 +44,17 @@ test "the keeper watches the votes come in, and closes the day" with scenarios, 
   })
 }
 
-test "only the latest vases to end are listed for clearing away" with scenarios, test_tabs {
+test "an ended vase is listed for clearing away for three more days" with scenarios, test_tabs {
   play(() => {
-    room = room_with(3)
-    room.vote("d k k")
-    next_day()
-    room.vote("- d d")
-    next_day()
-    next_day()
+    room = room_with(4)
+    for votes in ["d k k k", "- d k d", "- - d -", ""] {
+      room.vote(votes)
+      next_day()
+    }
+
     tab = room.keeper.open_tab("/room")
-    expect tab.is_visible("These ended on Mar 2.")
-    expect tab.texts(css(".ended a")) == ["Vase 2", "Vase 3"]
+    expect tab.texts(css(".ended a")) == ["Vase 3", "Vase 2", "Vase 4"]
+    expect tab.texts(css(".ended small")) == ["Ended on Mar 3", "Ended on Mar 2", "Ended on Mar 2"]
   })
 }
 

@@ -1,7 +1,14 @@
-.room { display: grid; grid-template-columns: minmax(0, 1fr) 17rem; gap: 2.5rem; align-items: start }
+.room {
+  display: grid;
+  grid-template-columns: minmax(0, 1fr) 17rem;
+  align-items: start;
+  gap: 2.5rem;
+  margin-top: 2rem;
+}
 .room section { display: grid; gap: 0.75rem; margin: 0; padding: 0; border: 0 }
 .room h2 { margin: 0 }
 aside { display: grid; gap: 2rem; --bouquet-size: 1.9rem }
+aside li { align-items: center }
 @media (max-width: 52rem) { .room { grid-template-columns: minmax(0, 1fr) } }
 
 .shelves {

@@ -5,7 +5,7 @@ import icons { Icon }
 import locale
 import widgets/dialog
 import ../../src/closing
-import ../../src/room { Ended, Panelist, Room, RoomVase }
+import ../../src/room { EndedVase, Panelist, Room, RoomVase }
 import ./bouquet { Bouquet }
 import ./layout { Shell }
 import ./words
@@ -46,7 +46,7 @@ view RoomScreen() at "/room" in Shell {
     </section>
     <aside>
       <Panel panel={@panel} standing={@today.vases.size}/>
-      if @today.ended is some(ended) { <EndedList ended={ended}/> }
+      if not @today.ended.is_empty() { <EndedList ended={@today.ended}/> }
     </aside>
   </div>
 }
@@ -141,18 +141,15 @@ view Panel(panel: List<Panelist>, standing: Int) {
   </section>
 }
 
-view EndedList(ended: Ended) {
+view EndedList(ended: List<EndedVase>) {
   <section>
-    <hgroup>
-      <h2>"To clear away"</h2>
-      <p>"These ended on {locale.date(ended.date, :month_and_day)}."</p>
-    </hgroup>
+    <h2>"To clear away"</h2>
     <ul class="list ended">
-      for vase in ended.vases {
+      for vase in ended {
         <li>
           <Bouquet flower={vase.flower} is_spent/>
           <div>
-            <a href="/batches/{vase.batch}">"Vase {vase.number}"</a> <small>{vase.variety}</small>
+            <a href="/batches/{vase.batch}">"Vase {vase.number}"</a> <small>"Ended on {locale.date(vase.ended_on, :month_and_day)}"</small>
           </div>
           <span class="number">{words.days(vase.life)}</span>
         </li>

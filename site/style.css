@@ -14,9 +14,11 @@
 
 .brand { font-family: var(--font-heading); font-size: 1.15rem; white-space: nowrap }
 .me { display: flex; align-items: center; gap: 0.5rem; color: inherit; text-decoration: none }
-.titled { display: flex; align-items: center; gap: 1rem; min-width: 0; overflow-wrap: anywhere }
+.titled { display: flex; align-items: center; gap: 1rem; margin-inline-end: auto; overflow-wrap: anywhere }
 .short-form { max-width: 30rem }
 [role=combobox] { width: 100% }
+
+@media print { .shell > header { display: none } }
 
 .sign-in { width: 100%; max-width: 24rem; margin-inline: auto }
 .signed-out { visibility: hidden }

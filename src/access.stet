@@ -103,6 +103,10 @@ pub fn State.vase_numbers(self, _keeper: Staff, batch: Int) -> List<Int> {
   @vases.all_with_key(it => it.batch, batch).keys()
 }
 
+pub fn State.count_standing(self, _keeper: Staff, batch: Int) -> Int {
+  @vases.count_by(it => it.standing_in, batch)
+}
+
 pub fn State.vases_in(self, _keeper: Staff, batch: Int) -> List<(Int, Vase)> {
   @vases.all_with_key(it => it.batch, batch).to_list()
 }

@@ -22,7 +22,7 @@ test "a batch shows each vase's closed days and its life" with scenarios, test_t
     room.close(4, [1, 2])
     tab.reload()
     expect tab.texts(css(".life")) == ["1 day", "1 day", "3 so far"]
-    expect tab.texts(css(".outcome")) == ["Wilting", "Discarded", "Standing"]
+    expect tab.texts(css(".outcome")) == ["Discarded: wilting", "Discarded", "Standing"]
     first = "tbody tr:first-child .mark"
     expect tab.texts(css("{first}.keep")) == ["0", "1"]
     expect tab.attribute(css("{first}.undecided"), "aria-label") == "Day 2: Tied, 1 each"

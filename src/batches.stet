@@ -20,6 +20,7 @@ pub data ListedBatch {
   lot: Text,
   set_up_on: Date,
   vases: List<Int>,
+  standing: Int,
 }
 
 pub ListedBatch is fields.Fields
@@ -41,6 +42,7 @@ fn listed(keeper: Staff, db: State, number: Int, batch: Batch) -> ListedBatch {
     lot: batch.label.lot,
     set_up_on: batch.set_up_on,
     vases: db.vase_numbers(keeper, number),
+    standing: db.count_standing(keeper, number),
   }
 }
 

@@ -5,6 +5,7 @@ import ./account { joined, signed_in }
 import ./helpers { details, set_up }
 import ./main { play }
 import ./people { invited }
+import ./batch
 
 test "a new room has no batches, and only a keeper may look" with scenarios, test_tabs {
   play(() => {
@@ -20,7 +21,9 @@ test "the register lists the newest batch first, and can be searched and sorted"
     (keeper, (_, gerda), (_, aart)) = (signed_in("admin"), invited("gerda"), invited("aart"))
     _ = set_up(keeper, aart, "Strong Gold", 3, flower: :tulip)
     _ = set_up(keeper, gerda, " Avalanche ", 1)
+    for vase in [2, 4] { keeper.send(Server.batch.withdraw(vase, "Knocked over")) }
     tab = keeper.open_tab("/batches")
+    expect tab.texts(css("tbody td:nth-child(6)")) == ["Finished", "2 standing"]
     expect tab.texts(css("tbody td:nth-child(1)")) == ["Rose Avalanche", "Tulip Strong Gold"]
     expect tab.texts(css("tbody td:nth-child(4)")) == ["4", "1–3"]
     tab.visit("/batches?sort=grower")

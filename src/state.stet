@@ -43,6 +43,7 @@ pub BatchIndexes is store.Indexes<Int, Batch> {
 pub data VaseIndexes {
   batch: store.Index<Int>,
   is_standing: store.Index<Bool>,
+  standing_in: store.Index<Int>,  // The batch, for as long as the vase is standing.
   ended_on: store.Index<Date>,
 }
 
@@ -50,6 +51,7 @@ pub VaseIndexes is store.Indexes<Int, Vase> {
   fn add_keys(edit self, _number: Int, vase: Vase) {
     @batch.add(vase.batch)
     @is_standing.add(vase.is_standing())
+    if vase.is_standing() { @standing_in.add(vase.batch) }
     if vase.end_date() is some(date) { @ended_on.add(date) }
   }
 }

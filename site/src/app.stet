@@ -4,7 +4,9 @@ import router
 import site
 import ../../src/account
 import ../../src/roles { Role }
+import ./bouquet { Bouquet }
 import ./layout { Layout, Shell }
+import ./welcome { Welcome }
 import ./account_screen
 import ./batch_forms
 import ./batch_screen
@@ -17,7 +19,6 @@ import ./report_screen
 import ./results_screen
 import ./room_screen
 import ./round_screen
-import ./sign_in { SignInForm }
 
 const config = site.Config {}
 
@@ -38,13 +39,14 @@ view Home() at "/" in Shell {
 // This takes a screen's place if there's no such address, or if a query that the screen awaits is
 // refused.
 view ErrorPage(error: CallError) at else in Layout {
-  <main class="flow narrow">
-    // If a session has just ended, the layout is already offering a sign-in.
-    if error.kind is :signed_out and not Server.session_ended {
-      <SignInForm/>
-    } else {
+  // If a session has just ended, the layout is already offering a sign-in.
+  if error.kind is :signed_out and not Server.session_ended {
+    <Welcome/>
+  } else {
+    <div class="empty">
+      <Bouquet flower={:tulip} is_spent/>
       <h1>{error.message}</h1>
       <a href="/">"Back to the start"</a>
-    }
-  </main>
+    </div>
+  }
 }

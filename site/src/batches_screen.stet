@@ -35,6 +35,7 @@ view BatchesScreen(
     column("lot", "Lot", sortable: false),
     column("vases", "Vases", sortable: false),
     column("set_up_on", "Set up"),
+    column("standing", "Test", sortable: false),
   ]
   live table = data_table.table(
     @found.rows,
@@ -63,6 +64,11 @@ view BatchCell(batch: ListedBatch, field: Str) {
       "{batch.flower.label} {batch.variety}"
     </a>
     "grower" => "{batch.grower}"
+    "standing" => if batch.standing > 0 {
+      <span class="badge success">"{batch.standing} standing"</span>
+    } else {
+      <span class="muted">"Finished"</span>
+    }
     "lot" => "{batch.lot}"
     "vases" => "{words.number_range(batch.vases)}"
     else => "{locale.date(batch.set_up_on)}"

@@ -32,7 +32,8 @@ pub view Shell(children: view()) in Layout {
   <div class="shell">
     <header>
       <a class="brand" href="/"><Icon name={icons.flower_2}/>"Days in the Vase"</a>
-      <nav><Links me={@me}/></nav>
+      // A judge has only one screen, and needs the room on a phone.
+      if @me.role is not :judge { <nav><Links me={@me}/></nav> }
       <div class="row end">
         <a class="me" href="/account" aria-label="Your account">
           <Avatar name={@me.name}/>
@@ -54,8 +55,6 @@ view Links(me: account.Me) {
     <Link section="batches" icon={icons.package_open}>"Batches"</Link>
     <Link section="growers" icon={icons.sprout}>"Growers"</Link>
     <Link section="people" icon={icons.users}>"People"</Link>
-  } else if me.role is :judge {
-    <Link section="round" icon={icons.clipboard_check}>"Today's round"</Link>
   } else {
     <Link section="results" icon={icons.award}>"Promises"</Link>
   }

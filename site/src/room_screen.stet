@@ -149,7 +149,9 @@ view EndedList(ended: List<EndedVase>) {
         <li>
           <Bouquet flower={vase.flower} is_spent/>
           <div>
-            <a href="/batches/{vase.batch}">"Vase {vase.number}"</a> <small>"Ended on {locale.date(vase.ended_on, :month_and_day)}"</small>
+            <a href="/batches/{vase.batch}">"Vase {vase.number}"</a> <small>
+              "Ended on {locale.date(vase.ended_on, :month_and_day)}"
+            </small>
           </div>
           <span class="number">{words.days(vase.life)}</span>
         </li>

@@ -4,15 +4,16 @@ import extra/data_table { column }
 import ../../src/history { DayMark, History }
 import ./words
 
-// If the vases are from several batches, each row says which. `actions` draws a row's buttons.
+// If the vases are from several batches, each row says which. For one batch, `actions` draws a
+// row's buttons.
 pub view VaseTable(vases: List<History>, shows_batch: Bool = false, actions: view(History)) {
   live columns = [
-    column("number", "Vase", numeric: false, cell_class: "vase-number"),
+    column("number", "Vase", cell_class: "vase-number"),
     column("set_up_on", "Set up", hidden: not shows_batch),
     column("days", "Day by day", cell_class: "wrap", has_data: false),
     column("status", "Outcome", cell_class: "wrap"),
     column("life", "Life"),
-    data_table.actions_column("Actions", width: 96),
+    data_table.Column { ..data_table.actions_column("Actions", width: 96), hidden: shows_batch },
   ]
   live table = data_table.table(
     vases,
@@ -69,10 +70,11 @@ view Outcome(vase: History) {
       :standing => <span class="badge success">"Standing"</span>
       :withdrawn => <span class="muted">"Withdrawn: {vase.reason}"</span>
       :finished => {
-        if vase.flaws.is_empty() {
-          "Discarded"
-        } else {
-          {vase.flaws.map(flaw => Text(flaw.label)).join(", ")}
+        "Discarded"
+        if not vase.flaws.is_empty() {
+          <span class="muted">
+            ": {vase.flaws.map(flaw => flaw.label.lower_ascii()).join(", ")}"
+          </span>
         }
       }
     }

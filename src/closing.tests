@@ -2,7 +2,9 @@ import tasks
 import server/scenarios { kill, move_clock, power_loss, start, wait }
 import ./helpers { march, next_day, room_with }
 import ./main { play }
+import ./batch
 import ./judging
+import ./vase { Vote }
 
 test "closing ends the vases that most of their voters would discard, and no others"
     with scenarios {
@@ -79,19 +81,42 @@ test "a vote that races the closing is either counted or refused" with scenarios
     room = room_with(1)
     room.vote("d--")
     delay = each(0ms, 1ms, 50ms)
-    (is_counted, is_closed) = tasks.all(
-      () => {
-        wait(1ms)
-        room.judges[1].post_call(Server.judging.vote(1, march(1), :keep)).status() == 200
-      },
-      () => {
-        wait(delay)
-        not (room.close(1, [1]) fails _)
-      },
+    (is_counted, is_closed) = simulate(
+      only: [],
+      () => tasks.all(
+        () => {
+          wait(1ms)
+          room.judges[1].post_call(Server.judging.vote(1, march(1), :keep)).status() == 200
+        },
+        () => {
+          wait(delay)
+          not (room.close(1, [1]) fails _)
+        },
+      ),
     )
 
     expect is_counted != is_closed
     next_day()
     expect room.standing() == if is_counted { [1] } else { [] }
+  })
+}
+
+test "judges who vote at once are each counted once, whatever fails meanwhile" with scenarios {
+  set_time_limit(5m)
+  play(() => {
+    room = room_with(1)
+    votes: [Vote] = [:keep, :discard(none), :keep]
+    simulate(() => {
+      _ = tasks.map_index(
+        3,
+        i => room.judges[i].post_call(Server.judging.vote(1, march(1), votes[i])),
+      )
+    })
+
+    // Some of those calls were cut off, so each judge presses again.
+    room.vote("kdk")
+    room.close(1, [])
+    mark = room.keeper.send(Server.batch.get(1)).vases[0].days[0]
+    expect mark.keeps == 2 and mark.discards == 1
   })
 }

@@ -5,6 +5,8 @@ import ./account { joined }
 import ./helpers { Cast, details, march, next_day, room_with, set_up }
 import ./main { play }
 import ./people { invited }
+import ./room
+import ./vase { Vote }
 import ./batch
 import ./judging
 
@@ -119,5 +121,56 @@ test "a report is refused in the same way whether the batch is another's or does
     report = Server.results.report(each(1, 2))
     expect aart.send(report) fails e and e.message == "There are no such results."
     expect room.judges[0].send(report) fails e and e.message == "Judges don't see growers' results."
+  })
+}
+
+// Keeping is drawn twice as often, so that some vases last.
+type Mark = keeps | also_keeps | discards | is_away
+
+// One vase's votes, by day and then by judge.
+type Plan = [[Mark; 2]; 5]
+
+// A slow reading of the brief. It's none if the vase is still standing.
+fn life_by_hand(plan: Plan) -> Int? {
+  var last_kept = 0
+  for day, marks in plan {
+    discards = marks.count(mark => mark is :discards)
+    voters = marks.count(mark => mark is not :is_away)
+    if 2 * discards > voters { return last_kept }
+    if 2 * (voters - discards) > voters { last_kept = day }
+  }
+
+  none
+}
+
+test "any week of votes gives the lives and the promise that the brief says" (
+  plans: [Plan; 7],
+  closes_early: [Bool; 5],
+) with scenarios {
+  set_time_limit(5m)
+  play(() => {
+    room = room_with(7)
+    for day in 0..5 {
+      for index, plan in plans {
+        for judge, mark in plan[day] {
+          if mark is :is_away { continue }
+
+          // Judges also try to vote on vases that have ended, which mustn't change them.
+          vote: Vote = if mark is :discards { :discard(none) } else { :keep }
+          _ = room.judges[judge].post_call(Server.judging.vote(index + 1, march(day + 1), vote))
+        }
+      }
+
+      if closes_early[day] {
+        room.close(day + 1, room.keeper.send(Server.room.today()).closing.ending)
+      }
+
+      next_day()
+    }
+
+    lives = plans.filter_map(life_by_hand)
+    report = room.gerda.send(Server.results.report(1))
+    expect report.vases.filter(vase => vase.status is :finished).map(vase => vase.life) == lives
+    expect report.summary.promise == lives.sorted().get(lives.size / 5)
   })
 }

@@ -57,19 +57,7 @@ view BatchScreen(number: Int) at "/batches/{number}" in Shell {
       }
     </div>
   </header>
-  <VaseTable vases={@shown.vases}>
-    view actions(vase) {
-      if vase.status is :standing {
-        <button
-          class="ghost small"
-          aria-label="Withdraw vase {vase.number}"
-          on.click={@withdrawing = vase.number}
-        >
-          "Withdraw"
-        </button>
-      }
-    }
-  </VaseTable>
+  <VaseTable vases={@shown.vases} on.withdraw={@withdrawing = value}/>
   if @withdrawing is some(vase) {
     <WithdrawDialog vase={vase} on.close={@withdrawing = none}/>
   }

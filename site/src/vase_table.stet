@@ -4,9 +4,9 @@ import extra/data_table { column }
 import ../../src/history { DayMark, History }
 import ./words
 
-// If the vases are from several batches, each row says which. For one batch, `actions` draws a
-// row's buttons.
-pub view VaseTable(vases: List<History>, shows_batch: Bool = false, actions: view(History)) {
+// If the vases are from several batches, each row says which. One batch's are for the keeper, who
+// can withdraw them.
+pub view VaseTable(vases: List<History>, shows_batch: Bool = false, on.withdraw: Int) {
   live columns = [
     column("number", "Vase", cell_class: "vase-number"),
     column("set_up_on", "Set up", hidden: not shows_batch),
@@ -33,7 +33,11 @@ pub view VaseTable(vases: List<History>, shows_batch: Bool = false, actions: vie
         "days" => <Strip days={vase.days}/>
         "status" => <Outcome vase={vase}/>
         "life" => <Life vase={vase}/>
-        else => actions(vase)
+        else => if vase.status is :standing and not shows_batch {
+          <button class="ghost small" aria-label="Withdraw vase {vase.number}" on.click={on.withdraw(vase.number)}>
+            "Withdraw"
+          </button>
+        }
       }
     }
   </data_table.Table>

@@ -58,6 +58,9 @@ pub fn results_of(user: User, grower_id: Str) -> Results {
 
 pub fn State.results_with_batch(self, user: User, number: Int) -> Results {
   claim if succeeds { @batches.row(number)?.label.grower_id == result.grower_id }
+  claim if succeeds and user.role < Role.keeper.rank() {
+    user.role != Role.judge.rank() and result.grower_id == user.id
+  }
 
   // This comes first, so that a judge gets the same refusal whether or not the batch exists.
   _ = results_of(user, user.id)

@@ -159,7 +159,8 @@ fn all_votes_are_counted(before: State, after: State) -> Bool {
 fn judged_vases_stay(before: State, after: State) -> Bool {
   after.vases.all_changes(before.vases, (number, old_vase, new_vase) => {
     was = old_vase else return true
-    new_vase is not none or before.is_untouched(number, was)
+    new_vase is not none
+      or (was.readings.is_empty() and before.votes.count_under((before.day.date, number)) == 0)
   })
 }
 

@@ -98,6 +98,16 @@ fn State.votes_on(self, date: Date, number: Int) -> List<Vote> {
 
 // Returns this vase as it will be once the room's day is closed.
 fn State.once_closed(self, number: Int, vase: Vase) -> Vase {
+  // The rules and the code both call this, so only this claim would notice a mistake in it.
+  spec today = vase.day_on(@day.date)
+  claim if vase.is_standing()
+      and (every earlier in vase.readings { earlier.day < today })
+      and @votes_on(@day.date, number) returns votes {
+    result.is_standing() == (2 * votes.count(vote => vote is :discard(_)) <= votes.size)
+      and result.life()
+        == if 2 * votes.count(vote => vote is :keep) > votes.size { today } else { vase.life() }
+  }
+
   vase.after(Reading.of(vase.day_on(@day.date), @votes_on(@day.date, number)))
 }
 

@@ -74,7 +74,12 @@ pub fn Vase.discarded_on(self) -> Size? {
 
 pub fn Vase.end_date(self) -> Date? { @set_up_on.plus_days(try @discarded_on()) }
 
-pub fn Vase.is_standing(self) -> Bool { @discarded_on() is none and @withdrawal is none }
+pub fn Vase.is_standing(self) -> Bool {
+  spec was_discarded = any reading in @readings { reading.tally.discards > reading.tally.keeps }
+  claim result == not (was_discarded or @withdrawal is not none)
+
+  @discarded_on() is none and @withdrawal is none
+}
 
 // The days that the vase is credited with so far.
 pub fn Vase.life(self) -> Size {

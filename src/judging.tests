@@ -76,6 +76,7 @@ test "a judge goes along the shelves, and the page keeps count" with scenarios, 
     tab.type("Main flaw of vase 3", "Petal drop")
     tab.click("Discard vase 3")
     expect tab.is_visible("2 of 3 judged") and tab.is_visible("Next: vase 2")
+    expect tab.attribute(css("progress"), "value") == "2"
     expect votes_of(room.judges[0]) == [some(:keep), none, some(:discard(:petal_drop))]
 
     tab.click("Take back your vote on vase 1")

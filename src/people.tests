@@ -102,3 +102,18 @@ test "an invited grower who has a batch can't be removed, or invited again as a 
       and e.message.contains("they know who grew")
   })
 }
+
+test "an admin is warned before a judge is shown the growers" with scenarios, test_tabs {
+  set_time_limit(2m)
+  play(() => {
+    (jan, _) = invited("jan", :judge)
+    office = signed_in("admin").open_tab("/people")
+    for (answer, role) in [("Cancel", Role.judge), ("Change role", Role.keeper)] {
+      office.click("Change jan@example.com")
+      office.click("Make keeper")
+      expect office.has_text(css("dialog"), "they can never be a judge afterward")
+      office.click(answer)
+      expect jan.send(Server.account.me()).role == role
+    }
+  })
+}

@@ -110,6 +110,7 @@ test "a flaw is counted once for each vase that ended with it" with scenarios, t
     tab = room.gerda.open_tab("/results/1")
     expect tab.texts(css(".flaws .name")) == ["Wilting", "Bent neck"]
     expect tab.texts(css(".flaws .number")) == ["2 of 3", "1 of 3"]
+    expect tab.attribute(css(".flaws li:last-child .track span"), "style")?.contains("33.3") == true
     for judge in ["jan", "joke", "joris"] { expect not tab.received_text().contains(judge) }
   })
 }

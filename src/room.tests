@@ -3,6 +3,7 @@ import server/scenarios
 import ./account { signed_in }
 import ./helpers { next_day, room_with, set_up }
 import ./main { play }
+import ./people { id_of }
 
 fn figures(tab: BrowserTab) -> List<Text> { tab.texts(css(".stats dd")) }
 
@@ -74,5 +75,19 @@ test "a vote that arrives during the question stops the closing if it ends anoth
     tab.click("Close the day")
     tab.click("Close it")
     expect room.standing() == [2]
+  })
+}
+
+test "a judge who has left isn't waited for, but their votes still count"
+    with scenarios, test_tabs {
+  play(() => {
+    room = room_with(1)
+    room.vote("kdd")
+    room.keeper.send(Server.people.set_disabled(id_of(room.keeper, "joris"), true))
+    room.keeper.send(Server.people.invite("Newcomer", "new@example.com", :judge))
+    tab = room.keeper.open_tab("/room")
+    expect figures(tab) == ["1", "2 of 2", "1", "0"]
+    expect tab.attribute(css(".keeps"), "style") == "flex-grow: 1;"
+    expect tab.attribute(css(".discards"), "style") == "flex-grow: 2;"
   })
 }

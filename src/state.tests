@@ -159,3 +159,10 @@ test "a vase that has had a vote is never deleted" {
   judged_earlier.vases.put(1, judged([:keep]))
   expect not is_allowed(:admin, before: each(room(), judged_earlier), db => db.vases.remove(1))
 }
+
+test "if the midnight job is late, the first vote of the day closes the one before" {
+  var db = room()
+  tx = saved_state.fake_tx("jan", tuesday.start_of_day(), Role.judge.rank())
+  db.cast(tx, 1, tuesday, :discard(none))
+  expect db.day == Day { date: tuesday } and db.vases.get(1) == judged([:keep])
+}

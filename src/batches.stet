@@ -78,18 +78,20 @@ export query choices(keeper: Staff) -> Choices {
     GrowerChoice { id: member.id, name: db.name_of(keeper, member.id), email: member.name }
   })
 
-  var varieties = Map
-    .of(db.all_batches(keeper), ((_, batch)) => {
-      (
-        batch.label.variety_key(),
-        VarietyChoice { flower: batch.label.flower, name: batch.label.variety },
-      )
-    })
-    .values()
-
   text_order.sort_by(edit growers, grower => grower.name)
+  Choices { growers, varieties: known_varieties(keeper, db) }
+}
+
+fn known_varieties(keeper: Staff, db: State) -> List<VarietyChoice> {
+  var by_key = Map<(Flower, Text), VarietyChoice>()
+  for (_, batch) in db.all_batches(keeper) {
+    label = batch.label
+    by_key[label.variety_key()] = VarietyChoice { flower: label.flower, name: label.variety }
+  }
+
+  var varieties = by_key.values()
   text_order.sort_by(edit varieties, variety => variety.name)
-  Choices { growers, varieties }
+  varieties
 }
 
 // Returns the new batch's number.

@@ -68,7 +68,7 @@ fn count_undecided(today: Room) -> Int { today.vases.count(vase => vase.verdict 
 view CloseButton(today: Room, panel: List<Panelist>) {
   fn close_day() {
     // This is taken before asking, so it's just what the question describes.
-    // allow(unchecked-edit): votes keep arriving as the keeper watches, and the question lists their effect.
+    // allow(unchecked-edit): votes are meant to keep arriving as the keeper watches.
     seen = calls.Seen.of(today.closing)
     if await dialog.confirm(
       "Close the day?",

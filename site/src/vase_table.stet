@@ -34,7 +34,11 @@ pub view VaseTable(vases: List<History>, shows_batch: Bool = false, on.withdraw:
         "status" => <Outcome vase={vase}/>
         "life" => <Life vase={vase}/>
         else => if vase.status is :standing and not shows_batch {
-          <button class="ghost small" aria-label="Withdraw vase {vase.number}" on.click={on.withdraw(vase.number)}>
+          <button
+            class="ghost small"
+            aria-label="Withdraw vase {vase.number}"
+            on.click={on.withdraw(vase.number)}
+          >
             "Withdraw"
           </button>
         }

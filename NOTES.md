@@ -1,7 +1,7 @@
 # Days in the Vase: the rules
 
 ## Open questions
-The brief leaves these open. Each is decided so that a grower never promises too much.
+The brief leaves these open. The first two are decided in the way that gives the shorter life, so that a grower never promises too much.
 - **Is a tie a keep verdict?** Here it isn't. The vase stays in the room, since most of its voters didn't discard it, but the day only counts toward its life if a later day is kept. A day with no votes works the same way.
 - **Is the day that a vase is set up day 0 or day 1?** Here it's day 0. A vase that's set up on Monday, last kept on Thursday and discarded on Friday lived 3 days.
 - **How few vases are enough for a promise?** Here one finished vase is, and a promise that rests on fewer than five is marked as an early figure.

@@ -103,7 +103,7 @@ view DetailFields(edit draft: Draft<Details>, choices: Choices, saved: combobox.
         for flower in Flower.all { <option value={flower.name}>{flower.label}</option> }
       </select>
     </label>
-    <small class="muted">"This is all that the judges are told."</small>
+    <small class="muted">"The judges see the flower, and nothing else from this form."</small>
   </div>
   <VarietyField draft={edit @draft} choices={choices}/>
   <Field label="Lot (optional)" value={edit @draft.lot} autocomplete="off"/>

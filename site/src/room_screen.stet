@@ -36,9 +36,7 @@ view RoomScreen() at "/room" in Shell {
     <section>
       <h2>"On the shelves"</h2>
       if @today.vases.is_empty() {
-        <p class="empty">
-          "The shelves are empty. Set up a batch, and the judges can start today."
-        </p>
+        <p class="empty">"The shelves are empty. Set up a batch to begin a test."</p>
       }
       <ul class="shelves">
         for vase in @today.vases { <VaseTile vase={vase}/> }

@@ -92,8 +92,25 @@ fn State.standing(self) -> List<(Int, Vase)> {
   @vases.all_with_key(it => it.is_standing, true).to_list()
 }
 
+// The saved rows that are about this vase on this date, one for each judge who voted.
+spec fn State.ballots(self, date: Date, number: Int) -> [((Date, Int, Text), Vote)] {
+  @votes.entries().filter(((key, _)) => key.0 == date and key.1 == number)
+}
+
 fn State.votes_on(self, date: Date, number: Int) -> List<Vote> {
-  @votes.all().under((date, number)).values()
+  // The rules and the code both call this, so only this claim would notice a mistake in it.
+  claim result == @ballots(date, number).map(((_, vote)) => vote)
+
+  rows = @votes.all().under((date, number)).to_list()
+  prove every row in rows { row.0.0 == date and row.0.1 == number }
+  prove every row in rows { @ballots(date, number).has(row) }
+  prove every row in @ballots(date, number) { rows.has(row) }
+  prove every j in 0..rows.size {
+    every i in 0..j { rows[i].0 < rows[j].0 }
+  }
+
+  proof same_members_sorted(rows, @ballots(date, number), (a, b) => a.0 < b.0)
+  rows.map(((_, vote)) => vote)
 }
 
 // Returns this vase as it will be once the room's day is closed.

@@ -166,3 +166,14 @@ test "if the midnight job is late, the first vote of the day closes the one befo
   db.cast(tx, 1, tuesday, :discard(none))
   expect db.day == Day { date: tuesday } and db.vases.get(1) == judged([:keep])
 }
+
+test "a vase's votes for a day don't include its neighbors', or another day's" {
+  var db = room()
+  db.votes.insert((monday, 1, "joke"), :discard(:wilting))
+  for key in [(monday, 0), (monday, 2), (monday, 11), (tuesday, 1)] {
+    db.votes.insert((key.0, key.1, "jan"), :discard(none))
+  }
+
+  expect db.votes_on(monday, 1) == [:keep, :discard(:wilting)]
+  expect db.votes_on(tuesday, 2).is_empty()
+}

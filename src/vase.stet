@@ -30,6 +30,11 @@ pub fn Tally.verdict(self) -> Verdict {
 pub data Reading { day: Size, tally: Tally, flaws: List<Flaw> = [] }
 
 pub fn Reading.of(day: Size, votes: [Vote]) -> Reading {
+  claim result.day == day and result.tally == Tally.of(votes)
+  claim every flaw: Flaw {
+    result.flaws.count(named => named == flaw) == votes.count(vote => vote == :discard(flaw))
+  }
+
   flaws = votes.filter_map(vote => if vote is :discard(flaw) { flaw } else { none })
 
   // In the votes' order, the flaws would hint at which judge named each.
@@ -59,7 +64,12 @@ fn is_in_order(readings: [Reading]) -> Bool {
   }
 }
 
-pub fn Vase.day_on(self, date: Date) -> Size { max(0, date.day_number() - @set_up_on.day_number()) }
+// How many days this date is after the one on which the vase was set up.
+pub fn Vase.day_on(self, date: Date) -> Size {
+  claim if date >= @set_up_on { @set_up_on.plus_days(result) == date } else { result == 0 }
+
+  max(0, date.day_number() - @set_up_on.day_number())
+}
 
 // The day on which most of its voters would discard it, if that has come.
 pub fn Vase.discarded_on(self) -> Size? {

@@ -129,6 +129,14 @@ pub fn State.catch_up(edit self, now: Moment) {
 }
 
 fn State.count_votes(edit self) {
+  claim if (old self).is_valid() and not old @day.is_closed {
+    every number: Int {
+      if (old @vases).row(number) is some(vase) and vase.is_standing() {
+        @vases.row(number) is some(closed) and (old self).is_verdict_on(number, vase, closed)
+      }
+    }
+  }
+
   if @day.is_closed { return }
   @vases = @vases_once_closed()
   @day.is_closed = true
@@ -146,6 +154,17 @@ fn State.vases_once_closed(self) -> Vases {
     }
   }
 
+  claim every number: Int {
+    if @vases.row(number) is some(vase)
+        and vase.is_standing()
+        and fits_day(vase, @day)
+        and not @day.is_closed {
+      result.row(number) is some(counted)
+        and @is_verdict_on(number, vase, counted)
+        and fits_day(counted, Day { ..@day, is_closed: true })
+    }
+  }
+
   var vases = copy @vases
   standing = @standing()
   for done, (number, vase) in standing {
@@ -160,6 +179,14 @@ fn State.vases_once_closed(self) -> Vases {
           }
       } else {
         vases.row(other) is none
+      }
+    }
+
+    invariant every (other, was) in standing[..done] {
+      if fits_day(was, @day) and not @day.is_closed {
+        vases.row(other) is some(counted)
+          and @is_verdict_on(other, was, counted)
+          and fits_day(counted, Day { ..@day, is_closed: true })
       }
     }
 

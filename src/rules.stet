@@ -99,6 +99,15 @@ pub State is saved_state.Stored {
     kept_vases =
       checks.keeps_rule("every vase belongs to a batch", vases_have_batches(before, after))
     proved require kept_vases
+
+    kept_days = checks.keeps_rule(
+      "no vase's record runs ahead of the room's day",
+      records_are_of_closed_days(before, after),
+    )
+    proved require kept_days
+
+    proof stays_valid(before, after)
+    proved require if before.is_valid() and checks.have_passed() { after.is_valid() }
   }
 }
 
@@ -193,4 +202,54 @@ fn vases_have_batches(before: State, after: State) -> Bool {
     and after.batches.all_changes(before.batches, (number, _, batch) => {
       batch is not none or after.vases.count_by(it => it.batch, number) == 0
     })
+}
+
+// ## The vases and the room's day
+
+// A vase that had a reading for a day that's still open would have that day's votes ignored.
+spec fn State.is_valid(self) -> Bool {
+  every number: Int {
+    if @vases.row(number) is some(vase) { fits_day(vase, @day) }
+  }
+}
+
+pub proof fn new_state_is_valid() { claim State {}.is_valid() }
+
+fn fits_day(vase: Vase, room_day: Day) -> Bool {
+  today = vase.day_on(room_day.date)
+  vase.set_up_on <= room_day.date
+    and vase.readings.all(
+      reading => reading.day < today or (reading.day == today and room_day.is_closed)
+    )
+}
+
+fn records_are_of_closed_days(before: State, after: State) -> Bool {
+  stays_closed(before.day, after.day)
+    and after.vases.all_changes(before.vases, (_, old_vase, new_vase) => {
+      vase = new_vase else return true
+
+      // A proof starts from any rows at all, so a change isn't blamed for one that never fitted.
+      fits_day(vase, after.day) or (old_vase is some(was) and not fits_day(was, before.day))
+    })
+}
+
+proof fn stays_valid(before: State, after: State) {
+  claim if after.vases.has_same_origin(before.vases)
+      and before.is_valid()
+      and records_are_of_closed_days(before, after) {
+    after.is_valid()
+  }
+
+  prove every vase: Vase {
+    if fits_day(vase, before.day) and stays_closed(before.day, after.day) {
+      fits_day(vase, after.day)
+    }
+  } by {
+    fits_later_days(vase, before.day, after.day)
+  }
+}
+
+proof fn fits_later_days(vase: Vase, earlier: Day, later: Day) {
+  require fits_day(vase, earlier), stays_closed(earlier, later)
+  claim fits_day(vase, later)
 }

@@ -113,16 +113,34 @@ fn State.votes_on(self, date: Date, number: Int) -> List<Vote> {
   rows.map(((_, vote)) => vote)
 }
 
+// Whether most of those who have voted on this vase on the room's day would discard it.
+spec fn State.is_voted_out(self, number: Int) -> Bool {
+  ballots = @ballots(@day.date, number)
+  2 * ballots.count(((_, vote)) => vote is :discard(_)) > ballots.size
+}
+
+spec fn State.is_voted_in(self, number: Int) -> Bool {
+  ballots = @ballots(@day.date, number)
+  2 * ballots.count(((_, vote)) => vote is :keep) > ballots.size
+}
+
+// What the brief says that closing the room's day does to a standing vase.
+spec fn State.is_verdict_on(self, number: Int, was: Vase, closed: Vase) -> Bool {
+  closed.is_standing() == not @is_voted_out(number)
+    and closed.life() == if @is_voted_in(number) { was.day_on(@day.date) } else { was.life() }
+}
+
 // Returns this vase as it will be once the room's day is closed.
 fn State.once_closed(self, number: Int, vase: Vase) -> Vase {
   // The rules and the code both call this, so only this claim would notice a mistake in it.
-  spec today = vase.day_on(@day.date)
   claim if vase.is_standing()
-      and (every earlier in vase.readings { earlier.day < today })
-      and @votes_on(@day.date, number) returns votes {
-    result.is_standing() == (2 * votes.count(vote => vote is :discard(_)) <= votes.size)
-      and result.life()
-        == if 2 * votes.count(vote => vote is :keep) > votes.size { today } else { vase.life() }
+      and (every earlier in vase.readings { earlier.day < vase.day_on(@day.date) }) {
+    @is_verdict_on(number, vase, result)
+  }
+
+  // It records no other day, so it keeps the rule that no record runs ahead of the room.
+  claim every reading in result.readings {
+    vase.readings.has(reading) or reading.day == vase.day_on(@day.date)
   }
 
   vase.after(Reading.of(vase.day_on(@day.date), @votes_on(@day.date, number)))

@@ -177,3 +177,21 @@ test "a vase's votes for a day don't include its neighbors', or another day's" {
   expect db.votes_on(monday, 1) == [:keep, :discard(:wilting)]
   expect db.votes_on(tuesday, 2).is_empty()
 }
+
+test "no vase's record runs ahead of the room's day" {
+  // Other rules stop a change from saving these, so this asks as a start does, from an empty room.
+  (open, closed) = (Day { date: monday }, Day { date: monday, is_closed: true })
+  expect is_in_step(open, new_vase) and is_in_step(closed, judged([:keep]))
+  expect is_in_step(Day { date: tuesday }, judged([:keep]))
+  expect not is_in_step(open, judged([:keep]))
+  expect not is_in_step(closed, new_vase.after(Reading.of(1, [:keep])))
+  expect not is_in_step(closed, Vase { ..new_vase, set_up_on: tuesday })
+}
+
+fn is_in_step(room_day: Day, vase: Vase) -> Bool {
+  before = State {}
+  var after = copy before
+  after.day = room_day
+  after.vases.put(1, vase)
+  records_are_of_closed_days(before, after)
+}

@@ -67,6 +67,7 @@ fn is_in_order(readings: [Reading]) -> Bool {
 // How many days this date is after the one on which the vase was set up.
 pub fn Vase.day_on(self, date: Date) -> Size {
   claim if date >= @set_up_on { @set_up_on.plus_days(result) == date } else { result == 0 }
+  claim result == max(0, time.epoch_day(date) - time.epoch_day(@set_up_on))
 
   max(0, date.day_number() - @set_up_on.day_number())
 }

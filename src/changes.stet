@@ -88,6 +88,9 @@ pub fn State.withdraw(edit self, _keeper: Staff, tx: Tx, number: Int, reason: Re
 // ## Votes and days
 
 pub fn State.cast(edit self, tx: Tx, number: Int, date: Date, vote: Vote?) {
+  claim if (old self).is_valid() { succeeds == (old self).may_cast(tx, number, date) }
+  claim if succeeds { @has_only_cast(old self, (date, number, tx.user_id), vote) }
+
   @check_judge(tx.user_id, tx.role)
   @catch_up(tx.now)
   @check_open(date)

@@ -16,6 +16,8 @@ pub fn Day.has_closed(self, date: Date) -> Bool { date < @date or (date == @date
 
 // The room's day at this moment. It never goes back, even if the server's clock does.
 pub fn Day.at(self, now: Moment) -> Day {
+  claim result.date == max(@date, today(now))
+  claim result.is_closed == (@is_closed and result.date == @date)
   claim every date: Date {
     if @has_closed(date) { result.has_closed(date) }
   }

@@ -207,7 +207,7 @@ fn vases_have_batches(before: State, after: State) -> Bool {
 // ## The vases and the room's day
 
 // A vase that had a reading for a day that's still open would have that day's votes ignored.
-spec fn State.is_valid(self) -> Bool {
+pub spec fn State.is_valid(self) -> Bool {
   every number: Int {
     if @vases.row(number) is some(vase) { fits_day(vase, @day) }
   }

@@ -1,6 +1,6 @@
 // What the server saves. The tables are private to this module, so everything else reads them
 // through access.stet and changes them through changes.stet. rules.stet says how they may change.
-part access, blindness, changes, rules
+part access, blindness, changes, rules, terms
 
 import calls
 import time { Date }
@@ -92,11 +92,6 @@ fn State.standing(self) -> List<(Int, Vase)> {
   @vases.all_with_key(it => it.is_standing, true).to_list()
 }
 
-// The saved rows that are about this vase on this date, one for each judge who voted.
-spec fn State.ballots(self, date: Date, number: Int) -> [((Date, Int, Text), Vote)] {
-  @votes.entries().filter(((key, _)) => key.0 == date and key.1 == number)
-}
-
 fn State.votes_on(self, date: Date, number: Int) -> List<Vote> {
   // The rules and the code both call this, so only this claim would notice a mistake in it.
   claim result == @ballots(date, number).map(((_, vote)) => vote)
@@ -111,23 +106,6 @@ fn State.votes_on(self, date: Date, number: Int) -> List<Vote> {
 
   proof same_members_sorted(rows, @ballots(date, number), (a, b) => a.0 < b.0)
   rows.map(((_, vote)) => vote)
-}
-
-// Whether most of those who have voted on this vase on the room's day would discard it.
-spec fn State.is_voted_out(self, number: Int) -> Bool {
-  ballots = @ballots(@day.date, number)
-  2 * ballots.count(((_, vote)) => vote is :discard(_)) > ballots.size
-}
-
-spec fn State.is_voted_in(self, number: Int) -> Bool {
-  ballots = @ballots(@day.date, number)
-  2 * ballots.count(((_, vote)) => vote is :keep) > ballots.size
-}
-
-// What the brief says that closing the room's day does to a standing vase.
-spec fn State.is_verdict_on(self, number: Int, was: Vase, closed: Vase) -> Bool {
-  closed.is_standing() == not @is_voted_out(number)
-    and closed.life() == if @is_voted_in(number) { was.day_on(@day.date) } else { was.life() }
 }
 
 // Returns this vase as it will be once the room's day is closed.

@@ -167,6 +167,13 @@ test "if the midnight job is late, the first vote of the day closes the one befo
   expect db.day == Day { date: tuesday } and db.vases.get(1) == judged([:keep])
 }
 
+test "if the midnight job is late, a vase that yesterday's votes ended takes no vote today" {
+  var db = room()
+  db.votes.put((monday, 1, "jan"), :discard(none))
+  tx = saved_state.fake_tx("joke", tuesday.start_of_day(), Role.judge.rank())
+  expect db.cast(tx, 1, tuesday, :keep) fails e and e.message == "Vase 1 is no longer in the test."
+}
+
 test "a vase's votes for a day don't include its neighbors', or another day's" {
   var db = room()
   db.votes.insert((monday, 1, "joke"), :discard(:wilting))

@@ -1,0 +1,58 @@
+// The brief's terms, in which the claims are written. These read the tables row by row, and not by
+// the code's own indexes and helpers. None of them runs, so no route can read a table through one.
+part of state
+
+// ## Votes
+
+pub spec fn State.is_on_panel(self, id: Str, rank: Int) -> Bool {
+  rank == Role.judge.rank() and not @insiders.has(id)
+}
+
+pub spec fn State.is_standing(self, number: Int) -> Bool {
+  @vases.row(number) is some(vase) and vase.is_standing()
+}
+
+pub spec fn State.saved_vote(self, date: Date, number: Int, judge_id: Text) -> Vote? {
+  @votes.row((date, number, judge_id))
+}
+
+// A valid vote is a judge's, for the day that's open, on a vase that's still in the test.
+pub spec fn State.may_cast(self, tx: Tx, number: Int, date: Date) -> Bool {
+  // If the midnight job is late, yesterday's votes may have ended a vase that's saved as standing.
+  is_overdue = @day.date < day.today(tx.now) and not @day.is_closed
+  @is_on_panel(tx.user_id, tx.role)
+    and @day.at(tx.now) == Day { date, is_closed: false }
+    and @is_standing(number)
+    and not (is_overdue and @is_voted_out(number))
+}
+
+// Whether this vote is saved as it was cast, and every other is as it was before.
+pub spec fn State.has_only_cast(self, before: State, key: (Date, Int, Text), vote: Vote?) -> Bool {
+  every other: (Date, Int, Text) {
+    @votes.row(other) == if other == key { vote } else { before.votes.row(other) }
+  }
+}
+
+// ## Verdicts
+
+// The saved rows that are about this vase on this date, one for each judge who voted.
+spec fn State.ballots(self, date: Date, number: Int) -> [((Date, Int, Text), Vote)] {
+  @votes.entries().filter(((key, _)) => key.0 == date and key.1 == number)
+}
+
+// Whether most of those who have voted on this vase on the room's day would discard it.
+spec fn State.is_voted_out(self, number: Int) -> Bool {
+  ballots = @ballots(@day.date, number)
+  2 * ballots.count(((_, vote)) => vote is :discard(_)) > ballots.size
+}
+
+spec fn State.is_voted_in(self, number: Int) -> Bool {
+  ballots = @ballots(@day.date, number)
+  2 * ballots.count(((_, vote)) => vote is :keep) > ballots.size
+}
+
+// What the brief says that closing the room's day does to a standing vase.
+spec fn State.is_verdict_on(self, number: Int, was: Vase, closed: Vase) -> Bool {
+  closed.is_standing() == not @is_voted_out(number)
+    and closed.life() == if @is_voted_in(number) { was.day_on(@day.date) } else { was.life() }
+}

@@ -8,8 +8,16 @@ pub fn State.set_name(edit self, id: Str, name: UserName) { @names.put(id, name)
 
 pub fn State.add_insider(edit self, id: Str) { @insiders.put(id, ()) }
 
-// This has to be called whenever someone is given a role.
-pub fn State.admit_as(edit self, id: Str, role: Role) {
+// Apart from the first admin, nobody gets a role in any other way (main.stet).
+pub fn State.give_role(edit self, staff: Staff, edit tx: Tx, id: Str, role: Role) {
+  // Whoever is made a keeper is remembered as an insider, and no insider is made a judge.
+  claim if succeeds and role is :keeper | :admin { @insiders.has(id) }
+  claim if succeeds and role is :judge { not @insiders.has(id) }
+
+  // No role is set but the one that those claims are about.
+  claim before members.set_role(_, member, rank, _, _) { member == id and rank == role.rank() }
+
+  members.set_role(edit tx, id, role.rank(), members.as_staff(staff), database)
   if role is :judge and @insiders.has(id) {
     fail calls.invalid("They can't be a judge, since they know who grew some of the room's vases.")
   }

@@ -70,7 +70,7 @@ Invitation is backend.Change {
   fn save(self, staff: Staff, edit db: State, edit tx: Tx) {
     if @role.keeps_room() { state.check_admin(staff) }
     member = password_reset.invite(edit tx, @email, members.as_staff(staff), database)
-    give_role(staff, edit db, edit tx, member.id, @role)
+    db.give_role(staff, edit tx, member.id, @role)
     db.set_name(member.id, @name)
   }
 }
@@ -83,12 +83,7 @@ export mutation withdraw(staff: Staff, edit db: State, edit tx: Tx, id: Text) {
 
 export mutation set_role(staff: Staff, edit db: State, edit tx: Tx, id: Text, role: Role) {
   state.check_admin(staff)
-  give_role(staff, edit db, edit tx, id, role)
-}
-
-fn give_role(staff: Staff, edit db: State, edit tx: Tx, id: Str, role: Role) {
-  members.set_role(edit tx, id, role.rank(), members.as_staff(staff), database)
-  db.admit_as(id, role)
+  db.give_role(staff, edit tx, id, role)
 }
 
 // For someone who has left. They're signed out and can't sign in, and their rows stay.

@@ -90,6 +90,19 @@ test "nobody who has kept the room or had a batch in it can become a judge" with
   })
 }
 
+test "the first admin can't become a judge either, nor a judge who was once made a keeper"
+    with scenarios {
+  play(() => {
+    ((ann, _), (_, jan)) = (invited("ann", :admin), invited("jan", :judge))
+    ann.send(Server.people.set_role(jan, :keeper))
+    for id in [id_of(ann, "admin"), jan] {
+      ann.send(Server.people.set_role(id, :grower))
+      expect ann.send(Server.people.set_role(id, :judge)) fails e
+        and e.message.contains("they know who grew")
+    }
+  })
+}
+
 test "an invited grower who has a batch can't be removed, or invited again as a judge"
     with scenarios {
   play(() => {

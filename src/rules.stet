@@ -24,6 +24,12 @@ pub State is saved_state.Stored {
     )
     proved require kept_insiders
 
+    // A proof doesn't know that a change begins with no new roles, so main.stet has the claim.
+    tx.guard_rule(
+      "a new keeper is known to be an insider, and no insider is made a judge",
+      roles_fit_insiders(after, tx.members.new_roles()),
+    )
+
     kept_batches = tx.keeps_rule(
       "only a keeper can add, change or delete a batch",
       batches.all_changes(before.batches, (_, _, _) => is_keeper),
@@ -109,6 +115,18 @@ pub State is saved_state.Stored {
     proof stays_valid(before, after)
     proved require if before.is_valid() and checks.have_passed() { after.is_valid() }
   }
+}
+
+// ## People
+
+fn roles_fit_insiders(after: State, given: [members.NewRole]) -> Bool {
+  given.all(it => {
+    if after.insiders.has(it.id) {
+      it.role != Role.judge.rank()
+    } else {
+      it.role < Role.keeper.rank()
+    }
+  })
 }
 
 // ## Votes

@@ -75,6 +75,23 @@ test "whoever knows who grew a vase is never forgotten" {
   expect not is_allowed(:admin, db => db.insiders.remove("gerda"))
 }
 
+// Returns whether the rules let an admin's change give a member this role, without `give_role`.
+fn may_give(role: Role, is_insider: Bool) -> Bool {
+  var tx = saved_state.fake_tx("admin", monday.start_of_day() + 9h, Role.admin.rank())
+  member = members.add_account(edit tx, "kees@example.com", members.no_password(), database)
+  members.set_role(edit tx, member.id, role.rank(), members.allowed_by_app(), database)
+  before = room()
+  var after = copy before
+  if is_insider { after.add_insider(member.id) }
+  saved_state.run_rules(before, after, edit tx)
+  tx.broken_rule is none
+}
+
+test "a new keeper is known to be an insider, and no insider is made a judge" (role: Role) {
+  expect may_give(role, false) == (role is :grower | :judge)
+  expect may_give(role, true) == (role is not :judge)
+}
+
 test "a batch's grower is known to be an insider" {
   var aarts = roses()
   aarts.label.grower_id = "aart"

@@ -30,6 +30,12 @@ pub State is saved_state.Stored {
       roles_fit_insiders(after, tx.members.new_roles()),
     )
 
+    // The first admin's role isn't among `new_roles`, but the change that adds them is their own.
+    tx.guard_rule(
+      "whoever acts as a keeper is known to be an insider",
+      not is_keeper or insiders.has(tx.user_id),
+    )
+
     kept_batches = tx.keeps_rule(
       "only a keeper can add, change or delete a batch",
       batches.all_changes(before.batches, (_, _, _) => is_keeper),

@@ -16,7 +16,7 @@ fn roses() -> Batch {
 // It's Monday morning, and there's one vase, which Jan has voted to keep.
 fn room() -> State {
   var db = State { day: Day { date: monday }, last_batch: 1, last_vase: 2 }
-  db.insiders.insert("gerda", ())
+  for id in ["gerda", "keeper", "admin"] { db.insiders.insert(id, ()) }
   db.batches.insert(1, roses())
   db.vases.insert(1, new_vase)
   db.votes.insert((monday, 1, "jan"), :keep)
@@ -90,6 +90,11 @@ fn may_give(role: Role, is_insider: Bool) -> Bool {
 test "a new keeper is known to be an insider, and no insider is made a judge" (role: Role) {
   expect may_give(role, false) == (role is :grower | :judge)
   expect may_give(role, true) == (role is not :judge)
+}
+
+test "whoever acts as a keeper is known to be an insider" (role: Role) {
+  expect is_allowed(role, id: "kees", db => db.set_name("kees", "Kees")) == not role.keeps_room()
+  expect is_allowed(role, id: "kees", db => db.add_insider("kees"))
 }
 
 test "a batch's grower is known to be an insider" {

@@ -77,8 +77,11 @@ pub fn State.grower_name(self, results: Results) -> Text {
 
 pub fn State.grown_batches(self, results: Results) -> List<(Int, Batch)> {
   claim every pair in result { pair.1.label.grower_id == results.grower_id }
+  claim result == @batches_of(results.grower_id)
 
-  @batches.all_with_key(it => it.grower, results.grower_id).to_list()
+  rows = @batches.all_with_key(it => it.grower, results.grower_id).to_list()
+  proof same_members_sorted(rows, @batches_of(results.grower_id), (a, b) => a.0 < b.0)
+  rows
 }
 
 pub fn State.grown_vases(self, results: Results, batch: Int) -> List<(Int, Vase)> {
@@ -86,8 +89,12 @@ pub fn State.grown_vases(self, results: Results, batch: Int) -> List<(Int, Vase)
     @batches.row(pair.1.batch)?.label.grower_id == results.grower_id
   }
 
+  claim if @label_of(batch)?.grower_id == results.grower_id { result == @vases_of_batch(batch) }
+
   if @batches.get(batch)?.label.grower_id != results.grower_id { return [] }
-  @vases.all_with_key(it => it.batch, batch).to_list()
+  rows = @vases.all_with_key(it => it.batch, batch).to_list()
+  proof same_members_sorted(rows, @vases_of_batch(batch), (a, b) => a.0 < b.0)
+  rows
 }
 
 // ## What a keeper sees

@@ -56,3 +56,15 @@ spec fn State.is_verdict_on(self, number: Int, was: Vase, closed: Vase) -> Bool 
   closed.is_standing() == not @is_voted_out(number)
     and closed.life() == if @is_voted_in(number) { was.day_on(@day.date) } else { was.life() }
 }
+
+// ## A grower's results
+
+pub spec fn State.batches_of(self, grower_id: Str) -> [(Int, Batch)] {
+  @batches.entries().filter(((_, batch)) => batch.label.grower_id == grower_id)
+}
+
+pub spec fn State.vases_of_batch(self, number: Int) -> [(Int, Vase)] {
+  @vases.entries().filter(((_, vase)) => vase.batch == number)
+}
+
+pub spec fn State.label_of(self, batch: Int) -> Label? { @batches.row(batch)?.label }

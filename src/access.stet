@@ -42,7 +42,7 @@ pub fn State.own_vote(self, judge: Judge, date: Date, number: Int) -> Vote? {
 // ## What a grower sees
 
 // The right to see one grower's results.
-pub check Results { grower_id: Text }
+pub check Results { pub readonly grower_id: Text }
 
 pub fn results_of(user: User, grower_id: Str) -> Results {
   spec role = roles.with_rank(user.role)

@@ -1,10 +1,13 @@
 // What a grower can promise for each of their varieties. A keeper may look at any grower's.
+part results_proofs
+
 import extra/text_order
 import server/backend { User }
 import ../share/flowers { Flaw, Flower }
+import ./day { Day }
 import ./history { History }
 import ./promise
-import ./state { Results, State }
+import ./state { Label, Results, State }
 import ./vase { Vase }
 
 // `reached` is how many of the finished vases lasted as long as the promise.
@@ -22,10 +25,49 @@ pub data Overview { grower: Text, varieties: List<Summary> }
 
 // With no `grower_id`, it gives the caller's own.
 export query overview(user: User, db: State, grower_id: Text?) -> Overview {
+  spec owner = grower_id else user.id
+  claim succeeds == (state.may_see_results(user, owner) and db.saved_name(owner) is not none)
+
+  // Each figure comes from all of this grower's vases of that variety, and from no others.
+  claim if succeeds {
+    every summary in result.varieties { is_true_summary(db, owner, summary) }
+  }
+
+  // Each of their varieties is listed, and only once.
+  claim if succeeds {
+    every (number, _) in db.batches_of(owner) { count_listings(db, result.varieties, number) == 1 }
+  }
+
   results = state.results_of(user, grower_id else user.id)
-  var varieties = varieties_of(db, results).map(variety => variety.summary())
+  var varieties = summaries_of(db, results)
+  spec unsorted = varieties
   text_order.sort_by(edit varieties, variety => variety.name)
+  prove every number: Int {
+    count_listings(db, varieties, number) == count_listings(db, unsorted, number)
+  }
+
   Overview { grower: db.grower_name(results), varieties }
+}
+
+fn summaries_of(db: State, results: Results) -> List<Summary> {
+  claim every summary in result { is_true_summary(db, results.grower_id, summary) }
+  claim every (number, _) in db.batches_of(results.grower_id) {
+    count_listings(db, result, number) == 1
+  }
+
+  varieties = varieties_of(db, results)
+  summaries = varieties.map(variety => variety.summary())
+  prove every i, variety in varieties { is_true_summary(db, results.grower_id, summaries[i]) } by {
+    summary_is_true(db, results.grower_id, variety)
+  }
+
+  prove every (number, _) in db.batches_of(results.grower_id) {
+    count_listings(db, summaries, number) == 1
+  } by {
+    listed_once(db, varieties, summaries, number)
+  }
+
+  summaries
 }
 
 // `count` is how many finished vases lived at least this many days.
@@ -44,10 +86,38 @@ pub data Report {
 
 // Everything behind the promise for the variety that this batch is of.
 export query report(user: User, db: State, batch: Int) -> Report {
+  spec owner = db.label_of(batch)?.grower_id
+  claim succeeds
+    == (owner is some(id) and state.may_see_results(user, id) and db.saved_name(id) is not none)
+
+  // The figure is the one for this batch's grower and variety.
+  claim if succeeds {
+    owner is some(id) and is_true_summary(db, id, result.summary)
+  }
+
+  claim if succeeds { db.are_of_same_variety(result.summary.first_batch, batch) }
+
+  // It lists just those vases, each once and with its own life.
+  claim if succeeds and owner is some(id) {
+    every key: (Flower, Text) {
+      if db.is_of_variety(batch, key) { shows_lives(result.vases, db.vases_of_variety(id, key)) }
+    }
+  }
+
   results = db.results_with_batch(user, batch)
   variety = varieties_of(db, results).first_where(it => it.has_batch(batch))
     else panic("a batch has vases, and is among its grower's")
-  vases = variety.entries.map(entry => History.of(entry.number, entry.vase, entry.lot, db.day))
+  proof summary_is_true(db, results.grower_id, variety)
+  vases = variety.histories(db.day)
+  proof permutation_map(
+    numbered(variety.entries),
+    db.vases_of_variety(results.grower_id, variety.key),
+    life_line,
+  )
+  prove every key: (Flower, Text) {
+    if db.is_of_variety(batch, key) { key == variety.key }
+  }
+
   Report {
     grower: db.grower_name(results),
     summary: variety.summary(),
@@ -71,18 +141,75 @@ fn commonest_flaws(vases: [History]) -> List<FlawCount> {
 
 data Entry { number: Int, vase: Vase, lot: Text }
 
-// All of one grower's vases of one variety, oldest first.
-data Variety { first_batch: Int, flower: Flower, name: Text, entries: List<Entry> = [] }
+// One grower's vases of one variety, oldest first. `label` is that of the first batch.
+data Variety { key: (Flower, Text), first_batch: Int, label: Label, entries: List<Entry> = [] }
 
 fn varieties_of(db: State, results: Results) -> List<Variety> {
-  var varieties = Map<(Flower, Text), Variety>()
-  for (number, batch) in db.grown_batches(results) {
-    label = batch.label
-    first = Variety { first_batch: number, flower: label.flower, name: label.variety }
-    edit variety = varieties.get_or_insert(label.variety_key(), first)
-    for (vase_number, vase) in db.grown_vases(results, number) {
-      variety.entries.push(Entry { number: vase_number, vase, lot: label.lot })
+  claim every variety in result { is_variety_of(db, results.grower_id, variety) }
+  claim every (_, batch) in db.batches_of(results.grower_id) {
+    any variety in result { batch.label.is_of(variety.key) }
+  }
+
+  claim result.all_distinct(variety => variety.key)
+
+  parts = each_batch(db, results)
+  spec unmerged = parts
+  varieties = merged(parts)
+  prove every variety in varieties { is_variety_of(db, results.grower_id, variety) } by {
+    batches_hold_all_vases(db, results.grower_id, unmerged, variety.key)
+  }
+
+  varieties
+}
+
+// Each of the grower's batches, as if it were a variety of its own.
+fn each_batch(db: State, results: Results) -> List<Variety> {
+  claim are_batches_of(db, results.grower_id, result)
+
+  db.grown_batches(results).map(((number, batch)) => Variety {
+    key: batch.label.variety_key(),
+    first_batch: number,
+    label: batch.label,
+    entries: db.grown_vases(results, number)
+      .map(((vase_number, vase)) => Entry { number: vase_number, vase, lot: batch.label.lot }),
+  })
+}
+
+// Joins the parts that are of the same variety.
+fn merged(take parts: List<Variety>) -> List<Variety> {
+  claim every variety in result { variety.entries == entries_with(old parts, variety.key) }
+  claim every variety in result {
+    any part in old parts {
+      part.key == variety.key
+        and part.first_batch == variety.first_batch
+        and part.label == variety.label
     }
+  }
+
+  claim every part in old parts {
+    any variety in result { part.key == variety.key }
+  }
+
+  claim result.all_distinct(variety => variety.key)
+
+  var varieties = Map<(Flower, Text), Variety>()
+  for done, part in take parts {
+    invariant every key, variety in varieties {
+      variety.key == key and variety.entries == entries_with((old parts)[..done], key)
+    }
+
+    invariant every _, variety in varieties {
+      any first in old parts {
+        first.key == variety.key
+          and first.first_batch == variety.first_batch
+          and first.label == variety.label
+      }
+    }
+
+    invariant every earlier in (old parts)[..done] { varieties.has(earlier.key) }
+
+    first = Variety { key: part.key, first_batch: part.first_batch, label: part.label }
+    varieties.get_or_insert(part.key, first).entries.append(take part.entries)
   }
 
   varieties.values()
@@ -90,15 +217,32 @@ fn varieties_of(db: State, results: Results) -> List<Variety> {
 
 fn Variety.has_batch(self, batch: Int) -> Bool { @entries.any(entry => entry.vase.batch == batch) }
 
-fn Variety.lives(self) -> List<Size> { @entries.filter_map(entry => entry.vase.finished_life()) }
+fn Variety.histories(self, room_day: Day) -> List<History> {
+  claim result.map(shown_line) == numbered(@entries).map(life_line)
+
+  @entries.map(entry => History.of(entry.number, entry.vase, entry.lot, room_day))
+}
+
+fn Variety.lives(self) -> List<Size> {
+  claim every days: Int {
+    result.count(life => life >= days) == count_finished(numbered(@entries), days)
+  }
+
+  @entries.filter_map(entry => entry.vase.finished_life())
+}
 
 fn Variety.summary(self) -> Summary {
+  claim result.first_batch == @first_batch
+    and result.flower == @label.flower
+    and result.name == @label.variety
+  claim sums_up(result, numbered(@entries))
+
   lives = @lives()
   days = promise.days_for(lives)
   Summary {
     first_batch: @first_batch,
-    flower: @flower,
-    name: @name,
+    flower: @label.flower,
+    name: @label.variety,
     promise: days,
     reached: promise.count_reaching(lives, days else 0),
     finished: lives.size,

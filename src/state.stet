@@ -30,7 +30,11 @@ pub type VaseCount = Int where 1 <= it <= 24, "Choose from 1 to 24 vases."
 pub data Label { grower_id: Text, flower: Flower, variety: VarietyName, lot: Lot }
 
 // Batches with the same key are of the same variety, however its name was typed.
-pub fn Label.variety_key(self) -> (Flower, Text) { (@flower, unicode.name_key(@variety)) }
+pub fn Label.variety_key(self) -> (Flower, Text) {
+  claim every key: (Flower, Text) { @is_of(key) == (key == result) }
+
+  (@flower, unicode.name_key(@variety))
+}
 
 pub data Batch { label: Label, set_up_on: Date }
 

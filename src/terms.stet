@@ -59,12 +59,52 @@ spec fn State.is_verdict_on(self, number: Int, was: Vase, closed: Vase) -> Bool 
 
 // ## A grower's results
 
+pub spec fn may_see_results(user: User, grower_id: Str) -> Bool {
+  user.role >= Role.keeper.rank() or (user.role != Role.judge.rank() and user.id == grower_id)
+}
+
+pub spec fn State.saved_name(self, id: Text) -> Text? { @names.row(id) }
+
 pub spec fn State.batches_of(self, grower_id: Str) -> [(Int, Batch)] {
+  claim result.all_distinct(((number, _)) => number)
+  claim every (number, batch) in result {
+    @label_of(number) == batch.label and batch.label.grower_id == grower_id
+  }
+
+  claim every number: Int {
+    if @label_of(number)?.grower_id == grower_id {
+      any pair in result { pair.0 == number }
+    }
+  }
+
   @batches.entries().filter(((_, batch)) => batch.label.grower_id == grower_id)
 }
 
+pub spec fn State.all_vases(self) -> [(Int, Vase)] { @vases.entries() }
+
 pub spec fn State.vases_of_batch(self, number: Int) -> [(Int, Vase)] {
-  @vases.entries().filter(((_, vase)) => vase.batch == number)
+  @all_vases().filter(((_, vase)) => vase.batch == number)
 }
 
 pub spec fn State.label_of(self, batch: Int) -> Label? { @batches.row(batch)?.label }
+
+// A variety is a flower and a name, whatever that name's case and outer spaces.
+pub spec fn Label.is_of(self, key: (Flower, Text)) -> Bool {
+  opaque
+  (unicode.name_key(@variety) returns _) and key == (@flower, unicode.name_key(@variety))
+}
+
+// Every vase whose batch is labeled as this grower's and as of this variety, in order of number.
+pub spec fn State.vases_of_variety(self, grower_id: Str, key: (Flower, Text)) -> [(Int, Vase)] {
+  @all_vases().filter(((_, vase)) => {
+    @label_of(vase.batch) is some(label) and label.grower_id == grower_id and label.is_of(key)
+  })
+}
+
+pub spec fn State.is_of_variety(self, batch: Int, key: (Flower, Text)) -> Bool {
+  @label_of(batch) is some(label) and label.is_of(key)
+}
+
+pub spec fn State.are_of_same_variety(self, batch: Int, other: Int) -> Bool {
+  any key: (Flower, Text) { @is_of_variety(batch, key) and @is_of_variety(other, key) }
+}

@@ -1,0 +1,142 @@
+// What the claims in results.stet mean, and the lemmas that prove them.
+part of results
+
+// ## What the replies claim
+
+// Whether this is a variety of this grower's, with the figures of just their vases of it.
+spec fn is_true_summary(db: State, grower_id: Str, summary: Summary) -> Bool {
+  label = db.label_of(summary.first_batch) else return false
+  label.grower_id == grower_id
+    and label.flower == summary.flower
+    and label.variety == summary.name
+    and any key: (Flower, Text) {
+      label.is_of(key) and sums_up(summary, db.vases_of_variety(grower_id, key))
+    }
+}
+
+// The promise is the longest life that at least four in five of the finished vases reached.
+spec fn sums_up(summary: Summary, vases: [(Int, Vase)]) -> Bool {
+  finished = count_finished(vases, 0)
+  summary.finished == finished
+    and summary.standing == vases.count(((_, vase)) => vase.is_standing())
+    and summary.reached == count_finished(vases, summary.promise else 0)
+    and (summary.promise is none) == (finished == 0)
+    and if summary.promise is some(days) {
+      5 * count_finished(vases, days) >= 4 * finished and every longer: Size {
+        if longer > days { 5 * count_finished(vases, longer) < 4 * finished }
+      }
+    }
+}
+
+// How many of these vases the panel has discarded after a life of at least this many days.
+spec fn count_finished(vases: [(Int, Vase)], days: Int) -> Int {
+  vases.count(((_, vase)) => vase.discarded_on() is not none and vase.life() >= days)
+}
+
+// How many of these summaries are for the variety that this batch is of.
+spec fn count_listings(db: State, summaries: [Summary], batch: Int) -> Int {
+  summaries.count(summary => db.are_of_same_variety(summary.first_batch, batch))
+}
+
+spec fn shows_lives(shown: [History], vases: [(Int, Vase)]) -> Bool {
+  is_permutation(shown.map(shown_line), vases.map(life_line))
+}
+
+spec fn shown_line(vase: History) -> (Int, Int, Bool) {
+  (vase.number, vase.life, vase.status is :finished)
+}
+
+spec fn life_line(row: (Int, Vase)) -> (Int, Int, Bool) {
+  (row.0, Int(row.1.life()), row.1.discarded_on() is not none)
+}
+
+// ## How the vases are gathered
+
+// Whether there's one part for each of the grower's batches, which has just that batch's vases.
+spec fn are_batches_of(db: State, grower_id: Str, parts: [Variety]) -> Bool {
+  batches = db.batches_of(grower_id)
+  parts.size == batches.size and every i, (number, batch) in batches {
+    batch.label.is_of(parts[i].key)
+      and parts[i].first_batch == number
+      and parts[i].label == batch.label
+      and parts[i].entries == db.vases_of_batch(number)
+        .map(((vase_number, vase)) => Entry { number: vase_number, vase, lot: batch.label.lot })
+  }
+}
+
+spec fn entries_with(parts: [Variety], key: (Flower, Text)) -> [Entry] {
+  parts.filter(part => part.key == key).flat_map(part => part.entries)
+}
+
+spec fn numbered(entries: [Entry]) -> [(Int, Vase)] {
+  entries.map(entry => (entry.number, entry.vase))
+}
+
+spec fn is_variety_of(db: State, grower_id: Str, variety: Variety) -> Bool {
+  db.label_of(variety.first_batch) == variety.label
+    and variety.label.grower_id == grower_id
+    and variety.label.is_of(variety.key)
+    and is_permutation(numbered(variety.entries), db.vases_of_variety(grower_id, variety.key))
+}
+
+// Going batch by batch finds the same vases as going through all of the room's.
+proof fn batches_hold_all_vases(db: State, grower_id: Str, parts: [Variety], key: (Flower, Text)) {
+  require are_batches_of(db, grower_id, parts)
+  claim is_permutation(numbered(entries_with(parts, key)), db.vases_of_variety(grower_id, key))
+
+  prove every pair: (Int, Vase) {
+    numbered(entries_with(parts, key)).count_of(pair)
+      == db.vases_of_variety(grower_id, key).count_of(pair)
+  } by {
+    counted_once(db, parts, key, pair)
+  }
+}
+
+proof fn counted_once(db: State, parts: [Variety], key: (Flower, Text), pair: (Int, Vase)) {
+  require parts.all_distinct(part => part.first_batch)
+  require every part in parts {
+    numbered(part.entries) == db.vases_of_batch(part.first_batch)
+  }
+
+  claim numbered(entries_with(parts, key)).count_of(pair)
+    == if (any part in parts { part.first_batch == pair.1.batch and part.key == key }) {
+      db.all_vases().count_of(pair)
+    } else {
+      0
+    }
+
+  if parts.size > 0 { counted_once(db, parts[..parts.size - 1], key, pair) }
+}
+
+proof fn summary_is_true(db: State, grower_id: Str, variety: Variety) {
+  require is_variety_of(db, grower_id, variety)
+  claim if variety.summary() returns summary { is_true_summary(db, grower_id, summary) }
+
+  prove if variety.summary() returns summary {
+    sums_up(summary, db.vases_of_variety(grower_id, variety.key))
+  }
+}
+
+proof fn listed_once(db: State, varieties: [Variety], summaries: [Summary], batch: Int) {
+  require varieties.all_distinct(variety => variety.key), summaries.size == varieties.size
+  require every i, variety in varieties {
+    summaries[i].first_batch == variety.first_batch
+      and db.is_of_variety(variety.first_batch, variety.key)
+  }
+
+  require any variety in varieties { db.is_of_variety(batch, variety.key) }
+  claim count_listings(db, summaries, batch) == 1
+
+  if varieties.find_where(variety => db.is_of_variety(batch, variety.key)) is some(at) {
+    prove every i, summary in summaries {
+      db.are_of_same_variety(summary.first_batch, batch) == (i == at)
+    }
+
+    count_differs_at(
+      summaries,
+      at,
+      summary => db.are_of_same_variety(summary.first_batch, batch),
+      _ => false,
+    )
+  }
+}

@@ -105,10 +105,8 @@ export query report(user: User, db: State, batch: Int) -> Report {
   }
 
   results = db.results_with_batch(user, batch)
-  variety = varieties_of(db, results).first_where(it => it.has_batch(batch))
-    else panic("a batch has vases, and is among its grower's")
+  variety = variety_with(varieties_of(db, results), batch)
   proof summary_is_true(db, results.grower_id, variety)
-  vases = variety.histories(db.day)
   proof permutation_map(
     numbered(variety.entries),
     db.vases_of_variety(results.grower_id, variety.key),
@@ -118,10 +116,18 @@ export query report(user: User, db: State, batch: Int) -> Report {
     if db.is_of_variety(batch, key) { key == variety.key }
   }
 
+  variety.report(db.grower_name(results), db.day)
+}
+
+fn Variety.report(self, grower: Text, room_day: Day) -> Report {
+  claim result.summary == @summary()
+  claim result.vases.map(shown_line) == numbered(@entries).map(life_line)
+
+  vases = @entries.map(entry => History.of(entry.number, entry.vase, entry.lot, room_day))
   Report {
-    grower: db.grower_name(results),
-    summary: variety.summary(),
-    reach: reach_of(variety.lives()),
+    grower,
+    summary: @summary(),
+    reach: reach_of(@lives()),
     flaws: commonest_flaws(vases),
     vases,
   }
@@ -215,12 +221,12 @@ fn merged(take parts: List<Variety>) -> List<Variety> {
   varieties.values()
 }
 
-fn Variety.has_batch(self, batch: Int) -> Bool { @entries.any(entry => entry.vase.batch == batch) }
+fn variety_with(take varieties: List<Variety>, batch: Int) -> Variety {
+  claim (old varieties).has(result) and any entry in result.entries { entry.vase.batch == batch }
 
-fn Variety.histories(self, room_day: Day) -> List<History> {
-  claim result.map(shown_line) == numbered(@entries).map(life_line)
-
-  @entries.map(entry => History.of(entry.number, entry.vase, entry.lot, room_day))
+  at = varieties.find_where(it => it.entries.any(entry => entry.vase.batch == batch))
+    else panic("a batch has vases, and is among its grower's")
+  varieties.swap_remove(at)
 }
 
 fn Variety.lives(self) -> List<Size> {

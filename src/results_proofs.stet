@@ -140,3 +140,17 @@ proof fn listed_once(db: State, varieties: [Variety], summaries: [Summary], batc
     )
   }
 }
+
+// The varieties depend on nothing but what's fetched for their grower.
+pub proof fn same_varieties(one: State, other: State, grower_id: Text) {
+  require one.batches_of(grower_id) == other.batches_of(grower_id)
+  require every (number, _) in one.batches_of(grower_id) {
+    one.vases_of_batch(number) == other.vases_of_batch(number)
+  }
+
+  claim every results: Results {
+    if results.grower_id == grower_id and varieties_of(one, results) returns in_one {
+      if varieties_of(other, results) returns in_other { identical(in_one, in_other) }
+    }
+  }
+}

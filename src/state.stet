@@ -1,6 +1,6 @@
 // What the server saves. The tables are private to this module, so everything else reads them
 // through access.stet and changes them through changes.stet. rules.stet says how they may change.
-part access, blindness, changes, rules, terms
+part access, blindness, changes, privacy, rules, terms
 
 import calls
 import time { Date }
@@ -12,6 +12,7 @@ import server/store
 import ../share/flowers { Flower }
 import ./day { Day }
 import ./judging
+import ./results
 import ./roles { Role }
 import ./vase { Reading, Reason, Tally, Vase, Vote, Withdrawal }
 

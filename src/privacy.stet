@@ -1,0 +1,82 @@
+// Proofs that a grower is shown nothing but their own results. Nothing calls these. Each asks the
+// same question in two rooms that differ in a secret, and claims that the replies are the same.
+part of state
+
+// The rooms are on the same day, and this grower has the same name, batches and vases in both.
+// Everything else may differ: other people, their batches and vases, and every vote.
+spec fn agree_about(one: State, other: State, grower_id: Text) -> Bool {
+  one.day == other.day
+    and one.names.row(grower_id) == other.names.row(grower_id)
+    and has_rows_of(one, other, grower_id)
+    and has_rows_of(other, one, grower_id)
+}
+
+spec fn has_rows_of(one: State, other: State, grower_id: Text) -> Bool {
+  every number: Int {
+    (if one.label_of(number)?.grower_id == grower_id {
+      other.batches.row(number) == one.batches.row(number)
+    })
+      and (if one.vases.row(number) is some(vase)
+          and one.label_of(vase.batch)?.grower_id == grower_id {
+            other.vases.row(number) == vase
+          })
+  }
+}
+
+pub fn overview_hides_others(
+  one: State,
+  other: State,
+  user: User,
+  asked_id: Text?,
+) -> ProofOnly<Bool> fails nothing {
+  proved require user.role < Role.keeper.rank() and agree_about(one, other, user.id)
+  claim result
+
+  proof same_rows_are_found(one, other, user.id)
+  in_one = outcome(() => results.overview(user, one, asked_id))
+  in_other = outcome(() => results.overview(user, other, asked_id))
+  proof_only(identical(in_one, in_other))
+}
+
+pub fn report_hides_others(one: State, other: State, user: User, batch: Int) -> ProofOnly<Bool>
+    fails nothing {
+  proved require user.role < Role.keeper.rank() and agree_about(one, other, user.id)
+  claim result
+
+  proof same_rows_are_found(one, other, user.id)
+  proof results.same_varieties(one, other, user.id)
+  prove (one.label_of(batch)?.grower_id == user.id) == (other.label_of(batch)?.grower_id == user.id)
+  in_one = outcome(() => results.report(user, one, batch))
+  in_other = outcome(() => results.report(user, other, batch))
+  proof_only(identical(in_one, in_other))
+}
+
+proof fn same_rows_are_found(one: State, other: State, grower_id: Text) {
+  require agree_about(one, other, grower_id)
+  claim one.batches_of(grower_id) == other.batches_of(grower_id)
+  claim every (number, _) in one.batches_of(grower_id) {
+    one.vases_of_batch(number) == other.vases_of_batch(number)
+  }
+
+  same_members_sorted(one.batches_of(grower_id), other.batches_of(grower_id), (a, b) => a.0 < b.0)
+  prove every (number, _) in one.batches_of(grower_id) {
+    one.vases_of_batch(number) == other.vases_of_batch(number)
+  } by {
+    same_vases_are_found(one, other, number)
+  }
+}
+
+proof fn same_vases_are_found(one: State, other: State, batch: Int) {
+  require every number: Int {
+    if one.vases.row(number)?.batch == batch or other.vases.row(number)?.batch == batch {
+      one.vases.row(number) == other.vases.row(number)
+    }
+  }
+
+  claim one.vases_of_batch(batch) == other.vases_of_batch(batch)
+
+  prove every row in one.vases_of_batch(batch) { other.vases_of_batch(batch).has(row) }
+  prove every row in other.vases_of_batch(batch) { one.vases_of_batch(batch).has(row) }
+
+  same_members_sorted(one.vases_of_batch(batch), other.vases_of_batch(batch), (a, b) => a.0 < b.0)
+}

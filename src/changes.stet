@@ -159,6 +159,7 @@ fn State.vases_once_closed(self) -> Vases {
       result.row(number) is some(counted)
         and counted == Vase { ..vase, readings: counted.readings }
         and (vase.is_standing() or counted == vase)
+        and (not vase.is_standing() or @once_closed(number, vase) returns _)
         and if @once_closed(number, vase) returns closed { counted == closed }
     } else {
       result.row(number) is none
@@ -184,7 +185,8 @@ fn State.vases_once_closed(self) -> Vases {
         vases.row(other) is some(now)
           and now == Vase { ..was, readings: now.readings }
           and if standing[..done].has((other, was)) {
-            if @once_closed(other, was) returns closed { now == closed }
+            (@once_closed(other, was) returns _)
+              and if @once_closed(other, was) returns closed { now == closed }
           } else {
             now == was
           }

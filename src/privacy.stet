@@ -51,6 +51,50 @@ pub fn report_hides_others(one: State, other: State, user: User, batch: Int) -> 
   proof_only(identical(in_one, in_other))
 }
 
+// Those replies read the votes only through the records that closing a day writes. So if each vase
+// had the same votes in both rooms, whichever judges cast them, the rooms still agree afterward.
+pub fn closing_hides_judges(edit one: State, edit other: State, grower_id: Text) -> ProofOnly<Bool>
+    fails nothing {
+  proved require agree_about(one, other, grower_id)
+  proved require every number: Int {
+    is_permutation(one.unsigned_votes(number), other.unsigned_votes(number))
+  }
+
+  claim result
+
+  prove every number: Int {
+    every vase: Vase { closes_alike(one, other, number, vase) }
+  } by {
+    same_verdict(one, other, number, vase)
+  }
+
+  one.count_votes()
+  other.count_votes()
+  proof_only(agree_about(one, other, grower_id))
+}
+
+spec fn State.unsigned_votes(self, number: Int) -> [Vote] {
+  @ballots(@day.date, number).map(((_, vote)) => vote)
+}
+
+spec fn closes_alike(one: State, other: State, number: Int, vase: Vase) -> Bool {
+  if one.once_closed(number, vase) returns in_one {
+    if other.once_closed(number, vase) returns in_other { in_one == in_other }
+  }
+}
+
+proof fn same_verdict(one: State, other: State, number: Int, judged: Vase) {
+  require one.day == other.day,
+    is_permutation(one.unsigned_votes(number), other.unsigned_votes(number))
+  claim closes_alike(one, other, number, judged)
+
+  if one.votes_on(one.day.date, number) returns votes {
+    if other.votes_on(one.day.date, number) returns other_votes {
+      vase.reading_ignores_order(judged.day_on(one.day.date), votes, other_votes)
+    }
+  }
+}
+
 proof fn same_rows_are_found(one: State, other: State, grower_id: Text) {
   require agree_about(one, other, grower_id)
   claim one.batches_of(grower_id) == other.batches_of(grower_id)

@@ -175,3 +175,19 @@ test "any week of votes gives the lives and the promise that the brief says" (
     expect report.summary.promise == lives.sorted().get(lives.size / 5)
   })
 }
+
+test "a report is the same whichever judge named which flaw" with scenarios {
+  play(() => {
+    room = room_with(2)
+    flaws: [Flaw] = [:botrytis, :wilting, :faded]
+    for index, judge in room.judges {
+      judge.send(Server.judging.vote(1, march(1), :discard(flaws[index])))
+      judge.send(Server.judging.vote(2, march(1), :discard(flaws[2 - index])))
+    }
+
+    room.close(1, [1, 2])
+    for vase in room.gerda.send(Server.results.report(1)).vases {
+      expect vase.flaws == [:wilting, :faded, :botrytis]
+    }
+  })
+}

@@ -35,10 +35,22 @@ pub fn Reading.of(day: Size, votes: [Vote]) -> Reading {
     result.flaws.count(named => named == flaw) == votes.count(vote => vote == :discard(flaw))
   }
 
+  claim result.flaws.sorted((a, b) => Int(a) < Int(b))
+
   flaws = votes.filter_map(vote => if vote is :discard(flaw) { flaw } else { none })
 
   // In the votes' order, the flaws would hint at which judge named each.
   Reading { day, tally: Tally.of(votes), flaws: flaws.sorted_by(flaw => Int(flaw)) }
+}
+
+// Votes are saved in the order of their judges' ids, and a reading has no trace of that order.
+pub proof fn reading_ignores_order(day: Size, one: [Vote], other: [Vote]) {
+  require is_permutation(one, other)
+  claim Reading.of(day, one) == Reading.of(day, other)
+
+  (flaws, other_flaws) = (Reading.of(day, one).flaws, Reading.of(day, other).flaws)
+  prove is_permutation(flaws, other_flaws)
+  permutation_sorted(flaws, other_flaws, (a, b) => Int(a) < Int(b))
 }
 
 pub type Reason = Text

@@ -1,4 +1,5 @@
 import calls { Edit }
+import tasks
 import test_tabs { css }
 import server/scenarios
 import ./account { joined }
@@ -6,6 +7,7 @@ import ./helpers { Cast, details, march, next_day, room_with, set_up }
 import ./main { play }
 import ./people { invited }
 import ./room
+import ./state { VarietyName }
 import ./vase { Vote }
 import ./batch
 import ./judging
@@ -70,6 +72,80 @@ test "a corrected label takes its results to the right grower" with scenarios {
     _ = room.keeper.send(Server.batch.correct(1, change))
     expect room.gerda.send(Server.results.overview(none)).varieties.is_empty()
     expect aart.send(Server.results.overview(none)).varieties[0].promise == 2
+  })
+}
+
+type Owner = gerda | aart
+
+// The first two are the same variety, and the others differ from it in name or in flower.
+table Naming | flower: Flower | typed: VarietyName | variety: Int {
+  plain      | :rose          | "Avalanche"        | 0
+  shouted    | :rose          | " AVALANCHE "      | 0
+  renamed    | :rose          | "Red Naomi"        | 1
+  as_tulip   | :tulip         | "Avalanche"        | 2
+}
+
+data Correction { batch: Int where 1 <= it <= 3, owner: Owner, naming: Naming }
+type Corrections = List<Correction> where it.size <= 6
+
+// Each variety's first batch, promise and number of finished vases. Batch n has `lives[n - 1]`.
+fn promises_by_hand(
+  labels: [Correction],
+  lives: [List<Int>],
+  owner: Owner,
+) -> List<(Int, Int?, Int)> {
+  own = labels.filter(label => label.owner == owner)
+  own.group_by(label => label.naming.variety).map((_, batches) => {
+    sorted = batches.flat_map(label => copy lives[label.batch - 1]).sorted()
+    (Int(batches[0].batch), sorted.get(sorted.size / 5), Int(sorted.size))
+  })
+}
+
+test "after any corrections, each grower has the results of just the batches that are theirs" (
+  corrections: Corrections,
+) with scenarios {
+  set_time_limit(5m)
+  play(() => {
+    (room, (aart, aart_id)) = (room_with(2), invited("aart"))
+    for _ in 0..2 { _ = set_up(room.keeper, room.gerda_id, "Avalanche", 2) }
+    run_test(room, [0, 2, 1, 3, 2])
+    lives: [List<Int>] = [[0, 2], [1, 3], [2]]
+    (growers, ids) = ([copy room.gerda, aart], [copy room.gerda_id, aart_id])
+    var labels = [1, 2, 3].map(batch => Correction { batch, owner: :gerda, naming: :plain })
+    for correction in corrections {
+      (batch, naming) = (correction.batch, correction.naming)
+      was = room.keeper.send(Server.batch.get(batch)).details
+      now = details(ids[Int(correction.owner)], naming.typed, flower: naming.flower)
+      _ = room.keeper.send(Server.batch.correct(batch, Edit.of(was, now)))
+      labels[batch - 1] = correction
+
+      for owner in Owner.all {
+        grower = growers[Int(owner)]
+        shown = grower.send(Server.results.overview(none)).varieties
+        expect shown.map(it => (it.first_batch, it.promise, it.finished)).sorted_by(it => it.0)
+          == promises_by_hand(labels, lives, owner)
+        expect grower.post_call(Server.results.report(batch)).status()
+          == if owner == correction.owner { 200 } else { 404 }
+      }
+    }
+  })
+}
+
+test "if two keepers move a batch at once, it goes to just one grower" with scenarios {
+  play(() => {
+    (room, (kees, _)) = (room_with(1), invited("kees", :keeper))
+    (keepers, growers) = ([copy room.keeper, kees], [invited("aart"), invited("bo")])
+    was = details(room.gerda_id, "Avalanche")
+    is_saved = simulate(only: [], () => tasks.map_index(2, i => {
+      change = Edit.of(was, details(growers[i].1, "Avalanche"))
+      keepers[i].post_call(Server.batch.correct(1, change)).status() == 200
+    }))
+
+    expect is_saved[0] != is_saved[1]
+    expect room.gerda.send(Server.results.overview(none)).varieties.is_empty()
+    for i, (grower, _) in growers {
+      expect grower.send(Server.results.overview(none)).varieties.size == Int(is_saved[i])
+    }
   })
 }
 

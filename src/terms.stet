@@ -108,3 +108,14 @@ pub spec fn State.is_of_variety(self, batch: Int, key: (Flower, Text)) -> Bool {
 pub spec fn State.are_of_same_variety(self, batch: Int, other: Int) -> Bool {
   any key: (Flower, Text) { @is_of_variety(batch, key) and @is_of_variety(other, key) }
 }
+
+// ## Batches
+
+// Whether this batch's label is all that differs between the batches, and no vase or vote does.
+pub spec fn State.has_only_relabeled(self, before: State, batch: Int) -> Bool {
+  identical(@vases, before.vases)
+    and identical(@votes, before.votes)
+    and @day == before.day
+    and @batches.row(batch)?.set_up_on == before.batches.row(batch)?.set_up_on
+    and every other: Int { other == batch or @batches.row(other) == before.batches.row(other) }
+}

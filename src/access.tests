@@ -1,21 +1,23 @@
-import calls { Seen }
+import calls { Edit, Seen }
 import server/access_test { Customer }
 import server/request_search
-import server/scenarios { anonymous }
+import server/scenarios { TestClient, anonymous }
 import server/two_worlds
+import ../share/flowers { Flower }
 import ./account { joined, signed_in }
 import ./helpers { details, march, next_day, room_with, set_up }
 import ./judging
 import ./main { play }
 import ./people { id_of, invited }
+import ./results
 import ./batch
-import ./batches
+import ./batches { Details }
 
 // This fails if a grower can see or change what's another's, or use what's only for keepers. It
 // finds each export by itself.
 test "each route keeps users apart" with scenarios {
   set_time_limit(5m)
-  access_test.run(play, set_up_users, [
+  access_test.run(play, set_up_with_every_flower, [
     :shared("/_calls/account/join"),
     :shared("/_calls/reset/*"),
   ])
@@ -48,6 +50,7 @@ test "a judge can't tell who grew a vase, or what its variety is" with scenarios
     )
     room.vote("kkk kkd ddk")
     room.close(1, [3])
+    try_deleting([room.judges[0], bo, anonymous()], 2, details(room.gerda_id, "Red Naomi"))
   })
 }
 
@@ -66,6 +69,7 @@ test "a grower can't tell how another's vase did" with scenarios {
       () => room.judges[0].post_call(Server.judging.vote(1, march(2), :discard(:wilting))),
     )
     next_day()
+    try_deleting([aart, anonymous()], 1, details(room.gerda_id, "Avalanche"))
   })
 }
 
@@ -81,7 +85,16 @@ test "neither a grower nor another judge can tell which judge cast a vote" with 
       () => room.judges[1].post_call(keep),
     )
     room.close(1, [])
+    try_deleting([room.gerda, room.judges[2]], 1, details(room.gerda_id, "Avalanche"))
   })
+}
+
+// two_worlds can't make up this call, since it has to repeat the batch's label.
+fn try_deleting(outsiders: [TestClient], batch: Int, label: Details) {
+  for outsider in outsiders {
+    expect outsider.send(Server.batch.delete(batch, Seen.of(label))) fails e
+      and e.kind is :forbidden | :signed_out
+  }
 }
 
 test "no request breaks a rule or crashes" (seed: request_search.Seed) with scenarios {
@@ -109,10 +122,13 @@ fn set_up_users(name: Str) -> Customer {
     (invited("clerk-{name}", :keeper), invited("left-{name}", :keeper))
   (judge, _) = invited("judge-{name}", :judge)
   _ = set_up(admin, id_of(admin, name), "{name}'s rose", 2)
+  _ = user.send(Server.results.overview(id_of(admin, name)))
   judge.send(Server.judging.vote(1, march(1), :keep))
   mistake = set_up(admin, id_of(admin, name), "{name}'s tulip", 1, flower: :tulip)
   admin.send(Server.batch.delete(mistake, Seen.of(admin.send(Server.batch.get(mistake)).details)))
   admin.send(Server.people.set_role(invited("new-{name}").1, :judge))
+
+  move_a_batch(admin, name)
   Customer {
     people: [user],
     staff: [copy admin, copy clerk, copy judge],  // They may see every user's data.
@@ -128,4 +144,33 @@ fn set_up_users(name: Str) -> Customer {
     ],
     leavers: [(leaver, admin.new_call(Server.people.set_disabled(leaver_id, true)))],
   }
+}
+
+// The access test only tries a flower that the set-up has sent.
+fn set_up_with_every_flower(name: Str) -> Customer {
+  admin = signed_in("admin")
+  grower_id = admin.send(Server.people.invite("Florist", "florist-{name}@example.com", :grower))
+  for flower in Flower.all {
+    batch = set_up(admin, grower_id, "Mistake", 1, flower: flower)
+    was = details(grower_id, "Mistake", flower: flower)
+    _ = admin.send(Server.batch.correct(batch, Edit.of(was, Details { ..was, lot: "W09" })))
+  }
+
+  set_up_users(name)
+}
+
+// A batch goes to the wrong grower and back, and they're removed. The search can only replay an id
+// that a mutation has returned, so these come from invitations.
+fn move_a_batch(keeper: TestClient, name: Str) {
+  wrong_id = keeper.send(Server.people.invite("wrong-{name}", "wrong-{name}@example.com", :grower))
+  right_id = keeper.send(Server.people.invite("right-{name}", "right-{name}@example.com", :grower))
+  (right, wrong) = (details(right_id, "Avalanche"), details(wrong_id, "Avalanche"))
+  batch = set_up(keeper, right_id, "Avalanche", 1)
+  _ = keeper.send(Server.batch.correct(batch, Edit.of(right, wrong)))
+  _ = keeper.send(Server.batch.correct(batch, Edit.of(wrong, right)))
+  keeper.send(
+    Server.people.withdraw(
+      keeper.send(Server.people.invite("late-{name}", "late-{name}@example.com", :grower))
+    )
+  )
 }

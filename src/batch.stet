@@ -37,11 +37,17 @@ export mutation correct(
   change: Edit<Details>,
 ) -> Details {
   // The batch is labeled as the keeper is told, and takes its vases with it. Nothing else moves.
-  claim if succeeds { db.label_of(number) is some(label) and Details.of(label) == result }
+  claim if succeeds {
+    db.label_of(number) is some(label) and Details.of(label) == result
+  }
+
   claim if succeeds { db.has_only_relabeled(old db, number) }
 
   // That's the label which they entered.
-  claim if succeeds { (old db).label_of(number) is some(was) and db.label_of(number) == change.over(Details.of(was)).to_label() }
+  claim if succeeds {
+    (old db).label_of(number) is some(was)
+      and db.label_of(number) == change.over(Details.of(was)).to_label()
+  }
 
   saved = db.batch(keeper, number).label
   label = change.over(Details.of(saved)).to_label()

@@ -103,8 +103,15 @@ export mutation set_up(
   count: VaseCount,
 ) -> Int {
   // The batch is new, has the label that the keeper entered, and takes no other batch's label.
-  claim if succeeds { (old db).label_of(result) is none and db.label_of(result) == details.to_label() }
-  claim if succeeds { every other: Int { other == result or db.label_of(other) == (old db).label_of(other) } }
+  claim if succeeds {
+    (old db).label_of(result) is none and db.label_of(result) == details.to_label()
+  }
+
+  claim if succeeds {
+    every other: Int {
+      other == result or db.label_of(other) == (old db).label_of(other)
+    }
+  }
 
   label = details.to_label()
   check_is_grower(tx, label.grower_id)
@@ -121,7 +128,12 @@ pub fn Details.of(label: Label) -> Details {
 }
 
 pub fn Details.to_label(self) -> Label {
-  claim if succeeds { result.grower_id == @grower_id and result.flower == @flower and result.lot == @lot and result.variety == unicode.trim(@variety) }
+  claim if succeeds {
+    result.grower_id == @grower_id
+      and result.flower == @flower
+      and result.lot == @lot
+      and result.variety == unicode.trim(@variety)
+  }
 
   Label {
     grower_id: @grower_id else fail calls.invalid("Choose the grower."),

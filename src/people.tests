@@ -10,9 +10,9 @@ import ./roles { Role }
 // Returns someone whom the admin has invited, and their account's id.
 pub fn invited(name: Str, role: Role = :grower) -> (TestClient, Text) {
   (admin, since) = (signed_in("admin"), checkpoint())
-  admin.send(Server.people.invite(name, "{name}@example.com", role))
+  id = admin.send(Server.people.invite(name, "{name}@example.com", role))
   anonymous().send(Server.reset.set_password(mailed_code(name, since), "a-password"))
-  (signed_in(name), id_of(admin, name))
+  (signed_in(name), id)
 }
 
 pub fn id_of(staff: TestClient, name: Str) -> Text {
@@ -67,7 +67,7 @@ test "an admin can disable another, even the first, but not themselves" with sce
 test "a keeper can invite a judge, but can't change anyone's role" with scenarios {
   play(() => {
     ((kees, _), (_, gerda)) = (invited("kees", :keeper), invited("gerda"))
-    kees.send(Server.people.invite("Jan", "jan@example.com", :judge))
+    _ = kees.send(Server.people.invite("Jan", "jan@example.com", :judge))
     expect kees.send(Server.people.list()).last()?.role == :judge
     expect kees.send(Server.people.set_role(gerda, :judge)) fails e and e.kind is :forbidden
   })
@@ -107,8 +107,7 @@ test "an invited grower who has a batch can't be removed, or invited again as a 
     with scenarios {
   play(() => {
     admin = signed_in("admin")
-    admin.send(Server.people.invite("Gerda", "gerda@example.com", :grower))
-    gerda = id_of(admin, "gerda")
+    gerda = admin.send(Server.people.invite("Gerda", "gerda@example.com", :grower))
     _ = set_up(admin, gerda, "Avalanche", 1)
     expect admin.send(Server.people.withdraw(gerda)) fails e and e.message.contains("have batches")
     expect admin.send(Server.people.invite("Gerda", "gerda@example.com", :judge)) fails e

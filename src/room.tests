@@ -84,7 +84,7 @@ test "a judge who has left isn't waited for, but their votes still count"
     room = room_with(1)
     room.vote("kdd")
     room.keeper.send(Server.people.set_disabled(id_of(room.keeper, "joris"), true))
-    room.keeper.send(Server.people.invite("Newcomer", "new@example.com", :judge))
+    _ = room.keeper.send(Server.people.invite("Newcomer", "new@example.com", :judge))
     tab = room.keeper.open_tab("/room")
     expect figures(tab) == ["1", "2 of 2", "1", "0"]
     expect tab.attribute(css(".keeps"), "style") == "flex-grow: 1;"

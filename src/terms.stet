@@ -117,5 +117,7 @@ pub spec fn State.has_only_relabeled(self, before: State, batch: Int) -> Bool {
     and identical(@votes, before.votes)
     and @day == before.day
     and @batches.row(batch)?.set_up_on == before.batches.row(batch)?.set_up_on
-    and every other: Int { other == batch or @batches.row(other) == before.batches.row(other) }
+    and every other: Int {
+      other == batch or @batches.row(other) == before.batches.row(other)
+    }
 }

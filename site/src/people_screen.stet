@@ -96,7 +96,7 @@ view InviteDialog(is_admin: Bool, on.close) {
   <dialog.Dialog aria-label="Invite someone" on.close={on.close()}>
     <form
       on.submit={
-        await Server.people.invite(form)
+        _ = await Server.people.invite(form)
         toasts.show("The invitation is on its way.", kind: :success)
         on.close()
       }

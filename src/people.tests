@@ -1,7 +1,11 @@
+import calls { Edit }
 import test_tabs { becomes_true, css }
-import server/scenarios { TestClient, anonymous, checkpoint }
+import server/scenarios { Reply, TestClient, anonymous, checkpoint, wait }
 import ./account { mailed_code, signed_in }
-import ./helpers { set_up }
+import ./batch
+import ./helpers { details, set_up }
+import ./judging
+import ./results
 import ./main { play }
 import ./people
 import ./reset
@@ -126,6 +130,153 @@ test "an admin is warned before a judge is shown the growers" with scenarios, te
       expect office.has_text(css("dialog"), "they can never be a judge afterward")
       office.click(answer)
       expect jan.send(Server.account.me()).role == role
+    }
+  })
+}
+
+test "a withdrawn invitation ends its link, and frees its address" with scenarios, test_tabs {
+  play(() => {
+    (admin, since) = (signed_in("admin"), checkpoint())
+    first_id = admin.send(Server.people.invite("Ann", "ann@example.com", :keeper))
+    code = mailed_code("ann", since)
+    office = admin.open_tab("/people")
+    office.click("Change ann@example.com")
+    office.click("Withdraw invitation")
+    expect admin.send(Server.people.list()).map(person => person.email) == ["admin@example.com"]
+    expect anonymous().send(Server.reset.set_password(code, "a-password")) fails _
+    expect admin.send(Server.results.overview(first_id)) fails e and e.kind is :not_found
+
+    // She never signed in as a keeper, so she has seen no grower.
+    (ann, id) = invited("ann", :judge)
+    expect id != first_id and ann.send(Server.judging.round()).vases.is_empty()
+  })
+}
+
+// ## Any order of changes to one person's account
+
+// The request search can't read a code out of a mail, so it never sets a password. This does.
+type Step =
+  | invite(Role)
+  | use_link
+  | ask_for_link
+  | withdraw
+  | set_role(Role)
+  | gets_batch
+  | loses_batch
+
+type Steps = List<Step> where it.size <= 14
+
+// Ann's account, as NOTES.md describes it.
+data Account {
+  id: Text,
+  role: Role,
+  has_password: Bool = false,
+  knows_growers: Bool = false,
+  batches: List<Int> = [],
+}
+
+fn Account.takes(edit self, role: Role) -> Bool {
+  if role is :judge and @knows_growers { return false }
+  @role = role
+  @knows_growers = @knows_growers or role is :keeper | :admin
+  true
+}
+
+// `code` is from the newest mail to her, and `is_code_live` says whether it should still work.
+data Office {
+  admin: TestClient,
+  bo_id: Text,
+  ann: Account? = none,
+  code: Text = "",
+  is_code_live: Bool = false,
+}
+
+// Takes the step both on the server and in the model, and expects them to agree on whether it's
+// allowed.
+fn Office.follow(edit self, step: Step) {
+  (admin, since) = (copy @admin, checkpoint())
+  if step is :invite(role) { return @invite(role) }
+  if step is :use_link {
+    reply = anonymous().post_call(Server.reset.set_password(@code, "a-password"))
+    expect reply.status() == if @is_code_live { 200 } else { 400 }
+    if @is_code_live and edit @ann is some(ann) { ann.has_password = true }
+    @is_code_live = false
+    return
+  }
+
+  var ann = copy @ann else return
+  match step {
+    :ask_for_link => {
+      wait(1h)  // so that she isn't asking too often
+      anonymous().send(Server.reset.send_link("ann@example.com"))
+      (@code, @is_code_live) = (mailed_code("ann", since), true)
+    }
+    :withdraw => {
+      is_allowed = not ann.has_password and ann.batches.is_empty()
+      expect is_saved(admin.post_call(Server.people.withdraw(ann.id))) == is_allowed
+      if is_allowed {
+        (@ann, @is_code_live) = (none, false)
+        return
+      }
+    }
+    :set_role(role) =>
+      expect is_saved(admin.post_call(Server.people.set_role(ann.id, role))) == ann.takes(role)
+    :gets_batch => {
+      batch = set_up(admin, @bo_id, "Avalanche", 1)
+      expect move_batch(admin, batch, @bo_id, ann.id) == (ann.role is :grower)
+      if ann.role is :grower {
+        ann.batches.push(batch)
+        ann.knows_growers = true
+      }
+    }
+    :loses_batch => if ann.batches.pop() is some(batch) {
+      expect move_batch(admin, batch, ann.id, @bo_id)
+    }
+    else => {}
+  }
+
+  @ann = ann
+}
+
+fn Office.invite(edit self, role: Role) {
+  since = checkpoint()
+  var ann = copy @ann else Account { id: "", role: :grower }
+  is_allowed = not ann.has_password and ann.takes(role)
+  expect is_saved(@admin.post_call(Server.people.invite("Ann", "ann@example.com", role)))
+    == is_allowed
+  if not is_allowed { return }
+  ann.id = id_of(@admin, "ann")
+  (@ann, @code, @is_code_live) = (some(ann), mailed_code("ann", since), true)
+}
+
+fn move_batch(keeper: TestClient, batch: Int, from_id: Str, to_id: Str) -> Bool {
+  change = Edit.of(details(from_id, "Avalanche"), details(to_id, "Avalanche"))
+  is_saved(keeper.post_call(Server.batch.correct(batch, change)))
+}
+
+// A broken rule gives 500, which isn't a refusal.
+fn is_saved(reply: Reply) -> Bool {
+  expect reply.status() < 500
+  reply.status() == 200
+}
+
+test "whatever is done to an account, nobody who knows the growers gets onto the panel" (
+  first_role: Role,
+  steps: Steps,
+) with scenarios {
+  set_time_limit(5m)
+  play(() => {
+    var office = Office { admin: signed_in("admin"), bo_id: invited("bo").1 }
+    office.invite(first_role)
+    for step in steps {
+      office.follow(step)
+      listed = office.admin.send(Server.people.list()).first_where(it => it.name == "Ann")
+      expect listed?.role == office.ann?.role
+      ann = office.ann else continue
+      expect listed?.may_judge == not ann.knows_growers
+      if ann.has_password {
+        expect is_saved(signed_in("ann").post_call(Server.judging.round())) == (ann.role is :judge)
+      }
     }
   })
 }

@@ -139,6 +139,12 @@ pub fn Vase.after(self, reading: Reading) -> Vase {
     result.life() == if verdict is :keep { reading.day } else { @life() }
   }
 
+  // The reading is added as it is, and the earlier ones stay.
+  claim if counts and reading.tally != Tally {} {
+    result == Vase { ..self, readings: result.readings }
+      and result.readings == @readings + [reading]
+  }
+
   is_late = not @is_standing() or @readings.any(earlier => earlier.day >= reading.day)
   if is_late or reading.tally == Tally {} { return self }
   Vase { ..self, readings: @readings + [reading] }

@@ -93,6 +93,12 @@ pub fn State.grown_vases(self, results: Results, batch: Int) -> List<(Int, Vase)
 
   if @batches.get(batch)?.label.grower_id != results.grower_id { return [] }
   rows = @vases.all_with_key(it => it.batch, batch).to_list()
+  prove every row in rows { @vases_of_batch(batch).has(row) }
+  prove every number: Int {
+    if @vases.row(number) is some(vase) and vase.batch == batch { rows.has((number, vase)) }
+  }
+
+  prove every row in @vases_of_batch(batch) { rows.has(row) }
   proof same_members_sorted(rows, @vases_of_batch(batch), (a, b) => a.0 < b.0)
   rows
 }

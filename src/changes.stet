@@ -203,7 +203,13 @@ fn State.vases_once_closed(self) -> Vases {
       }
     }
 
-    vases.put(number, @once_closed(number, vase))
+    counted = @once_closed(number, vase)
+    prove every (other, _) in standing[..done] { other != number }
+    prove if fits_day(vase, @day) and not @day.is_closed {
+      @is_verdict_on(number, vase, counted) and fits_day(counted, Day { ..@day, is_closed: true })
+    }
+
+    vases.put(number, counted)
   }
 
   vases

@@ -11,16 +11,21 @@ spec fn agree_about(one: State, other: State, grower_id: Text) -> Bool {
     and has_rows_of(other, one, grower_id)
 }
 
+// Whether `other` has each batch and each vase that's this grower's in `one`.
 spec fn has_rows_of(one: State, other: State, grower_id: Text) -> Bool {
-  every number: Int {
-    (if one.label_of(number)?.grower_id == grower_id {
+  has_batches = every number: Int {
+    if one.label_of(number)?.grower_id == grower_id {
       other.batches.row(number) == one.batches.row(number)
-    })
-      and (if one.vases.row(number) is some(vase)
-          and one.label_of(vase.batch)?.grower_id == grower_id {
-            other.vases.row(number) == vase
-          })
+    }
   }
+
+  has_vases = every number: Int {
+    if one.vases.row(number) is some(vase) and one.label_of(vase.batch)?.grower_id == grower_id {
+      other.vases.row(number) == vase
+    }
+  }
+
+  has_batches and has_vases
 }
 
 pub fn overview_hides_others(
@@ -76,6 +81,8 @@ pub fn closing_hides_judges(edit one: State, edit other: State, grower_id: Text)
 spec fn State.unsigned_votes(self, number: Int) -> [Vote] {
   @ballots(@day.date, number).map(((_, vote)) => vote)
 }
+
+// ## The steps of those proofs
 
 spec fn closes_alike(one: State, other: State, number: Int, vase: Vase) -> Bool {
   if one.once_closed(number, vase) returns in_one {

@@ -176,9 +176,17 @@ fn each_batch(db: State, results: Results) -> List<Variety> {
     key: batch.label.variety_key(),
     first_batch: number,
     label: batch.label,
-    entries: db.grown_vases(results, number)
-      .map(((vase_number, vase)) => Entry { number: vase_number, vase, lot: batch.label.lot }),
+    entries: entries_of(db.grown_vases(results, number), batch.label.lot),
   })
+}
+
+// This moves each vase, where `map` would copy its readings.
+fn entries_of(take vases: List<(Int, Vase)>, lot: Str) -> List<Entry> {
+  claim result == (old vases).map(((number, vase)) => Entry { number, vase, lot })
+
+  var entries = List<Entry>()
+  for (number, vase) in take vases { entries.push(Entry { number, vase, lot }) }
+  entries
 }
 
 // Joins the parts that are of the same variety.

@@ -1,5 +1,5 @@
 // The brief's terms, in which the claims are written. These read the tables row by row, and not by
-// the code's own indexes and helpers. None of them runs, so no route can read a table through one.
+// the code's indexes and walks. None of them runs, so no route can read a table through one.
 part of state
 
 // ## Votes
@@ -53,6 +53,7 @@ spec fn State.is_voted_in(self, number: Int) -> Bool {
 
 // What the brief says that closing the room's day does to a standing vase.
 spec fn State.is_verdict_on(self, number: Int, was: Vase, closed: Vase) -> Bool {
+  opaque
   closed.is_standing() == not @is_voted_out(number)
     and closed.life() == if @is_voted_in(number) { was.day_on(@day.date) } else { was.life() }
 }

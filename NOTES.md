@@ -30,6 +30,7 @@ Lives and promises:
 - Days follow the clock in Amsterdam. A day that the keeper hasn't closed closes by itself at midnight, with the votes that it has.
 - A batch has 1 to 24 vases, and is set up on the day that it's entered. Its vases can be judged from that day on.
 - Anyone who creates an account is a grower, and sees nothing until a keeper sets up a batch for them.
+- Someone whose invitation is withdrawn starts afresh if they're invited again, since they never signed in. An invitation can't be withdrawn while its grower has a batch.
 - A judge who discards a vase may name its main flaw, from a fixed list. The grower sees the flaws, without the judges' names.
 - A vote that was cast still counts if its judge is disabled or given another role later that day.
 - A keeper can withdraw a standing vase, as when it's knocked over, and has to say why. That's final. The grower sees the reason, and the vase counts toward no promise.

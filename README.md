@@ -7,29 +7,39 @@ A web app for a flower auction's test room. The keeper sets up numbered vases fr
 That serves it at http://127.0.0.1:8081, and needs Node 22.15 or later. Sign in as that admin, invite a judge and a grower under People, and set up a batch. `stet run` prints the invitations in place of mailing them. `stet test` runs the tests, and `stet prove` the proofs.
 
 ## What's proved
-- **Verdicts and lives.** A day's verdict is discard just when more than half of its voters chose that, and keep just when more than half kept the vase. A vase's life runs through its last keep verdict, and never through the day that ended it. Telling the date in Amsterdam, and counting the days since a vase was set up, are only tested.
-- **Promises.** From a list of lives, the promise is the longest that at least four in five of them reached. Gathering one grower's finished vases of one variety into that list is only tested.
+- **Votes.** A vote is accepted just when it's a judge's, for the day that's open, on a vase that's still in the test. It's saved as it was cast, and changes no other vote. A judge's round has every standing vase and no other, each with their own saved vote.
+- **Verdicts and lives.** Closing a day ends a standing vase just when more than half of the votes that are saved for that vase and day are to discard it. It credits the day just when more than half are to keep it. A life is counted in calendar days from the set-up, and runs through the last keep verdict and never through the day that ended it. Telling the date in Amsterdam is only tested.
+- **Promises.** The overview lists each of a grower's varieties once. Its figure, and a report's, is the longest life that at least four in five reached, out of all the finished vases whose batch is labeled with that grower and variety, and no others. A report lists that grower's vases of the variety, each once and with its own life. Its chart, its flaws and each vase's days are only tested, and so is which names count as the same variety.
+- **Labels.** A batch that's set up or corrected gets the label that the keeper entered. A correction changes no other batch, and no vase or vote. That a valid batch or correction is accepted, and gets its vases, is only tested.
+- **Growers see only their own results** (src/privacy.stet). The overview and the report are given to just that grower and the keepers. For a grower, both replies and their refusals depend only on the room's day and on that grower's own name, batches and vases. Closing a day leaves those the same whichever judge cast each vote. Batches and vases are numbered across the room, so a gap still shows how many others were set up, and a unanimous verdict shows how each voter voted.
+- **Blind judging** (src/blindness.stet). A judge's round is the same whoever grew a batch, whatever its variety and lot, and whatever another judge has voted.
+- **Roles.** Only one function can give a role, apart from adding the first admin. It records every keeper and admin as an insider, and refuses to make an insider a judge. The first admin's record is checked at run time.
 - **No mutation or job can break these rules** (src/rules.stet):
-  - Only a judge changes a vote. It's their own, on a standing vase, and for a day that's neither closed nor past.
+  - Only a judge who isn't an insider changes a vote. It's their own, on a standing vase, and for a day that's neither closed nor past.
+  - Whoever has had a batch is an insider, and no insider is ever forgotten.
   - A closed day is never reopened, and only a keeper closes one early.
-  - Closing a day adds its votes to the record of every standing vase, and nothing else writes a verdict. Finding one vase's votes for that day is only tested.
+  - Closing a day counts its votes on every standing vase, and nothing else writes a verdict. No vase has a verdict for a day that's still open.
   - A vase that has ended or been withdrawn never changes. One that has a vote today or a verdict on record is never deleted, and no vase's number is used again.
-  - Only a keeper changes a batch or withdraws a vase, and nobody who has had a batch votes. That former keepers are kept off the panel too is only tested.
-- **Blind judging.** A judge's round is the same whoever grew a batch, whatever its variety and lot, and whatever another judge has voted (src/blindness.stet).
-- **Access to results.** The right to a grower's results is given to just that grower and the keepers, and it only fetches that grower's batches and vases.
+  - Only a keeper changes a batch or withdraws a vase, and every vase belongs to a batch.
 
-The proofs take the store's and the sign-in library's word for how they work.
+The proofs are about calls that return, so they don't rule out a panic. They stop at what an export returns, and take the store's and the sign-in library's word for how they work. Rows that another release saved are only held to `State.invariants`, which a new release tests as it starts.
+
+## What's checked at run time
+A change is refused if it breaks any rule in src/rules.stet. These ones are checked there, but not proved:
+- Only a keeper sets someone else's name.
+- Whoever is made a keeper, or makes a change as one, is an insider, and no insider is made a judge. This backs up the proof about roles.
 
 ## What's only tested
 - That no other route gives a judge or a grower anything that's hidden from them. The tests play scenes twice with a different secret, and compare every reply.
-- That a vote is saved as it was cast, and that a day closes by itself at midnight in Amsterdam.
+- That a day closes by itself at midnight in Amsterdam, and that a keeper can close it early.
 - Crashes, races, lost replies and screens that are out of date.
-- Accounts, and everything that the page shows. Nothing about the page is proved.
+- Accounts, including who may invite people and change roles. The request search can't read a mailed code, so it never sets a password, and says so. src/people.tests draws runs of invitations, links, roles and batches in its place.
+- What the keeper's screens are sent, and everything that the page shows. Nothing about the page is proved.
 
 The app can't stop a judge from recognizing the flowers, or someone who has a second email address from being invited under it.
 
 ## Reading the code
-Start with src/vase.stet and src/promise.stet, which are the arithmetic. src/state.stet has the tables, which are private to it and its parts: access.stet says who may see what, changes.stet makes each change, and rules.stet guards them all. The other files in src/ export what the screens in site/src/ call.
+Start with src/vase.stet and src/promise.stet, which are the arithmetic. src/state.stet has the tables, which are private to it and its parts: access.stet says who may see what, changes.stet makes each change, and rules.stet guards them all. terms.stet defines the words that the claims use, and results_proofs.stet those for a grower's figures. The other files in src/ export what the screens in site/src/ call.
 
 The page uses Stet's look, data tables, dialogs, menus, toasts, tooltips and comboboxes. It leaves these:
 - The round and the shelves are cards and not data tables, since a judge needs large buttons in a fixed order and the keeper a picture of the room.

@@ -53,6 +53,22 @@ test "votes on an open day don't move a promise" with scenarios {
   })
 }
 
+test "a vase that's been voted out can't be withdrawn to lengthen a promise" with scenarios {
+  play(() => {
+    room = room_with(2)
+    next_day()
+    room.vote("kkk kkk")
+    next_day()
+    room.vote("ddk kkk")
+    withdrawal = room.keeper.post_call(Server.batch.withdraw(1, "Thrown away"))
+    next_day()
+    room.vote("--- ddd")
+    next_day()
+    expect room.gerda.send(Server.results.overview(none)).varieties[0].promise == 1
+    expect withdrawal.contains("Most of today's voters would discard vase 1")
+  })
+}
+
 test "a grower's results are for them and the keeper, and not for a judge or another grower"
     with scenarios {
   play(() => {

@@ -96,6 +96,12 @@ pub State is saved_state.Stored {
     )
     proved require kept_withdrawals
 
+    kept_discards = tx.keeps_rule(
+      "a vase that most of today's voters would discard is never withdrawn",
+      discards_stand(before, after),
+    )
+    proved require kept_discards
+
     kept_numbers =
       tx.keeps_rule("a vase's number is never used again", numbers_are_new(before, after))
     proved require kept_numbers
@@ -201,6 +207,15 @@ fn withdrawals_are_fair(before: State, after: State, is_keeper: Bool) -> Bool {
   after.vases.all_changes(before.vases, (_, _, new_vase) => {
     vase = new_vase else return true
     vase.withdrawal is none or (is_keeper and vase.discarded_on() is none)
+  })
+}
+
+// A withdrawn vase counts toward no promise, so a short life would go missing from its grower's.
+fn discards_stand(before: State, after: State) -> Bool {
+  after.vases.all_changes(before.vases, (number, _, new_vase) => {
+    vase = new_vase else return true
+    vase.withdrawal is none
+      or Tally.of(after.votes_on(after.day.date, number)).verdict() is not :discard
   })
 }
 

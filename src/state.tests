@@ -176,6 +176,14 @@ test "only a keeper withdraws a vase, and never one that has ended" (role: Role)
   })
 }
 
+test "a vase that most of today's voters would discard is never withdrawn" (votes: List<Vote>) {
+  var before = unjudged_room()
+  for judge, vote in votes { before.votes.put((monday, 1, "judge {judge}"), vote) }
+  withdrawn = Vase { ..new_vase, withdrawal: Withdrawal { day: 0, reason: "Knocked over" } }
+  expect is_allowed(:keeper, before: before, db => db.vases.put(1, withdrawn))
+    == (2 * votes.count(vote => vote is :discard(_)) <= votes.size)
+}
+
 test "a vase that has had a vote is never deleted" {
   var judged_earlier = unjudged_room()
   judged_earlier.vases.put(1, judged([:keep]))

@@ -5,6 +5,7 @@ The brief leaves these open. The first two are decided in the way that gives the
 - **Is a tie a keep verdict?** Here it isn't. The vase stays in the room, since most of its voters didn't discard it, but the day only counts toward its life if a later day is kept. A day with no votes works the same way.
 - **Is the day that a vase is set up day 0 or day 1?** Here it's day 0. A vase that's set up on Monday, last kept on Thursday and discarded on Friday lived 3 days.
 - **How few vases are enough for a promise?** Here one finished vase is, and a promise that rests on fewer than five is marked as an early figure.
+- **May a keeper take a bad vase out of a promise?** The brief has no withdrawals. Here one is refused while most of today's voters would discard the vase, even after an accident, unless they take back their votes. A keeper can still withdraw a drooping vase before anyone votes, which can lengthen a promise. The alternative is to need a second person's consent, or to have no withdrawals.
 
 ## Rules that always hold
 Who may see and do what:
@@ -21,6 +22,7 @@ Votes and days:
 
 Lives and promises:
 - A vase's life ends on the first day that more than half of those who voted on it chose to discard it.
+- A vase that most of today's voters would discard is never withdrawn.
 - A vase that has ended is never revived, and its record never changes.
 - Its life runs only through its last earlier day with a keep verdict, and is 0 if it had none.
 - A grower's promise for a variety is the longest life that at least four in five of their finished vases of it reached.

@@ -20,7 +20,7 @@ That serves it at http://127.0.0.1:8081, and needs Node 22.15 or later. Sign in 
   - A closed day is never reopened, and only a keeper closes one early.
   - Closing a day counts its votes on every standing vase, and nothing else writes a verdict. No vase has a verdict for a day that's still open.
   - A vase that has ended or been withdrawn never changes. One that has a vote today or a verdict on record is never deleted, and no vase's number is used again.
-  - Only a keeper changes a batch or withdraws a vase, and every vase belongs to a batch.
+  - Only a keeper changes a batch or withdraws a vase, and every vase belongs to a batch. No vase is withdrawn while most of today's voters would discard it.
 
 The proofs are about calls that return, so they don't rule out a panic. They stop at what an export returns, and take the store's and the sign-in library's word for how they work. Rows that another release saved are only held to `State.invariants`, which a new release tests as it starts.
 

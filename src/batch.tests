@@ -1,5 +1,6 @@
+import tasks
 import test_tabs { css }
-import server/scenarios
+import server/scenarios { wait }
 import ./helpers { details, march, next_day, room_with, set_up }
 import ./main { play }
 import ./people { id_of, invited }
@@ -51,6 +52,12 @@ test "a withdrawn vase leaves the round, and today's votes on it aren't counted"
     expect tab.is_visible("Say why, in up to 200 characters.")
     tab.type("Reason", "Knocked over")
     tab.click("Withdraw it")
+    expect tab.has_text(css("dialog"), "ask them to take back their votes first")
+
+    // That leaves a tie.
+    room.judges[0].send(Server.judging.vote(1, march(2), none))
+    room.vote("-k-")
+    tab.click("Withdraw it")
     expect room.standing() == [2]
     expect room.judges[0].send(Server.judging.vote(1, march(2), :keep)) fails e
       and e.message == "Vase 1 is no longer in the test."
@@ -73,6 +80,28 @@ test "a vase that has ended or been withdrawn can't be withdrawn" with scenarios
     expect room.keeper.send(Server.batch.withdraw(each(1, 2), "Bad result")) fails e
       and e.message.contains("no longer in the test")
     expect room.keeper.send(Server.batch.get(1)).vases.map(vase => vase.days.size) == [1, 1]
+  })
+}
+
+test "if a withdrawal races a vote to discard, just one of them is saved" with scenarios {
+  play(() => {
+    room = room_with(1)
+    (vote_delay, withdrawal_delay) = each((0ms, 0ms), (0ms, 1ms), (1ms, 0ms))
+    (is_voted_out, is_withdrawn) = tasks.all(
+      () => {
+        wait(vote_delay)
+        room.judges[0].post_call(Server.judging.vote(1, march(1), :discard(none))).status() == 200
+      },
+      () => {
+        wait(withdrawal_delay)
+        room.keeper.post_call(Server.batch.withdraw(1, "Knocked over")).status() == 200
+      },
+    )
+
+    expect is_voted_out != is_withdrawn
+    next_day()
+    expect room.keeper.send(Server.batch.get(1)).vases[0].status
+      == if is_withdrawn { :withdrawn } else { :finished }
   })
 }
 

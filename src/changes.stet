@@ -86,10 +86,20 @@ pub fn State.delete_batch(edit self, keeper: Staff, number: Int) {
   @batches.remove(number)
 }
 
-pub fn State.withdraw(edit self, _keeper: Staff, tx: Tx, number: Int, reason: Reason) {
+pub fn State.withdraw(edit self, keeper: Staff, tx: Tx, number: Int, reason: Reason) {
+  claim if succeeds { not @is_standing(number) }
+
   @catch_up(tx.now)
   var vase = @standing_vase(number)
+  if @tally(keeper, @day.date, number).verdict() is :discard {
+    fail calls.invalid(
+      "Most of today's voters would discard vase {number}, so it will count as finished. If an accident spoiled it, ask them to take back their votes first."
+    )
+  }
+
+  spec standing = vase
   vase.withdrawal = Withdrawal { day: vase.day_on(@day.date), reason }
+  prove fits_day(vase, @day) == fits_day(standing, @day)
   @vases.put(number, vase)
 }
 

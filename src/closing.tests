@@ -5,6 +5,7 @@ import ./main { play }
 import ./batch
 import ./judging
 import ./vase { Vote }
+import ./room
 
 test "closing ends the vases that most of their voters would discard, and no others"
     with scenarios {
@@ -118,5 +119,22 @@ test "judges who vote at once are each counted once, whatever fails meanwhile" w
     room.close(1, [])
     mark = room.keeper.send(Server.batch.get(1)).vases[0].days[0]
     expect mark.keeps == 2 and mark.discards == 1
+  })
+}
+
+test "a clock that was once a week fast doesn't add a week to a life" with scenarios {
+  play(() => {
+    room = room_with(1)
+    move_clock(168h)
+    wait(5s)
+    move_clock(-168h)
+
+    (jan, keeper) = (room.judges[0], room.keeper)
+    vote = jan.post_call(Server.judging.vote(1, jan.send(Server.judging.round()).date, :keep))
+    _ = keeper.post_call(
+      Server.closing.close_day(Seen.of(keeper.send(Server.room.today()).closing))
+    )
+    expect keeper.send(Server.batch.get(1)).vases[0].life == 0
+    expect vote.contains("the server's clock says 2027-03-01")
   })
 }

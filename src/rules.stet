@@ -68,6 +68,12 @@ pub State is saved_state.Stored {
     )
     proved require kept_open
 
+    kept_present = tx.keeps_rule(
+      "nothing is recorded for a day that hasn't come",
+      waits_for_the_clock(before, after, tx.now),
+    )
+    proved require kept_present
+
     kept_ended = tx.keeps_rule(
       "a vase that has left the test never changes",
       vases.all_old_rows(before.vases, vase => vase.is_standing()),
@@ -171,6 +177,14 @@ fn closes_on_time(before: Day, after: Day, now: Moment, is_keeper: Bool) -> Bool
   after == before
     or (after.date == before.date and is_keeper)
     or (after.date == day.today(now) and (is_keeper or not after.is_closed))
+}
+
+// The room's day is ahead of the clock if that has been put back. A vase can still be deleted then.
+fn waits_for_the_clock(before: State, after: State, now: Moment) -> Bool {
+  after.day.date <= day.today(now)
+    or (after.day == before.day
+      and after.votes.all_changes(before.votes, (_, _, _) => false)
+      and after.vases.all_changes(before.vases, (_, _, new_vase) => new_vase is none))
 }
 
 fn is_closing(before: State, after: State) -> Bool {

@@ -134,6 +134,17 @@ test "only a keeper closes a day before it's over" (role: Role) {
   expect is_allowed(role, date: tuesday, db => db.catch_up(tuesday.start_of_day()))
 }
 
+test "nothing is recorded for a day that hasn't come" {
+  date = each(Date { year: 2027, month: 2, day: 28 }, monday)
+  has_come = date == monday
+  withdrawn = Vase { ..new_vase, withdrawal: Withdrawal { day: 0, reason: "Knocked over" } }
+  expect is_allowed(:judge, date: date, db => db.votes.put((monday, 1, "judge"), :keep)) == has_come
+  expect is_allowed(:keeper, date: date, db => db.add_vase(new_vase)) == has_come
+  expect is_allowed(:keeper, date: date, db => db.vases.put(1, withdrawn)) == has_come
+  expect is_allowed(:keeper, before: unjudged_room(), date: date, db => db.count_votes())
+    == has_come
+}
+
 fn judged(votes: [Vote]) -> Vase { new_vase.after(Reading.of(0, votes)) }
 
 test "a vase that has left the test never changes" {

@@ -6,6 +6,7 @@ The brief leaves these open. The first two are decided in the way that gives the
 - **Is the day that a vase is set up day 0 or day 1?** Here it's day 0. A vase that's set up on Monday, last kept on Thursday and discarded on Friday lived 3 days.
 - **How few vases are enough for a promise?** Here one finished vase is, and a promise that rests on fewer than five is marked as an early figure.
 - **May a keeper take a bad vase out of a promise?** The brief has no withdrawals. Here one is refused while most of today's voters would discard the vase, even after an accident, unless they take back their votes. A keeper can still withdraw a drooping vase before anyone votes, which can lengthen a promise. The alternative is to need a second person's consent, or to have no withdrawals.
+- **Should an admin be able to undo a wrong clock?** Here nobody can, since a closed day is never reopened. If the server's clock jumps a month ahead and is put right, the room takes no votes or batches for that month, unless a backup is restored. Votes that are cast while the clock is wrong count for the day that it shows.
 
 ## Rules that always hold
 Who may see and do what:
@@ -19,6 +20,7 @@ Votes and days:
 - Only a judge votes, in their own name, and has at most one vote on each vase each day.
 - A vote is for today and for a standing vase. It can be changed or taken back until the day is closed, and never after.
 - A day that's closed is never reopened. Only a keeper can close it early.
+- No vote, batch, withdrawal or closing is recorded for a day that the server's clock hasn't reached.
 
 Lives and promises:
 - A vase's life ends on the first day that more than half of those who voted on it chose to discard it.

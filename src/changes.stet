@@ -38,6 +38,7 @@ pub fn State.forget(edit self, id: Str) {
 // Returns the new batch's number.
 pub fn State.set_up(edit self, _keeper: Staff, tx: Tx, label: Label, count: VaseCount) -> Int {
   @catch_up(tx.now)
+  @check_clock(tx.now)
   set_up_on = @day.date
   @add_insider(label.grower_id)
   @last_batch += 1
@@ -90,6 +91,7 @@ pub fn State.withdraw(edit self, keeper: Staff, tx: Tx, number: Int, reason: Rea
   claim if succeeds { not @is_standing(number) }
 
   @catch_up(tx.now)
+  @check_clock(tx.now)
   var vase = @standing_vase(number)
   if @tally(keeper, @day.date, number).verdict() is :discard {
     fail calls.invalid(
@@ -112,6 +114,7 @@ pub fn State.cast(edit self, tx: Tx, number: Int, date: Date, vote: Vote?) {
   @check_judge(tx.user_id, tx.role)
   @catch_up(tx.now)
   @check_open(date)
+  @check_clock(tx.now)
   _ = @standing_vase(number)
   match vote {
     some(choice) => @votes.put((date, number, tx.user_id), choice)
@@ -129,6 +132,18 @@ fn State.check_open(self, date: Date) {
   if date != @day.date { fail calls.invalid("That day hasn't begun yet.") }
 }
 
+// The room's day never goes back, so if the server's clock does, the room waits for it.
+fn State.check_clock(self, now: Moment) {
+  claim succeeds == (@day.date <= day.today(now))
+
+  today = day.today(now)
+  if today < @day.date {
+    fail calls.invalid(
+      "The room has reached {@day.date}, but the server's clock says {today}. Nothing can be recorded until they agree."
+    )
+  }
+}
+
 fn State.standing_vase(self, number: Int) -> Vase {
   if @vases.get(number) is some(vase) and vase.is_standing() { return vase }
   fail calls.invalid("Vase {number} is no longer in the test.")
@@ -136,6 +151,7 @@ fn State.standing_vase(self, number: Int) -> Vase {
 
 // If the room is still in an earlier day, that's the one with votes to count, and today has none.
 pub fn State.close_today(edit self, _keeper: Staff, now: Moment) {
+  @check_clock(now)
   @count_votes()
   @day = Day { date: @day.at(now).date, is_closed: true }
 }

@@ -16,11 +16,12 @@ pub spec fn State.saved_vote(self, date: Date, number: Int, judge_id: Text) -> V
   @votes.row((date, number, judge_id))
 }
 
-// A valid vote is a judge's, for the day that's open, on a vase that's still in the test.
+// A valid vote is a judge's, for today while that's open, on a vase that's still in the test.
 pub spec fn State.may_cast(self, tx: Tx, number: Int, date: Date) -> Bool {
   // If the midnight job is late, yesterday's votes may have ended a vase that's saved as standing.
   is_overdue = @day.date < day.today(tx.now) and not @day.is_closed
   @is_on_panel(tx.user_id, tx.role)
+    and date == day.today(tx.now)
     and @day.at(tx.now) == Day { date, is_closed: false }
     and @is_standing(number)
     and not (is_overdue and @is_voted_out(number))

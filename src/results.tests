@@ -43,6 +43,18 @@ test "a grower's promise counts just their own finished vases of that variety"
   })
 }
 
+test "a stray space doesn't give a variety a second, longer promise" with scenarios, test_tabs {
+  play(() => {
+    room = room_with(1)
+    _ = set_up(room.keeper, room.gerda_id, "Red Naomi", 1)
+    _ = set_up(room.keeper, room.gerda_id, "Red  Naomi", 1)
+    run_test(room, [0, 1, 4])
+    tab = room.gerda.open_tab("/")
+    expect tab.texts(css(".variety h2")) == ["Avalanche", "Red Naomi"]
+    expect tab.texts(css(".days")) == ["0 days", "1 day"]
+  })
+}
+
 test "votes on an open day don't move a promise" with scenarios {
   play(() => {
     room = room_with(1)

@@ -39,6 +39,6 @@ Lives and promises:
 - A vote that was cast still counts if its judge is disabled or given another role later that day.
 - A keeper can withdraw a standing vase, as when it's knocked over, and has to say why. That's final. The grower sees the reason, and the vase counts toward no promise.
 - A keeper can correct a batch's grower, flower, variety and lot at any time, and its results move with it. A batch can only be deleted while none of its vases has a vote or has been withdrawn.
-- Two batches are of the same variety if they have the same flower and the same name, ignoring case and outer spaces.
+- Two batches are of the same variety if they have the same flower and the same name, ignoring case, extra spaces, invisible characters and whether an apostrophe is curly.
 - A vase that has ended stays on the keeper's list to clear away for three more days.
 - A keeper is asked again before closing the day if the vases that would end have changed since they looked.

@@ -34,7 +34,15 @@ pub data Label { grower_id: Text, flower: Flower, variety: VarietyName, lot: Lot
 pub fn Label.variety_key(self) -> (Flower, Text) {
   claim every key: (Flower, Text) { @is_of(key) == (key == result) }
 
-  (@flower, unicode.name_key(@variety))
+  (@flower, plain_name(@variety))
+}
+
+// Names that look the same on the page mustn't get separate promises. A pasted one may have odd
+// spaces or invisible characters in it, and a tablet curls an apostrophe.
+fn plain_name(name: Str) -> Text {
+  visible = unicode.split_where(name, unicode.is_default_ignorable).join("")
+  spaced = unicode.words(visible).join(" ")
+  unicode.name_key(spaced.replace("’", "'").replace("‘", "'"))
 }
 
 pub data Batch { label: Label, set_up_on: Date }

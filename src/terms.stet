@@ -90,10 +90,10 @@ pub spec fn State.vases_of_batch(self, number: Int) -> [(Int, Vase)] {
 
 pub spec fn State.label_of(self, batch: Int) -> Label? { @batches.row(batch)?.label }
 
-// A variety is a flower and a name, whatever that name's case and outer spaces.
+// A variety is a flower and a name, however that was typed. state.tests says which names match.
 pub spec fn Label.is_of(self, key: (Flower, Text)) -> Bool {
   opaque
-  (unicode.name_key(@variety) returns _) and key == (@flower, unicode.name_key(@variety))
+  (plain_name(@variety) returns _) and key == (@flower, plain_name(@variety))
 }
 
 // Every vase whose batch is labeled as this grower's and as of this variety, in order of number.

@@ -1,5 +1,5 @@
 import test_tabs { BrowserTab, css, wait }
-import server/scenarios
+import server/scenarios { move_clock }
 import ./account { signed_in }
 import ./helpers { next_day, room_with, set_up }
 import ./main { play }
@@ -56,6 +56,21 @@ test "an ended vase is listed for clearing away for three more days" with scenar
     tab = room.keeper.open_tab("/room")
     expect tab.texts(css(".ended a")) == ["Vase 3", "Vase 2", "Vase 4"]
     expect tab.texts(css(".ended small")) == ["Ended on Mar 3", "Ended on Mar 2", "Ended on Mar 2"]
+  })
+}
+
+test "those are calendar days, even when the clocks change" with scenarios {
+  play(() => {
+    room = room_with(1)
+    move_clock(24h * 24)
+    room.vote("d")
+    room.close(25, [1])
+
+    // Summer time begins on March 28, and this is half past eleven that night.
+    move_clock(24h * 3 + 12h + 30m)
+    expect room.keeper.send(Server.room.today()).ended.size == 1
+    move_clock(1h)
+    expect room.keeper.send(Server.room.today()).ended.is_empty()
   })
 }
 

@@ -4,7 +4,6 @@ import extra/text_order
 import server/backend { Now, Staff }
 import ../share/flowers { Flower }
 import ./closing { Closing }
-import ./day
 import ./roles
 import ./state { database, State }
 import ./vase { Vase, Verdict }
@@ -25,7 +24,7 @@ pub data EndedVase { key number: Int, batch: Int, flower: Flower, ended_on: Date
 pub data Room { is_closed: Bool, closing: Closing, vases: List<RoomVase>, ended: List<EndedVase> }
 
 // An ended vase stays on the keeper's list for long enough to be cleared away after a weekend.
-const time_to_clear = 72h
+const days_to_clear = 3
 
 export query today(keeper: Staff, db: State, now: Now) -> Room {
   room_day = db.day.at(now)
@@ -34,7 +33,7 @@ export query today(keeper: Staff, db: State, now: Now) -> Room {
     closing: closing.closing_now(keeper, db, now),
     vases: db.standing_vases(keeper)
       .map(((number, vase)) => shown(keeper, db, room_day.date, number, vase)),
-    ended: recently_ended(keeper, db, now),
+    ended: recently_ended(keeper, db, room_day.date),
   }
 }
 
@@ -52,15 +51,15 @@ fn shown(keeper: Staff, db: State, date: Date, number: Int, vase: Vase) -> RoomV
   }
 }
 
-fn recently_ended(keeper: Staff, db: State, now: Moment) -> List<EndedVase> {
-  ended = db.vases_ended_since(keeper, day.today(now - time_to_clear))
-    .map(((number, vase)) => EndedVase {
-      number,
-      batch: vase.batch,
-      flower: db.batch(keeper, vase.batch).label.flower,
-      ended_on: vase.end_date() else panic("the index only has vases that have ended"),
-      life: vase.life(),
-    })
+fn recently_ended(keeper: Staff, db: State, date: Date) -> List<EndedVase> {
+  earliest = date.plus_days(-days_to_clear) else panic("the room's day is never before 1970")
+  ended = db.vases_ended_since(keeper, earliest).map(((number, vase)) => EndedVase {
+    number,
+    batch: vase.batch,
+    flower: db.batch(keeper, vase.batch).label.flower,
+    ended_on: vase.end_date() else panic("the index only has vases that have ended"),
+    life: vase.life(),
+  })
 
   ended.sorted_by(vase => -vase.ended_on.day_number())
 }

@@ -219,6 +219,26 @@ test "a flaw is counted once for each vase that ended with it" with scenarios, t
   })
 }
 
+test "a grower can read a day's votes, and why a figure is early, with only a keyboard"
+    with scenarios, test_tabs {
+  set_time_limit(2m)
+  play(() => {
+    room = room_with(1)
+    room.vote("kdd")
+    next_day()
+    tab = room.gerda.open_tab("/results/1")
+    var seen = List<Text>()
+    for _ in 0..20 {
+      tab.press("tab")
+      if tab.count(css("summary:focus")) > 0 { tab.press("enter") }
+      seen.append(tab.texts(css("[role=tooltip], details[open] li")))
+    }
+
+    expect seen.has("Day 0: 1 keep, 2 discard")
+    expect seen.has("It rests on fewer than five finished vases.")
+  })
+}
+
 test "a report is refused in the same way whether the batch is another's or doesn't exist"
     with scenarios {
   play(() => {

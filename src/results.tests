@@ -239,6 +239,33 @@ test "a grower can read a day's votes, and why a figure is early, with only a ke
   })
 }
 
+test "no screen has a tooltip that's only for a mouse" with scenarios, test_tabs {
+  set_time_limit(2m)
+  play(() => {
+    room = room_with(2)
+    room.vote("kdw kkd")
+    next_day()
+
+    // A summary opens to show what its tooltips say, and the chart prints its figures.
+    mouse_only = css("[data-tip]:not(a, button, [tabindex='0'], summary *, .plot *)")
+    expect room.judges[0].open_tab("/round").count(mouse_only) == 0
+    expect room.gerda.open_tab("/results").count(mouse_only) == 0
+    tab = room.keeper.open_tab("/")
+    paths: List<Text> = [
+      "/room", "/batches", "/batches/new", "/batches/1", "/batches/1/label", "/batches/1/cards",
+      "/growers", "/growers/{room.gerda_id}", "/results/1", "/people", "/account",
+    ]
+
+    var at_fault = List<Text>()
+    for path in paths {
+      tab.visit(path)
+      if tab.count(mouse_only) > 0 { at_fault.push(path) }
+    }
+
+    expect at_fault.is_empty()
+  })
+}
+
 test "a report is refused in the same way whether the batch is another's or doesn't exist"
     with scenarios {
   play(() => {

@@ -56,12 +56,12 @@ pub view Promise(variety: Summary) {
     }
     <div class="row">
       if 0 < variety.finished < enough_vases {
-        <span class="badge warning" data-tip="It rests on fewer than five finished vases.">
+        <span class="badge warning" tabindex="0" data-tip="It rests on fewer than five finished vases.">
           "Early figure"
         </span>
       }
       if variety.standing > 0 {
-        <span class="badge" data-tip="These will count once they finish.">
+        <span class="badge" tabindex="0" data-tip="These will count once they finish.">
           "{variety.standing} still standing"
         </span>
       }

@@ -1,5 +1,9 @@
 .lot { display: block }
+details { border: 0; padding: 0 }
+summary { gap: 0.4rem; padding: 0 }
+summary::after { flex: none }
 .strip { display: flex; flex-wrap: wrap; gap: 2px }
+.tallies { margin: 0.4rem 0 0; padding: 0; list-style: none; font-size: 0.85rem }
 
 .mark {
   display: inline-grid;

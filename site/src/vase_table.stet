@@ -54,23 +54,35 @@ pub view VaseTable(vases: List<History>, shows_batch: Bool = false, on.withdraw:
   </p>
 }
 
+// It opens to list each day's votes, since a tooltip needs a mouse.
 view Strip(days: List<DayMark>) {
-  <span class="strip">
-    if days.is_empty() { <span class="muted">"No closed day yet"</span> }
-    for mark in days {
-      label = "Day {mark.day}: {words.tally(mark.keeps, mark.discards)}"
-      <span
-        class="mark {mark.verdict.name}"
-        class.unjudged={mark.keeps + mark.discards == 0}
-        role="img"
-        aria-label={label}
-        data-tip={label}
-      >
-        "{mark.day}"
-      </span>
-    }
-  </span>
+  if days.is_empty() {
+    <span class="muted">"No closed day yet"</span>
+  } else {
+    <details>
+      <summary>
+        <span class="strip">
+          for mark in days {
+            <span
+              class="mark {mark.verdict.name}"
+              class.unjudged={mark.keeps + mark.discards == 0}
+              role="img"
+              aria-label={describe(mark)}
+              data-tip={describe(mark)}
+            >
+              "{mark.day}"
+            </span>
+          }
+        </span>
+      </summary>
+      <ul class="tallies muted">
+        for mark in days { <li>{describe(mark)}</li> }
+      </ul>
+    </details>
+  }
 }
+
+fn describe(mark: DayMark) -> Text { "Day {mark.day}: {words.tally(mark.keeps, mark.discards)}" }
 
 view Outcome(vase: History) {
   <span class="outcome">

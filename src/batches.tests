@@ -1,7 +1,7 @@
 import tasks
 import test_tabs { css, wait }
-import server/scenarios { kill, start }
-import ./account { joined, signed_in }
+import server/scenarios { anonymous, checkpoint, kill, start }
+import ./account { joined, mailed_code, signed_in }
 import ./helpers { details, set_up }
 import ./main { play }
 import ./people { invited }
@@ -93,5 +93,20 @@ test "a keeper fills in the form, and is told about each mistake" with scenarios
     expect tab.count(css("tbody tr")) == 3
     expect tab.texts(css("tbody tr:first-child td"))[..4]
       == ["Tulip Strong Gold", "gerda", "W09", "4–7"]
+  })
+}
+
+test "a stranger's name can't pass for another grower's address" with scenarios, test_tabs {
+  set_time_limit(2m)
+  play(() => {
+    // The wide spaces push whatever follows the name out of sight.
+    (name, since) = (Text("Gerda (gerda@example.com){"\u{2003}".repeat(75)}"), checkpoint())
+    _ = anonymous().post_call(Server.account.join(name, "rival@example.com", "a-password", none))
+    code = mailed_code("rival", since)
+    _ = anonymous().post_call(Server.account.join(name, "rival@example.com", "a-password", code))
+
+    tab = signed_in("admin").open_tab("/batches/new")
+    tab.type("Grower", "gerda@example.com")
+    expect tab.texts(css("[role=option]"))[0].starts_with("rival@example.com ")
   })
 }

@@ -5,7 +5,7 @@ import text_search
 import widgets/combobox
 import ../../share/flowers { Flower }
 import ../../src/batch
-import ../../src/batches { Choices, Details }
+import ../../src/batches { Choices, Details, GrowerChoice }
 import ./layout { Field, Shell }
 
 const most_suggestions = 50
@@ -74,11 +74,7 @@ view CorrectBatchScreen(number: Int) at "/batches/{number}/label" in Shell {
 // `saved` is the batch's present grower, who isn't among the choices if they've left.
 view DetailFields(edit draft: Draft<Details>, choices: Choices, saved: combobox.Option? = none) {
   var grower_search = ""
-  live growers = choices.growers.map(grower => combobox.Option {
-    value: grower.id,
-    label: "{grower.name} ({grower.email})",
-  })
-
+  live growers = choices.growers.map(option_for)
   live found = @growers.filter(option => text_search.contains(option.label, @grower_search))
 
   <div>
@@ -107,6 +103,13 @@ view DetailFields(edit draft: Draft<Details>, choices: Choices, saved: combobox.
   </div>
   <VarietyField draft={edit @draft} choices={choices}/>
   <Field label="Lot (optional)" value={edit @draft.lot} autocomplete="off"/>
+}
+
+fn option_for(grower: GrowerChoice) -> combobox.Option {
+  // A stranger can join with any name, so nothing that they typed may come before their address.
+  claim result.value == grower.id and result.label.starts_with("{grower.email} ")
+
+  combobox.Option { value: grower.id, label: "{grower.name} ({grower.email})" }
 }
 
 // Suggests the varieties that the room knows, since a misspelled one would get a promise of its

@@ -33,7 +33,7 @@ Lives and promises:
 ## Other rules
 - Days follow the clock in Amsterdam. A day that the keeper hasn't closed closes by itself at midnight, with the votes that it has.
 - A batch has 1 to 24 vases, and is set up on the day that it's entered. Its vases can be judged from that day on.
-- Anyone who creates an account is a grower, and sees nothing until a keeper sets up a batch for them.
+- Anyone who creates an account is a grower, and sees nothing until a keeper sets up a batch for them. The keeper picks a grower by their email address, which comes before their name, since only the address has been checked.
 - Someone whose invitation is withdrawn starts afresh if they're invited again, since they never signed in. An invitation can't be withdrawn while its grower has a batch.
 - A judge who discards a vase may name its main flaw, from a fixed list. The grower sees the flaws, without the judges' names.
 - A vote that was cast still counts if its judge is disabled or given another role later that day.

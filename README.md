@@ -34,7 +34,7 @@ A change is refused if it breaks any rule in src/rules.stet. These ones are chec
 - That a day closes by itself at midnight in Amsterdam, and that a keeper can close it early.
 - Crashes, races, lost replies and screens that are out of date.
 - Accounts, including who may invite people and change roles. The request search can't read a mailed code, so it never sets a password, and says so. src/people.tests draws runs of invitations, links, roles and batches in its place.
-- What the keeper's screens are sent, and everything that the page shows. Nothing about the page is proved.
+- What the keeper's screens are sent, and everything that the page shows. All that's proved of the page is that each choice of grower begins with that grower's address.
 
 The app can't stop a judge from recognizing the flowers, or someone who has a second email address from being invited under it.
 

@@ -78,7 +78,7 @@ export query choices(keeper: Staff) -> Choices {
     GrowerChoice { id: member.id, name: db.name_of(keeper, member.id), email: member.name }
   })
 
-  text_order.sort_by(edit growers, grower => grower.name)
+  text_order.sort_by(edit growers, grower => grower.email)
   Choices { growers, varieties: known_varieties(keeper, db) }
 }
 

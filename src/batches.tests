@@ -73,7 +73,7 @@ test "a keeper fills in the form, and is told about each mistake" with scenarios
     _ = set_up(keeper, gerda, "Red Naomi", 1)
     tab = keeper.open_tab("/batches")
     tab.click("Set up a batch")
-    tab.type("Grower", "jan (jan@example.com)")
+    tab.type("Grower", "jan@example.com (jan)")
     tab.type("Flower", "Tulip")
     tab.type("Variety", "o")
     expect tab.texts(css("[role=option]")) == ["Strong Gold"]
@@ -83,7 +83,7 @@ test "a keeper fills in the form, and is told about each mistake" with scenarios
     expect tab.is_visible("Choose a grower from the list.")
     expect tab.is_visible("Choose from 1 to 24 vases.")
 
-    tab.type("Grower", "gerda (gerda@example.com)")
+    tab.type("Grower", "gerda@example.com (gerda)")
     tab.type("Number of vases", "4")
     tab.type("Lot (optional)", "W09")
     tab.set_network(each(:ok, :lost_reply(1)))

@@ -109,7 +109,7 @@ fn option_for(grower: GrowerChoice) -> combobox.Option {
   // A stranger can join with any name, so nothing that they typed may come before their address.
   claim result.value == grower.id and result.label.starts_with("{grower.email} ")
 
-  combobox.Option { value: grower.id, label: "{grower.name} ({grower.email})" }
+  combobox.Option { value: grower.id, label: "{grower.email} ({grower.name})" }
 }
 
 // Suggests the varieties that the room knows, since a misspelled one would get a promise of its

@@ -56,7 +56,11 @@ pub view Promise(variety: Summary) {
     }
     <div class="row">
       if 0 < variety.finished < enough_vases {
-        <span class="badge warning" tabindex="0" data-tip="It rests on fewer than five finished vases.">
+        <span
+          class="badge warning"
+          tabindex="0"
+          data-tip="It rests on fewer than five finished vases."
+        >
           "Early figure"
         </span>
       }

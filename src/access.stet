@@ -26,6 +26,11 @@ fn State.check_judge(self, id: Str, rank: Int) {
 }
 
 pub fn State.standing_numbers(self, _judge: Judge) -> List<Int> {
+  claim every number: Int { result.has(number) == @is_standing(number) }
+  claim every j in 0..result.size {
+    every i in 0..j { result[i] < result[j] }
+  }
+
   @vases.all_with_key(it => it.is_standing, true).keys()
 }
 

@@ -1,5 +1,5 @@
-// Proofs that the panel judges blind. Nothing calls these. Each makes a judge's round, changes a
-// secret, makes the round again, and claims that the two are the same.
+// Proofs that the panel judges blind. Nothing calls these. Each makes a judge's round twice, with a
+// different secret, and claims that the two are the same.
 part of state
 
 type Outcome<T, E> = replied(T) | refused(E)
@@ -41,4 +41,61 @@ pub fn round_hides_other_votes(
   db.votes.put(key, vote)
   after = outcome(() => judging.round(user, db, now))
   proof_only(identical(before, after))
+}
+
+// Nor does anything else reach the round, such as a grower's name or an earlier day's tally.
+pub fn round_hides_the_rest(
+  one: State,
+  other: State,
+  user: User,
+  now: backend.Now,
+) -> ProofOnly<Bool> fails nothing {
+  proved require look_alike(one, other, user.id)
+  claim result
+
+  prove every judge: Judge { lists_alike(one, other, judge) } by { same_numbers(one, other, judge) }
+  in_one = outcome(() => judging.round(user, one, now))
+  in_other = outcome(() => judging.round(user, other, now))
+  proof_only(identical(in_one, in_other))
+}
+
+// The rooms agree on what this person may know: the day, whether they're an insider, which vases
+// are standing with which flowers, and their own votes. Everything else may differ.
+spec fn look_alike(one: State, other: State, id: Text) -> Bool {
+  has_same_shelves = every number: Int {
+    one.is_standing(number) == other.is_standing(number)
+      and if one.is_standing(number) { one.saved_flower(number) == other.saved_flower(number) }
+  }
+
+  has_same_votes = every date: Date {
+    every number: Int {
+      one.saved_vote(date, number, id) == other.saved_vote(date, number, id)
+    }
+  }
+
+  one.day == other.day
+    and one.insiders.has(id) == other.insiders.has(id)
+    and has_same_shelves
+    and has_same_votes
+}
+
+spec fn State.saved_flower(self, number: Int) -> Flower? {
+  @label_of((try @vases.row(number)).batch)?.flower
+}
+
+spec fn lists_alike(one: State, other: State, judge: Judge) -> Bool {
+  if one.standing_numbers(judge) returns in_one {
+    if other.standing_numbers(judge) returns in_other { in_one == in_other }
+  }
+}
+
+proof fn same_numbers(one: State, other: State, judge: Judge) {
+  require every number: Int { one.is_standing(number) == other.is_standing(number) }
+  claim lists_alike(one, other, judge)
+
+  if one.standing_numbers(judge) returns in_one {
+    if other.standing_numbers(judge) returns in_other {
+      same_members_sorted(in_one, in_other, (a, b) => a < b)
+    }
+  }
 }

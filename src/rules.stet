@@ -42,6 +42,12 @@ pub State is saved_state.Stored {
     )
     proved require kept_batches
 
+    kept_shelves = tx.keeps_rule(
+      "only a keeper can add or delete a vase",
+      vases.all_changes(before.vases, (_, was, now) => is_keeper or (was is none) == (now is none)),
+    )
+    proved require kept_shelves
+
     kept_own_votes = tx.keeps_rule(
       "only a judge who doesn't know the growers votes, in their own name",
       votes_are_own(before, after, tx.user_id, tx.role),

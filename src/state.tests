@@ -60,6 +60,11 @@ fn State.add_vase(edit self, take vase: Vase) {
   @vases.put(@last_vase, vase)
 }
 
+test "only a keeper can add or delete a vase" (role: Role) {
+  expect is_allowed(role, db => db.add_vase(new_vase)) == role.keeps_room()
+  expect is_allowed(role, before: unjudged_room(), db => db.vases.remove(1)) == role.keeps_room()
+}
+
 test "a vase's number is never used again" {
   expect is_allowed(:keeper, db => db.add_vase(new_vase))
   expect not is_allowed(:keeper, db => db.vases.put(each(2, 3), new_vase))

@@ -1,4 +1,5 @@
 import calls { Edit }
+import tasks
 import test_tabs { becomes_true, css }
 import server/scenarios { Reply, TestClient, anonymous, checkpoint, wait }
 import ./account { mailed_code, signed_in }
@@ -114,7 +115,8 @@ test "an invited grower who has a batch can't be removed, or invited again as a 
     gerda = admin.send(Server.people.invite("Gerda", "gerda@example.com", :grower))
     _ = set_up(admin, gerda, "Avalanche", 1)
     expect admin.send(Server.people.withdraw(gerda)) fails e and e.message.contains("have batches")
-    expect admin.send(Server.people.invite("Gerda", "gerda@example.com", :judge)) fails e
+    address: Text = each("gerda@example.com", "Gerda@EXAMPLE.com")
+    expect admin.send(Server.people.invite("Gerda", address, :judge)) fails e
       and e.message.contains("they know who grew")
   })
 }
@@ -149,6 +151,40 @@ test "a withdrawn invitation ends its link, and frees its address" with scenario
     // She never signed in as a keeper, so she has seen no grower.
     (ann, id) = invited("ann", :judge)
     expect id != first_id and ann.send(Server.judging.round()).vases.is_empty()
+  })
+}
+
+test "an invitation that's accepted as it's withdrawn ends in just one way" with scenarios {
+  play(() => {
+    (admin, since) = (signed_in("admin"), checkpoint())
+    id = admin.send(Server.people.invite("Ann", "ann@example.com", :keeper))
+    (code, delay) = (mailed_code("ann", since), each(0ms, 1ms, 1s))
+    (is_accepted, is_withdrawn) = tasks.all(
+      () => is_saved(anonymous().post_call(Server.reset.set_password(code, "a-password"))),
+      () => {
+        wait(delay)
+        is_saved(admin.post_call(Server.people.withdraw(id)))
+      },
+    )
+
+    expect is_accepted != is_withdrawn
+    expect is_saved(anonymous().post_call(Server.account.sign_in("ann@example.com", "a-password")))
+      == is_accepted
+  })
+}
+
+test "if two admins demote each other at once, one is left" with scenarios {
+  play(() => {
+    admins = [signed_in("admin"), invited("ann", :admin).0]
+    rivals = [id_of(admins[0], "ann"), id_of(admins[0], "admin")]
+    has_won = tasks.map_index(
+      2,
+      i => is_saved(admins[i].post_call(Server.people.set_role(rivals[i], :grower))),
+    )
+    expect has_won[0] != has_won[1]
+    for i, admin in admins {
+      expect (admin.send(Server.account.me()).role is :admin) == has_won[i]
+    }
   })
 }
 

@@ -8,7 +8,7 @@ That serves it at http://127.0.0.1:8081, and needs Node 22.15 or later. Sign in 
 
 ## What's proved
 - **Votes.** A vote is accepted just when it's a judge's, for today while that's open, on a vase that's still in the test. It's saved as it was cast, and changes no other vote. A judge's round has every standing vase and no other, each with their own saved vote.
-- **Verdicts and lives.** Closing a day ends a standing vase just when more than half of the votes that are saved for that vase and day are to discard it. It credits the day just when more than half are to keep it. A life is counted in calendar days from the set-up, and runs through the last keep verdict and never through the day that ended it. Telling the date in Amsterdam is only tested.
+- **Verdicts and lives.** Closing a day ends a standing vase just when more than half of the votes that are saved for that vase and day are to discard it. It credits the day just when more than half are to keep it. A life is counted in calendar days from the set-up, and runs through the last keep verdict and never through the day that ended it. With no keep verdict, it's 0. Telling the date in Amsterdam is only tested.
 - **Promises.** The overview lists each of a grower's varieties once. Its figure, and a report's, is the longest life that at least four in five reached, out of all the finished vases whose batch is labeled with that grower and variety, and no others. A report lists that grower's vases of the variety, each once and with its own life. Its chart, its flaws and each vase's days are only tested, and so is which names count as the same variety.
 - **Labels.** A batch that's set up or corrected gets the label that the keeper entered. A correction changes no other batch, and no vase or vote. That a valid batch or correction is accepted, and gets its vases, is only tested.
 - **Growers see only their own results** (src/privacy.stet). The overview and the report are given to just that grower and the keepers. For a grower, both replies and their refusals depend only on the room's day and on that grower's own name, batches and vases. Closing a day leaves those the same whichever judge cast each vote. Batches and vases are numbered across the room, so a gap still shows how many others were set up, and a unanimous verdict shows how each voter voted.
@@ -16,7 +16,7 @@ That serves it at http://127.0.0.1:8081, and needs Node 22.15 or later. Sign in 
 - **Roles.** Only one function can give a role, apart from adding the first admin. It records every keeper and admin as an insider, and refuses to make an insider a judge. The first admin's record is checked at run time.
 - **No mutation or job can break these rules** (src/rules.stet):
   - Only a judge who isn't an insider changes a vote. It's their own, on a standing vase, and for today while that's open.
-  - Whoever has had a batch is an insider, and no insider is ever forgotten.
+  - Any account that has had a batch is an insider, and stays one. Someone who is invited again after a withdrawn invitation gets a new account.
   - A closed day is never reopened, and only a keeper closes one early. Nothing is recorded for a day that the server's clock hasn't reached.
   - Closing a day counts its votes on every standing vase, and nothing else writes a verdict. No vase has a verdict for a day that's still open.
   - A vase that has ended or been withdrawn never changes. One that has a vote today or a verdict on record is never deleted, and no vase's number is used again.

@@ -37,6 +37,9 @@ pub fn State.forget(edit self, id: Str) {
 
 // Returns the new batch's number.
 pub fn State.set_up(edit self, _keeper: Staff, tx: Tx, label: Label, count: VaseCount) -> Int {
+  // If this closes an overdue day, the new vases leave its verdicts as they are.
+  claim if succeeds and is_closing(old self, self) { @has_counted(old self) }
+
   @catch_up(tx.now)
   @check_clock(tx.now)
   set_up_on = @day.date
@@ -221,6 +224,7 @@ fn State.vases_once_closed(self) -> Vases {
       }
     }
 
+    // Each vase so far has the verdict that the brief gives it.
     invariant every (other, was) in standing[..done] {
       if fits_day(was, @day) and not @day.is_closed {
         vases.row(other) is some(counted)

@@ -131,13 +131,6 @@ proof fn listed_once(db: State, varieties: [Variety], summaries: [Summary], batc
     prove every i, summary in summaries {
       db.are_of_same_variety(summary.first_batch, batch) == (i == at)
     }
-
-    count_differs_at(
-      summaries,
-      at,
-      summary => db.are_of_same_variety(summary.first_batch, batch),
-      _ => false,
-    )
   }
 }
 

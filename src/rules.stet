@@ -299,6 +299,7 @@ proof fn stays_valid(before: State, after: State) {
     after.is_valid()
   }
 
+  // A vase that wasn't changed still fits, since the room's day only moves forward.
   prove every vase: Vase {
     if fits_day(vase, before.day) and stays_closed(before.day, after.day) {
       fits_day(vase, after.day)

@@ -59,6 +59,16 @@ spec fn State.is_verdict_on(self, number: Int, was: Vase, closed: Vase) -> Bool 
     and closed.life() == if @is_voted_in(number) { was.day_on(@day.date) } else { was.life() }
 }
 
+// Whether each vase that was standing has the record that closing that day gives it.
+spec fn State.has_counted(self, before: State) -> Bool {
+  every number: Int {
+    if before.vases.row(number) is some(was) and was.is_standing() {
+      (before.once_closed(number, was) returns _)
+        and if before.once_closed(number, was) returns closed { @vases.row(number) == closed }
+    }
+  }
+}
+
 // ## A grower's results
 
 pub spec fn may_see_results(user: User, grower_id: Str) -> Bool {

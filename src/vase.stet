@@ -50,6 +50,8 @@ pub proof fn reading_ignores_order(day: Size, one: [Vote], other: [Vote]) {
 
   (flaws, other_flaws) = (Reading.of(day, one).flaws, Reading.of(day, other).flaws)
   prove is_permutation(flaws, other_flaws)
+
+  // Both lists are sorted, so having the same flaws makes them equal.
   permutation_sorted(flaws, other_flaws, (a, b) => Int(a) < Int(b))
 }
 

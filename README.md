@@ -16,8 +16,8 @@ That serves it at http://127.0.0.1:8081, and needs Node 22.15 or later. Sign in 
 - **Roles.** Only one function can give a role, apart from adding the first admin. It records every keeper and admin as an insider, and refuses to make an insider a judge. The first admin's record is checked at run time.
 - **No mutation or job can break these rules** (src/rules.stet):
   - Only a judge who isn't an insider changes a vote. It's their own, on a standing vase, and for today while that's open.
-  - Any account that has had a batch is an insider, and stays one. Someone who is invited again after a withdrawn invitation gets a new account.
-  - A closed day is never reopened, and only a keeper closes one early. Nothing is recorded for a day that the server's clock hasn't reached.
+  - Any account that has had a batch is an insider, and stays one. That doesn't cover a new account for the same address, after a withdrawn invitation.
+  - A closed day is never reopened, and only a keeper closes one early. No vote, vase, withdrawal or closing is recorded for a day that the server's clock hasn't reached.
   - Closing a day counts its votes on every standing vase, and nothing else writes a verdict. No vase has a verdict for a day that's still open.
   - A vase that has ended or been withdrawn never changes. One that has a vote today or a verdict on record is never deleted, and no vase's number is used again.
   - Only a keeper changes a batch, or adds, deletes or withdraws a vase, and every vase belongs to a batch. No vase is withdrawn while most of today's voters would discard it.

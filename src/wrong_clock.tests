@@ -1,0 +1,136 @@
+// What the room does when the server's clock jumps, and is put right.
+import calls { Seen }
+import time { Date }
+import server/scenarios { kill, move_clock, start, wait }
+import ./account { signed_in }
+import ./batch
+import ./closing { Closing }
+import ./helpers { Cast, march, next_day, room_with, set_up }
+import ./judging
+import ./main { play }
+import ./results
+import ./room
+import ./batches
+
+const april_1 = Date { year: 2027, month: 4, day: 1 }
+
+fn jump(days: Int) {
+  move_clock(24h * days)
+  wait(5s)
+}
+
+// A session only lasts 30 days by the clock.
+fn signed_in_again(room: Cast) -> Cast {
+  judges = ["jan", "joke", "joris"].map(name => signed_in(name))
+  Cast { ..room, keeper: signed_in("admin"), gerda: signed_in("gerda"), judges }
+}
+
+fn round_day(room: Cast) -> (Date, Bool) {
+  round = room.judges[0].send(Server.judging.round())
+  (round.date, round.is_closed)
+}
+
+test "five seconds of a wrong clock close the day that has votes, and no later one" with scenarios {
+  play(() => {
+    var room = room_with(2)
+    next_day()
+    room.vote("k k")
+    move_clock(24h * 30)
+    if each(false, true) {
+      kill()
+      start([])
+    }
+
+    wait(5s)
+    jump(-30)
+    room = signed_in_again(room)
+    expect round_day(room) == (march(2), true)
+    expect room.judges[1].send(Server.judging.vote(1, march(2), :keep)) fails e
+      and e.message == "That day has been closed, so its votes are final."
+
+    next_day()
+    expect round_day(room) == (march(3), false)
+    expect room.keeper.send(Server.room.today()).vases.map(vase => vase.day) == [2, 2]
+    room.vote("kkk kkk")
+    new_batch = set_up(room.keeper, room.gerda_id, "Red Naomi", 1)
+    expect room.keeper.send(Server.batch.get(new_batch)).set_up_on == march(3)
+
+    next_day()
+    room.vote("ddd ddd")
+    room.close(4, [1, 2])
+    vases = room.gerda.send(Server.results.report(1)).vases
+    expect vases.map(vase => vase.life) == [2, 2]
+    for vase in vases { expect vase.days.map(mark => mark.day) == [0, 1, 2, 3] }
+  })
+}
+
+test "a day with nothing recorded is still open after a wrong clock, and closes at midnight"
+    with scenarios {
+  play(() => {
+    var room = room_with(2)
+    room.vote("kkk kkk")
+    next_day()
+    jump(30)
+    jump(-30)
+    room = signed_in_again(room)
+    expect round_day(room) == (march(2), false)
+    room.vote("ddd kkk")
+    move_clock(13h + 57m)
+    wait(1m)
+    expect room.standing() == [1, 2]
+    wait(2m)
+    expect room.standing() == [2]
+  })
+}
+
+test "after a vote under a wrong clock, the room waits, and gives both dates" with scenarios {
+  play(() => {
+    var room = room_with(2)
+    next_day()
+    room.vote("k k")
+    jump(30)
+    room = signed_in_again(room)
+    room.vote("k -")
+    if each(false, true) { room.judges[0].send(Server.judging.vote(1, april_1, none)) }
+    jump(-30)
+    next_day()
+
+    (jan, keeper, date) = (room.judges[0], room.keeper, each(march(3), april_1))
+    refusals = [
+      jan.post_call(Server.judging.vote(2, date, :keep)),
+      keeper.post_call(Server.batches.set_up(helpers.details(room.gerda_id, "Red Naomi"), 1)),
+      keeper.post_call(Server.batch.withdraw(2, "Knocked over")),
+      keeper.post_call(Server.closing.close_day(Seen.of(Closing { date, ending: [] }))),
+    ]
+
+    for refusal in refusals {
+      expect refusal.status() == 400
+      expect refusal.contains("has reached 2027-04-01, but the server's clock says 2027-03-03")
+    }
+  })
+}
+
+test "a day that the keeper has closed stays closed, wherever the clock goes" with scenarios {
+  play(() => {
+    var room = room_with(2)
+    next_day()
+    room.vote("ddd ---")
+    room.close(2, [1])
+    for days in [30, -31, 1] {
+      jump(days)
+      room = signed_in_again(room)
+      for date in [march(1), march(2)] {
+        for vase in [1, 2] {
+          expect room.judges[0].send(Server.judging.vote(vase, date, :keep)) fails e
+            and e.message.contains("has been closed")
+        }
+      }
+
+      expect room.keeper.send(Server.batch.get(1)).vases[0].status is :finished
+    }
+
+    next_day()
+    expect round_day(room) == (march(3), false) and room.standing() == [2]
+    room.vote("--- kkk")
+  })
+}

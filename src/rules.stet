@@ -80,6 +80,12 @@ pub State is saved_state.Stored {
     )
     proved require kept_present
 
+    kept_latest = tx.keeps_rule(
+      "the saved day is the latest on which something was recorded",
+      day_follows_records(before, after, tx.now),
+    )
+    proved require kept_latest
+
     kept_ended = tx.keeps_rule(
       "a vase that has left the test never changes",
       vases.all_old_rows(before.vases, vase => vase.is_standing()),
@@ -191,6 +197,23 @@ fn waits_for_the_clock(before: State, after: State, now: Moment) -> Bool {
     or (after.day == before.day
       and after.votes.all_changes(before.votes, (_, _, _) => false)
       and after.vases.all_changes(before.vases, (_, _, new_vase) => new_vase is none))
+}
+
+// The saved day never goes back, so if the clock alone could move it, a wrong one would stop the
+// room.
+fn day_follows_records(before: State, after: State, now: Moment) -> Bool {
+  if records_something(before, after) { return after.day.date == day.today(now) }
+
+  // All that's left to move it is a keeper's closing.
+  after.day.date == before.day.date or after.day.is_closed
+}
+
+// Whether this change casts or takes back a vote, or sets up or withdraws a vase.
+fn records_something(before: State, after: State) -> Bool {
+  not after.votes.all_changes(before.votes, (_, _, _) => false)
+    or not after.vases.all_changes(before.vases, (_, old_vase, new_vase) => {
+      new_vase is not some(vase) or (old_vase is not none and vase.withdrawal is none)
+    })
 }
 
 fn is_closing(before: State, after: State) -> Bool {

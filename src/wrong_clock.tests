@@ -1,7 +1,7 @@
 // What the room does when the server's clock jumps, and is put right.
 import calls { Seen }
 import time { Date }
-import server/scenarios { kill, move_clock, start, wait }
+import server/scenarios { Reply, TestClient, kill, move_clock, start, wait }
 import ./account { signed_in }
 import ./batch
 import ./closing { Closing }
@@ -9,6 +9,7 @@ import ./helpers { Cast, march, next_day, room_with, set_up }
 import ./judging
 import ./main { play }
 import ./results
+import ./vase { Vote }
 import ./room
 import ./batches
 
@@ -132,5 +133,114 @@ test "a day that the keeper has closed stays closed, wherever the clock goes" wi
     next_day()
     expect round_day(room) == (march(3), false) and room.standing() == [2]
     room.vote("--- kkk")
+  })
+}
+
+// ## Whatever the clock does
+
+type MarchDay = Int where 1 <= it <= 5
+
+type Step =
+  | clock_shows(MarchDay)
+  | restart_on(MarchDay)
+  | keep_today
+  | keep_on(MarchDay)
+  | take_back
+  | set_up
+  | withdraw
+  | close
+
+// The room as NOTES.md describes it, in days of March. `kept` has the days on which Jan has a vote
+// on vase 1.
+data Calendar {
+  clock: Int = 1,
+  recorded: List<Int> = [1],
+  closed: List<Int> = [],
+  kept: Set<Int> = Set(),
+}
+
+fn Calendar.latest(self) -> Int { @recorded.max() else panic("a batch was set up on March 1") }
+
+fn Calendar.today(self) -> Int { max(@clock, @latest()) }
+
+fn Calendar.is_open(self, day: Int) -> Bool { day == @today() and not @closed.has(day) }
+
+fn Calendar.set_clock(edit self, day: Int) {
+  @clock = day
+  @closed.append(@recorded.filter(recorded => recorded < day))
+}
+
+// Takes the step both on the server and in the model, and expects them to agree on whether it's
+// allowed.
+fn Calendar.follow(edit self, room: Cast, step: Step, spare_vase: Int) {
+  (jan, keeper, is_on_time) = (room.judges[0], room.keeper, @clock >= @latest())
+  match step {
+    :clock_shows(day) => {
+      jump(day - @clock)
+      @set_clock(day)
+    }
+    :restart_on(day) => {
+      kill()
+      move_clock(24h * (day - @clock))
+      start([])
+      wait(5s)
+      @set_clock(day)
+    }
+    :keep_today => @vote(jan, @clock, :keep)
+    :keep_on(day) => @vote(jan, day, :keep)
+    :take_back => @vote(jan, @clock, none)
+    :set_up => {
+      setting_up = Server.batches.set_up(helpers.details(room.gerda_id, "Red Naomi"), 1)
+      @record(keeper.post_call(setting_up), is_on_time)
+    }
+    :withdraw => @record(keeper.post_call(Server.batch.withdraw(spare_vase, "Fell")), is_on_time)
+    :close => {
+      seen = Seen.of(Closing { date: march(@today()), ending: [] })
+      is_allowed = @is_open(@clock)
+      @record(keeper.post_call(Server.closing.close_day(seen)), is_allowed)
+      if is_allowed { @closed.push(@clock) }
+    }
+  }
+}
+
+fn Calendar.record(edit self, reply: Reply, is_allowed: Bool) {
+  expect reply.status() == if is_allowed { 200 } else { 400 }
+  if is_allowed { @recorded.push(@clock) }
+}
+
+fn Calendar.vote(edit self, jan: TestClient, day: Int, vote: Vote?) {
+  is_allowed = day == @clock and @is_open(day)
+  reply = jan.post_call(Server.judging.vote(1, march(day), vote))
+  expect reply.status() == if is_allowed { 200 } else { 400 }
+  if not is_allowed { return }
+
+  // Taking back a vote that was never cast records nothing.
+  if vote is none {
+    _ = @kept.swap_remove(day)
+  } else {
+    @kept.add(day)
+    @recorded.push(day)
+  }
+}
+
+test "whatever the clock does, the room follows it as far back as its latest record" (
+  steps: [Step; 20],
+) with scenarios {
+  set_time_limit(5m)
+  play(() => {
+    room = room_with(21)
+    var calendar = Calendar {}
+    for index, step in steps {
+      calendar.follow(room, step, index + 2)
+      today = calendar.today()
+      expect round_day(room) == (march(today), not calendar.is_open(today))
+
+      // The strip has every closed day, with just the votes that it had as it closed.
+      closed_days = if calendar.is_open(today) { today - 1 } else { today }
+      keeps = List.filled_by(closed_days, day => Int(calendar.kept.has(day + 1)))
+      days = copy room.gerda.send(Server.results.report(1)).vases[0].days
+      expect days.map(mark => mark.keeps) == keeps
+      expect room.keeper.send(Server.batch.get(1)).vases[0].days == days
+    }
   })
 }

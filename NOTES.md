@@ -11,7 +11,9 @@ Who may see and do what:
 Votes and days:
 - Only a judge votes, in their own name, and has at most one vote on each vase each day.
 - A vote is for today and for a standing vase. It can be changed or taken back until the day is closed, and never after.
-- A day that's closed is never reopened. Only a keeper can close it early.
+- The room goes by the server's clock, but never back past the latest day with a record: a vote (even one taken back), a batch, a withdrawal or a keeper's closing. Once that day is closed, by a keeper or by the clock, it stays closed. Any later day is open whenever the clock shows it, even if the clock has passed it before.
+- No vote is added, changed or removed on a day whose votes have been counted or that a keeper has closed, or on any earlier day, whatever the clock does. Only a keeper can close a day early.
+- Once a wrong clock is put right, the room waits at most until midnight, if nothing was recorded meanwhile.
 - No vote, batch, withdrawal or closing is recorded for a day that the server's clock hasn't reached.
 
 Lives and promises:
@@ -24,6 +26,8 @@ Lives and promises:
 
 ## Other rules
 - Days follow the clock in Amsterdam. A day that the keeper hasn't closed closes by itself at midnight, with the votes that it has.
+- If something was recorded while the clock was ahead, the room waits for that day, and no admin can undo it. Votes, batches, withdrawals and closing are refused meanwhile, with both dates.
+- A batch that's since been deleted still counts as a record. Correcting a label isn't one, and nor is taking back a vote that was never cast.
 - A batch has 1 to 24 vases, and is set up on the day that it's entered. Its vases can be judged that same day, unless it has been closed.
 - The day that a vase is set up is its day 0. One that's set up on Monday, last kept on Thursday and discarded on Friday lived 3 days.
 - A tie, or a day with no votes, is no keep verdict. The vase stays in the room, but the day only counts toward its life if a later day is kept.

@@ -1,7 +1,7 @@
 // One batch, as the keeper sees it.
 import calls { Edit, Seen }
 import time { Date }
-import server/backend { Staff, Tx }
+import server/backend { Now, Staff, Tx }
 import ./batches { Details }
 import ./history { History }
 import ./state { State }
@@ -16,8 +16,8 @@ pub data ShownBatch {
   may_delete: Bool,
 }
 
-export query get(keeper: Staff, db: State, number: Int) -> ShownBatch {
-  batch = db.batch(keeper, number)
+export query get(keeper: Staff, db: State, now: Now, number: Int) -> ShownBatch {
+  (batch, room_day) = (db.batch(keeper, number), db.day.counted_at(now))
   ShownBatch {
     number,
     details: Details.of(batch.label),
@@ -25,7 +25,7 @@ export query get(keeper: Staff, db: State, number: Int) -> ShownBatch {
     set_up_on: batch.set_up_on,
     may_delete: db.may_delete(keeper, number),
     vases: db.vases_in(keeper, number)
-      .map(((vase_number, vase)) => { History.of(vase_number, vase, batch.label.lot, db.day) }),
+      .map(((vase_number, vase)) => { History.of(vase_number, vase, batch.label.lot, room_day) }),
   }
 }
 

@@ -40,8 +40,7 @@ pub fn State.set_up(edit self, _keeper: Staff, tx: Tx, label: Label, count: Vase
   // If this closes an overdue day, the new vases leave its verdicts as they are.
   claim if succeeds and is_closing(old self, self) { @has_counted(old self) }
 
-  @catch_up(tx.now)
-  @check_clock(tx.now)
+  @begin_record(tx.now)
   set_up_on = @day.date
   @add_insider(label.grower_id)
   @last_batch += 1
@@ -93,8 +92,7 @@ pub fn State.delete_batch(edit self, keeper: Staff, number: Int) {
 pub fn State.withdraw(edit self, keeper: Staff, tx: Tx, number: Int, reason: Reason) {
   claim if succeeds { not @is_standing(number) }
 
-  @catch_up(tx.now)
-  @check_clock(tx.now)
+  @begin_record(tx.now)
   var vase = @standing_vase(number)
   if @tally(keeper, @day.date, number).verdict() is :discard {
     fail calls.invalid(
@@ -115,34 +113,39 @@ pub fn State.cast(edit self, tx: Tx, number: Int, date: Date, vote: Vote?) {
   claim if succeeds { @has_only_cast(old self, (date, number, tx.user_id), vote) }
 
   @check_judge(tx.user_id, tx.role)
-  @catch_up(tx.now)
-  @check_open(date)
   @check_clock(tx.now)
+  @catch_up(tx.now)
+  today = @day.at(tx.now)
+  check_open(today, date)
   _ = @standing_vase(number)
+
+  // Taking back a vote that was never cast mustn't count as a record.
+  if @votes.get((date, number, tx.user_id)) == vote { return }
+  @day = today
   match vote {
     some(choice) => @votes.put((date, number, tx.user_id), choice)
     none => @votes.remove((date, number, tx.user_id))
   }
 }
 
-fn State.check_open(self, date: Date) {
-  claim succeeds == (date == @day.date and not @day.is_closed)
+fn check_open(today: Day, date: Date) {
+  claim succeeds == (date == today.date and not today.is_closed)
 
-  if @day.has_closed(date) {
+  if today.has_closed(date) {
     fail calls.invalid("That day has been closed, so its votes are final.")
   }
 
-  if date != @day.date { fail calls.invalid("That day hasn't begun yet.") }
+  if date != today.date { fail calls.invalid("That day hasn't begun yet.") }
 }
 
-// The room's day never goes back, so if the server's clock does, the room waits for it.
-fn State.check_clock(self, now: Moment) {
+// The room never goes back past its latest record, so if the server's clock does, the room waits.
+pub fn State.check_clock(self, now: Moment) {
   claim succeeds == (@day.date <= day.today(now))
 
   today = day.today(now)
   if today < @day.date {
     fail calls.invalid(
-      "The room has reached {@day.date}, but the server's clock says {today}. Nothing can be recorded until they agree."
+      "The room has reached {@day.date}, but the server's clock says {today}, which has been closed. Nothing can be recorded until they agree."
     )
   }
 }
@@ -152,20 +155,34 @@ fn State.standing_vase(self, number: Int) -> Vase {
   fail calls.invalid("Vase {number} is no longer in the test.")
 }
 
-// If the room is still in an earlier day, that's the one with votes to count, and today has none.
+// If the saved day is an earlier one, that's the one with votes to count, and today has none.
 pub fn State.close_today(edit self, _keeper: Staff, now: Moment) {
   @check_clock(now)
   @count_votes()
   @day = Day { date: @day.at(now).date, is_closed: true }
 }
 
-// Moves the room on to today, and closes the day that it was in if nobody has. The midnight job may
-// be late, so every change that depends on the date begins with this.
+// Makes today the saved day, for a change that goes on to record something on it.
+fn State.begin_record(edit self, now: Moment) {
+  claim if succeeds { @day.date == day.today(now) }
+  claim if succeeds {
+    every number: Int {
+      if @vases.row(number) is some(vase) {
+        (old @vases).row(number) is some(was)
+          and if fits_day(was, old @day) { fits_day(vase, @day) }
+      }
+    }
+  }
+
+  @check_clock(now)
+  @catch_up(now)
+  @day = @day.at(now)
+}
+
+// Closes the saved day if the clock has passed it. The midnight job may be late, so a change that
+// depends on the date does this first.
 pub fn State.catch_up(edit self, now: Moment) {
-  current = @day.at(now)
-  if current == @day { return }
-  @count_votes()
-  @day = current
+  if @day.is_overdue(now) { @count_votes() }
 }
 
 fn State.count_votes(edit self) {
@@ -183,6 +200,7 @@ fn State.count_votes(edit self) {
 }
 
 fn State.vases_once_closed(self) -> Vases {
+  claim result.has_same_origin(@vases)
   claim every number: Int {
     if @vases.row(number) is some(vase) {
       result.row(number) is some(counted)
@@ -209,6 +227,7 @@ fn State.vases_once_closed(self) -> Vases {
   var vases = copy @vases
   standing = @standing()
   for done, (number, vase) in standing {
+    invariant vases.has_same_origin(@vases)
     invariant every other: Int {
       if @vases.row(other) is some(was) {
         vases.row(other) is some(now)

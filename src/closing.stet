@@ -1,9 +1,9 @@
 // Closing a day, which turns its votes into verdicts.
 import calls { Seen }
+import tasks
 import time { Date }
 import server/backend { Staff, Tx }
-import server/jobs
-import ./day
+import server/rules
 import ./state { database, State }
 
 // What closing the day would do, as the keeper saw it. More votes that end no other vase are
@@ -19,6 +19,7 @@ pub fn closing_now(keeper: Staff, db: State, now: Moment) -> Closing {
 }
 
 export mutation close_day(keeper: Staff, edit db: State, edit tx: Tx, seen: Seen<Closing>) {
+  db.check_clock(tx.now)
   if db.day.at(tx.now).has_closed(seen.value.date) {
     fail calls.invalid("That day has already been closed.")
   }
@@ -31,6 +32,13 @@ export mutation close_day(keeper: Staff, edit db: State, edit tx: Tx, seen: Seen
 }
 
 // This runs until the server stops. If the server was down at midnight, it runs when that starts.
+// `jobs.daily` would skip a midnight that a wrong clock had already passed.
 pub fn close_each_midnight() {
-  jobs.daily(database, "close the day", day.amsterdam, (db, tx) => db.catch_up(tx.now))
+  loop {
+    if database.state().day.is_overdue(Clock.now()) {
+      database.change(rules.no_caller(), (db, tx) => db.catch_up(tx.now))
+    }
+
+    if tasks.sleep(1s) is not :woke { return }
+  }
 }

@@ -135,6 +135,6 @@ test "a clock that was once a week fast doesn't add a week to a life" with scena
       Server.closing.close_day(Seen.of(keeper.send(Server.room.today()).closing))
     )
     expect keeper.send(Server.batch.get(1)).vases[0].life == 0
-    expect vote.contains("the server's clock says 2027-03-01")
+    expect vote.contains("That day has been closed")
   })
 }

@@ -3,18 +3,19 @@ import time { Date }
 import tzdata
 import zone { Zone }
 
-pub const amsterdam: Zone = tzdata.load("Europe/Amsterdam") else panic("tzdata has Amsterdam")
+const amsterdam: Zone = tzdata.load("Europe/Amsterdam") else panic("tzdata has Amsterdam")
 
 pub fn today(now: Moment) -> Date { amsterdam.to_local(now).date }
 
-// The latest day that the room has reached. Every earlier one is closed.
+// A day of the room's. Every earlier one is closed.
 pub data Day { date: Date, is_closed: Bool = false }
 
 pub const before_first_day = Day { date: Date { year: 1970, month: 1, day: 1 }, is_closed: true }
 
 pub fn Day.has_closed(self, date: Date) -> Bool { date < @date or (date == @date and @is_closed) }
 
-// The room's day at this moment. It never goes back, even if the server's clock does.
+// The room's day at this moment, if this is the latest on which something was recorded. It follows
+// the clock, but never back past this day.
 pub fn Day.at(self, now: Moment) -> Day {
   claim result.date == max(@date, today(now))
   claim result.is_closed == (@is_closed and result.date == @date)
@@ -24,4 +25,12 @@ pub fn Day.at(self, now: Moment) -> Day {
 
   date = today(now)
   if @date < date { Day { date } } else { self }
+}
+
+// Whether the clock has passed this day, and its votes are still to be counted.
+pub fn Day.is_overdue(self, now: Moment) -> Bool { not @is_closed and @date < today(now) }
+
+// The room's day as far as results go, which don't show a day until its votes have been counted.
+pub fn Day.counted_at(self, now: Moment) -> Day {
+  if @is_overdue(now) { self } else { @at(now) }
 }

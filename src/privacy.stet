@@ -2,7 +2,7 @@
 // same question in two rooms that differ in a secret, and claims that the replies are the same.
 part of state
 
-// The rooms are on the same day, and this grower has the same name, batches and vases in both.
+// The rooms have the same saved day, and this grower has the same name, batches and vases in both.
 // Everything else may differ: other people, their batches and vases, and every vote.
 spec fn agree_about(one: State, other: State, grower_id: Text) -> Bool {
   one.day == other.day
@@ -43,16 +43,22 @@ pub fn overview_hides_others(
   proof_only(identical(in_one, in_other))
 }
 
-pub fn report_hides_others(one: State, other: State, user: User, batch: Int) -> ProofOnly<Bool>
-    fails nothing {
+pub fn report_hides_others(
+  one: State,
+  other: State,
+  user: User,
+  now: backend.Now,
+  batch: Int,
+) -> ProofOnly<Bool> fails nothing {
   proved require user.role < Role.keeper.rank() and agree_about(one, other, user.id)
   claim result
 
   proof same_rows_are_found(one, other, user.id)
   proof results.same_varieties(one, other, user.id)
   prove (one.label_of(batch)?.grower_id == user.id) == (other.label_of(batch)?.grower_id == user.id)
-  in_one = outcome(() => results.report(user, one, batch))
-  in_other = outcome(() => results.report(user, other, batch))
+  prove one.day.counted_at(now) == other.day.counted_at(now)
+  in_one = outcome(() => results.report(user, one, now, batch))
+  in_other = outcome(() => results.report(user, other, now, batch))
   proof_only(identical(in_one, in_other))
 }
 

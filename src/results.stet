@@ -2,7 +2,7 @@
 part results_proofs
 
 import extra/text_order
-import server/backend { User }
+import server/backend { Now, User }
 import ../share/flowers { Flaw, Flower }
 import ./day { Day }
 import ./history { History }
@@ -85,7 +85,7 @@ pub data Report {
 }
 
 // Everything behind the promise for the variety that this batch is of.
-export query report(user: User, db: State, batch: Int) -> Report {
+export query report(user: User, db: State, now: Now, batch: Int) -> Report {
   spec owner = db.label_of(batch)?.grower_id
   claim succeeds
     == (owner is some(id) and state.may_see_results(user, id) and db.saved_name(id) is not none)
@@ -116,7 +116,7 @@ export query report(user: User, db: State, batch: Int) -> Report {
     if db.is_of_variety(batch, key) { key == variety.key }
   }
 
-  variety.report(db.grower_name(results), db.day)
+  variety.report(db.grower_name(results), db.day.counted_at(now))
 }
 
 fn Variety.report(self, grower: Text, room_day: Day) -> Report {

@@ -64,8 +64,10 @@ pub State is saved_state.Stored {
       tx.keeps_rule("a vote is for a standing vase", votes_are_for_standing_vases(before, after))
     proved require kept_standing
 
-    kept_closed =
-      tx.keeps_rule("a closed day is never reopened", stays_closed(before.day, after.day))
+    kept_closed = tx.keeps_rule(
+      "a closed day with a record is never reopened, nor any earlier one",
+      stays_closed(before.day, after.day),
+    )
     proved require kept_closed
 
     kept_open = tx.keeps_rule(
@@ -187,11 +189,11 @@ fn stays_closed(before: Day, after: Day) -> Bool {
 
 fn closes_on_time(before: Day, after: Day, now: Moment, is_keeper: Bool) -> Bool {
   after == before
-    or (after.date == before.date and is_keeper)
+    or (after.date == before.date and (is_keeper or before.date < day.today(now)))
     or (after.date == day.today(now) and (is_keeper or not after.is_closed))
 }
 
-// The room's day is ahead of the clock if that has been put back. A vase can still be deleted then.
+// The saved day is ahead of the clock if that has been put back. A vase can still be deleted then.
 fn waits_for_the_clock(before: State, after: State, now: Moment) -> Bool {
   after.day.date <= day.today(now)
     or (after.day == before.day
@@ -210,10 +212,9 @@ fn day_follows_records(before: State, after: State, now: Moment) -> Bool {
 
 // Whether this change casts or takes back a vote, or sets up or withdraws a vase.
 fn records_something(before: State, after: State) -> Bool {
-  not after.votes.all_changes(before.votes, (_, _, _) => false)
-    or not after.vases.all_changes(before.vases, (_, old_vase, new_vase) => {
-      new_vase is not some(vase) or (old_vase is not none and vase.withdrawal is none)
-    })
+  after.last_vase > before.last_vase
+    or not after.votes.all_changes(before.votes, (_, _, _) => false)
+    or not after.vases.all_changes(before.vases, (_, _, vase) => vase?.withdrawal is none)
 }
 
 fn is_closing(before: State, after: State) -> Bool {

@@ -81,6 +81,9 @@ pub type State {
 
   // By date, vase and judge, so a judge has at most one vote on a vase each day.
   votes: store.Table<(Date, Int, Text), Vote> = store.Table(),
+
+  // The latest day on which a vote, a batch, a withdrawal or a keeper's closing was recorded. The
+  // clock may close it, but never moves it. `day.at(now)` is the day that the room is in.
   pub readonly day: Day = day.before_first_day,
 
   // The latest numbers that were given out. They only go up, so that none is used twice.
@@ -121,7 +124,7 @@ fn State.votes_on(self, date: Date, number: Int) -> List<Vote> {
   rows.map(((_, vote)) => vote)
 }
 
-// Returns this vase as it will be once the room's day is closed.
+// Returns this vase as it will be once the saved day is closed.
 fn State.once_closed(self, number: Int, vase: Vase) -> Vase {
   // The rules and the code both call this, so only this claim would notice a mistake in it.
   claim if vase.is_standing()

@@ -127,7 +127,7 @@ test "a vote is for a standing vase" {
   expect not is_allowed(:judge, db => db.votes.put((monday, 2, "judge"), :keep))
 }
 
-test "a closed day is never reopened" {
+test "a closed day with a record is never reopened, nor any earlier one" {
   closed = State { ..room(), day: Day { date: tuesday, is_closed: true } }
   date = each(monday, tuesday)
   expect not is_allowed(:admin, before: closed, date: date, db => { db.day = Day { date } })
@@ -135,8 +135,23 @@ test "a closed day is never reopened" {
 
 test "only a keeper closes a day before it's over" (role: Role) {
   expect is_allowed(role, db => db.count_votes()) == role.keeps_room()
-  expect not is_allowed(role, db => db.catch_up(tuesday.start_of_day()))
-  expect is_allowed(role, date: tuesday, db => db.catch_up(tuesday.start_of_day()))
+  expect is_allowed(role, date: tuesday, db => db.count_votes())
+  expect is_allowed(role, date: tuesday, db => {
+    db.count_votes()
+    db.day.date = tuesday
+  }) == role.keeps_room()
+}
+
+test "the saved day is the latest on which something was recorded" {
+  closed = State { ..unjudged_room(), day: Day { date: monday, is_closed: true } }
+  withdrawn = Vase { ..new_vase, withdrawal: Withdrawal { day: 1, reason: "Knocked over" } }
+  (moves_day, withdraws) = (each(false, true), each(false, true))
+  expect is_allowed(:keeper, before: closed, date: tuesday, db => {
+    if moves_day { db.day = Day { date: tuesday } }
+    if withdraws { db.vases.put(1, withdrawn) }
+  }) == (moves_day == withdraws)
+
+  expect not is_allowed(:keeper, before: closed, date: tuesday, db => db.add_vase(new_vase))
 }
 
 test "nothing is recorded for a day that hasn't come" {

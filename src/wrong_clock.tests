@@ -84,6 +84,19 @@ test "a day with nothing recorded is still open after a wrong clock, and closes 
   })
 }
 
+test "a day closes at midnight even if a wrong clock has passed that midnight before"
+    with scenarios {
+  play(() => {
+    room = room_with(2)
+    next_day()
+    jump(1)
+    jump(-1)
+    room.vote("ddd kkk")
+    next_day()
+    expect room.standing() == [2]
+  })
+}
+
 test "after a vote under a wrong clock, the room waits, and gives both dates" with scenarios {
   play(() => {
     var room = room_with(2)

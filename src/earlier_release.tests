@@ -1,0 +1,32 @@
+// earlier_release.journal is a store that the earlier release wrote in a scene. Gerda joined by
+// herself, and batch 1 (vases 1 and 2) is hers. All four vases were kept on March 1, and on March 2
+// the votes were "kk- dd- --k ---". Then the clock jumped to April 1 for five seconds.
+import server/scenarios { kill, move_clock, start, wait, write_file }
+import ./account { signed_in }
+import ./helpers { march, next_day }
+import ./judging
+import ./main { play }
+
+const journal: [u8] = embed "earlier_release.journal"
+
+// Starts this release on that store, on March 2.
+pub fn start_on_earlier_store() {
+  kill()
+  next_day()
+  write_file("earlier/state.1", journal)
+  start(["DATA=earlier"])
+}
+
+test "a room that the earlier release left waiting for an empty day works again at midnight"
+    with scenarios {
+  play(() => {
+    start_on_earlier_store()
+    jan = signed_in("jan")
+    expect jan.send(Server.judging.vote(1, march(2), none)) fails e
+      and e.message == "That day has been closed, so its votes are final."
+    next_day()
+    round = jan.send(Server.judging.round())
+    expect round.date == march(3) and round.vases.map(vase => vase.number) == [1, 3, 4]
+    jan.send(Server.judging.vote(1, march(3), :keep))
+  })
+}

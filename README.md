@@ -17,7 +17,7 @@ That serves it at http://127.0.0.1:8081, and needs Node 22.15 or later. Sign in 
 - **No mutation or job can break these rules** (src/rules.stet):
   - Only a judge who isn't an insider changes a vote. It's their own, on a standing vase, and for today while that's open.
   - Any account that has had a batch is an insider, and stays one. That doesn't cover a new account for the same address, after a withdrawn invitation.
-  - The room saves the latest day on which something was recorded, and nothing but a record moves it, so the clock alone can't. Once that day is closed it's never reopened, and nor is any earlier one. Only a keeper closes a day early. No vote, vase, withdrawal or closing is recorded for a day that the server's clock hasn't reached.
+  - The room saves the latest day on which something was recorded, and nothing but a record moves it, so the clock alone can't. Once that day is closed it's never reopened, and nor is any earlier one. The one exception is for a room that an earlier release left waiting (src/upgrade.stet). Only a keeper closes a day early. No vote, vase, withdrawal or closing is recorded for a day that the server's clock hasn't reached.
   - Closing a day counts its votes on every standing vase, and nothing else writes a verdict. No vase has a verdict for a day that's still open.
   - A vase that has ended or been withdrawn never changes. One that has a vote today or a verdict on record is never deleted, and no vase's number is used again.
   - Only a keeper changes a batch, or adds, deletes or withdraws a vase, and every vase belongs to a batch. No vase is withdrawn while most of today's voters would discard it.
@@ -60,3 +60,5 @@ For a hosting service, run `stet release --verify --target x86_64-linux-gnu` and
 Put it right. If nothing was recorded while it was ahead, the room works again at once, or at midnight if the jump closed a day that already had a record. A jump of 30 days or more may sign people out, and one of a week may end their invitations' links.
 
 **If a vote, a batch, a withdrawal or a closing was recorded while the clock was ahead, the room waits for that date, and no admin can undo it.** Restore a backup from before the jump (`stet doc BACKUPS`), which loses whatever was saved since.
+
+Earlier releases waited even if nothing had been recorded. This one frees such a room as it first starts, from the next midnight on, so check the clock before you upgrade. Take a backup too, since an earlier release won't start on this one's data without `--force` (`stet doc STORE-MIGRATIONS.back`).

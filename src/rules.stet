@@ -10,8 +10,20 @@ pub State is saved_state.Stored {
 
   fn rules(before: State, after: State, edit tx: Tx) {
     // A new table won't compile until it's listed here.
-    State { names, insiders, batches, vases, votes: _, day: _, last_batch: _, last_vase: _ } = after
+    State {
+      names,
+      insiders,
+      batches,
+      vases,
+      votes: _,
+      day: _,
+      is_day_upgraded: _,
+      last_batch: _,
+      last_vase: _,
+    } = after
+
     is_keeper = tx.role >= Role.keeper.rank()
+    is_freeing = frees_stuck_room(before, after, tx.now)
 
     tx.guard_rule(
       "only a keeper can set someone else's name",
@@ -66,13 +78,19 @@ pub State is saved_state.Stored {
 
     kept_closed = tx.keeps_rule(
       "a closed day with a record is never reopened, nor any earlier one",
-      stays_closed(before.day, after.day),
+      stays_closed(before.day, after.day) or is_freeing,
     )
     proved require kept_closed
 
+    kept_upgraded = tx.keeps_rule(
+      "an earlier release's day is only upgraded once",
+      after.is_day_upgraded or not before.is_day_upgraded,
+    )
+    proved require kept_upgraded
+
     kept_open = tx.keeps_rule(
       "only a keeper closes a day before it's over",
-      closes_on_time(before.day, after.day, tx.now, is_keeper),
+      closes_on_time(before.day, after.day, tx.now, is_keeper) or is_freeing,
     )
     proved require kept_open
 
@@ -307,7 +325,7 @@ fn fits_day(vase: Vase, room_day: Day) -> Bool {
 }
 
 fn records_are_of_closed_days(before: State, after: State) -> Bool {
-  stays_closed(before.day, after.day)
+  (stays_closed(before.day, after.day) or after.has_no_vase_record_after(after.day))
     and after.vases.all_changes(before.vases, (_, old_vase, new_vase) => {
       vase = new_vase else return true
 

@@ -1,6 +1,6 @@
 // What the server saves. The tables are private to this module, so everything else reads them
 // through access.stet and changes them through changes.stet. rules.stet says how they may change.
-part access, blindness, changes, privacy, rules, terms
+part access, blindness, changes, privacy, rules, terms, upgrade
 
 import calls
 import time { Date }
@@ -85,6 +85,7 @@ pub type State {
   // The latest day on which a vote, a batch, a withdrawal or a keeper's closing was recorded. The
   // clock may close it, but never moves it. `day.at(now)` is the day that the room is in.
   pub readonly day: Day = day.before_first_day,
+  is_day_upgraded: Bool = false,  // See upgrade.stet.
 
   // The latest numbers that were given out. They only go up, so that none is used twice.
   last_batch: Int = 0,

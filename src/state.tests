@@ -4,6 +4,7 @@
 const monday = Date { year: 2027, month: 3, day: 1 }
 
 const tuesday = Date { year: 2027, month: 3, day: 2 }
+const friday = Date { year: 2027, month: 3, day: 5 }
 const new_vase = Vase { batch: 1, set_up_on: monday }
 
 fn roses() -> Batch {
@@ -131,6 +132,40 @@ test "a closed day with a record is never reopened, nor any earlier one" {
   closed = State { ..room(), day: Day { date: tuesday, is_closed: true } }
   date = each(monday, tuesday)
   expect not is_allowed(:admin, before: closed, date: date, db => { db.day = Day { date } })
+}
+
+// The earlier release saved Friday, though the last thing that it recorded was on Monday.
+fn stuck_room() -> State { State { ..room(), day: Day { date: friday } } }
+
+type Trace = vote | batch | withdrawal | closing
+
+test "an upgrade frees a stuck room once, and only if it has no record after today" (
+  trace: Trace?,
+) {
+  var before = stuck_room()
+  before.is_day_upgraded = each(false, true)
+  withdrawal = Withdrawal { day: 2, reason: "Knocked over" }
+  match trace {
+    some(:vote) => before.votes.put((friday, 1, "jan"), :keep)
+    some(:batch) => before.add_vase(Vase { ..new_vase, set_up_on: friday })
+    some(:withdrawal) => before.vases.put(1, Vase { ..new_vase, withdrawal })
+    some(:closing) => before.day.is_closed = true
+    none => {}
+  }
+
+  (freed, may_free) =
+    (Day { date: tuesday, is_closed: true }, trace is none and not before.is_day_upgraded)
+  var upgraded = copy before
+  upgraded.upgrade_day(tuesday.start_of_day())
+  expect upgraded.day == if may_free { freed } else { before.day }
+  expect is_allowed(:admin, before: before, date: tuesday, db => {
+    (db.day, db.is_day_upgraded) = (freed, true)
+  }) == may_free
+}
+
+test "an earlier release's day is only upgraded once" {
+  upgraded = State { ..stuck_room(), is_day_upgraded: true }
+  expect not is_allowed(:admin, before: upgraded, db => { db.is_day_upgraded = false })
 }
 
 test "only a keeper closes a day before it's over" (role: Role) {

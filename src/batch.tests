@@ -1,7 +1,7 @@
 import tasks
 import test_tabs { css }
 import server/scenarios { wait }
-import ./helpers { details, march, next_day, room_with, set_up }
+import ./helpers { Cast, details, march, next_day, room_with, set_up }
 import ./main { play }
 import ./people { id_of, invited }
 import ./judging
@@ -132,6 +132,49 @@ test "a correction can't undo another keeper's, or give the batch to a judge" wi
     expect room.keeper.send(Server.batch.correct(1, stale)) fails _
     expect room.keeper.send(Server.batch.delete(1, Seen.of(first))) fails _
     expect room.keeper.send(Server.batch.get(1)).details == details(aart, "Avalanche")
+  })
+}
+
+// Corrects everything on the label of one of Gerda's batches of Avalanche.
+fn give(room: Cast, batch: Int, grower_id: Str) {
+  wanted = Details { ..details(grower_id, "Strong Gold", flower: :tulip), lot: "W09" }
+  change = Edit.of(details(room.gerda_id, "Avalanche"), wanted)
+  _ = room.keeper.send(Server.batch.correct(batch, change))
+}
+
+const has_voted = "They can't be given this batch, since they voted on one of its vases."
+
+test "a former judge can't be given a batch that they voted on, unless they took that back"
+    with scenarios {
+  play(() => {
+    room = room_with(2)
+    _ = set_up(room.keeper, room.gerda_id, "Avalanche", 1)
+    next_day()
+    room.vote("- k kk")
+    room.judges[0].send(Server.judging.vote(3, march(2), none))
+    jan = id_of(room.keeper, "jan")
+    room.keeper.send(Server.people.set_role(jan, :grower))
+    for _ in 0..each(0, 7) { next_day() }
+
+    expect give(room, 1, jan) fails e and e.message == has_voted
+    expect room.keeper.send(Server.batch.get(1)).details == details(room.gerda_id, "Avalanche")
+    expect room.keeper.send(Server.people.list()).any(it => it.id == jan and it.may_judge)
+    give(room, 2, jan)
+    expect room.keeper.send(Server.batch.get(2)).grower == "jan"
+  })
+}
+
+test "a vote bars its judge from a batch even if a withdrawal kept it from being counted"
+    with scenarios {
+  play(() => {
+    room = room_with(1)
+    room.vote("k")
+    room.keeper.send(Server.batch.withdraw(1, "Knocked over"))
+    next_day()
+    _ = set_up(room.keeper, room.gerda_id, "Red Naomi", 1)
+    jan = id_of(room.keeper, "jan")
+    room.keeper.send(Server.people.set_role(jan, :grower))
+    expect give(room, 1, jan) fails e and e.message == has_voted
   })
 }
 

@@ -7,6 +7,22 @@ const amsterdam: Zone = tzdata.load("Europe/Amsterdam") else panic("tzdata has A
 
 pub fn today(now: Moment) -> Date { amsterdam.to_local(now).date }
 
+pub fn each_date(first: Date, last: Date) -> List<Date> {
+  claim every date: Date { result.has(date) == (first <= date <= last) }
+
+  var dates = List<Date>(), next = first
+  while next <= last {
+    invariant first <= next and every date: Date {
+      dates.has(date) == (first <= date < next and date <= last)
+    }
+
+    dates.push(next)
+    next = next.plus_days(1) else break
+  }
+
+  dates
+}
+
 // A day of the room's. Every earlier one is closed.
 pub data Day { date: Date, is_closed: Bool = false }
 

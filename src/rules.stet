@@ -54,6 +54,12 @@ pub State is saved_state.Stored {
     )
     proved require kept_batches
 
+    kept_unjudged = tx.keeps_rule(
+      "nobody is given a batch that they voted on",
+      new_growers_have_not_voted(before, after),
+    )
+    proved require kept_unjudged
+
     kept_shelves = tx.keeps_rule(
       "only a keeper can add or delete a vase",
       vases.all_changes(before.vases, (_, was, now) => is_keeper or (was is none) == (now is none)),
@@ -176,6 +182,15 @@ fn roles_fit_insiders(after: State, given: [members.NewRole]) -> Bool {
     } else {
       it.role < Role.keeper.rank()
     }
+  })
+}
+
+// A new batch has new vases, which nobody can have voted on.
+fn new_growers_have_not_voted(before: State, after: State) -> Bool {
+  after.batches.all_changes(before.batches, (number, old_batch, new_batch) => {
+    (some(was), some(batch)) = (old_batch, new_batch) else return true
+    id = batch.label.grower_id
+    id == was.label.grower_id or not after.has_voted_on(number, id)
   })
 }
 

@@ -125,6 +125,32 @@ fn State.votes_on(self, date: Date, number: Int) -> List<Vote> {
   rows.map(((_, vote)) => vote)
 }
 
+// Whether this person has a vote on any of this batch's vases, on any day.
+fn State.has_voted_on(self, batch: Int, id: Str) -> Bool {
+  // The rules and the code both call this, so only this claim would notice a mistake in it.
+  claim result == any key: (Date, Int, Text) {
+    @votes.row(key) is not none and @vases.row(key.1)?.batch == batch and key.2 == id
+  }
+
+  // This tries each date, since an index of the votes would triple the server's memory.
+  (first, last) = @span_of_votes() else return false
+  numbers = @vases.all_with_key(it => it.batch, batch).keys()
+  day.each_date(first, last).any(date => numbers.any(number => @votes.has((date, number, id))))
+}
+
+// Returns the dates of the room's earliest vote and of its latest.
+fn State.span_of_votes(self) -> (Date, Date)? {
+  claim every key: (Date, Int, Text) {
+    @votes.row(key) is none or (result is some((first, last)) and first <= key.0 <= last)
+  }
+
+  for earliest in @votes.all() {
+    for latest in @votes.all().reversed() { return (earliest.key().0, latest.key().0) }
+  }
+
+  none
+}
+
 // Returns this vase as it will be once the saved day is closed.
 fn State.once_closed(self, number: Int, vase: Vase) -> Vase {
   // The rules and the code both call this, so only this claim would notice a mistake in it.

@@ -109,6 +109,29 @@ test "a batch's grower is known to be an insider" {
   expect not is_allowed(:keeper, db => db.batches.put(each(1, 2), aarts))
 }
 
+type Voter = jan | joke
+
+data Ballot { day: Int where 1 <= it <= 4, vase: Int where 1 <= it <= 4, voter: Voter }
+
+test "nobody is given a batch that they voted on" (ballots: List<Ballot>) {
+  var before = State { ..unjudged_room(), day: Day { date: friday } }
+  before.batches.insert(2, roses())
+  for number in 2..=4 {
+    before.vases.insert(number, Vase { ..new_vase, batch: 1 + number / 3 })
+  }
+
+  for ballot in ballots {
+    date = monday.plus_days(ballot.day) else panic("no such date")
+    before.votes.put((date, ballot.vase, ballot.voter.name), :keep)
+  }
+
+  var jans = roses()
+  jans.label.grower_id = "jan"
+  before.add_insider("jan")
+  expect is_allowed(:keeper, before: before, date: friday, db => db.batches.put(1, jans))
+    == not ballots.any(ballot => ballot.voter is :jan and ballot.vase <= 2)
+}
+
 test "only a judge who doesn't know the growers votes, in their own name" (role: Role) {
   expect is_allowed(role, db => db.votes.put((monday, 1, role.name), :keep)) == (role is :judge)
   expect not is_allowed(role, db => db.votes.remove((monday, 1, "jan")))

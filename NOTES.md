@@ -7,6 +7,7 @@ Who may see and do what:
 - A **keeper** sets up batches, closes the day, withdraws vases, invites growers and judges, and sees all results. A keeper doesn't vote.
 - An **admin** is a keeper who also changes people's roles.
 - No account that has kept the room or had a batch in it can ever become a judge's, since its owner knows who grew what.
+- Nobody is given a batch if they have a vote on any of its vases, on any day. A vote that was taken back doesn't count.
 
 Votes and days:
 - Only a judge votes, in their own name, and has at most one vote on each vase each day.
@@ -42,7 +43,7 @@ Lives and promises:
 - A vote that was cast still counts if its judge is disabled or given another role later that day.
 - A keeper can withdraw a standing vase, as when it's knocked over, and has to say why. That's final, and needs no second person. The grower sees the reason, and the vase counts toward no promise.
 - Wherever a promise is shown, it says how many of that grower's vases of the variety were withdrawn, if any were, and that they don't count.
-- A keeper can correct a batch's grower, flower, variety and lot at any time, and its results move with it. A batch can only be deleted while none of its vases has a vote or has been withdrawn.
+- A keeper can correct a batch's grower, flower, variety and lot at any time, and its results move with it. Someone who already has a batch that they voted on keeps it. A batch can only be deleted while none of its vases has a vote or has been withdrawn.
 - Two batches are of the same variety if they have the same flower and the same name, ignoring case, extra spaces, invisible characters and whether an apostrophe is curly.
 - A vase that has ended stays on the keeper's list to clear away for three more days.
 - A keeper is asked again before closing the day if the vases that would end have changed since they looked.

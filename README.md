@@ -16,6 +16,7 @@ That serves it at http://127.0.0.1:8081, and needs Node 22.15 or later. Sign in 
 - **Roles.** Only one function can give a role, apart from adding the first admin. It records every keeper and admin as an insider, and refuses to make an insider a judge. The first admin's record is checked at run time.
 - **No mutation or job can break these rules** (src/rules.stet):
   - Only a judge who isn't an insider changes a vote. It's their own, on a standing vase, and for today while that's open.
+  - No batch moves to someone who has a vote on any of its vases, on any day.
   - Any account that has had a batch is an insider, and stays one. That doesn't cover a new account for the same address, after a withdrawn invitation.
   - The room saves the latest day on which something was recorded, and nothing but a record moves it, so the clock alone can't. Once that day is closed it's never reopened, and nor is any earlier one. The one exception is for a room that an earlier release left waiting (src/upgrade.stet). Only a keeper closes a day early. No vote, vase, withdrawal or closing is recorded for a day that the server's clock hasn't reached.
   - Closing a day counts its votes on every standing vase, and nothing else writes a verdict. No vase has a verdict for a day that's still open.

@@ -71,9 +71,13 @@ fn add_copies(edit vases: Vases, first: Int, count: VaseCount, vase: Vase) {
 }
 
 pub fn State.relabel(edit self, keeper: Staff, number: Int, label: Label) {
-  batch = Batch { ..@batch(keeper, number), label }
+  saved = @batch(keeper, number)
+  if label.grower_id != saved.label.grower_id and @has_voted_on(number, label.grower_id) {
+    fail calls.invalid("They can't be given this batch, since they voted on one of its vases.")
+  }
+
   @add_insider(label.grower_id)
-  @batches.put(number, batch)
+  @batches.put(number, Batch { ..saved, label })
 }
 
 pub fn State.delete_batch(edit self, keeper: Staff, number: Int) {

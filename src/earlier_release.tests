@@ -1,16 +1,22 @@
 // earlier_release.journal is a store that the earlier release wrote in a scene. Gerda joined by
 // herself, and batch 1 (vases 1 and 2) is hers. All four vases were kept on March 1, and on March 2
-// the votes were "kk- dd- --k ---". Then the clock jumped to April 1 for five seconds.
+// the votes were "kk- dd- --k ---". Then the clock jumped to April 1 for five seconds. Before that,
+// Joris was made a grower and given batch 2, which he had voted on, and Kees, who has batch 3, was
+// made a keeper.
+import calls { Edit }
 import server/scenarios { kill, move_clock, start, wait, write_file }
 import ./account { signed_in }
+import ./batch
+import ./batches { Details }
 import ./helpers { march, next_day }
 import ./judging
 import ./main { play }
+import ./results
 
 const journal: [u8] = embed "earlier_release.journal"
 
 // Starts this release on that store, on March 2.
-pub fn start_on_earlier_store() {
+fn start_on_earlier_store() {
   kill()
   next_day()
   write_file("earlier/state.1", journal)
@@ -28,5 +34,16 @@ test "a room that the earlier release left waiting for an empty day works again 
     round = jan.send(Server.judging.round())
     expect round.date == march(3) and round.vases.map(vase => vase.number) == [1, 3, 4]
     jan.send(Server.judging.vote(1, march(3), :keep))
+  })
+}
+
+test "someone who was given a batch that they voted on keeps it, and its label can be corrected"
+    with scenarios {
+  play(() => {
+    start_on_earlier_store()
+    keeper = signed_in("admin")
+    was = copy keeper.send(Server.batch.get(2)).details
+    _ = keeper.send(Server.batch.correct(2, Edit.of(was, Details { ..was, lot: "W09" })))
+    expect signed_in("joris").send(Server.results.report(2)).vases[0].lot == "W09"
   })
 }

@@ -4,7 +4,7 @@ import test_tabs { becomes_true, css }
 import server/scenarios { Reply, TestClient, anonymous, checkpoint, wait }
 import ./account { mailed_code, signed_in }
 import ./batch
-import ./helpers { details, set_up }
+import ./helpers { details, room_with, set_up }
 import ./judging
 import ./results
 import ./main { play }
@@ -118,6 +118,42 @@ test "an invited grower who has a batch can't be removed, or invited again as a 
     address: Text = each("gerda@example.com", "Gerda@EXAMPLE.com")
     expect admin.send(Server.people.invite("Gerda", address, :judge)) fails e
       and e.message.contains("they know who grew")
+  })
+}
+
+const has_batch = "They can't be a keeper or an admin, since they have a batch in the room."
+
+test "a grower can't be made a keeper or an admin while they have a batch, even a finished one"
+    with scenarios {
+  play(() => {
+    (room, (bo, bo_id), role) = (room_with(1), invited("bo"), each(Role.keeper, Role.admin))
+    if each(false, true) {
+      room.vote("ddd")
+      room.close(1, [1])
+    }
+
+    expect room.keeper.send(Server.people.set_role(room.gerda_id, role)) fails e
+      and e.message == has_batch
+    expect room.gerda.send(Server.account.me()).role is :grower
+    room.keeper.send(Server.people.set_role(bo_id, role))
+    expect bo.send(Server.account.me()).role == role
+  })
+}
+
+test "nor by a second invitation, which then changes nothing" with scenarios {
+  play(() => {
+    (admin, since) = (signed_in("admin"), checkpoint())
+    piet = admin.send(Server.people.invite("Piet", "piet@example.com", :grower))
+    code = mailed_code("piet", since)
+    _ = set_up(admin, piet, "Avalanche", 1)
+    everyone = admin.send(Server.people.list())
+
+    again = Server.people.invite("Pieter", "Piet@example.com", each(Role.keeper, Role.admin))
+    expect admin.send(again) fails e and e.message == has_batch
+    wait(1m)
+    expect admin.send(Server.people.list()) == everyone and since.outgoing_calls("MAIL").size == 1
+    anonymous().send(Server.reset.set_password(code, "a-password"))
+    expect signed_in("piet").send(Server.account.me()).role is :grower
   })
 }
 

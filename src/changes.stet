@@ -14,6 +14,11 @@ pub fn State.give_role(edit self, staff: Staff, edit tx: Tx, id: Str, role: Role
   claim if succeeds and role is :keeper | :admin { @insiders.has(id) }
   claim if succeeds and role is :judge { not @insiders.has(id) }
 
+  // Nobody is put in charge of their own vases.
+  claim if succeeds and role is :keeper | :admin {
+    every number: Int { @label_of(number)?.grower_id != id }
+  }
+
   // No role is set but the one that those claims are about.
   claim before members.set_role(_, member, rank, _, _) { member == id and rank == role.rank() }
 
@@ -26,7 +31,7 @@ pub fn State.give_role(edit self, staff: Staff, edit tx: Tx, id: Str, role: Role
 }
 
 pub fn State.forget(edit self, id: Str) {
-  if @batches.count_by(it => it.grower, id) > 0 {
+  if @has_batch(id) {
     fail calls.invalid("They have batches in the room, so their invitation has to stay.")
   }
 

@@ -12,9 +12,8 @@ pub fn each_date(first: Date, last: Date) -> List<Date> {
 
   var dates = List<Date>(), next = first
   while next <= last {
-    invariant first <= next and every date: Date {
-      dates.has(date) == (first <= date < next and date <= last)
-    }
+    invariant first <= next
+      and every date: Date { dates.has(date) == (first <= date < next and date <= last) }
 
     dates.push(next)
     next = next.plus_days(1) else break

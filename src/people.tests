@@ -11,6 +11,7 @@ import ./main { play }
 import ./people
 import ./reset
 import ./roles { Role }
+import ./batches
 
 // Returns someone whom the admin has invited, and their account's id.
 pub fn invited(name: Str, role: Role = :grower) -> (TestClient, Text) {
@@ -209,6 +210,26 @@ test "an invitation that's accepted as it's withdrawn ends in just one way" with
   })
 }
 
+test "a grower who's given a batch as they're made a keeper gets just one of the two"
+    with scenarios {
+  play(() => {
+    (admin, (_, bo)) = (signed_in("admin"), invited("bo"))
+    (batch_delay, role_delay) = each((0ms, 0ms), (0ms, 1ms), (1ms, 0ms))
+    (is_set_up, is_keeper) = tasks.all(
+      () => {
+        wait(batch_delay)
+        is_saved(admin.post_call(Server.batches.set_up(details(bo, "Avalanche"), 1)))
+      },
+      () => {
+        wait(role_delay)
+        is_saved(admin.post_call(Server.people.set_role(bo, :keeper)))
+      },
+    )
+
+    expect is_set_up != is_keeper
+  })
+}
+
 test "if two admins demote each other at once, one is left" with scenarios {
   play(() => {
     admins = [signed_in("admin"), invited("ann", :admin).0]
@@ -249,6 +270,7 @@ data Account {
 
 fn Account.takes(edit self, role: Role) -> Bool {
   if role is :judge and @knows_growers { return false }
+  if role is :keeper | :admin and not @batches.is_empty() { return false }
   @role = role
   @knows_growers = @knows_growers or role is :keeper | :admin
   true

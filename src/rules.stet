@@ -42,6 +42,11 @@ pub State is saved_state.Stored {
       roles_fit_insiders(after, tx.members.new_roles()),
     )
 
+    tx.guard_rule(
+      "nobody is made a keeper while they have a batch",
+      tx.members.new_roles().all(it => it.role < Role.keeper.rank() or not after.has_batch(it.id)),
+    )
+
     // The first admin's role isn't among `new_roles`, but the change that adds them is their own.
     tx.guard_rule(
       "whoever acts as a keeper is known to be an insider",

@@ -109,6 +109,8 @@ fn State.standing(self) -> List<(Int, Vase)> {
   @vases.all_with_key(it => it.is_standing, true).to_list()
 }
 
+fn State.has_batch(self, id: Str) -> Bool { @batches.count_by(it => it.grower, id) > 0 }
+
 fn State.votes_on(self, date: Date, number: Int) -> List<Vote> {
   // The rules and the code both call this, so only this claim would notice a mistake in it.
   claim result == @ballots(date, number).map(((_, vote)) => vote)

@@ -82,13 +82,20 @@ test "whoever knows who grew a vase is never forgotten" {
 }
 
 // Returns whether the rules let an admin's change give a member this role, without `give_role`.
-fn may_give(role: Role, is_insider: Bool) -> Bool {
+fn may_give(role: Role, is_insider: Bool, has_batch: Bool = false) -> Bool {
   var tx = saved_state.fake_tx("admin", monday.start_of_day() + 9h, Role.admin.rank())
   member = members.add_account(edit tx, "kees@example.com", members.no_password(), database)
   members.set_role(edit tx, member.id, role.rank(), members.allowed_by_app(), database)
   before = room()
   var after = copy before
   if is_insider { after.add_insider(member.id) }
+  if has_batch {
+    after.batches.put(2, Batch {
+      ..roses(),
+      label: Label { ..roses().label, grower_id: member.id },
+    })
+  }
+
   saved_state.run_rules(before, after, edit tx)
   tx.broken_rule is none
 }
@@ -96,6 +103,10 @@ fn may_give(role: Role, is_insider: Bool) -> Bool {
 test "a new keeper is known to be an insider, and no insider is made a judge" (role: Role) {
   expect may_give(role, false) == (role is :grower | :judge)
   expect may_give(role, true) == (role is not :judge)
+}
+
+test "nobody is made a keeper while they have a batch" (role: Role) {
+  expect may_give(role, true, has_batch: true) == (role is :grower)
 }
 
 test "whoever acts as a keeper is known to be an insider" (role: Role) {

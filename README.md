@@ -13,7 +13,7 @@ That serves it at http://127.0.0.1:8081, and needs Node 22.15 or later. Sign in 
 - **Labels.** A batch that's set up or corrected gets the label that the keeper entered. A correction changes no other batch, and no vase or vote. That a valid batch or correction is accepted, and gets its vases, is only tested.
 - **Growers see only their own results** (src/privacy.stet). The overview and the report are given to just that grower and the keepers. For a grower, both replies and their refusals depend only on the clock, the room's day and that grower's own name, batches and vases. Closing a day leaves those the same whichever judge cast each vote. Batches and vases are numbered across the room, so a gap still shows how many others were set up, and a unanimous verdict shows how each voter voted.
 - **Blind judging** (src/blindness.stet). A judge's round is the same whoever grew a batch, whatever its variety and lot, and whatever another judge has voted. It depends on nothing but the day, who is asking, the standing vases' numbers and flowers, and their own votes. A batch's vases have consecutive numbers, so a judge can often tell which belong together.
-- **Roles.** Only one function can give a role, apart from adding the first admin. It records every keeper and admin as an insider, and refuses to make an insider a judge. The first admin's record is checked at run time.
+- **Roles.** Only one function can give a role, apart from adding the first admin. It records every keeper and admin as an insider, refuses to make an insider a judge, and refuses to make anyone who has a batch a keeper or an admin. The first admin's record is checked at run time.
 - **No mutation or job can break these rules** (src/rules.stet):
   - Only a judge who isn't an insider changes a vote. It's their own, on a standing vase, and for today while that's open.
   - No batch moves to someone who has a vote on any of its vases, on any day.
@@ -28,7 +28,7 @@ The proofs are about calls that return, so they don't rule out a panic. They sto
 ## What's checked at run time
 A change is refused if it breaks any rule in src/rules.stet. These ones are checked there, but not proved:
 - Only a keeper sets someone else's name.
-- Whoever is made a keeper, or makes a change as one, is an insider, and no insider is made a judge. This backs up the proof about roles.
+- Whoever is made a keeper, or makes a change as one, is an insider, no insider is made a judge, and nobody who has a batch is made a keeper. This backs up the proof about roles.
 
 ## What's only tested
 - That no other route gives a judge or a grower anything that's hidden from them. The tests play scenes twice with a different secret, and compare every reply.

@@ -27,7 +27,12 @@ pub fn State.give_role(edit self, staff: Staff, edit tx: Tx, id: Str, role: Role
     fail calls.invalid("They can't be a judge, since they know who grew some of the room's vases.")
   }
 
-  if role.keeps_room() { @add_insider(id) }
+  if not role.keeps_room() { return }
+  if @has_batch(id) {
+    fail calls.invalid("They can't be a keeper or an admin, since they have a batch in the room.")
+  }
+
+  @add_insider(id)
 }
 
 pub fn State.forget(edit self, id: Str) {

@@ -12,6 +12,7 @@ import ./helpers { march, next_day }
 import ./judging
 import ./main { play }
 import ./results
+import ./people
 
 const journal: [u8] = embed "earlier_release.journal"
 
@@ -45,5 +46,16 @@ test "someone who was given a batch that they voted on keeps it, and its label c
     was = copy keeper.send(Server.batch.get(2)).details
     _ = keeper.send(Server.batch.correct(2, Edit.of(was, Details { ..was, lot: "W09" })))
     expect signed_in("joris").send(Server.results.report(2)).vases[0].lot == "W09"
+  })
+}
+
+test "a keeper who already has a batch stays one, but can't be made an admin" with scenarios {
+  play(() => {
+    start_on_earlier_store()
+    (admin, kees) = (signed_in("admin"), signed_in("kees"))
+    expect admin.send(Server.people.set_role(people.id_of(admin, "kees"), :admin)) fails e
+      and e.message.contains("since they have a batch")
+    expect kees.send(Server.account.me()).role is :keeper
+    expect kees.send(Server.batch.get(3)).grower == "kees"
   })
 }

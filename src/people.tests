@@ -141,7 +141,17 @@ test "a grower can't be made a keeper or an admin while they have a batch, even 
   })
 }
 
-test "nor by a second invitation, which then changes nothing" with scenarios {
+test "the People screen says why a grower can't be made a keeper" with scenarios, test_tabs {
+  play(() => {
+    office = room_with(1).keeper.open_tab("/people")
+    office.click("Change gerda@example.com")
+    office.click("Make keeper")
+    expect office.has_text(css("body"), has_batch)
+  })
+}
+
+test "inviting a grower who has a batch again as a keeper is refused, and changes nothing"
+    with scenarios {
   play(() => {
     (admin, since) = (signed_in("admin"), checkpoint())
     piet = admin.send(Server.people.invite("Piet", "piet@example.com", :grower))

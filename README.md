@@ -4,7 +4,7 @@ A web app for a flower auction's test room. The keeper sets up numbered vases fr
 
     ADMIN_EMAIL=you@example.com ADMIN_PASSWORD=a-long-password stet run --watch
 
-That serves it at http://127.0.0.1:8081, and needs Node 22.15 or later. Sign in as that admin, invite a judge and a grower under People, and set up a batch. `stet run` prints the invitations in place of mailing them. `stet test` runs the tests, and `stet prove` the proofs.
+That serves it at http://127.0.0.1:8081, and needs Node 22.15 or later. Sign in as that admin, invite a judge and a grower under People, and set up a batch. Nobody can create their own account. `stet run` prints the invitations in place of mailing them. `stet test` runs the tests, and `stet prove` the proofs.
 
 ## What's proved
 - **Votes.** A vote is accepted just when it's a judge's, for today while that's open, on a vase that's still in the test. It's saved as it was cast, and changes no other vote. A judge's round has every standing vase and no other, each with their own saved vote.
@@ -34,7 +34,7 @@ A change is refused if it breaks any rule in src/rules.stet. These ones are chec
 - That no other route gives a judge or a grower anything that's hidden from them. The tests play scenes twice with a different secret, and compare every reply.
 - That a day closes by itself at midnight in Amsterdam, and that a keeper can close it early. src/wrong_clock.tests draws runs of jumps, restarts and records, and compares the room with a model.
 - Crashes, races, lost replies and screens that are out of date.
-- Accounts, including who may invite people and change roles. The request search can't read a mailed code, so it never sets a password, and says so. src/people.tests draws runs of invitations, links, roles and batches in its place.
+- Accounts, including who may invite people and change roles, and that a stranger can't join. The request search can't read a mailed code, so it never sets a password, and says so. src/people.tests draws runs of invitations, links, roles and batches in its place.
 - What the keeper's screens are sent, and everything that the page shows. All that's proved of the page is that each choice of grower begins with that grower's address.
 
 The app can't stop a judge from recognizing the flowers, or someone who has a second email address from being invited under it.

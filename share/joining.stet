@@ -1,2 +1,2 @@
 // Whether growers can create their own accounts. If not, a keeper has to invite each of them.
-pub const anyone_may_join = true
+pub const anyone_may_join = false

@@ -5,6 +5,7 @@ import server/scenarios {
 }
 import ./main { play }
 import ./people { invited }
+import ./reset
 
 // `Server.FILE.NAME(…)` makes the call that the page would. A client's `send` sends it and returns
 // the result, or fails as it would on the page. `post_call` returns the whole reply.
@@ -88,5 +89,25 @@ test "nobody joins without the code that was mailed to their address" with scena
     refusal = if anyone_may_join { "That code is wrong" } else { "You need an invitation" }
     expect post_join("bo", code).contains(refusal)
     expect anonymous().send(Server.account.sign_in("bo@example.com", "a-password")) fails _
+  })
+}
+
+test "a stranger is told to ask for an invitation, and gets no account and no mail"
+    with scenarios, test_tabs {
+  play(() => {
+    (tab, since) = (open_tab("/"), checkpoint())
+    expect tab.is_visible("No account yet? Ask the keeper for an invitation.")
+    expect not tab.is_visible("Create an account")
+    joining =
+      Server.account.join("Ann", "ann@example.com", "a-password", each(none, some("123456")))
+    expect anonymous().send(joining) fails e
+      and e.kind is :forbidden
+      and e.message == "You need an invitation to join."
+    anonymous().send(Server.reset.send_link("ann@example.com"))
+
+    // Gerda's invitation shows that mail is getting through.
+    expect invited("gerda").0.send(Server.account.me()).role is :grower
+    expect since.outgoing_calls("MAIL ann@example.com").is_empty()
+    expect signed_in("admin").send(Server.people.list()).size == 2
   })
 }

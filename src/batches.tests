@@ -1,7 +1,7 @@
 import tasks
 import test_tabs { css, wait }
-import server/scenarios { anonymous, checkpoint, kill, start }
-import ./account { joined, mailed_code, signed_in }
+import server/scenarios { kill, start }
+import ./account { UserName, joined, signed_in }
 import ./helpers { details, set_up }
 import ./main { play }
 import ./people { invited }
@@ -100,10 +100,8 @@ test "a stranger's name can't pass for another grower's address" with scenarios,
   set_time_limit(2m)
   play(() => {
     // The wide spaces push whatever follows the name out of sight.
-    (name, since) = (Text("Gerda (gerda@example.com){"\u{2003}".repeat(75)}"), checkpoint())
-    _ = anonymous().post_call(Server.account.join(name, "rival@example.com", "a-password", none))
-    code = mailed_code("rival", since)
-    _ = anonymous().post_call(Server.account.join(name, "rival@example.com", "a-password", code))
+    name = UserName.of("Gerda (gerda@example.com){"\u{2003}".repeat(75)}") else panic("too long")
+    _ = signed_in("admin").send(Server.people.invite(name, "rival@example.com", :grower))
 
     tab = signed_in("admin").open_tab("/batches/new")
     tab.type("Grower", "gerda@example.com")

@@ -4,8 +4,9 @@
 // Joris was made a grower and given batch 2, which he had voted on, and Kees, who has batch 3, was
 // made a keeper.
 import calls { Edit }
+import test_tabs { css, open_tab }
 import server/scenarios { kill, move_clock, start, wait, write_file }
-import ./account { signed_in }
+import ./account { sign_in_by_form, signed_in }
 import ./batch
 import ./batches { Details }
 import ./helpers { march, next_day }
@@ -57,5 +58,16 @@ test "a keeper who already has a batch stays one, but can't be made an admin" wi
       and e.message.contains("since they have a batch")
     expect kees.send(Server.account.me()).role is :keeper
     expect kees.send(Server.batch.get(3)).grower == "kees"
+  })
+}
+
+test "a grower who joined by herself still signs in, and sees her results"
+    with scenarios, test_tabs {
+  play(() => {
+    start_on_earlier_store()
+    tab = open_tab("/")
+    sign_in_by_form(tab, "gerda", "a-password")
+    expect tab.texts(css(".variety h2")) == ["Avalanche"]
+    expect tab.texts(css(".basis")) == ["Reached by 1 of 1 finished vase"]
   })
 }

@@ -106,7 +106,7 @@ view DetailFields(edit draft: Draft<Details>, choices: Choices, saved: combobox.
 }
 
 fn option_for(grower: GrowerChoice) -> combobox.Option {
-  // A stranger can join with any name, so nothing that they typed may come before their address.
+  // Those who once joined by themselves chose their own names, so the address has to come first.
   claim result.value == grower.id and result.label.starts_with("{grower.email} ")
 
   combobox.Option { value: grower.id, label: "{grower.email} ({grower.name})" }

@@ -9,7 +9,7 @@ That serves it at http://127.0.0.1:8081, and needs Node 22.15 or later. Sign in 
 ## What's proved
 - **Votes.** A vote is accepted just when it's a judge's, for today while that's open, on a vase that's still in the test. It's saved as it was cast, and changes no other vote. A judge's round has every standing vase and no other, each with their own saved vote.
 - **Verdicts and lives.** Closing a day ends a standing vase just when more than half of the votes that are saved for that vase and day are to discard it. It credits the day just when more than half are to keep it. A life is counted in calendar days from the set-up, and runs through the last keep verdict and never through the day that ended it. With no keep verdict, it's 0. Telling the date in Amsterdam is only tested.
-- **Promises.** The overview lists each of a grower's varieties once. Its figure, and a report's, is the longest life that at least four in five reached, out of all the finished vases whose batch is labeled with that grower and variety, and no others. A report lists that grower's vases of the variety, each once and with its own life. Its chart, its flaws and each vase's days are only tested, and so is which names count as the same variety.
+- **Promises.** The overview lists each of a grower's varieties once. Its figure, and a report's, is the longest life that at least four in five reached, out of all the finished vases whose batch is labeled with that grower and variety, and no others. Each comes with the number of that grower's vases of the variety that were withdrawn. A report lists that grower's vases of the variety, each once and with its own life. Its chart, its flaws and each vase's days are only tested, and so is which names count as the same variety.
 - **Labels.** A batch that's set up or corrected gets the label that the keeper entered. A correction changes no other batch, and no vase or vote. That a valid batch or correction is accepted, and gets its vases, is only tested.
 - **Growers see only their own results** (src/privacy.stet). The overview and the report are given to just that grower and the keepers. For a grower, both replies and their refusals depend only on the clock, the room's day and that grower's own name, batches and vases. Closing a day leaves those the same whichever judge cast each vote. Batches and vases are numbered across the room, so a gap still shows how many others were set up, and a unanimous verdict shows how each voter voted.
 - **Blind judging** (src/blindness.stet). A judge's round is the same whoever grew a batch, whatever its variety and lot, and whatever another judge has voted. It depends on nothing but the day, who is asking, the standing vases' numbers and flowers, and their own votes. A batch's vases have consecutive numbers, so a judge can often tell which belong together.

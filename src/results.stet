@@ -19,6 +19,7 @@ pub data Summary {
   reached: Int,
   finished: Int,
   standing: Int,
+  withdrawn: Int,
 }
 
 pub data Overview { grower: Text, varieties: List<Summary> }
@@ -261,5 +262,6 @@ fn Variety.summary(self) -> Summary {
     reached: promise.count_reaching(lives, days else 0),
     finished: lives.size,
     standing: @entries.count(entry => entry.vase.is_standing()),
+    withdrawn: @entries.count(entry => entry.vase.withdrawal is not none),
   }
 }

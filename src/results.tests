@@ -39,7 +39,9 @@ test "a grower's promise counts just their own finished vases of that variety"
     expect tab.texts(css(".basis"))[..2]
       == ["Reached by 4 of 5 finished vases", "Reached by 1 of 1 finished vase"]
     expect tab.texts(css(".badge")) == ["1 still standing", "Early figure", "1 still standing"]
-    expect aart.open_tab("/").texts(css(".days")) == ["0 days"]
+    expect tab.texts(css(".withdrawn")) == ["1 withdrawn, which doesn't count"]
+    aarts = aart.open_tab("/")
+    expect aarts.texts(css(".days")) == ["0 days"] and aarts.count(css(".withdrawn")) == 0
   })
 }
 
@@ -78,6 +80,51 @@ test "a vase that's been voted out can't be withdrawn to lengthen a promise" wit
     next_day()
     expect room.gerda.send(Server.results.overview(none)).varieties[0].promise == 1
     expect withdrawal.contains("Most of today's voters would discard vase 1")
+  })
+}
+
+test "wherever a promise is shown, so are the vases that were withdrawn from it"
+    with scenarios, test_tabs {
+  play(() => {
+    room = room_with(5)
+    _ = set_up(room.keeper, room.gerda_id, "Red Naomi", 1)
+    for vase in [4, 5] { room.keeper.send(Server.batch.withdraw(vase, "Drooping")) }
+    run_test(room, [7, 7, 7])
+
+    (gerda, keeper) = (room.gerda, room.keeper)
+    tabs = [
+      gerda.open_tab("/results"),
+      gerda.open_tab("/results/1"),
+      keeper.open_tab("/growers/{room.gerda_id}"),
+      keeper.open_tab("/results/1"),
+    ]
+
+    for tab in tabs {
+      expect tab.texts(css(".promise p, .promise .badge"))[..4] == [
+        "7 days",
+        "Reached by 3 of 3 finished vases",
+        "2 withdrawn, which don't count",
+        "Early figure",
+      ]
+
+      expect tab.count(css(".withdrawn")) == 1
+    }
+
+    expect gerda.open_tab("/results/2").count(css(".withdrawn")) == 0
+  })
+}
+
+test "a variety whose vases were all withdrawn has no promise, and says so"
+    with scenarios, test_tabs {
+  play(() => {
+    room = room_with(3)
+    _ = set_up(room.keeper, room.gerda_id, "AVALANCHE", 2)
+    for vase in 1..=5 {
+      room.keeper.send(Server.batch.withdraw(vase, "The shelf fell"))
+    }
+
+    expect room.gerda.open_tab(each("/results", "/results/1")).texts(css(".promise p"))
+      == ["No promise yet", "No vase has finished", "5 withdrawn, which don't count"]
   })
 }
 

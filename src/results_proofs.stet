@@ -19,6 +19,7 @@ spec fn sums_up(summary: Summary, vases: [(Int, Vase)]) -> Bool {
   finished = count_finished(vases, 0)
   summary.finished == finished
     and summary.standing == vases.count(((_, vase)) => vase.is_standing())
+    and summary.withdrawn == vases.count(((_, vase)) => vase.withdrawal is not none)
     and summary.reached == count_finished(vases, summary.promise else 0)
     and (summary.promise is none) == (finished == 0)
     and if summary.promise is some(days) {

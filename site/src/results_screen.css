@@ -26,3 +26,4 @@
 .days { font: 700 2.75rem / 1.05 var(--font-heading); color: var(--primary-text) }
 .days.unknown { font-size: 1.5rem; line-height: 2.9rem; color: var(--muted-foreground) }
 .basis { color: var(--muted-foreground) }
+.withdrawn { font-weight: 600 }

@@ -54,6 +54,9 @@ pub view Promise(variety: Summary) {
       <p class="days unknown">"No promise yet"</p>
       <p class="basis">"No vase has finished"</p>
     }
+    if variety.withdrawn > 0 {
+      <p class="withdrawn">{words.withdrawn(variety.withdrawn)}</p>
+    }
     <div class="row">
       if 0 < variety.finished < enough_vases {
         <span

@@ -16,6 +16,14 @@ pub fn number_range(numbers: [Int]) -> Text {
 
 pub fn days(count: Int) -> Text { count.with_noun("day", "days") }
 
+pub fn withdrawn(count: Int) -> Text {
+  if count == 1 {
+    "1 withdrawn, which doesn't count"
+  } else {
+    "{count} withdrawn, which don't count"
+  }
+}
+
 pub fn tally(keeps: Int, discards: Int) -> Text {
   if keeps + discards == 0 { return "No votes" }
   if keeps == discards { "Tied, {keeps} each" } else { "{keeps} keep, {discards} discard" }

@@ -1,5 +1,6 @@
 // What the room does when the server's clock jumps, and is put right.
 import calls { Seen }
+import tasks
 import time { Date }
 import server/scenarios { Reply, TestClient, kill, move_clock, start, wait }
 import ./account { signed_in }
@@ -146,6 +147,31 @@ test "a day that the keeper has closed stays closed, wherever the clock goes" wi
     next_day()
     expect round_day(room) == (march(3), false) and room.standing() == [2]
     room.vote("--- kkk")
+  })
+}
+
+test "votes that race a jump of the clock are each either counted or refused" with scenarios {
+  play(() => {
+    room = room_with(1)
+    delay = each(0ms, 1ms, 1s)
+    (is_accepted, _) = simulate(
+      only: [],
+      () => tasks.all(
+        () => tasks.map_index(3, i => {
+          wait(2s * i)
+          room.judges[i].post_call(Server.judging.vote(1, march(1), :keep)).status() == 200
+        }),
+        () => {
+          wait(delay)
+          jump(7)
+          jump(-7)
+        },
+      ),
+    )
+
+    expect round_day(room) == (march(1), true)
+    mark = room.keeper.send(Server.batch.get(1)).vases[0].days[0]
+    expect mark.keeps == is_accepted.count(it => it)
   })
 }
 

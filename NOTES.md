@@ -29,7 +29,7 @@ Lives and promises:
 ## Other rules
 - Days follow the clock in Amsterdam. A day that the keeper hasn't closed closes by itself at midnight, with the votes that it has.
 - If something was recorded while the clock was ahead, the room waits for that day, and no admin can undo it. Votes, batches, withdrawals and closing are refused meanwhile, with both dates.
-- A room that an earlier release left waiting for a day with no record is freed at this release's first start, and works from the next midnight. That release kept no trace of the empty days that a keeper had closed, so the day of the upgrade stays closed in case it's one.
+- A room that an earlier release left waiting for a day with no record is freed at this release's first start, and works from the next midnight. That release kept no trace of the empty days that a keeper had closed, so the day of the upgrade stays closed in case it's one. In any other room, the day that it had reached counts as having a record.
 - A batch that's since been deleted still counts as a record. Correcting a label isn't one, and nor is taking back a vote that was never cast.
 - A batch has 1 to 24 vases, and is set up on the day that it's entered. Its vases can be judged that same day, unless it has been closed.
 - The day that a vase is set up is its day 0. One that's set up on Monday, last kept on Thursday and discarded on Friday lived 3 days.

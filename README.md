@@ -11,14 +11,14 @@ That serves it at http://127.0.0.1:8081, and needs Node 22.15 or later. Sign in 
 - **Verdicts and lives.** Closing a day ends a standing vase just when more than half of the votes that are saved for that vase and day are to discard it. It credits the day just when more than half are to keep it. A life is counted in calendar days from the set-up, and runs through the last keep verdict and never through the day that ended it. With no keep verdict, it's 0. Telling the date in Amsterdam is only tested.
 - **Promises.** The overview lists each of a grower's varieties once. Its figure, and a report's, is the longest life that at least four in five reached, out of all the finished vases whose batch is labeled with that grower and variety, and no others. Each comes with the number of that grower's vases of the variety that were withdrawn. A report lists that grower's vases of the variety, each once and with its own life. Its chart, its flaws and each vase's days are only tested, and so is which names count as the same variety.
 - **Labels.** A batch that's set up or corrected gets the label that the keeper entered. A correction changes no other batch, and no vase or vote. That a valid batch or correction is accepted, and gets its vases, is only tested.
-- **Growers see only their own results** (src/privacy.stet). The overview and the report are given to just that grower and the keepers. For a grower, both replies and their refusals depend only on the clock, the room's day and that grower's own name, batches and vases. Closing a day leaves those the same whichever judge cast each vote. Batches and vases are numbered across the room, so a gap still shows how many others were set up, and a unanimous verdict shows how each voter voted.
+- **Growers see only their own results** (src/privacy.stet). The overview and the report are given to just that grower and the keepers. For a grower, both replies and their refusals depend only on the clock, the room's latest day with a record, and that grower's own name, batches and vases. Closing a day leaves those the same whichever judge cast each vote. Batches and vases are numbered across the room, so a gap still shows how many others were set up, and a unanimous verdict shows how each voter voted.
 - **Blind judging** (src/blindness.stet). A judge's round is the same whoever grew a batch, whatever its variety and lot, and whatever another judge has voted. It depends on nothing but the day, who is asking, the standing vases' numbers and flowers, and their own votes. A batch's vases have consecutive numbers, so a judge can often tell which belong together.
 - **Roles.** Only one function can give a role, apart from adding the first admin. It records every keeper and admin as an insider, refuses to make an insider a judge, and refuses to make anyone who has a batch a keeper or an admin. The first admin's record is checked at run time.
 - **No mutation or job can break these rules** (src/rules.stet):
   - Only a judge who isn't an insider changes a vote. It's their own, on a standing vase, and for today while that's open.
   - No batch moves to someone who has a vote on any of its vases, on any day.
   - Any account that has had a batch is an insider, and stays one. That doesn't cover a new account for the same address, after a withdrawn invitation.
-  - The room saves the latest day on which something was recorded, and nothing but a record moves it, so the clock alone can't. Once that day is closed it's never reopened, and nor is any earlier one. The one exception is for a room that an earlier release left waiting (src/upgrade.stet). Only a keeper closes a day early. No vote, vase, withdrawal or closing is recorded for a day that the server's clock hasn't reached.
+  - The room saves the latest day on which something was recorded, and nothing but a record moves it, so the clock alone can't. Once that day is closed it's never reopened, and nor is any earlier one. The one exception is for a room that an earlier release left waiting (src/upgrade.stet), and telling which rooms those are is only tested. Only a keeper closes a day early. No vote, vase, withdrawal or closing is recorded for a day that the server's clock hasn't reached.
   - Closing a day counts its votes on every standing vase, and nothing else writes a verdict. No vase has a verdict for a day that's still open.
   - A vase that has ended or been withdrawn never changes. One that has a vote today or a verdict on record is never deleted, and no vase's number is used again.
   - Only a keeper changes a batch, or adds, deletes or withdraws a vase, and every vase belongs to a batch. No vase is withdrawn while most of today's voters would discard it.
@@ -33,14 +33,15 @@ A change is refused if it breaks any rule in src/rules.stet. These ones are chec
 ## What's only tested
 - That no other route gives a judge or a grower anything that's hidden from them. The tests play scenes twice with a different secret, and compare every reply.
 - That a day closes by itself at midnight in Amsterdam, and that a keeper can close it early. src/wrong_clock.tests draws runs of jumps, restarts and records, and compares the room with a model.
+- That an earlier release's data still opens and works. src/earlier_release.journal is a store that one wrote.
 - Crashes, races, lost replies and screens that are out of date.
-- Accounts, including who may invite people and change roles, and that a stranger can't join. The request search can't read a mailed code, so it never sets a password, and says so. src/people.tests draws runs of invitations, links, roles and batches in its place.
+- Accounts, including who may invite people and change roles, and that a stranger can't join. The request search can't read a mailed code, so it never sets a password, and says so. It says the same of joining, which is always refused. src/people.tests draws runs of invitations, links, roles and batches in its place.
 - What the keeper's screens are sent, and everything that the page shows. All that's proved of the page is that each choice of grower begins with that grower's address.
 
 The app can't stop a judge from recognizing the flowers, or someone who has a second email address from being invited under it.
 
 ## Reading the code
-Start with src/vase.stet and src/promise.stet, which are the arithmetic. src/state.stet has the tables, which are private to it and its parts: access.stet says who may see what, changes.stet makes each change, and rules.stet guards them all. terms.stet defines the words that the claims use, and results_proofs.stet those for a grower's figures. The other files in src/ export what the screens in site/src/ call.
+Start with src/vase.stet and src/promise.stet, which are the arithmetic. src/state.stet has the tables, which are private to it and its parts: access.stet says who may see what, changes.stet makes each change, and rules.stet guards them all. upgrade.stet is only for an earlier release's data. terms.stet defines the words that the claims use, and results_proofs.stet those for a grower's figures. The other files in src/ export what the screens in site/src/ call.
 
 The page uses Stet's look, data tables, dialogs, menus, toasts, tooltips and comboboxes. It leaves these:
 - The round and the shelves are cards and not data tables, since a judge needs large buttons in a fixed order and the keeper a picture of the room.

@@ -179,6 +179,8 @@ pub fn State.close_today(edit self, _keeper: Staff, now: Moment) {
 // Makes today the saved day, for a change that goes on to record something on it.
 fn State.begin_record(edit self, now: Moment) {
   claim if succeeds { @day.date == day.today(now) }
+
+  // Moving on keeps the rule that no vase's record runs ahead of the room.
   claim if succeeds {
     every number: Int {
       if @vases.row(number) is some(vase) {

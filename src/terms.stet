@@ -41,7 +41,7 @@ spec fn State.ballots(self, date: Date, number: Int) -> [((Date, Int, Text), Vot
   @votes.entries().filter(((key, _)) => key.0 == date and key.1 == number)
 }
 
-// Whether most of those who have voted on this vase on the room's day would discard it.
+// Whether most of those who have voted on this vase on the saved day would discard it.
 spec fn State.is_voted_out(self, number: Int) -> Bool {
   ballots = @ballots(@day.date, number)
   2 * ballots.count(((_, vote)) => vote is :discard(_)) > ballots.size
@@ -52,7 +52,7 @@ spec fn State.is_voted_in(self, number: Int) -> Bool {
   2 * ballots.count(((_, vote)) => vote is :keep) > ballots.size
 }
 
-// What the brief says that closing the room's day does to a standing vase.
+// What the brief says that closing the saved day does to a standing vase.
 spec fn State.is_verdict_on(self, number: Int, was: Vase, closed: Vase) -> Bool {
   opaque
   closed.is_standing() == not @is_voted_out(number)

@@ -25,22 +25,32 @@ Lives and promises:
 - Its life runs only through its last earlier day with a keep verdict, and is 0 if it had none.
 - A grower's promise for a variety is the longest life that at least four in five of their finished vases of it reached.
 - No two vases ever have the same number.
+- A batch is complete once none of its vases is standing, and running until then. A grower's recent batches of a variety are their complete ones, highest number first and each whole, until they hold ten finished vases. The recent figure is their four-in-five life. With fewer than ten, no batch is recent and there's no figure.
+
+Certificates:
+- Only its grower issues a certificate, for 1 day up to the lower of the promise and the recent figure. It's refused if there's no recent figure, if a recent batch was set up more than 180 days ago, or while the room waits for its clock.
+- At least four in five of the finished vases behind a certificate reached its days. What it states never changes.
+- It's valid while the room's day is from its date through the 90th day after, unless it has ended. Once it has ended, it's never valid again.
+- It ends as soon as its grower or a keeper revokes it, the variety's recent figure falls below its days, or a correction moves a batch that it rests on to another grower or variety. A fall in the promise alone doesn't end it.
+- After it's issued, no vote, verdict or withdrawal in a batch changes what its link shows until that batch is complete.
+- Anyone who has its link can open it, even a judge. The link gives no vase or batch number, lot, set-up date or flaw, and no reason why it isn't valid.
+- Without the link, only its grower and the keepers can learn of it. They can always find it, even once the grower has no batch left.
 
 ## Other rules
 - Days follow the clock in Amsterdam. A day that the keeper hasn't closed closes by itself at midnight, with the votes that it has.
-- If something was recorded while the clock was ahead, the room waits for that day, and no admin can undo it. Votes, batches, withdrawals and closing are refused meanwhile, with both dates.
+- If something was recorded while the clock was ahead, the room waits for that day, and no admin can undo it. Votes, batches, withdrawals, closing and new certificates are refused meanwhile, with both dates. Certificates are valid or not by that day, and can still be revoked.
 - A room that an earlier release left waiting for a day with no record is freed at this release's first start, and works from the next midnight. That release kept no trace of the empty days that a keeper had closed, so the day of the upgrade stays closed in case it's one. In any other room, the day that it had reached counts as having a record.
-- A batch that's since been deleted still counts as a record. Correcting a label isn't one, and nor is taking back a vote that was never cast.
+- A batch that's since been deleted still counts as a record. Correcting a label isn't one, and nor is taking back a vote that was never cast, or issuing or revoking a certificate.
 - A batch has 1 to 24 vases, and is set up on the day that it's entered. Its vases can be judged that same day, unless it has been closed.
 - The day that a vase is set up is its day 0. One that's set up on Monday, last kept on Thursday and discarded on Friday lived 3 days.
 - A tie, or a day with no votes, is no keep verdict. The vase stays in the room, but the day only counts toward its life if a later day is kept.
-- One finished vase is enough for a promise, which is marked as an early figure until there are five.
+- One finished vase is enough for a promise, which is marked as an early figure, and drawn small and gray, until there are five.
 - Growers see each day's vote counts, so a unanimous day, or a panel of one, shows how each voter voted.
 - Batches and vases are numbered in order across the room. A gap tells a grower how many others were set up, and a judge can often tell which vases share a batch.
 - Nobody creates their own account, and the sign-in page says to ask the keeper for an invitation. An account that its owner once created works like any other.
 - A grower sees nothing until a keeper sets up a batch for them. The keeper picks a grower by their email address, which comes before their name, since only the address has been checked.
 - A person's past follows their account, and not their address. So someone whose invitation is withdrawn starts afresh if they're invited again. An invitation can't be withdrawn while its grower has a batch.
-- A keeper or an admin who already has a batch keeps their role, and can only be changed to a grower.
+- A keeper or an admin who already has a batch keeps their role, and can only be changed to a grower. Until then they can't issue a certificate for it.
 - A judge who discards a vase may name its main flaw, from a fixed list. The grower sees the flaws, without the judges' names.
 - A vote that was cast still counts if its judge is disabled or given another role later that day.
 - A keeper can withdraw a standing vase, as when it's knocked over, and has to say why. That's final, and needs no second person. The grower sees the reason, and the vase counts toward no promise.
@@ -49,3 +59,8 @@ Lives and promises:
 - Two batches are of the same variety if they have the same flower and the same name, ignoring case, extra spaces, invisible characters and whether an apostrophe is curly.
 - A vase that has ended stays on the keeper's list to clear away for three more days.
 - A keeper is asked again before closing the day if the vases that would end have changed since they looked.
+- Wherever a promise is shown, so is the recent figure if there is one, with how many reached it and how many of those batches' vases were withdrawn. There's a warning if it's two or more days below the promise.
+- A complete batch whose vases were all withdrawn is recent like any other, so its withdrawals and its age count.
+- A certificate spells the variety as the report did when it was issued. Correcting a lot, or respelling a name as the same variety, doesn't move a batch.
+- A certificate that's outside its dates can still end, since a wrong clock may be put right. One that was issued while the clock was ahead isn't valid until its date comes.
+- A certificate stays valid if its grower is disabled or given another role. A keeper can revoke it.

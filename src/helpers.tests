@@ -10,6 +10,7 @@ import ./people { invited }
 import ./state { VarietyName, VaseCount }
 import ./vase { Vote }
 import ./judging
+import ./batch
 
 pub fn details(grower_id: Str, variety: VarietyName, flower: Flower = :rose) -> Details {
   Details { grower_id, flower, variety, lot: "" }
@@ -36,12 +37,18 @@ pub fn next_day() {
 
 pub data Cast { keeper: TestClient, gerda: TestClient, gerda_id: Text, judges: List<TestClient> }
 
-// Returns a room with three judges, in which Gerda has `count` vases of the rose Avalanche.
-pub fn room_with(count: VaseCount) -> Cast {
+// Returns a room with three judges, and with Gerda as its grower.
+pub fn empty_room() -> Cast {
   (keeper, (gerda, gerda_id)) = (signed_in("admin"), invited("gerda"))
   judges = ["jan", "joke", "joris"].map(name => invited(name, :judge).0)
-  _ = set_up(keeper, gerda_id, "Avalanche", count)
   Cast { keeper, gerda, gerda_id, judges }
+}
+
+// Gerda has `count` vases of the rose Avalanche.
+pub fn room_with(count: VaseCount) -> Cast {
+  room = empty_room()
+  _ = set_up(room.keeper, room.gerda_id, "Avalanche", count)
+  room
 }
 
 // `votes` has a word for each vase from number 1 on, with a letter for each judge: k keeps it, d
@@ -68,4 +75,40 @@ pub fn Cast.close(self, day: Int, ending: List<Int>) {
 
 pub fn Cast.standing(self) -> List<Int> {
   @judges[0].send(Server.judging.round()).vases.map(vase => vase.number)
+}
+
+// Sets up a batch of Avalanche roses for each list of lives, and has a judge keep each vase on the
+// last day of its life and discard it on the next. Each batch has `standing` more vases, which get
+// no votes.
+pub fn Cast.test_batches(self, batches: [List<Int>], standing: Size = 0, grower_id: Text? = none) {
+  var lives = Map<Int, Int>()
+  for batch in batches {
+    number = set_up(@keeper, grower_id else @gerda_id, "Avalanche", batch.size + standing)
+    vases = copy @keeper.send(Server.batch.get(number)).vases
+    for index, life in batch { lives[vases[index].number] = life }
+  }
+
+  for day in 0..=(lives.values().max() else 0) + 1 {
+    for number, life in lives {
+      if day == life { @cast(number, :keep) }
+      if day == life + 1 { @cast(number, :discard(:wilting)) }
+    }
+
+    next_day()
+  }
+}
+
+// Has the first judge vote today.
+pub fn Cast.cast(self, number: Int, vote: Vote) {
+  date = @judges[0].send(Server.judging.round()).date
+  @judges[0].send(Server.judging.vote(number, date, vote))
+}
+
+pub fn alike(count: Size, life: Int) -> List<Int> { List.filled(count, life) }
+
+// Gerda's promise is 11 days, and her recent figure is 6. The batches have vases 1 to 50.
+pub fn usual_room() -> Cast {
+  room = empty_room()
+  room.test_batches([alike(20, 11), alike(20, 11), [5, 6, 7, 7, 8], [4, 7, 7, 8, 9]])
+  room
 }

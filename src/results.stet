@@ -7,6 +7,7 @@ import ../share/flowers { Flaw, Flower }
 import ./day { Day }
 import ./history { History }
 import ./promise
+import ./recent { Figure, Outcome }
 import ./state { Label, Results, State }
 import ./vase { Vase }
 
@@ -20,7 +21,12 @@ pub data Summary {
   finished: Int,
   standing: Int,
   withdrawn: Int,
+  recent: Figure?,
+  is_falling: Bool,
 }
+
+// A grower is warned once the recent figure is this many days below the promise.
+const worrying_fall = 2
 
 pub data Overview { grower: Text, varieties: List<Summary> }
 
@@ -246,6 +252,8 @@ fn Variety.lives(self) -> List<Size> {
   @entries.filter_map(entry => entry.vase.finished_life())
 }
 
+fn Variety.outcomes(self) -> List<Outcome> { @entries.map(entry => Outcome.of(entry.vase)) }
+
 fn Variety.summary(self) -> Summary {
   claim result.first_batch == @first_batch
     and result.flower == @label.flower
@@ -254,6 +262,7 @@ fn Variety.summary(self) -> Summary {
 
   lives = @lives()
   days = promise.days_for(lives)
+  figure = recent.figure_for(@outcomes())
   Summary {
     first_batch: @first_batch,
     flower: @label.flower,
@@ -263,5 +272,8 @@ fn Variety.summary(self) -> Summary {
     finished: lives.size,
     standing: @entries.count(entry => entry.vase.is_standing()),
     withdrawn: @entries.count(entry => entry.vase.withdrawal is not none),
+    recent: figure,
+    is_falling: (days, figure) is (some(promised), some(lately))
+      and promised - lately.days >= worrying_fall,
   }
 }

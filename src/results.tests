@@ -1,9 +1,11 @@
 import calls { Edit }
 import tasks
-import test_tabs { css }
+import test_tabs { BrowserTab, css }
 import server/scenarios
 import ./account { joined }
-import ./helpers { Cast, details, march, next_day, room_with, set_up }
+import ./helpers {
+  Cast, alike, details, empty_room, march, next_day, room_with, set_up, usual_room,
+}
 import ./main { play }
 import ./people { invited }
 import ./room
@@ -387,5 +389,78 @@ test "a report is the same whichever judge named which flaw" with scenarios {
     for vase in room.gerda.send(Server.results.report(1)).vases {
       expect vase.flaws == [:wilting, :faded, :botrytis]
     }
+  })
+}
+
+// ## Recent batches
+
+// Gerda's card and her report, and the keeper's view of each.
+fn wherever_promised(room: Cast) -> List<BrowserTab> {
+  [
+    room.gerda.open_tab("/results"),
+    room.gerda.open_tab("/results/1"),
+    room.keeper.open_tab("/growers/{room.gerda_id}"),
+    room.keeper.open_tab("/results/1"),
+  ]
+}
+
+test "wherever a promise is shown, so is the recent figure, with a warning of its fall"
+    with scenarios, test_tabs {
+  play(() => {
+    for tab in wherever_promised(usual_room()) {
+      expect tab.texts(css(".promise p, .recent p")) == [
+        "11 days",
+        "Reached by 40 of 50 finished vases",
+        "Recent batches: 6 days",
+        "Reached by 8 of 10 finished vases",
+        "Recent batches fall 5 days short of the promise",
+      ]
+    }
+  })
+}
+
+test "a fall of two days gets a warning, and a fall of one doesn't" with scenarios, test_tabs {
+  play(() => {
+    (room, life) = (empty_room(), each(10, 9))
+    room.test_batches([alike(20, 11), alike(20, 11), alike(10, life)])
+    tab = room.gerda.open_tab("/results")
+    expect tab.texts(css(".days, .recent strong")) == ["11 days", "{life} days"]
+    expect tab.count(css(".fall")) == Int(life == 9)
+  })
+}
+
+test "the recent figure counts its own batches' withdrawals, and nothing from a running batch"
+    with scenarios, test_tabs {
+  play(() => {
+    room = empty_room()
+    room.test_batches([alike(1, 9), alike(6, 9), alike(7, 8), alike(4, 2)], standing: 1)
+    for vase in [2, 9, 17] {
+      room.keeper.send(Server.batch.withdraw(vase, "Knocked over"))
+    }
+
+    for tab in wherever_promised(room) {
+      expect tab.texts(css(".promise p, .recent p")) == [
+        "2 days",
+        "Reached by 18 of 18 finished vases",
+        "3 withdrawn, which don't count",
+        "Recent batches: 8 days",
+        "Reached by 13 of 13 finished vases",
+        "2 withdrawn, which don't count",
+      ]
+    }
+  })
+}
+
+test "an early promise is drawn smaller than a settled one" with scenarios, test_tabs {
+  set_time_limit(2m)
+  play(() => {
+    room = room_with(5)
+    _ = set_up(room.keeper, room.gerda_id, "Red Naomi", 5)
+    run_test(room, [0, 0, 0, 0, 0, 0])
+    tab = room.gerda.open_tab("/results")
+    expect tab.texts(css(".days")) == ["0 days", "0 days"]
+    expect tab.count(css(".variety:last-child .early")) == 1 and tab.count(css(".early")) == 1
+    boxes = tab.bounding_boxes(css(".days"))
+    expect boxes[1].height < 0.75 * boxes[0].height
   })
 }

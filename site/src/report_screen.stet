@@ -2,7 +2,7 @@
 import ../../src/results { FlawCount, Reach, Summary }
 import ./bouquet { Bouquet }
 import ./layout { Shell }
-import ./results_screen { Promise }
+import ./results_screen { Promise, RecentFigure }
 import ./vase_table { VaseTable }
 import ./words
 
@@ -24,6 +24,7 @@ view ReportScreen(batch: Int) at "/results/{batch}" in Shell {
     <div class="card stack">
       <h2>"The promise"</h2>
       <Promise variety={@summary}/>
+      <RecentFigure variety={@summary}/>
       if not @report.flaws.is_empty() {
         <Flaws flaws={@report.flaws} finished={@summary.finished}/>
       }

@@ -1,4 +1,5 @@
 // A grower's varieties, each with the life that they can promise.
+import icons { Icon }
 import ../../src/results { Summary }
 import ./bouquet { Bouquet }
 import ./layout { Shell }
@@ -38,18 +39,19 @@ pub view VarietyCards(varieties: List<Summary>) {
         </hgroup>
         <Bouquet flower={variety.flower}/>
         <Promise variety={variety}/>
+        <RecentFigure variety={variety}/>
       </li>
     }
   </ul>
 }
 
 pub view Promise(variety: Summary) {
+  live is_early = 0 < variety.finished < enough_vases
+
   <div class="promise">
     if variety.promise is some(days) {
-      <p class="days">{words.days(days)}</p>
-      <p class="basis">
-        "Reached by {variety.reached} of {variety.finished.with_noun("finished vase", "finished vases")}"
-      </p>
+      <p class="days" class.early={@is_early}>{words.days(days)}</p>
+      <p class="basis">{words.reached(variety.reached, variety.finished)}</p>
     } else {
       <p class="days unknown">"No promise yet"</p>
       <p class="basis">"No vase has finished"</p>
@@ -58,7 +60,7 @@ pub view Promise(variety: Summary) {
       <p class="withdrawn">{words.withdrawn(variety.withdrawn)}</p>
     }
     <div class="row">
-      if 0 < variety.finished < enough_vases {
+      if @is_early {
         <span
           class="badge warning"
           tabindex="0"
@@ -73,5 +75,20 @@ pub view Promise(variety: Summary) {
         </span>
       }
     </div>
+  </div>
+}
+
+pub view RecentFigure(variety: Summary) {
+  figure = variety.recent else return
+  <div class="recent">
+    <p>"Recent batches: " <strong>{words.days(figure.days)}</strong></p>
+    <p class="muted">{words.reached(figure.reached, figure.finished)}</p>
+    if figure.withdrawn > 0 { <p>{words.withdrawn(figure.withdrawn)}</p> }
+    if variety.is_falling and variety.promise is some(promised) {
+      <p class="fall">
+        <Icon name={icons.trending_down}/>
+        "Recent batches fall {words.days(promised - figure.days)} short of the promise"
+      </p>
+    }
   </div>
 }

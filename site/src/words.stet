@@ -16,6 +16,10 @@ pub fn number_range(numbers: [Int]) -> Text {
 
 pub fn days(count: Int) -> Text { count.with_noun("day", "days") }
 
+pub fn reached(count: Int, finished: Int) -> Text {
+  "Reached by {count} of {finished.with_noun("finished vase", "finished vases")}"
+}
+
 pub fn withdrawn(count: Int) -> Text {
   if count == 1 {
     "1 withdrawn, which doesn't count"

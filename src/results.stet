@@ -1,6 +1,8 @@
 // What a grower can promise for each of their varieties. A keeper may look at any grower's.
 part results_proofs
 
+import fields
+import time { Date }
 import extra/text_order
 import server/backend { Now, User }
 import ../share/flowers { Flaw, Flower }
@@ -83,9 +85,24 @@ pub data Reach { key days: Int, count: Int }
 // `count` is how many finished vases had this flaw named on the day that they ended.
 pub data FlawCount { key flaw: Flaw, count: Int }
 
+// `life` is the batch's own four-in-five life, once it's complete.
+pub data BatchResult {
+  number: Int,
+  set_up_on: Date,
+  lot: Text,
+  finished: Int,
+  standing: Int,
+  withdrawn: Int,
+  life: Int?,
+  is_recent: Bool,
+}
+
+pub BatchResult is fields.Fields
+
 pub data Report {
   grower: Text,
   summary: Summary,
+  batches: List<BatchResult>,
   reach: List<Reach>,
   flaws: List<FlawCount>,
   vases: List<History>,
@@ -134,10 +151,33 @@ fn Variety.report(self, grower: Text, room_day: Day) -> Report {
   Report {
     grower,
     summary: @summary(),
+    batches: @batch_results(),
     reach: reach_of(@lives()),
     flaws: commonest_flaws(vases),
     vases,
   }
+}
+
+// The newest comes first.
+fn Variety.batch_results(self) -> List<BatchResult> {
+  outcomes = @outcomes()
+  lots = Map.of(@entries, entry => (entry.vase.batch, entry.lot))
+  recent_batches = Set.of(recent.recent_vases(outcomes).map(vase => vase.batch))
+  batches = outcomes.group_by(vase => vase.batch).map((number, vases) => {
+    (lives, standing) = (recent.lives_of(vases), vases.count(vase => vase.is_standing))
+    BatchResult {
+      number,
+      set_up_on: vases[0].set_up_on,
+      lot: lots.get(number) else panic("each batch has an entry"),
+      finished: lives.size,
+      standing,
+      withdrawn: vases.count(vase => vase.is_withdrawn),
+      life: if standing == 0 { promise.days_for(lives) } else { none },
+      is_recent: recent_batches.has(number),
+    }
+  })
+
+  batches.sorted_by(batch => -batch.number)
 }
 
 // It runs from day 0 to the first day that none of them reached.

@@ -12,6 +12,7 @@ import ./room
 import ./state { VarietyName }
 import ./vase { Vote }
 import ./batch
+import ./batches { Details }
 import ./judging
 
 // Has a judge keep each vase through the day that's given for it, and discard it on the next.
@@ -462,5 +463,47 @@ test "an early promise is drawn smaller than a settled one" with scenarios, test
     expect tab.count(css(".variety:last-child .early")) == 1 and tab.count(css(".early")) == 1
     boxes = tab.bounding_boxes(css(".days"))
     expect boxes[1].height < 0.75 * boxes[0].height
+  })
+}
+
+// Each row of the report's table of batches.
+fn batch_rows(tab: BrowserTab) -> List<Text> {
+  tab.texts(css(".batches tbody td")).chunks(7).map(cells => cells.join("|"))
+}
+
+test "a report lists its batches, newest first, and marks the recent ones"
+    with scenarios, test_tabs {
+  play(() => {
+    room = usual_room()
+    was = details(room.gerda_id, "Avalanche")
+    _ = room.keeper.send(Server.batch.correct(3, Edit.of(was, Details { ..was, lot: "W09" })))
+    _ = set_up(room.keeper, room.gerda_id, "Red Naomi", 1)
+    tab = room.gerda.open_tab("/results/1")
+    expect tab.count(css(".no-recent")) == 0
+    expect batch_rows(tab) == [
+      "Batch 4 Recent|Mar 1, 2027||5|0|0|7 days",
+      "Batch 3 Recent|Mar 1, 2027|W09|5|0|0|6 days",
+      "Batch 2|Mar 1, 2027||20|0|0|11 days",
+      "Batch 1|Mar 1, 2027||20|0|0|11 days",
+    ]
+  })
+}
+
+test "a report says why there's no recent figure, and a running batch has no figure of its own"
+    with scenarios, test_tabs {
+  play(() => {
+    room = room_with(1)
+    room.keeper.send(Server.batch.withdraw(1, "Knocked over"))
+    room.test_batches([alike(6, 9)])
+    room.test_batches([alike(7, 8)], standing: 1)
+    tab = room.gerda.open_tab("/results/1")
+    expect tab.count(css(".recent")) == 0
+    expect tab.texts(css(".no-recent"))
+      == ["No recent figure yet. It takes ten finished vases in complete batches, and there are 6."]
+    expect batch_rows(tab) == [
+      "Batch 3|Mar 12, 2027||7|1|0|Running",
+      "Batch 2|Mar 1, 2027||6|0|0|9 days",
+      "Batch 1|Mar 1, 2027||0|0|1|None finished",
+    ]
   })
 }

@@ -1,6 +1,7 @@
 .findings { display: grid; grid-template-columns: 21rem minmax(0, 1fr); gap: 1rem }
 .findings h2, .findings h3 { margin: 0 }
 .findings h3 { margin-top: 0.5rem }
+.no-recent { margin: 0; padding-top: 0.75rem; border-top: 1px solid var(--border) }
 @media (max-width: 48rem) { .findings { grid-template-columns: minmax(0, 1fr) } }
 
 /* The padding leaves room for the counts above the bars, and the days below them. */

@@ -1,5 +1,6 @@
 // Everything behind one variety's promise.
 import ../../src/results { FlawCount, Reach, Summary }
+import ./batch_table { BatchTable }
 import ./bouquet { Bouquet }
 import ./layout { Shell }
 import ./results_screen { Promise, RecentFigure }
@@ -25,6 +26,12 @@ view ReportScreen(batch: Int) at "/results/{batch}" in Shell {
       <h2>"The promise"</h2>
       <Promise variety={@summary}/>
       <RecentFigure variety={@summary}/>
+      if @summary.recent is none {
+        counted = @report.batches.filter(it => it.standing == 0).sum(it => it.finished)
+        <p class="no-recent muted">
+          "No recent figure yet. It takes ten finished vases in complete batches, and there {if counted == 1 { "is" } else { "are" }} {counted}."
+        </p>
+      }
       if not @report.flaws.is_empty() {
         <Flaws flaws={@report.flaws} finished={@summary.finished}/>
       }
@@ -38,6 +45,15 @@ view ReportScreen(batch: Int) at "/results/{batch}" in Shell {
       }
     </div>
   </div>
+  <section class="batches">
+    <hgroup>
+      <h2>"Every batch"</h2>
+      <p>
+        "A batch is complete once none of its vases is standing. The recent ones are the latest complete batches that together hold at least ten finished vases."
+      </p>
+    </hgroup>
+    <BatchTable batches={@report.batches}/>
+  </section>
   <section>
     <hgroup>
       <h2>"Every vase"</h2>

@@ -108,6 +108,39 @@ pub fn State.grown_vases(self, results: Results, batch: Int) -> List<(Int, Vase)
   rows
 }
 
+fn State.variety_batches(self, results: Results, key: (Flower, Text)) -> List<(Int, Batch)> {
+  @grown_batches(results).filter(((_, batch)) => batch.label.variety_key() == key)
+}
+
+// The variety that this batch is of, spelled as the grower's first batch of it is.
+pub fn State.variety_of(self, results: Results, batch: Int) -> Variety {
+  key = (@batches.get(batch) else fail no_such_results()).label.variety_key()
+  batches = @variety_batches(results, key)
+  (_, first) = batches.first() else fail no_such_results()
+  Variety { flower: first.label.flower, name: first.label.variety }
+}
+
+// How each of the grower's vases of this variety has fared.
+fn State.outcomes(self, results: Results, key: (Flower, Text)) -> List<recent.Outcome> {
+  @variety_batches(results, key).flat_map(
+    ((number, _)) => @grown_vases(results, number).map(((_, vase)) => recent.Outcome.of(vase))
+  )
+}
+
+// A keeper sees a grower's results, but doesn't speak for them.
+pub fn Results.may_certify(self, id: Str, rank: Int) -> Bool {
+  id == @grower_id and roles.with_rank(rank) is :grower
+}
+
+// ## What anyone with a link sees
+
+// Knowing the code is the right to read it.
+pub fn State.certificate_at(self, code: Str) -> Certificate {
+  @certificates.get(code) else fail no_such_certificate()
+}
+
+fn no_such_certificate() -> calls.CallError { calls.not_found("There's no such certificate.") }
+
 // ## What a keeper sees
 
 pub fn State.name_of(self, _keeper: Staff, id: Str) -> Text { @names.get(id) else "" }

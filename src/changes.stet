@@ -120,6 +120,28 @@ pub fn State.withdraw(edit self, keeper: Staff, tx: Tx, number: Int, reason: Rea
   @vases.put(number, vase)
 }
 
+// ## Certificates
+
+// Returns the code for its link. This isn't a record, so it leaves the saved day where it is.
+pub fn State.issue(edit self, results: Results, edit tx: Tx, variety: Variety, days: Int) -> Text {
+  if not results.may_certify(tx.user_id, tx.role) {
+    fail calls.forbidden("Only the grower can issue a certificate.")
+  }
+
+  @check_clock(tx.now)
+  @catch_up(tx.now)
+  grower = certificate.Grower {
+    name: @grower_name(results),
+    email: tx.members.get(results.grower_id)?.name else panic("the caller has an account"),
+  }
+
+  request = certificate.Request { grower_id: results.grower_id, grower, variety, days }
+  issued = certificate.issue(request, @outcomes(results, variety_key(variety)), day.today(tx.now))
+  code = tx.new_id()
+  @certificates.insert(code, issued)
+  code
+}
+
 // ## Votes and days
 
 pub fn State.cast(edit self, tx: Tx, number: Int, date: Date, vote: Vote?) {

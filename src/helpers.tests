@@ -30,10 +30,12 @@ pub fn set_up(
 // A scene starts on the morning of March 1.
 pub fn march(day: Int) -> Date { Date.of(2027, 3, day) else panic("March has no such day") }
 
-pub fn next_day() {
-  move_clock(24h)
+pub fn jump(days: Int) {
+  move_clock(24h * days)
   wait(5s)
 }
+
+pub fn next_day() { jump(1) }
 
 pub data Cast { keeper: TestClient, gerda: TestClient, gerda_id: Text, judges: List<TestClient> }
 
@@ -49,6 +51,12 @@ pub fn room_with(count: VaseCount) -> Cast {
   room = empty_room()
   _ = set_up(room.keeper, room.gerda_id, "Avalanche", count)
   room
+}
+
+// A session only lasts 30 days by the clock.
+pub fn signed_in_again(room: Cast) -> Cast {
+  judges = ["jan", "joke", "joris"].map(name => signed_in(name))
+  Cast { ..room, keeper: signed_in("admin"), gerda: signed_in("gerda"), judges }
 }
 
 // `votes` has a word for each vase from number 1 on, with a letter for each judge: k keeps it, d

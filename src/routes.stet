@@ -5,6 +5,7 @@ import ./account
 import ./account_mail
 import ./batch
 import ./batches
+import ./certificates
 import ./closing
 import ./growers
 import ./judging
@@ -26,6 +27,7 @@ pub fn add(edit router: backend.Router) {
   account.add_routes(edit router)
   batch.add_routes(edit router)
   batches.add_routes(edit router)
+  certificates.add_routes(edit router)
   closing.add_routes(edit router)
   growers.add_routes(edit router)
   judging.add_routes(edit router)

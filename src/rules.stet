@@ -16,6 +16,7 @@ pub State is saved_state.Stored {
       batches,
       vases,
       votes: _,
+      certificates: _,
       day: _,
       is_day_upgraded: _,
       last_batch: _,
@@ -154,6 +155,24 @@ pub State is saved_state.Stored {
     kept_numbers =
       tx.keeps_rule("a vase's number is never used again", numbers_are_new(before, after))
     proved require kept_numbers
+
+    kept_issuers = tx.keeps_rule(
+      "only its grower issues a certificate, and it has the room's date",
+      certificates_are_own(before, after, tx.user_id, tx.now),
+    )
+    proved require kept_issuers
+
+    // `State.issue` proves this of its own certificates.
+    tx.guard_rule(
+      "four in five of the finished vases behind a certificate reached its days",
+      certificates_are_true(before, after),
+    )
+
+    kept_statements = tx.keeps_rule(
+      "what a certificate states never changes, and one that has ended stays so",
+      certificates_stand(before, after),
+    )
+    proved require kept_statements
   }
 
   // These are also tested on all the rows that a new release starts with.
@@ -306,6 +325,43 @@ fn numbers_are_new(before: State, after: State) -> Bool {
     and after.vases.all_changes(before.vases, (number, old_vase, _) => {
       old_vase is not none or before.last_vase < number <= after.last_vase
     })
+}
+
+// ## Certificates
+
+fn certificates_are_own(before: State, after: State, user_id: Str, now: Moment) -> Bool {
+  after.certificates.all_changes(before.certificates, (_, was, new) => {
+    (none, some(issued)) = (was, new) else return true
+    date = issued.statement.date
+    issued.grower_id == user_id and date == day.today(now) and after.day.date <= date
+  })
+}
+
+fn certificates_are_true(before: State, after: State) -> Bool {
+  after.certificates.all_changes(before.certificates, (_, was, new) => {
+    (none, some(issued)) = (was, new) else return true
+    vases = issued.batches.flat_map(it => after.vases.all_with_key(by => by.batch, it).values())
+    (stated, lives) = (issued.statement, vases.filter_map(vase => vase.finished_life()))
+    after.has_batches_of(issued)
+      and not vases.any(vase => vase.is_standing())
+      and stated.finished == lives.size
+      and stated.reached == lives.count(life => life >= stated.days)
+      and 5 * stated.reached >= 4 * stated.finished
+  })
+}
+
+// Whether the batches that this rests on are all labeled with its grower and its variety.
+fn State.has_batches_of(self, issued: Certificate) -> Bool {
+  issued.batches.all(
+    number => @batches.get(number) is some(batch) and batch.label.is_named_by(issued)
+  )
+}
+
+fn certificates_stand(before: State, after: State) -> Bool {
+  after.certificates.all_changes(before.certificates, (_, old_one, new_one) => {
+    was = old_one else return true
+    was.ending is none and new_one is some(now) and now == Certificate { ..was, ending: now.ending }
+  })
 }
 
 // ## How the tables agree

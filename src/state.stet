@@ -10,8 +10,10 @@ import server/members
 import server/saved_state { Tx }
 import server/store
 import ../share/flowers { Flower }
+import ./certificate { Certificate, Variety }
 import ./day { Day }
 import ./judging
+import ./recent
 import ./results
 import ./roles { Role }
 import ./vase { Reading, Reason, Tally, Vase, Vote, Withdrawal }
@@ -35,6 +37,13 @@ pub fn Label.variety_key(self) -> (Flower, Text) {
   claim every key: (Flower, Text) { @is_of(key) == (key == result) }
 
   (@flower, plain_name(@variety))
+}
+
+fn variety_key(variety: Variety) -> (Flower, Text) { (variety.flower, plain_name(variety.name)) }
+
+// Whether this certificate is for the same grower and variety.
+fn Label.is_named_by(self, issued: Certificate) -> Bool {
+  @grower_id == issued.grower_id and @variety_key() == variety_key(issued.statement.variety)
 }
 
 // Names that look the same on the page mustn't get separate promises. A pasted one may have odd
@@ -71,6 +80,14 @@ pub VaseIndexes is store.Indexes<Int, Vase> {
 
 type Vases = store.Table<Int, Vase, store.InMemory, VaseIndexes>
 
+pub data CertificateIndexes { grower: store.Index<Text> }
+
+pub CertificateIndexes is store.Indexes<Text, Certificate> {
+  fn add_keys(edit self, _code: Text, issued: Certificate) { @grower.add(issued.grower_id) }
+}
+
+type Certificates = store.Table<Text, Certificate, store.InMemory, CertificateIndexes>
+
 pub type State {
   // By user id. Show these to others, and not email addresses.
   names: store.Table<Text, UserName> = store.Table(),
@@ -81,6 +98,7 @@ pub type State {
 
   // By date, vase and judge, so a judge has at most one vote on a vase each day.
   votes: store.Table<(Date, Int, Text), Vote> = store.Table(),
+  certificates: Certificates = store.Table(),  // by the code in its link
 
   // The latest day on which a vote, a batch, a withdrawal or a keeper's closing was recorded. The
   // clock may close it, but never moves it. `day.at(now)` is the day that the room is in.

@@ -333,6 +333,91 @@ fn is_in_step(room_day: Day, vase: Vase) -> Bool {
   records_are_of_closed_days(before, after)
 }
 
+// ## Certificates
+
+// It's Friday, and in Gerda's batch 1, eight vases lived 2 days and two lived 1.
+fn finished_room() -> State {
+  var db = State { ..unjudged_room(), day: Day { date: friday }, last_vase: 10 }
+  for number in 1..=10 {
+    kept = new_vase.after(Reading.of(if number <= 8 { 2 } else { 1 }, [:keep]))
+    db.vases.put(number, kept.after(Reading.of(3, [:discard(none)])))
+  }
+
+  db
+}
+
+// The best certificate that she can issue there.
+fn two_days() -> Certificate {
+  Certificate {
+    grower_id: "gerda",
+    batches: [1],
+    statement: certificate.Statement {
+      grower: certificate.Grower { name: "Gerda", email: "gerda@example.com" },
+      variety: Variety { flower: :rose, name: "Avalanche" },
+      days: 2,
+      reached: 8,
+      finished: 10,
+      withdrawn: 0,
+      date: friday,
+      last_day: Date { year: 2027, month: 6, day: 3 },
+    },
+  }
+}
+
+fn may_issue(issued: Certificate, id: Str = "gerda", before: State = finished_room()) -> Bool {
+  is_allowed(
+    :grower,
+    id: id,
+    before: before,
+    date: friday,
+    db => db.certificates.put("code", issued),
+  )
+}
+
+test "only its grower issues a certificate, and it has the room's date" {
+  expect may_issue(two_days()) and not may_issue(two_days(), id: each("aart", "keeper"))
+  var backdated = two_days()
+  backdated.statement.date = tuesday
+  expect not may_issue(backdated)
+  waiting = State { ..finished_room(), day: Day { date: Date { ..friday, day: 6 } } }
+  expect not may_issue(two_days(), before: waiting)
+}
+
+type Lie = longer | more_reached | fewer_finished | other_variety | running_batch
+
+test "four in five of the finished vases behind a certificate reached its days" (lie: Lie) {
+  var issued = two_days(), before = finished_room()
+  match lie {
+    :longer => (issued.statement.days, issued.statement.reached) = (3, 0)
+    :more_reached => issued.statement.reached = 9
+    :fewer_finished => issued.statement.finished = 8
+    :other_variety => issued.statement.variety.flower = :tulip
+    :running_batch => before.add_vase(new_vase)
+  }
+
+  expect not may_issue(issued, before: before)
+}
+
+// Returns whether the rules let someone replace Gerda's certificate, or remove it.
+fn may_replace(role: Role, id: Str, was: Certificate, now: Certificate?) -> Bool {
+  var before = finished_room()
+  before.certificates.put("code", was)
+  is_allowed(role, id: id, before: before, date: friday, db => match now {
+    some(issued) => db.certificates.put("code", issued)
+    none => db.certificates.remove("code")
+  })
+}
+
+test "what a certificate states never changes, and one that has ended stays so" {
+  revoked = Certificate { ..two_days(), ending: :revoked_by_keeper }
+  var renamed = copy revoked
+  renamed.statement.grower.name = "Aart"
+  expect may_replace(:admin, "admin", two_days(), revoked)
+  expect not may_replace(:admin, "admin", two_days(), renamed)
+  expect not may_replace(:admin, "admin", two_days(), none)
+  expect not may_replace(:admin, "admin", revoked, two_days())
+}
+
 // ## Which names are of the same variety
 
 // The ways in which a keyboard, a tablet or a pasted list may write each piece of a name.

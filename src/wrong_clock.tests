@@ -6,7 +6,7 @@ import server/scenarios { Reply, TestClient, kill, move_clock, start, wait }
 import ./account { signed_in }
 import ./batch
 import ./closing { Closing }
-import ./helpers { Cast, march, next_day, room_with, set_up }
+import ./helpers { Cast, jump, march, next_day, room_with, set_up, signed_in_again }
 import ./judging
 import ./main { play }
 import ./results
@@ -15,17 +15,6 @@ import ./room
 import ./batches
 
 const april_1 = Date { year: 2027, month: 4, day: 1 }
-
-fn jump(days: Int) {
-  move_clock(24h * days)
-  wait(5s)
-}
-
-// A session only lasts 30 days by the clock.
-fn signed_in_again(room: Cast) -> Cast {
-  judges = ["jan", "joke", "joris"].map(name => signed_in(name))
-  Cast { ..room, keeper: signed_in("admin"), gerda: signed_in("gerda"), judges }
-}
 
 fn round_day(room: Cast) -> (Date, Bool) {
   round = room.judges[0].send(Server.judging.round())

@@ -1,0 +1,172 @@
+import time { Date }
+import server/scenarios { TestClient, anonymous, kill, start }
+import ./batch
+import ./certificate { Grower }
+import ./day
+import ./helpers { Cast, alike, empty_room, jump, signed_in_again, usual_room }
+import ./judging
+import ./main { play }
+import ./people { invited }
+import ./recent
+import ./results
+
+pub const avalanche = Variety { flower: :rose, name: "Avalanche" }
+
+fn date_of(text: Str) -> Date { Date.parse(text) else panic("no such date") }
+
+fn set_clock(date: Str) {
+  jump(date_of(date).day_number() - day.today(Clock.now()).day_number())
+}
+
+// Sets the clock, and signs everyone in again.
+fn on_date(room: Cast, date: Str) -> Cast {
+  set_clock(date)
+  signed_in_again(room)
+}
+
+pub fn certify(grower: TestClient, days: Int, batch: Int = 1) -> Text {
+  grower.send(Server.certificates.issue(batch, Seen.of(avalanche), days))
+}
+
+fn shown_at(code: Str) -> Shown { anonymous().send(Server.certificates.open(code)) }
+
+fn are_valid(codes: [Text]) -> List<Bool> { codes.map(code => shown_at(code).is_valid) }
+
+// Its days, and how many vases reached them, finished and were withdrawn.
+fn figures_at(code: Str) -> (Int, Int, Int, Int) {
+  stated = copy shown_at(code).statement
+  (stated.days, stated.reached, stated.finished, stated.withdrawn)
+}
+
+// The usual room on June 1, with the codes of Gerda's certificates for 6 days and for 5.
+fn certified_room() -> (Cast, List<Text>) {
+  room = on_date(usual_room(), "2027-06-01")
+  codes = [6, 5].map(days => certify(room.gerda, days))
+  (room, codes)
+}
+
+test "a grower certifies up to her recent figure, and anyone with the link can read it"
+    with scenarios {
+  play(() => {
+    (room, codes) = certified_room()
+    for days in [0, 7] {
+      expect certify(room.gerda, days) fails e and e.message.contains("from 1 to 6")
+    }
+
+    kill()
+    start([])
+    expect codes[0] != codes[1]
+    for index, (days, reached) in [(6, 8), (5, 9)] {
+      expect shown_at(codes[index]) == Shown {
+        is_valid: true,
+        statement: Statement {
+          grower: Grower { name: "gerda", email: "gerda@example.com" },
+          variety: avalanche,
+          days,
+          reached,
+          finished: 10,
+          withdrawn: 0,
+          date: date_of("2027-06-01"),
+          last_day: date_of("2027-08-30"),
+        },
+      }
+    }
+
+    // Changing any one character finds nothing.
+    code = codes[0]
+    for at in 0..code.size {
+      other = "{code[..at]}{if code[at] == '0' { "1" } else { "0" }}{code[at + 1..]}"
+      expect shown_at(other) fails e and e.kind is :not_found
+    }
+  })
+}
+
+test "a certificate outlasts a jump of the clock, and runs out after its last day" with scenarios {
+  play(() => {
+    (at_first, codes) = certified_room()
+    set_clock("2027-12-01")
+    expect are_valid(codes) == [false, false]
+    set_clock("2027-06-02")
+    expect are_valid(codes) == [true, true]
+
+    room = on_date(at_first, "2027-08-28")
+    expect shown_at(certify(room.gerda, 6)).is_valid
+    set_clock("2027-08-29")
+    expect certify(room.gerda, 6) fails e and e.message.contains("more than 180 days ago")
+    set_clock("2027-08-30")
+    expect are_valid(codes) == [true, true]
+    set_clock("2027-08-31")
+    expect are_valid(codes) == [false, false]
+  })
+}
+
+test "issuing under a wrong clock doesn't hold the room, and the certificate waits for its date"
+    with scenarios {
+  play(() => {
+    room = usual_room()
+    set_clock("2027-03-20")
+    code = certify(room.gerda, 6)
+    set_clock("2027-03-14")
+    expect room.judges[0].send(Server.judging.round()).date == date_of("2027-03-14")
+    expect are_valid([code, certify(room.gerda, 6)]) == [false, true]
+    set_clock("2027-03-20")
+    expect shown_at(code).is_valid
+  })
+}
+
+test "none is issued while the room waits for its clock" with scenarios {
+  play(() => {
+    room = usual_room()
+    set_clock("2027-03-12")
+    expect certify(room.gerda, 6) fails e
+      and e.message.contains("has reached 2027-03-13, but the server's clock says 2027-03-12")
+  })
+}
+
+test "nobody else can issue a grower's certificate" with scenarios {
+  play(() => {
+    (room, (aart, _)) = (usual_room(), invited("aart"))
+    expect certify(aart, 6) fails e and e.kind is :not_found
+    expect certify(room.judges[0], 6) fails e and e.kind is :forbidden
+    expect certify(room.keeper, 6) fails e
+      and e.message == "Only the grower can issue a certificate."
+    expect certify(anonymous(), 6) fails e and e.kind is :signed_out
+  })
+}
+
+test "a certificate isn't issued for another variety than the one that the grower saw"
+    with scenarios {
+  play(() => {
+    room = usual_room()
+    was = helpers.details(room.gerda_id, "Avalanche")
+    change = calls.Edit.of(was, helpers.details(room.gerda_id, "Red Naomi"))
+    _ = room.keeper.send(Server.batch.correct(1, change))
+    expect certify(room.gerda, 6) fails e and e.message.contains("moved this batch")
+    expect figures_at(certify(room.gerda, 6, batch: 2)) == (6, 8, 10, 0)
+  })
+}
+
+test "a certificate rests on complete batches, but can't go past a promise that has fallen"
+    with scenarios {
+  play(() => {
+    room = empty_room()
+    room.test_batches([alike(6, 9)])
+    room.test_batches([alike(7, 8)], standing: 1)
+    expect certify(room.gerda, 8) fails e and e.message.contains("no recent figure")
+    room.keeper.send(Server.batch.withdraw(14, "Knocked over"))
+    expect room.gerda.send(Server.results.report(1)).summary.recent
+      == recent.Figure { days: 8, reached: 13, finished: 13, withdrawn: 1 }
+    eight_days = certify(room.gerda, 8)
+    expect figures_at(eight_days) == (8, 13, 13, 1)
+
+    room.test_batches([alike(4, 2)], standing: 1)
+    report = room.gerda.send(Server.results.report(1))
+    summary = report.summary
+    expect summary.promise == 2 and (summary.reached, summary.finished) == (17, 17)
+    expect summary.recent?.days == 8 and not summary.is_falling
+    expect report.batches.map(batch => batch.life) == [none, 8, 9]
+    expect shown_at(eight_days).is_valid
+    expect certify(room.gerda, 3) fails e and e.message.contains("from 1 to 2")
+    expect figures_at(certify(room.gerda, 2)) == (2, 13, 13, 1)
+  })
+}

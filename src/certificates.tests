@@ -1,14 +1,17 @@
 import time { Date }
-import server/scenarios { TestClient, anonymous, kill, start }
+import server/scenarios { TestClient, anonymous, kill, move_clock, start }
 import ./batch
+import ./batches { Details }
 import ./certificate { Grower }
+import ./closing
 import ./day
-import ./helpers { Cast, alike, empty_room, jump, signed_in_again, usual_room }
+import ./helpers { Cast, alike, details, empty_room, jump, next_day, signed_in_again, usual_room }
 import ./judging
 import ./main { play }
 import ./people { invited }
-import ./recent
+import ./recent { Figure }
 import ./results
+import ./room
 
 pub const avalanche = Variety { flower: :rose, name: "Avalanche" }
 
@@ -36,6 +39,11 @@ fn are_valid(codes: [Text]) -> List<Bool> { codes.map(code => shown_at(code).is_
 fn figures_at(code: Str) -> (Int, Int, Int, Int) {
   stated = copy shown_at(code).statement
   (stated.days, stated.reached, stated.finished, stated.withdrawn)
+}
+
+fn correct(room: Cast, batch: Int, label: Details) {
+  was = copy room.keeper.send(Server.batch.get(batch)).details
+  _ = room.keeper.send(Server.batch.correct(batch, calls.Edit.of(was, label)))
 }
 
 // The usual room on June 1, with the codes of Gerda's certificates for 6 days and for 5.
@@ -138,9 +146,7 @@ test "a certificate isn't issued for another variety than the one that the growe
     with scenarios {
   play(() => {
     room = usual_room()
-    was = helpers.details(room.gerda_id, "Avalanche")
-    change = calls.Edit.of(was, helpers.details(room.gerda_id, "Red Naomi"))
-    _ = room.keeper.send(Server.batch.correct(1, change))
+    correct(room, 1, details(room.gerda_id, "Red Naomi"))
     expect certify(room.gerda, 6) fails e and e.message.contains("moved this batch")
     expect figures_at(certify(room.gerda, 6, batch: 2)) == (6, 8, 10, 0)
   })
@@ -155,7 +161,7 @@ test "a certificate rests on complete batches, but can't go past a promise that 
     expect certify(room.gerda, 8) fails e and e.message.contains("no recent figure")
     room.keeper.send(Server.batch.withdraw(14, "Knocked over"))
     expect room.gerda.send(Server.results.report(1)).summary.recent
-      == recent.Figure { days: 8, reached: 13, finished: 13, withdrawn: 1 }
+      == Figure { days: 8, reached: 13, finished: 13, withdrawn: 1 }
     eight_days = certify(room.gerda, 8)
     expect figures_at(eight_days) == (8, 13, 13, 1)
 
@@ -168,5 +174,137 @@ test "a certificate rests on complete batches, but can't go past a promise that 
     expect shown_at(eight_days).is_valid
     expect certify(room.gerda, 3) fails e and e.message.contains("from 1 to 2")
     expect figures_at(certify(room.gerda, 2)) == (2, 13, 13, 1)
+  })
+}
+
+// ## Endings
+
+type LastVase = withdrawn | discarded_at_midnight | discarded_by_closing
+
+test "a weak batch ends a certificate once it's complete, and a strong one doesn't revive it" (
+  last_vase: LastVase,
+) with scenarios {
+  play(() => {
+    (room, codes) = certified_room()
+    at_first = codes.map(shown_at)
+    _ = helpers.set_up(room.keeper, room.gerda_id, "Avalanche", 10)
+    jump(5)
+    for vase in 51..=60 { room.cast(vase, :keep) }
+    next_day()
+    for vase in 51..=59 { room.cast(vase, :discard(none)) }
+    next_day()
+    if last_vase is not :withdrawn { room.cast(60, :discard(none)) }
+    expect codes.map(shown_at) == at_first
+
+    match last_vase {
+      :withdrawn => room.keeper.send(Server.batch.withdraw(60, "Knocked over"))
+      :discarded_at_midnight => next_day()
+      :discarded_by_closing => {
+        closing = copy room.keeper.send(Server.room.today()).closing
+        room.keeper.send(Server.closing.close_day(Seen.of(closing)))
+      }
+    }
+
+    report = room.gerda.send(Server.results.report(1))
+    recent_batches = report.batches.filter(it => it.is_recent).map(it => it.number)
+    if last_vase is :withdrawn {
+      expect recent_batches == [5, 4]
+      expect report.summary.recent == Figure { days: 5, reached: 13, finished: 14, withdrawn: 1 }
+    } else {
+      expect recent_batches == [5]
+      expect report.summary.recent == Figure { days: 5, reached: 10, finished: 10, withdrawn: 0 }
+    }
+
+    afterward = [Shown { ..at_first[0], is_valid: false }, copy at_first[1]]
+    expect codes.map(shown_at) == afterward
+    room.test_batches([alike(10, 12)])
+    expect room.gerda.send(Server.results.report(1)).summary.recent?.days == 12
+    expect codes.map(shown_at) == afterward
+  })
+}
+
+test "a correction ends a certificate if it moves one of its batches, and moving it back is too late"
+    with scenarios {
+  play(() => {
+    ((room, codes), (_, aart_id)) = (certified_room(), invited("aart"))
+    (at_first, gerdas) = (codes.map(shown_at), details(room.gerda_id, "Avalanche"))
+    correct(room, 4, Details { ..gerdas, lot: "W09" })
+    correct(room, 4, Details { ..gerdas, variety: "AVALANCHE" })
+    correct(room, 1, details(aart_id, "Avalanche"))
+    expect codes.map(shown_at) == at_first
+
+    elsewhere = each(
+      details(aart_id, "Avalanche"),
+      details(room.gerda_id, "Red Naomi"),
+      details(room.gerda_id, "Avalanche", flower: :tulip),
+    )
+
+    for label in [elsewhere, gerdas] {
+      correct(room, 4, label)
+      expect codes.map(shown_at) == at_first.map(shown => Shown { ..shown, is_valid: false })
+    }
+  })
+}
+
+test "a correction ends a certificate if it brings in a weak batch" with scenarios {
+  play(() => {
+    ((room, codes), (_, aart_id)) = (certified_room(), invited("aart"))
+    room.test_batches([alike(10, 3)], grower_id: aart_id)
+    expect are_valid(codes) == [true, true]
+    correct(room, 5, details(room.gerda_id, "Avalanche"))
+    expect are_valid(codes) == [false, false]
+  })
+}
+
+test "a correction ends a certificate if it takes away the strong batch that hid a weak one"
+    with scenarios {
+  play(() => {
+    (room, codes) = certified_room()
+    room.test_batches([alike(9, 5)], standing: 1)
+    room.test_batches([alike(10, 12)])
+    room.keeper.send(Server.batch.withdraw(60, "Knocked over"))
+    expect are_valid(codes) == [true, true]
+    correct(room, 6, details(room.gerda_id, "Red Naomi"))
+    expect are_valid(codes) == [false, true]
+  })
+}
+
+test "a fall ends a certificate even while a wrong clock has it looking expired" with scenarios {
+  play(() => {
+    (room, codes) = certified_room()
+    _ = helpers.set_up(room.keeper, room.gerda_id, "Avalanche", 3)
+    for vase in 51..=53 { room.cast(vase, :discard(none)) }
+    set_clock("2027-12-01")
+    set_clock("2027-06-01")
+    expect are_valid(codes) == [false, false]
+  })
+}
+
+// The day's votes will complete a weak batch 5, and batch 6 is strong but for one standing vase.
+fn about_to_fall() -> (Cast, List<Text>) {
+  (room, codes) = certified_room()
+  _ = helpers.set_up(room.keeper, room.gerda_id, "Avalanche", 3)
+  room.test_batches([alike(10, 12)], standing: 1)
+  for vase in 51..=53 { room.cast(vase, :discard(none)) }
+  (room, codes)
+}
+
+test "if the midnight job is late, a fall counts though the withdrawal that closes the day undoes it"
+    with scenarios {
+  play(() => {
+    (room, codes) = about_to_fall()
+    move_clock(24h)
+    room.keeper.send(Server.batch.withdraw(64, "Knocked over"))
+    expect room.gerda.send(Server.results.report(1)).summary.recent?.days == 12
+    expect are_valid(codes) == [false, false]
+  })
+}
+
+test "if the midnight job is late, a new certificate still goes by yesterday's votes"
+    with scenarios {
+  play(() => {
+    (room, _) = about_to_fall()
+    move_clock(24h)
+    expect certify(room.gerda, 5) fails e and e.message.contains("at least 1 day")
   })
 }

@@ -88,6 +88,8 @@ pub fn State.relabel(edit self, keeper: Staff, number: Int, label: Label) {
 
   @add_insider(label.grower_id)
   @batches.put(number, Batch { ..saved, label })
+  @end_unfounded(saved.label)
+  @end_unfounded(label)
 }
 
 pub fn State.delete_batch(edit self, keeper: Staff, number: Int) {
@@ -118,6 +120,7 @@ pub fn State.withdraw(edit self, keeper: Staff, tx: Tx, number: Int, reason: Rea
   vase.withdrawal = Withdrawal { day: vase.day_on(@day.date), reason }
   prove fits_day(vase, @day) == fits_day(standing, @day)
   @vases.put(number, vase)
+  @review_if_complete(vase.batch)
 }
 
 // ## Certificates
@@ -140,6 +143,31 @@ pub fn State.issue(edit self, results: Results, edit tx: Tx, variety: Variety, d
   code = tx.new_id()
   @certificates.insert(code, issued)
   code
+}
+
+// While a batch is running, nothing in it may show on a link, which a judge might hold.
+fn State.review_if_complete(edit self, batch: Int) {
+  if @is_running(batch) { return }
+  @end_unfounded(@batches.get(batch)?.label else panic("every vase belongs to a batch"))
+}
+
+// Ends each certificate for this label's grower and variety that has lost its grounds. That goes
+// for one that's outside its dates too, since the clock may be wrong.
+fn State.end_unfounded(edit self, label: Label) {
+  unended = @unended_for(label)
+  if unended.is_empty() { return }
+  figure = @recent_days(label)
+  for (code, issued) in unended {
+    if @moved_batch(issued) is some(batch) {
+      @certificates.put(code, Certificate { ..issued, ending: :moved(batch) })
+      continue
+    }
+
+    days = figure else panic("the batches that it rests on are enough for a figure")
+    if days < issued.statement.days {
+      @certificates.put(code, Certificate { ..issued, ending: :figure_fell(days) })
+    }
+  }
 }
 
 // ## Votes and days
@@ -233,8 +261,10 @@ fn State.count_votes(edit self) {
   }
 
   if @day.is_closed { return }
+  running = @running_batches()
   @vases = @vases_once_closed()
   @day.is_closed = true
+  for batch in running { @review_if_complete(batch) }
 }
 
 fn State.vases_once_closed(self) -> Vases {

@@ -173,6 +173,17 @@ pub State is saved_state.Stored {
       certificates_stand(before, after),
     )
     proved require kept_statements
+
+    tx.guard_rule(
+      "a certificate ends once the recent figure is below its days, or one of its batches is moved",
+      certificates_have_grounds(before, after),
+    )
+
+    kept_secret = tx.keeps_rule(
+      "unless it's revoked, a certificate only ends when a batch is completed or corrected",
+      endings_wait_for_batches(before, after),
+    )
+    proved require kept_secret
   }
 
   // These are also tested on all the rows that a new release starts with.
@@ -342,7 +353,7 @@ fn certificates_are_true(before: State, after: State) -> Bool {
     (none, some(issued)) = (was, new) else return true
     vases = issued.batches.flat_map(it => after.vases.all_with_key(by => by.batch, it).values())
     (stated, lives) = (issued.statement, vases.filter_map(vase => vase.finished_life()))
-    after.has_batches_of(issued)
+    after.moved_batch(issued) is none
       and not vases.any(vase => vase.is_standing())
       and stated.finished == lives.size
       and stated.reached == lives.count(life => life >= stated.days)
@@ -350,17 +361,45 @@ fn certificates_are_true(before: State, after: State) -> Bool {
   })
 }
 
-// Whether the batches that this rests on are all labeled with its grower and its variety.
-fn State.has_batches_of(self, issued: Certificate) -> Bool {
-  issued.batches.all(
-    number => @batches.get(number) is some(batch) and batch.label.is_named_by(issued)
-  )
-}
-
 fn certificates_stand(before: State, after: State) -> Bool {
   after.certificates.all_changes(before.certificates, (_, old_one, new_one) => {
     was = old_one else return true
     was.ending is none and new_one is some(now) and now == Certificate { ..was, ending: now.ending }
+  })
+}
+
+fn certificates_have_grounds(before: State, after: State) -> Bool {
+  are_vases_same = after.vases.all_changes(before.vases, (_, _, _) => false)
+  running = if are_vases_same { [] } else { before.running_batches() }
+  running.all(number => {
+    batch = after.batches.get(number) else return true
+    after.is_running(number) or after.has_grounds_for(batch.label)
+  })
+    and after.batches.all_changes(before.batches, (_, old_batch, new_batch) => {
+      (some(was), some(batch)) = (old_batch, new_batch) else return true
+      after.has_grounds_for(was.label) and after.has_grounds_for(batch.label)
+    })
+}
+
+fn State.has_grounds_for(self, label: Label) -> Bool {
+  unended = @unended_for(label)
+  if unended.is_empty() { return true }
+  days = @recent_days(label) else return false
+  unended.all(((_, issued)) => issued.statement.days <= days and @moved_batch(issued) is none)
+}
+
+// A judge who saw a link change sooner would know whose standing vases they were.
+fn endings_wait_for_batches(before: State, after: State) -> Bool {
+  is_corrected =
+    not after.batches.all_changes(before.batches, (_, was, now) => was is none or now is none)
+  is_corrected or after.certificates.all_changes(before.certificates, (_, was, new) => {
+    (some(_), some(ended)) = (was, new) else return true
+    ended.ending is some(:revoked_by_grower | :revoked_by_keeper)
+      or before.running_batches().any(number => {
+        not after.is_running(number)
+          and before.batches.get(number) is some(batch)
+          and batch.label.is_named_by(ended)
+      })
   })
 }
 

@@ -80,10 +80,16 @@ pub VaseIndexes is store.Indexes<Int, Vase> {
 
 type Vases = store.Table<Int, Vase, store.InMemory, VaseIndexes>
 
-pub data CertificateIndexes { grower: store.Index<Text> }
+pub data CertificateIndexes {
+  grower: store.Index<Text>,
+  unended: store.Index<Text>,  // The grower, until the certificate has ended.
+}
 
 pub CertificateIndexes is store.Indexes<Text, Certificate> {
-  fn add_keys(edit self, _code: Text, issued: Certificate) { @grower.add(issued.grower_id) }
+  fn add_keys(edit self, _code: Text, issued: Certificate) {
+    @grower.add(issued.grower_id)
+    if issued.ending is none { @unended.add(issued.grower_id) }
+  }
 }
 
 type Certificates = store.Table<Text, Certificate, store.InMemory, CertificateIndexes>
@@ -125,6 +131,29 @@ pub const store_options: saved_state.Options = saved_state.Options {
 
 fn State.standing(self) -> List<(Int, Vase)> {
   @vases.all_with_key(it => it.is_standing, true).to_list()
+}
+
+fn State.is_running(self, batch: Int) -> Bool { @vases.count_by(it => it.standing_in, batch) > 0 }
+
+fn State.running_batches(self) -> List<Int> {
+  Set.of(@standing().map(((_, vase)) => vase.batch)).keys()
+}
+
+// The certificates for this label's grower and variety that haven't ended, with their codes.
+fn State.unended_for(self, label: Label) -> List<(Text, Certificate)> {
+  growers = @certificates.all_with_key(it => it.unended, label.grower_id).to_list()
+  growers.filter(((_, issued)) => label.is_named_by(issued))
+}
+
+// Returns a batch that this rests on, and that's no longer labeled with its grower and variety.
+fn State.moved_batch(self, issued: Certificate) -> Int? {
+  issued.batches.first_where(number => {
+    not (@batches.get(number) is some(batch) and batch.label.is_named_by(issued))
+  })
+}
+
+fn State.recent_days(self, label: Label) -> Int? {
+  recent.figure_for(@outcomes(Results { grower_id: label.grower_id }, label.variety_key()))?.days
 }
 
 fn State.has_batch(self, id: Str) -> Bool { @batches.count_by(it => it.grower, id) > 0 }

@@ -418,6 +418,41 @@ test "what a certificate states never changes, and one that has ended stays so" 
   expect not may_replace(:admin, "admin", revoked, two_days())
 }
 
+// That room, with her certificate, and with two standing vases in her batch 2. They've had no keep
+// verdict, so if one is discarded, her recent figure will be 1 once the batch is complete.
+fn certified_room() -> State {
+  var db = State { ..finished_room(), last_batch: 2 }
+  db.certificates.put("code", two_days())
+  db.batches.put(2, roses())
+  for _ in 0..2 { db.add_vase(Vase { ..new_vase, batch: 2 }) }
+  db.votes.put((friday, 11, "jan"), :discard(none))
+  db
+}
+
+test "a certificate ends once the recent figure is below its days, or one of its batches is moved" {
+  var before = certified_room()
+  before.votes.put((friday, 12, "jan"), :discard(none))
+  (moves, ends) = (each(false, true), each(false, true))
+  expect is_allowed(:keeper, before: before, date: friday, db => {
+    if moves {
+      db.batches.put(1, Batch { ..roses(), label: Label { ..roses().label, flower: :tulip } })
+      db.end_unfounded(roses().label)
+    } else {
+      db.count_votes()
+    }
+
+    if not ends { db.certificates = copy before.certificates }
+  }) == ends
+}
+
+test "unless it's revoked, a certificate only ends when a batch is completed or corrected" {
+  expect is_allowed(:keeper, before: certified_room(), date: friday, db => db.count_votes())
+  expect not is_allowed(:keeper, before: certified_room(), date: friday, db => {
+    db.count_votes()
+    db.certificates.put("code", Certificate { ..two_days(), ending: :figure_fell(1) })
+  })
+}
+
 // ## Which names are of the same variety
 
 // The ways in which a keyboard, a tablet or a pasted list may write each piece of a name.

@@ -127,9 +127,21 @@ fn State.outcomes(self, results: Results, key: (Flower, Text)) -> List<recent.Ou
   )
 }
 
+// The oldest comes first. Each has the code for its link.
+pub fn State.issued_certificates(self, results: Results) -> List<(Text, Certificate)> {
+  @certificates.all_with_key(it => it.grower, results.grower_id).to_list()
+}
+
 // A keeper sees a grower's results, but doesn't speak for them.
 pub fn Results.may_certify(self, id: Str, rank: Int) -> Bool {
   id == @grower_id and roles.with_rank(rank) is :grower
+}
+
+// Returns how it would end if this person revoked it. A link gives no right to.
+fn revocation_by(id: Str, rank: Int, issued: Certificate) -> certificate.Ending {
+  if id == issued.grower_id { return :revoked_by_grower }
+  if roles.with_rank(rank).keeps_room() { return :revoked_by_keeper }
+  fail no_such_certificate()
 }
 
 // ## What anyone with a link sees
@@ -148,6 +160,11 @@ pub fn State.name_of(self, _keeper: Staff, id: Str) -> Text { @names.get(id) els
 pub fn State.is_insider(self, _keeper: Staff, id: Str) -> Bool { @insiders.has(id) }
 
 pub fn State.all_batches(self, _keeper: Staff) -> List<(Int, Batch)> { @batches.all().to_list() }
+
+// The ids of everyone who has issued a certificate.
+pub fn State.certifiers(self, _keeper: Staff) -> List<Text> {
+  @insiders.all().keys().filter(id => @certificates.count_by(it => it.grower, id) > 0)
+}
 
 pub fn State.batch(self, _keeper: Staff, number: Int) -> Batch {
   @batches.get(number) else fail calls.not_found("There's no such batch.")

@@ -1,8 +1,11 @@
 // The certificates that growers hand to buyers. Each is known by the code in its link, which the
 // log mustn't show, so no parameter here is called `id` (routes.stet).
 import calls { Seen }
+import fields
+import time { Date }
 import server/backend { Now, Tx, User }
-import ./certificate { Statement, Variety }
+import ../share/flowers { Flower }
+import ./certificate { Certificate, Ending, Statement, Variety }
 import ./state { State }
 
 // Certifies the variety that this batch is of, and returns the new code. `seen` is that variety as
@@ -31,3 +34,43 @@ export query open(db: State, now: Now, code: Text) -> Shown by anyone {
   found = db.certificate_at(code)
   Shown { statement: found.statement, is_valid: found.is_valid_on(db.day.at(now).date) }
 }
+
+// A certificate as its grower and the keepers see it. One that has expired may have ended too.
+pub data Listed {
+  code: Text,
+  flower: Flower,
+  variety: Text,
+  days: Int,
+  date: Date,
+  last_day: Date,
+  is_valid: Bool,
+  is_expired: Bool,
+  ending: Ending?,
+}
+
+pub Listed is fields.Fields
+
+// The newest comes first. With no `grower_id`, it gives the caller's own.
+export query list(user: User, db: State, now: Now, grower_id: Text?) -> List<Listed> {
+  results = state.results_of(user, grower_id else user.id)
+  today = db.day.at(now).date
+  db.issued_certificates(results).map(((code, issued)) => listed(code, issued, today)).reversed()
+}
+
+fn listed(code: Str, issued: Certificate, today: Date) -> Listed {
+  stated = issued.statement
+  Listed {
+    code,
+    flower: stated.variety.flower,
+    variety: stated.variety.name,
+    days: stated.days,
+    date: stated.date,
+    last_day: stated.last_day,
+    is_valid: issued.is_valid_on(today),
+    is_expired: stated.last_day < today,
+    ending: issued.ending,
+  }
+}
+
+// What it states can't have changed since they looked, so this takes no `Seen`.
+export mutation revoke(edit db: State, edit tx: Tx, code: Text) { db.revoke(tx, code) }

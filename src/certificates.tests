@@ -12,6 +12,7 @@ import ./people { invited }
 import ./recent { Figure }
 import ./results
 import ./room
+import ./growers
 
 pub const avalanche = Variety { flower: :rose, name: "Avalanche" }
 
@@ -39,6 +40,13 @@ fn are_valid(codes: [Text]) -> List<Bool> { codes.map(code => shown_at(code).is_
 fn figures_at(code: Str) -> (Int, Int, Int, Int) {
   stated = copy shown_at(code).statement
   (stated.days, stated.reached, stated.finished, stated.withdrawn)
+}
+
+// Why each of Gerda's certificates has ended, oldest first. She and the keeper are told the same.
+fn endings(room: Cast) -> List<Ending?> {
+  hers = room.gerda.send(Server.certificates.list(none))
+  expect room.keeper.send(Server.certificates.list(room.gerda_id)) == hers
+  hers.map(it => it.ending).reversed()
 }
 
 fn correct(room: Cast, batch: Int, label: Details) {
@@ -217,6 +225,7 @@ test "a weak batch ends a certificate once it's complete, and a strong one doesn
 
     afterward = [Shown { ..at_first[0], is_valid: false }, copy at_first[1]]
     expect codes.map(shown_at) == afterward
+    expect endings(room) == [some(:figure_fell(5)), none]
     room.test_batches([alike(10, 12)])
     expect room.gerda.send(Server.results.report(1)).summary.recent?.days == 12
     expect codes.map(shown_at) == afterward
@@ -226,7 +235,7 @@ test "a weak batch ends a certificate once it's complete, and a strong one doesn
 test "a correction ends a certificate if it moves one of its batches, and moving it back is too late"
     with scenarios {
   play(() => {
-    ((room, codes), (_, aart_id)) = (certified_room(), invited("aart"))
+    ((room, codes), (aart, aart_id)) = (certified_room(), invited("aart"))
     (at_first, gerdas) = (codes.map(shown_at), details(room.gerda_id, "Avalanche"))
     correct(room, 4, Details { ..gerdas, lot: "W09" })
     correct(room, 4, Details { ..gerdas, variety: "AVALANCHE" })
@@ -242,6 +251,8 @@ test "a correction ends a certificate if it moves one of its batches, and moving
     for label in [elsewhere, gerdas] {
       correct(room, 4, label)
       expect codes.map(shown_at) == at_first.map(shown => Shown { ..shown, is_valid: false })
+      expect endings(room) == [some(:moved(4)), some(:moved(4))]
+      expect aart.send(Server.certificates.list(none)).is_empty()
     }
   })
 }
@@ -306,5 +317,58 @@ test "if the midnight job is late, a new certificate still goes by yesterday's v
     (room, _) = about_to_fall()
     move_clock(24h)
     expect certify(room.gerda, 5) fails e and e.message.contains("at least 1 day")
+  })
+}
+
+// ## Listing and revoking
+
+test "a link lets nobody list or revoke a grower's certificates" with scenarios {
+  play(() => {
+    ((room, codes), (aart, _)) = (certified_room(), invited("aart"))
+    for outsider in [aart, copy room.judges[0], anonymous()] {
+      expect outsider.send(Server.certificates.open(codes[0])).is_valid
+      expect outsider.send(Server.certificates.list(room.gerda_id)) fails e
+        and e.kind is :not_found | :forbidden | :signed_out
+      expect outsider.send(Server.certificates.revoke(codes[0])) fails e
+        and e.kind is :not_found | :signed_out
+    }
+
+    expect are_valid(codes) == [true, true]
+  })
+}
+
+test "the keeper or the grower revokes one certificate, which keeps its first reason"
+    with scenarios {
+  play(() => {
+    (room, codes) = certified_room()
+    at_first = codes.map(shown_at)
+    room.keeper.send(Server.certificates.revoke(codes[0]))
+    expect codes.map(shown_at) == [Shown { ..at_first[0], is_valid: false }, copy at_first[1]]
+    for code in codes { room.gerda.send(Server.certificates.revoke(code)) }
+    expect are_valid(codes) == [false, false]
+    expect endings(room) == [some(:revoked_by_keeper), some(:revoked_by_grower)]
+  })
+}
+
+test "revoking works whichever way the clock is wrong, and doesn't hold the room" with scenarios {
+  play(() => {
+    room = usual_room()
+    code = certify(room.gerda, 6)
+    set_clock(each("2027-03-10", "2027-03-20"))
+    room.gerda.send(Server.certificates.revoke(code))
+    set_clock("2027-03-14")
+    expect room.judges[0].send(Server.judging.round()).date == date_of("2027-03-14")
+    expect not shown_at(code).is_valid
+  })
+}
+
+test "a keeper can still find the certificates of a grower who has no batch left" with scenarios {
+  play(() => {
+    ((room, codes), (_, aart_id)) = (certified_room(), invited("aart"))
+    for batch in 1..=4 { correct(room, batch, details(aart_id, "Avalanche")) }
+    everyone = room.keeper.send(Server.growers.list())
+    expect everyone.map(it => (copy it.id, it.batches)) == [(aart_id, 4), (copy room.gerda_id, 0)]
+    expect room.keeper.send(Server.certificates.list(room.gerda_id)).map(it => it.code)
+      == codes.reversed()
   })
 }

@@ -145,6 +145,13 @@ pub fn State.issue(edit self, results: Results, edit tx: Tx, variety: Variety, d
   code
 }
 
+// This isn't a record either. One that has already ended keeps its reason.
+pub fn State.revoke(edit self, tx: Tx, code: Str) {
+  issued = @certificate_at(code)
+  ending = revocation_by(tx.user_id, tx.role, issued)
+  if issued.ending is none { @certificates.put(code, Certificate { ..issued, ending }) }
+}
+
 // While a batch is running, nothing in it may show on a link, which a judge might hold.
 fn State.review_if_complete(edit self, batch: Int) {
   if @is_running(batch) { return }

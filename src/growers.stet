@@ -1,10 +1,10 @@
-// The keeper's list of everyone who has had a batch tested.
+// The keeper's list of everyone who has a batch or a certificate.
 import fields
 import time { Date }
 import server/backend { Staff }
 import ./state { Batch, State }
 
-pub data Grower { id: Text, name: Text, varieties: Int, batches: Int, latest: Date }
+pub data Grower { id: Text, name: Text, varieties: Int, batches: Int, latest: Date? }
 
 pub Grower is fields.Fields
 
@@ -14,11 +14,13 @@ export query list(keeper: Staff, db: State) -> List<Grower> {
     by_grower.get_or_insert(batch.label.grower_id, []).push(batch)
   }
 
+  // Corrections may have taken all of their batches, and their certificates still have to be found.
+  for id in db.certifiers(keeper) { _ = by_grower.get_or_insert(id, []) }
   by_grower.map((id, batches) => Grower {
     id,
     name: db.name_of(keeper, id),
     varieties: Set.of(batches.map(batch => batch.label.variety_key())).size,
     batches: batches.size,
-    latest: batches.last()?.set_up_on else panic("each group has a batch"),
+    latest: batches.last()?.set_up_on,
   })
 }

@@ -174,6 +174,12 @@ pub State is saved_state.Stored {
     )
     proved require kept_statements
 
+    kept_revocations = tx.keeps_rule(
+      "only its grower or a keeper revokes a certificate",
+      revocations_are_fair(before, after, tx.user_id, is_keeper),
+    )
+    proved require kept_revocations
+
     tx.guard_rule(
       "a certificate ends once the recent figure is below its days, or one of its batches is moved",
       certificates_have_grounds(before, after),
@@ -365,6 +371,17 @@ fn certificates_stand(before: State, after: State) -> Bool {
   after.certificates.all_changes(before.certificates, (_, old_one, new_one) => {
     was = old_one else return true
     was.ending is none and new_one is some(now) and now == Certificate { ..was, ending: now.ending }
+  })
+}
+
+fn revocations_are_fair(before: State, after: State, user_id: Str, is_keeper: Bool) -> Bool {
+  after.certificates.all_changes(before.certificates, (_, _, new) => {
+    issued = new else return true
+    match issued.ending {
+      some(:revoked_by_grower) => user_id == issued.grower_id
+      some(:revoked_by_keeper) => is_keeper
+      else => true
+    }
   })
 }
 

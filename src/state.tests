@@ -418,6 +418,14 @@ test "what a certificate states never changes, and one that has ended stays so" 
   expect not may_replace(:admin, "admin", revoked, two_days())
 }
 
+test "only its grower or a keeper revokes a certificate" (role: Role) {
+  by_keeper = Certificate { ..two_days(), ending: :revoked_by_keeper }
+  by_grower = Certificate { ..two_days(), ending: :revoked_by_grower }
+  expect may_replace(role, role.name, two_days(), by_keeper) == role.keeps_room()
+  expect not may_replace(role, role.name, two_days(), by_grower)
+  expect may_replace(:grower, "gerda", two_days(), by_grower)
+}
+
 // That room, with her certificate, and with two standing vases in her batch 2. They've had no keep
 // verdict, so if one is discarded, her recent figure will be 1 once the batch is complete.
 fn certified_room() -> State {

@@ -31,7 +31,7 @@ view GrowersScreen() at "/growers" in Shell {
     view cell(grower, field) {
       match field {
         "name" => <a class="row-link" href="/growers/{grower.id}">{grower.name}</a>
-        "latest" => "{locale.date(grower.latest)}"
+        "latest" => if grower.latest is some(date) { "{locale.date(date)}" }
         else => "{@table.cell_text(grower, field)}"
       }
     }

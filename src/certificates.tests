@@ -1,5 +1,6 @@
+import test_tabs { css, open_tab }
 import time { Date }
-import server/scenarios { TestClient, anonymous, kill, move_clock, start }
+import server/scenarios { TestClient, anonymous, becomes_true, kill, move_clock, start }
 import ./batch
 import ./batches { Details }
 import ./certificate { Grower }
@@ -13,6 +14,8 @@ import ./recent { Figure }
 import ./results
 import ./room
 import ./growers
+import ./reset
+import ./account
 
 pub const avalanche = Variety { flower: :rose, name: "Avalanche" }
 
@@ -371,4 +374,100 @@ test "a keeper can still find the certificates of a grower who has no batch left
     expect room.keeper.send(Server.certificates.list(room.gerda_id)).map(it => it.code)
       == codes.reversed()
   })
+}
+
+// ## The link's page
+
+test "a visitor reads all that a certificate states, and then sees it end, with no reason"
+    with scenarios, test_tabs {
+  play(() => {
+    room = empty_room()
+    room.test_batches([[5, 6, 7, 7, 8, 4, 7, 7, 8, 9]], standing: 1)
+    room.keeper.send(Server.batch.withdraw(11, "Knocked over"))
+    correct(room, 1, Details { ..details(room.gerda_id, "Avalanche"), lot: "W09" })
+    code = certify(room.gerda, 5)
+    tab = open_tab("/certificates/{code}")
+    stated = css(".subject > *, .finding p, .dates dt, .dates dd")
+    lines: List<Text> = [
+      "Rose",
+      "Avalanche",
+      "Grown by gerda",
+      "gerda@example.com",
+      "5 days",
+      "Reached by 9 of 10 finished vases in the grower's recent batches",
+      "1 withdrawn, which doesn't count",
+      "Issued on",
+      "March 12, 2027",
+      "Last valid day",
+      "June 10, 2027",
+    ]
+
+    expect tab.texts(css(".stamp")) == ["Valid"] and tab.texts(stated) == lines
+    address = copy tab.texts(css(".address"))[0]
+    expect address.starts_with("http") and address.ends_with("/certificates/{code}")
+
+    room.keeper.send(Server.certificates.revoke(code))
+    expect becomes_true(5s, () => tab.texts(css(".stamp")) == ["Not valid"])
+    expect tab.texts(stated) == lines
+    for hidden in ["revoked", "W09", "2027-03-01", "wilting", "Knocked", "batch", room.gerda_id] {
+      expect not tab.received_text().contains(hidden)
+    }
+
+    tab.visit("/certificates/{code}0")
+    expect tab.texts(css("h1")) == ["There's no such certificate."]
+  })
+}
+
+test "a link opens for someone whose session has run out" with scenarios, test_tabs {
+  play(() => {
+    room = usual_room()
+    code = certify(room.gerda, 6)
+    tab = room.gerda.open_tab("/certificates/{code}")
+    jump(40)
+    if each(false, true) { tab.reload() }
+    expect tab.is_visible("Valid") and tab.count(css("dialog")) == 0
+  })
+}
+
+test "a certificate prints on one A4 sheet with its link and its stamp, even with the longest names"
+    with scenarios, test_tabs {
+  set_time_limit(2m)
+  play(() => {
+    room = empty_room()
+    (is_grower_long, is_variety_long) = each((false, false), (false, true), (true, true))
+    (grower, id) = if is_grower_long {
+      longest_named(room)
+    } else {
+      (copy room.gerda, copy room.gerda_id)
+    }
+
+    room.test_batches([alike(10, 1)], standing: 1, grower_id: id)
+    room.keeper.send(Server.batch.withdraw(11, "Knocked over"))
+    name = if is_variety_long { "W".repeat(60) } else { "Avalanche" }
+    correct(room, 1, details(id, name))
+    code = grower.send(Server.certificates.issue(1, Seen.of(Variety { flower: :rose, name }), 1))
+    if is_variety_long { grower.send(Server.certificates.revoke(code)) }
+
+    // Inside its margins, the sheet is 180 by 267 mm.
+    tab = open_tab("/certificates/{code}")
+    tab.resize(680, 1009)
+    tab.set_printing(true)
+    page = tab.bounding_box(css("main"))
+    expect page.y + page.height <= 1009.0 and not tab.overflows_horizontally(css("main"))
+    expect tab.is_visible(if is_variety_long { "Not valid" } else { "Valid" })
+    expect tab.is_visible(css(".address")) and not tab.is_visible("Print")
+  })
+}
+
+// A grower whose name and address are as long as they can be.
+fn longest_named(room: Cast) -> (TestClient, Text) {
+  local = "w".repeat(64)
+  email = "{local}@{"w".repeat(62)}.{"w".repeat(61)}.{"w".repeat(60)}.com"
+  since = scenarios.checkpoint()
+  id = room.keeper.send(Server.people.invite("W".repeat(100), email, :grower))
+  expect becomes_true(20s, () => not since.outgoing_calls("MAIL {email}").is_empty())
+  link = copy scenarios.last_as_reply(since.outgoing_calls("MAIL {email}")).body.lines()[0]
+  anonymous().send(Server.reset.set_password(link.cut('#').1 else "", "a-password"))
+  login = anonymous().post_call(Server.account.sign_in(email, "a-password"))
+  (scenarios.as_user(local).with_login(login), id)
 }

@@ -3,7 +3,6 @@ import calls { Seen }
 import tasks
 import time { Date }
 import server/scenarios { Reply, TestClient, kill, move_clock, start, wait }
-import ./account { signed_in }
 import ./batch
 import ./closing { Closing }
 import ./helpers { Cast, jump, march, next_day, room_with, set_up, signed_in_again }

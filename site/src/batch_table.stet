@@ -14,7 +14,8 @@ pub view BatchTable(batches: List<BatchResult>) {
     column("withdrawn", "Withdrawn", numeric: true),
     column("life", "Four-in-five life", numeric: true),
   ]
-  live table = data_table.table(batches, batch => "{batch.number}", @columns, default_sort: "-number")
+  live table =
+    data_table.table(batches, batch => "{batch.number}", @columns, default_sort: "-number")
 
   <data_table.Table table={@table} label="Batches">
     view cell(batch, field) {
@@ -27,7 +28,9 @@ pub view BatchTable(batches: List<BatchResult>) {
         "life" => if batch.life is some(days) {
           <strong>{words.days(days)}</strong>
         } else {
-          <span class="muted">{if batch.standing > 0 { "Running" } else { "None finished" }}</span>
+          <span class="muted">
+            {if batch.standing > 0 { "Running" } else { "None finished" }}
+          </span>
         }
         else => "{@table.cell_text(batch, field)}"
       }

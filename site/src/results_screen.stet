@@ -80,6 +80,7 @@ pub view Promise(variety: Summary) {
 
 pub view RecentFigure(variety: Summary) {
   figure = variety.recent else return
+
   <div class="recent">
     <p>"Recent batches: " <strong>{words.days(figure.days)}</strong></p>
     <p class="muted">{words.reached(figure.reached, figure.finished)}</p>

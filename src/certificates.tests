@@ -1,6 +1,6 @@
 import test_tabs { css, open_tab }
 import time { Date }
-import server/scenarios { TestClient, anonymous, becomes_true, kill, move_clock, start }
+import server/scenarios { TestClient, anonymous, becomes_true, kill, move_clock, start, wait }
 import ./batch
 import ./batches { Details }
 import ./certificate { Grower }
@@ -470,4 +470,66 @@ fn longest_named(room: Cast) -> (TestClient, Text) {
   anonymous().send(Server.reset.set_password(link.cut('#').1 else "", "a-password"))
   login = anonymous().post_call(Server.account.sign_in(email, "a-password"))
   (scenarios.as_user(local).with_login(login), id)
+}
+
+// ## The screens of the grower and the keeper
+
+test "a grower and the keeper each find her certificates, with their links and reasons"
+    with scenarios, test_tabs {
+  play(() => {
+    ((at_first, codes), (_, aart_id)) = (certified_room(), invited("aart"))
+    at_first.test_batches([alike(10, 5)])
+    correct(at_first, 3, details(aart_id, "Avalanche"))
+    valid = certify(at_first.gerda, 4)
+    set_clock("2027-06-20")
+    early = certify(at_first.gerda, 3)
+    room = on_date(at_first, "2027-06-10")
+    tabs = [room.gerda.open_tab("/"), room.keeper.open_tab("/growers")]
+    tabs[0].click("Certificates")
+    tabs[1].click("gerda")
+    for tab in tabs {
+      expect tab.texts(css("tbody td")).chunks(6).map(cells => cells[..5].join("|")) == [
+        "Avalanche Rose|3 days|Jun 20, 2027|Sep 18, 2027|Not valid The room hasn't reached its date.",
+        "Avalanche Rose|4 days|Jun 8, 2027|Sep 6, 2027|Valid",
+        "Avalanche Rose|5 days|Jun 1, 2027|Aug 30, 2027|Not valid Batch 3, which it rested on, was moved to another grower or variety.",
+        "Avalanche Rose|6 days|Jun 1, 2027|Aug 30, 2027|Not valid The recent figure fell to 5 days.",
+      ]
+
+      for index, code in [early, valid, codes[1], codes[0]] {
+        link = css("tbody tr:nth-child({index + 1}) a")
+        expect tab.attribute(link, "href") == "/certificates/{code}"
+      }
+
+      tab.click("Copy link to the 4-day certificate for Avalanche of Jun 8, 2027")
+      expect tab.copied()?.ends_with(".test/certificates/{valid}") == true
+    }
+
+    later = on_date(room, "2027-09-07").gerda.open_tab("/certificates")
+    expect later.texts(css("tbody tr:nth-child(2) .reason")) == ["Its last valid day has passed."]
+  })
+}
+
+test "the keeper and the grower each revoke one, after confirming" with scenarios, test_tabs {
+  play(() => {
+    (room, codes) = certified_room()
+    tabs = [room.keeper.open_tab("/growers/{room.gerda_id}"), room.gerda.open_tab("/certificates")]
+    for index, tab in tabs {
+      button = "Revoke the {6 - index}-day certificate for Avalanche of Jun 1, 2027"
+      wait(5s)
+      tab.click(button)
+      tab.click("Cancel")
+      expect shown_at(codes[index]).is_valid
+      tab.click(button)
+      tab.click("Revoke it")
+      expect not shown_at(codes[index]).is_valid and not tab.is_visible(button)
+    }
+
+    expect tabs[1].texts(css(".reason")) == ["The grower revoked it.", "A keeper revoked it."]
+  })
+}
+
+test "a grower with no certificate is told how to issue one" with scenarios, test_tabs {
+  play(() => {
+    expect invited("aart").0.open_tab("/certificates").has_text(css("main"), "open a variety")
+  })
 }

@@ -13,6 +13,7 @@ import ./batch_screen
 import ./batches_screen
 import ./cards_screen
 import ./certificate_screen
+import ./certificates_screen
 import ./growers_screen
 import ./people_screen
 import ./reset_screens

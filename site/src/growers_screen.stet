@@ -1,8 +1,10 @@
-// The keeper's way to each grower's promises.
+// The keeper's way to each grower's promises and certificates.
 import locale
 import extra/data_table { column }
+import ../../src/certificates
 import ../../src/growers
 import ../../src/results
+import ./certificates_screen { CertificateTable }
 import ./layout { Shell }
 import ./results_screen { VarietyCards }
 
@@ -20,7 +22,7 @@ view GrowersScreen() at "/growers" in Shell {
   <header>
     <hgroup>
       <h1>"Growers"</h1>
-      <p>"Choose one to see their promises, just as they do."</p>
+      <p>"Choose one to see their promises and certificates, just as they do."</p>
     </hgroup>
   </header>
   <data_table.DataTable
@@ -40,6 +42,7 @@ view GrowersScreen() at "/growers" in Shell {
 
 view GrowerScreen(id: Text) at "/growers/{id}" in Shell {
   live overview = await Server.results.overview(id)
+  live issued = await Server.certificates.list(id)
 
   <title>{@overview.grower}</title>
   <header>
@@ -52,4 +55,10 @@ view GrowerScreen(id: Text) at "/growers/{id}" in Shell {
   </header>
   if @overview.varieties.is_empty() { <p class="empty">"Nothing of theirs has been tested."</p> }
   <VarietyCards varieties={@overview.varieties}/>
+  if not @issued.is_empty() {
+    <section>
+      <h2>"Certificates"</h2>
+      <CertificateTable issued={@issued}/>
+    </section>
+  }
 }

@@ -57,6 +57,7 @@ view Links(me: account.Me) {
     <Link section="people" icon={icons.users}>"People"</Link>
   } else {
     <Link section="results" icon={icons.award}>"Promises"</Link>
+    <Link section="certificates" icon={icons.file_badge}>"Certificates"</Link>
   }
 }
 

@@ -533,3 +533,39 @@ test "a grower with no certificate is told how to issue one" with scenarios, tes
     expect invited("aart").0.open_tab("/certificates").has_text(css("main"), "open a variety")
   })
 }
+
+test "a grower issues a certificate from her report, once, even if the reply is lost"
+    with scenarios, test_tabs {
+  play(() => {
+    room = usual_room()
+    tab = room.gerda.open_tab("/results/3")
+    expect tab.value("Days to certify") == "6"
+    expect tab.has_text(css(".certify"), "Choosing fewer leaves room for a weaker batch.")
+    for days in ["0", "7"] {
+      tab.type("Days to certify", days)
+      tab.click("Issue a certificate")
+      expect tab.has_text(css(".certify"), "The days have to be from 1 to 6")
+    }
+
+    tab.type("Days to certify", "5")
+    tab.set_network(:lost_reply(1), only: "/_calls/certificates/issue")
+    tab.click("Issue a certificate")
+    expect becomes_true(30s, () => tab.texts(css(".stamp, .certified")) == ["Valid", "5 days"])
+    expect room.gerda.send(Server.certificates.list(none)).map(it => "/certificates/{it.code}")
+      == [tab.address()]
+  })
+}
+
+test "a report says why no certificate can be issued, and offers the keeper none"
+    with scenarios, test_tabs {
+  play(() => {
+    room = usual_room()
+    expect room.keeper.open_tab("/results/1").count(css(".certify")) == 0
+    _ = helpers.set_up(room.keeper, room.gerda_id, "Red Naomi", 1)
+    tab = on_date(room, "2027-08-29").gerda.open_tab("/results/1")
+    expect tab.has_text(css(".certify"), "set up more than 180 days ago")
+    expect tab.count(css(".certify form")) == 0
+    tab.visit("/results/5")
+    expect tab.has_text(css(".certify"), "There's no recent figure")
+  })
+}

@@ -6,6 +6,7 @@ import time { Date }
 import extra/text_order
 import server/backend { Now, User }
 import ../share/flowers { Flaw, Flower }
+import ./certificate { Offer }
 import ./day { Day }
 import ./history { History }
 import ./promise
@@ -106,6 +107,7 @@ pub data Report {
   reach: List<Reach>,
   flaws: List<FlawCount>,
   vases: List<History>,
+  offer: Offer? = none,  // What the caller may certify, if they're its grower.
 }
 
 // Everything behind the promise for the variety that this batch is of.
@@ -140,7 +142,12 @@ export query report(user: User, db: State, now: Now, batch: Int) -> Report {
     if db.is_of_variety(batch, key) { key == variety.key }
   }
 
-  variety.report(db.grower_name(results), db.day.counted_at(now))
+  var shown = variety.report(db.grower_name(results), db.day.counted_at(now))
+  if results.may_certify(user.id, user.role) {
+    shown.offer = certificate.offer_for(variety.outcomes(), db.day.at(now).date)
+  }
+
+  shown
 }
 
 fn Variety.report(self, grower: Text, room_day: Day) -> Report {

@@ -278,7 +278,7 @@ test "a grower can read a day's votes, and why a figure is early, with only a ke
     next_day()
     tab = room.gerda.open_tab("/results/1")
     var seen = List<Text>()
-    for _ in 0..20 {
+    for _ in 0..30 {
       tab.press("tab")
       if tab.count(css("summary:focus")) > 0 { tab.press("enter") }
       seen.append(tab.texts(css("[role=tooltip], details[open] li")))

@@ -1,7 +1,9 @@
 // Everything behind one variety's promise.
+import ../../src/certificate { Variety }
 import ../../src/results { FlawCount, Reach, Summary }
 import ./batch_table { BatchTable }
 import ./bouquet { Bouquet }
+import ./certificate_form { CertificateForm }
 import ./layout { Shell }
 import ./results_screen { Promise, RecentFigure }
 import ./vase_table { VaseTable }
@@ -45,6 +47,10 @@ view ReportScreen(batch: Int) at "/results/{batch}" in Shell {
       }
     </div>
   </div>
+  if @report.offer is some(offer) {
+    variety = Variety { flower: @summary.flower, name: @summary.name }
+    <CertificateForm batch={batch} variety={variety} offer={offer}/>
+  }
   <section class="batches">
     <hgroup>
       <h2>"Every batch"</h2>

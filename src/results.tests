@@ -468,7 +468,7 @@ test "an early promise is drawn smaller than a settled one" with scenarios, test
 
 // Each row of the report's table of batches.
 fn batch_rows(tab: BrowserTab) -> List<Text> {
-  tab.texts(css(".batches tbody td")).chunks(7).map(cells => cells.join("|"))
+  tab.texts(css(".batches tbody td")).chunks(8).map(cells => cells.join("|"))
 }
 
 test "a report lists its batches, newest first, and marks the recent ones"
@@ -481,10 +481,10 @@ test "a report lists its batches, newest first, and marks the recent ones"
     tab = room.gerda.open_tab("/results/1")
     expect tab.count(css(".no-recent")) == 0
     expect batch_rows(tab) == [
-      "Batch 4 Recent|Mar 1, 2027||5|0|0|7 days",
-      "Batch 3 Recent|Mar 1, 2027|W09|5|0|0|6 days",
-      "Batch 2|Mar 1, 2027||20|0|0|11 days",
-      "Batch 1|Mar 1, 2027||20|0|0|11 days",
+      "Batch 4|Recent|Mar 1, 2027||5|0|0|7 days",
+      "Batch 3|Recent|Mar 1, 2027|W09|5|0|0|6 days",
+      "Batch 2||Mar 1, 2027||20|0|0|11 days",
+      "Batch 1||Mar 1, 2027||20|0|0|11 days",
     ]
   })
 }
@@ -501,9 +501,9 @@ test "a report says why there's no recent figure, and a running batch has no fig
     expect tab.texts(css(".no-recent"))
       == ["No recent figure yet. It takes ten finished vases in complete batches, and there are 6."]
     expect batch_rows(tab) == [
-      "Batch 3|Mar 12, 2027||7|1|0|Running",
-      "Batch 2|Mar 1, 2027||6|0|0|9 days",
-      "Batch 1|Mar 1, 2027||0|0|1|None finished",
+      "Batch 3||Mar 12, 2027||7|1|0|Running",
+      "Batch 2||Mar 1, 2027||6|0|0|9 days",
+      "Batch 1||Mar 1, 2027||0|0|1|None finished",
     ]
   })
 }

@@ -7,6 +7,7 @@ import ./words
 pub view BatchTable(batches: List<BatchResult>) {
   live columns = [
     column("number", "Batch"),
+    column("is_recent", "Recent"),
     column("set_up_on", "Set up"),
     column("lot", "Lot", cell_class: "wrap"),
     column("finished", "Finished", numeric: true),
@@ -20,10 +21,8 @@ pub view BatchTable(batches: List<BatchResult>) {
   <data_table.Table table={@table} label="Batches">
     view cell(batch, field) {
       match field {
-        "number" => <span class="row">
-          <strong>"Batch {batch.number}"</strong>
-          if batch.is_recent { <span class="badge primary">"Recent"</span> }
-        </span>
+        "number" => <strong>"Batch {batch.number}"</strong>
+        "is_recent" => if batch.is_recent { <span class="badge primary">"Recent"</span> }
         "set_up_on" => "{locale.date(batch.set_up_on)}"
         "life" => if batch.life is some(days) {
           <strong>{words.days(days)}</strong>

@@ -5,13 +5,17 @@ import server/scenarios { TestClient, anonymous }
 import server/two_worlds
 import ../share/flowers { Flower }
 import ./account { joined, signed_in }
-import ./helpers { details, march, next_day, room_with, set_up }
+import ./certificate { Variety }
+import ./certificates { avalanche, certify }
+import ./helpers { alike, details, empty_room, march, next_day, room_with, set_up }
 import ./judging
 import ./main { play }
 import ./people { id_of, invited }
 import ./results
+import ./vase { Vote }
 import ./batch
 import ./batches { Details }
+import ./growers
 
 // This fails if a grower can see or change what's another's, or use what's only for keepers. It
 // finds each export by itself.
@@ -20,6 +24,7 @@ test "each route keeps users apart" with scenarios {
   access_test.run(play, set_up_with_every_flower, [
     :shared("/_calls/account/join"),
     :shared("/_calls/reset/*"),
+    :shared("/_calls/certificates/open"),  // A link works for whoever has it.
   ])
 }
 
@@ -50,7 +55,7 @@ test "a judge can't tell who grew a vase, or what its variety is" with scenarios
     )
     room.vote("kkk kkd ddk")
     room.close(1, [3])
-    try_deleting([room.judges[0], bo, anonymous()], 2, details(room.gerda_id, "Red Naomi"))
+    try_repeating([room.judges[0], bo, anonymous()], 2, details(room.gerda_id, "Red Naomi"))
   })
 }
 
@@ -69,7 +74,7 @@ test "a grower can't tell how another's vase did" with scenarios {
       () => room.judges[0].post_call(Server.judging.vote(1, march(2), :discard(:wilting))),
     )
     next_day()
-    try_deleting([aart, anonymous()], 1, details(room.gerda_id, "Avalanche"))
+    try_repeating([aart, anonymous()], 1, details(room.gerda_id, "Avalanche"))
   })
 }
 
@@ -85,13 +90,49 @@ test "neither a grower nor another judge can tell which judge cast a vote" with 
       () => room.judges[1].post_call(keep),
     )
     room.close(1, [])
-    try_deleting([room.gerda, room.judges[2]], 1, details(room.gerda_id, "Avalanche"))
+    try_repeating([room.gerda, room.judges[2]], 1, details(room.gerda_id, "Avalanche"))
   })
 }
 
-// two_worlds can't make up this call, since it has to repeat the batch's label.
-fn try_deleting(outsiders: [TestClient], batch: Int, label: Details) {
+// two_worlds would hand every outsider the code, which is to give them the link.
+test "without its link, nobody but its grower and the keepers can tell that a certificate exists"
+    with scenarios {
+  play(() => {
+    (room, (aart, aart_id)) = (empty_room(), invited("aart"))
+    room.test_batches([alike(10, 1)])
+    room.test_batches([alike(10, 1)], grower_id: aart_id)
+    _ = certify(aart, 1, batch: 2)
+    outsiders = [aart, copy room.judges[0], anonymous()]
+    at_first = outsiders.map(outsider => snoop(outsider, room.gerda_id, "0".repeat(32)))
+    code = certify(room.gerda, 1)
+    expect outsiders.map(outsider => snoop(outsider, room.gerda_id, code)) == at_first
+  })
+}
+
+// The replies to all that an outsider could ask about a grower, short of opening a link.
+fn snoop(outsider: TestClient, grower_id: Text, code: Text) -> List<Text> {
+  replies = [
+    outsider.post_call(Server.certificates.list(none)),
+    outsider.post_call(Server.certificates.list(grower_id)),
+    outsider.post_call(Server.certificates.issue(1, Seen.of(avalanche), 1)),
+    outsider.post_call(Server.certificates.revoke(code)),
+    outsider.post_call(Server.certificates.open(code[..31])),
+    outsider.post_call(Server.certificates.open("")),
+    outsider.post_call(Server.results.overview(none)),
+    outsider.post_call(Server.results.report(1)),
+    outsider.post_call(Server.results.report(2)),
+    outsider.post_call(Server.growers.list()),
+    outsider.post_call(Server.judging.round()),
+  ]
+
+  replies.map(reply => "{reply.status()} {reply.body}")
+}
+
+// two_worlds can't make up these calls, since they have to repeat the batch's label.
+fn try_repeating(outsiders: [TestClient], batch: Int, label: Details) {
+  variety = Variety { flower: label.flower, name: label.variety }
   for outsider in outsiders {
+    expect outsider.send(Server.certificates.issue(batch, Seen.of(variety), 1)) fails _
     expect outsider.send(Server.batch.delete(batch, Seen.of(label))) fails e
       and e.kind is :forbidden | :signed_out
   }
@@ -110,7 +151,7 @@ const only_for_admins = """
 
 const not_for_judges = """
   /_calls/* except /_calls/judging/* /_calls/account/* /_calls/reset/* /_calls/session
-  /_calls/sign_out
+  /_calls/sign_out /_calls/certificates/open
   """
 
 // This is called for each of two users, on one server. If the test can't make an export work, it
@@ -123,7 +164,8 @@ fn set_up_users(name: Str) -> Customer {
   (judge, _) = invited("judge-{name}", :judge)
   _ = set_up(admin, id_of(admin, name), "{name}'s rose", 2)
   _ = user.send(Server.results.overview(id_of(admin, name)))
-  judge.send(Server.judging.vote(1, march(1), :keep))
+  certify_a_batch(admin, judge, user, name)
+  judge.send(Server.judging.vote(1, judge.send(Server.judging.round()).date, :keep))
   mistake = set_up(admin, id_of(admin, name), "{name}'s tulip", 1, flower: :tulip)
   admin.send(Server.batch.delete(mistake, Seen.of(admin.send(Server.batch.get(mistake)).details)))
   admin.send(Server.people.set_role(invited("new-{name}").1, :judge))
@@ -144,6 +186,23 @@ fn set_up_users(name: Str) -> Customer {
     ],
     leavers: [(leaver, admin.new_call(Server.people.set_disabled(leaver_id, true)))],
   }
+}
+
+// Ten vases last a day. The grower issues two certificates for them, and revokes one.
+fn certify_a_batch(keeper: TestClient, judge: TestClient, grower: TestClient, name: Str) {
+  variety = Variety { flower: :lily, name: "{name}'s lily" }
+  batch = set_up(keeper, id_of(keeper, name), variety.name, 10, flower: :lily)
+  vases = copy keeper.send(Server.batch.get(batch)).vases
+  for vote in [Vote.keep, :discard(none)] {
+    next_day()
+    date = judge.send(Server.judging.round()).date
+    for vase in vases { judge.send(Server.judging.vote(vase.number, date, vote)) }
+  }
+
+  next_day()
+  codes = [1, 1].map(days => grower.send(Server.certificates.issue(batch, Seen.of(variety), days)))
+  _ = grower.send(Server.certificates.open(codes[0]))
+  grower.send(Server.certificates.revoke(codes[1]))
 }
 
 // The access test only tries a flower that the set-up has sent.

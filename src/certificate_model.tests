@@ -1,0 +1,156 @@
+// Draws the room's history, and compares every certificate with a slow reading of the ticket.
+import calls { Edit, Seen }
+import tasks
+import server/scenarios { anonymous, kill, start, wait }
+import ./batch
+import ./certificate { Variety }
+import ./certificates { Shown, avalanche, certify }
+import ./helpers { Cast, alike, details, empty_room, next_day, set_up }
+import ./main { play }
+import ./people { invited }
+import ./recent { Sample, recent_by_hand }
+import ./results
+
+// Where a correction may put a batch. Only the first two are Gerda's Avalanche.
+type Place = gerdas | respelled | renamed | aarts
+
+type Pick = Int where 0 <= it < 6
+type Life = Int where 1 <= it <= 3
+
+type Step =
+  | complete_by_withdrawal(batch: Pick)
+  | complete_by_closing(batch: Pick)
+  | move(batch: Pick, to: Place)
+  | revoke(certificate: Pick)
+  | restart
+
+data Issued { code: Text, shown: Shown, batches: List<Int> }
+
+// A batch's last vase is standing until a step completes it.
+data Model { batches: List<Sample>, places: List<Place>, issued: List<Issued> = [] }
+
+fn Model.is_gerdas(self, index: Int) -> Bool { @places[index] is :gerdas | :respelled }
+
+// Her Avalanche batches under their own numbers. Any other is left empty, and running.
+fn Model.own(self) -> List<Sample> {
+  List.filled_by(@batches.size, index => {
+    if @is_gerdas(index) { copy @batches[index] } else { Sample { standing: 1 } }
+  })
+}
+
+fn Model.end_unfounded(edit self) {
+  days = recent_by_hand(@own()).1?.days
+  for index in 0..@issued.size {
+    has_moved = @issued[index].batches.any(number => not @is_gerdas(number - 1))
+    if has_moved or (days else 0) < @issued[index].shown.statement.days {
+      @issued[index].shown.is_valid = false
+    }
+  }
+}
+
+fn Model.issue(edit self, room: Cast, days: Int) {
+  first = @places.find_where(place => place is :gerdas | :respelled) else return
+  name = if @places[first] is :respelled { "AVALANCHE" } else { "Avalanche" }
+  issuing = Server.certificates.issue(first + 1, Seen.of(Variety { flower: :rose, name }), days)
+  (numbers, figure) = recent_by_hand(@own())
+  all_lives = @own().flat_map(batch => copy batch.lives).sorted()
+  if figure is none or days > min(figure?.days else 0, all_lives[all_lives.size / 5]) {
+    expect room.gerda.send(issuing) fails e and e.kind is :invalid
+    return
+  }
+
+  code = room.gerda.send(issuing)
+  shown = anonymous().send(Server.certificates.open(code))
+  (stated, behind) = (shown.statement, numbers.map(number => copy @batches[number - 1]))
+  lives = behind.flat_map(batch => copy batch.lives)
+  expect shown.is_valid and stated.days == days and stated.variety.name == name
+  expect (stated.reached, stated.finished) == (lives.count(life => life >= days), lives.size)
+  expect stated.withdrawn == behind.sum(batch => batch.withdrawn)
+  @issued.push(Issued { code, shown, batches: numbers })
+}
+
+fn Model.follow(edit self, room: Cast, aart_id: Text, step: Step) {
+  match step {
+    :complete_by_withdrawal(index) if @batches[index].standing > 0 => {
+      room.keeper.send(Server.batch.withdraw(6 * (index + 1), "Knocked over"))
+      @batches[index] = Sample { lives: @batches[index].lives, withdrawn: 1 }
+    }
+    :complete_by_closing(index) if @batches[index].standing > 0 => {
+      room.cast(6 * (index + 1), :discard(none))
+      next_day()
+      @batches[index] = Sample { lives: @batches[index].lives + [0] }
+    }
+    :move(index, place) => {
+      was = copy room.keeper.send(Server.batch.get(index + 1)).details
+      now = match place {
+        :gerdas => details(room.gerda_id, "Avalanche")
+        :respelled => details(room.gerda_id, "AVALANCHE")
+        :renamed => details(room.gerda_id, "Red Naomi")
+        :aarts => details(aart_id, "Avalanche")
+      }
+
+      _ = room.keeper.send(Server.batch.correct(index + 1, Edit.of(was, now)))
+      @places[index] = place
+    }
+    :revoke(index) if index < @issued.size => {
+      room.keeper.send(Server.certificates.revoke(@issued[index].code))
+      @issued[index].shown.is_valid = false
+    }
+    :restart => {
+      kill()
+      start([])
+    }
+    else => {}
+  }
+
+  @end_unfounded()
+}
+
+test "whatever happens to the batches, each link shows what the ticket says" (
+  lives: [Life; 6],
+  steps: [(Step, Life); 12],
+) with scenarios {
+  set_time_limit(5m)
+  play(() => {
+    (room, (_, aart_id)) = (empty_room(), invited("aart"))
+    room.test_batches(lives.map(life => alike(5, life)), standing: 1)
+    var model = Model {
+      batches: lives.map(life => Sample { ..recent.alike(5, life), standing: 1 }),
+      places: List.filled(6, Place.gerdas),
+    }
+
+    for index in [1, 2] { model.follow(room, aart_id, :complete_by_withdrawal(index)) }
+    for (step, days) in steps {
+      model.issue(room, days)
+      model.follow(room, aart_id, step)
+      for issued in model.issued {
+        expect anonymous().send(Server.certificates.open(issued.code)) == issued.shown
+      }
+    }
+  })
+}
+
+test "a certificate that races the fall of its figure is refused, or else ends" with scenarios {
+  play(() => {
+    room = empty_room()
+    room.test_batches([alike(20, 2), alike(10, 2)])
+    room.test_batches([alike(3, 1)], standing: 1)
+    delay = each(0ms, 1s)
+    issuing = Server.certificates.issue(1, Seen.of(avalanche), 2)
+    (statuses, _) = simulate(
+      only: [],
+      () => tasks.all(
+        () => tasks.map_index(2, _ => room.gerda.post_call(issuing).status()),
+        () => {
+          wait(delay)
+          room.keeper.send(Server.batch.withdraw(34, "Knocked over"))
+        },
+      ),
+    )
+
+    listed = room.gerda.send(Server.certificates.list(none))
+    expect statuses.all(status => status == 200 or status == 400)
+    expect listed.size == statuses.count(status => status == 200)
+    for issued in listed { expect issued.ending == :figure_fell(1) }
+  })
+}

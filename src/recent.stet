@@ -1,4 +1,6 @@
 // The recent figure: the four-in-five life of a grower's latest complete batches of one variety.
+part recent_proofs
+
 import time { Date }
 import ./promise
 import ./vase { Vase }
@@ -19,22 +21,61 @@ pub fn Outcome.of(vase: Vase) -> Outcome {
   }
 }
 
-pub fn lives_of(vases: [Outcome]) -> List<Size> { vases.filter_map(vase => vase.life) }
+pub fn lives_of(vases: [Outcome]) -> List<Size> {
+  claim every days: Int { result.count(life => life >= days) == reaching(vases, days) }
+  claim result.size == reaching(vases, 0)
+
+  vases.filter_map(vase => vase.life)
+}
 
 // Returns the vases of the batches in which none is standing.
-pub fn complete_vases(vases: [Outcome]) -> List<Outcome> {
+fn complete_vases(vases: [Outcome]) -> List<Outcome> {
+  claim result == complete_among(vases)
+
   running = Set.of(vases.filter(vase => vase.is_standing).map(vase => vase.batch))
+  prove every vase in vases {
+    running.has(vase.batch) == not is_complete(vases, vase.batch)
+  }
+
+  proof filter_same(
+    vases,
+    vase => not running.has(vase.batch),
+    vase => is_complete(vases, vase.batch),
+  )
   vases.filter(vase => not running.has(vase.batch))
 }
 
 // Returns the vases of the recent batches. There are none until enough have finished.
 pub fn recent_vases(vases: [Outcome]) -> List<Outcome> {
+  claim result == recent_among(vases)
+
+  // No figure rests on a batch that's still running, or on just a handful of vases.
+  claim every vase in result { is_complete(vases, vase.batch) }
+  claim result.is_empty() or reaching(result, 0) >= 10
+
   complete = complete_vases(vases)
   batches = complete.filter(vase => vase.life is not none).map(vase => vase.batch).sorted()
+  prove batches.size == reaching(complete, 0)
   if batches.size < enough_vases { return [] }
 
   // Counting back from the newest, this is the batch that the tenth finished vase is in.
   oldest = batches[batches.size - enough_vases]
+  prove every batch: Int {
+    finished_after(complete, batch) == batches.count(it => it > batch)
+  }
+
+  prove every batch: Int { (finished_after(complete, batch) < 10) == (batch >= oldest) } by {
+    tenth_from_last(batches, batch)
+  }
+
+  proof filter_same(
+    complete,
+    vase => vase.batch >= oldest,
+    vase => finished_after(complete, vase.batch) < 10,
+  )
+  prove finished_after(complete, oldest - 1) >= 10
+  prove reaching(complete.filter(vase => vase.batch >= oldest), 0)
+    == finished_after(complete, oldest - 1)
   complete.filter(vase => vase.batch >= oldest)
 }
 
@@ -42,6 +83,8 @@ pub fn recent_vases(vases: [Outcome]) -> List<Outcome> {
 pub data Figure { days: Int, reached: Int, finished: Int, withdrawn: Int }
 
 pub fn figure_for(vases: [Outcome]) -> Figure? {
+  claim is_figure_of(result, vases)
+
   recent = recent_vases(vases)
   lives = lives_of(recent)
   days = try promise.days_for(lives)

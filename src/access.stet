@@ -109,6 +109,8 @@ pub fn State.grown_vases(self, results: Results, batch: Int) -> List<(Int, Vase)
 }
 
 fn State.variety_batches(self, results: Results, key: (Flower, Text)) -> List<(Int, Batch)> {
+  claim result == @batches_of(results.grower_id).filter(((_, batch)) => batch.label.is_of(key))
+
   @grown_batches(results).filter(((_, batch)) => batch.label.variety_key() == key)
 }
 
@@ -122,9 +124,35 @@ pub fn State.variety_of(self, results: Results, batch: Int) -> Variety {
 
 // How each of the grower's vases of this variety has fared.
 fn State.outcomes(self, results: Results, key: (Flower, Text)) -> List<recent.Outcome> {
-  @variety_batches(results, key).flat_map(
-    ((number, _)) => @grown_vases(results, number).map(((_, vase)) => recent.Outcome.of(vase))
+  claim is_permutation(result, @outcomes_of(results.grower_id, key))
+
+  batches = @variety_batches(results, key)
+  vases = batches.flat_map(((number, _)) => @grown_vases(results, number))
+  prove vases == batches.flat_map(((number, _)) => @vases_of_batch(number))
+  prove every pair: (Int, Vase) {
+    vases.count_of(pair) == @vases_of_variety(results.grower_id, key).count_of(pair)
+  } by {
+    gathered_once(self, batches, pair)
+  }
+
+  proof permutation_map(
+    vases,
+    @vases_of_variety(results.grower_id, key),
+    ((_, vase)) => recent.Outcome.of(vase),
   )
+  vases.map(((_, vase)) => recent.Outcome.of(vase))
+}
+
+proof fn gathered_once(db: State, batches: [(Int, Batch)], pair: (Int, Vase)) {
+  require batches.all_distinct(((number, _)) => number)
+  claim batches.flat_map(((number, _)) => db.vases_of_batch(number)).count_of(pair)
+    == if batches.any(((number, _)) => number == pair.1.batch) {
+      db.all_vases().count_of(pair)
+    } else {
+      0
+    }
+
+  if batches.size > 0 { gathered_once(db, batches[..batches.size - 1], pair) }
 }
 
 // The oldest comes first. Each has the code for its link.

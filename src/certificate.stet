@@ -46,6 +46,10 @@ pub type Offer = up_to(days: Int) | refused(why: Text)
 
 // What a grower may certify today, given all their vases of a variety.
 pub fn offer_for(vases: [Outcome], today: Date) -> Offer {
+  claim every days: Int {
+    may_state(vases, days, today) == (result is :up_to(longest) and 1 <= days <= longest)
+  }
+
   figure = recent.figure_for(vases)
     else return :refused("There's no recent figure to base a certificate on.")
 
@@ -62,6 +66,8 @@ pub fn offer_for(vases: [Outcome], today: Date) -> Offer {
 }
 
 fn is_too_old(vase: Outcome, today: Date) -> Bool {
+  claim result == (days_between(vase.set_up_on, today) > 180)
+
   today.day_number() - vase.set_up_on.day_number() > oldest_batch_age
 }
 
@@ -69,6 +75,15 @@ fn is_too_old(vase: Outcome, today: Date) -> Bool {
 pub data Request { grower_id: Text, grower: Grower, variety: Variety, days: Int }
 
 pub fn issue(request: Request, vases: [Outcome], today: Date) -> Certificate {
+  claim succeeds == may_state(vases, request.days, today)
+  claim if succeeds { result.answers(request, today) and result.counts(vases) }
+
+  // A buyer is let down by at most one bouquet in five, out of a fair number.
+  claim if succeeds {
+    result.statement.finished >= 10
+      and 5 * (result.statement.finished - result.statement.reached) <= result.statement.finished
+  }
+
   check_days(request.days, offer_for(vases, today))
   behind = recent.recent_vases(vases)
   lives = recent.lives_of(behind)
@@ -98,4 +113,52 @@ fn check_days(days: Int, offer: Offer) {
       )
     }
   }
+}
+
+// ## What the claims mean
+
+spec fn days_between(first: Date, last: Date) -> Int {
+  time.epoch_day(last) - time.epoch_day(first)
+}
+
+// Four in five reach these days just when they're no more than the promise and the recent figure.
+pub spec fn may_state(vases: [Outcome], days: Int, today: Date) -> Bool {
+  behind = recent.recent_among(vases)
+  days >= 1
+    and recent.four_in_five_reach(vases, days)
+    and recent.four_in_five_reach(behind, days)
+    and every vase in behind { days_between(vase.set_up_on, today) <= 180 }
+}
+
+pub spec fn Certificate.answers(self, request: Request, today: Date) -> Bool {
+  @grower_id == request.grower_id
+    and @ending is none
+    and @statement.grower == request.grower
+    and @statement.variety == request.variety
+    and @statement.days == request.days
+    and @statement.date == today
+    and days_between(today, @statement.last_day) == 90
+}
+
+// Whether it rests on just the recent batches among these vases, and its counts are theirs.
+pub spec fn Certificate.counts(self, vases: [Outcome]) -> Bool {
+  behind = recent.recent_among(vases)
+  @statement.finished == recent.reaching(behind, 0)
+    and @statement.reached == recent.reaching(behind, @statement.days)
+    and @statement.withdrawn == behind.count(vase => vase.is_withdrawn)
+    and every batch: Int {
+      @batches.has(batch) == any vase in behind { vase.batch == batch }
+    }
+}
+
+// The order in which the vases are gathered makes no difference.
+pub proof fn ignores_order(one: [Outcome], other: [Outcome]) {
+  require is_permutation(one, other)
+  claim every days: Int {
+    every today: Date { may_state(one, days, today) == may_state(other, days, today) }
+  }
+
+  claim every issued: Certificate { issued.counts(one) == issued.counts(other) }
+
+  recent.ignores_order(one, other)
 }

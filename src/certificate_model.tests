@@ -9,7 +9,6 @@ import ./helpers { Cast, alike, details, empty_room, next_day, set_up }
 import ./main { play }
 import ./people { invited }
 import ./recent { Sample, recent_by_hand }
-import ./results
 
 // Where a correction may put a batch. Only the first two are Gerda's Avalanche.
 type Place = gerdas | respelled | renamed | aarts

@@ -18,6 +18,15 @@ export mutation issue(
   seen: Seen<Variety>,
   days: Int,
 ) -> Text {
+  // It's for the variety that the batch is of, and the batch is the caller's own.
+  claim if succeeds {
+    db.saved_certificate(result) is some(issued)
+      and issued.statement.days == days
+      and db.label_of(batch) is some(label)
+      and label.matches(issued)
+      and label.grower_id == tx.user_id
+  }
+
   results = db.results_with_batch(user, batch)
   variety = db.variety_of(results, batch)
   seen.check_unchanged(
@@ -31,6 +40,15 @@ export mutation issue(
 pub data Shown { statement: Statement, is_valid: Bool }
 
 export query open(db: State, now: Now, code: Text) -> Shown by anyone {
+  // Nothing else reaches the reply: no vote, no vase, and not why it isn't valid.
+  claim succeeds == (db.saved_certificate(code) is not none)
+  claim if succeeds and db.saved_certificate(code) is some(saved) {
+    today = db.day.at(now).date
+    result.statement == saved.statement
+      and result.is_valid
+        == (saved.ending is none and saved.statement.date <= today <= saved.statement.last_day)
+  }
+
   found = db.certificate_at(code)
   Shown { statement: found.statement, is_valid: found.is_valid_on(db.day.at(now).date) }
 }
@@ -52,6 +70,15 @@ pub Listed is fields.Fields
 
 // The newest comes first. With no `grower_id`, it gives the caller's own.
 export query list(user: User, db: State, now: Now, grower_id: Text?) -> List<Listed> {
+  // It lists all of that grower's and no others, for just them and the keepers.
+  spec owner = grower_id else user.id
+  claim succeeds == state.may_see_results(user, owner)
+  claim if succeeds {
+    every code: Text {
+      result.any(it => it.code == code) == (db.saved_certificate(code)?.grower_id == owner)
+    }
+  }
+
   results = state.results_of(user, grower_id else user.id)
   today = db.day.at(now).date
   db.issued_certificates(results).map(((code, issued)) => listed(code, issued, today)).reversed()

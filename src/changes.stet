@@ -81,6 +81,8 @@ fn add_copies(edit vases: Vases, first: Int, count: VaseCount, vase: Vase) {
 }
 
 pub fn State.relabel(edit self, keeper: Staff, number: Int, label: Label) {
+  claim if succeeds { @has_reviewed_move(old self, number) }
+
   saved = @batch(keeper, number)
   if label.grower_id != saved.label.grower_id and @has_voted_on(number, label.grower_id) {
     fail calls.invalid("They can't be given this batch, since they voted on one of its vases.")
@@ -88,8 +90,7 @@ pub fn State.relabel(edit self, keeper: Staff, number: Int, label: Label) {
 
   @add_insider(label.grower_id)
   @batches.put(number, Batch { ..saved, label })
-  @end_unfounded(saved.label)
-  @end_unfounded(label)
+  @certificates = @certificates_once_reviewed([copy saved.label, label])
 }
 
 pub fn State.delete_batch(edit self, keeper: Staff, number: Int) {
@@ -108,6 +109,9 @@ pub fn State.delete_batch(edit self, keeper: Staff, number: Int) {
 pub fn State.withdraw(edit self, keeper: Staff, tx: Tx, number: Int, reason: Reason) {
   claim if succeeds { not @is_standing(number) }
 
+  // An overdue day is closed first, which has a review of its own.
+  claim if succeeds and not (old @day).is_overdue(tx.now) { @has_reviewed_complete(old self) }
+
   @begin_record(tx.now)
   var vase = @standing_vase(number)
   if @tally(keeper, @day.date, number).verdict() is :discard {
@@ -120,13 +124,43 @@ pub fn State.withdraw(edit self, keeper: Staff, tx: Tx, number: Int, reason: Rea
   vase.withdrawal = Withdrawal { day: vase.day_on(@day.date), reason }
   prove fits_day(vase, @day) == fits_day(standing, @day)
   @vases.put(number, vase)
-  @review_if_complete(vase.batch)
+  @certificates = @certificates_once_reviewed(@complete_labels([vase.batch]))
 }
 
 // ## Certificates
 
-// Returns the code for its link. This isn't a record, so it leaves the saved day where it is.
+// Returns the code for its link.
 pub fn State.issue(edit self, results: Results, edit tx: Tx, variety: Variety, days: Int) -> Text {
+  // It's theirs, for the days that they chose, and its counts are those of their recent batches.
+  claim if succeeds {
+    (old @certificates).row(result) is none
+      and @certificates.row(result) is some(issued)
+      and issued.grower_id == results.grower_id
+      and issued.statement.variety == variety
+      and issued.statement.days == days
+      and issued.is_valid_on(@day.at(tx.now).date)
+      and every key: (Flower, Text) {
+        if is_key_of(variety, key) { issued.counts(@outcomes_of(results.grower_id, key)) }
+      }
+  }
+
+  // It's refused for just the reasons that the ticket gives.
+  claim every key: (Flower, Text) {
+    if is_key_of(variety, key) {
+      succeeds
+        == (results.may_certify(old tx.user_id, old tx.role)
+          and @names.has(results.grower_id)
+          and old @day.date <= day.today(tx.now)
+          and certificate.may_state(@outcomes_of(results.grower_id, key), days, day.today(tx.now)))
+    }
+  }
+
+  // It's no record, so a wrong clock can't hold the room by it.
+  claim @day.date == old @day.date
+
+  // If this closes an overdue day, that day's verdicts stand.
+  claim if succeeds { all_votes_are_counted(old self, self) }
+
   if not results.may_certify(tx.user_id, tx.role) {
     fail calls.forbidden("Only the grower can issue a certificate.")
   }
@@ -139,42 +173,89 @@ pub fn State.issue(edit self, results: Results, edit tx: Tx, variety: Variety, d
   }
 
   request = certificate.Request { grower_id: results.grower_id, grower, variety, days }
-  issued = certificate.issue(request, @outcomes(results, variety_key(variety)), day.today(tx.now))
+  (key, today) = (variety_key(variety), day.today(tx.now))
+  vases = @outcomes(results, key)
+  proof certificate.ignores_order(vases, @outcomes_of(results.grower_id, key))
+  issued = certificate.issue(request, vases, today)
   code = tx.new_id()
   @certificates.insert(code, issued)
   code
 }
 
 // This isn't a record either. One that has already ended keeps its reason.
-pub fn State.revoke(edit self, tx: Tx, code: Str) {
+pub fn State.revoke(edit self, tx: Tx, code: Text) {
+  claim succeeds
+    == ((old @certificates).row(code) is some(issued)
+      and (issued.grower_id == tx.user_id or tx.role >= Role.keeper.rank()))
+  claim if succeeds { @certificates.row(code)?.ending is not none }
+  claim @certificates.differs_only_at(old @certificates, code) and @day == old @day
+
   issued = @certificate_at(code)
   ending = revocation_by(tx.user_id, tx.role, issued)
   if issued.ending is none { @certificates.put(code, Certificate { ..issued, ending }) }
 }
 
-// While a batch is running, nothing in it may show on a link, which a judge might hold.
-fn State.review_if_complete(edit self, batch: Int) {
-  if @is_running(batch) { return }
-  @end_unfounded(@batches.get(batch)?.label else panic("every vase belongs to a batch"))
+// The labels of those of these batches that are now complete. While a batch is running, nothing in
+// it may show on a link, which a judge might hold.
+fn State.complete_labels(self, batches: [Int]) -> List<Label> {
+  claim every label: Label {
+    result.has(label)
+      == any batch in batches { not @has_standing(batch) and @label_of(batch) == label }
+  }
+
+  batches.filter(batch => not @is_running(batch)).filter_map(batch => @batches.get(batch)?.label)
 }
 
-// Ends each certificate for this label's grower and variety that has lost its grounds. That goes
-// for one that's outside its dates too, since the clock may be wrong.
-fn State.end_unfounded(edit self, label: Label) {
-  unended = @unended_for(label)
-  if unended.is_empty() { return }
-  figure = @recent_days(label)
-  for (code, issued) in unended {
-    if @moved_batch(issued) is some(batch) {
-      @certificates.put(code, Certificate { ..issued, ending: :moved(batch) })
-      continue
-    }
-
-    days = figure else panic("the batches that it rests on are enough for a figure")
-    if days < issued.statement.days {
-      @certificates.put(code, Certificate { ..issued, ending: :figure_fell(days) })
+// Returns the certificates with each one ended that's for the grower and variety of one of these
+// labels, and has lost its grounds. That goes for one outside its dates too, since the clock may be
+// wrong.
+fn State.certificates_once_reviewed(self, labels: [Label]) -> Certificates {
+  claim result.has_same_origin(@certificates)
+  claim every code: Text {
+    if labels.any(label => @is_due_to_end(code, label)) {
+      @is_ending_of(code, result.row(code))
+    } else {
+      result.row(code) == @certificates.row(code)
     }
   }
+
+  var certificates = copy @certificates
+  endings = labels.flat_map(label => @unfounded(label))
+  for done, (code, ended) in endings {
+    invariant certificates.has_same_origin(@certificates)
+    invariant every other: Text {
+      if endings[..done].any(it => it.0 == other) {
+        @is_ending_of(other, certificates.row(other))
+      } else {
+        certificates.row(other) == @certificates.row(other)
+      }
+    }
+
+    certificates.put(code, copy ended)
+  }
+
+  certificates
+}
+
+// The certificates for this label's grower and variety that have to end, as they will then be.
+fn State.unfounded(self, label: Label) -> List<(Text, Certificate)> {
+  claim every (code, ended) in result { @is_due_to_end(code, label) and @is_ending_of(code, ended) }
+  claim every code: Text {
+    if @is_due_to_end(code, label) { result.any(it => it.0 == code) }
+  }
+
+  unended = @unended_for(label)
+  if unended.is_empty() { return [] }
+  figure = @recent_days(label)
+  unended.filter_map(((code, issued)) => {
+    (code, Certificate { ..issued, ending: try @ending_for(issued, figure) })
+  })
+}
+
+fn State.ending_for(self, issued: Certificate, figure: Int?) -> certificate.Ending? {
+  if @moved_batch(issued) is some(batch) { return :moved(batch) }
+  days = figure else panic("the batches that it rests on are enough for a figure")
+  if days < issued.statement.days { :figure_fell(days) } else { none }
 }
 
 // ## Votes and days
@@ -182,6 +263,7 @@ fn State.end_unfounded(edit self, label: Label) {
 pub fn State.cast(edit self, tx: Tx, number: Int, date: Date, vote: Vote?) {
   claim if (old self).is_valid() { succeeds == (old self).may_cast(tx, number, date) }
   claim if succeeds { @has_only_cast(old self, (date, number, tx.user_id), vote) }
+  claim (old @day).is_overdue(tx.now) or identical(@certificates, old @certificates)
 
   @check_judge(tx.user_id, tx.role)
   @check_clock(tx.now)
@@ -267,11 +349,13 @@ fn State.count_votes(edit self) {
     }
   }
 
+  claim @has_reviewed_complete(old self)
+
   if @day.is_closed { return }
   running = @running_batches()
   @vases = @vases_once_closed()
   @day.is_closed = true
-  for batch in running { @review_if_complete(batch) }
+  @certificates = @certificates_once_reviewed(@complete_labels(running))
 }
 
 fn State.vases_once_closed(self) -> Vases {

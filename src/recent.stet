@@ -12,6 +12,12 @@ pub const enough_vases = 10
 pub data Outcome { batch: Int, set_up_on: Date, life: Size?, is_standing: Bool, is_withdrawn: Bool }
 
 pub fn Outcome.of(vase: Vase) -> Outcome {
+  // The claims about the tables call this too, so only this one would notice a mistake in it.
+  claim result.batch == vase.batch and result.set_up_on == vase.set_up_on
+  claim result.life == if vase.discarded_on() is none { none } else { some(vase.life()) }
+  claim result.is_standing == (vase.discarded_on() is none and vase.withdrawal is none)
+  claim result.is_withdrawn == (vase.withdrawal is not none)
+
   Outcome {
     batch: vase.batch,
     set_up_on: vase.set_up_on,

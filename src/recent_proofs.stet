@@ -1,6 +1,10 @@
 // The ticket's terms for recent batches, in which the claims are written, and their lemmas.
 part of recent
 
+pub spec fn outcomes_of(vases: [(Int, Vase)]) -> [Outcome] {
+  vases.map(((_, vase)) => Outcome.of(vase))
+}
+
 pub spec fn is_complete(vases: [Outcome], batch: Int) -> Bool {
   every vase in vases { vase.batch != batch or not vase.is_standing }
 }

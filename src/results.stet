@@ -299,7 +299,11 @@ fn Variety.lives(self) -> List<Size> {
   @entries.filter_map(entry => entry.vase.finished_life())
 }
 
-fn Variety.outcomes(self) -> List<Outcome> { @entries.map(entry => Outcome.of(entry.vase)) }
+fn Variety.outcomes(self) -> List<Outcome> {
+  claim result == recent.outcomes_of(numbered(@entries))
+
+  @entries.map(entry => Outcome.of(entry.vase))
+}
 
 fn Variety.summary(self) -> Summary {
   claim result.first_batch == @first_batch

@@ -21,6 +21,9 @@ spec fn sums_up(summary: Summary, vases: [(Int, Vase)]) -> Bool {
     and summary.standing == vases.count(((_, vase)) => vase.is_standing())
     and summary.withdrawn == vases.count(((_, vase)) => vase.withdrawal is not none)
     and summary.reached == count_finished(vases, summary.promise else 0)
+    and recent.is_figure_of(summary.recent, recent.outcomes_of(vases))
+    and summary.is_falling
+      == (summary.promise is some(days) and summary.recent is some(it) and it.days <= days - 2)
     and (summary.promise is none) == (finished == 0)
     and if summary.promise is some(days) {
       5 * count_finished(vases, days) >= 4 * finished and every longer: Size {
@@ -113,6 +116,9 @@ proof fn summary_is_true(db: State, grower_id: Str, variety: Variety) {
   require is_variety_of(db, grower_id, variety)
   claim if variety.summary() returns summary { is_true_summary(db, grower_id, summary) }
 
+  (gathered, saved) = (numbered(variety.entries), db.vases_of_variety(grower_id, variety.key))
+  permutation_map(gathered, saved, ((_, vase)) => Outcome.of(vase))
+  recent.ignores_order(recent.outcomes_of(gathered), recent.outcomes_of(saved))
   prove if variety.summary() returns summary {
     sums_up(summary, db.vases_of_variety(grower_id, variety.key))
   }

@@ -180,16 +180,16 @@ pub State is saved_state.Stored {
     )
     proved require kept_revocations
 
+    // Closing, withdrawing and correcting each prove their own part of these two (changes.stet).
     tx.guard_rule(
       "a certificate ends once the recent figure is below its days, or one of its batches is moved",
       certificates_have_grounds(before, after),
     )
 
-    kept_secret = tx.keeps_rule(
+    tx.guard_rule(
       "unless it's revoked, a certificate only ends when a batch is completed or corrected",
       endings_wait_for_batches(before, after),
     )
-    proved require kept_secret
   }
 
   // These are also tested on all the rows that a new release starts with.

@@ -39,10 +39,16 @@ pub fn Label.variety_key(self) -> (Flower, Text) {
   (@flower, plain_name(@variety))
 }
 
-fn variety_key(variety: Variety) -> (Flower, Text) { (variety.flower, plain_name(variety.name)) }
+fn variety_key(variety: Variety) -> (Flower, Text) {
+  claim every key: (Flower, Text) { is_key_of(variety, key) == (key == result) }
+
+  (variety.flower, plain_name(variety.name))
+}
 
 // Whether this certificate is for the same grower and variety.
 fn Label.is_named_by(self, issued: Certificate) -> Bool {
+  claim result == @matches(issued)
+
   @grower_id == issued.grower_id and @variety_key() == variety_key(issued.statement.variety)
 }
 
@@ -133,27 +139,69 @@ fn State.standing(self) -> List<(Int, Vase)> {
   @vases.all_with_key(it => it.is_standing, true).to_list()
 }
 
-fn State.is_running(self, batch: Int) -> Bool { @vases.count_by(it => it.standing_in, batch) > 0 }
+fn State.is_running(self, batch: Int) -> Bool {
+  claim result == @has_standing(batch)
+
+  @vases.count_by(it => it.standing_in, batch) > 0
+}
 
 fn State.running_batches(self) -> List<Int> {
-  Set.of(@standing().map(((_, vase)) => vase.batch)).keys()
+  claim every batch: Int { result.has(batch) == @has_standing(batch) }
+
+  standing = @standing()
+  batches = standing.map(((_, vase)) => vase.batch)
+  prove every number: Int {
+    if @vases.row(number) is some(vase) and vase.is_standing() {
+      standing.has((number, vase)) and batches.has(vase.batch)
+    }
+  }
+
+  prove every batch: Int {
+    if @has_standing(batch) { batches.has(batch) }
+  }
+
+  prove every batch in batches { @has_standing(batch) }
+  Set.of(batches).keys()
 }
 
 // The certificates for this label's grower and variety that haven't ended, with their codes.
 fn State.unended_for(self, label: Label) -> List<(Text, Certificate)> {
+  claim every (code, issued) in result {
+    @certificates.row(code) == issued and issued.ending is none and label.matches(issued)
+  }
+
+  claim every code: Text {
+    if @certificates.row(code) is some(issued) and issued.ending is none and label.matches(issued) {
+      result.has((code, issued))
+    }
+  }
+
   growers = @certificates.all_with_key(it => it.unended, label.grower_id).to_list()
   growers.filter(((_, issued)) => label.is_named_by(issued))
 }
 
 // Returns a batch that this rests on, and that's no longer labeled with its grower and variety.
 fn State.moved_batch(self, issued: Certificate) -> Int? {
+  claim (result is none) == @has_batches_of(issued)
+
   issued.batches.first_where(number => {
     not (@batches.get(number) is some(batch) and batch.label.is_named_by(issued))
   })
 }
 
 fn State.recent_days(self, label: Label) -> Int? {
-  recent.figure_for(@outcomes(Results { grower_id: label.grower_id }, label.variety_key()))?.days
+  claim every key: (Flower, Text) {
+    if label.is_of(key) {
+      every days: Int {
+        @recently_reached(label.grower_id, key, days) == (result is some(figure) and days <= figure)
+      }
+    }
+  }
+
+  key = label.variety_key()
+  vases = @outcomes(Results { grower_id: label.grower_id }, key)
+  proof recent.ignores_order(vases, @outcomes_of(label.grower_id, key))
+  recent.figure_for(vases)?.days
 }
 
 fn State.has_batch(self, id: Str) -> Bool { @batches.count_by(it => it.grower, id) > 0 }

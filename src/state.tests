@@ -444,7 +444,7 @@ test "a certificate ends once the recent figure is below its days, or one of its
   expect is_allowed(:keeper, before: before, date: friday, db => {
     if moves {
       db.batches.put(1, Batch { ..roses(), label: Label { ..roses().label, flower: :tulip } })
-      db.end_unfounded(roses().label)
+      db.certificates = db.certificates_once_reviewed([roses().label])
     } else {
       db.count_votes()
     }

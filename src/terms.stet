@@ -133,3 +133,96 @@ pub spec fn State.has_only_relabeled(self, before: State, batch: Int) -> Bool {
       other == batch or @batches.row(other) == before.batches.row(other)
     }
 }
+
+// Whether this batch is running.
+spec fn State.has_standing(self, batch: Int) -> Bool {
+  any number: Int {
+    @vases.row(number) is some(vase) and vase.batch == batch and vase.is_standing()
+  }
+}
+
+// ## Certificates
+
+pub spec fn State.saved_certificate(self, code: Text) -> Certificate? { @certificates.row(code) }
+
+pub spec fn is_key_of(variety: Variety, key: (Flower, Text)) -> Bool {
+  opaque
+  (plain_name(variety.name) returns _) and key == (variety.flower, plain_name(variety.name))
+}
+
+// Whether this certificate is for the same grower and variety.
+pub spec fn Label.matches(self, issued: Certificate) -> Bool {
+  @grower_id == issued.grower_id
+    and any key: (Flower, Text) { @is_of(key) and is_key_of(issued.statement.variety, key) }
+}
+
+pub spec fn State.outcomes_of(self, grower_id: Str, key: (Flower, Text)) -> [recent.Outcome] {
+  recent.outcomes_of(@vases_of_variety(grower_id, key))
+}
+
+// Whether this grower has a recent figure for this variety, of at least these days.
+spec fn State.recently_reached(self, grower_id: Str, key: (Flower, Text), days: Int) -> Bool {
+  opaque
+  recent.four_in_five_reach(recent.recent_among(@outcomes_of(grower_id, key)), days)
+}
+
+spec fn State.has_batches_of(self, issued: Certificate) -> Bool {
+  every batch in issued.batches { @label_of(batch) is some(label) and label.matches(issued) }
+}
+
+// None of its batches has been moved, and the recent figure isn't below its days.
+spec fn State.upholds(self, issued: Certificate) -> Bool {
+  @has_batches_of(issued) and every key: (Flower, Text) {
+    if is_key_of(issued.statement.variety, key) {
+      @recently_reached(issued.grower_id, key, issued.statement.days)
+    }
+  }
+}
+
+// Whether this certificate is for the label's grower and variety, and has outlasted its grounds.
+pub spec fn State.is_due_to_end(self, code: Text, label: Label) -> Bool {
+  @certificates.row(code) is some(issued)
+    and issued.ending is none
+    and label.matches(issued)
+    and not @upholds(issued)
+}
+
+// Whether this row is the saved certificate, ended for the loss of its grounds.
+spec fn State.is_ending_of(self, code: Text, row: Certificate?) -> Bool {
+  (some(issued), some(ended)) = (@certificates.row(code), row) else return false
+  ended == Certificate { ..issued, ending: ended.ending }
+    and ended.ending is some(:moved(_) | :figure_fell(_))
+}
+
+// Whether the certificates that have changed are just those that the completing of a batch of their
+// variety has left without grounds, and they've ended.
+spec fn State.has_reviewed_complete(self, before: State) -> Bool {
+  unreviewed = State { ..self, certificates: before.certificates }
+  every code: Text {
+    is_due = any batch: Int {
+      before.has_standing(batch)
+        and not @has_standing(batch)
+        and @label_of(batch) is some(label)
+        and unreviewed.is_due_to_end(code, label)
+    }
+
+    if is_due {
+      before.is_ending_of(code, @certificates.row(code))
+    } else {
+      @certificates.row(code) == before.certificates.row(code)
+    }
+  }
+}
+
+// The same for the varieties that this batch has left and joined.
+pub spec fn State.has_reviewed_move(self, before: State, batch: Int) -> Bool {
+  (some(was), some(now)) = (before.label_of(batch), @label_of(batch)) else return false
+  unreviewed = State { ..self, certificates: before.certificates }
+  every code: Text {
+    if unreviewed.is_due_to_end(code, was) or unreviewed.is_due_to_end(code, now) {
+      before.is_ending_of(code, @certificates.row(code))
+    } else {
+      @certificates.row(code) == before.certificates.row(code)
+    }
+  }
+}

@@ -3,12 +3,14 @@
 // the votes were "kk- dd- --k ---". Then the clock jumped to April 1 for five seconds. Before that,
 // Joris was made a grower and given batch 2, which he had voted on, and Kees, who has batch 3, was
 // made a keeper.
-import calls { Edit }
+import calls { Edit, Seen }
 import test_tabs { css, open_tab }
 import server/scenarios { kill, move_clock, start, wait, write_file }
 import ./account { sign_in_by_form, signed_in }
 import ./batch
 import ./batches { Details }
+import ./certificate { Variety }
+import ./certificates
 import ./helpers { march, next_day }
 import ./judging
 import ./main { play }
@@ -58,6 +60,17 @@ test "a keeper who already has a batch stays one, but can't be made an admin" wi
       and e.message.contains("since they have a batch")
     expect kees.send(Server.account.me()).role is :keeper
     expect kees.send(Server.batch.get(3)).grower == "kees"
+  })
+}
+
+test "a keeper who already has a batch can't certify it" with scenarios {
+  play(() => {
+    start_on_earlier_store()
+    kees = signed_in("kees")
+    report = kees.send(Server.results.report(3))
+    seen = Seen.of(Variety { flower: report.summary.flower, name: report.summary.name })
+    expect report.offer is none
+    expect kees.send(Server.certificates.issue(3, seen, 1)) fails e and e.kind is :forbidden
   })
 }
 

@@ -164,13 +164,13 @@ fn set_up_users(name: Str) -> Customer {
   (judge, _) = invited("judge-{name}", :judge)
   _ = set_up(admin, id_of(admin, name), "{name}'s rose", 2)
   _ = user.send(Server.results.overview(id_of(admin, name)))
-  certify_a_batch(admin, judge, user, name)
-  judge.send(Server.judging.vote(1, judge.send(Server.judging.round()).date, :keep))
   mistake = set_up(admin, id_of(admin, name), "{name}'s tulip", 1, flower: :tulip)
   admin.send(Server.batch.delete(mistake, Seen.of(admin.send(Server.batch.get(mistake)).details)))
   admin.send(Server.people.set_role(invited("new-{name}").1, :judge))
 
   move_a_batch(admin, name)
+  certify_a_batch(admin, judge, user, name)
+  judge.send(Server.judging.vote(1, judge.send(Server.judging.round()).date, :keep))
   Customer {
     people: [user],
     staff: [copy admin, copy clerk, copy judge],  // They may see every user's data.

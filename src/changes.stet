@@ -138,7 +138,9 @@ pub fn State.issue(edit self, results: Results, edit tx: Tx, variety: Variety, d
       and issued.grower_id == results.grower_id
       and issued.statement.variety == variety
       and issued.statement.days == days
-      and issued.is_valid_on(@day.at(tx.now).date)
+      and issued.ending is none
+      and issued.statement.date == @day.at(tx.now).date
+      and time.epoch_day(issued.statement.last_day) == time.epoch_day(issued.statement.date) + 90
       and every key: (Flower, Text) {
         if is_key_of(variety, key) { issued.counts(@outcomes_of(results.grower_id, key)) }
       }

@@ -57,6 +57,7 @@ pub fn report_hides_others(
   proof results.same_varieties(one, other, user.id)
   prove (one.label_of(batch)?.grower_id == user.id) == (other.label_of(batch)?.grower_id == user.id)
   prove one.day.counted_at(now) == other.day.counted_at(now)
+  prove one.day.at(now) == other.day.at(now)
   in_one = outcome(() => results.report(user, one, now, batch))
   in_other = outcome(() => results.report(user, other, now, batch))
   proof_only(identical(in_one, in_other))

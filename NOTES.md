@@ -1,5 +1,8 @@
 # Days in the Vase: the rules
 
+## Open question
+- **Should a certificate's line on later tests count a batch that's still running?** The ticket asks for it to keep up "as results come in". But nothing in a running batch may change what a link shows (see Certificates, below): a judge who has the link would see the count move as a vase left the round, and know who grew the rest of its batch. That rule was kept, so a later batch's results and withdrawals appear together, once its last vase has finished or been withdrawn. All of the ticket's cases read as it says.
+
 ## Rules that always hold
 Who may see and do what:
 - A **grower** sees their own batches, vases and promises, and nobody else's. They see how many voted each way, but never a judge's name.
@@ -33,6 +36,8 @@ Certificates:
 - It's valid while the room's day is from its date through the 90th day after, unless it has ended. Once it has ended, it's never valid again.
 - It ends as soon as its grower or a keeper revokes it, the variety's recent figure falls below its days, or a correction moves a batch that it rests on to another grower or variety. A fall in the promise alone doesn't end it.
 - After it's issued, no vote, verdict or withdrawal in a batch changes what its link shows until that batch is complete.
+- While it's valid, its link also gives the results of later tests: how many of their finished vases reached its days, and how many vases were withdrawn. Later tests are the complete batches that are now labeled with its grower and variety, and have a higher number than every batch that it rests on. So they include no vase of another grower or variety, and none that it rests on.
+- Later tests' counts make no difference to what it states or to whether it's valid, and nobody can hide them. The link of one that isn't valid gives none of them.
 - Anyone who has its link can open it, even a judge. The link gives no vase or batch number, lot, set-up date or flaw, and no reason why it isn't valid.
 - Without the link, only its grower and the keepers can learn of it. They can always find it, even once the grower has no batch left.
 
@@ -64,3 +69,5 @@ Certificates:
 - A certificate spells the variety as the report did when it was issued. Correcting a lot, or respelling a name as the same variety, doesn't move a batch.
 - A certificate that's outside its dates can still end, since a wrong clock may be put right. One that was issued while the clock was ahead isn't valid until its date comes.
 - A certificate stays valid if its grower is disabled or given another role. A keeper can revoke it.
+- A valid certificate's page has one line on later tests, apart from what it states, and it isn't printed. With no finished vase to count it reads "No later results yet." Withdrawn vases are in neither count, and it says how many there were, if any.
+- A batch that was running when a certificate was issued is a later test only if its number is higher than all of the certificate's. Even its vases that had already finished wait until it's complete.

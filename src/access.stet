@@ -179,6 +179,20 @@ pub fn State.certificate_at(self, code: Str) -> Certificate {
   @certificates.get(code) else fail no_such_certificate()
 }
 
+// There are none unless it's valid. A batch only counts once it's complete, since a judge who saw
+// a count move as a vase left the round would know who grew the rest of its batch.
+pub fn State.later_results_at(self, code: Str, now: Moment) -> LaterResults? {
+  issued = @certificate_at(code)
+  if not issued.is_valid_on(@day.at(now).date) { return none }
+  results = Results { grower_id: issued.grower_id }
+  batches = @grown_batches(results).filter(((number, batch)) => {
+    issued.comes_before(number) and not @is_running(number) and batch.label.is_named_by(issued)
+  })
+
+  vases = batches.flat_map(((number, _)) => @grown_vases(results, number))
+  LaterResults.of(vases.map(((_, vase)) => recent.Outcome.of(vase)), issued.statement.days)
+}
+
 fn no_such_certificate() -> calls.CallError { calls.not_found("There's no such certificate.") }
 
 // ## What a keeper sees

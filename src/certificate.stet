@@ -1,4 +1,4 @@
-// A certificate for a buyer: what it may state, and when it's valid.
+// A certificate for a buyer: what it may state, when it's valid, and how later tests have gone.
 import calls
 import time { Date }
 import ../share/flowers { Flower }
@@ -40,6 +40,21 @@ pub data Certificate {
 // Running out isn't an ending, since a clock that was wrong may be put right.
 pub fn Certificate.is_valid_on(self, today: Date) -> Bool {
   @ending is none and @statement.date <= today <= @statement.last_day
+}
+
+pub fn Certificate.comes_before(self, batch: Int) -> Bool { @batches.all(own => own < batch) }
+
+// Anyone who has a valid certificate's link is sent this too. `reached` is how many of the later
+// tests' finished vases lasted as long as its days.
+pub data LaterResults { reached: Int, finished: Int, withdrawn: Int }
+
+pub fn LaterResults.of(vases: [Outcome], days: Int) -> LaterResults {
+  lives = recent.lives_of(vases)
+  LaterResults {
+    reached: promise.count_reaching(lives, days),
+    finished: lives.size,
+    withdrawn: vases.count(vase => vase.is_withdrawn),
+  }
 }
 
 pub type Offer = up_to(days: Int) | refused(why: Text)

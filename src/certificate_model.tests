@@ -3,7 +3,7 @@ import calls { Edit, Seen }
 import tasks
 import server/scenarios { anonymous, kill, start, wait }
 import ./batch
-import ./certificate { Variety }
+import ./certificate { LaterResults, Variety }
 import ./certificates { Shown, avalanche, certify }
 import ./helpers { Cast, alike, details, empty_room, next_day, set_up }
 import ./main { play }
@@ -45,6 +45,20 @@ fn Model.end_unfounded(edit self) {
       @issued[index].shown.is_valid = false
     }
   }
+}
+
+// What a link should show now. Later tests are her complete Avalanche batches after its own.
+fn Model.shown(self, issued: Issued) -> Shown {
+  if not issued.shown.is_valid { return Shown { ..issued.shown, later: none } }
+  var later = LaterResults { reached: 0, finished: 0, withdrawn: 0 }
+  for index, batch in @own() {
+    if batch.standing > 0 or issued.batches.any(number => number >= index + 1) { continue }
+    later.reached += batch.lives.count(life => life >= issued.shown.statement.days)
+    later.finished += batch.lives.size
+    later.withdrawn += batch.withdrawn
+  }
+
+  Shown { ..issued.shown, later }
 }
 
 fn Model.issue(edit self, room: Cast, days: Int) {
@@ -123,7 +137,7 @@ test "whatever happens to the batches, each link shows what the ticket says" (
       model.issue(room, days)
       model.follow(room, aart_id, step)
       for issued in model.issued {
-        expect anonymous().send(Server.certificates.open(issued.code)) == issued.shown
+        expect anonymous().send(Server.certificates.open(issued.code)) == model.shown(issued)
       }
     }
   })

@@ -5,7 +5,7 @@ import fields
 import time { Date }
 import server/backend { Now, Tx, User }
 import ../share/flowers { Flower }
-import ./certificate { Certificate, Ending, Statement, Variety }
+import ./certificate { Certificate, Ending, LaterResults, Statement, Variety }
 import ./state { State }
 
 // Certifies the variety that this batch is of, and returns the new code. `seen` is that variety as
@@ -36,8 +36,8 @@ export mutation issue(
   db.issue(results, edit tx, variety, days)
 }
 
-// All that a link shows.
-pub data Shown { statement: Statement, is_valid: Bool }
+// All that a link shows. Only a valid one has `later`.
+pub data Shown { statement: Statement, is_valid: Bool, later: LaterResults? }
 
 export query open(db: State, now: Now, code: Text) -> Shown by anyone {
   // Nothing else reaches the reply: no vote, no vase, and not why it isn't valid.
@@ -50,7 +50,11 @@ export query open(db: State, now: Now, code: Text) -> Shown by anyone {
   }
 
   found = db.certificate_at(code)
-  Shown { statement: found.statement, is_valid: found.is_valid_on(db.day.at(now).date) }
+  Shown {
+    statement: found.statement,
+    is_valid: found.is_valid_on(db.day.at(now).date),
+    later: db.later_results_at(code, now),
+  }
 }
 
 // A certificate as its grower and the keepers see it. One that has expired may have ended too.

@@ -16,6 +16,7 @@ import ./room
 import ./growers
 import ./reset
 import ./account
+import ./vase { Vote }
 
 pub const avalanche = Variety { flower: :rose, name: "Avalanche" }
 
@@ -44,6 +45,13 @@ fn figures_at(code: Str) -> (Int, Int, Int, Int) {
   stated = copy shown_at(code).statement
   (stated.days, stated.reached, stated.finished, stated.withdrawn)
 }
+
+// How many vases of each one's later tests reached its days, finished and were withdrawn.
+fn later_at(codes: [Text]) -> List<(Int, Int, Int)?> {
+  codes.map(code => shown_at(code).later.map(it => (it.reached, it.finished, it.withdrawn)))
+}
+
+fn once_ended(shown: Shown) -> Shown { Shown { ..shown, is_valid: false, later: none } }
 
 // Why each of Gerda's certificates has ended, oldest first. She and the keeper are told the same.
 fn endings(room: Cast) -> List<Ending?> {
@@ -88,6 +96,7 @@ test "a grower certifies up to her recent figure, and anyone with the link can r
           date: date_of("2027-06-01"),
           last_day: date_of("2027-08-30"),
         },
+        later: LaterResults { reached: 0, finished: 0, withdrawn: 0 },
       }
     }
 
@@ -226,12 +235,14 @@ test "a weak batch ends a certificate once it's complete, and a strong one doesn
       expect report.summary.recent == Figure { days: 5, reached: 10, finished: 10, withdrawn: 0 }
     }
 
-    afterward = [Shown { ..at_first[0], is_valid: false }, copy at_first[1]]
-    expect codes.map(shown_at) == afterward
+    withdrawn = Int(last_vase is :withdrawn)
+    weak = LaterResults { reached: 10 - withdrawn, finished: 10 - withdrawn, withdrawn }
+    expect codes.map(shown_at) == [once_ended(at_first[0]), Shown { ..at_first[1], later: weak }]
     expect endings(room) == [some(:figure_fell(5)), none]
     room.test_batches([alike(10, 12)])
     expect room.gerda.send(Server.results.report(1)).summary.recent?.days == 12
-    expect codes.map(shown_at) == afterward
+    both = LaterResults { reached: 20 - withdrawn, finished: 20 - withdrawn, withdrawn }
+    expect codes.map(shown_at) == [once_ended(at_first[0]), Shown { ..at_first[1], later: both }]
   })
 }
 
@@ -253,7 +264,7 @@ test "a correction ends a certificate if it moves one of its batches, and moving
 
     for label in [elsewhere, gerdas] {
       correct(room, 4, label)
-      expect codes.map(shown_at) == at_first.map(shown => Shown { ..shown, is_valid: false })
+      expect codes.map(shown_at) == at_first.map(once_ended)
       expect endings(room) == [some(:moved(4)), some(:moved(4))]
       expect aart.send(Server.certificates.list(none)).is_empty()
     }
@@ -323,6 +334,99 @@ test "if the midnight job is late, a new certificate still goes by yesterday's v
   })
 }
 
+// ## Later tests
+
+// Batch 5 has had ten of its twelve vases reach 6 days.
+fn retested_room() -> (Cast, List<Text>) {
+  (room, codes) = certified_room()
+  room.test_batches([[5, 5, 6, 7, 7, 8, 8, 9, 9, 10, 10, 11]])
+  (room, codes)
+}
+
+test "later tests leave out other growers, other varieties and other flowers" with scenarios {
+  play(() => {
+    ((room, codes), (_, aart_id)) = (certified_room(), invited("aart"))
+    expect later_at(codes) == [some((0, 0, 0)), some((0, 0, 0))]
+    _ = helpers.set_up(room.keeper, aart_id, "Avalanche", 10)
+    _ = helpers.set_up(room.keeper, room.gerda_id, "Red Naomi", 10)
+    _ = helpers.set_up(room.keeper, room.gerda_id, "Avalanche", 10, flower: :tulip)
+    jump(12)
+    for vote in [Vote.keep, :discard(none)] {
+      for vase in 51..=80 { room.cast(vase, vote) }
+      next_day()
+    }
+
+    expect room.standing().is_empty()
+    expect later_at(codes) == [some((0, 0, 0)), some((0, 0, 0))]
+  })
+}
+
+test "later tests go by each certificate's own days, and don't change what it states"
+    with scenarios {
+  play(() => {
+    (_, codes) = retested_room()
+    if each(false, true) {
+      kill()
+      start([])
+    }
+
+    expect later_at(codes) == [some((10, 12, 0)), some((12, 12, 0))]
+    expect codes.map(figures_at) == [(6, 8, 10, 0), (5, 9, 10, 0)]
+  })
+}
+
+test "later tests add up, start afresh for a new certificate, and follow corrections"
+    with scenarios {
+  play(() => {
+    ((room, earlier), (_, aart_id)) = (retested_room(), invited("aart"))
+    room.test_batches([alike(9, 8)], standing: 1)
+    room.keeper.send(Server.batch.withdraw(72, "Knocked over"))
+    codes = earlier + [certify(room.gerda, 6)]
+    expect figures_at(codes[2]) == (6, 19, 21, 1)
+    expect later_at(codes) == [some((19, 21, 1)), some((21, 21, 1)), some((0, 0, 0))]
+
+    correct(room, 6, details(aart_id, "Avalanche"))
+    expect later_at(codes) == [some((10, 12, 0)), some((12, 12, 0)), none]
+    expect are_valid(codes) == [true, true, false]
+    correct(room, 6, details(room.gerda_id, "AVALANCHE"))
+    expect later_at(codes) == [some((19, 21, 1)), some((21, 21, 1)), none]
+  })
+}
+
+test "a running batch shows nothing on a link, which a judge might hold" with scenarios {
+  play(() => {
+    (room, earlier) = retested_room()
+    room.test_batches([[6]], standing: 3)
+    codes = earlier + [certify(room.gerda, 6)]
+    expect later_at(codes) == [some((10, 12, 0)), some((12, 12, 0)), some((0, 0, 0))]
+
+    at_first = codes.map(shown_at)
+    room.keeper.send(Server.batch.withdraw(64, "Knocked over"))
+    expect codes.map(shown_at) == at_first
+    for vote in [Vote.keep, :discard(none)] {
+      room.cast(65, vote)
+      next_day()
+      expect codes.map(shown_at) == at_first
+    }
+
+    room.keeper.send(Server.batch.withdraw(66, "Knocked over"))
+    expect later_at(codes) == [some((12, 14, 2)), some((14, 14, 2)), some((2, 2, 2))]
+  })
+}
+
+test "a batch that ends after a certificate is issued is no later test if its number is lower"
+    with scenarios {
+  play(() => {
+    room = empty_room()
+    room.test_batches([alike(5, 2)])
+    room.test_batches([alike(5, 2)], standing: 1)
+    room.test_batches([alike(5, 2)])
+    code = certify(room.gerda, 2)
+    room.keeper.send(Server.batch.withdraw(11, "Knocked over"))
+    expect later_at([code]) == [some((0, 0, 0))]
+  })
+}
+
 // ## Listing and revoking
 
 test "a link lets nobody list or revoke a grower's certificates" with scenarios {
@@ -346,7 +450,7 @@ test "the keeper or the grower revokes one certificate, which keeps its first re
     (room, codes) = certified_room()
     at_first = codes.map(shown_at)
     room.keeper.send(Server.certificates.revoke(codes[0]))
-    expect codes.map(shown_at) == [Shown { ..at_first[0], is_valid: false }, copy at_first[1]]
+    expect codes.map(shown_at) == [once_ended(at_first[0]), copy at_first[1]]
     for code in codes { room.gerda.send(Server.certificates.revoke(code)) }
     expect are_valid(codes) == [false, false]
     expect endings(room) == [some(:revoked_by_keeper), some(:revoked_by_grower)]

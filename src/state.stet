@@ -10,7 +10,7 @@ import server/members
 import server/saved_state { Tx }
 import server/store
 import ../share/flowers { Flower }
-import ./certificate { Certificate, Variety }
+import ./certificate { Certificate, LaterResults, Variety }
 import ./day { Day }
 import ./judging
 import ./recent

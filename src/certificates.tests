@@ -1,4 +1,4 @@
-import test_tabs { css, open_tab }
+import test_tabs { BrowserTab, css, open_tab }
 import time { Date }
 import server/scenarios { TestClient, anonymous, becomes_true, kill, move_clock, start, wait }
 import ./batch
@@ -522,6 +522,86 @@ test "a visitor reads all that a certificate states, and then sees it end, with 
   })
 }
 
+fn later_lines(codes: [Text]) -> List<List<Text>> {
+  codes.map(code => open_tab("/certificates/{code}").texts(css(".later p")))
+}
+
+test "a page that's left open keeps its line on later tests up to date, until the certificate ends"
+    with scenarios, test_tabs {
+  play(() => {
+    (room, codes) = certified_room()
+    tab = open_tab("/certificates/{codes[0]}")
+    sheet = tab.texts(css(".sheet"))
+    expect tab.texts(css(".later p")) == ["No later results yet."]
+
+    room.test_batches([[5, 5, 6, 7, 7, 8, 8, 9, 9, 10, 10, 11]])
+    expect tab.texts(css(".later p")) == ["In later tests, 10 of 12 finished vases reached 6 days."]
+    expect later_lines(codes[1..]) == [["In later tests, 12 of 12 finished vases reached 5 days."]]
+
+    room.test_batches([alike(9, 8)], standing: 1)
+    room.keeper.send(Server.batch.withdraw(72, "Knocked over"))
+    lines: List<Text> = [
+      "In later tests, 19 of 21 finished vases reached 6 days.",
+      "1 withdrawn, which doesn't count",
+    ]
+
+    expect becomes_true(5s, () => tab.texts(css(".later p")) == lines)
+    expect tab.texts(css(".sheet")) == sheet
+
+    room.gerda.send(Server.certificates.revoke(codes[0]))
+    expect becomes_true(5s, () => tab.is_visible("Not valid"))
+    expect tab.count(css(".later")) == 0
+  })
+}
+
+test "a poor later test shows on a certificate that outlasts it, and not on one that it ends"
+    with scenarios, test_tabs {
+  play(() => {
+    (room, codes) = certified_room()
+    room.test_batches([[3]])
+    expect are_valid(codes) == [false, true] and later_at(codes) == [none, some((0, 1, 0))]
+    expect later_lines(codes) == [[], ["In later tests, 0 of 1 finished vase reached 5 days."]]
+  })
+}
+
+test "later vases that were all withdrawn give no result, but are mentioned"
+    with scenarios, test_tabs {
+  play(() => {
+    (room, codes) = certified_room()
+    _ = helpers.set_up(room.keeper, room.gerda_id, "Avalanche", 2)
+    for vase in [51, 52] {
+      room.keeper.send(Server.batch.withdraw(vase, "Knocked over"))
+    }
+
+    expect are_valid(codes) == [true, true]
+    for lines in later_lines(codes) {
+      expect lines == ["No later results yet.", "2 withdrawn, which don't count"]
+    }
+  })
+}
+
+test "the line on later tests lasts through a certificate's last valid day"
+    with scenarios, test_tabs {
+  play(() => {
+    (_, codes) = retested_room()
+    set_clock("2027-08-30")
+    expect later_lines(codes).map(lines => lines.size) == [1, 1]
+    set_clock("2027-08-31")
+    expect later_lines(codes) == [[], []] and later_at(codes) == [none, none]
+  })
+}
+
+test "the line on later tests is left off the printed sheet" with scenarios, test_tabs {
+  set_time_limit(2m)
+  play(() => {
+    code = copy retested_room().1[each(0, 1)]
+    tab = open_tab("/certificates/{code}")
+    expect tab.is_visible(css(".later"))
+    expect_one_sheet(tab)
+    expect tab.is_visible("Valid") and not tab.is_visible(css(".later"))
+  })
+}
+
 test "a link opens for someone whose session has run out" with scenarios, test_tabs {
   play(() => {
     room = usual_room()
@@ -552,15 +632,19 @@ test "a certificate prints on one A4 sheet with its link and its stamp, even wit
     code = grower.send(Server.certificates.issue(1, Seen.of(Variety { flower: :rose, name }), 1))
     if is_variety_long { grower.send(Server.certificates.revoke(code)) }
 
-    // Inside its margins, the sheet is 180 by 267 mm.
     tab = open_tab("/certificates/{code}")
-    tab.resize(680, 1009)
-    tab.set_printing(true)
-    page = tab.bounding_box(css("main"))
-    expect page.y + page.height <= 1009.0 and not tab.overflows_horizontally(css("main"))
+    expect_one_sheet(tab)
     expect tab.is_visible(if is_variety_long { "Not valid" } else { "Valid" })
     expect tab.is_visible(css(".address")) and not tab.is_visible("Print")
   })
+}
+
+// Leaves the tab as it would be printed. Inside its margins, an A4 sheet is 180 by 267 mm.
+fn expect_one_sheet(tab: BrowserTab) {
+  tab.resize(680, 1009)
+  tab.set_printing(true)
+  page = tab.bounding_box(css("main"))
+  expect page.y + page.height <= 1009.0 and not tab.overflows_horizontally(css("main"))
 }
 
 // A grower whose name and address are as long as they can be.

@@ -43,9 +43,13 @@
 .sheet footer { display: grid; gap: 0.75rem; padding-top: 1.25rem; border-top: 1px solid var(--border); font-size: 0.9rem }
 .address { display: block; font-family: ui-monospace, monospace; font-size: 0.85rem; user-select: all }
 
+.later { padding: 0.75rem 1rem; text-align: center; text-wrap: balance }
+.later p { margin: 0 }
+.later p:first-child { font-size: 1.05rem; font-weight: 600 }
+
 @page certificate { size: A4; margin: 15mm }
 @media print {
-  .tools { display: none }
+  .tools, .later { display: none }
   .desk { page: certificate; display: block; max-width: none; padding: 0 }
   /* This is short enough for US Letter too. */
   .sheet { --bouquet-size: 38mm; min-height: 245mm; gap: 4mm; padding: 12mm 14mm; background: none }

@@ -3,7 +3,7 @@
 import browser
 import icons { Icon }
 import locale
-import ../../src/certificate { Statement }
+import ../../src/certificate { LaterResults, Statement }
 import ../../src/certificates
 import ./bouquet { Bouquet }
 import ./words
@@ -28,8 +28,23 @@ view CertificateScreen(code: Text) at "/certificates/{code}" {
         <Icon name={icons.printer}/>"Print"
       </button>
     </div>
+    if @shown.later is some(later) { <LaterTests later={later} days={@stated.days}/> }
     <Sheet stated={@stated} is_valid={@shown.is_valid} link="{@origin}/certificates/{code}"/>
   </main>
+}
+
+// This is no part of what the certificate states, so it's off the sheet and isn't printed.
+view LaterTests(later: LaterResults, days: Int) {
+  <div class="card later">
+    if later.finished == 0 {
+      <p>"No later results yet."</p>
+    } else {
+      <p>
+        "In later tests, {later.reached} of {words.finished(later.finished)} reached {words.days(days)}."
+      </p>
+    }
+    if later.withdrawn > 0 { <p>{words.withdrawn(later.withdrawn)}</p> }
+  </div>
 }
 
 view Sheet(stated: Statement, is_valid: Bool, link: Text) {

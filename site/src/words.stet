@@ -16,9 +16,9 @@ pub fn number_range(numbers: [Int]) -> Text {
 
 pub fn days(count: Int) -> Text { count.with_noun("day", "days") }
 
-pub fn reached(count: Int, finished: Int) -> Text {
-  "Reached by {count} of {finished.with_noun("finished vase", "finished vases")}"
-}
+pub fn finished(count: Int) -> Text { count.with_noun("finished vase", "finished vases") }
+
+pub fn reached(count: Int, total: Int) -> Text { "Reached by {count} of {finished(total)}" }
 
 pub fn withdrawn(count: Int) -> Text {
   if count == 1 {

@@ -255,6 +255,25 @@ test "a variety's report shows how many vases reached each day" with scenarios, 
   })
 }
 
+test "the chart's label is in view and clear of every count, even on a phone"
+    with scenarios, test_tabs {
+  set_time_limit(2m)
+  play(() => {
+    room = usual_room()
+
+    // With a long life, the chart is wider than a phone.
+    if each(false, true) { helpers.signed_in_again(room).test_batches([alike(1, 25)]) }
+    tab = helpers.signed_in_again(room).gerda.open_tab("/results/1")
+    for width in [320, 390, 1280] {
+      tab.resize(width, 800)
+      label = tab.bounding_box(css(".threshold span", text: "4 in 5"))
+      (chart, counts) = (tab.bounding_box(css(".chart")), tab.bounding_boxes(css(".count")))
+      expect counts.size >= 13 and not counts.any(count => count.overlaps(label))
+      expect chart.x <= label.x and label.x + label.width <= chart.x + chart.width
+    }
+  })
+}
+
 test "a flaw is counted once for each vase that ended with it" with scenarios, test_tabs {
   play(() => {
     room = room_with(4)

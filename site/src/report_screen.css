@@ -4,8 +4,9 @@
 .no-recent { margin: 0; padding-top: 0.75rem; border-top: 1px solid var(--border) }
 @media (max-width: 48rem) { .findings { grid-template-columns: minmax(0, 1fr) } }
 
-/* The padding leaves room for the counts above the bars, and the days below them. */
-.chart { flex: 1; display: grid; overflow-x: auto; padding-block: 1.4rem 1.8rem }
+/* The padding leaves room for the counts above the bars, the days below them, and the line's label
+   to their left, where no count can be. */
+.chart { flex: 1; display: grid; overflow-x: auto; padding: 1.4rem 0 1.8rem 2.75rem }
 .plot {
   position: relative;
   display: flex;
@@ -38,7 +39,7 @@
   border-top: 1px dashed var(--foreground);
   pointer-events: none;
 }
-.threshold span { position: absolute; inset: auto 0 0.15rem auto; font-weight: 600 }
+.threshold span { position: absolute; right: calc(100% + 0.3rem); translate: 0 -50%; font-weight: 600; white-space: nowrap }
 
 .flaws { display: grid; grid-template-columns: auto 1fr auto; gap: 0.45rem 0.7rem; margin: 0; padding: 0 }
 .flaws li { display: grid; grid-column: 1 / -1; grid-template-columns: subgrid; align-items: center; margin: 0 }

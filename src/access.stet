@@ -179,18 +179,35 @@ pub fn State.certificate_at(self, code: Str) -> Certificate {
   @certificates.get(code) else fail no_such_certificate()
 }
 
-// There are none unless it's valid. A batch only counts once it's complete, since a judge who saw
-// a count move as a vase left the round would know who grew the rest of its batch.
+// Only a valid certificate has any.
 pub fn State.later_results_at(self, code: Str, now: Moment) -> LaterResults? {
   issued = @certificate_at(code)
   if not issued.is_valid_on(@day.at(now).date) { return none }
+  LaterResults.of(@later_outcomes(issued), issued.statement.days)
+}
+
+// A batch only counts once it's complete, since a judge who saw a count move as a vase left the
+// round would know who grew the rest of its batch.
+fn State.later_outcomes(self, issued: Certificate) -> List<recent.Outcome> {
+  claim is_permutation(result, recent.outcomes_of(@later_vases(issued)))
+
   results = Results { grower_id: issued.grower_id }
   batches = @grown_batches(results).filter(((number, batch)) => {
     issued.comes_before(number) and not @is_running(number) and batch.label.is_named_by(issued)
   })
 
+  prove every batch: Int {
+    batches.any(((number, _)) => number == batch) == @is_later_test(issued, batch)
+  }
+
   vases = batches.flat_map(((number, _)) => @grown_vases(results, number))
-  LaterResults.of(vases.map(((_, vase)) => recent.Outcome.of(vase)), issued.statement.days)
+  prove vases == batches.flat_map(((number, _)) => @vases_of_batch(number))
+  prove every pair: (Int, Vase) { vases.count_of(pair) == @later_vases(issued).count_of(pair) } by {
+    gathered_once(self, batches, pair)
+  }
+
+  proof permutation_map(vases, @later_vases(issued), ((_, vase)) => recent.Outcome.of(vase))
+  vases.map(((_, vase)) => recent.Outcome.of(vase))
 }
 
 fn no_such_certificate() -> calls.CallError { calls.not_found("There's no such certificate.") }

@@ -1,5 +1,5 @@
-// Proofs that the panel judges blind. Nothing calls these. Each makes a judge's round twice, with a
-// different secret, and claims that the two are the same.
+// Proofs that the panel judges blind. Nothing calls these. Each asks twice for a judge's round, or
+// for a link that a judge might hold, with a different secret, and claims that the replies match.
 part of state
 
 type Outcome<T, E> = replied(T) | refused(E)
@@ -98,4 +98,51 @@ proof fn same_numbers(one: State, other: State, judge: Judge) {
       same_members_sorted(in_one, in_other, (a, b) => a < b)
     }
   }
+}
+
+// ## A certificate's link
+
+// A link gives away nothing about a batch that's running, or that's of another grower or variety.
+// Nor does it count again the vases that it rests on.
+pub fn link_hides_the_rest(
+  one: State,
+  other: State,
+  now: backend.Now,
+  code: Text,
+  issued: Certificate,
+) -> ProofOnly<Bool> fails nothing {
+  proved require one.day.at(now).date == other.day.at(now).date
+  proved require one.saved_certificate(code) == issued and other.saved_certificate(code) == issued
+  proved require every number: Int {
+    one.countable_vase(issued, number) == other.countable_vase(issued, number)
+  }
+
+  claim result
+
+  proof same_later_vases(one, other, issued)
+  in_one = outcome(() => certificates.open(one, now, code))
+  in_other = outcome(() => certificates.open(other, now, code))
+  proof_only(identical(in_one, in_other))
+}
+
+// The vase with this number, unless it's one that mustn't show on this certificate's link.
+spec fn State.countable_vase(self, issued: Certificate, number: Int) -> Vase? {
+  found = try @vases.row(number)
+  label = try @label_of(found.batch)
+  is_hidden =
+    @has_standing(found.batch) or not label.matches(issued) or issued.batches.has(found.batch)
+  if is_hidden { none } else { found }
+}
+
+proof fn same_later_vases(one: State, other: State, issued: Certificate) {
+  require every number: Int {
+    one.countable_vase(issued, number) == other.countable_vase(issued, number)
+  }
+
+  claim one.later_vases(issued) == other.later_vases(issued)
+
+  prove every row in one.later_vases(issued) { other.later_vases(issued).has(row) }
+  prove every row in other.later_vases(issued) { one.later_vases(issued).has(row) }
+
+  same_members_sorted(one.later_vases(issued), other.later_vases(issued), (a, b) => a.0 < b.0)
 }

@@ -49,6 +49,8 @@ pub fn Certificate.comes_before(self, batch: Int) -> Bool { @batches.all(own => 
 pub data LaterResults { reached: Int, finished: Int, withdrawn: Int }
 
 pub fn LaterResults.of(vases: [Outcome], days: Int) -> LaterResults {
+  claim result.counts(vases, days)
+
   lives = recent.lives_of(vases)
   LaterResults {
     reached: promise.count_reaching(lives, days),
@@ -164,6 +166,12 @@ pub spec fn Certificate.counts(self, vases: [Outcome]) -> Bool {
     and every batch: Int {
       @batches.has(batch) == any vase in behind { vase.batch == batch }
     }
+}
+
+pub spec fn LaterResults.counts(self, vases: [Outcome], days: Int) -> Bool {
+  @finished == recent.reaching(vases, 0)
+    and @reached == recent.reaching(vases, days)
+    and @withdrawn == vases.count(vase => vase.is_withdrawn)
 }
 
 // The order in which the vases are gathered makes no difference.

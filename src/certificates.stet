@@ -6,6 +6,7 @@ import time { Date }
 import server/backend { Now, Tx, User }
 import ../share/flowers { Flower }
 import ./certificate { Certificate, Ending, LaterResults, Statement, Variety }
+import ./recent
 import ./state { State }
 
 // Certifies the variety that this batch is of, and returns the new code. `seen` is that variety as
@@ -40,13 +41,19 @@ export mutation issue(
 pub data Shown { statement: Statement, is_valid: Bool, later: LaterResults? }
 
 export query open(db: State, now: Now, code: Text) -> Shown by anyone {
-  // Nothing else reaches the reply: no vote, no vase, and not why it isn't valid.
+  // No vote or vase has a say in what it states or whether it's valid, and it gives no reason.
   claim succeeds == (db.saved_certificate(code) is not none)
   claim if succeeds and db.saved_certificate(code) is some(saved) {
     today = db.day.at(now).date
     result.statement == saved.statement
       and result.is_valid
         == (saved.ending is none and saved.statement.date <= today <= saved.statement.last_day)
+  }
+
+  // The rest of the reply is the counts of its later tests, by its own days, if it's valid.
+  claim if succeeds { (result.later is not none) == result.is_valid }
+  claim if succeeds and result.later is some(later) and db.saved_certificate(code) is some(saved) {
+    later.counts(recent.outcomes_of(db.later_vases(saved)), saved.statement.days)
   }
 
   found = db.certificate_at(code)

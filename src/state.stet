@@ -11,6 +11,7 @@ import server/saved_state { Tx }
 import server/store
 import ../share/flowers { Flower }
 import ./certificate { Certificate, LaterResults, Variety }
+import ./certificates
 import ./day { Day }
 import ./judging
 import ./recent

@@ -226,3 +226,18 @@ pub spec fn State.has_reviewed_move(self, before: State, batch: Int) -> Bool {
     }
   }
 }
+
+// ## Later tests
+
+// Whether this batch is complete, is of the certificate's grower and variety, and has a higher
+// number than every batch that it rests on.
+spec fn State.is_later_test(self, issued: Certificate, batch: Int) -> Bool {
+  @label_of(batch) is some(label)
+    and label.matches(issued)
+    and not @has_standing(batch)
+    and every own in issued.batches { batch > own }
+}
+
+pub spec fn State.later_vases(self, issued: Certificate) -> [(Int, Vase)] {
+  @all_vases().filter(((_, vase)) => @is_later_test(issued, vase.batch))
+}

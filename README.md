@@ -1,6 +1,6 @@
 # Days in the Vase
 
-A web app for a flower auction's test room. The keeper sets up numbered vases from growers' batches, and each day a panel votes, blind, to keep or discard each one. For each variety, a grower gets a lifespan that they can promise: the longest that at least four in five of their finished vases reached. Beside it is the same figure for just their recent batches, on which they can issue a certificate for buyers. NOTES.md has the rules.
+A web app for a flower auction's test room. The keeper sets up numbered vases from growers' batches, and each day a panel votes, blind, to keep or discard each one. For each variety, a grower gets a lifespan that they can promise: the longest that at least four in five of their finished vases reached. Beside it is the same figure for just their recent batches, on which they can issue a certificate for buyers. While that's valid, its page also says how their later tests have gone. NOTES.md has the rules.
 
     ADMIN_EMAIL=you@example.com ADMIN_PASSWORD=a-long-password stet run --watch
 
@@ -13,7 +13,8 @@ That serves it at http://127.0.0.1:8081, and needs Node 22.15 or later. Sign in 
 - **Recent figures.** Each promise comes with the four-in-five life of just that grower's recent batches of the variety, and with how many of their vases reached it, finished and were withdrawn. There's none just when the complete batches hold fewer than ten finished vases, and a warning just when it's two or more days below the promise. The report's table of batches is only tested.
 - **Issuing a certificate.** Once the batch has been found to be the caller's and still of the variety that they saw, it's refused for just the reasons in NOTES.md. Otherwise it has the days that they chose, the room's date and a last day 90 days on. Its counts are those of the recent batches, in which at least ten vases finished and four in five of those reached its days. Issuing and revoking never move the room's day. The name and address on it, the spelling of its variety, and the limit that the form shows are only tested. That its link can't be guessed rests on the store's ids, which have 72 random bits.
 - **Ending a certificate.** A closing or a withdrawal ends just those certificates whose variety has had a batch completed by it, and whose days are now above the recent figure or whose batches have moved. A correction does the same for the varieties that the batch left and joined. A vote changes none. If a vote, a withdrawal or anything else finds yesterday still open, it closes that first, and how the two steps add up is only tested. So is the reason that the grower is given. Just its grower and the keepers can revoke one.
-- **A certificate's link** gives what it states and whether it's valid on the room's day, and nothing else. The list has all of a grower's certificates and no others, and is given to just that grower and the keepers. Nobody's certificates make any difference to a judge's round, or to a grower's overview or report.
+- **A certificate's link** gives what it states, whether it's valid on the room's day and, just when it is, the three counts of its later tests. It gives nothing else, and those counts have no say in the first two. The list has all of a grower's certificates and no others, and is given to just that grower and the keepers. Nobody's certificates make any difference to a judge's round, or to a grower's overview or report.
+- **Later tests.** The counts are how many vases finished, reached the certificate's own days and were withdrawn, in just the complete batches that are labeled with its grower and variety and have a higher number than all of its own. A given saved certificate's link is the same on a given day whatever is in a running batch, in another grower's or variety's, or in the batches that it rests on (src/blindness.stet). The line's wording, that an open page keeps it up to date and that it isn't printed are only tested.
 - **Labels.** A batch that's set up or corrected gets the label that the keeper entered. A correction changes no other batch, and no vase or vote. That a valid batch or correction is accepted, and gets its vases, is only tested.
 - **Growers see only their own results** (src/privacy.stet). The overview and the report are given to just that grower and the keepers. For a grower, both replies and their refusals depend only on the clock, the room's latest day with a record, and that grower's own name, batches and vases. Closing a day leaves those the same whichever judge cast each vote. Batches and vases are numbered across the room, so a gap still shows how many others were set up, and a unanimous verdict shows how each voter voted.
 - **Blind judging** (src/blindness.stet). A judge's round is the same whoever grew a batch, whatever its variety and lot, and whatever another judge has voted. It depends on nothing but the day, who is asking, the standing vases' numbers and flowers, and their own votes. A batch's vases have consecutive numbers, so a judge can often tell which belong together.
@@ -38,8 +39,9 @@ A change is refused if it breaks any rule in src/rules.stet. These ones are chec
 
 ## What's only tested
 - That no other route gives a judge or a grower anything that's hidden from them. The tests play scenes twice with a different secret, and compare every reply. For a certificate as the secret, they compare a list of an outsider's calls before and after it's issued.
-- That certificates fare as NOTES.md says over a whole history. src/certificate_model.tests draws runs of closings, withdrawals, corrections, revocations and restarts, and compares every link with a model.
+- That certificates fare as NOTES.md says over a whole history. src/certificate_model.tests draws runs of closings, withdrawals, corrections, revocations and restarts, and compares every link, with its later results, with a model.
 - That a certificate fits one A4 sheet, with the longest names too.
+- That the chart's "4 in 5" is clear of every count, on a phone too.
 - That a day closes by itself at midnight in Amsterdam, and that a keeper can close it early. src/wrong_clock.tests draws runs of jumps, restarts and records, and compares the room with a model.
 - That an earlier release's data still opens and works. src/earlier_release.journal is a store that one wrote.
 - Crashes, races, lost replies and screens that are out of date.
@@ -52,7 +54,7 @@ The app can't stop a judge from recognizing the flowers, or someone who has a se
 Anyone can open a certificate's link, so a grower shouldn't give one to a judge. It names no vase or batch, and doesn't change for anything that happens in a batch that's still running. But a judge could work out these:
 - **That this grower has this flower tested.** If few growers bring it, that's a good guess at who grew the standing vases of it.
 - **Which finished batches were theirs,** by matching the counts, the withdrawals and the date with vases that the judge remembers. They may then recognize the variety when it comes again.
-- **Whose batch has just been completed.** If the link turns to "Not valid" as a batch's last vase leaves the round, that batch was probably the grower's, and so may be the standing ones that were set up with it. If it stays valid after a poor batch, that one probably wasn't. A revocation or a correction looks the same, so the judge can't be sure.
+- **Whose batch has just been completed.** If the line on later tests grows by a batch's vases as its last one leaves the round, that batch was almost surely this grower's and of this variety, and so may be the standing ones that were set up with it. If nothing changes, a later batch wasn't. If the link turns to "Not valid" just then, it probably was, though a revocation or a correction looks the same. The line leaves out running batches, so that a judge never learns this while the batch still has a vase to vote on.
 - **That a running batch is doing badly.** The promise counts a running batch's finished vases, and limits a new certificate. So one for far fewer days than an earlier one, with the same batches behind it, hints that the vases which have just failed are this grower's.
 
 ## Reading the code

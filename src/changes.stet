@@ -68,16 +68,7 @@ fn add_copies(edit vases: Vases, first: Int, count: VaseCount, vase: Vase) {
         and vases.row(number) == vase)
   }
 
-  for next in first..first + count {
-    invariant every number: Int {
-      identical(vases.row(number), (old vases).row(number))
-        or (first <= number < next
-          and (old vases).row(number) is none
-          and vases.row(number) == vase)
-    }
-
-    vases.insert(next, copy vase)
-  }
+  for next in first..first + count { vases.insert(next, copy vase) }
 }
 
 pub fn State.relabel(edit self, keeper: Staff, number: Int, label: Label) {
@@ -120,9 +111,7 @@ pub fn State.withdraw(edit self, keeper: Staff, tx: Tx, number: Int, reason: Rea
     )
   }
 
-  spec standing = vase
   vase.withdrawal = Withdrawal { day: vase.day_on(@day.date), reason }
-  prove fits_day(vase, @day) == fits_day(standing, @day)
   @vases.put(number, vase)
   @certificates = @certificates_once_reviewed(@complete_labels([vase.batch]))
 }
@@ -224,7 +213,6 @@ fn State.certificates_once_reviewed(self, labels: [Label]) -> Certificates {
   var certificates = copy @certificates
   endings = labels.flat_map(label => @unfounded(label))
   for done, (code, ended) in endings {
-    invariant certificates.has_same_origin(@certificates)
     invariant every other: Text {
       if endings[..done].any(it => it.0 == other) {
         @is_ending_of(other, certificates.row(other))
@@ -388,7 +376,6 @@ fn State.vases_once_closed(self) -> Vases {
   var vases = copy @vases
   standing = @standing()
   for done, (number, vase) in standing {
-    invariant vases.has_same_origin(@vases)
     invariant every other: Int {
       if @vases.row(other) is some(was) {
         vases.row(other) is some(now)

@@ -43,11 +43,6 @@ fn complete_vases(vases: [Outcome]) -> List<Outcome> {
     running.has(vase.batch) == not is_complete(vases, vase.batch)
   }
 
-  proof filter_same(
-    vases,
-    vase => not running.has(vase.batch),
-    vase => is_complete(vases, vase.batch),
-  )
   vases.filter(vase => not running.has(vase.batch))
 }
 

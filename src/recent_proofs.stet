@@ -53,15 +53,7 @@ pub proof fn ignores_order(one: [Outcome], other: [Outcome]) {
   filter_same(one, vase => is_complete(one, vase.batch), vase => is_complete(other, vase.batch))
   permutation_filter(one, other, vase => is_complete(other, vase.batch))
   (a, b) = (complete_among(one), complete_among(other))
-  prove is_permutation(a, b)
-  prove reaching(a, 0) == reaching(b, 0)
   prove every batch: Int { finished_after(a, batch) == finished_after(b, batch) }
-  filter_same(
-    a,
-    vase => finished_after(a, vase.batch) < 10,
-    vase => finished_after(b, vase.batch) < 10,
-  )
-  permutation_filter(a, b, vase => finished_after(b, vase.batch) < 10)
   prove is_permutation(recent_among(one), recent_among(other))
   prove every days: Int {
     reaching(recent_among(one), days) == reaching(recent_among(other), days)
@@ -75,6 +67,7 @@ proof fn tenth_from_last(sorted: [Int], batch: Int) {
   at = if batch >= sorted[sorted.size - 10] { sorted.size - 9 } else { sorted.size - 10 }
   count_join(sorted[..at], sorted[at..], it => it > batch)
   if batch >= sorted[sorted.size - 10] {
+    // Only the last nine can be higher.
     prove sorted[..at].count(it => it > batch) == 0
   } else {
     prove sorted[at..].count(it => it > batch) == 10

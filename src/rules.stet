@@ -478,12 +478,5 @@ proof fn stays_valid(before: State, after: State) {
     if fits_day(vase, before.day) and stays_closed(before.day, after.day) {
       fits_day(vase, after.day)
     }
-  } by {
-    fits_later_days(vase, before.day, after.day)
   }
-}
-
-proof fn fits_later_days(vase: Vase, earlier: Day, later: Day) {
-  require fits_day(vase, earlier), stays_closed(earlier, later)
-  claim fits_day(vase, later)
 }

@@ -7,32 +7,53 @@ A web app for a flower auction's test room. The keeper sets up numbered vases fr
 That serves it at http://127.0.0.1:8081, and needs Node 22.15 or later. Sign in as that admin, invite a judge and a grower under People, and set up a batch. Nobody can create their own account. `stet run` prints the invitations in place of mailing them. `stet test` runs the tests, and `stet prove` the proofs.
 
 ## What's proved
-- **Votes.** A vote is accepted just when it's a judge's, for today while that's open, on a vase that's still in the test. It's saved as it was cast, and changes no other vote. A judge's round has every standing vase and no other, each with their own saved vote.
-- **Verdicts and lives.** Closing a day ends a standing vase just when more than half of the votes that are saved for that vase and day are to discard it. It credits the day just when more than half are to keep it. A life is counted in calendar days from the set-up, and runs through the last keep verdict and never through the day that ended it. With no keep verdict, it's 0. Telling the date in Amsterdam is only tested.
-- **Promises.** The overview lists each of a grower's varieties once. Its figure, and a report's, is the longest life that at least four in five reached, out of all the finished vases whose batch is labeled with that grower and variety, and no others. Each comes with the number of that grower's vases of the variety that were withdrawn. A report lists that grower's vases of the variety, each once and with its own life. Its chart, its flaws and each vase's days are only tested, and so is which names count as the same variety.
-- **Recent figures.** Each promise comes with the four-in-five life of just that grower's recent batches of the variety, and with how many of their vases reached it, finished and were withdrawn. There's none just when the complete batches hold fewer than ten finished vases, and a warning just when it's two or more days below the promise. The report's table of batches is only tested.
-- **Issuing a certificate.** Once the batch has been found to be the caller's and still of the variety that they saw, it's refused for just the reasons in NOTES.md. Otherwise it has the days that they chose, the room's date and a last day 90 days on. Its counts are those of the recent batches, in which at least ten vases finished and four in five of those reached its days. Issuing and revoking never move the room's day. The name and address on it, the spelling of its variety, and the limit that the form shows are only tested. That its link can't be guessed rests on the store's ids, which have 72 random bits.
-- **Ending a certificate.** A closing or a withdrawal ends just those certificates whose variety has had a batch completed by it, and whose days are now above the recent figure or whose batches have moved. A correction does the same for the varieties that the batch left and joined. A vote changes none. If a vote, a withdrawal or anything else finds yesterday still open, it closes that first, and how the two steps add up is only tested. So is the reason that the grower is given. Just its grower and the keepers can revoke one.
-- **A certificate's link** gives what it states, whether it's valid on the room's day and, just when it is, the three counts of its later tests. It gives nothing else, and those counts have no say in the first two. The list has all of a grower's certificates and no others, and is given to just that grower and the keepers. Nobody's certificates make any difference to a judge's round, or to a grower's overview or report.
-- **Later tests.** The counts are how many vases finished, reached the certificate's own days and were withdrawn, in just the complete batches that are labeled with its grower and variety and have a higher number than all of its own. A given saved certificate's link is the same on a given day whatever is in a running batch, in another grower's or variety's, or in the batches that it rests on (src/blindness.stet). The line's wording, that an open page keeps it up to date and that it isn't printed are only tested.
-- **Labels.** A batch that's set up or corrected gets the label that the keeper entered. A correction changes no other batch, and no vase or vote. That a valid batch or correction is accepted, and gets its vases, is only tested.
-- **Growers see only their own results** (src/privacy.stet). The overview and the report are given to just that grower and the keepers. For a grower, both replies and their refusals depend only on the clock, the room's latest day with a record, and that grower's own name, batches and vases. Closing a day leaves those the same whichever judge cast each vote. Batches and vases are numbered across the room, so a gap still shows how many others were set up, and a unanimous verdict shows how each voter voted.
-- **Blind judging** (src/blindness.stet). A judge's round is the same whoever grew a batch, whatever its variety and lot, and whatever another judge has voted. It depends on nothing but the day, who is asking, the standing vases' numbers and flowers, and their own votes. A batch's vases have consecutive numbers, so a judge can often tell which belong together.
-- **Roles.** Only one function can give a role, apart from adding the first admin. It records every keeper and admin as an insider, refuses to make an insider a judge, and refuses to make anyone who has a batch a keeper or an admin. The first admin's record is checked at run time.
-- **No mutation or job can break these rules** (src/rules.stet):
-  - Only a judge who isn't an insider changes a vote. It's their own, on a standing vase, and for today while that's open.
-  - No batch moves to someone who has a vote on any of its vases, on any day.
-  - Any account that has had a batch is an insider, and stays one. That doesn't cover a new account for the same address, after a withdrawn invitation.
-  - The room saves the latest day on which something was recorded, and nothing but a record moves it, so the clock alone can't. Once that day is closed it's never reopened, and nor is any earlier one. The one exception is for a room that an earlier release left waiting (src/upgrade.stet), and telling which rooms those are is only tested. Only a keeper closes a day early. No vote, vase, withdrawal or closing is recorded for a day that the server's clock hasn't reached.
-  - Closing a day counts its votes on every standing vase, and nothing else writes a verdict. No vase has a verdict for a day that's still open.
-  - A vase that has ended or been withdrawn never changes. One that has a vote today or a verdict on record is never deleted, and no vase's number is used again.
-  - Only a keeper changes a batch, or adds, deletes or withdraws a vase, and every vase belongs to a batch. No vase is withdrawn while most of today's voters would discard it.
-  - Only its grower adds a certificate, and only they or a keeper revoke it. What it states never changes, it's never deleted, and once it has ended it stays so.
+NOTES.md defines the words. Here a *keeper* includes an admin, and an *insider* is an account that has kept the room or had a batch in it, and so knows who grew what.
 
-The proofs are about calls that return, so they don't rule out a panic. They stop at what an export returns, and take the store's and the sign-in library's word for how they work. Rows that another release saved are only held to `State.invariants`, which a new release tests as it starts.
+**Votes and lives**
+- A vote is accepted just when a judge casts it on a standing vase, for today, while today is open. It's saved as it was cast, and changes no other vote. Only that judge can change it or take it back, on the same terms. No insider can vote.
+- A judge's round has every standing vase and no other, each with that judge's own vote.
+- Closing a day counts the votes on every standing vase. It ends a vase just when more than half of that day's votes on it are to discard it, and credits the day just when more than half are to keep it. Nothing else writes a verdict, and a day that's still open has none.
+- A life is counted in calendar days, from the set-up through the last keep verdict. It never includes the day that ended it, and is 0 if there was no keep verdict.
+- A vase that has ended or been withdrawn never changes. No vase is withdrawn while most of today's voters would discard it, or deleted once it has a vote today or a verdict.
+
+**Days**
+- Only a keeper closes a day early. Once the latest day with a record is closed, it's never reopened, and nor is any earlier day. The one exception frees a room that an earlier release left waiting (src/upgrade.stet). Telling which rooms those are is only tested.
+- No vote, batch, withdrawal or closing is recorded for a day that the server's clock hasn't reached. A wrong clock can't make the room wait for a later day unless someone records one of those under it.
+
+**Batches**
+- Only a keeper sets up, corrects or deletes a batch, or withdraws a vase. Every vase belongs to a batch, and no vase's number is used twice.
+- A batch gets the label that the keeper entered. A correction changes no other batch, and no vase or vote.
+- No batch moves to someone who has a vote on any of its vases, on any day.
+
+**Promises**
+- A grower's overview lists each of their varieties once. Its promise, there and in the report, is the longest life that at least four in five of their finished vases of it reached. No other vase counts. It comes with the number of their vases of it that were withdrawn.
+- The recent figure is the same for just the recent batches, and so are its counts. It's missing just when the complete batches hold fewer than ten finished vases. There's a warning just when it's two or more days below the promise.
+- A report lists each of the grower's vases of the variety once, with its own life. Its chart, its flaws, its table of batches and each vase's days are only tested.
+
+**Certificates**
+- Only its grower issues a certificate. It has the days that they chose, the room's date and a last day 90 days on. Its counts are those of the recent batches, in which at least ten vases finished and four in five of those reached its days. Its name, its address and the spelling of its variety are only tested.
+- A certificate is refused for just the reasons in NOTES.md. Two steps of that are only tested: finding the variety that the grower asked for, and refusing a keeper who still has a batch.
+- What it states never changes. It's never deleted, and once it has ended it stays so. Its grower and the keepers can revoke it, and nobody else can.
+- When a closing or a withdrawal completes a batch, that grower's certificates for the variety are reviewed. So are those for the varieties that a corrected batch left and joined. The review ends just those whose days are above the recent figure, or whose batches have moved. The reason that the grower is given is only tested.
+- A vote ends no certificate. But if yesterday is still open, a vote or another change closes it first, and how those two steps add up is only tested.
+- Its link gives what it states, whether it's valid on the room's day, and nothing else but the counts of its later tests. Only a valid one has those, and they have no say in the rest.
+- Those counts are how many vases finished, reached its days and were withdrawn. They cover just the complete batches of its grower and variety that have a higher number than all of its own. So no vase in a running batch, in another grower's or variety's, or in its own batches makes any difference to them (src/blindness.stet).
+- A grower's list has all of their certificates and no others, and is given to just them and the keepers. What the list says about each, such as whether it's valid, is only tested.
+
+**Who sees what**
+- A judge's round depends only on the day, the standing vases' numbers and flowers, and their own votes. So it's the same whatever a batch's grower, variety and lot, and however another judge has voted (src/blindness.stet). A batch's vases have consecutive numbers, so a judge can often tell which belong together.
+- An overview or a report is given to just its grower and the keepers. What a grower gets from those two, even a refusal, depends only on the room's day and their own name, batches and vases. It's the same whichever judge cast each vote (src/privacy.stet). A gap in the numbers still shows how many others were set up, and a unanimous verdict shows how each voter voted.
+- Whoever is made a keeper or given a batch becomes an insider for good, and no insider is made a judge. Nobody is made a keeper while they have a batch. That the first admin is an insider is only checked at run time. Someone whose invitation is withdrawn and sent again gets a new account, which isn't an insider.
+
+**Where all of these proofs stop**
+- They don't show that a call finishes, so they don't rule out a panic or running out of time. That a valid set-up, correction, withdrawal or closing is accepted is only tested, and so is that a new batch gets its vases.
+- Telling the date in Amsterdam, and which names count as the same variety, are only tested.
+- They end at the server's replies. What the page shows and prints, and that it keeps up to date, are only tested. So is that no other reply gives away a secret (see below).
+- They take the store's and the sign-in library's word for how those work. That a link can't be guessed rests on the store's ids, which have 72 random bits.
+- Data that another release saved is only checked against `State.invariants`, as a new release starts.
 
 ## What's checked at run time
-A change is refused if it breaks any rule in src/rules.stet. These ones are checked there, but not proved:
+A change is refused if it breaks any rule in src/rules.stet. Most of those are also proved for every change, but these are only checked:
 - Only a keeper sets someone else's name.
 - Whoever is made a keeper, or makes a change as one, is an insider, no insider is made a judge, and nobody who has a batch is made a keeper. This backs up the proof about roles.
 - A new certificate rests on complete batches of its grower and variety, four in five of whose finished vases reached its days. It ends in the change that completes or corrects a batch and so takes away its grounds, and unless it's revoked, it ends in no other. These back up the proofs about certificates, for any route that's added later.

@@ -32,3 +32,31 @@ I tried each of these. They follow NOTES.md or README.md, but could hurt someone
 - Variety names with accents, soft hyphens, curly apostrophes, markup and line breaks. A link's code isn't in the log, and its page isn't cached. With dark mode asked for, it prints as one light sheet.
 - On the page: voting offline, a keeper demoted with a batch open, a label corrected under an open form, a batch moved under the form for a certificate, and a link left open past its last day in another time zone.
 - I read the server's code, its claims and every screen. I didn't try restoring a backup, or real mail.
+
+## 2027-01-09, second review, at 8f74c04
+
+This one looked where the first didn't. The code hasn't changed since, so its two bugs still stand. I found no wrong figure, leak or loss of saved data.
+
+### Bugs
+
+**1. A report can hide some of its vases, with no way to page to them.** It's minor, since the figures stay right and a reload brings the rows back.
+- **Input.** A grower has three batches of ten vases of one variety. They open its report, and choose 10 rows per page under "Every vase". While it's open, the keeper corrects one of the batches to another variety.
+- **Right answer.** The table lists all 20 vases that are left, or ten with a way to the rest. It's headed "Every vase", and is what a grower checks a promise against.
+- **What it did.** It listed ten vases. The page buttons, the row count and "Rows per page" had all gone, so nothing said that there were more.
+
+### For the owner to decide
+I tried each of these. No rule forbids them, but they could hurt someone.
+- **A minute without a connection undoes a judge's votes.** Twelve that were cast offline showed as cast, and 65 s later all had been taken back. They weren't sent once the connection returned. Each left a notice, and together those covered half of a phone's screen. A judge in a room with poor coverage has to do those vases again.
+- **A slip in a correction ends certificates for good, with no warning.** Changing a batch's variety from "Zed" to "Zedd" and straight back ended all five that rested on it. That follows NOTES.md, but the form says only that the batch's results will move.
+- **A misspelled name can't be mended once its invitation is accepted.** No screen changes a name, and inviting "Gedra" again as "Gerda" was refused. A grower's certificates carry that name.
+- **The keeper isn't told when an invitation can't be delivered.** The relay refused one with 550, and the page said "The invitation is on its way." and listed it as "Invited". Only the server's log told of it.
+- **Disabling an admin leaves their invitations working.** Kees invited a second address as an admin, and was then disabled. The link still worked, and made him an admin again. Whoever removes an admin has to look under People for those.
+
+### What else I tried, with no bug found
+- **Two and a half years of use:** 201 growers, 6,552 batches, 37,440 vases and about two million votes. tmp/main started in a second, and no call that I timed took over 0.1 s. A report on 9,243 finished vases opened in about a second, and its promise and chart matched my own count from its vases. It words that as "8192 of 9,243", with a comma in just one number. I entered the earlier days through a scratch build with a faster calendar and a route for voting in bulk.
+- **Mail, through a relay on loopback:** a refused, a deferred and a hanging message among good ones, odd addresses, a link used twice, and the link of someone who'd been disabled.
+- **Accounts:** a keeper inviting an existing member or an invited admin again, and restarts with ADMIN_EMAIL set to a grower, a judge, an invited judge and a disabled former admin. None gained a role.
+- **The store:** a journal that was cut short, altered, emptied or missing stopped the server with a clear message. A second server on the same folder waited, and a folder behind a link worked. Data from the release at 8d11413 upgraded with its open day's votes, and that release then refused it.
+- **A shared tablet, in Chromium:** Back after a keeper signs out and a judge signs in, signing out with votes unsent, and a change of judge in another tab. No vote went in under the wrong name, and no screen showed a judge a grower.
+- **Forms and screens:** a grower typed but not picked, a variety that begins like a known one, a reload halfway through a form, the most days changing under the form for a certificate, sorting a report's tables, the keeper's screens on a phone with long names, and printing vase cards in dark mode and with a notice showing.
+- **Not tried:** out/backup, since `stet deploy` needs a tool that this machine lacks, and mail over TLS. `stet release --verify` passed, but said that it lacked the tool to verify.

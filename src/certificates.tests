@@ -197,6 +197,26 @@ test "a certificate rests on complete batches, but can't go past a promise that 
   })
 }
 
+const too_many = "You've issued 50 certificates today, which is the limit for one day. You can issue more tomorrow."
+
+test "a grower issues at most 50 certificates a day, counting those that have ended"
+    with scenarios {
+  play(() => {
+    (room, (aart, aart_id)) = (usual_room(), invited("aart"))
+    room.test_batches([alike(10, 5)], grower_id: aart_id)
+    codes = List.filled_by(50, _ => certify(room.gerda, 6))
+    room.gerda.send(Server.certificates.revoke(codes[0]))
+    expect certify(room.gerda, 6) fails e and e.kind is :invalid and e.message == too_many
+    kill()
+    start([])
+    expect certify(room.gerda, 5) fails e and e.message == too_many
+    expect are_valid(codes) == [false] + List.filled(49, true)
+    expect shown_at(certify(aart, 5, batch: 5)).is_valid
+    next_day()
+    expect shown_at(certify(room.gerda, 6)).is_valid
+  })
+}
+
 // ## Endings
 
 type LastVase = withdrawn | discarded_at_midnight | discarded_by_closing

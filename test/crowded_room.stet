@@ -1,0 +1,197 @@
+// Runs the built server on rooms that an earlier release let grow very large, since only it shows
+// whether a change fits a request's limits. The rooms are written here, where no rule applies.
+import error
+import exec
+import json { Json }
+import settings
+import tasks
+import time { Date }
+import web
+import server/members
+import server/rules
+import server/saved_state { Tx }
+import server/store
+import /src/certificate { Certificate, Grower, Statement, Variety }
+import /src/day { Day }
+import /src/roles { Role }
+import /src/state { Batch, Label }
+import /src/vase { Reading, Vase, Vote }
+
+// The server's State, with its tables in the open.
+type Room {
+  names: store.Table<Text, state.UserName> = store.Table(),
+  insiders: store.Table<Text, ()> = store.Table(),
+  batches: store.Table<Int, Batch> = store.Table(),
+  vases: store.Table<Int, Vase> = store.Table(),
+  votes: store.Table<(Date, Int, Text), Vote> = store.Table(),
+  certificates: store.Table<Text, Certificate> = store.Table(),
+  day: Day = day.before_first_day,
+  is_day_upgraded: Bool = false,
+  last_batch: Int = 0,
+  last_vase: Int = 0,
+}
+
+Room is store.Tables
+
+Room is saved_state.Stored {
+  keeps_members = true
+  keeps_jobs = true
+
+  fn rules(_before: Room, _after: Room, edit _tx: Tx) {}
+}
+
+const database = saved_state.Database<Room>.new()
+
+fn main() {
+  // No room here is meant to see the date change under it.
+  if day.today(Clock.now()) != day.today(Clock.now() + 3m) { _ = tasks.sleep(3m) }
+  today = day.today(Clock.now())
+
+  code = write_room("by-keeper", today)
+  with_server("by-keeper", () => {
+    closing =
+      json.fill(`{"seen": {"date": ?, "ending": ?}}`, today, List.filled_by(10, i => 11 + i))
+    _ = call(sign_in("keeper"), "closing", "close_day", closing)
+    check_all_ended(code)
+  })
+
+  overdue_code = write_room("at-midnight", days_before(today, 1))
+  with_server("at-midnight", () => {
+    wait_until("the day is closed", () => not is_valid(overdue_code))
+    check_all_ended(overdue_code)
+    vote = json.fill(`{"number": 21, "date": ?, "vote": "keep"}`, today)
+    _ = call(sign_in("jan"), "judging", "vote", vote)
+  })
+}
+
+fn check_all_ended(code: Str) {
+  listed = call(sign_in("gerda"), "certificates", "list", "\{}").parse_json<List<Status>>()
+  if is_valid(code) or listed.size != 99_000 or listed.any(it => it.is_valid) {
+    fail error.other("Gerda should have 99,000 certificates, and none should be valid")
+  }
+}
+
+// ## Writing a room
+
+// Gerda's batch 1 has ten roses that lived 6 days, and she has 99,000 certificates for 6 days. Her
+// batch 2 has ten that were last kept on day 2, and which Jan has voted to discard on this day.
+// Aart has 960 vases standing. Returns the code of one of the certificates.
+fn write_room(folder: Path, date: Date) -> Text {
+  with saved_state.Store = database.open_in(folder, state.store_options) {
+    password = members.hash_password("a-password", database)
+    database.change(rules.no_caller(), (room, tx) => {
+      (room.day, room.is_day_upgraded) = (Day { date }, true)
+      _ = room.add_person(edit tx, "keeper", :admin, password)
+      jan = room.add_person(edit tx, "jan", :judge, password)
+      gerda = room.add_person(edit tx, "gerda", :grower, password)
+      aart = room.add_person(edit tx, "aart", :grower, password)
+      room.add_batch(gerda, 10, [Reading.of(6, [:keep]), Reading.of(7, [:discard(none)])])
+      room.add_batch(gerda, 10, [Reading.of(2, [:keep])])
+      for _ in 0..40 { room.add_batch(aart, 24, []) }
+      for number in 11..=20 { room.votes.put((date, number, jan), :discard(none)) }
+      codes = List.filled_by(99_000, _ => tx.new_id())
+      for code in codes { room.certificates.insert(code, six_days(gerda, date)) }
+      copy codes[0]
+    })
+  }
+}
+
+fn Room.add_person(
+  edit self,
+  edit tx: Tx,
+  name: Str,
+  role: Role,
+  password: members.PasswordHash,
+) -> Text {
+  address: Text = "{name}@example.com"
+  id = copy members.add_account(edit tx, address, password, database).id
+  members.confirm_address(edit tx, id, address, members.allowed_by_app(), database)
+  members.set_role(edit tx, id, role.rank(), members.allowed_by_app(), database)
+  @names.put(id, name)
+  if role is not :judge { @insiders.put(id, ()) }
+  id
+}
+
+fn Room.add_batch(edit self, grower_id: Str, count: Int, readings: List<Reading>) {
+  set_up_on = days_before(@day.date, 8)
+  label = Label { grower_id, flower: :rose, variety: "Avalanche", lot: "" }
+  @last_batch += 1
+  @batches.insert(@last_batch, Batch { label, set_up_on })
+  for _ in 0..count {
+    @last_vase += 1
+    @vases.insert(@last_vase, Vase { batch: @last_batch, set_up_on, readings })
+  }
+}
+
+fn six_days(grower_id: Str, date: Date) -> Certificate {
+  Certificate {
+    grower_id,
+    batches: [1],
+    statement: Statement {
+      grower: Grower { name: "gerda", email: "gerda@example.com" },
+      variety: Variety { flower: :rose, name: "Avalanche" },
+      days: 6,
+      reached: 10,
+      finished: 10,
+      withdrawn: 0,
+      date,
+      last_day: days_before(date, -90),
+    },
+  }
+}
+
+fn days_before(date: Date, days: Int) -> Date { date.plus_days(-days) else panic("no such date") }
+
+// ## Calling the server
+
+fn with_server<E>(folder: Setting, scene: fn() fails E) {
+  program = settings.path("PROGRAM") else fail error.other("PROGRAM isn't set")
+  options = exec.Start { settings: [exec.EnvVar { name: "DATA", value: folder }], error: :inherit }
+  :started(server) = exec.start("{program}", options) else fail error.other("it didn't start")
+  wait_until("the server is ready", () => web.send("{site()}/healthz") is :response(_))
+  scene()
+  _ = exec.stop(server, :term, 10s)
+}
+
+fn site() -> Url { settings.url("URL") else fail error.other("URL isn't set") }
+
+fn wait_until<E>(what: Literal, condition: fn() -> Bool fails E) {
+  deadline = Clock.now() + 30s
+  while not condition() {
+    if Clock.now() > deadline { fail error.other("gave up waiting until {what}") }
+    _ = tasks.sleep(100ms)
+  }
+}
+
+// Returns the session's cookie.
+fn sign_in(name: Str) -> Text {
+  login = json.fill(`{"email": ?, "password": "a-password"}`, "{name}@example.com")
+  reply = call("", "account", "sign_in", login)
+  cookie = reply.header("set-cookie") else fail error.other("there's no cookie")
+  Text(cookie.cut(';').0)
+}
+
+// Fails unless the call succeeds.
+fn call(cookie: Str, file: Str, name: Str, arguments: Str) -> web.Response {
+  request = web.Request {
+    method: "POST",
+    body: :json(arguments),
+    headers: [("cookie", cookie)],
+    credential_headers: web.allow_credential_headers(),
+    timeout: 60s,
+  }
+
+  :response(reply) =
+    web.send("{site()}/_calls/{file}/{name}", request) else fail error.other("{name} got no reply")
+  if not reply.ok() {
+    fail error.other("{name} got {reply.status}: {reply.lossy_text()}")
+  }
+
+  reply
+}
+
+data Status is Json { is_valid: Bool }
+
+fn is_valid(code: Str) -> Bool {
+  call("", "certificates", "open", json.fill(`{"code": ?}`, code)).parse_json<Status>().is_valid
+}

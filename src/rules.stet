@@ -162,6 +162,12 @@ pub State is saved_state.Stored {
     )
     proved require kept_issuers
 
+    kept_limit = tx.keeps_rule(
+      "a grower issues at most 50 certificates with the same date",
+      certificates_are_few(before, after),
+    )
+    proved require kept_limit
+
     // `State.issue` proves this of its own certificates.
     tx.guard_rule(
       "four in five of the finished vases behind a certificate reached its days",
@@ -351,6 +357,14 @@ fn certificates_are_own(before: State, after: State, user_id: Str, now: Moment) 
     (none, some(issued)) = (was, new) else return true
     date = issued.statement.date
     issued.grower_id == user_id and date == day.today(now) and after.day.date <= date
+  })
+}
+
+// This only looks at new ones, since an earlier release had no limit.
+fn certificates_are_few(before: State, after: State) -> Bool {
+  after.certificates.all_changes(before.certificates, (_, was, new) => {
+    (none, some(issued)) = (was, new) else return true
+    after.count_issued(issued.grower_id, issued.statement.date) <= 50
   })
 }
 

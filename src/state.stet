@@ -89,12 +89,14 @@ type Vases = store.Table<Int, Vase, store.InMemory, VaseIndexes>
 
 pub data CertificateIndexes {
   grower: store.Index<Text>,
-  unended: store.Index<Text>,  // The grower, until the certificate has ended.
+  issued_on: store.Index<(Text, Date)>,  // The grower and the date.
+  unended: store.Index<Text>,            // The grower, until the certificate has ended.
 }
 
 pub CertificateIndexes is store.Indexes<Text, Certificate> {
   fn add_keys(edit self, _code: Text, issued: Certificate) {
     @grower.add(issued.grower_id)
+    @issued_on.add((issued.grower_id, issued.statement.date))
     if issued.ending is none { @unended.add(issued.grower_id) }
   }
 }
@@ -179,6 +181,10 @@ fn State.unended_for(self, label: Label) -> List<(Text, Certificate)> {
 
   growers = @certificates.all_with_key(it => it.unended, label.grower_id).to_list()
   growers.filter(((_, issued)) => label.is_named_by(issued))
+}
+
+fn State.count_issued(self, grower_id: Text, date: Date) -> Int {
+  @certificates.count_by(it => it.issued_on, (grower_id, date))
 }
 
 // Returns a batch that this rests on, and that's no longer labeled with its grower and variety.

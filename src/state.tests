@@ -1,6 +1,8 @@
 // These tests break each rule in rules.stet on purpose. The mutations never do, so nothing else
 // would notice if a rule were weakened or removed.
 
+import tasks
+
 const monday = Date { year: 2027, month: 3, day: 1 }
 
 const tuesday = Date { year: 2027, month: 3, day: 2 }
@@ -383,6 +385,15 @@ test "only its grower issues a certificate, and it has the room's date" {
   expect not may_issue(two_days(), before: waiting)
 }
 
+test "a grower issues at most 50 certificates with the same date" {
+  (earlier, is_same_day, is_hers) = (each(49, 50, 60), each(false, true), each(false, true))
+  var before = finished_room(), other = Certificate { ..two_days(), ending: :revoked_by_grower }
+  if not is_same_day { other.statement.date = tuesday }
+  if not is_hers { other.grower_id = "aart" }
+  for code in 0..earlier { before.certificates.put("{code}", other) }
+  expect may_issue(two_days(), before: before) == (earlier < 50 or not is_same_day or not is_hers)
+}
+
 type Lie = longer | more_reached | fewer_finished | other_variety | running_batch
 
 test "four in five of the finished vases behind a certificate reached its days" (lie: Lie) {
@@ -459,6 +470,56 @@ test "unless it's revoked, a certificate only ends when a batch is completed or 
     db.count_votes()
     db.certificates.put("code", Certificate { ..two_days(), ending: :figure_fell(1) })
   })
+}
+
+// ## The work of reviewing many certificates
+
+type Many = Int where 1 <= it <= 100
+
+// The ways in which a room can be large, apart from its number of certificates.
+data Crowd {
+  basis: Int where 1 <= it <= 10,  // How many batches each certificate rests on.
+  completing: Many,                // How many of Gerda's batches today's votes will complete.
+  are_one_variety: Bool,
+  standing: Many,  // How many vases Aart has standing.
+  is_falling: Bool,
+}
+
+fn State.add_batch(edit self, label: Label, vases: [Vase]) {
+  @last_batch += 1
+  @batches.put(@last_batch, Batch { label, set_up_on: monday })
+  for vase in vases { @add_vase(Vase { ..vase, batch: @last_batch }) }
+}
+
+fn crowded_room(crowd: Crowd, certificates: Int) -> State {
+  var db = finished_room()
+  withdrawn = Vase { ..new_vase, withdrawal: Withdrawal { day: 0, reason: "Knocked over" } }
+  for _ in 1..crowd.basis { db.add_batch(roses().label, [withdrawn]) }
+  issued = Certificate { ..two_days(), batches: List.filled_by(crowd.basis, index => index + 1) }
+  for code in 0..certificates { db.certificates.put("{code}", issued) }
+
+  kept = new_vase.after(Reading.of(if crowd.is_falling { 1 } else { 2 }, [:keep]))
+  for index in 0..crowd.completing {
+    variety: VarietyName = if crowd.are_one_variety or index == 0 { "Avalanche" } else { "{index}" }
+    db.add_batch(Label { ..roses().label, variety }, [kept])
+    db.votes.put((friday, db.last_vase, "jan"), :discard(none))
+  }
+
+  db.add_insider("aart")
+  db.add_batch(Label { ..roses().label, grower_id: "aart" }, List.filled(crowd.standing, new_vase))
+  db
+}
+
+// At this rate, 99,000 certificates take half of a request's 10 s. A test's CPU time is a count of
+// calls and loop passes, so it's the same on any machine.
+test "each certificate adds little to a closing and its rules, however large the rest of the room" (
+  crowd: Crowd,
+) {
+  before = crowded_room(crowd, 500)
+  expect tasks.isolated(
+    limits: tasks.Limits { cpu: :total(25ms) },
+    () => is_allowed(:keeper, before: before, date: friday, db => db.count_votes()),
+  )
 }
 
 // ## Which names are of the same variety

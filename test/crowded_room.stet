@@ -14,12 +14,12 @@ import server/store
 import /src/certificate { Certificate, Grower, Statement, Variety }
 import /src/day { Day }
 import /src/roles { Role }
-import /src/state { Batch, Label }
+import /src/state { Batch, Label, UserName, VarietyName }
 import /src/vase { Reading, Vase, Vote }
 
 // The server's State, with its tables in the open.
 type Room {
-  names: store.Table<Text, state.UserName> = store.Table(),
+  names: store.Table<Text, UserName> = store.Table(),
   insiders: store.Table<Text, ()> = store.Table(),
   batches: store.Table<Int, Batch> = store.Table(),
   vases: store.Table<Int, Vase> = store.Table(),
@@ -47,18 +47,33 @@ fn main() {
   if day.today(Clock.now()) != day.today(Clock.now() + 3m) { _ = tasks.sleep(3m) }
   today = day.today(Clock.now())
 
-  code = write_room("by-keeper", today)
-  with_server("by-keeper", () => {
+  close_by_keeper("by-keeper", today, "Avalanche")
+  close_at_midnight("at-midnight", today)
+
+  // The longest names make each certificate several times as large.
+  close_by_keeper("long-names", today, "𠮷".repeat(60), gerdas_name: "𠮷".repeat(100))
+}
+
+fn close_by_keeper(
+  folder: Setting,
+  today: Date,
+  variety: VarietyName,
+  gerdas_name: UserName = "Gerda",
+) {
+  code = write_room("{folder}", today, variety, gerdas_name)
+  with_server(folder, () => {
     closing =
       json.fill(`{"seen": {"date": ?, "ending": ?}}`, today, List.filled_by(10, i => 11 + i))
     _ = call(sign_in("keeper"), "closing", "close_day", closing)
     check_all_ended(code)
   })
+}
 
-  overdue_code = write_room("at-midnight", days_before(today, 1))
-  with_server("at-midnight", () => {
-    wait_until("the day is closed", () => not is_valid(overdue_code))
-    check_all_ended(overdue_code)
+fn close_at_midnight(folder: Setting, today: Date) {
+  code = write_room("{folder}", days_before(today, 1), "Avalanche", "Gerda")
+  with_server(folder, () => {
+    wait_until("the day is closed", () => not is_valid(code))
+    check_all_ended(code)
     vote = json.fill(`{"number": 21, "date": ?, "vote": "keep"}`, today)
     _ = call(sign_in("jan"), "judging", "vote", vote)
   })
@@ -76,7 +91,7 @@ fn check_all_ended(code: Str) {
 // Gerda's batch 1 has ten roses that lived 6 days, and she has 99,000 certificates for 6 days. Her
 // batch 2 has ten that were last kept on day 2, and which Jan has voted to discard on this day.
 // Aart has 960 vases standing. Returns the code of one of the certificates.
-fn write_room(folder: Path, date: Date) -> Text {
+fn write_room(folder: Path, date: Date, variety: VarietyName, gerdas_name: UserName) -> Text {
   with saved_state.Store = database.open_in(folder, state.store_options) {
     password = members.hash_password("a-password", database)
     database.change(rules.no_caller(), (room, tx) => {
@@ -85,12 +100,13 @@ fn write_room(folder: Path, date: Date) -> Text {
       jan = room.add_person(edit tx, "jan", :judge, password)
       gerda = room.add_person(edit tx, "gerda", :grower, password)
       aart = room.add_person(edit tx, "aart", :grower, password)
-      room.add_batch(gerda, 10, [Reading.of(6, [:keep]), Reading.of(7, [:discard(none)])])
-      room.add_batch(gerda, 10, [Reading.of(2, [:keep])])
-      for _ in 0..40 { room.add_batch(aart, 24, []) }
+      room.add_batch(gerda, variety, 10, [Reading.of(6, [:keep]), Reading.of(7, [:discard(none)])])
+      room.add_batch(gerda, variety, 10, [Reading.of(2, [:keep])])
+      for _ in 0..40 { room.add_batch(aart, variety, 24, []) }
       for number in 11..=20 { room.votes.put((date, number, jan), :discard(none)) }
+      issued = six_days(gerda, gerdas_name, variety, date)
       codes = List.filled_by(99_000, _ => tx.new_id())
-      for code in codes { room.certificates.insert(code, six_days(gerda, date)) }
+      for code in codes { room.certificates.insert(code, issued) }
       copy codes[0]
     })
   }
@@ -112,9 +128,15 @@ fn Room.add_person(
   id
 }
 
-fn Room.add_batch(edit self, grower_id: Str, count: Int, readings: List<Reading>) {
+fn Room.add_batch(
+  edit self,
+  grower_id: Str,
+  variety: VarietyName,
+  count: Int,
+  readings: List<Reading>,
+) {
   set_up_on = days_before(@day.date, 8)
-  label = Label { grower_id, flower: :rose, variety: "Avalanche", lot: "" }
+  label = Label { grower_id, flower: :rose, variety, lot: "" }
   @last_batch += 1
   @batches.insert(@last_batch, Batch { label, set_up_on })
   for _ in 0..count {
@@ -123,13 +145,13 @@ fn Room.add_batch(edit self, grower_id: Str, count: Int, readings: List<Reading>
   }
 }
 
-fn six_days(grower_id: Str, date: Date) -> Certificate {
+fn six_days(grower_id: Str, name: Str, variety: Str, date: Date) -> Certificate {
   Certificate {
     grower_id,
     batches: [1],
     statement: Statement {
-      grower: Grower { name: "gerda", email: "gerda@example.com" },
-      variety: Variety { flower: :rose, name: "Avalanche" },
+      grower: Grower { name, email: "gerda@example.com" },
+      variety: Variety { flower: :rose, name: variety },
       days: 6,
       reached: 10,
       finished: 10,

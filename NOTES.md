@@ -32,6 +32,8 @@ Lives and promises:
 
 Certificates:
 - Only its grower issues a certificate, for 1 day up to the lower of the promise and the recent figure. It's refused if there's no recent figure, if a recent batch was set up more than 180 days ago, or while the room waits for its clock.
+- A grower issues at most 50 certificates with the same date, counting those that have ended. A room that already holds more keeps them.
+- However many certificates a grower asks for, the day closes and the panel can vote.
 - At least four in five of the finished vases behind a certificate reached its days. What it states never changes.
 - It's valid while the room's day is from its date through the 90th day after, unless it has ended. Once it has ended, it's never valid again.
 - It ends as soon as its grower or a keeper revokes it, the variety's recent figure falls below its days, or a correction moves a batch that it rests on to another grower or variety. A fall in the promise alone doesn't end it.

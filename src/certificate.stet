@@ -7,6 +7,9 @@ import ./recent { Outcome }
 
 const days_valid = 90
 
+// A grower may issue this many with the same date, since one closing may have to end them all.
+pub const daily_limit = 50
+
 // No certificate rests on a batch that was set up more days ago than this.
 const oldest_batch_age = 180
 

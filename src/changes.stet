@@ -142,6 +142,7 @@ pub fn State.issue(edit self, results: Results, edit tx: Tx, variety: Variety, d
         == (results.may_certify(old tx.user_id, old tx.role)
           and @names.has(results.grower_id)
           and old @day.date <= day.today(tx.now)
+          and (old self).count_issued(results.grower_id, day.today(tx.now)) < 50
           and certificate.may_state(@outcomes_of(results.grower_id, key), days, day.today(tx.now)))
     }
   }
@@ -165,6 +166,12 @@ pub fn State.issue(edit self, results: Results, edit tx: Tx, variety: Variety, d
 
   request = certificate.Request { grower_id: results.grower_id, grower, variety, days }
   (key, today) = (variety_key(variety), day.today(tx.now))
+  if @count_issued(results.grower_id, today) >= certificate.daily_limit {
+    fail calls.invalid(
+      "You've issued {certificate.daily_limit} certificates today, which is the limit for one day. You can issue more tomorrow."
+    )
+  }
+
   vases = @outcomes(results, key)
   proof certificate.ignores_order(vases, @outcomes_of(results.grower_id, key))
   issued = certificate.issue(request, vases, today)
@@ -211,7 +218,7 @@ fn State.certificates_once_reviewed(self, labels: [Label]) -> Certificates {
   }
 
   var certificates = copy @certificates
-  endings = labels.flat_map(label => @unfounded(label))
+  endings = one_for_each_crop(labels).flat_map(label => @unfounded(label))
   for done, (code, ended) in endings {
     invariant every other: Text {
       if endings[..done].any(it => it.0 == other) {
@@ -236,14 +243,18 @@ fn State.unfounded(self, label: Label) -> List<(Text, Certificate)> {
 
   unended = @unended_for(label)
   if unended.is_empty() { return [] }
-  figure = @recent_days(label)
+  (batches, figure) = (@crop_batches(label), @recent_days(label))
   unended.filter_map(((code, issued)) => {
-    (code, Certificate { ..issued, ending: try @ending_for(issued, figure) })
+    (code, Certificate { ..issued, ending: try ending_for(issued, batches, figure) })
   })
 }
 
-fn State.ending_for(self, issued: Certificate, figure: Int?) -> certificate.Ending? {
-  if @moved_batch(issued) is some(batch) { return :moved(batch) }
+// `batches` and `figure` are those that its grower now has for its variety.
+fn ending_for(issued: Certificate, batches: Set<Int>, figure: Int?) -> certificate.Ending? {
+  if issued.batches.first_where(batch => not batches.has(batch)) is some(batch) {
+    return :moved(batch)
+  }
+
   days = figure else panic("the batches that it rests on are enough for a figure")
   if days < issued.statement.days { :figure_fell(days) } else { none }
 }

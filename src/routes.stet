@@ -22,19 +22,25 @@ pub fn config() -> http.Config {
   }
 }
 
+// A keeper's closing, withdrawal or correction may have to end years of one grower's certificates.
+const ending_certificates = http.Options { memory: 2 << 30 }
+
 // A file's add_routes serves its queries and mutations.
 pub fn add(edit router: backend.Router) {
   account.add_routes(edit router)
-  batch.add_routes(edit router)
   batches.add_routes(edit router)
   certificates.add_routes(edit router)
-  closing.add_routes(edit router)
   growers.add_routes(edit router)
   judging.add_routes(edit router)
   people.add_routes(edit router)
   reset.add_routes(edit router)
   results.add_routes(edit router)
   room.add_routes(edit router)
+  router.with(ending_certificates, group => {
+    batch.add_routes(edit group)
+    closing.add_routes(edit group)
+  })
+
   backend.add_sign_out(edit router, database)
   router.background(() => closing.close_each_midnight())
   router.background(() => account_mail.send_codes(database))

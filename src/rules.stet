@@ -373,7 +373,9 @@ fn certificates_are_true(before: State, after: State) -> Bool {
     (none, some(issued)) = (was, new) else return true
     vases = issued.batches.flat_map(it => after.vases.all_with_key(by => by.batch, it).values())
     (stated, lives) = (issued.statement, vases.filter_map(vase => vase.finished_life()))
-    after.moved_batch(issued) is none
+    issued.batches.all(
+      it => after.batches.get(it) is some(batch) and batch.label.is_named_by(issued)
+    )
       and not vases.any(vase => vase.is_standing())
       and stated.finished == lives.size
       and stated.reached == lives.count(life => life >= stated.days)
@@ -399,13 +401,15 @@ fn revocations_are_fair(before: State, after: State, user_id: Str, is_keeper: Bo
   })
 }
 
+// The labels of the batches that this change completes.
+fn completed_labels(before: State, after: State) -> List<Label> {
+  if after.vases.all_changes(before.vases, (_, _, _) => false) { return [] }
+  completed = before.running_batches().filter(number => not after.is_running(number))
+  completed.filter_map(number => after.batches.get(number)?.label)
+}
+
 fn certificates_have_grounds(before: State, after: State) -> Bool {
-  are_vases_same = after.vases.all_changes(before.vases, (_, _, _) => false)
-  running = if are_vases_same { [] } else { before.running_batches() }
-  running.all(number => {
-    batch = after.batches.get(number) else return true
-    after.is_running(number) or after.has_grounds_for(batch.label)
-  })
+  one_for_each_crop(completed_labels(before, after)).all(label => after.has_grounds_for(label))
     and after.batches.all_changes(before.batches, (_, old_batch, new_batch) => {
       (some(was), some(batch)) = (old_batch, new_batch) else return true
       after.has_grounds_for(was.label) and after.has_grounds_for(batch.label)
@@ -416,21 +420,20 @@ fn State.has_grounds_for(self, label: Label) -> Bool {
   unended = @unended_for(label)
   if unended.is_empty() { return true }
   days = @recent_days(label) else return false
-  unended.all(((_, issued)) => issued.statement.days <= days and @moved_batch(issued) is none)
+  batches = @crop_batches(label)
+  unended.all(
+    ((_, issued)) => issued.statement.days <= days and issued.batches.all(it => batches.has(it))
+  )
 }
 
 // A judge who saw a link change sooner would know whose standing vases they were.
 fn endings_wait_for_batches(before: State, after: State) -> Bool {
   is_corrected =
     not after.batches.all_changes(before.batches, (_, was, now) => was is none or now is none)
+  crops = Set.of(completed_labels(before, after).map(label => label.crop()))
   is_corrected or after.certificates.all_changes(before.certificates, (_, was, new) => {
     (some(_), some(ended)) = (was, new) else return true
-    ended.ending is some(:revoked_by_grower | :revoked_by_keeper)
-      or before.running_batches().any(number => {
-        not after.is_running(number)
-          and before.batches.get(number) is some(batch)
-          and batch.label.is_named_by(ended)
-      })
+    ended.ending is some(:revoked_by_grower | :revoked_by_keeper) or crops.has(crop_of(ended))
   })
 }
 

@@ -46,11 +46,35 @@ fn variety_key(variety: Variety) -> (Flower, Text) {
   (variety.flower, plain_name(variety.name))
 }
 
+// One grower's variety: their id, the flower's name and the variety's plain name.
+type Crop = (Text, Text, Text)
+
+fn Label.crop(self) -> Crop {
+  (flower, name) = @variety_key()
+  (@grower_id, flower.name, name)
+}
+
+fn crop_of(issued: Certificate) -> Crop {
+  (flower, name) = variety_key(issued.statement.variety)
+  (issued.grower_id, flower.name, name)
+}
+
 // Whether this certificate is for the same grower and variety.
 fn Label.is_named_by(self, issued: Certificate) -> Bool {
   claim result == @matches(issued)
 
-  @grower_id == issued.grower_id and @variety_key() == variety_key(issued.statement.variety)
+  @crop() == crop_of(issued)
+}
+
+// A crop may have very many certificates, so a change goes through them once, however many of its
+// batches the change touches.
+fn one_for_each_crop(labels: [Label]) -> List<Label> {
+  claim every label in result { labels.has(label) }
+  claim every label in labels {
+    any kept in result { kept.crop() == label.crop() }
+  }
+
+  Map.of(labels, label => (label.crop(), label)).values()
 }
 
 // Names that look the same on the page mustn't get separate promises. A pasted one may have odd
@@ -90,14 +114,14 @@ type Vases = store.Table<Int, Vase, store.InMemory, VaseIndexes>
 pub data CertificateIndexes {
   grower: store.Index<Text>,
   issued_on: store.Index<(Text, Date)>,  // The grower and the date.
-  unended: store.Index<Text>,            // The grower, until the certificate has ended.
+  unended: store.Index<Crop>,            // Until the certificate has ended.
 }
 
 pub CertificateIndexes is store.Indexes<Text, Certificate> {
   fn add_keys(edit self, _code: Text, issued: Certificate) {
     @grower.add(issued.grower_id)
     @issued_on.add((issued.grower_id, issued.statement.date))
-    if issued.ending is none { @unended.add(issued.grower_id) }
+    if issued.ending is none { @unended.add(crop_of(issued)) }
   }
 }
 
@@ -136,6 +160,7 @@ pub const store_options: saved_state.Options = saved_state.Options {
     names: :confirmed_emails,
     top_role: Role.admin.rank(),  // So that an admin who leaves can be removed by another.
   },
+  max_change_bytes: 1 << 30,  // A closing rewrites each certificate that it ends.
 }
 
 fn State.standing(self) -> List<(Int, Vase)> {
@@ -179,21 +204,25 @@ fn State.unended_for(self, label: Label) -> List<(Text, Certificate)> {
     }
   }
 
-  growers = @certificates.all_with_key(it => it.unended, label.grower_id).to_list()
-  growers.filter(((_, issued)) => label.is_named_by(issued))
+  @certificates.all_with_key(it => it.unended, label.crop()).to_list()
 }
 
 fn State.count_issued(self, grower_id: Text, date: Date) -> Int {
   @certificates.count_by(it => it.issued_on, (grower_id, date))
 }
 
-// Returns a batch that this rests on, and that's no longer labeled with its grower and variety.
-fn State.moved_batch(self, issued: Certificate) -> Int? {
-  claim (result is none) == @has_batches_of(issued)
+// The numbers of the batches that have this label's grower and variety.
+fn State.crop_batches(self, label: Label) -> Set<Int> {
+  claim every issued: Certificate {
+    if label.matches(issued) {
+      every number: Int {
+        result.has(number) == (@label_of(number) is some(other) and other.matches(issued))
+      }
+    }
+  }
 
-  issued.batches.first_where(number => {
-    not (@batches.get(number) is some(batch) and batch.label.is_named_by(issued))
-  })
+  batches = @variety_batches(Results { grower_id: label.grower_id }, label.variety_key())
+  Set.of(batches.map(((number, _)) => number))
 }
 
 fn State.recent_days(self, label: Label) -> Int? {

@@ -5,8 +5,8 @@
 // made a keeper.
 import calls { Edit, Seen }
 import test_tabs { css, open_tab }
-import server/scenarios { kill, move_clock, start, wait, write_file }
-import ./account { sign_in_by_form, signed_in }
+import server/scenarios { anonymous, checkpoint, kill, move_clock, start, wait, write_file }
+import ./account { mailed_code, sign_in_by_form, signed_in }
 import ./batch
 import ./batches { Details }
 import ./certificate { Variety }
@@ -14,16 +14,21 @@ import ./certificates
 import ./helpers { march, next_day }
 import ./judging
 import ./main { play }
+import ./reset
 import ./results
 import ./people
 
 const journal: [u8] = embed "earlier_release.journal"
 
+// In this other store, Kees is an admin. Piet was invited as a grower, given batch 1, and made a
+// keeper, and he hasn't accepted.
+const with_invited_keeper: [u8] = embed "invited_keeper.journal"
+
 // Starts this release on that store, on March 2.
-fn start_on_earlier_store() {
+fn start_on_earlier_store(saved: [u8] = journal) {
   kill()
   next_day()
-  write_file("earlier/state.1", journal)
+  write_file("earlier/state.1", saved)
   start(["DATA=earlier"])
 }
 
@@ -60,6 +65,27 @@ test "a keeper who already has a batch stays one, but can't be made an admin" wi
       and e.message.contains("since they have a batch")
     expect kees.send(Server.account.me()).role is :keeper
     expect kees.send(Server.batch.get(3)).grower == "kees"
+  })
+}
+
+test "an invited keeper who has a batch doesn't block an admin's removal, and joins as a grower"
+    with scenarios, test_tabs {
+  set_time_limit(2m)
+  play(() => {
+    start_on_earlier_store(saved: with_invited_keeper)
+    office = signed_in("admin").open_tab("/people")
+    office.click("Change kees@example.com")
+    office.click(each("Disable", "Make keeper"))
+    expect office.is_visible(
+      "These people have a batch, so they're now invited as growers: piet@example.com (Piet, keeper)."
+    )
+
+    since = checkpoint()
+    anonymous().send(Server.reset.send_link("piet@example.com"))
+    anonymous().send(Server.reset.set_password(mailed_code("piet", since), "a-password"))
+    piet = signed_in("piet")
+    expect piet.send(Server.account.me()).role is :grower
+    expect piet.send(Server.results.report(1)).grower == "Piet"
   })
 }
 

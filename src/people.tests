@@ -255,6 +255,66 @@ test "if two admins demote each other at once, one is left" with scenarios {
   })
 }
 
+// ## Removing an admin
+
+// Returns the id of someone who hasn't accepted yet, and the code in their link.
+fn invite_by(staff: TestClient, name: Str, role: Role) -> (Text, Text) {
+  since = checkpoint()
+  id = staff.send(Server.people.invite(name, "{name.lower_ascii()}@example.com", role))
+  (id, mailed_code(name, since))
+}
+
+fn accept(code: Str) -> Bool {
+  is_saved(anonymous().post_call(Server.reset.set_password(code, "a-password")))
+}
+
+test "removing an admin withdraws the invitations of keepers and admins, and says whose"
+    with scenarios, test_tabs {
+  set_time_limit(2m)
+  play(() => {
+    (admin, (kees, kees_id)) = (signed_in("admin"), invited("kees", :admin))
+    withdrawn = [invite_by(kees, "kees2", :admin).1, invite_by(admin, "Ann", :keeper).1]
+    kept = [invite_by(admin, "Piet", :grower).1, invite_by(admin, "Jan", :judge).1]
+    office = admin.open_tab("/people")
+    office.click("Change kees@example.com")
+    office.click(each("Disable", "Make keeper"))
+    wait(1m)
+    expect office.is_visible(
+      "These invitations were withdrawn, and can be sent again: kees2@example.com (kees2, admin); ann@example.com (Ann, keeper)."
+    )
+
+    _ = admin.post_call(Server.people.set_disabled(kees_id, false))
+    since = checkpoint()
+    for name in ["kees2", "ann"] {
+      anonymous().send(Server.reset.send_link("{name}@example.com"))
+    }
+
+    wait(1m)
+    expect since.outgoing_calls("MAIL").is_empty()
+    expect withdrawn.map(accept) == [false, false] and kept.map(accept) == [true, true]
+    expect invited("ann", :keeper).0.send(Server.account.me()).role is :keeper
+  })
+}
+
+test "an invitation goes by the role that it has now, and only an admin's removal withdraws it"
+    with scenarios {
+  play(() => {
+    (admin, (kees, kees_id)) = (signed_in("admin"), invited("kees", :admin))
+    (kees2_id, code) = invite_by(kees, "kees2", :grower)
+    _ = kees.post_call(Server.people.set_role(kees2_id, :admin))
+    others = [invited("bo", :keeper).1, invited("jan", :judge).1, invite_by(admin, "cy", :admin).0]
+    for id in others {
+      expect is_saved(admin.post_call(Server.people.set_disabled(id, true)))
+    }
+
+    expect id_of(admin, "kees2") == kees2_id
+
+    expect is_saved(admin.post_call(Server.people.set_disabled(kees_id, true)))
+    expect not accept(code)
+    expect admin.send(Server.people.list()).map(it => it.name) == ["Admin", "kees", "bo", "jan"]
+  })
+}
+
 // ## Any order of changes to one person's account
 
 // The request search can't read a code out of a mail, so it never sets a password. This does.

@@ -20,6 +20,15 @@ import ./state { database }
 // A route that gave a role in any other way could let a former keeper onto the panel.
 claim never uses members.set_role except [state.State.give_role, people.add_first_admin]
 
+// Nor may a new route disable or demote an admin, since it would leave their invitations working.
+claim never uses members.disable except [people.set_disabled]
+
+claim never uses state.State.give_role except [
+  people.set_disabled,
+  people.set_role,
+  people.Invitation.save,
+]
+
 fn main() {
   system.private_file_modes()  // so that this machine's other users can't read what it saves
   host = settings.host("HOST") else "127.0.0.1"

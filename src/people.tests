@@ -315,6 +315,83 @@ test "an invitation goes by the role that it has now, and only an admin's remova
   })
 }
 
+type Colleague = kees | ann | bo | cy
+type Action = invite(Role) | accept | set_role(Role) | disable | enable
+
+// `codes` has the latest link that was mailed to each address. Returns whether it was saved.
+fn act(admin: TestClient, name: Str, action: Action, edit codes: Map<Text, Text>) -> Bool {
+  (email, since) = (Text("{name}@example.com"), checkpoint())
+  id = admin.send(Server.people.list()).first_where(it => it.email == email)?.id else ""
+  match action {
+    :invite(role) => {
+      is_sent = is_saved(admin.post_call(Server.people.invite(name, email, role)))
+      if is_sent { codes[email] = mailed_code(name, since) }
+      is_sent
+    }
+    :accept => accept(codes.get(email) else "")
+    :set_role(role) => is_saved(admin.post_call(Server.people.set_role(id, role)))
+    :disable | :enable =>
+      is_saved(admin.post_call(Server.people.set_disabled(id, action is :disable)))
+  }
+}
+
+test "only an admin's removal touches others, and no link that waited then makes a keeper or admin" (
+  first_roles: [Role; 3],
+  steps: [(Colleague, Action); 10],
+) with scenarios {
+  set_time_limit(5m)
+  play(() => {
+    (admin, (kees, _)) = (signed_in("admin"), invited("kees", :admin))
+    var codes = Map<Text, Text>()
+    for index, role in first_roles {
+      expect act(kees, Colleague.all[index + 1].name, :invite(role), edit codes)
+    }
+
+    for (who, action) in steps[..] + [(Colleague.kees, Action.disable)] {
+      before = admin.send(Server.people.list())
+      is_removal = act(admin, who.name, action, edit codes)
+        and action is :disable | :set_role(:grower | :judge | :keeper)
+        and before.any(it => it.name == who.name and it.role is :admin and not it.is_invited)
+
+      after = admin.send(Server.people.list())
+      for person in before.filter(it => it.name != who.name) {
+        if is_removal and person.is_invited and person.role is :keeper | :admin {
+          expect not after.any(it => it.id == person.id)
+          expect not accept(codes.get(person.email) else panic("they were invited"))
+        } else {
+          expect after.has(person)
+        }
+      }
+    }
+  })
+}
+
+test "an admin who invites and accepts as he's removed leaves no link that works" with scenarios {
+  play(() => {
+    (admin, (kees, kees_id)) = (signed_in("admin"), invited("kees", :admin))
+    (code, delay) = (invite_by(kees, "kees2", :admin).1, each(0ms, 1ms, 1s))
+    removal = each(Action.disable, :set_role(:keeper))
+    (is_accepted, _, is_removed) = simulate(
+      only: [],
+      () => tasks.all(
+        () => accept(code),
+        () => is_saved(kees.post_call(Server.people.invite("kees3", "kees3@example.com", :admin))),
+        () => {
+          wait(delay)
+          is_saved(match removal {
+            :set_role(role) => admin.post_call(Server.people.set_role(kees_id, role))
+            else => admin.post_call(Server.people.set_disabled(kees_id, true))
+          })
+        },
+      ),
+    )
+
+    everyone = admin.send(Server.people.list())
+    expect is_removed and not everyone.any(it => it.is_invited)
+    expect everyone.any(it => it.name == "kees2") == is_accepted
+  })
+}
+
 // ## Any order of changes to one person's account
 
 // The request search can't read a code out of a mail, so it never sets a password. This does.

@@ -12,6 +12,7 @@ Who may see and do what:
 - No account that has kept the room or had a batch in it can ever become a judge's, since its owner knows who grew what.
 - Nobody is given a batch if they have a vote on any of its vases, on any day. A vote that was taken back doesn't count.
 - Nobody is made a keeper or an admin while they have a batch, standing or finished, whether by a change of role or by another invitation.
+- Once an admin is removed, no invitation that was waiting then makes anyone a keeper or an admin. No invitation blocks the removal.
 
 Votes and days:
 - Only a judge votes, in their own name, and has at most one vote on each vase each day.
@@ -57,6 +58,8 @@ Certificates:
 - Nobody creates their own account, and the sign-in page says to ask the keeper for an invitation. An account that its owner once created works like any other.
 - A grower sees nothing until a keeper sets up a batch for them. The keeper picks a grower by their email address, which comes before their name, since only the address has been checked.
 - A person's past follows their account, and not their address. So someone whose invitation is withdrawn starts afresh if they're invited again. An invitation can't be withdrawn while its grower has a batch.
+- Disabling or demoting an admin withdraws every unaccepted invitation of someone whose role is keeper or admin, whoever sent it, and a notice says whose. That goes for an admin who was already disabled too, but not for one who is still only invited. Accepted accounts stay, and so do growers' and judges' invitations, whose roles an admin can still change.
+- If one of those invited keepers or admins has a batch, as an earlier release allowed, they stay invited but as a grower, and the notice says so.
 - A keeper or an admin who already has a batch keeps their role, and can only be changed to a grower. Until then they can't issue a certificate for it.
 - A judge who discards a vase may name its main flaw, from a fixed list. The grower sees the flaws, without the judges' names.
 - A vote that was cast still counts if its judge is disabled or given another role later that day.

@@ -218,6 +218,8 @@ pub fn State.name_of(self, _keeper: Staff, id: Str) -> Text { @names.get(id) els
 
 pub fn State.is_insider(self, _keeper: Staff, id: Str) -> Bool { @insiders.has(id) }
 
+pub fn State.is_grower_of_any(self, _keeper: Staff, id: Str) -> Bool { @has_batch(id) }
+
 pub fn State.all_batches(self, _keeper: Staff) -> List<(Int, Batch)> { @batches.all().to_list() }
 
 // The ids of everyone who has issued a certificate.

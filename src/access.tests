@@ -166,7 +166,7 @@ fn set_up_users(name: Str) -> Customer {
   _ = user.send(Server.results.overview(id_of(admin, name)))
   mistake = set_up(admin, id_of(admin, name), "{name}'s tulip", 1, flower: :tulip)
   admin.send(Server.batch.delete(mistake, Seen.of(admin.send(Server.batch.get(mistake)).details)))
-  admin.send(Server.people.set_role(invited("new-{name}").1, :judge))
+  _ = admin.send(Server.people.set_role(invited("new-{name}").1, :judge))
 
   move_a_batch(admin, name)
   certify_a_batch(admin, judge, user, name)

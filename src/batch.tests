@@ -109,7 +109,7 @@ test "a keeper corrects a label, even if its grower has left" with scenarios, te
   set_time_limit(2m)
   play(() => {
     room = room_with(1)
-    room.keeper.send(Server.people.set_disabled(room.gerda_id, true))
+    _ = room.keeper.send(Server.people.set_disabled(room.gerda_id, true))
     tab = room.keeper.open_tab("/batches/1")
     tab.click("Correct the label")
     expect tab.value("Grower") == "gerda"
@@ -153,7 +153,7 @@ test "a former judge can't be given a batch that they voted on, unless they took
     room.vote("- k kk")
     room.judges[0].send(Server.judging.vote(3, march(2), none))
     jan = id_of(room.keeper, "jan")
-    room.keeper.send(Server.people.set_role(jan, :grower))
+    _ = room.keeper.send(Server.people.set_role(jan, :grower))
     for _ in 0..each(0, 7) { next_day() }
 
     expect give(room, 1, jan) fails e and e.message == has_voted
@@ -173,7 +173,7 @@ test "a vote bars its judge from a batch even if a withdrawal kept it from being
     next_day()
     _ = set_up(room.keeper, room.gerda_id, "Red Naomi", 1)
     jan = id_of(room.keeper, "jan")
-    room.keeper.send(Server.people.set_role(jan, :grower))
+    _ = room.keeper.send(Server.people.set_role(jan, :grower))
     expect give(room, 1, jan) fails e and e.message == has_voted
   })
 }

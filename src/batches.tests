@@ -36,7 +36,7 @@ test "the register lists the newest batch first, and can be searched and sorted"
 test "a batch can only be set up for a grower who hasn't left" with scenarios {
   play(() => {
     (keeper, (_, judge), (_, left)) = (signed_in("admin"), invited("jan", :judge), invited("lu"))
-    keeper.send(Server.people.set_disabled(left, true))
+    _ = keeper.send(Server.people.set_disabled(left, true))
     for id in [judge, left, "nobody"] {
       expect set_up(keeper, id, "Avalanche", 1) fails e
         and e.message == "That person isn't one of the room's growers."

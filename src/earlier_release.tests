@@ -76,9 +76,10 @@ test "an invited keeper who has a batch doesn't block an admin's removal, and jo
     office = signed_in("admin").open_tab("/people")
     office.click("Change kees@example.com")
     office.click(each("Disable", "Make keeper"))
-    expect office.is_visible(
-      "These people have a batch, so they're now invited as growers: piet@example.com (Piet, keeper)."
-    )
+    expect office.texts(css(".withdrawn :is(p, li)")) == [
+      "These people have a batch, so they're now invited as growers:",
+      "piet@example.com (Piet, keeper)",
+    ]
 
     since = checkpoint()
     anonymous().send(Server.reset.send_link("piet@example.com"))

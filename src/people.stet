@@ -89,22 +89,63 @@ export mutation withdraw(staff: Staff, edit db: State, edit tx: Tx, id: Text) {
   db.forget(id)
 }
 
-export mutation set_role(staff: Staff, edit db: State, edit tx: Tx, id: Text, role: Role) {
+export mutation set_role(
+  staff: Staff,
+  edit db: State,
+  edit tx: Tx,
+  id: Text,
+  role: Role,
+) -> List<Withdrawn> {
   state.check_admin(staff)
+  is_removal = role is not :admin and is_accepted_admin(tx, id)
   db.give_role(staff, edit tx, id, role)
+  if is_removal { withdraw_keepers_invitations(staff, edit db, edit tx) } else { [] }
 }
 
 // For someone who has left. They're signed out and can't sign in, and their rows stay.
 export mutation set_disabled(
   staff: Staff,
-  edit _db: State,
+  edit db: State,
   edit tx: Tx,
   id: Text,
   is_disabled: Bool,
-) {
-  if is_disabled {
-    members.disable(edit tx, id, members.as_staff(staff), database)
-  } else {
+) -> List<Withdrawn> {
+  if not is_disabled {
     members.enable(edit tx, id, members.as_staff(staff), database)
+    return []
   }
+
+  members.disable(edit tx, id, members.as_staff(staff), database)
+  if is_accepted_admin(tx, id) { withdraw_keepers_invitations(staff, edit db, edit tx) } else { [] }
+}
+
+fn is_accepted_admin(tx: Tx, id: Str) -> Bool {
+  tx.members.get(id) is some(member)
+    and roles.with_rank(member.role) is :admin
+    and not member.invited
+}
+
+// Someone who was invited in this role until an admin was removed. If they have a batch, they're
+// still invited, as a grower.
+pub data Withdrawn { name: Text, email: Text, role: Role, has_batch: Bool }
+
+// Any of these addresses may be the removed admin's own, whoever sent its invitation.
+fn withdraw_keepers_invitations(staff: Staff, edit db: State, edit tx: Tx) -> List<Withdrawn> {
+  var withdrawn = List<Withdrawn>()
+  for member in tx.members.list().items {
+    role = roles.with_rank(member.role)
+    if not (member.invited and role.keeps_room()) { continue }
+    (name, has_batch) = (db.name_of(staff, member.id), db.is_grower_of_any(staff, member.id))
+
+    // An earlier release let a keeper have a batch. Under a new account, they could judge it.
+    if has_batch {
+      db.give_role(staff, edit tx, member.id, :grower)
+    } else {
+      withdraw(staff, edit db, edit tx, member.id)
+    }
+
+    withdrawn.push(Withdrawn { name, email: member.name, role, has_batch })
+  }
+
+  withdrawn
 }

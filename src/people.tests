@@ -64,7 +64,7 @@ test "a keeper can't invite a keeper, or change their equals or an admin" with s
 test "an admin can disable another, even the first, but not themselves" with scenarios {
   play(() => {
     ((ann, ann_id), first) = (invited("ann", :admin), signed_in("admin"))
-    ann.send(Server.people.set_disabled(id_of(ann, "admin"), true))
+    _ = ann.send(Server.people.set_disabled(id_of(ann, "admin"), true))
     expect first.send(Server.people.list()) fails e and e.kind is :signed_out
     expect ann.send(Server.people.set_disabled(ann_id, true)) fails e and e.kind is :forbidden
   })
@@ -84,13 +84,13 @@ test "nobody who has kept the room or had a batch in it can become a judge" with
     admin = signed_in("admin")
     ((_, kees), (_, gerda), (_, bo)) = (invited("kees", :keeper), invited("gerda"), invited("bo"))
     _ = set_up(admin, gerda, "Avalanche", 1)
-    admin.send(Server.people.set_role(kees, :grower))
+    _ = admin.send(Server.people.set_role(kees, :grower))
     for id in [kees, gerda] {
       expect admin.send(Server.people.set_role(id, :judge)) fails e
         and e.message.contains("they know who grew")
     }
 
-    admin.send(Server.people.set_role(bo, :judge))
+    _ = admin.send(Server.people.set_role(bo, :judge))
     roles_now = admin.send(Server.people.list()).map(person => person.role)
     expect roles_now == [:admin, :grower, :grower, :judge]
   })
@@ -100,9 +100,9 @@ test "the first admin can't become a judge either, nor a judge who was once made
     with scenarios {
   play(() => {
     ((ann, _), (_, jan)) = (invited("ann", :admin), invited("jan", :judge))
-    ann.send(Server.people.set_role(jan, :keeper))
+    _ = ann.send(Server.people.set_role(jan, :keeper))
     for id in [id_of(ann, "admin"), jan] {
-      ann.send(Server.people.set_role(id, :grower))
+      _ = ann.send(Server.people.set_role(id, :grower))
       expect ann.send(Server.people.set_role(id, :judge)) fails e
         and e.message.contains("they know who grew")
     }
@@ -136,7 +136,7 @@ test "a grower can't be made a keeper or an admin while they have a batch, even 
     expect room.keeper.send(Server.people.set_role(room.gerda_id, role)) fails e
       and e.message == has_batch
     expect room.gerda.send(Server.account.me()).role is :grower
-    room.keeper.send(Server.people.set_role(bo_id, role))
+    _ = room.keeper.send(Server.people.set_role(bo_id, role))
     expect bo.send(Server.account.me()).role == role
   })
 }
@@ -276,14 +276,23 @@ test "removing an admin withdraws the invitations of keepers and admins, and say
     withdrawn = [invite_by(kees, "kees2", :admin).1, invite_by(admin, "Ann", :keeper).1]
     kept = [invite_by(admin, "Piet", :grower).1, invite_by(admin, "Jan", :judge).1]
     office = admin.open_tab("/people")
+
+    // Once he's a keeper, this search hides the row whose menu was used.
+    office.type(css("input[type=search]"), "admin")
+    wait(1s)
     office.click("Change kees@example.com")
     office.click(each("Disable", "Make keeper"))
     wait(1m)
-    expect office.is_visible(
-      "These invitations were withdrawn, and can be sent again: kees2@example.com (kees2, admin); ann@example.com (Ann, keeper)."
-    )
+    expect office.texts(css(".withdrawn :is(p, li)")) == [
+      "These invitations were withdrawn, and can be sent again:",
+      "kees2@example.com (kees2, admin)",
+      "ann@example.com (Ann, keeper)",
+    ]
 
-    _ = admin.post_call(Server.people.set_disabled(kees_id, false))
+    office.click("Dismiss")
+    expect office.count(css(".withdrawn")) == 0
+
+    expect admin.send(Server.people.set_disabled(kees_id, false)).is_empty()
     since = checkpoint()
     for name in ["kees2", "ann"] {
       anonymous().send(Server.reset.send_link("{name}@example.com"))
@@ -301,7 +310,7 @@ test "an invitation goes by the role that it has now, and only an admin's remova
   play(() => {
     (admin, (kees, kees_id)) = (signed_in("admin"), invited("kees", :admin))
     (kees2_id, code) = invite_by(kees, "kees2", :grower)
-    _ = kees.post_call(Server.people.set_role(kees2_id, :admin))
+    _ = kees.send(Server.people.set_role(kees2_id, :admin))
     others = [invited("bo", :keeper).1, invited("jan", :judge).1, invite_by(admin, "cy", :admin).0]
     for id in others {
       expect is_saved(admin.post_call(Server.people.set_disabled(id, true)))

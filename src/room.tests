@@ -98,7 +98,7 @@ test "a judge who has left isn't waited for, but their votes still count"
   play(() => {
     room = room_with(1)
     room.vote("kdd")
-    room.keeper.send(Server.people.set_disabled(id_of(room.keeper, "joris"), true))
+    _ = room.keeper.send(Server.people.set_disabled(id_of(room.keeper, "joris"), true))
     _ = room.keeper.send(Server.people.invite("Newcomer", "new@example.com", :judge))
     tab = room.keeper.open_tab("/room")
     expect figures(tab) == ["1", "2 of 2", "1", "0"]

@@ -22,8 +22,9 @@ pub fn config() -> http.Config {
   }
 }
 
-// A keeper's closing, withdrawal or correction may have to end years of one grower's certificates.
-const ending_certificates = http.Options { memory: 2 << 30 }
+// One change by a keeper may have to end years of a grower's certificates, or withdraw all the
+// invitations that an admin has sent by a script.
+const large_changes = http.Options { memory: 2 << 30, cpu: 60s }
 
 // A file's add_routes serves its queries and mutations.
 pub fn add(edit router: backend.Router) {
@@ -32,13 +33,13 @@ pub fn add(edit router: backend.Router) {
   certificates.add_routes(edit router)
   growers.add_routes(edit router)
   judging.add_routes(edit router)
-  people.add_routes(edit router)
   reset.add_routes(edit router)
   results.add_routes(edit router)
   room.add_routes(edit router)
-  router.with(ending_certificates, group => {
+  router.with(large_changes, group => {
     batch.add_routes(edit group)
     closing.add_routes(edit group)
+    people.add_routes(edit group)
   })
 
   backend.add_sign_out(edit router, database)

@@ -1,4 +1,4 @@
-// Runs the built server on rooms that an earlier release let grow very large, since only it shows
+// Runs the built server on very large rooms, since only it shows
 // whether a change fits a request's limits. The rooms are written here, where no rule applies.
 import error
 import exec
@@ -52,6 +52,8 @@ fn main() {
 
   // The longest names make each certificate several times as large.
   close_by_keeper("long-names", today, "𠮷".repeat(60), gerdas_name: "𠮷".repeat(100))
+
+  remove_admin("invitations")
 }
 
 fn close_by_keeper(
@@ -76,6 +78,17 @@ fn close_at_midnight(folder: Setting, today: Date) {
     check_all_ended(code)
     vote = json.fill(`{"number": 21, "date": ?, "vote": "keep"}`, today)
     _ = call(sign_in("jan"), "judging", "vote", vote)
+  })
+}
+
+fn remove_admin(folder: Setting) {
+  removal = json.fill(`{"id": ?, "is_disabled": true}`, write_invitations("{folder}"))
+  with_server(folder, () => {
+    admin = sign_in("admin")
+    _ = call(admin, "people", "set_disabled", removal)
+    if call(admin, "people", "list", "\{}").lossy_text().contains("guest") {
+      fail error.other("every invitation should have been withdrawn")
+    }
   })
 }
 
@@ -108,6 +121,21 @@ fn write_room(folder: Path, date: Date, variety: VarietyName, gerdas_name: UserN
       codes = List.filled_by(99_000, _ => tx.new_id())
       for code in codes { room.certificates.insert(code, issued) }
       copy codes[0]
+    })
+  }
+}
+
+// Kees has invited 100,000 admins. Returns his id.
+fn write_invitations(folder: Path) -> Text {
+  with saved_state.Store = database.open_in(folder, state.store_options) {
+    password = members.hash_password("a-password", database)
+    database.change(rules.no_caller(), (room, tx) => {
+      _ = room.add_person(edit tx, "admin", :admin, password)
+      for index in 0..100_000 {
+        _ = room.add_person(edit tx, "guest{index}", :admin, members.no_password())
+      }
+
+      room.add_person(edit tx, "kees", :admin, password)
     })
   }
 }

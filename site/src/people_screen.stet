@@ -1,11 +1,12 @@
 // The keeper's list of accounts. For anyone else the query is refused, and they get the error page.
+import browser
 import icons { Icon }
 import extra/data_table { FilterOption, column }
 import widgets/dialog
 import widgets/menus
 import widgets/toasts
 import ../../src/account
-import ../../src/people { Person }
+import ../../src/people { Person, Withdrawn }
 import ../../src/roles { Role }
 import ./layout { Field, Shell }
 import ./words
@@ -24,6 +25,7 @@ view PeopleScreen() at "/people" in Shell {
   ]
   live table = data_table.table(@everyone, person => person.id, @columns, default_sort: "name")
   var is_inviting = false
+  var withdrawn: List<Withdrawn> = []
 
   <title>"People"</title>
   <header>
@@ -32,11 +34,16 @@ view PeopleScreen() at "/people" in Shell {
       <Icon name={icons.user_plus}/>"Invite someone"
     </button>
   </header>
+  if not @withdrawn.is_empty() {
+    <WithdrawalNotice key={@withdrawn.size} withdrawn={@withdrawn} on.dismiss={@withdrawn = []}/>
+  }
   <data_table.DataTable table={@table} label="People">
     view cell(person, field) {
       match field {
         "role" => <RoleCell person={person}/>
-        "actions" => if person.may_change { <PersonMenu person={person} is_admin={@is_admin}/> }
+        "actions" => if person.may_change {
+          <PersonMenu person={person} is_admin={@is_admin} on.withdraw={@withdrawn += value}/>
+        }
         else => "{@table.cell_text(person, field)}"
       }
     }
@@ -54,7 +61,7 @@ view RoleCell(person: Person) {
   </span>
 }
 
-view PersonMenu(person: Person, is_admin: Bool) {
+view PersonMenu(person: Person, is_admin: Bool, on.withdraw: List<Withdrawn>) {
   live other_roles = Role.all.filter(
     role => is_admin and role != person.role and (role is not :judge or person.may_judge)
   )
@@ -62,9 +69,15 @@ view PersonMenu(person: Person, is_admin: Bool) {
   <menus.Menu class="ghost icon small" aria-label="Change {person.email}">
     view label() { <Icon name={icons.ellipsis}/> }
     for role in @other_roles key role {
-      <menus.MenuItem on.click={change_role(person, role)}>"Make {role.name}"</menus.MenuItem>
+      <menus.MenuItem on.click={await on.withdraw(await change_role(person, role))}>
+        "Make {role.name}"
+      </menus.MenuItem>
     }
-    <menus.MenuItem on.click={Server.people.set_disabled(person.id, not person.is_disabled)}>
+    <menus.MenuItem
+      on.click={
+        await on.withdraw(await Server.people.set_disabled(person.id, not person.is_disabled))
+      }
+    >
       if person.is_disabled { "Enable" } else { "Disable" }
     </menus.MenuItem>
     if person.is_invited {
@@ -75,9 +88,7 @@ view PersonMenu(person: Person, is_admin: Bool) {
   </menus.Menu>
 }
 
-action change_role(person: Person, role: Role) {
-  queue if running
-
+fn change_role(person: Person, role: Role) -> List<Withdrawn> {
   if role is :keeper | :admin and person.may_judge {
     detail = "They'll see who grew each vase, so they can never be a judge afterward."
     if not await dialog.confirm(
@@ -85,11 +96,36 @@ action change_role(person: Person, role: Role) {
       detail: detail,
       accept: "Change role",
     ) {
-      return
+      return []
     }
   }
 
   await Server.people.set_role(person.id, role)
+}
+
+// It stays until it's dismissed, so that each address can be invited again.
+view WithdrawalNotice(withdrawn: List<Withdrawn>, on.dismiss) {
+  <div class="alert withdrawn" role="alert" on.mount={element.scroll_into_view()}>
+    <Invitees
+      lead="These invitations were withdrawn, and can be sent again:"
+      people={withdrawn.filter(it => not it.has_batch)}
+    />
+    <Invitees
+      lead="These people have a batch, so they're now invited as growers:"
+      people={withdrawn.filter(it => it.has_batch)}
+    />
+    <button class="small" on.click={on.dismiss()}>"Dismiss"</button>
+  </div>
+}
+
+view Invitees(lead: Str, people: List<Withdrawn>) {
+  if people.is_empty() { return }
+  <p>{lead}</p>
+  <ul>
+    for i, person in people key i {
+      <li>"{person.email} ({person.name}, {person.role.name})"</li>
+    }
+  </ul>
 }
 
 view InviteDialog(is_admin: Bool, on.close) {

@@ -354,6 +354,77 @@ test "if the midnight job is late, a new certificate still goes by yesterday's v
   })
 }
 
+// ## The warning before a correction
+
+// Gerda has a valid certificate for 6 days and one for 5. Aart's batch 5 has ten that lived 5 days.
+fn room_with_aart() -> (Cast, List<Text>) {
+  ((room, codes), (_, aart_id)) = (certified_room(), invited("aart"))
+  room.test_batches([alike(10, 5)], grower_id: aart_id)
+  (room, codes)
+}
+
+fn pick_grower(tab: BrowserTab, name: Str) {
+  tab.type("Grower", name)
+  tab.click(css("[role=option]", text: "{name}@example.com ({name})"))
+}
+
+fn is_warned(tab: BrowserTab, whose: Str) -> Bool {
+  tab.has_text(css("dialog"), "This correction would end {whose}.")
+    and tab.has_text(css("dialog"), "Correcting it back won't restore")
+}
+
+test "a keeper is warned before a correction ends certificates, and can cancel or confirm"
+    with scenarios, test_tabs {
+  set_time_limit(2m)
+  play(() => {
+    (room, codes) = room_with_aart()
+    tab = room.keeper.open_tab("/batches/4/label")
+    tab.type("Variety", "AVALANCHE")
+    tab.type("Lot (optional)", "7")
+    tab.click("Save")
+    expect tab.address() == "/batches/4"
+    tab.visit("/batches/1/label")
+    pick_grower(tab, "aart")
+    tab.click("Save")
+    expect tab.address() == "/batches/1" and are_valid(codes) == [true, true]
+
+    saved = room.keeper.send(Server.batch.get(4))
+    tab.visit("/batches/4/label")
+    tab.type("Variety", "Avalanchee")
+    tab.press_in("Lot (optional)", "enter")
+    expect is_warned(tab, "2 of gerda's certificates")
+    tab.click(css("dialog button", text: "Cancel"))
+    expect room.keeper.send(Server.batch.get(4)) == saved and are_valid(codes) == [true, true]
+    expect tab.value("Variety") == "Avalanchee"
+
+    tab.click("Save")
+    tab.click("Save anyway")
+    expect tab.address() == "/batches/4" and tab.texts(css("h1")) == ["Avalanchee"]
+    expect are_valid(codes) == [false, false]
+  })
+}
+
+test "a keeper is asked again if a certificate is issued while the question is open"
+    with scenarios, test_tabs {
+  set_time_limit(2m)
+  play(() => {
+    (room, earlier) = room_with_aart()
+    tab = room.keeper.open_tab("/batches/5/label")
+    pick_grower(tab, "gerda")
+    tab.click("Save")
+    expect is_warned(tab, "1 of gerda's certificates")
+    codes = earlier + [certify(room.gerda, 6)]
+    tab.click("Save anyway")
+    expect is_warned(tab, "2 of gerda's certificates")
+    expect room.keeper.send(Server.batch.get(5)).grower == "aart"
+    expect are_valid(codes) == [true, true, true]
+
+    tab.click("Save anyway")
+    expect room.keeper.send(Server.batch.get(5)).grower == "gerda"
+    expect are_valid(codes) == [false, true, false]
+  })
+}
+
 // ## Later tests
 
 // Batch 5 has had ten of its twelve vases reach 6 days.

@@ -49,6 +49,13 @@ export mutation correct(
       and db.label_of(number) == change.over(Details.of(was)).to_label()
   }
 
+  // No valid certificate ends without a warning, and nothing gives one yet.
+  claim if succeeds {
+    every code: Text {
+      if (old db).is_valid_at(code, tx.now) { db.is_valid_at(code, tx.now) }
+    }
+  }
+
   saved = db.batch(keeper, number).label
   label = change.over(Details.of(saved)).to_label()
   if label.grower_id != saved.grower_id { batches.check_is_grower(tx, label.grower_id) }

@@ -3,6 +3,7 @@ import calls { Edit, Seen }
 import tasks
 import server/scenarios { anonymous, kill, start, wait }
 import ./batch
+import ./batches { Details }
 import ./certificate { LaterResults, Variety }
 import ./certificates { Shown, avalanche, certify }
 import ./helpers { Cast, alike, details, empty_room, next_day, set_up }
@@ -82,6 +83,16 @@ fn Model.issue(edit self, room: Cast, days: Int) {
   @issued.push(Issued { code, shown, batches: numbers })
 }
 
+fn Model.valid_codes(self) -> List<Text> {
+  @issued.filter(it => it.shown.is_valid).map(it => copy it.code)
+}
+
+// `ending` has the valid certificates that this correction should end.
+fn correct(room: Cast, batch: Int, was: Details, now: Details, ending: List<Text>) {
+  reply = room.keeper.post_call(Server.batch.correct(batch, Edit.of(was, now)))
+  expect reply.status() == if ending.is_empty() { 200 } else { 400 }
+}
+
 fn Model.follow(edit self, room: Cast, aart_id: Text, step: Step) {
   match step {
     :complete_by_withdrawal(index) if @batches[index].standing > 0 => {
@@ -102,8 +113,10 @@ fn Model.follow(edit self, room: Cast, aart_id: Text, step: Step) {
         :aarts => details(aart_id, "Avalanche")
       }
 
-      _ = room.keeper.send(Server.batch.correct(index + 1, Edit.of(was, now)))
+      were_valid = @valid_codes()
       @places[index] = place
+      @end_unfounded()
+      correct(room, index + 1, was, now, were_valid.filter(code => not @valid_codes().has(code)))
     }
     :revoke(index) if index < @issued.size => {
       room.keeper.send(Server.certificates.revoke(@issued[index].code))

@@ -145,6 +145,10 @@ spec fn State.has_standing(self, batch: Int) -> Bool {
 
 pub spec fn State.saved_certificate(self, code: Text) -> Certificate? { @certificates.row(code) }
 
+pub spec fn State.is_valid_at(self, code: Text, now: Moment) -> Bool {
+  @certificates.row(code) is some(issued) and issued.is_valid_on(@day.at(now).date)
+}
+
 pub spec fn is_key_of(variety: Variety, key: (Flower, Text)) -> Bool {
   opaque
   (plain_name(variety.name) returns _) and key == (variety.flower, plain_name(variety.name))

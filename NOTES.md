@@ -38,6 +38,7 @@ Certificates:
 - At least four in five of the finished vases behind a certificate reached its days. What it states never changes.
 - It's valid while the room's day is from its date through the 90th day after, unless it has ended. Once it has ended, it's never valid again.
 - It ends as soon as its grower or a keeper revokes it, the variety's recent figure falls below its days, or a correction moves a batch that it rests on to another grower or variety. A fall in the promise alone doesn't end it.
+- No correction ends a valid certificate that the keeper wasn't warned of.
 - After it's issued, no vote, verdict or withdrawal in a batch changes what its link shows until that batch is complete.
 - While it's valid, its link also gives the results of later tests: how many of their finished vases reached its days, and how many vases were withdrawn. Later tests are the complete batches that are now labeled with its grower and variety, and have a higher number than every batch that it rests on. So they include no vase of another grower or variety, and none that it rests on.
 - Later tests' counts make no difference to what it states or to whether it's valid, and nobody can hide them. The link of one that isn't valid gives none of them.
@@ -72,7 +73,8 @@ Certificates:
 - Wherever a promise is shown, so is the recent figure if there is one, with how many reached it and how many of those batches' vases were withdrawn. There's a warning if it's two or more days below the promise.
 - A complete batch whose vases were all withdrawn is recent like any other, so its withdrawals and its age count.
 - A certificate spells the variety as the report did when it was issued. Correcting a lot, or respelling a name as the same variety, doesn't move a batch.
-- A certificate that's outside its dates can still end, since a wrong clock may be put right. One that was issued while the clock was ahead isn't valid until its date comes.
+- Before a correction ends valid certificates, the keeper is told how many and whose, and that correcting it back won't restore them. Cancelling saves nothing and keeps what they typed. They're asked again if by then it would end another, even in place of one that has gone, but not if it would just end fewer. Any other correction saves with no question.
+- A certificate that's outside its dates can still end, with no warning, since a wrong clock may be put right. One that was issued while the clock was ahead isn't valid until its date comes.
 - A certificate stays valid if its grower is disabled or given another role. A keeper can revoke it.
 - A valid certificate's page has one line on later tests, apart from what it states, and it isn't printed. With no finished vase to count it reads "No later results yet." Withdrawn vases are in neither count, and it says how many there were, if any.
 - A batch that was running when a certificate was issued is a later test only if its number is higher than all of the certificate's. Even its vases that had already finished wait until it's complete.

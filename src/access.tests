@@ -212,7 +212,8 @@ fn set_up_with_every_flower(name: Str) -> Customer {
   for flower in Flower.all {
     batch = set_up(admin, grower_id, "Mistake", 1, flower: flower)
     was = details(grower_id, "Mistake", flower: flower)
-    _ = admin.send(Server.batch.correct(batch, Edit.of(was, Details { ..was, lot: "W09" })))
+    change = Edit.of(was, Details { ..was, lot: "W09" })
+    _ = admin.send(Server.batch.correct(batch, change, warned: ["one", "other"]))
   }
 
   set_up_users(name)

@@ -29,12 +29,31 @@ export query get(keeper: Staff, db: State, now: Now, number: Int) -> ShownBatch 
   }
 }
 
+// One grower's valid certificates that a correction would end.
+pub data AtStake { grower: Text, codes: List<Text> }
+
+export query at_stake(
+  keeper: Staff,
+  db: State,
+  now: Now,
+  number: Int,
+  details: Details,
+) -> List<AtStake> {
+  ending = db.ended_by_relabeling(keeper, now, number, details.to_label())
+  ending.group_by(((_, issued)) => issued.grower_id).map((id, theirs) => AtStake {
+    grower: db.name_of(keeper, id),
+    codes: theirs.map(((code, _)) => code),
+  })
+}
+
+// `warned` has the codes of the certificates that the keeper has agreed to end.
 export mutation correct(
   keeper: Staff,
   edit db: State,
   edit tx: Tx,
   number: Int,
   change: Edit<Details>,
+  warned: List<Text> = [],
 ) -> Details {
   // The batch is labeled as the keeper is told, and takes its vases with it. Nothing else moves.
   claim if succeeds {
@@ -49,17 +68,17 @@ export mutation correct(
       and db.label_of(number) == change.over(Details.of(was)).to_label()
   }
 
-  // No valid certificate ends without a warning, and nothing gives one yet.
+  // No valid certificate ends without a warning.
   claim if succeeds {
     every code: Text {
-      if (old db).is_valid_at(code, tx.now) { db.is_valid_at(code, tx.now) }
+      if (old db).is_valid_at(code, tx.now) { db.is_valid_at(code, tx.now) or warned.has(code) }
     }
   }
 
   saved = db.batch(keeper, number).label
   label = change.over(Details.of(saved)).to_label()
   if label.grower_id != saved.grower_id { batches.check_is_grower(tx, label.grower_id) }
-  db.relabel(keeper, number, label)
+  db.relabel(keeper, tx.now, number, label, warned)
   Details.of(label)
 }
 

@@ -41,8 +41,10 @@ pub data Certificate {
 }
 
 // Running out isn't an ending, since a clock that was wrong may be put right.
-pub fn Certificate.is_valid_on(self, today: Date) -> Bool {
-  @ending is none and @statement.date <= today <= @statement.last_day
+pub fn Certificate.is_valid_on(self, today: Date) -> Bool { @ending is none and @is_in_date(today) }
+
+pub fn Certificate.is_in_date(self, today: Date) -> Bool {
+  @statement.date <= today <= @statement.last_day
 }
 
 pub fn Certificate.comes_before(self, batch: Int) -> Bool { @batches.all(own => own < batch) }

@@ -2,7 +2,7 @@
 import calls { Edit, Seen }
 import tasks
 import server/scenarios { anonymous, kill, start, wait }
-import ./batch
+import ./batch { AtStake }
 import ./batches { Details }
 import ./certificate { LaterResults, Variety }
 import ./certificates { Shown, avalanche, certify }
@@ -87,10 +87,19 @@ fn Model.valid_codes(self) -> List<Text> {
   @issued.filter(it => it.shown.is_valid).map(it => copy it.code)
 }
 
-// `ending` has the valid certificates that this correction should end.
+// `ending` has the valid certificates that this correction should end. It's only saved once the
+// keeper has been warned of them all.
 fn correct(room: Cast, batch: Int, was: Details, now: Details, ending: List<Text>) {
-  reply = room.keeper.post_call(Server.batch.correct(batch, Edit.of(was, now)))
-  expect reply.status() == if ending.is_empty() { 200 } else { 400 }
+  at_stake = room.keeper.send(Server.batch.at_stake(batch, now))
+  expect at_stake
+    == if ending.is_empty() { [] } else { [AtStake { grower: "gerda", codes: ending }] }
+  for unwarned in ending {
+    others = ending.filter(code => code != unwarned)
+    expect room.keeper.send(Server.batch.correct(batch, Edit.of(was, now), others)) fails e
+      and e.code == "unwarned"
+  }
+
+  _ = room.keeper.send(Server.batch.correct(batch, Edit.of(was, now), ending))
 }
 
 fn Model.follow(edit self, room: Cast, aart_id: Text, step: Step) {

@@ -1,3 +1,4 @@
+import tasks
 import test_tabs { BrowserTab, css, open_tab }
 import time { Date }
 import server/scenarios { TestClient, anonymous, becomes_true, kill, move_clock, start, wait }
@@ -60,9 +61,18 @@ fn endings(room: Cast) -> List<Ending?> {
   hers.map(it => it.ending).reversed()
 }
 
+// The keeper agrees to end whatever they're warned of.
 fn correct(room: Cast, batch: Int, label: Details) {
+  correct_as_warned(room, batch, label, warning_for(room, batch, label))
+}
+
+fn warning_for(room: Cast, batch: Int, label: Details) -> List<Text> {
+  room.keeper.send(Server.batch.at_stake(batch, label)).flat_map(it => copy it.codes)
+}
+
+fn correct_as_warned(room: Cast, batch: Int, label: Details, warned: List<Text>) {
   was = copy room.keeper.send(Server.batch.get(batch)).details
-  _ = room.keeper.send(Server.batch.correct(batch, calls.Edit.of(was, label)))
+  _ = room.keeper.send(Server.batch.correct(batch, calls.Edit.of(was, label), warned))
 }
 
 // The usual room on June 1, with the codes of Gerda's certificates for 6 days and for 5.
@@ -422,6 +432,69 @@ test "a keeper is asked again if a certificate is issued while the question is o
     tab.click("Save anyway")
     expect room.keeper.send(Server.batch.get(5)).grower == "gerda"
     expect are_valid(codes) == [false, true, false]
+  })
+}
+
+test "a warning names each grower whose certificates would end" with scenarios, test_tabs {
+  set_time_limit(2m)
+  play(() => {
+    (room, _) = room_with_aart()
+    _ = certify(account.signed_in("aart"), 5, batch: 5)
+    tab = room.keeper.open_tab("/batches/5/label")
+    pick_grower(tab, "gerda")
+    tab.click("Save")
+    expect tab.has_text(css("dialog"), "End 2 valid certificates?")
+    expect is_warned(tab, "1 of aart's certificates and 1 of gerda's certificates")
+  })
+}
+
+test "a warning covers the certificates that it counted, and not just that many" with scenarios {
+  play(() => {
+    (room, codes) = certified_room()
+    renamed = details(room.gerda_id, "Avalanchee")
+    warned = warning_for(room, 4, renamed)
+    room.gerda.send(Server.certificates.revoke(codes[0]))
+    if each(false, true) {
+      replacement = certify(room.gerda, 6)
+      expect correct_as_warned(room, 4, renamed, warned) fails e and e.code == "unwarned"
+      expect are_valid([replacement, codes[1]]) == [true, true]
+    } else {
+      correct_as_warned(room, 4, renamed, warned)
+      expect are_valid(codes) == [false, false]
+    }
+  })
+}
+
+test "a certificate is only warned of while it's valid, though it ends either way" with scenarios {
+  play(() => {
+    (at_first, _) = certified_room()
+    (date, count) = each(("2027-05-31", 0), ("2027-06-01", 2), ("2027-08-30", 2), ("2027-08-31", 0))
+    (room, renamed) = (on_date(at_first, date), details(at_first.gerda_id, "Avalanchee"))
+    expect warning_for(room, 4, renamed).size == count
+    correct(room, 4, renamed)
+    expect endings(room) == [some(:moved(4)), some(:moved(4))]
+  })
+}
+
+test "if a certificate is issued as a correction is confirmed, just one of them is saved"
+    with scenarios {
+  play(() => {
+    (room, _) = certified_room()
+    (was, renamed) = (details(room.gerda_id, "Avalanche"), details(room.gerda_id, "Avalanchee"))
+    correcting = Server.batch.correct(4, calls.Edit.of(was, renamed), warning_for(room, 4, renamed))
+    (issue_delay, correction_delay) = each((0ms, 0ms), (0ms, 1ms), (1ms, 0ms))
+    (is_issued, is_corrected) = tasks.all(
+      () => {
+        wait(issue_delay)
+        room.gerda.post_call(Server.certificates.issue(4, Seen.of(avalanche), 6)).status() == 200
+      },
+      () => {
+        wait(correction_delay)
+        room.keeper.post_call(correcting).status() == 200
+      },
+    )
+
+    expect is_issued != is_corrected
   })
 }
 

@@ -71,7 +71,15 @@ fn add_copies(edit vases: Vases, first: Int, count: VaseCount, vase: Vase) {
   for next in first..first + count { vases.insert(next, copy vase) }
 }
 
-pub fn State.relabel(edit self, keeper: Staff, number: Int, label: Label) {
+// It only ends a valid certificate if the keeper was `warned` of its code.
+pub fn State.relabel(
+  edit self,
+  keeper: Staff,
+  now: Moment,
+  number: Int,
+  label: Label,
+  warned: [Text],
+) {
   claim if succeeds { @has_reviewed_move(old self, number) }
 
   saved = @batch(keeper, number)
@@ -81,7 +89,29 @@ pub fn State.relabel(edit self, keeper: Staff, number: Int, label: Label) {
 
   @add_insider(label.grower_id)
   @batches.put(number, Batch { ..saved, label })
-  @certificates = @certificates_once_reviewed([copy saved.label, label])
+  (labels, expected) = ([copy saved.label, label], Set.of(warned))
+  if not @valid_endings(labels, now).all(((code, _)) => expected.has(code)) {
+    fail calls.invalid("This would end a valid certificate that you haven't been warned of.")
+      .with_code("unwarned")
+  }
+
+  @certificates = @certificates_once_reviewed(labels)
+}
+
+// The valid certificates that `relabel` would end, with their codes.
+pub fn State.ended_by_relabeling(
+  self,
+  keeper: Staff,
+  now: Moment,
+  number: Int,
+  label: Label,
+) -> List<(Text, Certificate)> {
+  saved = @batch(keeper, number)
+  var trial = copy self
+
+  // allow(lost-edit): it's a dry run.
+  trial.batches.put(number, Batch { ..saved, label })
+  trial.valid_endings([copy saved.label, label], now)
 }
 
 pub fn State.delete_batch(edit self, keeper: Staff, number: Int) {
@@ -218,7 +248,7 @@ fn State.certificates_once_reviewed(self, labels: [Label]) -> Certificates {
   }
 
   var certificates = copy @certificates
-  endings = one_for_each_crop(labels).flat_map(label => @unfounded(label))
+  endings = @endings(labels)
   for done, (code, ended) in endings {
     invariant every other: Text {
       if endings[..done].any(it => it.0 == other) {
@@ -232,6 +262,30 @@ fn State.certificates_once_reviewed(self, labels: [Label]) -> Certificates {
   }
 
   certificates
+}
+
+// The certificates that such a review ends, as they will then be.
+fn State.endings(self, labels: [Label]) -> List<(Text, Certificate)> {
+  claim every (code, ended) in result {
+    labels.any(label => @is_due_to_end(code, label)) and @is_ending_of(code, ended)
+  }
+
+  claim every code: Text {
+    if labels.any(label => @is_due_to_end(code, label)) { result.any(it => it.0 == code) }
+  }
+
+  one_for_each_crop(labels).flat_map(label => @unfounded(label))
+}
+
+// Those of them that are valid until then.
+fn State.valid_endings(self, labels: [Label], now: Moment) -> List<(Text, Certificate)> {
+  claim every code: Text {
+    result.any(it => it.0 == code)
+      == (@is_valid_at(code, now) and labels.any(label => @is_due_to_end(code, label)))
+  }
+
+  today = @day.at(now).date
+  @endings(labels).filter(((_, ended)) => ended.is_in_date(today))
 }
 
 // The certificates for this label's grower and variety that have to end, as they will then be.

@@ -23,8 +23,8 @@ pub fn config() -> http.Config {
 }
 
 // One change by a keeper may have to end years of a grower's certificates, or withdraw all the
-// invitations that an admin has sent by a script.
-const large_changes = http.Options { memory: 2 << 30, cpu: 60s }
+// invitations that an admin has sent by a script. A correction lists each certificate that it ends.
+const large_changes = http.Options { memory: 2 << 30, cpu: 60s, max_body: 32 << 20 }
 
 // A file's add_routes serves its queries and mutations.
 pub fn add(edit router: backend.Router) {

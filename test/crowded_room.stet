@@ -53,6 +53,7 @@ fn main() {
   // The longest names make each certificate several times as large.
   close_by_keeper("long-names", today, "𠮷".repeat(60), gerdas_name: "𠮷".repeat(100))
 
+  correct_batch("correction", today)
   remove_admin("invitations")
 }
 
@@ -78,6 +79,29 @@ fn close_at_midnight(folder: Setting, today: Date) {
     check_all_ended(code)
     vote = json.fill(`{"number": 21, "date": ?, "vote": "keep"}`, today)
     _ = call(sign_in("jan"), "judging", "vote", vote)
+  })
+}
+
+data Details is Json { grower_id: Text, flower: Text, variety: Text, lot: Text }
+data Labeled is Json { details: Details }
+data AtStake is Json { codes: List<Text> }
+
+fn correct_batch(folder: Setting, today: Date) {
+  code = write_room("{folder}", today, "Avalanche", "Gerda")
+  with_server(folder, () => {
+    keeper = sign_in("keeper")
+    was = copy call(keeper, "batch", "get", `{"number": 1}`).parse_json<Labeled>().details
+    now = Details { ..was, variety: "Avalanchee" }
+    asking = json.fill(`{"number": 1, "details": ?}`, now)
+    at_stake = call(keeper, "batch", "at_stake", asking).parse_json<List<AtStake>>()
+    correction = json.fill(
+      `{"number": 1, "change": {"was": ?, "now": ?}, "warned": ?}`,
+      was,
+      now,
+      at_stake[0].codes,
+    )
+    _ = call(keeper, "batch", "correct", correction)
+    check_all_ended(code)
   })
 }
 

@@ -1,10 +1,13 @@
 // The forms in which a keeper says where a batch came from.
+import calls { Edit }
 import editing { Draft }
+import form_state
 import router
 import text_search
 import widgets/combobox
+import widgets/dialog
 import ../../share/flowers { Flower }
-import ../../src/batch
+import ../../src/batch { AtStake }
 import ../../src/batches { Choices, Details, GrowerChoice }
 import ./layout { Field, Shell }
 
@@ -58,10 +61,7 @@ view CorrectBatchScreen(number: Int) at "/batches/{number}/label" in Shell {
     class="card short-form"
     edits={edit @draft}
     key={number}
-    on.submit={
-      await Server.batch.correct(number, form)
-      router.push("/batches/{number}")
-    }
+    on.submit={await correct(number, form)}
   >
     <DetailFields draft={edit @draft} choices={@choices} saved={@saved}/>
     <footer>
@@ -69,6 +69,35 @@ view CorrectBatchScreen(number: Int) at "/batches/{number}/label" in Shell {
       <button class="primary">"Save"</button>
     </footer>
   </form>
+}
+
+// The server refuses to end a certificate that the keeper wasn't warned of, and more may be at
+// stake by the time that they answer. So this asks until it's saved, or they cancel.
+fn correct(number: Int, change: Edit<Details>) {
+  var warned = List<Text>()
+  loop {
+    _ = await Server.batch.correct(number, change, warned) catch e {
+      if e.code != "unwarned" { fail e }
+      at_stake = await Server.batch.at_stake(number, form_state.typed(change))
+      if not at_stake.is_empty() and not await agrees_to_end(at_stake) { return }
+      warned = at_stake.flat_map(it => it.codes)
+      continue
+    }
+
+    return router.push("/batches/{number}")
+  }
+}
+
+fn agrees_to_end(at_stake: List<AtStake>) -> Bool {
+  count = at_stake.sum(it => it.codes.size)
+  whose =
+    at_stake.map(it => "{it.codes.size.with_commas()} of {it.grower}'s certificates").join(" and ")
+  await dialog.confirm(
+    "End {count.with_noun("valid certificate", "valid certificates")}?",
+    detail: "This correction would end {whose}. Buyers who open one will see that it's not valid. Correcting it back won't restore them.",
+    accept: "Save anyway",
+    is_destructive: true,
+  )
 }
 
 // `saved` is the batch's present grower, who isn't among the choices if they've left.

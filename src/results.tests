@@ -274,6 +274,35 @@ test "the chart's label is in view and clear of every count, even on a phone"
   })
 }
 
+// Each of the chart's numbers has to be at least this many pixels from the next.
+const clear_gap = 8.0
+
+fn expect_readable_chart(tab: BrowserTab) {
+  label = tab.bounding_box(css(".threshold span", text: "4 in 5"))
+  for row in [css(".day .count"), css(".day .label")] {
+    numbers = tab.bounding_boxes(row)
+    expect not numbers.any(number => number.overlaps(label))
+    for index in 1..numbers.size {
+      expect numbers[index].x - (numbers[index - 1].x + numbers[index - 1].width) >= clear_gap
+    }
+  }
+
+  expect not tab.overflows_horizontally(css("html"))
+}
+
+test "on a phone, the counts of 100 vases stand apart, and the page doesn't scroll sideways"
+    with scenarios, test_tabs {
+  set_time_limit(2m)
+  play(() => {
+    room = empty_room()
+    room.test_batches(List.filled(5, alike(20, 11)))
+    tab = room.gerda.open_tab("/results/1")
+    tab.resize(390, 800)
+    expect tab.texts(css(".day .count")) == List.filled(12, Text("100")) + ["0"]
+    expect_readable_chart(tab)
+  })
+}
+
 test "a flaw is counted once for each vase that ended with it" with scenarios, test_tabs {
   play(() => {
     room = room_with(4)

@@ -29,8 +29,9 @@
 .promised .bar { background: color-mix(in oklab, var(--keep) 35%, var(--card)) }
 .last .bar { background: var(--keep) }
 .last { color: var(--primary-text); font-weight: 700 }
-.count { position: absolute; inset: auto 0 100% }
-.label { position: absolute; inset: calc(100% + 0.3rem) 0 auto }
+.count, .label { position: absolute; left: 50%; translate: -50% }
+.count { bottom: 100% }
+.label { top: calc(100% + 0.3rem) }
 
 .threshold {
   position: absolute;

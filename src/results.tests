@@ -303,6 +303,30 @@ test "on a phone, the counts of 100 vases stand apart, and the page doesn't scro
   })
 }
 
+test "the chart's numbers stand apart, for any number of digits and any width of screen"
+    with scenarios, test_tabs {
+  set_time_limit(5m)
+  play(() => {
+    room = empty_room()
+    (count, life) = each((8, 3), (8, 120), (88, 20), (104, 20), (1008, 20))
+    for _ in 0..count / 8 { _ = set_up(room.keeper, room.gerda_id, "Avalanche", 8) }
+    for (days, vote) in [(life, Vote.keep), (1, :discard(none))] {
+      helpers.jump(days)
+      jan = account.signed_in("jan")
+      date = jan.send(Server.judging.round()).date
+      for number in 1..=count { jan.send(Server.judging.vote(number, date, vote)) }
+    }
+
+    next_day()
+    tab = account.signed_in("gerda").open_tab("/results/1")
+    expect tab.texts(css(".day .count")) == List.filled(life + 1, Text("{count}")) + ["0"]
+    for width in [320, 390, 800, 1280] {
+      tab.resize(width, 800)
+      expect_readable_chart(tab)
+    }
+  })
+}
+
 test "a flaw is counted once for each vase that ended with it" with scenarios, test_tabs {
   play(() => {
     room = room_with(4)

@@ -19,7 +19,8 @@
   print-color-adjust: exact;
 }
 
-.day { position: relative; flex: 1; min-width: 1.1rem; text-align: center; color: var(--muted-foreground) }
+/* Each day is wider than the chart's longest number, so that none runs into the next. */
+.day { position: relative; flex: 1; min-width: calc(var(--digits) * 1ch + 0.4rem); color: var(--muted-foreground) }
 .bar {
   position: absolute;
   inset: auto 0 0;

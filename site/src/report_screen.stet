@@ -71,8 +71,10 @@ view ReportScreen(batch: Int) at "/results/{batch}" in Shell {
 
 // The promise is the last bar that reaches the line.
 view ReachChart(reach: List<Reach>, summary: Summary) {
+  live largest = max(summary.finished, reach.last()?.days else 0)
+
   <div class="chart">
-    <div class="plot">
+    <div class="plot" style.--digits={"{@largest}".size}>
       <div class="threshold"><span>"4 in 5"</span></div>
       for step in reach {
         label = "{step.count} of {summary.finished} lasted at least {words.days(step.days)}"

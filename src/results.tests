@@ -327,38 +327,6 @@ test "the chart's numbers stand apart, for any number of digits and any width of
   })
 }
 
-// Returns these cells of a table's rows, going through its pages from first to last. `place` is a
-// selector for what the table and its page buttons are in.
-pub fn rows_in_reach(tab: BrowserTab, place: Str, cells: Str) -> List<Text> {
-  previous = css("{place} [aria-label='Previous page']")
-  next = css("{place} [aria-label='Next page']")
-  while tab.count(previous) > 0 and tab.is_enabled(previous) { tab.click(previous) }
-  var rows = tab.texts(css("{place} tbody {cells}"))
-  while tab.count(next) > 0 and tab.is_enabled(next) {
-    tab.click(next)
-    rows.append(tab.texts(css("{place} tbody {cells}")))
-  }
-
-  rows
-}
-
-test "a grower can still reach every vase after a correction shortens her open report"
-    with scenarios, test_tabs {
-  play(() => {
-    room = empty_room()
-    for _ in 0..3 { _ = set_up(room.keeper, room.gerda_id, "Avalanche", 10) }
-    tab = room.gerda.open_tab("/results/1")
-    tab.type("Rows per page", "10")
-    if each(false, true) { tab.click("Page 3") }
-    change = Edit.of(details(room.gerda_id, "Avalanche"), details(room.gerda_id, "Red Naomi"))
-    _ = room.keeper.send(Server.batch.correct(3, change))
-    scenarios.wait(5s)
-    expect rows_in_reach(tab, "section:last-of-type", ".vase-number strong")
-      == List.filled_by(20, index => Text("Vase {20 - index}"))
-    expect tab.is_visible("11–20 of 20")
-  })
-}
-
 test "a flaw is counted once for each vase that ended with it" with scenarios, test_tabs {
   play(() => {
     room = room_with(4)

@@ -68,6 +68,7 @@ Certificates:
 - Wherever a promise is shown, it says how many of that grower's vases of the variety were withdrawn, if any were, and that they don't count.
 - A keeper can correct a batch's grower, flower, variety and lot at any time, and its results move with it. Someone who already has a batch that they voted on keeps it. A batch can only be deleted while none of its vases has a vote or has been withdrawn.
 - Two batches are of the same variety if they have the same flower and the same name, ignoring case, extra spaces, invisible characters and whether an apostrophe is curly.
+- Every row of a table stays within reach as its list shrinks, and the chart's numbers stand apart on any screen. The chart may scroll sideways, but the page doesn't.
 - A vase that has ended stays on the keeper's list to clear away for three more days.
 - A keeper is asked again before closing the day if the vases that would end have changed since they looked.
 - Wherever a promise is shown, so is the recent figure if there is one, with how many reached it and how many of those batches' vases were withdrawn. There's a warning if it's two or more days below the promise.

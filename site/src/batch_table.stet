@@ -2,6 +2,7 @@
 import locale
 import extra/data_table { column }
 import ../../src/results { BatchResult }
+import ./page_buttons { PageButtons }
 import ./words
 
 pub view BatchTable(batches: List<BatchResult>) {
@@ -35,5 +36,5 @@ pub view BatchTable(batches: List<BatchResult>) {
       }
     }
   </data_table.Table>
-  if batches.size > 25 { <data_table.Footer table={@table}/> }
+  <PageButtons table={@table}/>
 }

@@ -7,6 +7,7 @@ import widgets/toasts
 import ../../src/certificate { Ending }
 import ../../src/certificates { Listed }
 import ./layout { Shell }
+import ./page_buttons { PageButtons }
 import ./words
 
 view CertificatesScreen() at "/certificates" in Shell {
@@ -56,7 +57,7 @@ pub view CertificateTable(issued: List<Listed>) {
       }
     }
   </data_table.Table>
-  if issued.size > 25 { <data_table.Footer table={@table}/> }
+  <PageButtons table={@table}/>
 }
 
 view Status(row: Listed) {

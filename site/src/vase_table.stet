@@ -2,6 +2,7 @@
 import locale
 import extra/data_table { column }
 import ../../src/history { DayMark, History }
+import ./page_buttons { PageButtons }
 import ./words
 
 // If the vases are from several batches, each row says which. One batch's are for the keeper, who
@@ -45,7 +46,7 @@ pub view VaseTable(vases: List<History>, shows_batch: Bool = false, on.withdraw:
       }
     }
   </data_table.Table>
-  if vases.size > 25 { <data_table.Footer table={@table}/> }
+  <PageButtons table={@table}/>
   <p class="legend muted">
     <span><i class="mark keep"></i>"Kept"</span>
     <span><i class="mark undecided"></i>"Tied"</span>

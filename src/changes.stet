@@ -167,12 +167,13 @@ pub fn State.issue(edit self, results: Results, edit tx: Tx, variety: Variety, d
 
   // It's refused for just the reasons that the ticket gives.
   claim every key: (Flower, Text) {
+    others_today = @count_issued(results.grower_id, day.today(tx.now)) - Int(succeeds)
     if is_key_of(variety, key) {
       succeeds
         == (results.may_certify(old tx.user_id, old tx.role)
           and @names.has(results.grower_id)
           and old @day.date <= day.today(tx.now)
-          and (old self).count_issued(results.grower_id, day.today(tx.now)) < 50
+          and others_today < 50
           and certificate.may_state(@outcomes_of(results.grower_id, key), days, day.today(tx.now)))
     }
   }
@@ -189,19 +190,20 @@ pub fn State.issue(edit self, results: Results, edit tx: Tx, variety: Variety, d
 
   @check_clock(tx.now)
   @catch_up(tx.now)
-  grower = certificate.Grower {
-    name: @grower_name(results),
-    email: tx.members.get(results.grower_id)?.name else panic("the caller has an account"),
-  }
-
-  request = certificate.Request { grower_id: results.grower_id, grower, variety, days }
-  (key, today) = (variety_key(variety), day.today(tx.now))
+  today = day.today(tx.now)
   if @count_issued(results.grower_id, today) >= certificate.daily_limit {
     fail calls.invalid(
       "You've issued {certificate.daily_limit} certificates today, which is the limit for one day. You can issue more tomorrow."
     )
   }
 
+  grower = certificate.Grower {
+    name: @grower_name(results),
+    email: tx.members.get(results.grower_id)?.name else panic("the caller has an account"),
+  }
+
+  request = certificate.Request { grower_id: results.grower_id, grower, variety, days }
+  key = variety_key(variety)
   vases = @outcomes(results, key)
   proof certificate.ignores_order(vases, @outcomes_of(results.grower_id, key))
   issued = certificate.issue(request, vases, today)

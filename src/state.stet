@@ -208,6 +208,9 @@ fn State.unended_for(self, label: Label) -> List<(Text, Certificate)> {
 }
 
 fn State.count_issued(self, grower_id: Text, date: Date) -> Int {
+  // The rules and the code both call this, so only this claim would notice a mistake in it.
+  claim result == min(@certificates_dated(grower_id, date).size(), 1 << 50)
+
   @certificates.count_by(it => it.issued_on, (grower_id, date))
 }
 

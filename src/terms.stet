@@ -145,6 +145,11 @@ spec fn State.has_standing(self, batch: Int) -> Bool {
 
 pub spec fn State.saved_certificate(self, code: Text) -> Certificate? { @certificates.row(code) }
 
+spec fn State.certificates_dated(self, grower_id: Str, date: Date) -> SpecMap<Text, Certificate> {
+  @certificates.contents()
+    .filter((_, it) => it.grower_id == grower_id and it.statement.date == date)
+}
+
 pub spec fn State.is_valid_at(self, code: Text, now: Moment) -> Bool {
   @certificates.row(code) is some(issued) and issued.is_valid_on(@day.at(now).date)
 }

@@ -167,7 +167,7 @@ fn write_invitations(folder: Path) -> Text {
 fn Room.add_person(
   edit self,
   edit tx: Tx,
-  name: Str,
+  name: UserName,
   role: Role,
   password: members.PasswordHash,
 ) -> Text {

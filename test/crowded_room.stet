@@ -1,5 +1,8 @@
 // Runs the built server on very large rooms, since only it shows
 // whether a change fits a request's limits. The rooms are written here, where no rule applies.
+//
+// Don't run `stet accept` on this file, though check suggests it. With a record of their own types,
+// the server would refuse these rooms as another release's.
 import error
 import exec
 import json { Json }

@@ -1,7 +1,7 @@
 # Days in the Vase: the rules
 
 ## Open question
-- **Should a certificate's line on later tests count a batch that's still running?** The ticket asks for it to keep up "as results come in". But nothing in a running batch may change what a link shows (see Certificates, below): a judge who has the link would see the count move as a vase left the round, and know who grew the rest of its batch. That rule was kept, so a later batch's results and withdrawals appear together, once its last vase has finished or been withdrawn. All of the ticket's cases read as it says.
+- **When an admin is removed, should an invited keeper or admin who has a batch lose their invitation too?** Only an earlier release allowed such a person. The ticket withdraws every such invitation. But inviting them again would give them a new account, which could be made a judge or a keeper of their own vases, and the rules below forbid that. So they stay invited, as a grower, and the notice says so.
 
 ## Rules that always hold
 Who may see and do what:
@@ -59,8 +59,7 @@ Certificates:
 - Nobody creates their own account, and the sign-in page says to ask the keeper for an invitation. An account that its owner once created works like any other.
 - A grower sees nothing until a keeper sets up a batch for them. The keeper picks a grower by their email address, which comes before their name, since only the address has been checked.
 - A person's past follows their account, and not their address. So someone whose invitation is withdrawn starts afresh if they're invited again. An invitation can't be withdrawn while its grower has a batch.
-- Disabling or demoting an admin withdraws every unaccepted invitation of someone whose role is keeper or admin, whoever sent it, and a notice says whose. That goes for an admin who was already disabled too, but not for one who is still only invited. Accepted accounts stay, and so do growers' and judges' invitations, whose roles an admin can still change.
-- If one of those invited keepers or admins has a batch, as an earlier release allowed, they stay invited but as a grower, and the notice says so.
+- Disabling or demoting an admin withdraws every unaccepted invitation of someone whose role is keeper or admin, whoever sent it, and a notice says whose. That goes for an admin who was already disabled too, but not for one who is still only invited. Accepted accounts stay, and so do growers' and judges' invitations, whose roles an admin can still change. Someone who has a batch stays invited, as a grower.
 - A keeper or an admin who already has a batch keeps their role, and can only be changed to a grower. Until then they can't issue a certificate for it.
 - A judge who discards a vase may name its main flaw, from a fixed list. The grower sees the flaws, without the judges' names.
 - A vote that was cast still counts if its judge is disabled or given another role later that day.

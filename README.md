@@ -6,6 +6,12 @@ A web app for a flower auction's test room. The keeper sets up numbered vases fr
 
 That serves it at http://127.0.0.1:8081, and needs Node 22.15 or later. Sign in as that admin, invite a judge and a grower under People, and set up a batch. Nobody can create their own account. `stet run` prints the invitations in place of mailing them. `stet test` runs the tests, and `stet prove` the proofs.
 
+## Good to know
+- A grower can issue at most 50 certificates with the same date, counting those that have ended.
+- A vote that can't reach the server within about a minute has to be cast again.
+- A name can't be changed once its invitation is accepted, and a grower's certificates carry it. So check the spelling before you send one.
+- **If you remove an admin, look over the accounts under People.** Disabling or demoting them withdraws every unaccepted invitation of a keeper or an admin, and the screen says whose. But accounts that were already accepted stay, and one may be their own under another address. If an admin was removed before this release, look over the invitations too.
+
 ## What's proved
 NOTES.md defines the words. Here a *keeper* includes an admin, and an *insider* is an account that has kept the room or had a batch in it, and so knows who grew what.
 
@@ -24,6 +30,7 @@ NOTES.md defines the words. Here a *keeper* includes an admin, and an *insider* 
 - Only a keeper sets up, corrects or deletes a batch, or withdraws a vase. Every vase belongs to a batch, and no vase's number is used twice.
 - A batch gets the label that the keeper entered. A correction changes no other batch, and no vase or vote.
 - No batch moves to someone who has a vote on any of its vases, on any day.
+- A correction ends no valid certificate unless it lists that one as warned of. That the page warns of just those, with the right counts and names, is only tested. So is that any other correction saves with no question.
 
 **Promises**
 - A grower's overview lists each of their varieties once. Its promise, there and in the report, is the longest life that at least four in five of their finished vases of it reached. No other vase counts. It comes with the number of their vases of it that were withdrawn.
@@ -33,6 +40,7 @@ NOTES.md defines the words. Here a *keeper* includes an admin, and an *insider* 
 **Certificates**
 - Only its grower issues a certificate. It has the days that they chose, the room's date and a last day 90 days on. Its counts are those of the recent batches, in which at least ten vases finished and four in five of those reached its days. Its name, its address and the spelling of its variety are only tested.
 - A certificate is refused for just the reasons in NOTES.md. Two steps of that are only tested: finding the variety that the grower asked for, and refusing a keeper who still has a batch.
+- No change gives a grower a 51st certificate with the same date, counting those that have ended. An earlier release may have saved more.
 - What it states never changes. It's never deleted, and once it has ended it stays so. Its grower and the keepers can revoke it, and nobody else can.
 - When a closing or a withdrawal completes a batch, that grower's certificates for the variety are reviewed. So are those for the varieties that a corrected batch left and joined. The review ends just those whose days are above the recent figure, or whose batches have moved. The reason that the grower is given is only tested.
 - A vote ends no certificate. But if yesterday is still open, a vote or another change closes it first, and how those two steps add up is only tested.
@@ -60,11 +68,14 @@ A change is refused if it breaks any rule in src/rules.stet. Most of those are a
 
 ## What's only tested
 - That no other route gives a judge or a grower anything that's hidden from them. The tests play scenes twice with a different secret, and compare every reply. For a certificate as the secret, they compare a list of an outsider's calls before and after it's issued.
-- That certificates fare as NOTES.md says over a whole history. src/certificate_model.tests draws runs of closings, withdrawals, corrections, revocations and restarts, and compares every link, with its later results, with a model.
+- That certificates fare as NOTES.md says over a whole history. src/certificate_model.tests draws runs of closings, withdrawals, corrections, revocations and restarts, and compares every link, with its later results, and every warning with a model.
+- That a day closes however many certificates there are. src/state.tests draws large rooms, and limits the steps that each certificate adds. test/crowded_room.stet has the built server end 99,000 by a closing, at midnight and by a correction. A closing takes about a second for each 100,000 that it ends, and has a time limit, so the number isn't endless. Tried by hand, it ended 500,000, which is 27 years' worth at 50 a day.
+- That removing an admin withdraws just the invitations of keepers and admins. src/people.tests draws runs of changes to four accounts, and races a removal with an acceptance. The script removes an admin who has sent 100,000, and by hand 500,000 took 10 of the 60 seconds allowed.
 - That a certificate fits one A4 sheet, with the longest names too.
-- That the chart's "4 in 5" is clear of every count, on a phone too.
+- That the chart's numbers stand apart, up to four digits, and that "4 in 5" is clear of them, on a phone too.
+- That every row of a table stays within reach as its list shrinks (src/tables.tests).
 - That a day closes by itself at midnight in Amsterdam, and that a keeper can close it early. src/wrong_clock.tests draws runs of jumps, restarts and records, and compares the room with a model.
-- That an earlier release's data still opens and works. src/earlier_release.journal is a store that one wrote.
+- That an earlier release's data still opens and works. The two journals in src/ are stores that earlier ones wrote.
 - Crashes, races, lost replies and screens that are out of date.
 - Accounts, including who may invite people and change roles, and that a stranger can't join. The request search can't read a mailed code, so it never sets a password, and says so. It says the same of joining, which is always refused. src/people.tests draws runs of invitations, links, roles and batches in its place.
 - What the keeper's screens are sent, and everything that the page shows. All that's proved of the page is that each choice of grower begins with that grower's address.
@@ -83,6 +94,7 @@ Start with src/vase.stet, src/promise.stet, src/recent.stet and src/certificate.
 
 The page uses Stet's look, data tables, dialogs, menus, toasts, tooltips and comboboxes. It leaves these:
 - The round and the shelves are cards and not data tables, since a judge needs large buttons in a fixed order and the keeper a picture of the room.
+- The list of withdrawn invitations isn't a toast, since on a phone that would cover the form for sending them again.
 - There are no tabs, since each screen has an address, and no shortcuts, since judges work by touch.
 - Stet has no part for charts here, so the one chart is plain markup.
 

@@ -227,6 +227,39 @@ test "a grower issues at most 50 certificates a day, counting those that have en
   })
 }
 
+test "the daily limit is for all of a grower's varieties, and a refusal doesn't use it up"
+    with scenarios, test_tabs {
+  play(() => {
+    room = empty_room()
+    room.test_batches([alike(10, 6), alike(10, 6)])
+    correct(room, 2, details(room.gerda_id, "Red Naomi"))
+    for _ in 0..49 { _ = certify(room.gerda, 6) }
+    expect certify(room.gerda, 7) fails e and e.message.contains("from 1 to 6")
+
+    tab = room.gerda.open_tab("/results/2")
+    tab.click("Issue a certificate")
+    expect tab.texts(css(".stamp")) == ["Valid"] and tab.is_visible("Red Naomi")
+    tab.visit("/results/2")
+    tab.click("Issue a certificate")
+    expect tab.has_text(css(".certify"), too_many)
+    expect room.gerda.send(Server.certificates.list(none)).size == 50
+  })
+}
+
+test "a certificate keeps the spelling that the report had when it was issued"
+    with scenarios, test_tabs {
+  play(() => {
+    room = empty_room()
+    room.test_batches([alike(10, 6)])
+    _ = certify(room.gerda, 6)
+    correct(room, 1, details(room.gerda_id, "AVALANCHE"))
+    room.gerda.open_tab("/results/1").click("Issue a certificate")
+    codes = room.gerda.send(Server.certificates.list(none)).map(it => it.code).reversed()
+    expect are_valid(codes) == [true, true]
+    expect codes.map(code => shown_at(code).statement.variety.name) == ["Avalanche", "AVALANCHE"]
+  })
+}
+
 // ## Endings
 
 type LastVase = withdrawn | discarded_at_midnight | discarded_by_closing
@@ -877,6 +910,23 @@ test "the keeper and the grower each revoke one, after confirming" with scenario
     }
 
     expect tabs[1].texts(css(".reason")) == ["The grower revoked it.", "A keeper revoked it."]
+  })
+}
+
+test "a disabled grower's certificate is valid until the keeper revokes it"
+    with scenarios, test_tabs {
+  play(() => {
+    room = empty_room()
+    room.test_batches([alike(10, 6)])
+    code = certify(room.gerda, 6)
+    _ = room.keeper.send(Server.people.set_disabled(room.gerda_id, true))
+    expect open_tab("/certificates/{code}").texts(css(".stamp")) == ["Valid"]
+
+    office = room.keeper.open_tab("/growers")
+    office.click("gerda")
+    office.click("Revoke the 6-day certificate for Avalanche of Mar 9, 2027")
+    office.click("Revoke it")
+    expect open_tab("/certificates/{code}").texts(css(".stamp")) == ["Not valid"]
   })
 }
 

@@ -2,6 +2,8 @@ import tasks
 import server/scenarios { kill, move_clock, power_loss, start, wait }
 import ./helpers { march, next_day, room_with }
 import ./main { play }
+import ./people { id_of }
+import ./results
 import ./batch
 import ./judging
 import ./vase { Vote }
@@ -62,6 +64,21 @@ test "a day closes by itself at midnight in Amsterdam" with scenarios {
     expect room.standing() == [1, 2]
     wait(2m)
     expect room.standing() == [2]
+  })
+}
+
+test "a judge's vote counts at midnight, though they've been made a keeper since" with scenarios {
+  play(() => {
+    room = room_with(1)
+    next_day()
+    room.vote("kkk")
+    next_day()
+    room.vote("ddk")
+    _ = room.keeper.send(Server.people.set_role(id_of(room.keeper, "jan"), :keeper))
+    next_day()
+    vase = room.gerda.send(Server.results.report(1)).vases[0]
+    expect vase.status is :finished and vase.life == 1
+    expect (vase.days[2].keeps, vase.days[2].discards) == (1, 2)
   })
 }
 

@@ -324,6 +324,21 @@ test "an invitation goes by the role that it has now, and only an admin's remova
   })
 }
 
+test "demoting an admin who is already disabled withdraws the invitations sent since"
+    with scenarios, test_tabs {
+  set_time_limit(2m)
+  play(() => {
+    (admin, (_, kees_id)) = (signed_in("admin"), invited("kees", :admin))
+    _ = admin.send(Server.people.set_disabled(kees_id, true))
+    codes = [invite_by(admin, "Ann", :keeper).1, invite_by(admin, "Piet", :grower).1]
+    office = admin.open_tab("/people")
+    office.click("Change kees@example.com")
+    office.click("Make grower")
+    expect office.texts(css(".withdrawn li")) == ["ann@example.com (Ann, keeper)"]
+    expect codes.map(accept) == [false, true]
+  })
+}
+
 type Colleague = kees | ann | bo | cy
 type Action = invite(Role) | accept | set_role(Role) | disable | enable
 

@@ -60,6 +60,17 @@ test "a stray space doesn't give a variety a second, longer promise" with scenar
   })
 }
 
+test "a vase that's discarded on its first day gives an early promise of 0 days"
+    with scenarios, test_tabs {
+  play(() => {
+    room = room_with(5)
+    room.vote("d k k k k")
+    room.close(1, [1])
+    expect room.gerda.open_tab("/").texts(css(".promise p, .promise .badge"))
+      == ["0 days", "Reached by 1 of 1 finished vase", "Early figure", "4 still standing"]
+  })
+}
+
 test "votes on an open day don't move a promise" with scenarios {
   play(() => {
     room = room_with(1)

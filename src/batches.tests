@@ -1,7 +1,7 @@
 import tasks
 import test_tabs { css, wait }
 import server/scenarios { kill, start }
-import ./account { UserName, joined, signed_in }
+import ./account { UserName, signed_in }
 import ./helpers { details, set_up }
 import ./main { play }
 import ./people { invited }
@@ -11,7 +11,7 @@ test "a new room has no batches, and only a keeper may look" with scenarios, tes
   play(() => {
     tab = signed_in("admin").open_tab("/batches")
     expect tab.has_text(css("main"), "No batches have been set up yet.")
-    expect joined("ann").send(Server.batches.list(Query {})) fails e and e.kind is :forbidden
+    expect invited("ann").0.send(Server.batches.list(Query {})) fails e and e.kind is :forbidden
   })
 }
 

@@ -2,7 +2,7 @@ import calls { Edit }
 import tasks
 import test_tabs { BrowserTab, css }
 import server/scenarios
-import ./account { joined }
+import ./account
 import ./helpers {
   Cast, alike, details, empty_room, march, next_day, room_with, set_up, usual_room,
 }
@@ -145,7 +145,7 @@ test "a variety whose vases were all withdrawn has no promise, and says so"
 test "a grower's results are for them and the keeper, and not for a judge or another grower"
     with scenarios {
   play(() => {
-    (room, aart) = (room_with(1), joined("aart"))
+    (room, aart) = (room_with(1), invited("aart").0)
     theirs = Server.results.overview(room.gerda_id)
     expect room.keeper.send(theirs) == room.gerda.send(theirs)
     expect aart.send(theirs) fails e and e.kind is :not_found
@@ -240,7 +240,7 @@ test "if two keepers move a batch at once, it goes to just one grower" with scen
 
 test "a new grower is told how to begin" with scenarios, test_tabs {
   play(() => {
-    expect joined("aart").open_tab("/").has_text(css("main"), "Bring a batch to the test room")
+    expect invited("aart").0.open_tab("/").has_text(css("main"), "Bring a batch to the test room")
   })
 }
 
@@ -402,7 +402,7 @@ test "no screen has a tooltip that's only for a mouse" with scenarios, test_tabs
 test "a report is refused in the same way whether the batch is another's or doesn't exist"
     with scenarios {
   play(() => {
-    (room, aart) = (room_with(1), joined("aart"))
+    (room, aart) = (room_with(1), invited("aart").0)
     report = Server.results.report(each(1, 2))
     expect aart.send(report) fails e and e.message == "There are no such results."
     expect room.judges[0].send(report) fails e and e.message == "Judges don't see growers' results."

@@ -1,2 +1,0 @@
-// Whether growers can create their own accounts. If not, a keeper has to invite each of them.
-pub const anyone_may_join = false

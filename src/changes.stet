@@ -90,7 +90,7 @@ pub fn State.relabel(
   @add_insider(label.grower_id)
   @batches.put(number, Batch { ..saved, label })
   (labels, expected) = ([copy saved.label, label], Set.of(warned))
-  if not @valid_endings(labels, now).all(((code, _)) => expected.has(code)) {
+  if not @valid_at_stake(labels, now).all(((code, _)) => expected.has(code)) {
     fail calls.invalid("This would end a valid certificate that you haven't been warned of.")
       .with_code("unwarned")
   }
@@ -111,7 +111,7 @@ pub fn State.ended_by_relabeling(
 
   // allow(lost-edit): it's a dry run.
   trial.batches.put(number, Batch { ..saved, label })
-  trial.valid_endings([copy saved.label, label], now)
+  trial.valid_at_stake([copy saved.label, label], now)
 }
 
 pub fn State.delete_batch(edit self, keeper: Staff, number: Int) {
@@ -223,96 +223,6 @@ pub fn State.revoke(edit self, tx: Tx, code: Text) {
   issued = @certificate_at(code)
   ending = revocation_by(tx.user_id, tx.role, issued)
   if issued.ending is none { @certificates.put(code, Certificate { ..issued, ending }) }
-}
-
-// The labels of those of these batches that are now complete. While a batch is running, nothing in
-// it may show on a link, which a judge might hold.
-fn State.complete_labels(self, batches: [Int]) -> List<Label> {
-  claim every label: Label {
-    result.has(label)
-      == any batch in batches { not @has_standing(batch) and @label_of(batch) == label }
-  }
-
-  batches.filter(batch => not @is_running(batch)).filter_map(batch => @batches.get(batch)?.label)
-}
-
-// Returns the certificates with each one ended that's for the grower and variety of one of these
-// labels, and has lost its grounds. That goes for one outside its dates too, since the clock may be
-// wrong.
-fn State.certificates_once_reviewed(self, labels: [Label]) -> Certificates {
-  claim result.has_same_origin(@certificates)
-  claim every code: Text {
-    if labels.any(label => @is_due_to_end(code, label)) {
-      @is_ending_of(code, result.row(code))
-    } else {
-      result.row(code) == @certificates.row(code)
-    }
-  }
-
-  var certificates = copy @certificates
-  endings = @endings(labels)
-  for done, (code, ended) in endings {
-    invariant every other: Text {
-      if endings[..done].any(it => it.0 == other) {
-        @is_ending_of(other, certificates.row(other))
-      } else {
-        certificates.row(other) == @certificates.row(other)
-      }
-    }
-
-    certificates.put(code, copy ended)
-  }
-
-  certificates
-}
-
-// The certificates that such a review ends, as they will then be.
-fn State.endings(self, labels: [Label]) -> List<(Text, Certificate)> {
-  claim every (code, ended) in result {
-    labels.any(label => @is_due_to_end(code, label)) and @is_ending_of(code, ended)
-  }
-
-  claim every code: Text {
-    if labels.any(label => @is_due_to_end(code, label)) { result.any(it => it.0 == code) }
-  }
-
-  one_for_each_crop(labels).flat_map(label => @unfounded(label))
-}
-
-// Those of them that are valid until then.
-fn State.valid_endings(self, labels: [Label], now: Moment) -> List<(Text, Certificate)> {
-  claim every code: Text {
-    result.any(it => it.0 == code)
-      == (@is_valid_at(code, now) and labels.any(label => @is_due_to_end(code, label)))
-  }
-
-  today = @day.at(now).date
-  @endings(labels).filter(((_, ended)) => ended.is_in_date(today))
-}
-
-// The certificates for this label's grower and variety that have to end, as they will then be.
-fn State.unfounded(self, label: Label) -> List<(Text, Certificate)> {
-  claim every (code, ended) in result { @is_due_to_end(code, label) and @is_ending_of(code, ended) }
-  claim every code: Text {
-    if @is_due_to_end(code, label) { result.any(it => it.0 == code) }
-  }
-
-  unended = @unended_for(label)
-  if unended.is_empty() { return [] }
-  (batches, figure) = (@crop_batches(label), @recent_days(label))
-  unended.filter_map(((code, issued)) => {
-    (code, Certificate { ..issued, ending: try ending_for(issued, batches, figure) })
-  })
-}
-
-// `batches` and `figure` are those that its grower now has for its variety.
-fn ending_for(issued: Certificate, batches: Set<Int>, figure: Int?) -> certificate.Ending? {
-  if issued.batches.first_where(batch => not batches.has(batch)) is some(batch) {
-    return :moved(batch)
-  }
-
-  days = figure else panic("the batches that it rests on are enough for a figure")
-  if days < issued.statement.days { :figure_fell(days) } else { none }
 }
 
 // ## Votes and days

@@ -1,6 +1,6 @@
 // What the server saves. The tables are private to this module, so everything else reads them
 // through access.stet and changes them through changes.stet. rules.stet says how they may change.
-part access, blindness, changes, privacy, rules, terms, upgrade
+part access, blindness, changes, privacy, review, rules, terms, upgrade
 
 import calls
 import time { Date }
@@ -64,17 +64,6 @@ fn Label.is_named_by(self, issued: Certificate) -> Bool {
   claim result == @matches(issued)
 
   @crop() == crop_of(issued)
-}
-
-// A crop may have very many certificates, so a change goes through them once, however many of its
-// batches the change touches.
-fn one_for_each_crop(labels: [Label]) -> List<Label> {
-  claim every label in result { labels.has(label) }
-  claim every label in labels {
-    any kept in result { kept.crop() == label.crop() }
-  }
-
-  Map.of(labels, label => (label.crop(), label)).values()
 }
 
 // Names that look the same on the page mustn't get separate promises. A pasted one may have odd
@@ -192,55 +181,11 @@ fn State.running_batches(self) -> List<Int> {
   Set.of(batches).keys()
 }
 
-// The certificates for this label's grower and variety that haven't ended, with their codes.
-fn State.unended_for(self, label: Label) -> List<(Text, Certificate)> {
-  claim every (code, issued) in result {
-    @certificates.row(code) == issued and issued.ending is none and label.matches(issued)
-  }
-
-  claim every code: Text {
-    if @certificates.row(code) is some(issued) and issued.ending is none and label.matches(issued) {
-      result.has((code, issued))
-    }
-  }
-
-  @certificates.all_with_key(it => it.unended, label.crop()).to_list()
-}
-
 fn State.count_issued(self, grower_id: Text, date: Date) -> Int {
   // The rules and the code both call this, so only this claim would notice a mistake in it.
   claim result == min(@certificates_dated(grower_id, date).size(), 1 << 50)
 
   @certificates.count_by(it => it.issued_on, (grower_id, date))
-}
-
-// The numbers of the batches that have this label's grower and variety.
-fn State.crop_batches(self, label: Label) -> Set<Int> {
-  claim every issued: Certificate {
-    if label.matches(issued) {
-      every number: Int {
-        result.has(number) == (@label_of(number) is some(other) and other.matches(issued))
-      }
-    }
-  }
-
-  batches = @variety_batches(Results { grower_id: label.grower_id }, label.variety_key())
-  Set.of(batches.map(((number, _)) => number))
-}
-
-fn State.recent_days(self, label: Label) -> Int? {
-  claim every key: (Flower, Text) {
-    if label.is_of(key) {
-      every days: Int {
-        @recently_reached(label.grower_id, key, days) == (result is some(figure) and days <= figure)
-      }
-    }
-  }
-
-  key = label.variety_key()
-  vases = @outcomes(Results { grower_id: label.grower_id }, key)
-  proof recent.ignores_order(vases, @outcomes_of(label.grower_id, key))
-  recent.figure_for(vases)?.days
 }
 
 fn State.has_batch(self, id: Str) -> Bool { @batches.count_by(it => it.grower, id) > 0 }

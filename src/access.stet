@@ -108,38 +108,34 @@ pub fn State.grown_vases(self, results: Results, batch: Int) -> List<(Int, Vase)
   rows
 }
 
-fn State.variety_batches(self, results: Results, key: (Flower, Text)) -> List<(Int, Batch)> {
-  claim result == @batches_of(results.grower_id).filter(((_, batch)) => batch.label.is_of(key))
+// This and `outcomes` are private to State's parts, since a Crop is no right to see anything.
+fn State.crop_batches(self, crop: Crop) -> List<(Int, Batch)> {
+  claim result == @batches_of(crop.grower_id).filter(((_, batch)) => batch.label.is_of(crop))
 
-  @grown_batches(results).filter(((_, batch)) => batch.label.variety_key() == key)
+  results = Results { grower_id: crop.grower_id }
+  @grown_batches(results).filter(((_, batch)) => batch.label.crop() == crop)
 }
 
 // The variety that this batch is of, spelled as the grower's first batch of it is.
 pub fn State.variety_of(self, results: Results, batch: Int) -> Variety {
-  key = (@batches.get(batch) else fail no_such_results()).label.variety_key()
-  batches = @variety_batches(results, key)
+  label = (@batches.get(batch) else fail no_such_results()).label
+  batches = @crop_batches(Crop.of(results.grower_id, label.flower, label.variety))
   (_, first) = batches.first() else fail no_such_results()
   Variety { flower: first.label.flower, name: first.label.variety }
 }
 
-// How each of the grower's vases of this variety has fared.
-fn State.outcomes(self, results: Results, key: (Flower, Text)) -> List<recent.Outcome> {
-  claim is_permutation(result, @outcomes_of(results.grower_id, key))
+// How each of this crop's vases has fared.
+fn State.outcomes(self, crop: Crop) -> List<recent.Outcome> {
+  claim is_permutation(result, @outcomes_of(crop))
 
-  batches = @variety_batches(results, key)
+  (results, batches) = (Results { grower_id: crop.grower_id }, @crop_batches(crop))
   vases = batches.flat_map(((number, _)) => @grown_vases(results, number))
   prove vases == batches.flat_map(((number, _)) => @vases_of_batch(number))
-  prove every pair: (Int, Vase) {
-    vases.count_of(pair) == @vases_of_variety(results.grower_id, key).count_of(pair)
-  } by {
+  prove every pair: (Int, Vase) { vases.count_of(pair) == @vases_of_crop(crop).count_of(pair) } by {
     gathered_once(self, batches, pair)
   }
 
-  proof permutation_map(
-    vases,
-    @vases_of_variety(results.grower_id, key),
-    ((_, vase)) => recent.Outcome.of(vase),
-  )
+  proof permutation_map(vases, @vases_of_crop(crop), ((_, vase)) => recent.Outcome.of(vase))
   vases.map(((_, vase)) => recent.Outcome.of(vase))
 }
 
@@ -191,9 +187,9 @@ pub fn State.later_results_at(self, code: Str, now: Moment) -> LaterResults? {
 fn State.later_outcomes(self, issued: Certificate) -> List<recent.Outcome> {
   claim is_permutation(result, recent.outcomes_of(@later_vases(issued)))
 
-  results = Results { grower_id: issued.grower_id }
+  (results, crop) = (Results { grower_id: issued.grower_id }, issued.crop())
   batches = @grown_batches(results).filter(((number, batch)) => {
-    issued.comes_before(number) and not @is_running(number) and batch.label.is_named_by(issued)
+    issued.comes_before(number) and not @is_running(number) and batch.label.crop() == crop
   })
 
   prove every batch: Int {

@@ -82,14 +82,18 @@ export query choices(keeper: Staff) -> Choices {
   Choices { growers, varieties: known_varieties(keeper, db) }
 }
 
+// A variety is listed once, however many growers have it, and as it was last typed.
 fn known_varieties(keeper: Staff, db: State) -> List<VarietyChoice> {
-  var by_key = Map<(Flower, Text), VarietyChoice>()
+  var by_name = Map<(Text, Text), VarietyChoice>()
   for (_, batch) in db.all_batches(keeper) {
-    label = batch.label
-    by_key[label.variety_key()] = VarietyChoice { flower: label.flower, name: label.variety }
+    (label, crop) = (batch.label, batch.label.crop())
+    by_name[(crop.flower_name, crop.plain_name)] = VarietyChoice {
+      flower: label.flower,
+      name: label.variety,
+    }
   }
 
-  var varieties = by_key.values()
+  var varieties = by_name.values()
   text_order.sort_by(edit varieties, variety => variety.name)
   varieties
 }

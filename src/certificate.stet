@@ -2,6 +2,7 @@
 import calls
 import time { Date }
 import ../share/flowers { Flower }
+import ./crop { Crop }
 import ./promise
 import ./recent { Outcome }
 
@@ -38,6 +39,12 @@ pub data Certificate {
   statement: Statement,
   batches: List<Int>,
   ending: Ending? = none,
+}
+
+pub fn Certificate.crop(self) -> Crop {
+  claim every crop: Crop { @is_for(crop) == (crop == result) }
+
+  Crop.of(@grower_id, @statement.variety.flower, @statement.variety.name)
 }
 
 // Running out isn't an ending, since a clock that was wrong may be put right.
@@ -138,6 +145,10 @@ fn check_days(days: Int, offer: Offer) {
 }
 
 // ## What the claims mean
+
+pub spec fn Certificate.is_for(self, crop: Crop) -> Bool {
+  crop.is_named(@grower_id, @statement.variety.flower, @statement.variety.name)
+}
 
 spec fn days_between(first: Date, last: Date) -> Int {
   time.epoch_day(last) - time.epoch_day(first)

@@ -89,13 +89,13 @@ pub fn State.relabel(
 
   @add_insider(label.grower_id)
   @batches.put(number, Batch { ..saved, label })
-  (labels, expected) = ([copy saved.label, label], Set.of(warned))
-  if not @valid_at_stake(labels, now).all(((code, _)) => expected.has(code)) {
+  (crops, expected) = ([saved.label.crop(), label.crop()], Set.of(warned))
+  if not @valid_at_stake(crops, now).all(((code, _)) => expected.has(code)) {
     fail calls.invalid("This would end a valid certificate that you haven't been warned of.")
       .with_code("unwarned")
   }
 
-  @certificates = @certificates_once_reviewed(labels)
+  @certificates = @certificates_once_reviewed(crops)
 }
 
 // The valid certificates that `relabel` would end, with their codes.
@@ -111,7 +111,7 @@ pub fn State.ended_by_relabeling(
 
   // allow(lost-edit): it's a dry run.
   trial.batches.put(number, Batch { ..saved, label })
-  trial.valid_at_stake([copy saved.label, label], now)
+  trial.valid_at_stake([saved.label.crop(), label.crop()], now)
 }
 
 pub fn State.delete_batch(edit self, keeper: Staff, number: Int) {
@@ -142,8 +142,14 @@ pub fn State.withdraw(edit self, keeper: Staff, tx: Tx, number: Int, reason: Rea
   }
 
   vase.withdrawal = Withdrawal { day: vase.day_on(@day.date), reason }
+  spec earlier = self
   @vases.put(number, vase)
-  @certificates = @certificates_once_reviewed(@complete_labels([vase.batch]))
+  prove earlier.has_standing(vase.batch)
+  prove every batch: Int {
+    if earlier.has_standing(batch) and batch != vase.batch { @has_standing(batch) }
+  }
+
+  @certificates = @certificates_once_reviewed(@crops_to_review([vase.batch]))
 }
 
 // ## Certificates
@@ -160,21 +166,21 @@ pub fn State.issue(edit self, results: Results, edit tx: Tx, variety: Variety, d
       and issued.ending is none
       and issued.statement.date == @day.at(tx.now).date
       and time.epoch_day(issued.statement.last_day) == time.epoch_day(issued.statement.date) + 90
-      and every key: (Flower, Text) {
-        if is_key_of(variety, key) { issued.counts(@outcomes_of(results.grower_id, key)) }
+      and every crop: Crop {
+        if issued.is_for(crop) { issued.counts(@outcomes_of(crop)) }
       }
   }
 
   // It's refused for just the reasons that the ticket gives.
-  claim every key: (Flower, Text) {
+  claim every crop: Crop {
     others_today = @count_issued(results.grower_id, day.today(tx.now)) - Int(succeeds)
-    if is_key_of(variety, key) {
+    if crop.is_named(results.grower_id, variety.flower, variety.name) {
       succeeds
         == (results.may_certify(old tx.user_id, old tx.role)
           and @names.has(results.grower_id)
           and old @day.date <= day.today(tx.now)
           and others_today < 50
-          and certificate.may_state(@outcomes_of(results.grower_id, key), days, day.today(tx.now)))
+          and certificate.may_state(@outcomes_of(crop), days, day.today(tx.now)))
     }
   }
 
@@ -203,9 +209,9 @@ pub fn State.issue(edit self, results: Results, edit tx: Tx, variety: Variety, d
   }
 
   request = certificate.Request { grower_id: results.grower_id, grower, variety, days }
-  key = variety_key(variety)
-  vases = @outcomes(results, key)
-  proof certificate.ignores_order(vases, @outcomes_of(results.grower_id, key))
+  crop = Crop.of(results.grower_id, variety.flower, variety.name)
+  vases = @outcomes(crop)
+  proof certificate.ignores_order(vases, @outcomes_of(crop))
   issued = certificate.issue(request, vases, today)
   code = tx.new_id()
   @certificates.insert(code, issued)
@@ -322,7 +328,7 @@ fn State.count_votes(edit self) {
   running = @running_batches()
   @vases = @vases_once_closed()
   @day.is_closed = true
-  @certificates = @certificates_once_reviewed(@complete_labels(running))
+  @certificates = @certificates_once_reviewed(@crops_to_review(running))
 }
 
 fn State.vases_once_closed(self) -> Vases {

@@ -19,7 +19,7 @@ export query list(keeper: Staff, db: State) -> List<Grower> {
   by_grower.map((id, batches) => Grower {
     id,
     name: db.name_of(keeper, id),
-    varieties: Set.of(batches.map(batch => batch.label.variety_key())).size,
+    varieties: Set.of(batches.map(batch => batch.label.crop())).size,
     batches: batches.size,
     latest: batches.last()?.set_up_on,
   })

@@ -54,7 +54,7 @@ pub fn report_hides_others(
   claim result
 
   proof same_rows_are_found(one, other, user.id)
-  proof results.same_varieties(one, other, user.id)
+  proof results.same_groups(one, other, user.id)
   prove (one.label_of(batch)?.grower_id == user.id) == (other.label_of(batch)?.grower_id == user.id)
   prove one.day.counted_at(now) == other.day.counted_at(now)
   prove one.day.at(now) == other.day.at(now)

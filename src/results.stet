@@ -6,12 +6,13 @@ import time { Date }
 import extra/text_order
 import server/backend { Now, User }
 import ../share/flowers { Flaw, Flower }
-import ./certificate { Offer }
+import ./certificate { Offer, Variety }
+import ./crop { Crop }
 import ./day { Day }
 import ./history { History }
 import ./promise
 import ./recent { Figure, Outcome }
-import ./state { Label, Results, State }
+import ./state { Results, State }
 import ./vase { Vase }
 
 // `reached` is how many of the finished vases lasted as long as the promise.
@@ -65,16 +66,16 @@ fn summaries_of(db: State, results: Results) -> List<Summary> {
     count_listings(db, result, number) == 1
   }
 
-  varieties = varieties_of(db, results)
-  summaries = varieties.map(variety => variety.summary())
-  prove every i, variety in varieties { is_true_summary(db, results.grower_id, summaries[i]) } by {
-    summary_is_true(db, results.grower_id, variety)
+  groups = groups_of(db, results)
+  summaries = groups.map(group => group.summary())
+  prove every i, group in groups { is_true_summary(db, results.grower_id, summaries[i]) } by {
+    summary_is_true(db, results.grower_id, group)
   }
 
   prove every (number, _) in db.batches_of(results.grower_id) {
     count_listings(db, summaries, number) == 1
   } by {
-    listed_once(db, varieties, summaries, number)
+    listed_once(db, groups, summaries, number)
   }
 
   summaries
@@ -121,36 +122,32 @@ export query report(user: User, db: State, now: Now, batch: Int) -> Report {
     owner is some(id) and is_true_summary(db, id, result.summary)
   }
 
-  claim if succeeds { db.are_of_same_variety(result.summary.first_batch, batch) }
+  claim if succeeds { db.are_of_same_crop(result.summary.first_batch, batch) }
 
   // It lists just those vases, each once and with its own life.
-  claim if succeeds and owner is some(id) {
-    every key: (Flower, Text) {
-      if db.is_of_variety(batch, key) { shows_lives(result.vases, db.vases_of_variety(id, key)) }
+  claim if succeeds {
+    every crop: Crop {
+      if db.is_of_crop(batch, crop) { shows_lives(result.vases, db.vases_of_crop(crop)) }
     }
   }
 
   results = db.results_with_batch(user, batch)
-  variety = variety_with(varieties_of(db, results), batch)
-  proof summary_is_true(db, results.grower_id, variety)
-  proof permutation_map(
-    numbered(variety.entries),
-    db.vases_of_variety(results.grower_id, variety.key),
-    life_line,
-  )
-  prove every key: (Flower, Text) {
-    if db.is_of_variety(batch, key) { key == variety.key }
+  group = group_with(groups_of(db, results), batch)
+  proof summary_is_true(db, results.grower_id, group)
+  proof permutation_map(numbered(group.entries), db.vases_of_crop(group.crop), life_line)
+  prove every crop: Crop {
+    if db.is_of_crop(batch, crop) { crop == group.crop }
   }
 
-  var shown = variety.report(db.grower_name(results), db.day.counted_at(now))
+  var shown = group.report(db.grower_name(results), db.day.counted_at(now))
   if results.may_certify(user.id, user.role) {
-    shown.offer = certificate.offer_for(variety.outcomes(), db.day.at(now).date)
+    shown.offer = certificate.offer_for(group.outcomes(), db.day.at(now).date)
   }
 
   shown
 }
 
-fn Variety.report(self, grower: Text, room_day: Day) -> Report {
+fn VaseGroup.report(self, grower: Text, room_day: Day) -> Report {
   claim result.summary == @summary()
   claim result.vases.map(shown_line) == numbered(@entries).map(life_line)
 
@@ -166,7 +163,7 @@ fn Variety.report(self, grower: Text, room_day: Day) -> Report {
 }
 
 // The newest comes first.
-fn Variety.batch_results(self) -> List<BatchResult> {
+fn VaseGroup.batch_results(self) -> List<BatchResult> {
   outcomes = @outcomes()
   lots = Map.of(@entries, entry => (entry.vase.batch, entry.lot))
   recent_batches = Set.of(recent.recent_vases(outcomes).map(vase => vase.batch))
@@ -201,35 +198,35 @@ fn commonest_flaws(vases: [History]) -> List<FlawCount> {
 
 data Entry { number: Int, vase: Vase, lot: Text }
 
-// One grower's vases of one variety, oldest first. `label` is that of the first batch.
-data Variety { key: (Flower, Text), first_batch: Int, label: Label, entries: List<Entry> = [] }
+// One crop's vases, oldest first. `variety` is spelled as the first batch's label has it.
+data VaseGroup { crop: Crop, first_batch: Int, variety: Variety, entries: List<Entry> = [] }
 
-fn varieties_of(db: State, results: Results) -> List<Variety> {
-  claim every variety in result { is_variety_of(db, results.grower_id, variety) }
+fn groups_of(db: State, results: Results) -> List<VaseGroup> {
+  claim every group in result { is_group_of(db, results.grower_id, group) }
   claim every (_, batch) in db.batches_of(results.grower_id) {
-    any variety in result { batch.label.is_of(variety.key) }
+    any group in result { batch.label.is_of(group.crop) }
   }
 
-  claim result.all_distinct(variety => variety.key)
+  claim result.all_distinct(group => group.crop)
 
   parts = each_batch(db, results)
   spec unmerged = parts
-  varieties = merged(parts)
-  prove every variety in varieties { is_variety_of(db, results.grower_id, variety) } by {
-    batches_hold_all_vases(db, results.grower_id, unmerged, variety.key)
+  groups = merged(parts)
+  prove every group in groups { is_group_of(db, results.grower_id, group) } by {
+    batches_hold_all_vases(db, unmerged, group.crop)
   }
 
-  varieties
+  groups
 }
 
-// Each of the grower's batches, as if it were a variety of its own.
-fn each_batch(db: State, results: Results) -> List<Variety> {
+// Each of the grower's batches, as a group of its own.
+fn each_batch(db: State, results: Results) -> List<VaseGroup> {
   claim are_batches_of(db, results.grower_id, result)
 
-  db.grown_batches(results).map(((number, batch)) => Variety {
-    key: batch.label.variety_key(),
+  db.grown_batches(results).map(((number, batch)) => VaseGroup {
+    crop: batch.label.crop(),
     first_batch: number,
-    label: batch.label,
+    variety: Variety { flower: batch.label.flower, name: batch.label.variety },
     entries: entries_of(db.grown_vases(results, number), batch.label.lot),
   })
 }
@@ -243,55 +240,55 @@ fn entries_of(take vases: List<(Int, Vase)>, lot: Str) -> List<Entry> {
   entries
 }
 
-// Joins the parts that are of the same variety.
-fn merged(take parts: List<Variety>) -> List<Variety> {
-  claim every variety in result { variety.entries == entries_with(old parts, variety.key) }
-  claim every variety in result {
+// Joins the parts that are of the same crop.
+fn merged(take parts: List<VaseGroup>) -> List<VaseGroup> {
+  claim every group in result { group.entries == entries_with(old parts, group.crop) }
+  claim every group in result {
     any part in old parts {
-      part.key == variety.key
-        and part.first_batch == variety.first_batch
-        and part.label == variety.label
+      part.crop == group.crop
+        and part.first_batch == group.first_batch
+        and part.variety == group.variety
     }
   }
 
   claim every part in old parts {
-    any variety in result { part.key == variety.key }
+    any group in result { part.crop == group.crop }
   }
 
-  claim result.all_distinct(variety => variety.key)
+  claim result.all_distinct(group => group.crop)
 
-  var varieties = Map<(Flower, Text), Variety>()
+  var groups = Map<Crop, VaseGroup>()
   for done, part in take parts {
-    invariant every key, variety in varieties {
-      variety.key == key and variety.entries == entries_with((old parts)[..done], key)
+    invariant every crop, group in groups {
+      group.crop == crop and group.entries == entries_with((old parts)[..done], crop)
     }
 
-    invariant every _, variety in varieties {
+    invariant every _, group in groups {
       any first in old parts {
-        first.key == variety.key
-          and first.first_batch == variety.first_batch
-          and first.label == variety.label
+        first.crop == group.crop
+          and first.first_batch == group.first_batch
+          and first.variety == group.variety
       }
     }
 
-    invariant every earlier in (old parts)[..done] { varieties.has(earlier.key) }
+    invariant every earlier in (old parts)[..done] { groups.has(earlier.crop) }
 
-    first = Variety { key: part.key, first_batch: part.first_batch, label: part.label }
-    varieties.get_or_insert(part.key, first).entries.append(take part.entries)
+    first = VaseGroup { crop: part.crop, first_batch: part.first_batch, variety: part.variety }
+    groups.get_or_insert(part.crop, first).entries.append(take part.entries)
   }
 
-  varieties.values()
+  groups.values()
 }
 
-fn variety_with(take varieties: List<Variety>, batch: Int) -> Variety {
-  claim (old varieties).has(result) and any entry in result.entries { entry.vase.batch == batch }
+fn group_with(take groups: List<VaseGroup>, batch: Int) -> VaseGroup {
+  claim (old groups).has(result) and any entry in result.entries { entry.vase.batch == batch }
 
-  at = varieties.find_where(it => it.entries.any(entry => entry.vase.batch == batch))
+  at = groups.find_where(it => it.entries.any(entry => entry.vase.batch == batch))
     else panic("a batch has vases, and is among its grower's")
-  varieties.swap_remove(at)
+  groups.swap_remove(at)
 }
 
-fn Variety.lives(self) -> List<Size> {
+fn VaseGroup.lives(self) -> List<Size> {
   claim every days: Int {
     result.count(life => life >= days) == count_finished(numbered(@entries), days)
   }
@@ -299,16 +296,16 @@ fn Variety.lives(self) -> List<Size> {
   @entries.filter_map(entry => entry.vase.finished_life())
 }
 
-fn Variety.outcomes(self) -> List<Outcome> {
+fn VaseGroup.outcomes(self) -> List<Outcome> {
   claim result == recent.outcomes_of(numbered(@entries))
 
   @entries.map(entry => Outcome.of(entry.vase))
 }
 
-fn Variety.summary(self) -> Summary {
+fn VaseGroup.summary(self) -> Summary {
   claim result.first_batch == @first_batch
-    and result.flower == @label.flower
-    and result.name == @label.variety
+    and result.flower == @variety.flower
+    and result.name == @variety.name
   claim sums_up(result, numbered(@entries))
 
   lives = @lives()
@@ -316,8 +313,8 @@ fn Variety.summary(self) -> Summary {
   figure = recent.figure_for(@outcomes())
   Summary {
     first_batch: @first_batch,
-    flower: @label.flower,
-    name: @label.variety,
+    flower: @variety.flower,
+    name: @variety.name,
     promise: days,
     reached: promise.count_reaching(lives, days else 0),
     finished: lives.size,

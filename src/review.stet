@@ -3,24 +3,25 @@
 // changes.stet calls it whenever a batch is completed or corrected.
 part of state
 
-// The labels of those of these batches that are now complete. While a batch is running, nothing in
+// The crops of those of these batches that are now complete. While a batch is running, nothing in
 // it may show on a link, which a judge might hold.
-fn State.complete_labels(self, batches: [Int]) -> List<Label> {
-  claim every label: Label {
-    result.has(label)
-      == any batch in batches { not @has_standing(batch) and @label_of(batch) == label }
+fn State.crops_to_review(self, batches: [Int]) -> List<Crop> {
+  claim every crop: Crop {
+    result.has(crop)
+      == any batch in batches { not @has_standing(batch) and @is_of_crop(batch, crop) }
   }
 
-  batches.filter(batch => not @is_running(batch)).filter_map(batch => @batches.get(batch)?.label)
+  batches
+    .filter(batch => not @is_running(batch))
+    .filter_map(batch => @batches.get(batch)?.label.crop())
 }
 
-// Returns the certificates with each one ended that's for the grower and variety of one of these
-// labels, and has lost its grounds. That goes for one outside its dates too, since the clock may be
-// wrong.
-fn State.certificates_once_reviewed(self, labels: [Label]) -> Certificates {
+// Returns the whole table, in which each of these crops' certificates has ended if it has lost its
+// grounds. That goes for one outside its dates too, since the clock may be wrong.
+fn State.certificates_once_reviewed(self, crops: [Crop]) -> Certificates {
   claim result.has_same_origin(@certificates)
   claim every code: Text {
-    if labels.any(label => @is_due_to_end(code, label)) {
+    if crops.any(crop => @is_due_to_end(code, crop)) {
       @is_ending_of(code, result.row(code))
     } else {
       result.row(code) == @certificates.row(code)
@@ -28,7 +29,7 @@ fn State.certificates_once_reviewed(self, labels: [Label]) -> Certificates {
   }
 
   var certificates = copy @certificates
-  to_end = @review(labels)
+  to_end = @review(crops)
   for done, (code, ended) in to_end {
     invariant every other: Text {
       if to_end[..done].any(it => it.0 == other) {
@@ -45,45 +46,48 @@ fn State.certificates_once_reviewed(self, labels: [Label]) -> Certificates {
 }
 
 // Those of the review's certificates that are valid now, and so need a warning before they end.
-fn State.valid_at_stake(self, labels: [Label], now: Moment) -> List<(Text, Certificate)> {
+fn State.valid_at_stake(self, crops: [Crop], now: Moment) -> List<(Text, Certificate)> {
   claim every code: Text {
     result.any(it => it.0 == code)
-      == (@is_valid_at(code, now) and labels.any(label => @is_due_to_end(code, label)))
+      == (@is_valid_at(code, now) and crops.any(crop => @is_due_to_end(code, crop)))
   }
 
   today = @day.at(now).date
-  @review(labels).filter(((_, ended)) => ended.is_in_date(today))
+  @review(crops).filter(((_, ended)) => ended.is_in_date(today))
 }
 
 // Returns just the certificates that have to end, as they will then be.
-fn State.review(self, labels: [Label]) -> List<(Text, Certificate)> {
+fn State.review(self, crops: [Crop]) -> List<(Text, Certificate)> {
   claim every (code, ended) in result {
-    labels.any(label => @is_due_to_end(code, label)) and @is_ending_of(code, ended)
+    crops.any(crop => @is_due_to_end(code, crop)) and @is_ending_of(code, ended)
   }
 
   claim every code: Text {
-    if labels.any(label => @is_due_to_end(code, label)) { result.any(it => it.0 == code) }
+    if crops.any(crop => @is_due_to_end(code, crop)) { result.any(it => it.0 == code) }
   }
 
-  one_for_each_crop(labels).flat_map(label => @review_crop(label))
+  // A crop may have very many certificates, so this goes through them once, however many of its
+  // batches the change touches.
+  distinct = Set.of(crops).keys()
+  prove every crop in crops { distinct.has(crop) }
+  distinct.flat_map(crop => @review_crop(crop))
 }
 
-// The certificates for this label's grower and variety that have to end, as they will then be.
-fn State.review_crop(self, label: Label) -> List<(Text, Certificate)> {
-  claim every (code, ended) in result { @is_due_to_end(code, label) and @is_ending_of(code, ended) }
+fn State.review_crop(self, crop: Crop) -> List<(Text, Certificate)> {
+  claim every (code, ended) in result { @is_due_to_end(code, crop) and @is_ending_of(code, ended) }
   claim every code: Text {
-    if @is_due_to_end(code, label) { result.any(it => it.0 == code) }
+    if @is_due_to_end(code, crop) { result.any(it => it.0 == code) }
   }
 
-  unended = @unended_for(label)
+  unended = @unended_for(crop)
   if unended.is_empty() { return [] }
-  (batches, figure) = (@crop_batches(label), @recent_days(label))
+  (batches, figure) = (@batch_numbers(crop), @recent_days(crop))
   unended.filter_map(((code, issued)) => {
     (code, Certificate { ..issued, ending: try reason_to_end(issued, batches, figure) })
   })
 }
 
-// `batches` and `figure` are those that its grower now has for its variety.
+// `batches` and `figure` are those that its crop has now.
 fn reason_to_end(issued: Certificate, batches: Set<Int>, figure: Int?) -> certificate.Ending? {
   if issued.batches.first_where(batch => not batches.has(batch)) is some(batch) {
     return :moved(batch)
@@ -95,57 +99,33 @@ fn reason_to_end(issued: Certificate, batches: Set<Int>, figure: Int?) -> certif
 
 // ## What a review reads
 
-// A crop may have very many certificates, so a change goes through them once, however many of its
-// batches the change touches.
-fn one_for_each_crop(labels: [Label]) -> List<Label> {
-  claim every label in result { labels.has(label) }
-  claim every label in labels {
-    any kept in result { kept.crop() == label.crop() }
-  }
-
-  Map.of(labels, label => (label.crop(), label)).values()
-}
-
-// The certificates for this label's grower and variety that haven't ended, with their codes.
-fn State.unended_for(self, label: Label) -> List<(Text, Certificate)> {
+// This crop's certificates that haven't ended, with their codes.
+fn State.unended_for(self, crop: Crop) -> List<(Text, Certificate)> {
   claim every (code, issued) in result {
-    @certificates.row(code) == issued and issued.ending is none and label.matches(issued)
+    @certificates.row(code) == issued and issued.ending is none and issued.is_for(crop)
   }
 
   claim every code: Text {
-    if @certificates.row(code) is some(issued) and issued.ending is none and label.matches(issued) {
+    if @certificates.row(code) is some(issued) and issued.ending is none and issued.is_for(crop) {
       result.has((code, issued))
     }
   }
 
-  @certificates.all_with_key(it => it.unended, label.crop()).to_list()
+  @certificates.all_with_key(it => it.unended, crop).to_list()
 }
 
-// The numbers of the batches that have this label's grower and variety.
-fn State.crop_batches(self, label: Label) -> Set<Int> {
-  claim every issued: Certificate {
-    if label.matches(issued) {
-      every number: Int {
-        result.has(number) == (@label_of(number) is some(other) and other.matches(issued))
-      }
-    }
-  }
+fn State.batch_numbers(self, crop: Crop) -> Set<Int> {
+  claim every number: Int { result.has(number) == @is_of_crop(number, crop) }
 
-  batches = @variety_batches(Results { grower_id: label.grower_id }, label.variety_key())
-  Set.of(batches.map(((number, _)) => number))
+  Set.of(@crop_batches(crop).map(((number, _)) => number))
 }
 
-fn State.recent_days(self, label: Label) -> Int? {
-  claim every key: (Flower, Text) {
-    if label.is_of(key) {
-      every days: Int {
-        @recently_reached(label.grower_id, key, days) == (result is some(figure) and days <= figure)
-      }
-    }
+fn State.recent_days(self, crop: Crop) -> Int? {
+  claim every days: Int {
+    @recently_reached(crop, days) == (result is some(figure) and days <= figure)
   }
 
-  key = label.variety_key()
-  vases = @outcomes(Results { grower_id: label.grower_id }, key)
-  proof recent.ignores_order(vases, @outcomes_of(label.grower_id, key))
+  vases = @outcomes(crop)
+  proof recent.ignores_order(vases, @outcomes_of(crop))
   recent.figure_for(vases)?.days
 }

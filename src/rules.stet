@@ -374,7 +374,7 @@ fn certificates_are_true(before: State, after: State) -> Bool {
     vases = issued.batches.flat_map(it => after.vases.all_with_key(by => by.batch, it).values())
     (stated, lives) = (issued.statement, vases.filter_map(vase => vase.finished_life()))
     issued.batches.all(
-      it => after.batches.get(it) is some(batch) and batch.label.is_named_by(issued)
+      it => after.batches.get(it) is some(batch) and batch.label.crop() == issued.crop()
     )
       and not vases.any(vase => vase.is_standing())
       and stated.finished == lives.size
@@ -401,26 +401,26 @@ fn revocations_are_fair(before: State, after: State, user_id: Str, is_keeper: Bo
   })
 }
 
-// The labels of the batches that this change completes.
-fn completed_labels(before: State, after: State) -> List<Label> {
-  if after.vases.all_changes(before.vases, (_, _, _) => false) { return [] }
+// The crops that have a batch which this change completes.
+fn newly_completed_crops(before: State, after: State) -> Set<Crop> {
+  if after.vases.all_changes(before.vases, (_, _, _) => false) { return Set() }
   completed = before.running_batches().filter(number => not after.is_running(number))
-  completed.filter_map(number => after.batches.get(number)?.label)
+  Set.of(completed.filter_map(number => after.batches.get(number)?.label.crop()))
 }
 
 fn certificates_have_grounds(before: State, after: State) -> Bool {
-  one_for_each_crop(completed_labels(before, after)).all(label => after.has_grounds_for(label))
+  newly_completed_crops(before, after).keys().all(crop => after.has_grounds_for(crop))
     and after.batches.all_changes(before.batches, (_, old_batch, new_batch) => {
       (some(was), some(batch)) = (old_batch, new_batch) else return true
-      after.has_grounds_for(was.label) and after.has_grounds_for(batch.label)
+      after.has_grounds_for(was.label.crop()) and after.has_grounds_for(batch.label.crop())
     })
 }
 
-fn State.has_grounds_for(self, label: Label) -> Bool {
-  unended = @unended_for(label)
+fn State.has_grounds_for(self, crop: Crop) -> Bool {
+  unended = @unended_for(crop)
   if unended.is_empty() { return true }
-  days = @recent_days(label) else return false
-  batches = @crop_batches(label)
+  days = @recent_days(crop) else return false
+  batches = @batch_numbers(crop)
   unended.all(
     ((_, issued)) => issued.statement.days <= days and issued.batches.all(it => batches.has(it))
   )
@@ -430,10 +430,10 @@ fn State.has_grounds_for(self, label: Label) -> Bool {
 fn endings_wait_for_batches(before: State, after: State) -> Bool {
   is_corrected =
     not after.batches.all_changes(before.batches, (_, was, now) => was is none or now is none)
-  crops = Set.of(completed_labels(before, after).map(label => label.crop()))
+  crops = newly_completed_crops(before, after)
   is_corrected or after.certificates.all_changes(before.certificates, (_, was, new) => {
     (some(_), some(ended)) = (was, new) else return true
-    ended.ending is some(:revoked_by_grower | :revoked_by_keeper) or crops.has(crop_of(ended))
+    ended.ending is some(:revoked_by_grower | :revoked_by_keeper) or crops.has(ended.crop())
   })
 }
 

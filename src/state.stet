@@ -4,7 +4,6 @@ part access, blindness, changes, privacy, review, rules, terms, upgrade
 
 import calls
 import time { Date }
-import unicode
 import server/backend { Staff, User }
 import server/members
 import server/saved_state { Tx }
@@ -12,6 +11,7 @@ import server/store
 import ../share/flowers { Flower }
 import ./certificate { Certificate, LaterResults, Variety }
 import ./certificates
+import ./crop { Crop }
 import ./day { Day }
 import ./judging
 import ./recent
@@ -33,45 +33,10 @@ pub type VaseCount = Int where 1 <= it <= 24, "Choose from 1 to 24 vases."
 // Where a batch came from. `lot` is the grower's own reference, and may be empty.
 pub data Label { grower_id: Text, flower: Flower, variety: VarietyName, lot: Lot }
 
-// Batches with the same key are of the same variety, however its name was typed.
-pub fn Label.variety_key(self) -> (Flower, Text) {
-  claim every key: (Flower, Text) { @is_of(key) == (key == result) }
+pub fn Label.crop(self) -> Crop {
+  claim every crop: Crop { @is_of(crop) == (crop == result) }
 
-  (@flower, plain_name(@variety))
-}
-
-fn variety_key(variety: Variety) -> (Flower, Text) {
-  claim every key: (Flower, Text) { is_key_of(variety, key) == (key == result) }
-
-  (variety.flower, plain_name(variety.name))
-}
-
-// One grower's variety: their id, the flower's name and the variety's plain name.
-type Crop = (Text, Text, Text)
-
-fn Label.crop(self) -> Crop {
-  (flower, name) = @variety_key()
-  (@grower_id, flower.name, name)
-}
-
-fn crop_of(issued: Certificate) -> Crop {
-  (flower, name) = variety_key(issued.statement.variety)
-  (issued.grower_id, flower.name, name)
-}
-
-// Whether this certificate is for the same grower and variety.
-fn Label.is_named_by(self, issued: Certificate) -> Bool {
-  claim result == @matches(issued)
-
-  @crop() == crop_of(issued)
-}
-
-// Names that look the same on the page mustn't get separate promises. A pasted one may have odd
-// spaces or invisible characters in it, and a tablet curls an apostrophe.
-fn plain_name(name: Str) -> Text {
-  visible = unicode.split_where(name, unicode.is_default_ignorable).join("")
-  spaced = unicode.words(visible).join(" ")
-  unicode.name_key(spaced.replace("’", "'").replace("‘", "'"))
+  Crop.of(@grower_id, @flower, @variety)
 }
 
 pub data Batch { label: Label, set_up_on: Date }
@@ -110,7 +75,7 @@ pub CertificateIndexes is store.Indexes<Text, Certificate> {
   fn add_keys(edit self, _code: Text, issued: Certificate) {
     @grower.add(issued.grower_id)
     @issued_on.add((issued.grower_id, issued.statement.date))
-    if issued.ending is none { @unended.add(crop_of(issued)) }
+    if issued.ending is none { @unended.add(issued.crop()) }
   }
 }
 

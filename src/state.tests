@@ -455,7 +455,7 @@ test "a certificate ends once the recent figure is below its days, or one of its
   expect is_allowed(:keeper, before: before, date: friday, db => {
     if moves {
       db.batches.put(1, Batch { ..roses(), label: Label { ..roses().label, flower: :tulip } })
-      db.certificates = db.certificates_once_reviewed([roses().label])
+      db.certificates = db.certificates_once_reviewed([roses().label.crop()])
     } else {
       db.count_votes()
     }
@@ -520,41 +520,4 @@ test "each certificate adds little to a closing and its rules, however large the
     limits: tasks.Limits { cpu: :total(25ms) },
     () => is_allowed(:keeper, before: before, date: friday, db => db.count_votes()),
   )
-}
-
-// ## Which names are of the same variety
-
-// The ways in which a keyboard, a tablet or a pasted list may write each piece of a name.
-table Piece | spellings: [Str; 4] {
-  red       | ["Red", "RED", "R\u{ad}ed", "red\u{200b}"]
-  cafe      | ["Café", "CAFÉ", "Cafe\u{301}", "\u{feff}café"]
-  o_hara    | ["O'Hara", "O’Hara", "o‘hara", "O'Hara\u{200e}"]
-  gap       | [" ", "  ", "\u{a0}", "\t"]
-}
-
-type Spelling = Int where 0 <= it < 4
-type TypedName = List<(Piece, Spelling)> where it.size <= 5
-
-fn key_of(name: TypedName) -> (Flower, Text) {
-  typed = name.map(((piece, spelling)) => piece.spellings[spelling]).join("")
-  Label { ..roses().label, variety: "Pink{typed}" }.variety_key()
-}
-
-// What someone would read aloud, in which a gap only counts once, and only between words.
-fn as_read(name: TypedName) -> List<Piece> {
-  var pieces = List<Piece>()
-  for (piece, _) in name {
-    if piece is not :gap or pieces.last() != :gap { pieces.push(piece) }
-  }
-
-  if pieces.last() == :gap { _ = pieces.pop() }
-  pieces
-}
-
-test "two names are of the same variety just when they read the same" (
-  one: TypedName,
-  other: TypedName,
-) {
-  expect key_of(one) == key_of(as_read(one).map(piece => (piece, Spelling(0))))
-  expect (key_of(one) == key_of(other)) == (as_read(one) == as_read(other))
 }

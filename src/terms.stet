@@ -100,25 +100,19 @@ pub spec fn State.vases_of_batch(self, number: Int) -> [(Int, Vase)] {
 
 pub spec fn State.label_of(self, batch: Int) -> Label? { @batches.row(batch)?.label }
 
-// A variety is a flower and a name, however that was typed. state.tests says which names match.
-pub spec fn Label.is_of(self, key: (Flower, Text)) -> Bool {
-  opaque
-  (plain_name(@variety) returns _) and key == (@flower, plain_name(@variety))
+pub spec fn Label.is_of(self, crop: Crop) -> Bool { crop.is_named(@grower_id, @flower, @variety) }
+
+pub spec fn State.is_of_crop(self, batch: Int, crop: Crop) -> Bool {
+  @label_of(batch) is some(label) and label.is_of(crop)
 }
 
-// Every vase whose batch is labeled as this grower's and as of this variety, in order of number.
-pub spec fn State.vases_of_variety(self, grower_id: Str, key: (Flower, Text)) -> [(Int, Vase)] {
-  @all_vases().filter(((_, vase)) => {
-    @label_of(vase.batch) is some(label) and label.grower_id == grower_id and label.is_of(key)
-  })
+pub spec fn State.are_of_same_crop(self, batch: Int, other: Int) -> Bool {
+  any crop: Crop { @is_of_crop(batch, crop) and @is_of_crop(other, crop) }
 }
 
-pub spec fn State.is_of_variety(self, batch: Int, key: (Flower, Text)) -> Bool {
-  @label_of(batch) is some(label) and label.is_of(key)
-}
-
-pub spec fn State.are_of_same_variety(self, batch: Int, other: Int) -> Bool {
-  any key: (Flower, Text) { @is_of_variety(batch, key) and @is_of_variety(other, key) }
+// Every vase whose batch is labeled as of this crop, in order of number.
+pub spec fn State.vases_of_crop(self, crop: Crop) -> [(Int, Vase)] {
+  @all_vases().filter(((_, vase)) => @is_of_crop(vase.batch, crop))
 }
 
 // ## Batches
@@ -154,46 +148,33 @@ pub spec fn State.is_valid_at(self, code: Text, now: Moment) -> Bool {
   @certificates.row(code) is some(issued) and issued.is_valid_on(@day.at(now).date)
 }
 
-pub spec fn is_key_of(variety: Variety, key: (Flower, Text)) -> Bool {
-  opaque
-  (plain_name(variety.name) returns _) and key == (variety.flower, plain_name(variety.name))
-}
-
 // Whether this certificate is for the same grower and variety.
 pub spec fn Label.matches(self, issued: Certificate) -> Bool {
-  @grower_id == issued.grower_id
-    and any key: (Flower, Text) { @is_of(key) and is_key_of(issued.statement.variety, key) }
+  any crop: Crop { @is_of(crop) and issued.is_for(crop) }
 }
 
-pub spec fn State.outcomes_of(self, grower_id: Str, key: (Flower, Text)) -> [recent.Outcome] {
-  recent.outcomes_of(@vases_of_variety(grower_id, key))
+pub spec fn State.outcomes_of(self, crop: Crop) -> [recent.Outcome] {
+  recent.outcomes_of(@vases_of_crop(crop))
 }
 
-// Whether this grower has a recent figure for this variety, of at least these days.
-spec fn State.recently_reached(self, grower_id: Str, key: (Flower, Text), days: Int) -> Bool {
+// Whether this crop has a recent figure, of at least these days.
+spec fn State.recently_reached(self, crop: Crop, days: Int) -> Bool {
   opaque
-  recent.four_in_five_reach(recent.recent_among(@outcomes_of(grower_id, key)), days)
+  recent.four_in_five_reach(recent.recent_among(@outcomes_of(crop)), days)
 }
 
-spec fn State.has_batches_of(self, issued: Certificate) -> Bool {
-  every batch in issued.batches { @label_of(batch) is some(label) and label.matches(issued) }
+// None of its batches has been moved from this crop, and the recent figure isn't below its days.
+spec fn State.upholds(self, issued: Certificate, crop: Crop) -> Bool {
+  @recently_reached(crop, issued.statement.days)
+    and every batch in issued.batches { @is_of_crop(batch, crop) }
 }
 
-// None of its batches has been moved, and the recent figure isn't below its days.
-spec fn State.upholds(self, issued: Certificate) -> Bool {
-  @has_batches_of(issued) and every key: (Flower, Text) {
-    if is_key_of(issued.statement.variety, key) {
-      @recently_reached(issued.grower_id, key, issued.statement.days)
-    }
-  }
-}
-
-// Whether this certificate is for the label's grower and variety, and has outlasted its grounds.
-pub spec fn State.is_due_to_end(self, code: Text, label: Label) -> Bool {
+// Whether this certificate is for this crop, and has outlasted its grounds.
+pub spec fn State.is_due_to_end(self, code: Text, crop: Crop) -> Bool {
   @certificates.row(code) is some(issued)
     and issued.ending is none
-    and label.matches(issued)
-    and not @upholds(issued)
+    and issued.is_for(crop)
+    and not @upholds(issued, crop)
 }
 
 // Whether this row is the saved certificate, ended for the loss of its grounds.
@@ -204,15 +185,14 @@ spec fn State.is_ending_of(self, code: Text, row: Certificate?) -> Bool {
 }
 
 // Whether the certificates that have changed are just those that the completing of a batch of their
-// variety has left without grounds, and they've ended.
+// crop has left without grounds, and they've ended.
 spec fn State.has_reviewed_complete(self, before: State) -> Bool {
   unreviewed = State { ..self, certificates: before.certificates }
   every code: Text {
     is_due = any batch: Int {
-      before.has_standing(batch)
-        and not @has_standing(batch)
-        and @label_of(batch) is some(label)
-        and unreviewed.is_due_to_end(code, label)
+      before.has_standing(batch) and not @has_standing(batch) and any crop: Crop {
+        @is_of_crop(batch, crop) and unreviewed.is_due_to_end(code, crop)
+      }
     }
 
     if is_due {
@@ -223,12 +203,16 @@ spec fn State.has_reviewed_complete(self, before: State) -> Bool {
   }
 }
 
-// The same for the varieties that this batch has left and joined.
+// The same for the crops that this batch has left and joined.
 pub spec fn State.has_reviewed_move(self, before: State, batch: Int) -> Bool {
   (some(was), some(now)) = (before.label_of(batch), @label_of(batch)) else return false
   unreviewed = State { ..self, certificates: before.certificates }
   every code: Text {
-    if unreviewed.is_due_to_end(code, was) or unreviewed.is_due_to_end(code, now) {
+    is_due = any crop: Crop {
+      (was.is_of(crop) or now.is_of(crop)) and unreviewed.is_due_to_end(code, crop)
+    }
+
+    if is_due {
       before.is_ending_of(code, @certificates.row(code))
     } else {
       @certificates.row(code) == before.certificates.row(code)

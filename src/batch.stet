@@ -71,7 +71,9 @@ export mutation correct(
   // No valid certificate ends without a warning.
   claim if succeeds {
     every code: Text {
-      if (old db).is_valid_at(code, tx.now) { db.is_valid_at(code, tx.now) or warned.has(code) }
+      if (old db).has_valid_certificate(code, tx.now) {
+        db.has_valid_certificate(code, tx.now) or warned.has(code)
+      }
     }
   }
 

@@ -1,7 +1,7 @@
 import tasks
 import test_tabs { css }
 import server/scenarios { wait }
-import ./helpers { Cast, details, march, next_day, room_with, set_up }
+import ./helpers { TestRoom, details, march, next_day, room_with, set_up }
 import ./main { play }
 import ./people { id_of, invited }
 import ./judging
@@ -136,7 +136,7 @@ test "a correction can't undo another keeper's, or give the batch to a judge" wi
 }
 
 // Corrects everything on the label of one of Gerda's batches of Avalanche.
-fn give(room: Cast, batch: Int, grower_id: Str) {
+fn give(room: TestRoom, batch: Int, grower_id: Str) {
   wanted = Details { ..details(grower_id, "Strong Gold", flower: :tulip), lot: "W09" }
   change = Edit.of(details(room.gerda_id, "Avalanche"), wanted)
   _ = room.keeper.send(Server.batch.correct(batch, change))

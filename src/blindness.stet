@@ -2,9 +2,9 @@
 // for a link that a judge might hold, with a different secret, and claims that the replies match.
 part of state
 
-type Outcome<T, E> = replied(T) | refused(E)
+type Answer<T, E> = replied(T) | refused(E)
 
-fn outcome<T, E>(call: fn() -> T fails E) -> Outcome<T, E> {
+fn answer_to<T, E>(call: fn() -> T fails E) -> Answer<T, E> {
   :replied(call() catch failure { return :refused(failure) })
 }
 
@@ -19,10 +19,10 @@ pub fn round_hides_origin(
   claim result
 
   var saved = db.batches.get(batch) else return proof_only(true)
-  before = outcome(() => judging.round(user, db, now))
+  before = answer_to(() => judging.round(user, db, now))
   saved.label = Label { ..other, flower: saved.label.flower }
   db.batches.put(batch, saved)
-  after = outcome(() => judging.round(user, db, now))
+  after = answer_to(() => judging.round(user, db, now))
   proof_only(identical(before, after))
 }
 
@@ -37,9 +37,9 @@ pub fn round_hides_other_votes(
   claim result
 
   if key.2 == user.id { return proof_only(true) }
-  before = outcome(() => judging.round(user, db, now))
+  before = answer_to(() => judging.round(user, db, now))
   db.votes.put(key, vote)
-  after = outcome(() => judging.round(user, db, now))
+  after = answer_to(() => judging.round(user, db, now))
   proof_only(identical(before, after))
 }
 
@@ -54,8 +54,8 @@ pub fn round_hides_the_rest(
   claim result
 
   prove every judge: Judge { lists_alike(one, other, judge) } by { same_numbers(one, other, judge) }
-  in_one = outcome(() => judging.round(user, one, now))
-  in_other = outcome(() => judging.round(user, other, now))
+  in_one = answer_to(() => judging.round(user, one, now))
+  in_other = answer_to(() => judging.round(user, other, now))
   proof_only(identical(in_one, in_other))
 }
 
@@ -120,8 +120,8 @@ pub fn link_hides_the_rest(
   claim result
 
   proof same_later_vases(one, other, issued)
-  in_one = outcome(() => certificates.open(one, now, code))
-  in_other = outcome(() => certificates.open(other, now, code))
+  in_one = answer_to(() => certificates.open(one, now, code))
+  in_other = answer_to(() => certificates.open(other, now, code))
   proof_only(identical(in_one, in_other))
 }
 

@@ -6,7 +6,7 @@ import ./batch { AtStake }
 import ./batches { Details }
 import ./certificate { LaterResults, Variety }
 import ./certificates { Shown, avalanche, certify }
-import ./helpers { Cast, alike, details, empty_room, next_day, set_up }
+import ./helpers { TestRoom, alike, details, empty_room, next_day, set_up }
 import ./main { play }
 import ./people { invited }
 import ./recent { Sample, recent_by_hand }
@@ -62,7 +62,7 @@ fn Model.shown(self, issued: Issued) -> Shown {
   Shown { ..issued.shown, later }
 }
 
-fn Model.issue(edit self, room: Cast, days: Int) {
+fn Model.issue(edit self, room: TestRoom, days: Int) {
   first = @places.find_where(place => place is :gerdas | :respelled) else return
   name = if @places[first] is :respelled { "AVALANCHE" } else { "Avalanche" }
   issuing = Server.certificates.issue(first + 1, Seen.of(Variety { flower: :rose, name }), days)
@@ -89,7 +89,7 @@ fn Model.valid_codes(self) -> List<Text> {
 
 // `ending` has the valid certificates that this correction should end. It's only saved once the
 // keeper has been warned of them all.
-fn correct(room: Cast, batch: Int, was: Details, now: Details, ending: List<Text>) {
+fn correct(room: TestRoom, batch: Int, was: Details, now: Details, ending: List<Text>) {
   at_stake = room.keeper.send(Server.batch.at_stake(batch, now))
   expect at_stake
     == if ending.is_empty() { [] } else { [AtStake { grower: "gerda", codes: ending }] }
@@ -102,14 +102,14 @@ fn correct(room: Cast, batch: Int, was: Details, now: Details, ending: List<Text
   _ = room.keeper.send(Server.batch.correct(batch, Edit.of(was, now), ending))
 }
 
-fn Model.follow(edit self, room: Cast, aart_id: Text, step: Step) {
+fn Model.follow(edit self, room: TestRoom, aart_id: Text, step: Step) {
   match step {
     :complete_by_withdrawal(index) if @batches[index].standing > 0 => {
       room.keeper.send(Server.batch.withdraw(6 * (index + 1), "Knocked over"))
       @batches[index] = Sample { lives: @batches[index].lives, withdrawn: 1 }
     }
     :complete_by_closing(index) if @batches[index].standing > 0 => {
-      room.cast(6 * (index + 1), :discard(none))
+      room.vote_on(6 * (index + 1), :discard(none))
       next_day()
       @batches[index] = Sample { lives: @batches[index].lives + [0] }
     }

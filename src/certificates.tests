@@ -7,7 +7,9 @@ import ./batches { Details }
 import ./certificate { Grower }
 import ./closing
 import ./day
-import ./helpers { Cast, alike, details, empty_room, jump, next_day, signed_in_again, usual_room }
+import ./helpers {
+  TestRoom, alike, details, empty_room, jump, next_day, signed_in_again, usual_room,
+}
 import ./judging
 import ./main { play }
 import ./people { invited }
@@ -28,7 +30,7 @@ fn set_clock(date: Str) {
 }
 
 // Sets the clock, and signs everyone in again.
-fn on_date(room: Cast, date: Str) -> Cast {
+fn on_date(room: TestRoom, date: Str) -> TestRoom {
   set_clock(date)
   signed_in_again(room)
 }
@@ -55,28 +57,28 @@ fn later_at(codes: [Text]) -> List<(Int, Int, Int)?> {
 fn once_ended(shown: Shown) -> Shown { Shown { ..shown, is_valid: false, later: none } }
 
 // Why each of Gerda's certificates has ended, oldest first. She and the keeper are told the same.
-fn endings(room: Cast) -> List<Ending?> {
+fn endings(room: TestRoom) -> List<Ending?> {
   hers = room.gerda.send(Server.certificates.list(none))
   expect room.keeper.send(Server.certificates.list(room.gerda_id)) == hers
   hers.map(it => it.ending).reversed()
 }
 
 // The keeper agrees to end whatever they're warned of.
-fn correct(room: Cast, batch: Int, label: Details) {
+fn correct(room: TestRoom, batch: Int, label: Details) {
   correct_as_warned(room, batch, label, warning_for(room, batch, label))
 }
 
-fn warning_for(room: Cast, batch: Int, label: Details) -> List<Text> {
+fn warning_for(room: TestRoom, batch: Int, label: Details) -> List<Text> {
   room.keeper.send(Server.batch.at_stake(batch, label)).flat_map(it => copy it.codes)
 }
 
-fn correct_as_warned(room: Cast, batch: Int, label: Details, warned: List<Text>) {
+fn correct_as_warned(room: TestRoom, batch: Int, label: Details, warned: List<Text>) {
   was = copy room.keeper.send(Server.batch.get(batch)).details
   _ = room.keeper.send(Server.batch.correct(batch, calls.Edit.of(was, label), warned))
 }
 
 // The usual room on June 1, with the codes of Gerda's certificates for 6 days and for 5.
-fn certified_room() -> (Cast, List<Text>) {
+fn certified_room() -> (TestRoom, List<Text>) {
   room = on_date(usual_room(), "2027-06-01")
   codes = [6, 5].map(days => certify(room.gerda, days))
   (room, codes)
@@ -272,11 +274,11 @@ test "a weak batch ends a certificate once it's complete, and a strong one doesn
     at_first = codes.map(shown_at)
     _ = helpers.set_up(room.keeper, room.gerda_id, "Avalanche", 10)
     jump(5)
-    for vase in 51..=60 { room.cast(vase, :keep) }
+    for vase in 51..=60 { room.vote_on(vase, :keep) }
     next_day()
-    for vase in 51..=59 { room.cast(vase, :discard(none)) }
+    for vase in 51..=59 { room.vote_on(vase, :discard(none)) }
     next_day()
-    if last_vase is not :withdrawn { room.cast(60, :discard(none)) }
+    if last_vase is not :withdrawn { room.vote_on(60, :discard(none)) }
     expect codes.map(shown_at) == at_first
 
     match last_vase {
@@ -361,7 +363,7 @@ test "a fall ends a certificate even while a wrong clock has it looking expired"
   play(() => {
     (room, codes) = certified_room()
     _ = helpers.set_up(room.keeper, room.gerda_id, "Avalanche", 3)
-    for vase in 51..=53 { room.cast(vase, :discard(none)) }
+    for vase in 51..=53 { room.vote_on(vase, :discard(none)) }
     set_clock("2027-12-01")
     set_clock("2027-06-01")
     expect are_valid(codes) == [false, false]
@@ -369,11 +371,11 @@ test "a fall ends a certificate even while a wrong clock has it looking expired"
 }
 
 // The day's votes will complete a weak batch 5, and batch 6 is strong but for one standing vase.
-fn about_to_fall() -> (Cast, List<Text>) {
+fn about_to_fall() -> (TestRoom, List<Text>) {
   (room, codes) = certified_room()
   _ = helpers.set_up(room.keeper, room.gerda_id, "Avalanche", 3)
   room.test_batches([alike(10, 12)], standing: 1)
-  for vase in 51..=53 { room.cast(vase, :discard(none)) }
+  for vase in 51..=53 { room.vote_on(vase, :discard(none)) }
   (room, codes)
 }
 
@@ -400,7 +402,7 @@ test "if the midnight job is late, a new certificate still goes by yesterday's v
 // ## The warning before a correction
 
 // Gerda has a valid certificate for 6 days and one for 5. Aart's batch 5 has ten that lived 5 days.
-fn room_with_aart() -> (Cast, List<Text>) {
+fn room_with_aart() -> (TestRoom, List<Text>) {
   ((room, codes), (_, aart_id)) = (certified_room(), invited("aart"))
   room.test_batches([alike(10, 5)], grower_id: aart_id)
   (room, codes)
@@ -534,7 +536,7 @@ test "if a certificate is issued as a correction is confirmed, just one of them 
 // ## Later tests
 
 // Batch 5 has had ten of its twelve vases reach 6 days.
-fn retested_room() -> (Cast, List<Text>) {
+fn retested_room() -> (TestRoom, List<Text>) {
   (room, codes) = certified_room()
   room.test_batches([[5, 5, 6, 7, 7, 8, 8, 9, 9, 10, 10, 11]])
   (room, codes)
@@ -549,7 +551,7 @@ test "later tests leave out other growers, other varieties and other flowers" wi
     _ = helpers.set_up(room.keeper, room.gerda_id, "Avalanche", 10, flower: :tulip)
     jump(12)
     for vote in [Vote.keep, :discard(none)] {
-      for vase in 51..=80 { room.cast(vase, vote) }
+      for vase in 51..=80 { room.vote_on(vase, vote) }
       next_day()
     }
 
@@ -601,7 +603,7 @@ test "a running batch shows nothing on a link, which a judge might hold" with sc
     room.keeper.send(Server.batch.withdraw(64, "Knocked over"))
     expect codes.map(shown_at) == at_first
     for vote in [Vote.keep, :discard(none)] {
-      room.cast(65, vote)
+      room.vote_on(65, vote)
       next_day()
       expect codes.map(shown_at) == at_first
     }
@@ -845,7 +847,7 @@ fn expect_one_sheet(tab: BrowserTab) {
 }
 
 // A grower whose name and address are as long as they can be.
-fn longest_named(room: Cast) -> (TestClient, Text) {
+fn longest_named(room: TestRoom) -> (TestClient, Text) {
   local = "w".repeat(64)
   email = "{local}@{"w".repeat(62)}.{"w".repeat(61)}.{"w".repeat(60)}.com"
   since = scenarios.checkpoint()

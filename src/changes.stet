@@ -234,7 +234,7 @@ pub fn State.revoke(edit self, tx: Tx, code: Text) {
 // ## Votes and days
 
 pub fn State.cast(edit self, tx: Tx, number: Int, date: Date, vote: Vote?) {
-  claim if (old self).is_valid() { succeeds == (old self).may_cast(tx, number, date) }
+  claim if (old self).vases_fit_day() { succeeds == (old self).may_cast(tx, number, date) }
   claim if succeeds { @has_only_cast(old self, (date, number, tx.user_id), vote) }
   claim (old @day).is_overdue(tx.now) or identical(@certificates, old @certificates)
 
@@ -314,7 +314,7 @@ pub fn State.catch_up(edit self, now: Moment) {
 }
 
 fn State.count_votes(edit self) {
-  claim if (old self).is_valid() and not old @day.is_closed {
+  claim if (old self).vases_fit_day() and not old @day.is_closed {
     every number: Int {
       if (old @vases).row(number) is some(vase) and vase.is_standing() {
         @vases.row(number) is some(closed) and (old self).is_verdict_on(number, vase, closed)

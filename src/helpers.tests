@@ -37,31 +37,37 @@ pub fn jump(days: Int) {
 
 pub fn next_day() { jump(1) }
 
-pub data Cast { keeper: TestClient, gerda: TestClient, gerda_id: Text, judges: List<TestClient> }
+// A room's people, each signed in.
+pub data TestRoom {
+  keeper: TestClient,
+  gerda: TestClient,
+  gerda_id: Text,
+  judges: List<TestClient>,
+}
 
 // Returns a room with three judges, and with Gerda as its grower.
-pub fn empty_room() -> Cast {
+pub fn empty_room() -> TestRoom {
   (keeper, (gerda, gerda_id)) = (signed_in("admin"), invited("gerda"))
   judges = ["jan", "joke", "joris"].map(name => invited(name, :judge).0)
-  Cast { keeper, gerda, gerda_id, judges }
+  TestRoom { keeper, gerda, gerda_id, judges }
 }
 
 // Gerda has `count` vases of the rose Avalanche.
-pub fn room_with(count: VaseCount) -> Cast {
+pub fn room_with(count: VaseCount) -> TestRoom {
   room = empty_room()
   _ = set_up(room.keeper, room.gerda_id, "Avalanche", count)
   room
 }
 
 // A session only lasts 30 days by the clock.
-pub fn signed_in_again(room: Cast) -> Cast {
+pub fn signed_in_again(room: TestRoom) -> TestRoom {
   judges = ["jan", "joke", "joris"].map(name => signed_in(name))
-  Cast { ..room, keeper: signed_in("admin"), gerda: signed_in("gerda"), judges }
+  TestRoom { ..room, keeper: signed_in("admin"), gerda: signed_in("gerda"), judges }
 }
 
 // `votes` has a word for each vase from number 1 on, with a letter for each judge: k keeps it, d
 // discards it, w discards it as wilting, and - is no vote.
-pub fn Cast.vote(self, votes: Str) {
+pub fn TestRoom.vote(self, votes: Str) {
   date = @judges[0].send(Server.judging.round()).date
   for index, word in votes.words().list() {
     for position, letter in word.bytes {
@@ -77,18 +83,23 @@ pub fn Cast.vote(self, votes: Str) {
   }
 }
 
-pub fn Cast.close(self, day: Int, ending: List<Int>) {
+pub fn TestRoom.close(self, day: Int, ending: List<Int>) {
   @keeper.send(Server.closing.close_day(Seen.of(Closing { date: march(day), ending })))
 }
 
-pub fn Cast.standing(self) -> List<Int> {
+pub fn TestRoom.standing(self) -> List<Int> {
   @judges[0].send(Server.judging.round()).vases.map(vase => vase.number)
 }
 
 // Sets up a batch of Avalanche roses for each list of lives, and has a judge keep each vase on the
 // last day of its life and discard it on the next. Each batch has `standing` more vases, which get
 // no votes.
-pub fn Cast.test_batches(self, batches: [List<Int>], standing: Size = 0, grower_id: Text? = none) {
+pub fn TestRoom.test_batches(
+  self,
+  batches: [List<Int>],
+  standing: Size = 0,
+  grower_id: Text? = none,
+) {
   var lives = Map<Int, Int>()
   for batch in batches {
     number = set_up(@keeper, grower_id else @gerda_id, "Avalanche", batch.size + standing)
@@ -98,8 +109,8 @@ pub fn Cast.test_batches(self, batches: [List<Int>], standing: Size = 0, grower_
 
   for day in 0..=(lives.values().max() else 0) + 1 {
     for number, life in lives {
-      if day == life { @cast(number, :keep) }
-      if day == life + 1 { @cast(number, :discard(:wilting)) }
+      if day == life { @vote_on(number, :keep) }
+      if day == life + 1 { @vote_on(number, :discard(:wilting)) }
     }
 
     next_day()
@@ -107,7 +118,7 @@ pub fn Cast.test_batches(self, batches: [List<Int>], standing: Size = 0, grower_
 }
 
 // Has the first judge vote today.
-pub fn Cast.cast(self, number: Int, vote: Vote) {
+pub fn TestRoom.vote_on(self, number: Int, vote: Vote) {
   date = @judges[0].send(Server.judging.round()).date
   @judges[0].send(Server.judging.vote(number, date, vote))
 }
@@ -115,7 +126,7 @@ pub fn Cast.cast(self, number: Int, vote: Vote) {
 pub fn alike(count: Size, life: Int) -> List<Int> { List.filled(count, life) }
 
 // Gerda's promise is 11 days, and her recent figure is 6. The batches have vases 1 to 50.
-pub fn usual_room() -> Cast {
+pub fn usual_room() -> TestRoom {
   room = empty_room()
   room.test_batches([alike(20, 11), alike(20, 11), [5, 6, 7, 7, 8], [4, 7, 7, 8, 9]])
   room

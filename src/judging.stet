@@ -42,7 +42,7 @@ export query round(user: User, db: State, now: Now) -> Round {
 // `date` is the day that the judge's screen showed, so a vote that arrives after midnight isn't
 // counted toward the next. A vote of none takes theirs back.
 export mutation vote(edit db: State, edit tx: Tx, number: Int, date: Date, vote: Vote?) {
-  claim if (old db).is_valid() { succeeds == (old db).may_cast(old tx, number, date) }
+  claim if (old db).vases_fit_day() { succeeds == (old db).may_cast(old tx, number, date) }
   claim if succeeds { db.has_only_cast(old db, (date, number, tx.user_id), vote) }
 
   // Nothing here discards the change.

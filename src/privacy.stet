@@ -38,8 +38,8 @@ pub fn overview_hides_others(
   claim result
 
   proof same_rows_are_found(one, other, user.id)
-  in_one = outcome(() => results.overview(user, one, asked_id))
-  in_other = outcome(() => results.overview(user, other, asked_id))
+  in_one = answer_to(() => results.overview(user, one, asked_id))
+  in_other = answer_to(() => results.overview(user, other, asked_id))
   proof_only(identical(in_one, in_other))
 }
 
@@ -58,8 +58,8 @@ pub fn report_hides_others(
   prove (one.label_of(batch)?.grower_id == user.id) == (other.label_of(batch)?.grower_id == user.id)
   prove one.day.counted_at(now) == other.day.counted_at(now)
   prove one.day.at(now) == other.day.at(now)
-  in_one = outcome(() => results.report(user, one, now, batch))
-  in_other = outcome(() => results.report(user, other, now, batch))
+  in_one = answer_to(() => results.report(user, one, now, batch))
+  in_other = answer_to(() => results.report(user, other, now, batch))
   proof_only(identical(in_one, in_other))
 }
 

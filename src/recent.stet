@@ -6,7 +6,7 @@ import ./promise
 import ./vase { Vase }
 
 // The recent batches hold at least this many finished vases.
-pub const enough_vases = 10
+pub const vases_for_a_figure = 10
 
 // As much of a vase as the figure depends on. Only one that has finished has a `life`.
 pub data Outcome { batch: Int, set_up_on: Date, life: Size?, is_standing: Bool, is_withdrawn: Bool }
@@ -57,10 +57,10 @@ pub fn recent_vases(vases: [Outcome]) -> List<Outcome> {
   complete = complete_vases(vases)
   batches = complete.filter(vase => vase.life is not none).map(vase => vase.batch).sorted()
   prove batches.size == reaching(complete, 0)
-  if batches.size < enough_vases { return [] }
+  if batches.size < vases_for_a_figure { return [] }
 
   // Counting back from the newest, this is the batch that the tenth finished vase is in.
-  oldest = batches[batches.size - enough_vases]
+  oldest = batches[batches.size - vases_for_a_figure]
   prove every batch: Int {
     finished_after(complete, batch) == batches.count(it => it > batch)
   }

@@ -4,7 +4,7 @@ import test_tabs { BrowserTab, css }
 import server/scenarios
 import ./account
 import ./helpers {
-  Cast, alike, details, empty_room, march, next_day, room_with, set_up, usual_room,
+  TestRoom, alike, details, empty_room, march, next_day, room_with, set_up, usual_room,
 }
 import ./main { play }
 import ./people { invited }
@@ -17,7 +17,7 @@ import ./judging
 
 // Has a judge keep each vase through the day that's given for it, and discard it on the next.
 // `lives` starts at vase 1, and any vase that it doesn't reach is left standing.
-fn run_test(room: Cast, lives: [Int]) {
+fn run_test(room: TestRoom, lives: [Int]) {
   for day in 0..=(lives.max() else 0) + 1 {
     words = lives.map(life => if day <= life { "k" } else if day == life + 1 { "d" } else { "-" })
     room.vote(words.join(" "))
@@ -479,7 +479,7 @@ test "a report is the same whichever judge named which flaw" with scenarios {
 // ## Recent batches
 
 // Gerda's card and her report, and the keeper's view of each.
-fn wherever_promised(room: Cast) -> List<BrowserTab> {
+fn wherever_promised(room: TestRoom) -> List<BrowserTab> {
   [
     room.gerda.open_tab("/results"),
     room.gerda.open_tab("/results/1"),

@@ -49,7 +49,7 @@ fn State.certificates_once_reviewed(self, crops: [Crop]) -> Certificates {
 fn State.valid_at_stake(self, crops: [Crop], now: Moment) -> List<(Text, Certificate)> {
   claim every code: Text {
     result.any(it => it.0 == code)
-      == (@is_valid_at(code, now) and crops.any(crop => @is_due_to_end(code, crop)))
+      == (@has_valid_certificate(code, now) and crops.any(crop => @is_due_to_end(code, crop)))
   }
 
   today = @day.at(now).date

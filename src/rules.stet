@@ -215,8 +215,8 @@ pub State is saved_state.Stored {
     )
     proved require kept_days
 
-    proof stays_valid(before, after)
-    proved require if before.is_valid() and checks.have_passed() { after.is_valid() }
+    proof vases_still_fit(before, after)
+    proved require if before.vases_fit_day() and checks.have_passed() { after.vases_fit_day() }
   }
 }
 
@@ -457,13 +457,13 @@ fn vases_have_batches(before: State, after: State) -> Bool {
 // ## The vases and the room's day
 
 // A vase that had a reading for a day that's still open would have that day's votes ignored.
-pub spec fn State.is_valid(self) -> Bool {
+pub spec fn State.vases_fit_day(self) -> Bool {
   every number: Int {
     if @vases.row(number) is some(vase) { fits_day(vase, @day) }
   }
 }
 
-pub proof fn new_state_is_valid() { claim State {}.is_valid() }
+pub proof fn new_state_fits_day() { claim State {}.vases_fit_day() }
 
 fn fits_day(vase: Vase, room_day: Day) -> Bool {
   today = vase.day_on(room_day.date)
@@ -483,11 +483,11 @@ fn records_are_of_closed_days(before: State, after: State) -> Bool {
     })
 }
 
-proof fn stays_valid(before: State, after: State) {
+proof fn vases_still_fit(before: State, after: State) {
   claim if after.vases.has_same_origin(before.vases)
-      and before.is_valid()
+      and before.vases_fit_day()
       and records_are_of_closed_days(before, after) {
-    after.is_valid()
+    after.vases_fit_day()
   }
 
   // A vase that wasn't changed still fits, since the room's day only moves forward.

@@ -144,7 +144,7 @@ spec fn State.certificates_dated(self, grower_id: Str, date: Date) -> SpecMap<Te
     .filter((_, it) => it.grower_id == grower_id and it.statement.date == date)
 }
 
-pub spec fn State.is_valid_at(self, code: Text, now: Moment) -> Bool {
+pub spec fn State.has_valid_certificate(self, code: Text, now: Moment) -> Bool {
   @certificates.row(code) is some(issued) and issued.is_valid_on(@day.at(now).date)
 }
 

@@ -5,7 +5,7 @@ import time { Date }
 import server/scenarios { Reply, TestClient, kill, move_clock, start, wait }
 import ./batch
 import ./closing { Closing }
-import ./helpers { Cast, jump, march, next_day, room_with, set_up, signed_in_again }
+import ./helpers { TestRoom, jump, march, next_day, room_with, set_up, signed_in_again }
 import ./judging
 import ./main { play }
 import ./results
@@ -15,7 +15,7 @@ import ./batches
 
 const april_1 = Date { year: 2027, month: 4, day: 1 }
 
-fn round_day(room: Cast) -> (Date, Bool) {
+fn round_day(room: TestRoom) -> (Date, Bool) {
   round = room.judges[0].send(Server.judging.round())
   (round.date, round.is_closed)
 }
@@ -199,7 +199,7 @@ fn Calendar.set_clock(edit self, day: Int) {
 
 // Takes the step both on the server and in the model, and expects them to agree on whether it's
 // allowed.
-fn Calendar.follow(edit self, room: Cast, step: Step, spare_vase: Int) {
+fn Calendar.follow(edit self, room: TestRoom, step: Step, spare_vase: Int) {
   (jan, keeper, is_on_time) = (room.judges[0], room.keeper, @clock >= @latest())
   match step {
     :clock_shows(day) => {

@@ -6,7 +6,7 @@ import ./layout { Shell }
 import ./words
 
 // With fewer finished vases than this, none may fall short, so the promise is just the worst life.
-const enough_vases = 5
+const vases_for_a_settled_promise = 5
 
 view ResultsScreen() at "/results" in Shell {
   live overview = await Server.results.overview(none)
@@ -46,7 +46,7 @@ pub view VarietyCards(varieties: List<Summary>) {
 }
 
 pub view Promise(variety: Summary) {
-  live is_early = 0 < variety.finished < enough_vases
+  live is_early = 0 < variety.finished < vases_for_a_settled_promise
 
   <div class="promise">
     if variety.promise is some(days) {

@@ -4,18 +4,18 @@ import server/request_search
 import server/scenarios { TestClient, anonymous }
 import server/two_worlds
 import ../share/flowers { Flower }
-import ./account { signed_in }
+import ./account_helpers { id_of, invited, signed_in }
+import ./batch
+import ./batches { Details }
 import ./certificate { Variety }
 import ./certificates { avalanche, certify }
+import ./growers
 import ./helpers { alike, details, empty_room, march, next_day, room_with, set_up }
 import ./judging
 import ./main { play }
-import ./people { id_of, invited }
+import ./people
 import ./results
 import ./vase { Vote }
-import ./batch
-import ./batches { Details }
-import ./growers
 
 // This fails if a grower can see or change what's another's, or use what's only for keepers. It
 // finds each export by itself.

@@ -1,10 +1,11 @@
 import tasks
 import test_tabs { css }
 import server/scenarios { wait }
-import ./helpers { TestRoom, details, march, next_day, room_with, set_up }
-import ./main { play }
-import ./people { id_of, invited }
+import ./account_helpers { id_of, invited }
+import ./helpers { TestRoom, details, is_saved, march, next_day, room_with, set_up }
 import ./judging
+import ./main { play }
+import ./people
 
 test "a batch shows each vase's closed days and its life" with scenarios, test_tabs {
   play(() => {
@@ -90,11 +91,11 @@ test "if a withdrawal races a vote to discard, just one of them is saved" with s
     (is_voted_out, is_withdrawn) = tasks.all(
       () => {
         wait(vote_delay)
-        room.judges[0].post_call(Server.judging.vote(1, march(1), :discard(none))).status() == 200
+        is_saved(room.judges[0].post_call(Server.judging.vote(1, march(1), :discard(none))))
       },
       () => {
         wait(withdrawal_delay)
-        room.keeper.post_call(Server.batch.withdraw(1, "Knocked over")).status() == 200
+        is_saved(room.keeper.post_call(Server.batch.withdraw(1, "Knocked over")))
       },
     )
 

@@ -1,11 +1,12 @@
 import tasks
 import test_tabs { css, wait }
 import server/scenarios { kill, start }
-import ./account { UserName, signed_in }
-import ./helpers { details, set_up }
-import ./main { play }
-import ./people { invited }
+import ./account { UserName }
+import ./account_helpers { invited, signed_in }
 import ./batch
+import ./helpers { set_up }
+import ./main { play }
+import ./people
 
 test "a new room has no batches, and only a keeper may look" with scenarios, test_tabs {
   play(() => {

@@ -2,13 +2,13 @@
 import calls { Edit, Seen }
 import tasks
 import server/scenarios { anonymous, kill, start, wait }
+import ./account_helpers { invited }
 import ./batch { AtStake }
 import ./batches { Details }
 import ./certificate { LaterResults, Variety }
 import ./certificates { Shown, avalanche, certify }
-import ./helpers { TestRoom, alike, details, empty_room, next_day, set_up }
+import ./helpers { TestRoom, alike, details, empty_room, next_day }
 import ./main { play }
-import ./people { invited }
 import ./recent { Sample, recent_by_hand }
 
 // Where a correction may put a batch. Only the first two are Gerda's Avalanche.

@@ -2,23 +2,23 @@ import tasks
 import test_tabs { BrowserTab, css, open_tab }
 import time { Date }
 import server/scenarios { TestClient, anonymous, becomes_true, kill, move_clock, start, wait }
+import ./account_helpers { invited, signed_in }
 import ./batch
 import ./batches { Details }
 import ./certificate { Grower }
 import ./closing
 import ./day
+import ./growers
 import ./helpers {
-  TestRoom, alike, details, empty_room, jump, next_day, signed_in_again, usual_room,
+  TestRoom, alike, details, empty_room, is_saved, jump, next_day, set_up, signed_in_again,
+  usual_room,
 }
 import ./judging
 import ./main { play }
-import ./people { invited }
+import ./people
 import ./recent { Figure }
 import ./results
 import ./room
-import ./growers
-import ./reset
-import ./account
 import ./vase { Vote }
 
 pub const avalanche = Variety { flower: :rose, name: "Avalanche" }
@@ -272,7 +272,7 @@ test "a weak batch ends a certificate once it's complete, and a strong one doesn
   play(() => {
     (room, codes) = certified_room()
     at_first = codes.map(shown_at)
-    _ = helpers.set_up(room.keeper, room.gerda_id, "Avalanche", 10)
+    _ = set_up(room.keeper, room.gerda_id, "Avalanche", 10)
     jump(5)
     for vase in 51..=60 { room.vote_on(vase, :keep) }
     next_day()
@@ -362,7 +362,7 @@ test "a correction ends a certificate if it takes away the strong batch that hid
 test "a fall ends a certificate even while a wrong clock has it looking expired" with scenarios {
   play(() => {
     (room, codes) = certified_room()
-    _ = helpers.set_up(room.keeper, room.gerda_id, "Avalanche", 3)
+    _ = set_up(room.keeper, room.gerda_id, "Avalanche", 3)
     for vase in 51..=53 { room.vote_on(vase, :discard(none)) }
     set_clock("2027-12-01")
     set_clock("2027-06-01")
@@ -373,7 +373,7 @@ test "a fall ends a certificate even while a wrong clock has it looking expired"
 // The day's votes will complete a weak batch 5, and batch 6 is strong but for one standing vase.
 fn about_to_fall() -> (TestRoom, List<Text>) {
   (room, codes) = certified_room()
-  _ = helpers.set_up(room.keeper, room.gerda_id, "Avalanche", 3)
+  _ = set_up(room.keeper, room.gerda_id, "Avalanche", 3)
   room.test_batches([alike(10, 12)], standing: 1)
   for vase in 51..=53 { room.vote_on(vase, :discard(none)) }
   (room, codes)
@@ -474,7 +474,7 @@ test "a warning names each grower whose certificates would end" with scenarios, 
   set_time_limit(2m)
   play(() => {
     (room, _) = room_with_aart()
-    _ = certify(account.signed_in("aart"), 5, batch: 5)
+    _ = certify(signed_in("aart"), 5, batch: 5)
     tab = room.keeper.open_tab("/batches/5/label")
     pick_grower(tab, "gerda")
     tab.click("Save")
@@ -521,11 +521,11 @@ test "if a certificate is issued as a correction is confirmed, just one of them 
     (is_issued, is_corrected) = tasks.all(
       () => {
         wait(issue_delay)
-        room.gerda.post_call(Server.certificates.issue(4, Seen.of(avalanche), 6)).status() == 200
+        is_saved(room.gerda.post_call(Server.certificates.issue(4, Seen.of(avalanche), 6)))
       },
       () => {
         wait(correction_delay)
-        room.keeper.post_call(correcting).status() == 200
+        is_saved(room.keeper.post_call(correcting))
       },
     )
 
@@ -546,9 +546,9 @@ test "later tests leave out other growers, other varieties and other flowers" wi
   play(() => {
     ((room, codes), (_, aart_id)) = (certified_room(), invited("aart"))
     expect later_at(codes) == [some((0, 0, 0)), some((0, 0, 0))]
-    _ = helpers.set_up(room.keeper, aart_id, "Avalanche", 10)
-    _ = helpers.set_up(room.keeper, room.gerda_id, "Red Naomi", 10)
-    _ = helpers.set_up(room.keeper, room.gerda_id, "Avalanche", 10, flower: :tulip)
+    _ = set_up(room.keeper, aart_id, "Avalanche", 10)
+    _ = set_up(room.keeper, room.gerda_id, "Red Naomi", 10)
+    _ = set_up(room.keeper, room.gerda_id, "Avalanche", 10, flower: :tulip)
     jump(12)
     for vote in [Vote.keep, :discard(none)] {
       for vase in 51..=80 { room.vote_on(vase, vote) }
@@ -767,7 +767,7 @@ test "later vases that were all withdrawn give no result, but are mentioned"
     with scenarios, test_tabs {
   play(() => {
     (room, codes) = certified_room()
-    _ = helpers.set_up(room.keeper, room.gerda_id, "Avalanche", 2)
+    _ = set_up(room.keeper, room.gerda_id, "Avalanche", 2)
     for vase in [51, 52] {
       room.keeper.send(Server.batch.withdraw(vase, "Knocked over"))
     }
@@ -819,7 +819,7 @@ test "a certificate prints on one A4 sheet with its link and its stamp, even wit
     room = empty_room()
     (is_grower_long, is_variety_long) = each((false, false), (false, true), (true, true))
     (grower, id) = if is_grower_long {
-      longest_named(room)
+      longest_named()
     } else {
       (copy room.gerda, copy room.gerda_id)
     }
@@ -847,16 +847,9 @@ fn expect_one_sheet(tab: BrowserTab) {
 }
 
 // A grower whose name and address are as long as they can be.
-fn longest_named(room: TestRoom) -> (TestClient, Text) {
-  local = "w".repeat(64)
-  email = "{local}@{"w".repeat(62)}.{"w".repeat(61)}.{"w".repeat(60)}.com"
-  since = scenarios.checkpoint()
-  id = room.keeper.send(Server.people.invite("W".repeat(100), email, :grower))
-  expect becomes_true(20s, () => not since.outgoing_calls("MAIL {email}").is_empty())
-  link = copy scenarios.last_as_reply(since.outgoing_calls("MAIL {email}")).body.lines()[0]
-  anonymous().send(Server.reset.set_password(link.cut('#').1 else "", "a-password"))
-  login = anonymous().post_call(Server.account.sign_in(email, "a-password"))
-  (scenarios.as_user(local).with_login(login), id)
+fn longest_named() -> (TestClient, Text) {
+  email = "{"w".repeat(64)}@{"w".repeat(62)}.{"w".repeat(61)}.{"w".repeat(60)}.com"
+  invited("W".repeat(100), email: email)
 }
 
 // ## The screens of the grower and the keeper
@@ -965,7 +958,7 @@ test "a report says why no certificate can be issued, and offers the keeper none
   play(() => {
     room = usual_room()
     expect room.keeper.open_tab("/results/1").count(css(".certify")) == 0
-    _ = helpers.set_up(room.keeper, room.gerda_id, "Red Naomi", 1)
+    _ = set_up(room.keeper, room.gerda_id, "Red Naomi", 1)
     tab = on_date(room, "2027-08-29").gerda.open_tab("/results/1")
     expect tab.has_text(css(".certify"), "set up more than 180 days ago")
     expect tab.count(css(".certify form")) == 0

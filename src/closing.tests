@@ -1,13 +1,14 @@
 import tasks
 import server/scenarios { kill, move_clock, power_loss, start, wait }
-import ./helpers { march, next_day, room_with }
-import ./main { play }
-import ./people { id_of }
-import ./results
+import ./account_helpers { id_of }
 import ./batch
+import ./helpers { is_saved, march, next_day, room_with }
 import ./judging
-import ./vase { Vote }
+import ./main { play }
+import ./people
+import ./results
 import ./room
+import ./vase { Vote }
 
 test "closing ends the vases that most of their voters would discard, and no others"
     with scenarios {
@@ -99,16 +100,17 @@ test "a vote that races the closing is either counted or refused" with scenarios
     room = room_with(1)
     room.vote("d--")
     delay = each(0ms, 1ms, 50ms)
+    closing = Server.closing.close_day(Seen.of(Closing { date: march(1), ending: [1] }))
     (is_counted, is_closed) = simulate(
       only: [],
       () => tasks.all(
         () => {
           wait(1ms)
-          room.judges[1].post_call(Server.judging.vote(1, march(1), :keep)).status() == 200
+          is_saved(room.judges[1].post_call(Server.judging.vote(1, march(1), :keep)))
         },
         () => {
           wait(delay)
-          not (room.close(1, [1]) fails _)
+          is_saved(room.keeper.post_call(closing))
         },
       ),
     )

@@ -6,7 +6,8 @@
 import calls { Edit, Seen }
 import test_tabs { css, open_tab }
 import server/scenarios { anonymous, checkpoint, kill, move_clock, start, wait, write_file }
-import ./account { mailed_code, sign_in_by_form, signed_in }
+import ./account
+import ./account_helpers { accept, id_of, mailed_code, sign_in_by_form, signed_in }
 import ./batch
 import ./batches { Details }
 import ./certificate { Variety }
@@ -14,9 +15,9 @@ import ./certificates
 import ./helpers { march, next_day }
 import ./judging
 import ./main { play }
+import ./people
 import ./reset
 import ./results
-import ./people
 
 const journal: [u8] = embed "earlier_release.journal"
 
@@ -61,7 +62,7 @@ test "a keeper who already has a batch stays one, but can't be made an admin" wi
   play(() => {
     start_on_earlier_store()
     (admin, kees) = (signed_in("admin"), signed_in("kees"))
-    expect admin.send(Server.people.set_role(people.id_of(admin, "kees"), :admin)) fails e
+    expect admin.send(Server.people.set_role(id_of(admin, "kees"), :admin)) fails e
       and e.message.contains("since they have a batch")
     expect kees.send(Server.account.me()).role is :keeper
     expect kees.send(Server.batch.get(3)).grower == "kees"
@@ -83,7 +84,7 @@ test "an invited keeper who has a batch doesn't block an admin's removal, and jo
 
     since = checkpoint()
     anonymous().send(Server.reset.send_link("piet@example.com"))
-    anonymous().send(Server.reset.set_password(mailed_code("piet", since), "a-password"))
+    expect accept(mailed_code("piet@example.com", since))
     piet = signed_in("piet")
     expect piet.send(Server.account.me()).role is :grower
     expect piet.send(Server.results.report(1)).grower == "Piet"

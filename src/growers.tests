@@ -1,8 +1,8 @@
 import test_tabs { css }
 import server/scenarios
+import ./account_helpers { invited }
 import ./helpers { next_day, room_with, set_up }
 import ./main { play }
-import ./people { invited }
 
 test "a keeper lists the growers, and opens one's promises" with scenarios, test_tabs {
   play(() => {

@@ -1,16 +1,21 @@
 // Helpers for the scenes that need a room with people and vases in it.
 import calls { Seen }
 import time { Date }
-import server/scenarios { TestClient, move_clock, wait }
+import server/scenarios { Reply, TestClient, move_clock, wait }
 import ../share/flowers { Flower }
-import ./account { signed_in }
+import ./account_helpers { invited, signed_in }
+import ./batch
 import ./batches { Details }
 import ./closing { Closing }
-import ./people { invited }
+import ./judging
 import ./state { VarietyName, VaseCount }
 import ./vase { Vote }
-import ./judging
-import ./batch
+
+// Whether a call was saved or refused. A crash or a broken rule gives 500, and fails the test.
+pub fn is_saved(reply: Reply) -> Bool {
+  expect reply.status() < 500
+  reply.status() == 200
+}
 
 pub fn details(grower_id: Str, variety: VarietyName, flower: Flower = :rose) -> Details {
   Details { grower_id, flower, variety, lot: "" }

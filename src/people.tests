@@ -1,30 +1,18 @@
 import calls { Edit }
 import tasks
 import test_tabs { becomes_true, css }
-import server/scenarios { Reply, TestClient, anonymous, checkpoint, wait }
-import ./account { mailed_code, signed_in }
+import server/scenarios { TestClient, anonymous, checkpoint, wait }
+import ./account
+import ./account_helpers { accept, id_of, invite, invited, mailed_code, signed_in }
 import ./batch
-import ./helpers { details, room_with, set_up }
+import ./batches
+import ./helpers { details, is_saved, room_with, set_up }
 import ./judging
-import ./results
 import ./main { play }
 import ./people
 import ./reset
+import ./results
 import ./roles { Role }
-import ./batches
-
-// Returns someone whom the admin has invited, and their account's id.
-pub fn invited(name: Str, role: Role = :grower) -> (TestClient, Text) {
-  (admin, since) = (signed_in("admin"), checkpoint())
-  id = admin.send(Server.people.invite(name, "{name}@example.com", role))
-  anonymous().send(Server.reset.set_password(mailed_code(name, since), "a-password"))
-  (signed_in(name), id)
-}
-
-pub fn id_of(staff: TestClient, name: Str) -> Text {
-  everyone = staff.send(Server.people.list())
-  copy (everyone.first_where(it => it.email == "{name}@example.com") else panic("not listed")).id
-}
 
 test "an admin invites someone as a keeper, demotes them, and disables them"
     with scenarios, test_tabs {
@@ -35,7 +23,7 @@ test "an admin invites someone as a keeper, demotes them, and disables them"
     office.type("Their email", "ann@example.com")
     office.type("Their role", "Keeper")
     office.click("Send invitation")
-    anonymous().send(Server.reset.set_password(mailed_code("ann", since), "a-password"))
+    expect accept(mailed_code("ann@example.com", since))
 
     ann = signed_in("ann")
     expect ann.send(Server.people.list()).size == 2
@@ -154,16 +142,15 @@ test "inviting a grower who has a batch again as a keeper is refused, and change
     with scenarios {
   play(() => {
     (admin, since) = (signed_in("admin"), checkpoint())
-    piet = admin.send(Server.people.invite("Piet", "piet@example.com", :grower))
-    code = mailed_code("piet", since)
-    _ = set_up(admin, piet, "Avalanche", 1)
+    piet = invite(admin, "Piet", :grower)
+    _ = set_up(admin, piet.id, "Avalanche", 1)
     everyone = admin.send(Server.people.list())
 
     again = Server.people.invite("Pieter", "Piet@example.com", each(Role.keeper, Role.admin))
     expect admin.send(again) fails e and e.message == has_batch
     wait(1m)
     expect admin.send(Server.people.list()) == everyone and since.outgoing_calls("MAIL").size == 1
-    anonymous().send(Server.reset.set_password(code, "a-password"))
+    expect accept(piet.code)
     expect signed_in("piet").send(Server.account.me()).role is :grower
   })
 }
@@ -185,32 +172,30 @@ test "an admin is warned before a judge is shown the growers" with scenarios, te
 
 test "a withdrawn invitation ends its link, and frees its address" with scenarios, test_tabs {
   play(() => {
-    (admin, since) = (signed_in("admin"), checkpoint())
-    first_id = admin.send(Server.people.invite("Ann", "ann@example.com", :keeper))
-    code = mailed_code("ann", since)
+    admin = signed_in("admin")
+    first = invite(admin, "Ann", :keeper)
     office = admin.open_tab("/people")
     office.click("Change ann@example.com")
     office.click("Withdraw invitation")
     expect admin.send(Server.people.list()).map(person => person.email) == ["admin@example.com"]
-    expect anonymous().send(Server.reset.set_password(code, "a-password")) fails _
-    expect admin.send(Server.results.overview(first_id)) fails e and e.kind is :not_found
+    expect not accept(first.code)
+    expect admin.send(Server.results.overview(first.id)) fails e and e.kind is :not_found
 
     // She never signed in as a keeper, so she has seen no grower.
     (ann, id) = invited("ann", :judge)
-    expect id != first_id and ann.send(Server.judging.round()).vases.is_empty()
+    expect id != first.id and ann.send(Server.judging.round()).vases.is_empty()
   })
 }
 
 test "an invitation that's accepted as it's withdrawn ends in just one way" with scenarios {
   play(() => {
-    (admin, since) = (signed_in("admin"), checkpoint())
-    id = admin.send(Server.people.invite("Ann", "ann@example.com", :keeper))
-    (code, delay) = (mailed_code("ann", since), each(0ms, 1ms, 1s))
+    admin = signed_in("admin")
+    (ann, delay) = (invite(admin, "Ann", :keeper), each(0ms, 1ms, 1s))
     (is_accepted, is_withdrawn) = tasks.all(
-      () => is_saved(anonymous().post_call(Server.reset.set_password(code, "a-password"))),
+      () => accept(ann.code),
       () => {
         wait(delay)
-        is_saved(admin.post_call(Server.people.withdraw(id)))
+        is_saved(admin.post_call(Server.people.withdraw(ann.id)))
       },
     )
 
@@ -257,24 +242,13 @@ test "if two admins demote each other at once, one is left" with scenarios {
 
 // ## Removing an admin
 
-// Returns the id of someone who hasn't accepted yet, and the code in their link.
-fn invite_by(staff: TestClient, name: Str, role: Role) -> (Text, Text) {
-  since = checkpoint()
-  id = staff.send(Server.people.invite(name, "{name.lower_ascii()}@example.com", role))
-  (id, mailed_code(name, since))
-}
-
-fn accept(code: Str) -> Bool {
-  is_saved(anonymous().post_call(Server.reset.set_password(code, "a-password")))
-}
-
 test "removing an admin withdraws the invitations of keepers and admins, and says whose"
     with scenarios, test_tabs {
   set_time_limit(2m)
   play(() => {
     (admin, (kees, kees_id)) = (signed_in("admin"), invited("kees", :admin))
-    withdrawn = [invite_by(kees, "kees2", :admin).1, invite_by(admin, "Ann", :keeper).1]
-    kept = [invite_by(admin, "Piet", :grower).1, invite_by(admin, "Jan", :judge).1]
+    withdrawn = [invite(kees, "kees2", :admin).code, invite(admin, "Ann", :keeper).code]
+    kept = [invite(admin, "Piet", :grower).code, invite(admin, "Jan", :judge).code]
     office = admin.open_tab("/people")
 
     // Once he's a keeper, this search hides the row whose menu was used.
@@ -309,17 +283,17 @@ test "an invitation goes by the role that it has now, and only an admin's remova
     with scenarios {
   play(() => {
     (admin, (kees, kees_id)) = (signed_in("admin"), invited("kees", :admin))
-    (kees2_id, code) = invite_by(kees, "kees2", :grower)
-    _ = kees.send(Server.people.set_role(kees2_id, :admin))
-    others = [invited("bo", :keeper).1, invited("jan", :judge).1, invite_by(admin, "cy", :admin).0]
+    kees2 = invite(kees, "kees2", :grower)
+    _ = kees.send(Server.people.set_role(kees2.id, :admin))
+    others = [invited("bo", :keeper).1, invited("jan", :judge).1, invite(admin, "cy", :admin).id]
     for id in others {
       expect is_saved(admin.post_call(Server.people.set_disabled(id, true)))
     }
 
-    expect id_of(admin, "kees2") == kees2_id
+    expect id_of(admin, "kees2") == kees2.id
 
     expect is_saved(admin.post_call(Server.people.set_disabled(kees_id, true)))
-    expect not accept(code)
+    expect not accept(kees2.code)
     expect admin.send(Server.people.list()).map(it => it.name) == ["Admin", "kees", "bo", "jan"]
   })
 }
@@ -330,7 +304,7 @@ test "demoting an admin who is already disabled withdraws the invitations sent s
   play(() => {
     (admin, (_, kees_id)) = (signed_in("admin"), invited("kees", :admin))
     _ = admin.send(Server.people.set_disabled(kees_id, true))
-    codes = [invite_by(admin, "Ann", :keeper).1, invite_by(admin, "Piet", :grower).1]
+    codes = [invite(admin, "Ann", :keeper).code, invite(admin, "Piet", :grower).code]
     office = admin.open_tab("/people")
     office.click("Change kees@example.com")
     office.click("Make grower")
@@ -349,7 +323,7 @@ fn act(admin: TestClient, name: Str, action: Action, edit codes: Map<Text, Text>
   match action {
     :invite(role) => {
       is_sent = is_saved(admin.post_call(Server.people.invite(name, email, role)))
-      if is_sent { codes[email] = mailed_code(name, since) }
+      if is_sent { codes[email] = mailed_code(email, since) }
       is_sent
     }
     :accept => accept(codes.get(email) else "")
@@ -393,7 +367,7 @@ test "only an admin's removal touches others, and no link that waited then makes
 test "an admin who invites and accepts as he's removed leaves no link that works" with scenarios {
   play(() => {
     (admin, (kees, kees_id)) = (signed_in("admin"), invited("kees", :admin))
-    (code, delay) = (invite_by(kees, "kees2", :admin).1, each(0ms, 1ms, 1s))
+    (code, delay) = (invite(kees, "kees2", :admin).code, each(0ms, 1ms, 1s))
     removal = each(Action.disable, :set_role(:keeper))
     (is_accepted, _, is_removed) = simulate(
       only: [],
@@ -474,7 +448,7 @@ fn Office.follow(edit self, step: Step) {
     :ask_for_link => {
       wait(1h)  // so that she isn't asking too often
       anonymous().send(Server.reset.send_link("ann@example.com"))
-      (@code, @is_code_live) = (mailed_code("ann", since), true)
+      (@code, @is_code_live) = (mailed_code("ann@example.com", since), true)
     }
     :withdraw => {
       is_allowed = not ann.has_password and ann.batches.is_empty()
@@ -511,18 +485,12 @@ fn Office.invite(edit self, role: Role) {
     == is_allowed
   if not is_allowed { return }
   ann.id = id_of(@admin, "ann")
-  (@ann, @code, @is_code_live) = (some(ann), mailed_code("ann", since), true)
+  (@ann, @code, @is_code_live) = (some(ann), mailed_code("ann@example.com", since), true)
 }
 
 fn move_batch(keeper: TestClient, batch: Int, from_id: Str, to_id: Str) -> Bool {
   change = Edit.of(details(from_id, "Avalanche"), details(to_id, "Avalanche"))
   is_saved(keeper.post_call(Server.batch.correct(batch, change)))
-}
-
-// A broken rule gives 500, which isn't a refusal.
-fn is_saved(reply: Reply) -> Bool {
-  expect reply.status() < 500
-  reply.status() == 200
 }
 
 test "whatever is done to an account, nobody who knows the growers gets onto the panel" (

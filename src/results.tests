@@ -2,18 +2,18 @@ import calls { Edit }
 import tasks
 import test_tabs { BrowserTab, css }
 import server/scenarios
-import ./account
+import ./account_helpers { invited, signed_in }
+import ./batch
+import ./batches { Details }
 import ./helpers {
-  TestRoom, alike, details, empty_room, march, next_day, room_with, set_up, usual_room,
+  TestRoom, alike, details, empty_room, is_saved, jump, march, next_day, room_with, set_up,
+  signed_in_again, usual_room,
 }
+import ./judging
 import ./main { play }
-import ./people { invited }
 import ./room
 import ./state { VarietyName }
 import ./vase { Vote }
-import ./batch
-import ./batches { Details }
-import ./judging
 
 // Has a judge keep each vase through the day that's given for it, and discard it on the next.
 // `lives` starts at vase 1, and any vase that it doesn't reach is left standing.
@@ -225,15 +225,15 @@ test "if two keepers move a batch at once, it goes to just one grower" with scen
     (room, (kees, _)) = (room_with(1), invited("kees", :keeper))
     (keepers, growers) = ([copy room.keeper, kees], [invited("aart"), invited("bo")])
     was = details(room.gerda_id, "Avalanche")
-    is_saved = simulate(only: [], () => tasks.map_index(2, i => {
+    has_won = simulate(only: [], () => tasks.map_index(2, i => {
       change = Edit.of(was, details(growers[i].1, "Avalanche"))
-      keepers[i].post_call(Server.batch.correct(1, change)).status() == 200
+      is_saved(keepers[i].post_call(Server.batch.correct(1, change)))
     }))
 
-    expect is_saved[0] != is_saved[1]
+    expect has_won[0] != has_won[1]
     expect room.gerda.send(Server.results.overview(none)).varieties.is_empty()
     for i, (grower, _) in growers {
-      expect grower.send(Server.results.overview(none)).varieties.size == Int(is_saved[i])
+      expect grower.send(Server.results.overview(none)).varieties.size == Int(has_won[i])
     }
   })
 }
@@ -273,8 +273,8 @@ test "the chart's label is in view and clear of every count, even on a phone"
     room = usual_room()
 
     // With a long life, the chart is wider than a phone.
-    if each(false, true) { helpers.signed_in_again(room).test_batches([alike(1, 25)]) }
-    tab = helpers.signed_in_again(room).gerda.open_tab("/results/1")
+    if each(false, true) { signed_in_again(room).test_batches([alike(1, 25)]) }
+    tab = signed_in_again(room).gerda.open_tab("/results/1")
     for width in [320, 390, 1280] {
       tab.resize(width, 800)
       label = tab.bounding_box(css(".threshold span", text: "4 in 5"))
@@ -322,14 +322,14 @@ test "the chart's numbers stand apart, for any number of digits and any width of
     (count, life) = each((8, 3), (8, 120), (88, 20), (104, 20), (1008, 20))
     for _ in 0..count / 8 { _ = set_up(room.keeper, room.gerda_id, "Avalanche", 8) }
     for (days, vote) in [(life, Vote.keep), (1, :discard(none))] {
-      helpers.jump(days)
-      jan = account.signed_in("jan")
+      jump(days)
+      jan = signed_in("jan")
       date = jan.send(Server.judging.round()).date
       for number in 1..=count { jan.send(Server.judging.vote(number, date, vote)) }
     }
 
     next_day()
-    tab = account.signed_in("gerda").open_tab("/results/1")
+    tab = signed_in("gerda").open_tab("/results/1")
     expect tab.texts(css(".day .count")) == List.filled(life + 1, Text("{count}")) + ["0"]
     for width in [320, 390, 800, 1280] {
       tab.resize(width, 800)

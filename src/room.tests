@@ -1,9 +1,9 @@
 import test_tabs { BrowserTab, css, wait }
 import server/scenarios { move_clock }
-import ./account { signed_in }
+import ./account_helpers { id_of, signed_in }
 import ./helpers { next_day, room_with, set_up }
 import ./main { play }
-import ./people { id_of }
+import ./people
 
 fn figures(tab: BrowserTab) -> List<Text> { tab.texts(css(".stats dd")) }
 

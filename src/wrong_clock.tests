@@ -4,14 +4,16 @@ import tasks
 import time { Date }
 import server/scenarios { Reply, TestClient, kill, move_clock, start, wait }
 import ./batch
+import ./batches
 import ./closing { Closing }
-import ./helpers { TestRoom, jump, march, next_day, room_with, set_up, signed_in_again }
+import ./helpers {
+  TestRoom, details, is_saved, jump, march, next_day, room_with, set_up, signed_in_again,
+}
 import ./judging
 import ./main { play }
 import ./results
-import ./vase { Vote }
 import ./room
-import ./batches
+import ./vase { Vote }
 
 const april_1 = Date { year: 2027, month: 4, day: 1 }
 
@@ -101,7 +103,7 @@ test "after a vote under a wrong clock, the room waits, and gives both dates" wi
     (jan, keeper, date) = (room.judges[0], room.keeper, each(march(3), april_1))
     refusals = [
       jan.post_call(Server.judging.vote(2, date, :keep)),
-      keeper.post_call(Server.batches.set_up(helpers.details(room.gerda_id, "Red Naomi"), 1)),
+      keeper.post_call(Server.batches.set_up(details(room.gerda_id, "Red Naomi"), 1)),
       keeper.post_call(Server.batch.withdraw(2, "Knocked over")),
       keeper.post_call(Server.closing.close_day(Seen.of(Closing { date, ending: [] }))),
     ]
@@ -147,7 +149,7 @@ test "votes that race a jump of the clock are each either counted or refused" wi
       () => tasks.all(
         () => tasks.map_index(3, i => {
           wait(2s * i)
-          room.judges[i].post_call(Server.judging.vote(1, march(1), :keep)).status() == 200
+          is_saved(room.judges[i].post_call(Server.judging.vote(1, march(1), :keep)))
         }),
         () => {
           wait(delay)
@@ -217,7 +219,7 @@ fn Calendar.follow(edit self, room: TestRoom, step: Step, spare_vase: Int) {
     :keep_on(day) => @vote(jan, day, :keep)
     :take_back => @vote(jan, @clock, none)
     :set_up => {
-      setting_up = Server.batches.set_up(helpers.details(room.gerda_id, "Red Naomi"), 1)
+      setting_up = Server.batches.set_up(details(room.gerda_id, "Red Naomi"), 1)
       @record(keeper.post_call(setting_up), is_on_time)
     }
     :withdraw => @record(keeper.post_call(Server.batch.withdraw(spare_vase, "Fell")), is_on_time)

@@ -10,12 +10,13 @@ import ./batches { Details }
 import ./certificate { Variety }
 import ./certificates { avalanche, certify }
 import ./growers
-import ./helpers { alike, details, empty_room, march, next_day, room_with, set_up }
+import ./helpers {
+  alike, correct, details, empty_room, label_of, live_out, march, next_day, room_with, set_up,
+}
 import ./judging
 import ./main { play }
 import ./people
 import ./results
-import ./vase { Vote }
 
 // This fails if a grower can see or change what's another's, or use what's only for keepers. It
 // finds each export by itself.
@@ -155,7 +156,8 @@ const not_for_judges = """
   """
 
 // This is called for each of two users, on one server. If the test can't make an export work, it
-// prints a line to add here, and a release waits for that.
+// prints a line to add here, and a release waits for that. The set-up's corrections give `was`,
+// since if they read the label first, the test says that it can no longer try them as outsiders.
 fn set_up_users(name: Str) -> Customer {
   (user, signed_out, admin) = (invited(name).0, invited("old-{name}").0, signed_in("admin"))
   expect signed_out.post("/_calls/sign_out", "").status() == 204
@@ -165,7 +167,7 @@ fn set_up_users(name: Str) -> Customer {
   _ = set_up(admin, id_of(admin, name), "{name}'s rose", 2)
   _ = user.send(Server.results.overview(id_of(admin, name)))
   mistake = set_up(admin, id_of(admin, name), "{name}'s tulip", 1, flower: :tulip)
-  admin.send(Server.batch.delete(mistake, Seen.of(admin.send(Server.batch.get(mistake)).details)))
+  admin.send(Server.batch.delete(mistake, Seen.of(label_of(admin, mistake))))
   _ = admin.send(Server.people.set_role(invited("new-{name}").1, :judge))
 
   move_a_batch(admin, name)
@@ -193,13 +195,7 @@ fn certify_a_batch(keeper: TestClient, judge: TestClient, grower: TestClient, na
   variety = Variety { flower: :lily, name: "{name}'s lily" }
   batch = set_up(keeper, id_of(keeper, name), variety.name, 10, flower: :lily)
   vases = copy keeper.send(Server.batch.get(batch)).vases
-  for vote in [Vote.keep, :discard(none)] {
-    next_day()
-    date = judge.send(Server.judging.round()).date
-    for vase in vases { judge.send(Server.judging.vote(vase.number, date, vote)) }
-  }
-
-  next_day()
+  live_out(judge, Map.of(vases, vase => (vase.number, 1)))
   codes = [1, 1].map(days => grower.send(Server.certificates.issue(batch, Seen.of(variety), days)))
   _ = grower.send(Server.certificates.open(codes[0]))
   grower.send(Server.certificates.revoke(codes[1]))
@@ -212,8 +208,7 @@ fn set_up_with_every_flower(name: Str) -> Customer {
   for flower in Flower.all {
     batch = set_up(admin, grower_id, "Mistake", 1, flower: flower)
     was = details(grower_id, "Mistake", flower: flower)
-    change = Edit.of(was, Details { ..was, lot: "W09" })
-    _ = admin.send(Server.batch.correct(batch, change, warned: ["one", "other"]))
+    correct(admin, batch, Details { ..was, lot: "W09" }, warned: ["one", "other"], was: was)
   }
 
   set_up_users(name)
@@ -226,8 +221,8 @@ fn move_a_batch(keeper: TestClient, name: Str) {
   right_id = keeper.send(Server.people.invite("right-{name}", "right-{name}@example.com", :grower))
   (right, wrong) = (details(right_id, "Avalanche"), details(wrong_id, "Avalanche"))
   batch = set_up(keeper, right_id, "Avalanche", 1)
-  _ = keeper.send(Server.batch.correct(batch, Edit.of(right, wrong)))
-  _ = keeper.send(Server.batch.correct(batch, Edit.of(wrong, right)))
+  correct(keeper, batch, wrong, was: right)
+  correct(keeper, batch, right, was: wrong)
   keeper.send(
     Server.people.withdraw(
       keeper.send(Server.people.invite("late-{name}", "late-{name}@example.com", :grower))

@@ -2,7 +2,9 @@ import tasks
 import test_tabs { css }
 import server/scenarios { wait }
 import ./account_helpers { id_of, invited }
-import ./helpers { TestRoom, details, is_saved, march, next_day, room_with, set_up }
+import ./helpers {
+  correct, correction, details, is_saved, label_of, march, next_day, room_with, set_up,
+}
 import ./judging
 import ./main { play }
 import ./people
@@ -124,23 +126,20 @@ test "a correction can't undo another keeper's, or give the batch to a judge" wi
   play(() => {
     (room, (_, aart)) = (room_with(1), invited("aart"))
     first = details(room.gerda_id, "Avalanche")
-    to_judge = Edit.of(first, details(id_of(room.keeper, "jan"), "Avalanche"))
-    expect room.keeper.send(Server.batch.correct(1, to_judge)) fails e
+    expect correct(room.keeper, 1, details(id_of(room.keeper, "jan"), "Avalanche")) fails e
       and e.message == "That person isn't one of the room's growers."
 
-    _ = room.keeper.send(Server.batch.correct(1, Edit.of(first, details(aart, "Avalanche"))))
-    stale = Edit.of(first, details(room.gerda_id, "Red Naomi"))
-    expect room.keeper.send(Server.batch.correct(1, stale)) fails _
+    stale = correction(room.keeper, 1, details(room.gerda_id, "Red Naomi"))
+    correct(room.keeper, 1, details(aart, "Avalanche"))
+    expect room.keeper.send(stale) fails _
     expect room.keeper.send(Server.batch.delete(1, Seen.of(first))) fails _
-    expect room.keeper.send(Server.batch.get(1)).details == details(aart, "Avalanche")
+    expect label_of(room.keeper, 1) == details(aart, "Avalanche")
   })
 }
 
-// Corrects everything on the label of one of Gerda's batches of Avalanche.
-fn give(room: TestRoom, batch: Int, grower_id: Str) {
-  wanted = Details { ..details(grower_id, "Strong Gold", flower: :tulip), lot: "W09" }
-  change = Edit.of(details(room.gerda_id, "Avalanche"), wanted)
-  _ = room.keeper.send(Server.batch.correct(batch, change))
+// Nothing on this label is as it is on one of Gerda's batches of Avalanche.
+fn tulips_of(grower_id: Str) -> Details {
+  Details { ..details(grower_id, "Strong Gold", flower: :tulip), lot: "W09" }
 }
 
 const has_voted = "They can't be given this batch, since they voted on one of its vases."
@@ -157,10 +156,10 @@ test "a former judge can't be given a batch that they voted on, unless they took
     _ = room.keeper.send(Server.people.set_role(jan, :grower))
     for _ in 0..each(0, 7) { next_day() }
 
-    expect give(room, 1, jan) fails e and e.message == has_voted
-    expect room.keeper.send(Server.batch.get(1)).details == details(room.gerda_id, "Avalanche")
+    expect correct(room.keeper, 1, tulips_of(jan)) fails e and e.message == has_voted
+    expect label_of(room.keeper, 1) == details(room.gerda_id, "Avalanche")
     expect room.keeper.send(Server.people.list()).any(it => it.id == jan and it.may_judge)
-    give(room, 2, jan)
+    correct(room.keeper, 2, tulips_of(jan))
     expect room.keeper.send(Server.batch.get(2)).grower == "jan"
   })
 }
@@ -175,7 +174,7 @@ test "a vote bars its judge from a batch even if a withdrawal kept it from being
     _ = set_up(room.keeper, room.gerda_id, "Red Naomi", 1)
     jan = id_of(room.keeper, "jan")
     _ = room.keeper.send(Server.people.set_role(jan, :grower))
-    expect give(room, 1, jan) fails e and e.message == has_voted
+    expect correct(room.keeper, 1, tulips_of(jan)) fails e and e.message == has_voted
   })
 }
 

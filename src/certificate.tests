@@ -1,6 +1,5 @@
+import ./helpers { date_of }
 import ./recent { Sample, alike, vases_of }
-
-fn date_of(text: Str) -> Date { Date.parse(text) else panic("no such date") }
 
 fn issued(days: Int, batches: [Sample], on: Str = "2027-06-01") -> Certificate {
   request = Request {

@@ -7,7 +7,7 @@ import ./batch { AtStake }
 import ./batches { Details }
 import ./certificate { LaterResults, Variety }
 import ./certificates { Shown, avalanche, certify }
-import ./helpers { TestRoom, alike, details, empty_room, next_day }
+import ./helpers { TestRoom, alike, correct, details, empty_room, next_day }
 import ./main { play }
 import ./recent { Sample, recent_by_hand }
 
@@ -87,19 +87,16 @@ fn Model.valid_codes(self) -> List<Text> {
   @issued.filter(it => it.shown.is_valid).map(it => copy it.code)
 }
 
-// `ending` has the valid certificates that this correction should end. It's only saved once the
+// `ending` has the valid certificates that this correction should end. It's refused until the
 // keeper has been warned of them all.
-fn correct(room: TestRoom, batch: Int, was: Details, now: Details, ending: List<Text>) {
+fn expect_warning(room: TestRoom, batch: Int, now: Details, ending: List<Text>) {
   at_stake = room.keeper.send(Server.batch.at_stake(batch, now))
   expect at_stake
     == if ending.is_empty() { [] } else { [AtStake { grower: "gerda", codes: ending }] }
   for unwarned in ending {
     others = ending.filter(code => code != unwarned)
-    expect room.keeper.send(Server.batch.correct(batch, Edit.of(was, now), others)) fails e
-      and e.code == "unwarned"
+    expect correct(room.keeper, batch, now, warned: others) fails e and e.code == "unwarned"
   }
-
-  _ = room.keeper.send(Server.batch.correct(batch, Edit.of(was, now), ending))
 }
 
 fn Model.follow(edit self, room: TestRoom, aart_id: Text, step: Step) {
@@ -114,7 +111,6 @@ fn Model.follow(edit self, room: TestRoom, aart_id: Text, step: Step) {
       @batches[index] = Sample { lives: @batches[index].lives + [0] }
     }
     :move(index, place) => {
-      was = copy room.keeper.send(Server.batch.get(index + 1)).details
       now = match place {
         :gerdas => details(room.gerda_id, "Avalanche")
         :respelled => details(room.gerda_id, "AVALANCHE")
@@ -125,7 +121,9 @@ fn Model.follow(edit self, room: TestRoom, aart_id: Text, step: Step) {
       were_valid = @valid_codes()
       @places[index] = place
       @end_unfounded()
-      correct(room, index + 1, was, now, were_valid.filter(code => not @valid_codes().has(code)))
+      ending = were_valid.filter(code => not @valid_codes().has(code))
+      expect_warning(room, index + 1, now, ending)
+      correct(room.keeper, index + 1, now, warned: ending)
     }
     :revoke(index) if index < @issued.size => {
       room.keeper.send(Server.certificates.revoke(@issued[index].code))

@@ -1,6 +1,5 @@
 import tasks
 import test_tabs { BrowserTab, css, open_tab }
-import time { Date }
 import server/scenarios { TestClient, anonymous, becomes_true, kill, move_clock, start, wait }
 import ./account_helpers { invited, signed_in }
 import ./batch
@@ -10,8 +9,8 @@ import ./closing
 import ./day
 import ./growers
 import ./helpers {
-  TestRoom, alike, details, empty_room, is_saved, jump, next_day, set_up, signed_in_again,
-  usual_room,
+  TestRoom, alike, correct, correct_anyway, correction, date_of, details, empty_room, is_saved,
+  jump, next_day, set_up, signed_in_again, usual_room, warning_for,
 }
 import ./judging
 import ./main { play }
@@ -22,8 +21,6 @@ import ./room
 import ./vase { Vote }
 
 pub const avalanche = Variety { flower: :rose, name: "Avalanche" }
-
-fn date_of(text: Str) -> Date { Date.parse(text) else panic("no such date") }
 
 fn set_clock(date: Str) {
   jump(date_of(date).day_number() - day.today(Clock.now()).day_number())
@@ -61,20 +58,6 @@ fn endings(room: TestRoom) -> List<Ending?> {
   hers = room.gerda.send(Server.certificates.list(none))
   expect room.keeper.send(Server.certificates.list(room.gerda_id)) == hers
   hers.map(it => it.ending).reversed()
-}
-
-// The keeper agrees to end whatever they're warned of.
-fn correct(room: TestRoom, batch: Int, label: Details) {
-  correct_as_warned(room, batch, label, warning_for(room, batch, label))
-}
-
-fn warning_for(room: TestRoom, batch: Int, label: Details) -> List<Text> {
-  room.keeper.send(Server.batch.at_stake(batch, label)).flat_map(it => copy it.codes)
-}
-
-fn correct_as_warned(room: TestRoom, batch: Int, label: Details, warned: List<Text>) {
-  was = copy room.keeper.send(Server.batch.get(batch)).details
-  _ = room.keeper.send(Server.batch.correct(batch, calls.Edit.of(was, label), warned))
 }
 
 // The usual room on June 1, with the codes of Gerda's certificates for 6 days and for 5.
@@ -178,7 +161,7 @@ test "a certificate isn't issued for another variety than the one that the growe
     with scenarios {
   play(() => {
     room = usual_room()
-    correct(room, 1, details(room.gerda_id, "Red Naomi"))
+    correct_anyway(room.keeper, 1, details(room.gerda_id, "Red Naomi"))
     expect certify(room.gerda, 6) fails e and e.message.contains("moved this batch")
     expect figures_at(certify(room.gerda, 6, batch: 2)) == (6, 8, 10, 0)
   })
@@ -234,7 +217,7 @@ test "the daily limit is for all of a grower's varieties, and a refusal doesn't 
   play(() => {
     room = empty_room()
     room.test_batches([alike(10, 6), alike(10, 6)])
-    correct(room, 2, details(room.gerda_id, "Red Naomi"))
+    correct_anyway(room.keeper, 2, details(room.gerda_id, "Red Naomi"))
     for _ in 0..49 { _ = certify(room.gerda, 6) }
     expect certify(room.gerda, 7) fails e and e.message.contains("from 1 to 6")
 
@@ -254,7 +237,7 @@ test "a certificate keeps the spelling that the report had when it was issued"
     room = empty_room()
     room.test_batches([alike(10, 6)])
     _ = certify(room.gerda, 6)
-    correct(room, 1, details(room.gerda_id, "AVALANCHE"))
+    correct_anyway(room.keeper, 1, details(room.gerda_id, "AVALANCHE"))
     room.gerda.open_tab("/results/1").click("Issue a certificate")
     codes = room.gerda.send(Server.certificates.list(none)).map(it => it.code).reversed()
     expect are_valid(codes) == [true, true]
@@ -316,9 +299,9 @@ test "a correction ends a certificate if it moves one of its batches, and moving
   play(() => {
     ((room, codes), (aart, aart_id)) = (certified_room(), invited("aart"))
     (at_first, gerdas) = (codes.map(shown_at), details(room.gerda_id, "Avalanche"))
-    correct(room, 4, Details { ..gerdas, lot: "W09" })
-    correct(room, 4, Details { ..gerdas, variety: "AVALANCHE" })
-    correct(room, 1, details(aart_id, "Avalanche"))
+    correct_anyway(room.keeper, 4, Details { ..gerdas, lot: "W09" })
+    correct_anyway(room.keeper, 4, Details { ..gerdas, variety: "AVALANCHE" })
+    correct_anyway(room.keeper, 1, details(aart_id, "Avalanche"))
     expect codes.map(shown_at) == at_first
 
     elsewhere = each(
@@ -328,7 +311,7 @@ test "a correction ends a certificate if it moves one of its batches, and moving
     )
 
     for label in [elsewhere, gerdas] {
-      correct(room, 4, label)
+      correct_anyway(room.keeper, 4, label)
       expect codes.map(shown_at) == at_first.map(once_ended)
       expect endings(room) == [some(:moved(4)), some(:moved(4))]
       expect aart.send(Server.certificates.list(none)).is_empty()
@@ -341,7 +324,7 @@ test "a correction ends a certificate if it brings in a weak batch" with scenari
     ((room, codes), (_, aart_id)) = (certified_room(), invited("aart"))
     room.test_batches([alike(10, 3)], grower_id: aart_id)
     expect are_valid(codes) == [true, true]
-    correct(room, 5, details(room.gerda_id, "Avalanche"))
+    correct_anyway(room.keeper, 5, details(room.gerda_id, "Avalanche"))
     expect are_valid(codes) == [false, false]
   })
 }
@@ -354,7 +337,7 @@ test "a correction ends a certificate if it takes away the strong batch that hid
     room.test_batches([alike(10, 12)])
     room.keeper.send(Server.batch.withdraw(60, "Knocked over"))
     expect are_valid(codes) == [true, true]
-    correct(room, 6, details(room.gerda_id, "Red Naomi"))
+    correct_anyway(room.keeper, 6, details(room.gerda_id, "Red Naomi"))
     expect are_valid(codes) == [false, true]
   })
 }
@@ -487,14 +470,14 @@ test "a warning covers the certificates that it counted, and not just that many"
   play(() => {
     (room, codes) = certified_room()
     renamed = details(room.gerda_id, "Avalanchee")
-    warned = warning_for(room, 4, renamed)
+    warned = warning_for(room.keeper, 4, renamed)
     room.gerda.send(Server.certificates.revoke(codes[0]))
     if each(false, true) {
       replacement = certify(room.gerda, 6)
-      expect correct_as_warned(room, 4, renamed, warned) fails e and e.code == "unwarned"
+      expect correct(room.keeper, 4, renamed, warned: warned) fails e and e.code == "unwarned"
       expect are_valid([replacement, codes[1]]) == [true, true]
     } else {
-      correct_as_warned(room, 4, renamed, warned)
+      correct(room.keeper, 4, renamed, warned: warned)
       expect are_valid(codes) == [false, false]
     }
   })
@@ -505,8 +488,8 @@ test "a certificate is only warned of while it's valid, though it ends either wa
     (at_first, _) = certified_room()
     (date, count) = each(("2027-05-31", 0), ("2027-06-01", 2), ("2027-08-30", 2), ("2027-08-31", 0))
     (room, renamed) = (on_date(at_first, date), details(at_first.gerda_id, "Avalanchee"))
-    expect warning_for(room, 4, renamed).size == count
-    correct(room, 4, renamed)
+    expect warning_for(room.keeper, 4, renamed).size == count
+    correct_anyway(room.keeper, 4, renamed)
     expect endings(room) == [some(:moved(4)), some(:moved(4))]
   })
 }
@@ -515,8 +498,8 @@ test "if a certificate is issued as a correction is confirmed, just one of them 
     with scenarios {
   play(() => {
     (room, _) = certified_room()
-    (was, renamed) = (details(room.gerda_id, "Avalanche"), details(room.gerda_id, "Avalanchee"))
-    correcting = Server.batch.correct(4, calls.Edit.of(was, renamed), warning_for(room, 4, renamed))
+    renamed = details(room.gerda_id, "Avalanchee")
+    correcting = correction(room.keeper, 4, renamed, warned: warning_for(room.keeper, 4, renamed))
     (issue_delay, correction_delay) = each((0ms, 0ms), (0ms, 1ms), (1ms, 0ms))
     (is_issued, is_corrected) = tasks.all(
       () => {
@@ -584,10 +567,10 @@ test "later tests add up, start afresh for a new certificate, and follow correct
     expect figures_at(codes[2]) == (6, 19, 21, 1)
     expect later_at(codes) == [some((19, 21, 1)), some((21, 21, 1)), some((0, 0, 0))]
 
-    correct(room, 6, details(aart_id, "Avalanche"))
+    correct_anyway(room.keeper, 6, details(aart_id, "Avalanche"))
     expect later_at(codes) == [some((10, 12, 0)), some((12, 12, 0)), none]
     expect are_valid(codes) == [true, true, false]
-    correct(room, 6, details(room.gerda_id, "AVALANCHE"))
+    correct_anyway(room.keeper, 6, details(room.gerda_id, "AVALANCHE"))
     expect later_at(codes) == [some((19, 21, 1)), some((21, 21, 1)), none]
   })
 }
@@ -671,7 +654,10 @@ test "revoking works whichever way the clock is wrong, and doesn't hold the room
 test "a keeper can still find the certificates of a grower who has no batch left" with scenarios {
   play(() => {
     ((room, codes), (_, aart_id)) = (certified_room(), invited("aart"))
-    for batch in 1..=4 { correct(room, batch, details(aart_id, "Avalanche")) }
+    for batch in 1..=4 {
+      correct_anyway(room.keeper, batch, details(aart_id, "Avalanche"))
+    }
+
     everyone = room.keeper.send(Server.growers.list())
     expect everyone.map(it => (copy it.id, it.batches)) == [(aart_id, 4), (copy room.gerda_id, 0)]
     expect room.keeper.send(Server.certificates.list(room.gerda_id)).map(it => it.code)
@@ -687,7 +673,7 @@ test "a visitor reads all that a certificate states, and then sees it end, with 
     room = empty_room()
     room.test_batches([[5, 6, 7, 7, 8, 4, 7, 7, 8, 9]], standing: 1)
     room.keeper.send(Server.batch.withdraw(11, "Knocked over"))
-    correct(room, 1, Details { ..details(room.gerda_id, "Avalanche"), lot: "W09" })
+    correct_anyway(room.keeper, 1, Details { ..details(room.gerda_id, "Avalanche"), lot: "W09" })
     code = certify(room.gerda, 5)
     tab = open_tab("/certificates/{code}")
     stated = css(".subject > *, .finding p, .dates dt, .dates dd")
@@ -827,7 +813,7 @@ test "a certificate prints on one A4 sheet with its link and its stamp, even wit
     room.test_batches([alike(10, 1)], standing: 1, grower_id: id)
     room.keeper.send(Server.batch.withdraw(11, "Knocked over"))
     name = if is_variety_long { "W".repeat(60) } else { "Avalanche" }
-    correct(room, 1, details(id, name))
+    correct_anyway(room.keeper, 1, details(id, name))
     code = grower.send(Server.certificates.issue(1, Seen.of(Variety { flower: :rose, name }), 1))
     if is_variety_long { grower.send(Server.certificates.revoke(code)) }
 
@@ -859,7 +845,7 @@ test "a grower and the keeper each find her certificates, with their links and r
   play(() => {
     ((at_first, codes), (_, aart_id)) = (certified_room(), invited("aart"))
     at_first.test_batches([alike(10, 5)])
-    correct(at_first, 3, details(aart_id, "Avalanche"))
+    correct_anyway(at_first.keeper, 3, details(aart_id, "Avalanche"))
     valid = certify(at_first.gerda, 4)
     set_clock("2027-06-20")
     early = certify(at_first.gerda, 3)

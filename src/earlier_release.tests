@@ -12,7 +12,7 @@ import ./batch
 import ./batches { Details }
 import ./certificate { Variety }
 import ./certificates
-import ./helpers { march, next_day }
+import ./helpers { correct, label_of, march, next_day }
 import ./judging
 import ./main { play }
 import ./people
@@ -52,8 +52,7 @@ test "someone who was given a batch that they voted on keeps it, and its label c
   play(() => {
     start_on_earlier_store()
     keeper = signed_in("admin")
-    was = copy keeper.send(Server.batch.get(2)).details
-    _ = keeper.send(Server.batch.correct(2, Edit.of(was, Details { ..was, lot: "W09" })))
+    correct(keeper, 2, Details { ..label_of(keeper, 2), lot: "W09" })
     expect signed_in("joris").send(Server.results.report(2)).vases[0].lot == "W09"
   })
 }

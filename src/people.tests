@@ -4,9 +4,8 @@ import test_tabs { becomes_true, css }
 import server/scenarios { TestClient, anonymous, checkpoint, wait }
 import ./account
 import ./account_helpers { accept, id_of, invite, invited, mailed_code, signed_in }
-import ./batch
 import ./batches
-import ./helpers { details, is_saved, room_with, set_up }
+import ./helpers { correct, correction, details, is_saved, room_with, set_up }
 import ./judging
 import ./main { play }
 import ./people
@@ -462,14 +461,15 @@ fn Office.follow(edit self, step: Step) {
       expect is_saved(admin.post_call(Server.people.set_role(ann.id, role))) == ann.takes(role)
     :gets_batch => {
       batch = set_up(admin, @bo_id, "Avalanche", 1)
-      expect move_batch(admin, batch, @bo_id, ann.id) == (ann.role is :grower)
+      giving = correction(admin, batch, details(ann.id, "Avalanche"))
+      expect is_saved(admin.post_call(giving)) == (ann.role is :grower)
       if ann.role is :grower {
         ann.batches.push(batch)
         ann.knows_growers = true
       }
     }
     :loses_batch => if ann.batches.pop() is some(batch) {
-      expect move_batch(admin, batch, ann.id, @bo_id)
+      correct(admin, batch, details(@bo_id, "Avalanche"), was: details(ann.id, "Avalanche"))
     }
     else => {}
   }
@@ -486,11 +486,6 @@ fn Office.invite(edit self, role: Role) {
   if not is_allowed { return }
   ann.id = id_of(@admin, "ann")
   (@ann, @code, @is_code_live) = (some(ann), mailed_code("ann@example.com", since), true)
-}
-
-fn move_batch(keeper: TestClient, batch: Int, from_id: Str, to_id: Str) -> Bool {
-  change = Edit.of(details(from_id, "Avalanche"), details(to_id, "Avalanche"))
-  is_saved(keeper.post_call(Server.batch.correct(batch, change)))
 }
 
 test "whatever is done to an account, nobody who knows the growers gets onto the panel" (

@@ -6,24 +6,14 @@ import ./account_helpers { invited, signed_in }
 import ./batch
 import ./batches { Details }
 import ./helpers {
-  TestRoom, alike, details, empty_room, is_saved, jump, march, next_day, room_with, set_up,
-  signed_in_again, usual_room,
+  TestRoom, alike, correct, correction, details, empty_room, is_saved, jump, march, next_day,
+  room_with, set_up, signed_in_again, usual_room,
 }
 import ./judging
 import ./main { play }
 import ./room
 import ./state { VarietyName }
 import ./vase { Vote }
-
-// Has a judge keep each vase through the day that's given for it, and discard it on the next.
-// `lives` starts at vase 1, and any vase that it doesn't reach is left standing.
-fn run_test(room: TestRoom, lives: [Int]) {
-  for day in 0..=(lives.max() else 0) + 1 {
-    words = lives.map(life => if day <= life { "k" } else if day == life + 1 { "d" } else { "-" })
-    room.vote(words.join(" "))
-    next_day()
-  }
-}
 
 test "a grower's promise counts just their own finished vases of that variety"
     with scenarios, test_tabs {
@@ -34,7 +24,7 @@ test "a grower's promise counts just their own finished vases of that variety"
     _ = set_up(room.keeper, room.gerda_id, "avalanche ", 4)
     _ = set_up(room.keeper, room.gerda_id, "Red Naomi", 1)
     room.keeper.send(Server.batch.withdraw(10, "Knocked over"))
-    run_test(room, [1, 5, 3, 0, 2, 1, 4, 4])
+    room.test_vases([1, 5, 3, 0, 2, 1, 4, 4])
 
     tab = room.gerda.open_tab("/")
     expect tab.texts(css(".variety h2")) == ["Avalanche", "Avalanche", "Red Naomi"]
@@ -53,7 +43,7 @@ test "a stray space doesn't give a variety a second, longer promise" with scenar
     room = room_with(1)
     _ = set_up(room.keeper, room.gerda_id, "Red Naomi", 1)
     _ = set_up(room.keeper, room.gerda_id, "Red  Naomi", 1)
-    run_test(room, [0, 1, 4])
+    room.test_vases([0, 1, 4])
     tab = room.gerda.open_tab("/")
     expect tab.texts(css(".variety h2")) == ["Avalanche", "Red Naomi"]
     expect tab.texts(css(".days")) == ["0 days", "1 day"]
@@ -103,17 +93,9 @@ test "wherever a promise is shown, so are the vases that were withdrawn from it"
     room = room_with(5)
     _ = set_up(room.keeper, room.gerda_id, "Red Naomi", 1)
     for vase in [4, 5] { room.keeper.send(Server.batch.withdraw(vase, "Drooping")) }
-    run_test(room, [7, 7, 7])
+    room.test_vases([7, 7, 7])
 
-    (gerda, keeper) = (room.gerda, room.keeper)
-    tabs = [
-      gerda.open_tab("/results"),
-      gerda.open_tab("/results/1"),
-      keeper.open_tab("/growers/{room.gerda_id}"),
-      keeper.open_tab("/results/1"),
-    ]
-
-    for tab in tabs {
+    for tab in wherever_promised(room) {
       expect tab.texts(css(".promise p, .promise .badge"))[..4] == [
         "7 days",
         "Reached by 3 of 3 finished vases",
@@ -124,7 +106,7 @@ test "wherever a promise is shown, so are the vases that were withdrawn from it"
       expect tab.count(css(".withdrawn")) == 1
     }
 
-    expect gerda.open_tab("/results/2").count(css(".withdrawn")) == 0
+    expect room.gerda.open_tab("/results/2").count(css(".withdrawn")) == 0
   })
 }
 
@@ -156,9 +138,8 @@ test "a grower's results are for them and the keeper, and not for a judge or ano
 test "a corrected label takes its results to the right grower" with scenarios {
   play(() => {
     (room, (aart, aart_id)) = (room_with(1), invited("aart"))
-    run_test(room, [2])
-    change = Edit.of(details(room.gerda_id, "Avalanche"), details(aart_id, "Avalanche"))
-    _ = room.keeper.send(Server.batch.correct(1, change))
+    room.test_vases([2])
+    correct(room.keeper, 1, details(aart_id, "Avalanche"))
     expect room.gerda.send(Server.results.overview(none)).varieties.is_empty()
     expect aart.send(Server.results.overview(none)).varieties[0].promise == 2
   })
@@ -197,16 +178,15 @@ test "after any corrections, each grower has the results of just the batches tha
   play(() => {
     (room, (aart, aart_id)) = (room_with(2), invited("aart"))
     for _ in 0..2 { _ = set_up(room.keeper, room.gerda_id, "Avalanche", 2) }
-    run_test(room, [0, 2, 1, 3, 2])
+    room.test_vases([0, 2, 1, 3, 2])
     lives: [List<Int>] = [[0, 2], [1, 3], [2]]
     (growers, ids) = ([copy room.gerda, aart], [copy room.gerda_id, aart_id])
     var labels = [1, 2, 3].map(batch => Correction { batch, owner: :gerda, naming: :plain })
-    for correction in corrections {
-      (batch, naming) = (correction.batch, correction.naming)
-      was = room.keeper.send(Server.batch.get(batch)).details
-      now = details(ids[Int(correction.owner)], naming.typed, flower: naming.flower)
-      _ = room.keeper.send(Server.batch.correct(batch, Edit.of(was, now)))
-      labels[batch - 1] = correction
+    for step in corrections {
+      (batch, naming) = (step.batch, step.naming)
+      label = details(ids[Int(step.owner)], naming.typed, flower: naming.flower)
+      correct(room.keeper, batch, label)
+      labels[batch - 1] = step
 
       for owner in Owner.all {
         grower = growers[Int(owner)]
@@ -214,7 +194,7 @@ test "after any corrections, each grower has the results of just the batches tha
         expect shown.map(it => (it.first_batch, it.promise, it.finished)).sorted_by(it => it.0)
           == promises_by_hand(labels, lives, owner)
         expect grower.post_call(Server.results.report(batch)).status()
-          == if owner == correction.owner { 200 } else { 404 }
+          == if owner == step.owner { 200 } else { 404 }
       }
     }
   })
@@ -224,11 +204,9 @@ test "if two keepers move a batch at once, it goes to just one grower" with scen
   play(() => {
     (room, (kees, _)) = (room_with(1), invited("kees", :keeper))
     (keepers, growers) = ([copy room.keeper, kees], [invited("aart"), invited("bo")])
-    was = details(room.gerda_id, "Avalanche")
-    has_won = simulate(only: [], () => tasks.map_index(2, i => {
-      change = Edit.of(was, details(growers[i].1, "Avalanche"))
-      is_saved(keepers[i].post_call(Server.batch.correct(1, change)))
-    }))
+    moves = growers.map(((_, id)) => correction(room.keeper, 1, details(id, "Avalanche")))
+    has_won =
+      simulate(only: [], () => tasks.map_index(2, i => is_saved(keepers[i].post_call(moves[i]))))
 
     expect has_won[0] != has_won[1]
     expect room.gerda.send(Server.results.overview(none)).varieties.is_empty()
@@ -250,7 +228,7 @@ test "a variety's report shows how many vases reached each day" with scenarios, 
     room = room_with(2)
     _ = set_up(room.keeper, room.gerda_id, "Red Naomi", 1)
     _ = set_up(room.keeper, room.gerda_id, "Avalanche", 4)
-    run_test(room, [0, 4, 1, 2, 2, 3])
+    room.test_vases([0, 4, 1, 2, 2, 3])
     tab = room.gerda.open_tab("/")
     tab.click("Avalanche")
     expect tab.texts(css(".days")) == ["2 days"]
@@ -540,7 +518,7 @@ test "an early promise is drawn smaller than a settled one" with scenarios, test
   play(() => {
     room = room_with(5)
     _ = set_up(room.keeper, room.gerda_id, "Red Naomi", 5)
-    run_test(room, [0, 0, 0, 0, 0, 0])
+    room.test_vases([0, 0, 0, 0, 0, 0])
     tab = room.gerda.open_tab("/results")
     expect tab.texts(css(".days")) == ["0 days", "0 days"]
     expect tab.count(css(".variety:last-child .early")) == 1 and tab.count(css(".early")) == 1
@@ -558,8 +536,7 @@ test "a report lists its batches, newest first, and marks the recent ones"
     with scenarios, test_tabs {
   play(() => {
     room = usual_room()
-    was = details(room.gerda_id, "Avalanche")
-    _ = room.keeper.send(Server.batch.correct(3, Edit.of(was, Details { ..was, lot: "W09" })))
+    correct(room.keeper, 3, Details { ..details(room.gerda_id, "Avalanche"), lot: "W09" })
     _ = set_up(room.keeper, room.gerda_id, "Red Naomi", 1)
     tab = room.gerda.open_tab("/results/1")
     expect tab.count(css(".no-recent")) == 0

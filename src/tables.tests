@@ -3,7 +3,7 @@ import calls { Edit, Seen }
 import test_tabs { BrowserTab, css }
 import server/scenarios { wait }
 import ./batch
-import ./helpers { details, empty_room, set_up }
+import ./helpers { correct, details, empty_room, set_up }
 import ./main { play }
 import ./people
 
@@ -30,8 +30,7 @@ test "a grower can still reach every vase after a correction shortens her open r
     tab = room.gerda.open_tab("/results/1")
     tab.type("Rows per page", "10")
     if each(false, true) { tab.click("Page 3") }
-    change = Edit.of(details(room.gerda_id, "Avalanche"), details(room.gerda_id, "Red Naomi"))
-    _ = room.keeper.send(Server.batch.correct(3, change))
+    correct(room.keeper, 3, details(room.gerda_id, "Red Naomi"))
     wait(5s)
     expect rows_in_reach(tab, "section:last-of-type", ".vase-number strong")
       == List.filled_by(20, index => Text("Vase {20 - index}"))

@@ -8,7 +8,8 @@ import ./account_helpers { id_of, invited, signed_in }
 import ./batch
 import ./batches { Details }
 import ./certificate { Variety }
-import ./certificates { avalanche, certify }
+import ./certificate_helpers { avalanche, certify }
+import ./certificates
 import ./growers
 import ./helpers {
   alike, correct, details, empty_room, label_of, live_out, march, next_day, room_with, set_up,

@@ -6,7 +6,8 @@ import ./account_helpers { invited }
 import ./batch { AtStake }
 import ./batches { Details }
 import ./certificate { LaterResults, Variety }
-import ./certificates { Shown, avalanche, certify }
+import ./certificate_helpers { avalanche }
+import ./certificates { Shown }
 import ./helpers { TestRoom, alike, correct, details, empty_room, next_day }
 import ./main { play }
 import ./recent { Sample, recent_by_hand }

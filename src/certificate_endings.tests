@@ -1,7 +1,6 @@
 // Which closings, withdrawals and corrections end a certificate.
 import calls { Seen }
-import tasks
-import server/scenarios { TestClient, anonymous, becomes_true, kill, move_clock, start, wait }
+import server/scenarios { move_clock }
 import ./account_helpers { invited }
 import ./batch
 import ./batches { Details }

@@ -1,7 +1,6 @@
 // Helpers for the scenes in which certificates are issued.
 import calls { Seen }
-import tasks
-import server/scenarios { TestClient, anonymous, becomes_true, kill, move_clock, start, wait }
+import server/scenarios { TestClient, anonymous }
 import ./certificate { Ending, Variety }
 import ./certificates { Shown }
 import ./day

@@ -1,8 +1,6 @@
 // What a certificate's link says about the batches that were tested after its own.
-import calls { Seen }
-import tasks
-import test_tabs { BrowserTab, css, open_tab }
-import server/scenarios { TestClient, anonymous, becomes_true, kill, move_clock, start, wait }
+import test_tabs { css, open_tab }
+import server/scenarios { becomes_true, kill, start }
 import ./account_helpers { invited }
 import ./batch
 import ./certificate_helpers {

@@ -1,5 +1,5 @@
 // Draws the room's history, and compares every certificate with a slow reading of the ticket.
-import calls { Edit, Seen }
+import calls { Seen }
 import tasks
 import server/scenarios { anonymous, kill, start, wait }
 import ./account_helpers { invited }

@@ -1,8 +1,7 @@
 // The page that a certificate's link opens, on the screen and in print.
 import calls { Seen }
-import tasks
 import test_tabs { BrowserTab, css, open_tab }
-import server/scenarios { TestClient, anonymous, becomes_true, kill, move_clock, start, wait }
+import server/scenarios { TestClient, becomes_true }
 import ./account_helpers { invited }
 import ./batch
 import ./batches { Details }

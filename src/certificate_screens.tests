@@ -1,8 +1,6 @@
 // The screens on which a grower and the keepers issue, find and revoke certificates.
-import calls { Seen }
-import tasks
-import test_tabs { BrowserTab, css, open_tab }
-import server/scenarios { TestClient, anonymous, becomes_true, kill, move_clock, start, wait }
+import test_tabs { css, open_tab }
+import server/scenarios { becomes_true, wait }
 import ./account_helpers { invited }
 import ./certificate_helpers { certified_room, certify, on_date, set_clock, shown_at }
 import ./certificates

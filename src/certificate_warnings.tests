@@ -1,8 +1,8 @@
 // The warning that a keeper gets before a correction ends valid certificates.
 import calls { Seen }
 import tasks
-import test_tabs { BrowserTab, css, open_tab }
-import server/scenarios { TestClient, anonymous, becomes_true, kill, move_clock, start, wait }
+import test_tabs { BrowserTab, css }
+import server/scenarios { wait }
 import ./account_helpers { invited, signed_in }
 import ./batch
 import ./certificate_helpers { are_valid, avalanche, certified_room, certify, endings, on_date }

@@ -1,7 +1,6 @@
 // Issuing, listing and revoking certificates. The other certificate_*.tests have the rest.
-import tasks
-import test_tabs { BrowserTab, css, open_tab }
-import server/scenarios { TestClient, anonymous, becomes_true, kill, move_clock, start, wait }
+import test_tabs { css }
+import server/scenarios { anonymous, kill, start }
 import ./account_helpers { invited }
 import ./batch
 import ./certificate { Grower }

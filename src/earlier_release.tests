@@ -3,9 +3,9 @@
 // the votes were "kk- dd- --k ---". Then the clock jumped to April 1 for five seconds. Before that,
 // Joris was made a grower and given batch 2, which he had voted on, and Kees, who has batch 3, was
 // made a keeper.
-import calls { Edit, Seen }
+import calls { Seen }
 import test_tabs { css, open_tab }
-import server/scenarios { anonymous, checkpoint, kill, move_clock, start, wait, write_file }
+import server/scenarios { anonymous, checkpoint, kill, start, write_file }
 import ./account
 import ./account_helpers { accept, id_of, mailed_code, sign_in_by_form, signed_in }
 import ./batch

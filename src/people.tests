@@ -1,4 +1,3 @@
-import calls { Edit }
 import tasks
 import test_tabs { becomes_true, css }
 import server/scenarios { TestClient, anonymous, checkpoint, wait }

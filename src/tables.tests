@@ -1,5 +1,5 @@
 // Shrinks the list under each table that's open, and pages through what's left.
-import calls { Edit, Seen }
+import calls { Seen }
 import test_tabs { BrowserTab, css }
 import server/scenarios { wait }
 import ./batch

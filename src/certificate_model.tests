@@ -1,4 +1,4 @@
-// Draws the room's history, and compares every certificate with a slow reading of the ticket.
+// Draws the room's history, and compares every certificate with a slow reading of NOTES.md.
 import calls { Seen }
 import tasks
 import server/scenarios { anonymous, kill, start, wait }
@@ -140,7 +140,7 @@ fn Model.follow(edit self, room: TestRoom, aart_id: Text, step: Step) {
   @end_unfounded()
 }
 
-test "whatever happens to the batches, each link shows what the ticket says" (
+test "whatever happens to the batches, each link shows what NOTES.md says" (
   lives: [Life; 6],
   steps: [(Step, Life); 12],
 ) with scenarios {

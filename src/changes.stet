@@ -171,7 +171,7 @@ pub fn State.issue(edit self, results: Results, edit tx: Tx, variety: Variety, d
       }
   }
 
-  // It's refused for just the reasons that the ticket gives.
+  // It's refused for just the reasons that NOTES.md gives.
   claim every crop: Crop {
     others_today = @count_issued(results.grower_id, day.today(tx.now)) - Int(succeeds)
     if crop.is_named(results.grower_id, variety.flower, variety.name) {
@@ -374,7 +374,7 @@ fn State.vases_once_closed(self) -> Vases {
       }
     }
 
-    // Each vase so far has the verdict that the brief gives it.
+    // Each vase so far has the verdict that SPEC.md gives it.
     invariant every (other, was) in standing[..done] {
       if fits_day(was, @day) and not @day.is_closed {
         vases.row(other) is some(counted)

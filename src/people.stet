@@ -137,7 +137,8 @@ fn withdraw_keepers_invitations(staff: Staff, edit db: State, edit tx: Tx) -> Li
     if not (member.invited and role.keeps_room()) { continue }
     (name, has_batch) = (db.name_of(staff, member.id), db.is_grower_of_any(staff, member.id))
 
-    // An earlier release let a keeper have a batch. Under a new account, they could judge it.
+    // They may have been made a keeper before `give_role` began refusing anyone who has a batch.
+    // Under a new account, they could judge it.
     if has_batch {
       db.give_role(staff, edit tx, member.id, :grower)
     } else {

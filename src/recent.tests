@@ -51,7 +51,7 @@ test "a batch that was all withdrawn is recent, unless enough have finished afte
   expect figure_for(vases)?.withdrawn == 2
 }
 
-// A slow reading of the ticket, which returns the recent batches' numbers and their figure.
+// A slow reading of NOTES.md, which returns the recent batches' numbers and their figure.
 pub fn recent_by_hand(batches: [Sample]) -> (List<Int>, Figure?) {
   var numbers = List<Int>(), lives = List<Size>(), withdrawn = 0
   for index, batch in reverse batches {
@@ -72,7 +72,7 @@ type Lives = List<u8> where 1 <= it.size <= 12
 
 data Drawn { lives: Lives, is_running: Bool, withdrawn: Few }
 
-test "any batches give the figure that the ticket says, in whatever order their vases come" (
+test "any batches give the figure that NOTES.md says, in whatever order their vases come" (
   drawn: List<Drawn>,
 ) {
   batches = drawn.map(it => Sample {

@@ -1,4 +1,4 @@
-// The ticket's terms for recent batches, in which the claims are written, and their lemmas.
+// The terms of NOTES.md for recent batches, in which the claims are written, and their lemmas.
 part of recent
 
 pub spec fn outcomes_of(vases: [(Int, Vase)]) -> [Outcome] {

@@ -75,7 +75,7 @@ type Mark = keeps | also_keeps | discards | is_away
 // One vase's votes, by day and then by judge.
 type Plan = [[Mark; 2]; 5]
 
-// A slow reading of the brief. It's none if the vase is still standing.
+// A slow reading of SPEC.md. It's none if the vase is still standing.
 fn life_by_hand(plan: Plan) -> Int? {
   var last_kept = 0
   for day, marks in plan {
@@ -88,7 +88,7 @@ fn life_by_hand(plan: Plan) -> Int? {
   none
 }
 
-test "any week of votes gives the lives and the promise that the brief says" (
+test "any week of votes gives the lives and the promise that SPEC.md says" (
   plans: [Plan; 7],
   closes_early: [Bool; 5],
 ) with scenarios {

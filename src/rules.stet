@@ -95,7 +95,7 @@ pub State is saved_state.Stored {
     proved require kept_closed
 
     kept_upgraded = tx.keeps_rule(
-      "an earlier release's day is only upgraded once",
+      "a room's day is only upgraded once",
       after.is_day_upgraded or not before.is_day_upgraded,
     )
     proved require kept_upgraded
@@ -360,7 +360,7 @@ fn certificates_are_own(before: State, after: State, user_id: Str, now: Moment) 
   })
 }
 
-// This only looks at new ones, since an earlier release had no limit.
+// This only looks at new ones, since a room that was saved before the daily limit may hold more.
 fn certificates_are_few(before: State, after: State) -> Bool {
   after.certificates.all_changes(before.certificates, (_, was, new) => {
     (none, some(issued)) = (was, new) else return true
@@ -471,6 +471,13 @@ fn fits_day(vase: Vase, room_day: Day) -> Bool {
     and vase.readings.all(
       reading => reading.day < today or (reading.day == today and room_day.is_closed)
     )
+}
+
+// Whether every set-up, reading and withdrawal would fit a room whose saved day is this one.
+fn State.has_no_vase_record_after(self, last: Day) -> Bool {
+  @vases.all().to_list().all(((_, vase)) => {
+    fits_day(vase, last) and (vase.withdrawal?.day else 0) <= vase.day_on(last.date)
+  })
 }
 
 fn records_are_of_closed_days(before: State, after: State) -> Bool {

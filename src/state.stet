@@ -146,9 +146,13 @@ fn State.running_batches(self) -> List<Int> {
   Set.of(batches).keys()
 }
 
+// The store only promises that `count_by` is exact up to this (`stet doc STORE-PROOFS`). It's far
+// more rows than fit in memory.
+const most_that_an_index_counts = 1 << 50
+
 fn State.count_issued(self, grower_id: Text, date: Date) -> Int {
   // The rules and the code both call this, so only this claim would notice a mistake in it.
-  claim result == min(@certificates_dated(grower_id, date).size(), 1 << 50)
+  claim result == min(@certificates_dated(grower_id, date).size(), most_that_an_index_counts)
 
   @certificates.count_by(it => it.issued_on, (grower_id, date))
 }

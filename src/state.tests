@@ -170,7 +170,8 @@ test "a closed day with a record is never reopened, nor any earlier one" {
   expect not is_allowed(:admin, before: closed, date: date, db => { db.day = Day { date } })
 }
 
-// The earlier release saved Friday, though the last thing that it recorded was on Monday.
+// A room from before the wrong-clock fix (upgrade.stet). It saved Friday, though its last record is
+// on Monday.
 fn stuck_room() -> State { State { ..room(), day: Day { date: friday } } }
 
 type Trace = vote | batch | withdrawal | closing
@@ -199,7 +200,7 @@ test "an upgrade frees a stuck room once, and only if it has no record after tod
   }) == may_free
 }
 
-test "an earlier release's day is only upgraded once" {
+test "a room's day is only upgraded once" {
   upgraded = State { ..stuck_room(), is_day_upgraded: true }
   expect not is_allowed(:admin, before: upgraded, db => { db.is_day_upgraded = false })
 }

@@ -1,5 +1,6 @@
-// The brief's terms, in which the claims are written. These read the tables row by row, and not by
-// the code's indexes and walks. None of them runs, so no route can read a table through one.
+// The terms of SPEC.md and NOTES.md, in which the claims are written. These read the tables row by
+// row, and not by the code's indexes and walks. None of them runs, so no route can read a table
+// through one.
 part of state
 
 // ## Votes
@@ -52,7 +53,7 @@ spec fn State.is_voted_in(self, number: Int) -> Bool {
   2 * ballots.count(((_, vote)) => vote is :keep) > ballots.size
 }
 
-// What the brief says that closing the saved day does to a standing vase.
+// What SPEC.md says that closing the saved day does to a standing vase.
 spec fn State.is_verdict_on(self, number: Int, was: Vase, closed: Vase) -> Bool {
   opaque
   closed.is_standing() == not @is_voted_out(number)

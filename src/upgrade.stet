@@ -1,9 +1,10 @@
-// An earlier release saved every date that the clock showed, and so may have left the room waiting
-// for a day on which nothing was recorded. The first start of this one frees it.
+// Frees a room that was left stuck before the wrong-clock fix. Until that fix, the server saved
+// every date that its clock showed, and not just those with a record. So a clock that jumped ahead
+// left the room waiting for a day on which nothing was recorded. This runs once for each room.
 part of state
 
-// That release kept no trace of the empty days that a keeper closed. So the room only comes back
-// as far as the end of today, in case today was one of them.
+// Such a room has no trace of the empty days that a keeper closed. So it only comes back as far as
+// the end of today, in case today was one of them.
 pub fn State.upgrade_day(edit self, now: Moment) {
   if @is_day_upgraded { return }
   @is_day_upgraded = true
@@ -17,12 +18,6 @@ fn State.is_stuck_after(self, earlier: Day) -> Bool {
     and not @day.is_closed
     and @votes.all().after(earlier.date).count() == 0
     and @has_no_vase_record_after(earlier)
-}
-
-fn State.has_no_vase_record_after(self, last: Day) -> Bool {
-  @vases.all().to_list().all(((_, vase)) => {
-    fits_day(vase, last) and (vase.withdrawal?.day else 0) <= vase.day_on(last.date)
-  })
 }
 
 // This is the one change that may put the saved day back.

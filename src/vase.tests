@@ -42,7 +42,7 @@ test "days are counted across the end of a month" {
   expect new_vase.day_on(Date { year: 2027, month: 3, day: 2 }) == 3
 }
 
-test "a life is the same as that of a plain reading of the brief" (days: List<(u8, u8)>) {
+test "a life is the same as that of a plain reading of SPEC.md" (days: List<(u8, u8)>) {
   end = days.find_where(((keeps, discards)) => discards > keeps)
   last_kept = days[..(end else days.size)].find_last_where(((keeps, discards)) => keeps > discards)
   vase = judged(days)

@@ -21,6 +21,7 @@ view BatchesScreen(
     page_size: @page_size,
   }
 
+  // This repeats @query, since an awaited call's arguments can only use the screen's parameters.
   live found = await Server.batches.list(Query {
     search: @search,
     filter: @filter,

@@ -1,8 +1,6 @@
-// earlier_release.journal is a store that the earlier release wrote in a scene. Gerda joined by
-// herself, and batch 1 (vases 1 and 2) is hers. All four vases were kept on March 1, and on March 2
-// the votes were "kk- dd- --k ---". Then the clock jumped to April 1 for five seconds. Before that,
-// Joris was made a grower and given batch 2, which he had voted on, and Kees, who has batch 3, was
-// made a keeper.
+// Opens two stores that the server wrote before the wrong-clock fix (upgrade.stet). Growers could
+// then create their own accounts, and nothing stopped a keeper from having a batch, or a former
+// judge from being given one that they had voted on.
 import calls { Seen }
 import test_tabs { css, open_tab }
 import server/scenarios { anonymous, checkpoint, kill, start, write_file }
@@ -19,24 +17,28 @@ import ./people
 import ./reset
 import ./results
 
-const journal: [u8] = embed "earlier_release.journal"
+// Gerda created her own account, and batch 1 (vases 1 and 2) is hers. All four vases were kept on
+// March 1, and on March 2 the votes were "kk- dd- --k ---". Then the clock jumped to April 1 for
+// five seconds. Before that, Joris was made a grower and given batch 2, which he had voted on, and
+// Kees, who has batch 3, was made a keeper.
+const stuck_room: [u8] = embed "stuck_room.journal"
 
-// In this other store, Kees is an admin. Piet was invited as a grower, given batch 1, and made a
+// Kees is an admin. Piet was invited as a grower, given batch 1, and made a
 // keeper, and he hasn't accepted.
 const with_invited_keeper: [u8] = embed "invited_keeper.journal"
 
-// Starts this release on that store, on March 2.
-fn start_on_earlier_store(saved: [u8] = journal) {
+// Restarts the server on one of those stores, on March 2.
+fn start_on_old_store(saved: [u8] = stuck_room) {
   kill()
   next_day()
   write_file("earlier/state.1", saved)
   start(["DATA=earlier"])
 }
 
-test "a room that the earlier release left waiting for an empty day works again at midnight"
+test "a room that was stuck on an empty day before the wrong-clock fix works again at midnight"
     with scenarios {
   play(() => {
-    start_on_earlier_store()
+    start_on_old_store()
     jan = signed_in("jan")
     expect jan.send(Server.judging.vote(1, march(2), none)) fails e
       and e.message == "That day has been closed, so its votes are final."
@@ -50,7 +52,7 @@ test "a room that the earlier release left waiting for an empty day works again 
 test "someone who was given a batch that they voted on keeps it, and its label can be corrected"
     with scenarios {
   play(() => {
-    start_on_earlier_store()
+    start_on_old_store()
     keeper = signed_in("admin")
     correct(keeper, 2, Details { ..label_of(keeper, 2), lot: "W09" })
     expect signed_in("joris").send(Server.results.report(2)).vases[0].lot == "W09"
@@ -59,7 +61,7 @@ test "someone who was given a batch that they voted on keeps it, and its label c
 
 test "a keeper who already has a batch stays one, but can't be made an admin" with scenarios {
   play(() => {
-    start_on_earlier_store()
+    start_on_old_store()
     (admin, kees) = (signed_in("admin"), signed_in("kees"))
     expect admin.send(Server.people.set_role(id_of(admin, "kees"), :admin)) fails e
       and e.message.contains("since they have a batch")
@@ -68,11 +70,11 @@ test "a keeper who already has a batch stays one, but can't be made an admin" wi
   })
 }
 
-test "an invited keeper who has a batch doesn't block an admin's removal, and joins as a grower"
+test "an invited keeper who has a batch doesn't block an admin's removal, and accepts as a grower"
     with scenarios, test_tabs {
   set_time_limit(2m)
   play(() => {
-    start_on_earlier_store(saved: with_invited_keeper)
+    start_on_old_store(saved: with_invited_keeper)
     office = signed_in("admin").open_tab("/people")
     office.click("Change kees@example.com")
     office.click(each("Disable", "Make keeper"))
@@ -92,7 +94,7 @@ test "an invited keeper who has a batch doesn't block an admin's removal, and jo
 
 test "a keeper who already has a batch can't certify it" with scenarios {
   play(() => {
-    start_on_earlier_store()
+    start_on_old_store()
     kees = signed_in("kees")
     report = kees.send(Server.results.report(3))
     seen = Seen.of(Variety { flower: report.summary.flower, name: report.summary.name })
@@ -104,7 +106,7 @@ test "a keeper who already has a batch can't certify it" with scenarios {
 test "a grower who joined by herself still signs in, and sees her results"
     with scenarios, test_tabs {
   play(() => {
-    start_on_earlier_store()
+    start_on_old_store()
     tab = open_tab("/")
     sign_in_by_form(tab, "gerda", "a-password")
     expect tab.texts(css(".variety h2")) == ["Avalanche"]

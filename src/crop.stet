@@ -8,6 +8,11 @@ pub data Crop { grower_id: Text, flower_name: Text, plain_name: Text }
 
 pub Crop is Ordered
 
+// A flower's name is enough to keep its crops apart from another's.
+claim every one: Flower {
+  every other: Flower { (one.name == other.name) == (one == other) }
+}
+
 pub fn Crop.of(grower_id: Str, flower: Flower, typed_name: Str) -> Crop {
   claim every crop: Crop {
     crop.is_named(grower_id, flower, typed_name) == (crop == result)

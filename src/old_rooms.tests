@@ -1,6 +1,5 @@
-// Opens two stores that the server wrote before the wrong-clock fix (upgrade.stet). Growers could
-// then create their own accounts, and nothing stopped a keeper from having a batch, or a former
-// judge from being given one that they had voted on.
+// Opens two stores that the server wrote in scenes, before it began refusing to make anyone a
+// keeper while they have a batch.
 import calls { Seen }
 import test_tabs { css, open_tab }
 import server/scenarios { anonymous, checkpoint, kill, start, write_file }
@@ -17,10 +16,11 @@ import ./people
 import ./reset
 import ./results
 
-// Gerda created her own account, and batch 1 (vases 1 and 2) is hers. All four vases were kept on
-// March 1, and on March 2 the votes were "kk- dd- --k ---". Then the clock jumped to April 1 for
-// five seconds. Before that, Joris was made a grower and given batch 2, which he had voted on, and
-// Kees, who has batch 3, was made a keeper.
+// This one is also from before the wrong-clock fix (upgrade.stet), and before invitations were the
+// only way in. Gerda created her own account, and batch 1 (vases 1 and 2) is hers. All four vases
+// were kept on March 1, and on March 2 the votes were "kk- dd- --k ---". Then the clock jumped to
+// April 1 for five seconds. Before that, Joris was made a grower and given batch 2, which he had
+// voted on, and Kees, who has batch 3, was made a keeper.
 const stuck_room: [u8] = embed "stuck_room.journal"
 
 // Kees is an admin. Piet was invited as a grower, given batch 1, and made a

@@ -68,7 +68,7 @@ The room is saved in the folder data/, so stop the server and delete that to sta
 **Who sees what**
 - A judge's round depends only on the day, the standing vases' numbers and flowers, and their own votes. So it's the same whatever a batch's grower, variety and lot, and however another judge has voted (src/blindness.stet).
 - An overview or a report is given to just its grower and the keepers. What a grower gets from those two, even a refusal, depends only on the room's day and their own name, batches and vases. It's the same whichever judge cast each vote (src/privacy.stet).
-- Whoever is given a batch, or is invited as or made a keeper, becomes an insider for good, and no insider is made a judge. Nobody is made a keeper while they have a batch.
+- Apart from the first admin, whoever is made a keeper or given a batch becomes an insider for good, and no insider is made a judge. Nobody is made a keeper while they have a batch.
 - In the keeper's form for a batch, each choice of grower begins with that grower's address.
 
 ### What the proofs assume

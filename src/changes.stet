@@ -144,12 +144,22 @@ pub fn State.withdraw(edit self, keeper: Staff, tx: Tx, number: Int, reason: Rea
   vase.withdrawal = Withdrawal { day: vase.day_on(@day.date), reason }
   spec earlier = self
   @vases.put(number, vase)
+
+  // This vase's batch is the only one that can have been completed.
   prove earlier.has_standing(vase.batch)
   prove every batch: Int {
     if earlier.has_standing(batch) and batch != vase.batch { @has_standing(batch) }
   }
 
-  @certificates = @certificates_once_reviewed(@crops_to_review([vase.batch]))
+  crops = @crops_to_review([vase.batch])
+  prove every crop: Crop {
+    crops.has(crop) == any batch: Int {
+      earlier.has_standing(batch) and not @has_standing(batch) and @is_of_crop(batch, crop)
+    }
+  }
+
+  @certificates = @certificates_once_reviewed(crops)
+  prove @has_reviewed_complete(earlier)
 }
 
 // ## Certificates

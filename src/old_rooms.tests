@@ -23,8 +23,8 @@ import ./results
 // voted on, and Kees, who has batch 3, was made a keeper.
 const stuck_room: [u8] = embed "stuck_room.journal"
 
-// Kees is an admin. Piet was invited as a grower, given batch 1, and made a
-// keeper, and he hasn't accepted.
+// Kees is an admin. Piet was invited as a grower, given batch 1, and made a keeper, and he hasn't
+// accepted.
 const with_invited_keeper: [u8] = embed "invited_keeper.journal"
 
 // Restarts the server on one of those stores, on March 2.

@@ -65,6 +65,8 @@ proof fn tenth_from_last(sorted: [Int], batch: Int) {
   claim (sorted.count(it => it > batch) < 10) == (batch >= sorted[sorted.size - 10])
 
   at = if batch >= sorted[sorted.size - 10] { sorted.size - 9 } else { sorted.size - 10 }
+
+  // The two sides of that point are counted apart.
   count_join(sorted[..at], sorted[at..], it => it > batch)
   if batch >= sorted[sorted.size - 10] {
     // Only the last nine can be higher.

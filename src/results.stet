@@ -135,6 +135,7 @@ export query report(user: User, db: State, now: Now, batch: Int) -> Report {
   group = group_with(groups_of(db, results), batch)
   proof summary_is_true(db, results.grower_id, group)
   proof permutation_map(numbered(group.entries), db.vases_of_crop(group.crop), life_line)
+  prove db.is_of_crop(batch, group.crop)
   prove every crop: Crop {
     if db.is_of_crop(batch, crop) { crop == group.crop }
   }

@@ -45,6 +45,7 @@ Certificates:
 ## Other rules
 People:
 - A grower sees nothing until a keeper sets up a batch for them. The keeper picks a grower by their email address, which comes before their name, since only the address has been checked.
+- The sign-in page says to ask the keeper for an invitation, and a direct request to join is refused.
 - An invitation can't be withdrawn while its grower has a batch.
 - A vote that was cast still counts if its judge is disabled or given another role later that day.
 
